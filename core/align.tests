@@ -1,0 +1,58 @@
+type Small = Int where 0 <= it <= 5
+type Extent = Int where 1 <= it <= 3
+type Gain = Int where 1 <= it <= 9
+data Listed { row: Small, column: Small, rows: Extent, columns: Extent, gain: Gain }
+
+fn listed_offer(listed: [Listed], rows: Size, columns: Size, row: Size, column: Size) -> Offer? {
+  found = try listed.first_where(each => each.row == row and each.column == column)
+  if row + found.rows > rows or column + found.columns > columns { return none }
+  Offer { gain: found.gain, rows: found.rows, columns: found.columns }
+}
+
+// Tries every series of offers.
+fn plain_total(listed: [Listed], rows: Size, columns: Size, top: Size, left: Size) -> Int {
+  var best = 0
+  for row in top..rows {
+    for column in left..columns {
+      offer = listed_offer(listed, rows, columns, row, column) else continue
+      rest = plain_total(listed, rows, columns, row + offer.rows, column + offer.columns)
+      best = max(best, offer.gain + rest)
+    }
+  }
+
+  best
+}
+
+fn matches(before: Str, after: Str) -> List<(Int, Int)> {
+  steps = best_steps(before.size, after.size, (row, column) => {
+    if before[row] == after[column] { Offer { gain: 1 } } else { none }
+  })
+
+  steps.map(step => (step.row, step.column))
+}
+
+test "matches keep their order" {
+  expect matches("xabc", "abxc") == [(1, 0), (2, 1), (3, 3)]
+  expect matches("", "abc").is_empty()
+  expect matches("abc", "").is_empty()
+}
+
+test "a tie goes to the earlier item" {
+  expect matches("a", "aa") == [(0, 0)]
+  expect matches("aa", "a") == [(0, 0)]
+}
+
+test "no series of offers is worth more" (listed: List<Listed>, rows: Small, columns: Small) {
+  steps = best_steps(rows, columns, (i, j) => listed_offer(listed, rows, columns, i, j))
+  total = best_total(rows, columns, (i, j) => listed_offer(listed, rows, columns, i, j))
+  expect total == plain_total(listed, rows, columns, 0, 0)
+  expect steps.sum(step => step.offer.gain) == total
+
+  var row = 0, column = 0
+  for step in steps {
+    expect step.row >= row and step.column >= column
+    expect listed_offer(listed, rows, columns, step.row, step.column) == step.offer
+    row = step.row + step.offer.rows
+    column = step.column + step.offer.columns
+  }
+}
