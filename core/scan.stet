@@ -8,7 +8,7 @@ pub type Id = u32
 
 // A run of letters, digits and underscores, or else one visible character. `start` and `end` are
 // positions among its line's characters.
-pub data Word { id: Id, start: Size, end: Size }
+pub data Word { start: Size, end: Size }
 
 pub fn Word.size(self) -> Int { @end - @start }
 
@@ -19,6 +19,7 @@ pub data ScannedLine {
   offsets: List<Size>,   // The byte at which each character starts, and then the text's size.
   is_space: List<Bool>,  // For each character.
   words: List<Word>,
+  word_ids: List<Id>,
   visible_count: Size,
 }
 
@@ -46,16 +47,14 @@ pub fn Scanner.scan(edit self, text: Str) -> ScannedLine {
   for at, class in classes {
     end = at + 1
     if class is :word_part and classes.get(end) == :word_part { continue }
-    if class is not :space {
-      words.push(Word { id: @id_of(text[offsets[start]..offsets[end]]), start, end })
-    }
-
+    if class is not :space { words.push(Word { start, end }) }
     start = end
   }
 
+  word_ids = words.map(word => @id_of(text[offsets[word.start]..offsets[word.end]]))
   is_space = classes.map(class => class is :space)
   visible_count = words.sum(word => word.size())
-  ScannedLine { text, characters, offsets, is_space, words, visible_count }
+  ScannedLine { text, characters, offsets, is_space, words, word_ids, visible_count }
 }
 
 fn Scanner.id_of(edit self, text: Str) -> Id {

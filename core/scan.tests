@@ -35,10 +35,10 @@ test "ids are equal exactly when the text is" (first: Text, second: Text) {
     }
   }
 
-  for word in before.words {
-    for other in after.words {
+  for i, word in before.words {
+    for j, other in after.words {
       is_same = before.slice(word.start, word.end) == after.slice(other.start, other.end)
-      expect (word.id == other.id) == is_same
+      expect (before.word_ids[i] == after.word_ids[j]) == is_same
     }
   }
 }

@@ -1,0 +1,82 @@
+// Compares one old line with one new one, word by word.
+
+import ./matching
+import ./scan { ScannedLine }
+
+// Whether each character of the old line and of the new one has changed.
+pub data Marks { before: List<Bool>, after: List<Bool> }
+
+// Marks as few visible characters as it can.
+pub fn mark_changes(before: ScannedLine, after: ScannedLine) -> Marks {
+  var marks = Marks {
+    before: List.filled(before.characters.size, true),
+    after: List.filled(after.characters.size, true),
+  }
+
+  var gap_starts = (0, 0)
+  for (i, j) in kept_characters(before, after) {
+    marks.keep_spaces(before, after, gap_starts, (i, j))
+    marks.keep(i, j)
+    gap_starts = (i + 1, j + 1)
+  }
+
+  marks.keep_spaces(before, after, gap_starts, (before.characters.size, after.characters.size))
+  marks
+}
+
+// Returns how many visible characters of each line `mark_changes` leaves unmarked.
+pub fn kept_count(before: ScannedLine, after: ScannedLine) -> Int {
+  matching.best_total(before.word_ids, after.word_ids, (i, j) => kept_in_word(before, i, after, j))
+}
+
+// Returns the positions in both lines of each visible character that's kept.
+fn kept_characters(before: ScannedLine, after: ScannedLine) -> List<(Size, Size)> {
+  word_pairs = matching.best_pairs(before.word_ids, after.word_ids, (i, j) => {
+    kept_in_word(before, i, after, j)
+  })
+
+  var kept = List<(Size, Size)>()
+  for (i, j) in word_pairs {
+    for at in 0..before.words[i].size() {
+      kept.push((before.words[i].start + at, after.words[j].start + at))
+    }
+  }
+
+  kept
+}
+
+// Returns how many characters are kept if word `i` of the old line became word `j` of the new one.
+fn kept_in_word(before: ScannedLine, i: Size, after: ScannedLine, j: Size) -> Int {
+  if before.word_ids[i] == after.word_ids[j] { before.words[i].size() } else { 0 }
+}
+
+fn Marks.keep(edit self, i: Size, j: Size) {
+  @before[i] = false
+  @after[j] = false
+}
+
+// Keeps the spaces that both lines have at either end of a gap between kept characters. Those in
+// the middle stay marked, so that a changed phrase is one highlight.
+fn Marks.keep_spaces(
+  edit self,
+  before: ScannedLine,
+  after: ScannedLine,
+  starts: (Int, Int),
+  ends: (Int, Int),
+) {
+  room = min(ends.0 - starts.0, ends.1 - starts.1)
+  var head = 0
+  while head < room and is_same_space(before, starts.0 + head, after, starts.1 + head) {
+    @keep(starts.0 + head, starts.1 + head)
+    head += 1
+  }
+
+  for back in 1..=room - head {
+    if not is_same_space(before, ends.0 - back, after, ends.1 - back) { break }
+    @keep(ends.0 - back, ends.1 - back)
+  }
+}
+
+fn is_same_space(before: ScannedLine, i: Size, after: ScannedLine, j: Size) -> Bool {
+  before.is_space[i] and before.characters[i] == after.characters[j]
+}

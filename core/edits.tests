@@ -1,0 +1,60 @@
+import ./scan { Scanner }
+import ./spans
+
+fn bracketed(line: ScannedLine, marks: [Bool]) -> Text {
+  pieces = spans.from_marks(line, marks)
+  pieces.map(span => if span.is_highlighted { "[{span.text}]" } else { span.text }).join("")
+}
+
+// Takes two lines with their expected highlights in brackets.
+fn expect_marks(first: Str, second: Str) {
+  first_text = first.replace("[", "").replace("]", "")
+  second_text = second.replace("[", "").replace("]", "")
+  var scanner = Scanner()
+  before = scanner.scan(first_text)
+  after = scanner.scan(second_text)
+  marks = mark_changes(before, after)
+  expect (bracketed(before, marks.before), bracketed(after, marks.after)) == (first, second)
+}
+
+test "changed, added and removed words are highlighted" {
+  expect_marks("a [red] hat", "a [blue] hat")
+  expect_marks("a hat", "a [blue ]hat")
+  expect_marks("f(a[, b])", "f(a)")
+  expect_marks("[let] x = [1];", "[var] x = [2];")
+  expect_marks("", "[new]")
+  expect_marks("same", "same")
+}
+
+test "a changed phrase is one highlight" {
+  expect_marks("it was [very cold] outside", "it was [a bit warm] outside")
+}
+
+test "a long word is kept in preference to punctuation" {
+  expect_marks("[(), ]temperature", "temperature[ (),]")
+}
+
+test "changed spaces are highlighted" {
+  expect_marks("  x = 1", "  [  ]x = 1[ ]")
+  expect_marks("[\t]x=1", "[  ]x[ ]=[ ]1")
+  expect_marks("a[ ]b[\r\n]", "a[\u{a0}]b[\n]")
+  expect_marks(" ", " [ ]")
+}
+
+test "what's left plain is the same in both lines, and is counted" (first: Text, second: Text) {
+  var scanner = Scanner()
+  before = scanner.scan(first)
+  after = scanner.scan(second)
+  marks = mark_changes(before, after)
+  expect unmarked(before.characters, marks.before) == unmarked(after.characters, marks.after)
+  expect unmarked(before.is_space, marks.before).count(it => not it) == kept_count(before, after)
+}
+
+fn unmarked<T: Copy>(items: [T], marks: [Bool]) -> List<T> {
+  var kept = List<T>()
+  for at, item in items {
+    if not marks[at] { kept.push(item) }
+  }
+
+  kept
+}

@@ -1,0 +1,20 @@
+// Cuts a line into plain and highlighted spans.
+
+import ./scan { ScannedLine }
+
+// A piece of a line. It's never empty, and its neighbors differ from it in `is_highlighted`.
+pub data Span { text: Text, is_highlighted: Bool }
+
+// Makes a span of each run of characters that have the same mark.
+pub fn from_marks(line: ScannedLine, marks: [Bool]) -> List<Span> {
+  require marks.size == line.characters.size
+
+  var spans = List<Span>(), start = 0
+  for at, is_highlighted in marks {
+    if marks.get(at + 1) == is_highlighted { continue }
+    spans.push(Span { text: line.slice(start, at + 1), is_highlighted })
+    start = at + 1
+  }
+
+  spans
+}
