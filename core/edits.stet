@@ -1,4 +1,4 @@
-// Compares one old line with one new one, word by word.
+// Compares one old line with one new one, word by word, and narrows small changes to characters.
 
 import ./matching
 import ./scan { ScannedLine }
@@ -37,8 +37,14 @@ fn kept_characters(before: ScannedLine, after: ScannedLine) -> List<(Size, Size)
 
   var kept = List<(Size, Size)>()
   for (i, j) in word_pairs {
-    for at in 0..before.words[i].size() {
-      kept.push((before.words[i].start + at, after.words[j].start + at))
+    old_word = before.word_characters(i)
+    new_word = after.word_characters(j)
+    for (x, y) in matching.best_pairs(
+      old_word,
+      new_word,
+      (x, y) => Int(old_word[x] == new_word[y]),
+    ) {
+      kept.push((before.words[i].start + x, after.words[j].start + y))
     }
   }
 
@@ -47,7 +53,18 @@ fn kept_characters(before: ScannedLine, after: ScannedLine) -> List<(Size, Size)
 
 // Returns how many characters are kept if word `i` of the old line became word `j` of the new one.
 fn kept_in_word(before: ScannedLine, i: Size, after: ScannedLine, j: Size) -> Int {
-  if before.word_ids[i] == after.word_ids[j] { before.words[i].size() } else { 0 }
+  old_word = before.word_characters(i)
+  new_word = after.word_characters(j)
+  if before.word_ids[i] == after.word_ids[j] { return old_word.size }
+
+  shared = matching.best_total(old_word, new_word, (x, y) => Int(old_word[x] == new_word[y]))
+  if is_small_change(shared, old_word.size, new_word.size) { shared } else { 0 }
+}
+
+// A change is small if it keeps two thirds of the two words' characters. With fewer, the letters in
+// common tend to be chance ones, and the word is easier to read highlighted whole.
+fn is_small_change(kept: Int, old_size: Int, new_size: Int) -> Bool {
+  3 * (2 * kept) >= 2 * (old_size + new_size)
 }
 
 fn Marks.keep(edit self, i: Size, j: Size) {

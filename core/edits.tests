@@ -34,6 +34,28 @@ test "a long word is kept in preference to punctuation" {
   expect_marks("[(), ]temperature", "temperature[ (),]")
 }
 
+test "a small change inside a word is narrowed to characters" {
+  expect_marks("the colo[u]r red", "the color red")
+  expect_marks("user", "user[Name]")
+  expect_marks("[g]et_user_name_v[1]()", "[s]et_user_name_v[2]()")
+  expect_marks("[old] item", "[new] item[s]")
+}
+
+test "a word is highlighted whole if less than two thirds of it is kept" {
+  expect_marks("c[a]t", "c[u]t")
+  expect_marks("abcd[ef]", "abcd[xy]")
+  expect_marks("[abcdef]", "[abcdxyz]")
+  expect_marks("[10]", "[12]")
+}
+
+test "narrowing doesn't divide a character" {
+  expect_marks("caf[e]", "caf[e\u{301}]")
+  expect_marks("caf[é]", "caf[è]")
+  expect_marks("go [🇫🇷]", "go [🇫🇮]")
+  expect_marks("[👩\u{200d}💻]!", "[👩\u{200d}🚀]!")
+  expect_marks("今日は[晴れ]です", "今日は[雨]です")
+}
+
 test "changed spaces are highlighted" {
   expect_marks("  x = 1", "  [  ]x = 1[ ]")
   expect_marks("[\t]x=1", "[  ]x[ ]=[ ]1")

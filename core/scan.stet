@@ -86,3 +86,7 @@ fn is_written_without_spaces(c: Char) -> Bool {
 pub fn ScannedLine.slice(self, start: Size, end: Size) -> Str {
   @text[@offsets[start]..@offsets[end]]
 }
+
+pub fn ScannedLine.word_characters(self, word: Size) -> [Id] {
+  @characters[@words[word].start..@words[word].end]
+}
