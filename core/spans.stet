@@ -18,3 +18,8 @@ pub fn from_marks(line: ScannedLine, marks: [Bool]) -> List<Span> {
 
   spans
 }
+
+// Returns the spans of a line that has no highlights.
+pub fn plain(text: Str) -> List<Span> {
+  if text.is_empty() { [] } else { [Span { text, is_highlighted: false }] }
+}

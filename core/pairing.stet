@@ -1,0 +1,68 @@
+// Decides which old lines became which new ones.
+
+import ./align { Offer }
+import ./edits
+import ./scan { ScannedLine }
+
+pub type Percent = Int where 0 <= it <= 100
+
+// The lines from `start` up to but not including `end`, counting from 0.
+pub data LineRange { start: Size, end: Size } where start < end
+
+pub type PairingKind = unchanged | edited
+
+// Says that some removed lines became some added ones.
+pub data Pairing { kind: PairingKind, removed: LineRange, added: LineRange, similarity: Percent }
+
+// A pairing that could be chosen, and how many visible characters it would keep on each side.
+data Candidate { pairing: Pairing, kept: Int }
+
+// Returns the pairings, in order, that are worth the most in total.
+pub fn pair(removed: [ScannedLine], added: [ScannedLine], threshold: Percent) -> List<Pairing> {
+  steps = align.best_steps(removed.size, added.size, (row, column) => {
+    candidate_at(removed, added, row, column, threshold).map(candidate => candidate.offer())
+  })
+
+  steps.map(step => {
+    candidate = candidate_at(removed, added, step.row, step.column, threshold)
+      else panic("a step is only taken where there's a candidate")
+    candidate.pairing
+  })
+}
+
+// Returns the share of both lines' visible characters that's kept, if each keeps `kept` of them.
+pub fn similarity(kept: Int, before: ScannedLine, after: ScannedLine) -> Percent {
+  visible = before.visible_count + after.visible_count
+  if visible == 0 { 100 } else { 100 * (2 * kept) / visible }
+}
+
+fn candidate_at(
+  removed: [ScannedLine],
+  added: [ScannedLine],
+  row: Size,
+  column: Size,
+  threshold: Percent,
+) -> Candidate? {
+  before = removed[row]
+  after = added[column]
+  kept = edits.kept_count(before, after)
+  percent = similarity(kept, before, after)
+  if percent < threshold { return none }
+
+  pairing = Pairing {
+    kind: if before.text == after.text { :unchanged } else { :edited },
+    removed: LineRange { start: row, end: row + 1 },
+    added: LineRange { start: column, end: column + 1 },
+    similarity: percent,
+  }
+
+  Candidate { pairing, kept }
+}
+
+// Weighing by size keeps a few braces from displacing a real edit, and weighing by similarity picks
+// the closer of two lines that keep as much. The small bonus lets blank lines be paired, and favors
+// an exact copy over one with other spacing.
+fn Candidate.offer(self) -> Offer {
+  bonus = if @pairing.kind is :unchanged { 2 } else { 1 }
+  Offer { gain: @kept * @pairing.similarity + bonus }
+}
