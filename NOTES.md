@@ -13,4 +13,4 @@ SPEC.md leaves these open. Each has the answer that the package gives today.
 3. Pairings never cross, and no line is in two of them.
 4. Lines less alike than my threshold stay unpaired.
 5. No change is hidden: what's left plain in an edited line is the same, in the same order, as what's left plain in its partner.
-6. Lines are called split or joined only if nothing changed but the line breaks and the spaces around them.
+6. Lines are called split or joined only if nothing changed but the line breaks and the spaces at the ends of lines.

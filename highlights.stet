@@ -8,7 +8,8 @@ pub module
 
 import ./core/edits
 import ./core/pairing
-import ./core/scan { Scanner }
+import ./core/reflow
+import ./core/scan { ScannedLine, Scanner }
 import ./core/spans
 
 pub type Percent = pairing.Percent
@@ -37,13 +38,37 @@ pub fn compare(removed: [Str], added: [Str], threshold: Percent = default_thresh
   var old_lines = removed.map(text => Line { spans: spans.plain(text) })
   var new_lines = added.map(text => Line { spans: spans.plain(text) })
   for each in pairings {
-    (i, j) = (each.removed.start, each.added.start)
-    marks = edits.mark_changes(before[i], after[j])
-    old_lines[i] = Line { spans: spans.from_marks(before[i], marks.before) }
-    new_lines[j] = Line { spans: spans.from_marks(after[j], marks.after) }
+    old_run = before[each.removed.start..each.removed.end]
+    new_run = after[each.added.start..each.added.end]
+    (old_marks, new_marks) = marks_of(each.kind, old_run, new_run)
+    highlight(edit old_lines[each.removed.start..each.removed.end], old_run, old_marks)
+    highlight(edit new_lines[each.added.start..each.added.end], new_run, new_marks)
   }
 
   Comparison { removed: old_lines, added: new_lines, pairings }
+}
+
+// Says which characters to highlight, in each old line and each new line of one pairing.
+fn marks_of(
+  kind: PairingKind,
+  before: [ScannedLine],
+  after: [ScannedLine],
+) -> (List<List<Bool>>, List<List<Bool>>) {
+  match kind {
+    :unchanged | :edited => {
+      marks = edits.mark_changes(before[0], after[0])
+      ([marks.before], [marks.after])
+    }
+    :split | :joined | :rewrapped => {
+      (reflow.mark_margins(before, after), reflow.mark_margins(after, before))
+    }
+  }
+}
+
+fn highlight(edit lines: [Line], scanned: [ScannedLine], marks: [List<Bool>]) {
+  for at, line in scanned {
+    lines[at] = Line { spans: spans.from_marks(line, marks[at]) }
+  }
 }
 
 // Returns the share of two lines' visible characters that would be left plain if they were paired,

@@ -77,3 +77,51 @@ test "either side may be empty, and so may a line" {
   expect compare([], [""]).added == [Line { spans: [] }]
   expect bracketed(compare([""], ["  "]).added) == ["[  ]"]
 }
+
+// Describes each pairing, as in "split 0..1 0..2".
+fn pairings_of(removed: [Str], added: [Str]) -> List<Text> {
+  compare(removed, added).pairings.map(each => {
+    "{each.kind.name} {each.removed.start}..{each.removed.end} {each.added.start}..{each.added.end}"
+  })
+}
+
+test "a line that was only split or joined is noticed, and isn't highlighted" {
+  whole: List<Str> = ["  send(message, now)"]
+  pieces: List<Str> = ["  send(", "    message,  ", "", "    now", "  )"]
+  expect pairings_of(whole, pieces) == ["split 0..1 0..5"]
+  expect pairings_of(pieces, whole) == ["joined 0..5 0..1"]
+
+  comparison = compare(whole, pieces, threshold: 100)
+  expect comparison.pairings.map(each => each.similarity) == [100]
+  expect bracketed(comparison.removed).join("|") == whole.join("|")
+  expect bracketed(comparison.added).join("|") == pieces.join("|")
+}
+
+test "a line may be split inside a word, but not inside a character" {
+  expect pairings_of(["abcdef"], ["abc", "def"]) == ["split 0..1 0..2"]
+  expect pairings_of(["cafe\u{301}"], ["cafe", "\u{301}"]) == ["edited 0..1 0..1"]
+}
+
+test "a rewrapped paragraph ends where the breaks agree again" {
+  expect pairings_of(["one two", "three four", "five six"], ["one", "two three", "four", "five 6"])
+    == ["rewrapped 0..2 0..3", "edited 2..3 3..4"]
+}
+
+test "splits and joins keep their place among edits" {
+  removed: List<Str> = ["x = 1", "if a", "then b", "gone", "call(c, d)"]
+  added: List<Str> = ["x = 2", "if a then b", "", "call(c,", "d)", ""]
+  expect pairings_of(removed, added) == ["edited 0..1 0..1", "joined 1..3 1..2", "split 4..5 3..5"]
+}
+
+test "a split with any other change isn't called a split" {
+  expect pairings_of(["he is not able to"], ["he is notable", "to"]) == ["edited 0..1 0..1"]
+  expect pairings_of(["send(message, b)"], ["send(message,", "b,)"]) == ["edited 0..1 0..1"]
+  expect pairings_of(["send(message, b)"], ["send(message,"]) == ["edited 0..1 0..1"]
+}
+
+test "a split line's change of indentation is still highlighted" {
+  comparison = compare(["  f(a, b) "], ["    f(a,", "      b)"])
+  expect comparison.pairings.map(each => each.kind) == [:split]
+  expect bracketed(comparison.removed) == ["  f(a, b)[ ]"]
+  expect bracketed(comparison.added) == ["  [  ]f(a,", "      b)"]
+}

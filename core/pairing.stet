@@ -2,6 +2,7 @@
 
 import ./align { Offer }
 import ./edits
+import ./reflow { Reflow }
 import ./scan { ScannedLine }
 
 pub type Percent = Int where 0 <= it <= 100
@@ -9,7 +10,11 @@ pub type Percent = Int where 0 <= it <= 100
 // The lines from `start` up to but not including `end`, counting from 0.
 pub data LineRange { start: Size, end: Size } where start < end
 
-pub type PairingKind = unchanged | edited
+pub fn LineRange.size(self) -> Int { @end - @start }
+
+// The first two pair one line with one. The others only move line breaks: one line became several,
+// several became one, or several became several.
+pub type PairingKind = unchanged | edited | split | joined | rewrapped
 
 // Says that some removed lines became some added ones.
 pub data Pairing { kind: PairingKind, removed: LineRange, added: LineRange, similarity: Percent }
@@ -43,6 +48,18 @@ fn candidate_at(
   column: Size,
   threshold: Percent,
 ) -> Candidate? {
+  if reflow.at_start(removed[row..], added[column..]) is some(found) {
+    pairing = Pairing {
+      kind: kind_of(found),
+      removed: LineRange { start: row, end: row + found.removed_count },
+      added: LineRange { start: column, end: column + found.added_count },
+      similarity: 100,
+    }
+
+    kept = removed[row..pairing.removed.end].sum(line => line.visible_count)
+    return Candidate { pairing, kept }
+  }
+
   before = removed[row]
   after = added[column]
   kept = edits.kept_count(before, after)
@@ -59,10 +76,21 @@ fn candidate_at(
   Candidate { pairing, kept }
 }
 
+fn kind_of(found: Reflow) -> PairingKind {
+  if found.removed_count == 1 {
+    :split
+  } else if found.added_count == 1 {
+    :joined
+  } else {
+    :rewrapped
+  }
+}
+
 // Weighing by size keeps a few braces from displacing a real edit, and weighing by similarity picks
 // the closer of two lines that keep as much. The small bonus lets blank lines be paired, and favors
 // an exact copy over one with other spacing.
 fn Candidate.offer(self) -> Offer {
   bonus = if @pairing.kind is :unchanged { 2 } else { 1 }
-  Offer { gain: @kept * @pairing.similarity + bonus }
+  gain = @kept * @pairing.similarity + bonus
+  Offer { gain, rows: @pairing.removed.size(), columns: @pairing.added.size() }
 }

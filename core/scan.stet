@@ -90,3 +90,13 @@ pub fn ScannedLine.slice(self, start: Size, end: Size) -> Str {
 pub fn ScannedLine.word_characters(self, word: Size) -> [Id] {
   @characters[@words[word].start..@words[word].end]
 }
+
+pub fn ScannedLine.is_blank(self) -> Bool { @words.is_empty() }
+
+// The positions of the first visible character, and just after the last. Both are 0 in a blank
+// line.
+pub fn ScannedLine.text_start(self) -> Size { @words.first()?.start else 0 }
+pub fn ScannedLine.text_end(self) -> Size { @words.last()?.end else 0 }
+
+pub fn ScannedLine.leading_spaces(self) -> [Id] { @characters[..@text_start()] }
+pub fn ScannedLine.trailing_spaces(self) -> [Id] { @characters[@text_end()..] }
