@@ -1,0 +1,126 @@
+// Slow, plain versions of the package's definitions. They call nothing of the package's.
+
+import unicode
+
+pub fn characters_of(text: Str) -> List<Text> { unicode.graphemes(text).map(each => "{each}") }
+
+pub fn is_space(character: Str) -> Bool { unicode.trim(character).is_empty() }
+
+pub fn visible_count(text: Str) -> Int { characters_of(text).count(each => not is_space(each)) }
+
+// This only knows the letters that the generated lines use.
+fn is_word_part(character: Str) -> Bool {
+  "abcdefghijklmnopqrstuvwxyz_0123456789".contains(character) or character == "e\u{301}"
+}
+
+fn words_of(text: Str) -> List<List<Text>> {
+  var words = List<List<Text>>(), is_in_word = false
+  for character in characters_of(text) {
+    if is_in_word and is_word_part(character) {
+      words[words.size - 1].push(character)
+    } else if not is_space(character) {
+      words.push([character])
+    }
+
+    is_in_word = is_word_part(character)
+  }
+
+  words
+}
+
+// The most that can be gained by matching items one to one, in order.
+fn best_matching(rows: Size, columns: Size, gain_of: fn(Size, Size) -> Int) -> Int {
+  var best = List.filled(rows + 1, List.filled(columns + 1, 0))
+  for i in 0..rows {
+    for j in 0..columns {
+      best[i + 1][j + 1] = max(best[i][j] + gain_of(i, j), max(best[i][j + 1], best[i + 1][j]))
+    }
+  }
+
+  best[rows][columns]
+}
+
+// The most visible characters of each line that can be left plain.
+pub fn kept_count(removed: Str, added: Str) -> Int {
+  before = words_of(removed)
+  after = words_of(added)
+  best_matching(before.size, after.size, (i, j) => {
+    shared =
+      best_matching(before[i].size, after[j].size, (x, y) => Int(before[i][x] == after[j][y]))
+    if 3 * shared >= before[i].size + after[j].size { shared } else { 0 }
+  })
+}
+
+pub fn similarity(removed: Str, added: Str) -> Int {
+  visible = visible_count(removed) + visible_count(added)
+  if visible == 0 { 100 } else { 200 * kept_count(removed, added) / visible }
+}
+
+// Lists the visible characters, each with the spaces before it, or with none if it starts a line.
+fn spaced_characters(lines: [Str]) -> List<(Text, Text?)> {
+  var spaced = List<(Text, Text?)>()
+  for line in lines {
+    var spaces: Text? = none
+    for character in characters_of(line) {
+      if is_space(character) {
+        spaces = spaces.map(text => text + character)
+      } else {
+        spaced.push((character, spaces))
+        spaces = ""
+      }
+    }
+  }
+
+  spaced
+}
+
+// Whether two runs of lines differ only in their breaks, and in the spaces at the ends of lines.
+pub fn is_reflow(removed: [Str], added: [Str]) -> Bool {
+  ends = [removed[0], removed[removed.size - 1], added[0], added[added.size - 1]]
+  if removed.size + added.size == 2 or ends.any(line => is_space(line)) { return false }
+
+  before = spaced_characters(removed)
+  after = spaced_characters(added)
+  if before.size != after.size { return false }
+  for at, (character, spaces) in before {
+    (other, other_spaces) = after[at]
+    if character != other { return false }
+    if spaces is not none and other_spaces is not none and spaces != other_spaces { return false }
+  }
+
+  true
+}
+
+// What it's worth to pair two runs of lines, or 0 if they're too unlike.
+pub fn worth(removed: [Str], added: [Str], threshold: Int) -> Int {
+  if is_reflow(removed, added) { return 100 * removed.sum(line => visible_count(line)) + 1 }
+  percent = similarity(removed[0], added[0])
+  if percent < threshold { return 0 }
+  kept_count(removed[0], added[0]) * percent + if removed[0] == added[0] { 2 } else { 1 }
+}
+
+// The sizes of the shortest reflow at the start of two lists, or else one line of each.
+fn first_runs(removed: [Str], added: [Str]) -> (Int, Int) {
+  if spaced_characters(removed[..1]).size == spaced_characters(added[..1]).size { return (1, 1) }
+  for rows in 1..=removed.size {
+    for columns in 1..=added.size {
+      if is_reflow(removed[..rows], added[..columns]) { return (rows, columns) }
+    }
+  }
+
+  (1, 1)
+}
+
+// The most that any pairings which don't cross are worth.
+pub fn best_worth(removed: [Str], added: [Str], threshold: Int) -> Int {
+  var best = List.filled(removed.size + 1, List.filled(added.size + 1, 0))
+  for i in reverse 0..removed.size {
+    for j in reverse 0..added.size {
+      (rows, columns) = first_runs(removed[i..], added[j..])
+      paired = worth(removed[i..i + rows], added[j..j + columns], threshold)
+      best[i][j] = max(paired + best[i + rows][j + columns], max(best[i + 1][j], best[i][j + 1]))
+    }
+  }
+
+  best[0][0]
+}

@@ -1,0 +1,162 @@
+// Checks the rules in NOTES.md on generated blocks, as a user of the package.
+
+import highlights { Comparison, Line, Percent }
+import random
+import unicode
+import ./model
+
+// There are few of these, so that lines are often alike, and they include near misses.
+const pieces: List<Text> = [
+  "a",
+  "ab",
+  "item",
+  "items",
+  "e",
+  "e\u{301}",
+  "_1",
+  "(",
+  ",",
+  "雨",
+  "🇫🇷",
+  "🇫🇮",
+  "👩\u{200d}💻",
+  " ",
+  " ",
+  " ",
+  "  ",
+  "\t",
+  "\u{a0}",
+  "\n",
+  "\n",
+  "\n",
+]
+
+// Returns a text of a few lines, and a copy in which some pieces, or only some breaks, have
+// changed.
+fn edited_texts(seed: u64, size: Size) -> (Text, Text) {
+  var rng = random.new(seed), before = "", after = ""
+  edit_odds = 2 + rng.below(30)
+  for _ in 0..size {
+    piece = pieces[rng.below(pieces.size)]
+    other = pieces[rng.below(pieces.size)]
+    before.add(piece)
+    if rng.below(edit_odds) == 0 {
+      after.add([other, piece + other, ""][rng.below(3)])
+    } else if rng.below(12) == 0 {
+      after.add(if piece == "\n" { " " } else { piece + "\n " })
+    } else {
+      after.add(piece)
+    }
+  }
+
+  (before, after)
+}
+
+fn plain_text(line: Line) -> Text {
+  line.spans.filter(span => not span.is_highlighted).map(span => span.text).join("")
+}
+
+fn check_spans(lines: [Line], texts: [Str]) {
+  expect lines.size == texts.size
+  for at, line in lines {
+    expect line.spans.map(span => span.text).join("") == texts[at]
+    expect line.spans.flat_map(span => model.characters_of(span.text))
+      == model.characters_of(texts[at])
+    for i, span in line.spans {
+      expect not span.text.is_empty()
+      if i > 0 {
+        expect span.is_highlighted != line.spans[i - 1].is_highlighted
+      }
+    }
+  }
+}
+
+fn check_unpaired(lines: [Line]) {
+  expect lines.all(line => line.spans.all(span => not span.is_highlighted))
+}
+
+fn check_rules(comparison: Comparison, removed: [Str], added: [Str], threshold: Percent) {
+  check_spans(comparison.removed, removed)
+  check_spans(comparison.added, added)
+
+  var old_end = 0, new_end = 0
+  for pairing in comparison.pairings {
+    expect pairing.removed.start >= old_end and pairing.added.start >= new_end
+    check_unpaired(comparison.removed[old_end..pairing.removed.start])
+    check_unpaired(comparison.added[new_end..pairing.added.start])
+    old_end = pairing.removed.end
+    new_end = pairing.added.end
+
+    before = removed[pairing.removed.start..old_end]
+    after = added[pairing.added.start..new_end]
+    expect pairing.similarity >= threshold
+    expect pairing.kind == match (before.size, after.size) {
+      (1, 1) => if before[0] == after[0] { :unchanged } else { :edited }
+      (1, _) => :split
+      (_, 1) => :joined
+      else => :rewrapped
+    }
+
+    old_lines = comparison.removed[pairing.removed.start..old_end]
+    new_lines = comparison.added[pairing.added.start..new_end]
+    if pairing.kind is :unchanged | :edited {
+      expect plain_text(old_lines[0]) == plain_text(new_lines[0])
+    } else {
+      expect model.is_reflow(before, after)
+    }
+
+    // The similarity is what the reader sees.
+    visible = before.sum(model.visible_count) + after.sum(model.visible_count)
+    plain = old_lines.sum(visible_plain_count) + new_lines.sum(visible_plain_count)
+    expect pairing.similarity == if visible == 0 { 100 } else { 100 * plain / visible }
+  }
+
+  check_unpaired(comparison.removed[old_end..])
+  check_unpaired(comparison.added[new_end..])
+}
+
+fn visible_plain_count(line: Line) -> Int {
+  line.spans.sum(span => if span.is_highlighted { 0 } else { model.visible_count(span.text) })
+}
+
+test "the rules hold for any text" (removed: List<Text>, added: List<Text>, threshold: Percent) {
+  check_rules(highlights.compare(removed, added, threshold), removed, added, threshold)
+}
+
+test "the rules hold for edited blocks, whose pairings are the best there are" (
+  seed: u64,
+  threshold: Percent,
+) {
+  (before, after) = edited_texts(seed, 30)
+  (removed, added) = (before.lines(), after.lines())
+  comparison = highlights.compare(removed, added, threshold)
+  check_rules(comparison, removed, added, threshold)
+
+  total = comparison.pairings.sum(each => {
+    model.worth(
+      removed[each.removed.start..each.removed.end],
+      added[each.added.start..each.added.end],
+      threshold,
+    )
+  })
+
+  expect total == model.best_worth(removed, added, threshold)
+}
+
+test "similarity agrees with the model, in both directions" (seed: u64) {
+  (before, after) = edited_texts(seed, 20)
+  expect highlights.similarity(before, after) == model.similarity(before, after)
+  expect highlights.similarity(after, before) == model.similarity(before, after)
+}
+
+test "the generated blocks have every kind of pairing" {
+  var kinds = Set<Text>()
+  for seed in 0..30 {
+    (before, after) = edited_texts(u64(seed), 30)
+    for each in highlights.compare(before.lines(), after.lines()).pairings {
+      kinds.add(each.kind.name)
+    }
+  }
+
+  expect kinds.size == highlights.PairingKind.all.size
+}
