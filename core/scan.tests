@@ -26,19 +26,15 @@ test "accents, flags and joined emoji stay whole" {
 test "spaces aren't counted as visible" { expect scanned("  a bc\t").visible_count == 3 }
 
 test "ids are equal exactly when the text is" (first: Text, second: Text) {
-  var scanner = Scanner()
-  before = scanner.scan(first)
-  after = scanner.scan(second)
-  for i, id in before.characters {
-    for j, other in after.characters {
-      expect (id == other) == (before.slice(i, i + 1) == after.slice(j, j + 1))
+  var scanner = Scanner(), pairs = List<(Id, Text)>()
+  for line in [scanner.scan(first), scanner.scan(second)] {
+    for at, id in line.characters { pairs.push((id, "{line.slice(at, at + 1)}")) }
+    for at, word in line.words {
+      pairs.push((line.word_ids[at], "{line.slice(word.start, word.end)}"))
     }
   }
 
-  for i, word in before.words {
-    for j, other in after.words {
-      is_same = before.slice(word.start, word.end) == after.slice(other.start, other.end)
-      expect (before.word_ids[i] == after.word_ids[j]) == is_same
-    }
-  }
+  distinct = Set.of(pairs).size
+  expect Set.of(pairs.map(pair => pair.0)).size == distinct
+  expect Set.of(pairs.map(pair => pair.1)).size == distinct
 }
