@@ -1,0 +1,68 @@
+// Times the package on blocks of several shapes. Each argument is a size, such as 1000.
+
+import highlights
+import random
+
+fn random_word(edit rng: random.Rng, size: Size) -> Text {
+  var word = ""
+  for _ in 0..size { word.push_char(Char(u8(97 + rng.below(26)))) }
+  word
+}
+
+// Lines of `width` words each, from a vocabulary in which some words are far commoner than others.
+fn random_lines(edit rng: random.Rng, count: Size, width: Size) -> List<Text> {
+  var words_rng = random.new(0)
+  vocabulary = List.filled_by(5000, at => random_word(edit words_rng, 2 + at % 8))
+  List.filled_by(count, _ => {
+    List.filled_by(width, _ => vocabulary[rng.below(1 + rng.below(1 + rng.below(5000)))]).join(" ")
+  })
+}
+
+// Changes about one word in eight.
+fn edited(edit rng: random.Rng, lines: [Text]) -> List<Text> {
+  lines.map(
+    line => line.words().map(word => if rng.below(8) == 0 { "{word}s" } else { "{word}" }).join(" ")
+  )
+}
+
+fn time(name: Str, removed: [Str], added: [Str]) {
+  start = Clock.monotonic()
+  pairings = highlights.compare(removed, added).pairings.size
+  Console.print(
+    "  {name.pad_end(28)}{"{pairings}".pad_start(7)} pairings in {Clock.monotonic() - start}"
+  )
+}
+
+fn time_shapes(size: Size) {
+  var rng = random.new(1)
+  lines = random_lines(edit rng, size, 10)
+  others = random_lines(edit rng, size, 10)
+  time("edited lines", lines, edited(edit rng, lines))
+  time("unrelated lines", lines, others)
+  time("edits after new lines", lines, others + edited(edit rng, lines))
+  time("all joined", lines, [lines.join(" ")])
+  time("one long line", [lines.join(" ")], [edited(edit rng, lines).join(" ")])
+  time("one long word", [random_word(edit rng, 60 * size)], [random_word(edit rng, 60 * size)])
+  time("repeated lines", List.filled(size, "x = f(a, b) + 1"), List.filled(size, "y = f(a, b) + 2"))
+
+  hashes = List.filled_by(2 * size, _ => "hash: {random_word(edit rng, 64)}")
+  time("lines of hashes", hashes[..size], hashes[size..])
+
+  paragraphs = random_lines(edit rng, size / 20, 200)
+  time("edited paragraphs", paragraphs, edited(edit rng, paragraphs))
+  time("unrelated paragraphs", paragraphs, random_lines(edit rng, size / 20, 200))
+}
+
+fn main() -> u8 {
+  for argument in Env.args() {
+    size = Size.of(argument.to_int() else -1) else {
+      Log.line("each argument has to be a number of lines")
+      return 2
+    }
+
+    Console.print("{size} lines of 10 words, or as much text in another shape")
+    time_shapes(size)
+  }
+
+  0
+}
