@@ -6,6 +6,7 @@
 
 pub module
 
+import ./core/corridor
 import ./core/edits
 import ./core/pairing
 import ./core/reflow
@@ -13,6 +14,7 @@ import ./core/scan { ScannedLine, Scanner }
 import ./core/spans
 
 pub type Percent = pairing.Percent
+pub type Reach = corridor.Reach
 pub type LineRange = pairing.LineRange
 pub type PairingKind = pairing.PairingKind
 pub type Pairing = pairing.Pairing
@@ -26,21 +28,31 @@ pub data Line { spans: List<Span> }
 pub data Comparison { removed: List<Line>, added: List<Line>, pairings: List<Pairing> }
 
 pub const default_threshold: Percent = 50
+pub const default_reach: Reach = 64
 
 // Compares the lines that a block lost with those that it gained. Lines whose `similarity` is below
 // `threshold` are never paired.
-pub fn compare(removed: [Str], added: [Str], threshold: Percent = default_threshold) -> Comparison {
+//
+// If both sides have more than `reach` lines, a line is only tried with those within about `reach`
+// of where a quick diff puts it. The same goes for a line's words and a word's characters. A larger
+// `reach` takes longer, and may find more in common.
+pub fn compare(
+  removed: [Str],
+  added: [Str],
+  threshold: Percent = default_threshold,
+  reach: Reach = default_reach,
+) -> Comparison {
   var scanner = Scanner()
   before = removed.map(text => scanner.scan(text))
   after = added.map(text => scanner.scan(text))
-  pairings = pairing.pair(before, after, threshold)
+  pairings = pairing.pair(before, after, threshold, reach)
 
   var old_lines = removed.map(text => Line { spans: spans.plain(text) })
   var new_lines = added.map(text => Line { spans: spans.plain(text) })
   for each in pairings {
     old_run = before[each.removed.start..each.removed.end]
     new_run = after[each.added.start..each.added.end]
-    (old_marks, new_marks) = marks_of(each.kind, old_run, new_run)
+    (old_marks, new_marks) = marks_of(each.kind, old_run, new_run, reach)
     highlight(edit old_lines[each.removed.start..each.removed.end], old_run, old_marks)
     highlight(edit new_lines[each.added.start..each.added.end], new_run, new_marks)
   }
@@ -53,10 +65,11 @@ fn marks_of(
   kind: PairingKind,
   before: [ScannedLine],
   after: [ScannedLine],
+  reach: Reach,
 ) -> (List<List<Bool>>, List<List<Bool>>) {
   match kind {
     :unchanged | :edited => {
-      marks = edits.mark_changes(before[0], after[0])
+      marks = edits.mark_changes(before[0], after[0], reach)
       ([marks.before], [marks.after])
     }
     :split | :joined | :rewrapped => {
@@ -73,11 +86,11 @@ fn highlight(edit lines: [Line], scanned: [ScannedLine], marks: [List<Bool>]) {
 
 // Returns the share of two lines' visible characters that would be left plain if they were paired,
 // rounded down. Spaces don't count, so two blank lines are 100% alike.
-pub fn similarity(removed: Str, added: Str) -> Percent {
+pub fn similarity(removed: Str, added: Str, reach: Reach = default_reach) -> Percent {
   var scanner = Scanner()
   before = scanner.scan(removed)
   after = scanner.scan(added)
-  pairing.similarity(edits.kept_count(before, after), before, after)
+  pairing.similarity(edits.kept_count(before, after, reach), before, after)
 }
 
 // Returns the line with `open` before each highlight and `close` after it. Nothing is escaped, so

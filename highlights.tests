@@ -125,3 +125,18 @@ test "a split line's change of indentation is still highlighted" {
   expect bracketed(comparison.removed) == ["  f(a, b)[ ]"]
   expect bracketed(comparison.added) == ["  [  ]f(a,", "      b)"]
 }
+
+test "edits are found beyond the reach, after many new lines" {
+  removed = List.filled_by(40, at => "total_{at} = price_{at} * 2")
+  inserted = List.filled_by(100, at => "# note {at}")
+  added = inserted + List.filled_by(40, at => "total_{at} = price_{at} * 3")
+  expect starts(compare(removed, added, reach: 2)) == List.filled_by(40, at => (at, 100 + at))
+  expect starts(compare(added, removed, reach: 2)) == List.filled_by(40, at => (100 + at, at))
+}
+
+test "words are found beyond the reach, after many new words" {
+  shared = List.filled_by(40, at => "word{at}").join(" ")
+  inserted = "new ".repeat(100)
+  comparison = compare(["a {shared} b"], ["{inserted}{shared} c"], reach: 2)
+  expect bracketed(comparison.added) == ["[{inserted.trim()}] {shared} [c]"]
+}

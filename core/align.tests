@@ -3,19 +3,23 @@ type Extent = Int where 1 <= it <= 3
 type Gain = Int where 1 <= it <= 9
 data Listed { row: Small, column: Small, rows: Extent, columns: Extent, gain: Gain }
 
-fn listed_offer(listed: [Listed], rows: Size, columns: Size, row: Size, column: Size) -> Offer? {
+fn listed_offer(listed: [Listed], corridor: Corridor, row: Size, column: Size) -> Offer? {
   found = try listed.first_where(each => each.row == row and each.column == column)
-  if row + found.rows > rows or column + found.columns > columns { return none }
+  if row + found.rows > corridor.windows.size or column + found.columns > corridor.columns {
+    return none
+  }
+
   Offer { gain: found.gain, rows: found.rows, columns: found.columns }
 }
 
-// Tries every series of offers.
-fn plain_total(listed: [Listed], rows: Size, columns: Size, top: Size, left: Size) -> Int {
+// Tries every series of offers in the corridor.
+fn plain_total(listed: [Listed], corridor: Corridor, top: Size, left: Size) -> Int {
   var best = 0
-  for row in top..rows {
-    for column in left..columns {
-      offer = listed_offer(listed, rows, columns, row, column) else continue
-      rest = plain_total(listed, rows, columns, row + offer.rows, column + offer.columns)
+  for row in top..corridor.windows.size {
+    window = corridor.windows[row]
+    for column in max(left, window.start)..window.end {
+      offer = listed_offer(listed, corridor, row, column) else continue
+      rest = plain_total(listed, corridor, row + offer.rows, column + offer.columns)
       best = max(best, offer.gain + rest)
     }
   }
@@ -24,7 +28,7 @@ fn plain_total(listed: [Listed], rows: Size, columns: Size, top: Size, left: Siz
 }
 
 fn matches(before: Str, after: Str) -> List<(Int, Int)> {
-  steps = best_steps(before.size, after.size, (row, column) => {
+  steps = best_steps(Corridor(before.size, after.size, 9, () => []), (row, column) => {
     if before[row] == after[column] { Offer { gain: 1 } } else { none }
   })
 
@@ -42,16 +46,22 @@ test "a tie goes to the earlier item" {
   expect matches("aa", "a") == [(0, 0)]
 }
 
-test "no series of offers is worth more" (listed: List<Listed>, rows: Small, columns: Small) {
-  steps = best_steps(rows, columns, (i, j) => listed_offer(listed, rows, columns, i, j))
-  total = best_total(rows, columns, (i, j) => listed_offer(listed, rows, columns, i, j))
-  expect total == plain_total(listed, rows, columns, 0, 0)
+test "no series of offers is worth more" (
+  listed: List<Listed>,
+  rows: Small,
+  columns: Small,
+  reach: Small,
+) {
+  corridor = Corridor(rows, columns, reach + 1, () => [])
+  steps = best_steps(corridor, (i, j) => listed_offer(listed, corridor, i, j))
+  total = best_total(corridor, (i, j) => listed_offer(listed, corridor, i, j))
+  expect total == plain_total(listed, corridor, 0, 0)
   expect steps.sum(step => step.offer.gain) == total
 
   var row = 0, column = 0
   for step in steps {
     expect step.row >= row and step.column >= column
-    expect listed_offer(listed, rows, columns, step.row, step.column) == step.offer
+    expect listed_offer(listed, corridor, step.row, step.column) == step.offer
     row = step.row + step.offer.rows
     column = step.column + step.offer.columns
   }

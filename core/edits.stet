@@ -1,5 +1,6 @@
 // Compares one old line with one new one, word by word, and narrows small changes to characters.
 
+import ./corridor { Reach }
 import ./matching
 import ./scan { ScannedLine }
 
@@ -7,14 +8,14 @@ import ./scan { ScannedLine }
 pub data Marks { before: List<Bool>, after: List<Bool> }
 
 // Marks as few visible characters as it can.
-pub fn mark_changes(before: ScannedLine, after: ScannedLine) -> Marks {
+pub fn mark_changes(before: ScannedLine, after: ScannedLine, reach: Reach) -> Marks {
   var marks = Marks {
     before: List.filled(before.characters.size, true),
     after: List.filled(after.characters.size, true),
   }
 
   var gap_starts = (0, 0)
-  for (i, j) in kept_characters(before, after) {
+  for (i, j) in kept_characters(before, after, reach) {
     marks.keep_spaces(before, after, gap_starts, (i, j))
     marks.keep(i, j)
     gap_starts = (i + 1, j + 1)
@@ -25,25 +26,28 @@ pub fn mark_changes(before: ScannedLine, after: ScannedLine) -> Marks {
 }
 
 // Returns how many visible characters of each line `mark_changes` leaves unmarked.
-pub fn kept_count(before: ScannedLine, after: ScannedLine) -> Int {
-  matching.best_total(before.word_ids, after.word_ids, (i, j) => kept_in_word(before, i, after, j))
+pub fn kept_count(before: ScannedLine, after: ScannedLine, reach: Reach) -> Int {
+  matching.best_total(
+    before.word_ids,
+    after.word_ids,
+    reach,
+    (i, j) => kept_in_word(before, i, after, j, reach),
+  )
 }
 
 // Returns the positions in both lines of each visible character that's kept.
-fn kept_characters(before: ScannedLine, after: ScannedLine) -> List<(Size, Size)> {
-  word_pairs = matching.best_pairs(before.word_ids, after.word_ids, (i, j) => {
-    kept_in_word(before, i, after, j)
+fn kept_characters(before: ScannedLine, after: ScannedLine, reach: Reach) -> List<(Size, Size)> {
+  word_pairs = matching.best_pairs(before.word_ids, after.word_ids, reach, (i, j) => {
+    kept_in_word(before, i, after, j, reach)
   })
 
   var kept = List<(Size, Size)>()
   for (i, j) in word_pairs {
     old_word = before.word_characters(i)
     new_word = after.word_characters(j)
-    for (x, y) in matching.best_pairs(
-      old_word,
-      new_word,
-      (x, y) => Int(old_word[x] == new_word[y]),
-    ) {
+    pairs =
+      matching.best_pairs(old_word, new_word, reach, (x, y) => Int(old_word[x] == new_word[y]))
+    for (x, y) in pairs {
       kept.push((before.words[i].start + x, after.words[j].start + y))
     }
   }
@@ -52,12 +56,12 @@ fn kept_characters(before: ScannedLine, after: ScannedLine) -> List<(Size, Size)
 }
 
 // Returns how many characters are kept if word `i` of the old line became word `j` of the new one.
-fn kept_in_word(before: ScannedLine, i: Size, after: ScannedLine, j: Size) -> Int {
+fn kept_in_word(before: ScannedLine, i: Size, after: ScannedLine, j: Size, reach: Reach) -> Int {
   old_word = before.word_characters(i)
   new_word = after.word_characters(j)
   if before.word_ids[i] == after.word_ids[j] { return old_word.size }
 
-  shared = matching.best_total(old_word, new_word, (x, y) => Int(old_word[x] == new_word[y]))
+  shared = matching.best_total(old_word, new_word, reach, (x, y) => Int(old_word[x] == new_word[y]))
   if is_small_change(shared, old_word.size, new_word.size) { shared } else { 0 }
 }
 

@@ -1,6 +1,8 @@
 import ./scan { Scanner }
 import ./spans
 
+const reach = 64
+
 fn bracketed(line: ScannedLine, marks: [Bool]) -> Text {
   pieces = spans.from_marks(line, marks)
   pieces.map(span => if span.is_highlighted { "[{span.text}]" } else { span.text }).join("")
@@ -13,7 +15,7 @@ fn expect_marks(first: Str, second: Str) {
   var scanner = Scanner()
   before = scanner.scan(first_text)
   after = scanner.scan(second_text)
-  marks = mark_changes(before, after)
+  marks = mark_changes(before, after, reach)
   expect (bracketed(before, marks.before), bracketed(after, marks.after)) == (first, second)
 }
 
@@ -67,9 +69,10 @@ test "what's left plain is the same in both lines, and is counted" (first: Text,
   var scanner = Scanner()
   before = scanner.scan(first)
   after = scanner.scan(second)
-  marks = mark_changes(before, after)
+  marks = mark_changes(before, after, reach)
   expect unmarked(before.characters, marks.before) == unmarked(after.characters, marks.after)
-  expect unmarked(before.is_space, marks.before).count(it => not it) == kept_count(before, after)
+  expect unmarked(before.is_space, marks.before).count(it => not it)
+    == kept_count(before, after, reach)
 }
 
 fn unmarked<T: Copy>(items: [T], marks: [Bool]) -> List<T> {

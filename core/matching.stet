@@ -4,6 +4,7 @@
 // matched. An item must be worth at least as much with its equal as with any other.
 
 import ./align { Offer }
+import ./corridor { Corridor, Reach }
 import ./scan { Id }
 
 // How many items are equal at the start of both lists, and how many more at the end. A best
@@ -14,12 +15,13 @@ data Ends { head: Size, tail: Size }
 pub fn best_pairs(
   before: [Id],
   after: [Id],
+  reach: Reach,
   gain_of: pure fn(Size, Size) -> Int,
 ) -> List<(Size, Size)> {
   Ends { head, tail } = equal_ends(before, after)
-  steps = align.best_steps(before.size - head - tail, after.size - head - tail, (row, column) => {
-    offer_of(gain_of(head + row, head + column))
-  })
+  middle = corridor_of(before[head..before.size - tail], after[head..after.size - tail], reach)
+  steps =
+    align.best_steps(middle, (row, column) => { offer_of(gain_of(head + row, head + column)) })
 
   var pairs = List<(Size, Size)>()
   for at in 0..head { pairs.push((at, at)) }
@@ -29,14 +31,16 @@ pub fn best_pairs(
 }
 
 // Returns the total gain of `best_pairs`, with less work.
-pub fn best_total(before: [Id], after: [Id], gain_of: pure fn(Size, Size) -> Int) -> Int {
+pub fn best_total(
+  before: [Id],
+  after: [Id],
+  reach: Reach,
+  gain_of: pure fn(Size, Size) -> Int,
+) -> Int {
   Ends { head, tail } = equal_ends(before, after)
-  var total = align.best_total(
-    before.size - head - tail,
-    after.size - head - tail,
-    (row, column) => { offer_of(gain_of(head + row, head + column)) },
-  )
-
+  middle = corridor_of(before[head..before.size - tail], after[head..after.size - tail], reach)
+  var total =
+    align.best_total(middle, (row, column) => offer_of(gain_of(head + row, head + column)))
   for at in 0..head { total += gain_of(at, at) }
   for back in 1..=tail { total += gain_of(before.size - back, after.size - back) }
   total
@@ -51,6 +55,10 @@ fn equal_ends(before: [Id], after: [Id]) -> Ends {
   }
 
   Ends { head, tail }
+}
+
+fn corridor_of(before: [Id], after: [Id], reach: Reach) -> Corridor {
+  Corridor(before.size, after.size, reach, () => corridor.equal_items(before, after))
 }
 
 fn offer_of(gain: Int) -> Offer? {

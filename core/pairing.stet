@@ -1,6 +1,7 @@
 // Decides which old lines became which new ones.
 
 import ./align { Offer }
+import ./corridor { Corridor, Reach }
 import ./edits
 import ./reflow { Reflow }
 import ./scan { ScannedLine }
@@ -23,13 +24,19 @@ pub data Pairing { kind: PairingKind, removed: LineRange, added: LineRange, simi
 data Candidate { pairing: Pairing, kept: Int }
 
 // Returns the pairings, in order, that are worth the most in total.
-pub fn pair(removed: [ScannedLine], added: [ScannedLine], threshold: Percent) -> List<Pairing> {
-  steps = align.best_steps(removed.size, added.size, (row, column) => {
-    candidate_at(removed, added, row, column, threshold).map(candidate => candidate.offer())
+pub fn pair(
+  removed: [ScannedLine],
+  added: [ScannedLine],
+  threshold: Percent,
+  reach: Reach,
+) -> List<Pairing> {
+  nearby = Corridor(removed.size, added.size, reach, () => lines_sharing_words(removed, added))
+  steps = align.best_steps(nearby, (row, column) => {
+    candidate_at(removed, added, row, column, threshold, reach).map(candidate => candidate.offer())
   })
 
   steps.map(step => {
-    candidate = candidate_at(removed, added, step.row, step.column, threshold)
+    candidate = candidate_at(removed, added, step.row, step.column, threshold, reach)
       else panic("a step is only taken where there's a candidate")
     candidate.pairing
   })
@@ -41,12 +48,30 @@ pub fn similarity(kept: Int, before: ScannedLine, after: ScannedLine) -> Percent
   if visible == 0 { 100 } else { 100 * (2 * kept) / visible }
 }
 
+// Runs a quick diff on all the words of the block, and returns the lines of each one that it keeps.
+fn lines_sharing_words(removed: [ScannedLine], added: [ScannedLine]) -> List<(Size, Size)> {
+  old_lines = line_of_each_word(removed)
+  new_lines = line_of_each_word(added)
+  shared = corridor.equal_items(
+    removed.flat_map(line => line.word_ids),
+    added.flat_map(line => line.word_ids),
+  )
+  shared.map(((i, j)) => (old_lines[i], new_lines[j]))
+}
+
+fn line_of_each_word(lines: [ScannedLine]) -> List<Size> {
+  var positions = List<Size>()
+  for at, line in lines { positions.grow_by(line.words.size, at) }
+  positions
+}
+
 fn candidate_at(
   removed: [ScannedLine],
   added: [ScannedLine],
   row: Size,
   column: Size,
   threshold: Percent,
+  reach: Reach,
 ) -> Candidate? {
   if reflow.at_start(removed[row..], added[column..]) is some(found) {
     pairing = Pairing {
@@ -62,7 +87,7 @@ fn candidate_at(
 
   before = removed[row]
   after = added[column]
-  kept = edits.kept_count(before, after)
+  kept = edits.kept_count(before, after, reach)
   percent = similarity(kept, before, after)
   if percent < threshold { return none }
 

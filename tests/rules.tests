@@ -160,3 +160,15 @@ test "the generated blocks have every kind of pairing" {
 
   expect kinds.size == highlights.PairingKind.all.size
 }
+
+type ShortReach = Int where 1 <= it <= 3
+
+test "the rules hold however short the reach is" (
+  seed: u64,
+  threshold: Percent,
+  reach: ShortReach,
+) {
+  (before, after) = edited_texts(seed, 80)
+  (removed, added) = (before.lines(), after.lines())
+  check_rules(highlights.compare(removed, added, threshold, reach), removed, added, threshold)
+}
