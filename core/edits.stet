@@ -2,7 +2,7 @@
 
 import ./corridor { Reach }
 import ./matching
-import ./scan { ScannedLine }
+import ./scan { Id, ScannedLine, Word }
 
 // Whether each character of the old line and of the new one has changed.
 pub data Marks { before: List<Bool>, after: List<Bool> }
@@ -56,13 +56,29 @@ fn kept_characters(before: ScannedLine, after: ScannedLine, reach: Reach) -> Lis
 }
 
 // Returns how many characters are kept if word `i` of the old line became word `j` of the new one.
-fn kept_in_word(before: ScannedLine, i: Size, after: ScannedLine, j: Size, reach: Reach) -> Int {
-  old_word = before.word_characters(i)
-  new_word = after.word_characters(j)
-  if before.word_ids[i] == after.word_ids[j] { return old_word.size }
+inline fn kept_in_word(
+  before: ScannedLine,
+  i: Size,
+  after: ScannedLine,
+  j: Size,
+  reach: Reach,
+) -> Int {
+  if not may_be_small_change(before.words[i], after.words[j]) { return 0 }
+  if before.word_ids[i] == after.word_ids[j] { return before.words[i].size() }
+  kept_by_narrowing(before.word_characters(i), after.word_characters(j), reach)
+}
 
+fn kept_by_narrowing(old_word: [Id], new_word: [Id], reach: Reach) -> Int {
   shared = matching.best_total(old_word, new_word, reach, (x, y) => Int(old_word[x] == new_word[y]))
   if is_small_change(shared, old_word.size, new_word.size) { shared } else { 0 }
+}
+
+// Rules out most pairs of words at once, since a letter that only one of them has can't be kept.
+fn may_be_small_change(old_word: Word, new_word: Word) -> Bool {
+  lost = (old_word.letters & ~new_word.letters).count_ones()
+  gained = (new_word.letters & ~old_word.letters).count_ones()
+  most_kept = min(old_word.size() - lost, new_word.size() - gained)
+  is_small_change(most_kept, old_word.size(), new_word.size())
 }
 
 // A change is small if it keeps two thirds of the two words' characters. With fewer, the letters in

@@ -87,6 +87,11 @@ fn candidate_at(
 
   before = removed[row]
   after = added[column]
+
+  // Lines of very different sizes can't be alike, and would be slow to compare.
+  most_kept = min(before.visible_count, after.visible_count)
+  if similarity(most_kept, before, after) < threshold { return none }
+
   kept = edits.kept_count(before, after, reach)
   percent = similarity(kept, before, after)
   if percent < threshold { return none }

@@ -8,7 +8,11 @@ pub type Id = u32
 
 // A run of letters, digits and underscores, or else one visible character. `start` and `end` are
 // positions among its line's characters.
-pub data Word { start: Size, end: Size }
+pub data Word {
+  start: Size,
+  end: Size,
+  letters: u64,  // Has a bit set for each of its characters. Different characters may share a bit.
+}
 
 pub fn Word.size(self) -> Int { @end - @start }
 
@@ -47,7 +51,10 @@ pub fn Scanner.scan(edit self, text: Str) -> ScannedLine {
   for at, class in classes {
     end = at + 1
     if class is :word_part and classes.get(end) == :word_part { continue }
-    if class is not :space { words.push(Word { start, end }) }
+    if class is not :space {
+      words.push(Word { start, end, letters: letters_of(characters[start..end]) })
+    }
+
     start = end
   }
 
@@ -60,6 +67,12 @@ pub fn Scanner.scan(edit self, text: Str) -> ScannedLine {
 fn Scanner.id_of(edit self, text: Str) -> Id {
   if text.bytes.decode_char(0) is some((only, size)) and size == text.size { return u32(only) }
   @ids.get_or_insert(text, u32(first_assigned_id + @ids.size))
+}
+
+fn letters_of(characters: [Id]) -> u64 {
+  var letters: u64 = 0
+  for id in characters { letters |= u64(1) << (id % 64) }
+  letters
 }
 
 fn class_of(character: Str) -> Class {
