@@ -103,3 +103,30 @@ pub fn Line.marked(self, open: Str, close: Str) -> Text {
 
   text
 }
+
+// One row of a side-by-side view, with the position of the line on each side that has one.
+pub data Row { removed: Size? = none, added: Size? = none, kind: PairingKind? = none }
+
+// Lays the block out side by side, with each line once and in order. The lines of a pairing start
+// on the same row. An unpaired line has a row to itself, with no `kind`, so that it isn't taken for
+// an edit of its neighbor.
+pub fn Comparison.rows(self) -> List<Row> {
+  var rows = List<Row>(), old_end = 0, new_end = 0
+  for each in @pairings {
+    for at in old_end..each.removed.start { rows.push(Row { removed: at }) }
+    for at in new_end..each.added.start { rows.push(Row { added: at }) }
+    for offset in 0..max(each.removed.size(), each.added.size()) {
+      rows.push(Row {
+        removed: each.removed.get(offset),
+        added: each.added.get(offset),
+        kind: each.kind,
+      })
+    }
+
+    (old_end, new_end) = (each.removed.end, each.added.end)
+  }
+
+  for at in old_end..@removed.size { rows.push(Row { removed: at }) }
+  for at in new_end..@added.size { rows.push(Row { added: at }) }
+  rows
+}

@@ -140,3 +140,14 @@ test "words are found beyond the reach, after many new words" {
   comparison = compare(["a {shared} b"], ["{inserted}{shared} c"], reach: 2)
   expect bracketed(comparison.added) == ["[{inserted.trim()}] {shared} [c]"]
 }
+
+test "side by side, only paired lines share a row" {
+  expect compare(["gone", "x = 1", "f(a, b)", "last"], ["new", "x = 2", "f(a,", "b)"]).rows() == [
+    Row { removed: 0 },
+    Row { added: 0 },
+    Row { removed: 1, added: 1, kind: :edited },
+    Row { removed: 2, added: 2, kind: :split },
+    Row { added: 3, kind: :split },
+    Row { removed: 3 },
+  ]
+}

@@ -13,6 +13,11 @@ pub data LineRange { start: Size, end: Size } where start < end
 
 pub fn LineRange.size(self) -> Int { @end - @start }
 
+// Returns the position of the range's line number `offset`, if it has that many.
+pub fn LineRange.get(self, offset: Size) -> Size? {
+  if offset < @size() { @start + offset } else { none }
+}
+
 // The first two pair one line with one. The others only move line breaks: one line became several,
 // several became one, or several became several.
 pub type PairingKind = unchanged | edited | split | joined | rewrapped

@@ -113,6 +113,10 @@ fn check_rules(comparison: Comparison, removed: [Str], added: [Str], threshold: 
 
   check_unpaired(comparison.removed[old_end..])
   check_unpaired(comparison.added[new_end..])
+
+  rows = comparison.rows()
+  expect rows.filter_map(row => row.removed) == List.filled_by(removed.size, at => at)
+  expect rows.filter_map(row => row.added) == List.filled_by(added.size, at => at)
 }
 
 fn visible_plain_count(line: Line) -> Int {

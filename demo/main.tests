@@ -1,0 +1,16 @@
+import system { FakeLog, FakeStdout }
+
+test "the demo prints the block side by side" {
+  var stdout = FakeStdout.new()
+  _ = with Console = edit stdout, Log = FakeLog.new() { main() }
+  expect stdout.out.utf8_lossy().trim_end() == """
+    added                                     | # Prices are in cents.
+    edited    total = sum(prices)             | total = sum(prices)[ + tax]
+    edited    colo[u]r = pick("[red]", theme) | color = pick("[green]", theme)
+    removed   debug_dump(state)               |
+    split     send(customer, receipt, total)  | send(customer,
+    split                                     |      receipt, total)
+    added                                     | audit.record(order)
+    unchanged return total                    | return total
+    """
+}
