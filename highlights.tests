@@ -1,3 +1,5 @@
+import random
+
 fn bracketed(lines: [Line]) -> List<Text> { lines.map(line => line.marked("[", "]")) }
 
 fn starts(comparison: Comparison) -> List<(Int, Int)> {
@@ -150,4 +152,20 @@ test "side by side, only paired lines share a row" {
     Row { added: 3, kind: :split },
     Row { removed: 3 },
   ]
+}
+
+test "edits are found after many new lines, even if no word is used only once" {
+  var rng = random.new(1)
+  lines = List.filled_by(600, _ => List.filled_by(8, _ => "{rng.below(60)}").join(" "))
+  removed = lines[..300]
+  added = lines[300..] + removed.map(line => line + " ;")
+  expect starts(compare(removed, added, threshold: 90, reach: 4))
+    == List.filled_by(300, at => (at, 300 + at))
+}
+
+test "edits are found after many new lines, even if no two words stay together" {
+  removed = List.filled_by(300, at => "setting_{at} = {at}")
+  added =
+    List.filled_by(300, at => "# note {at % 7}") + List.filled_by(300, at => "setting_{at}: {at},")
+  expect starts(compare(removed, added, reach: 4)) == List.filled_by(300, at => (at, 300 + at))
 }

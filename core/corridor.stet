@@ -40,9 +40,23 @@ pub fn Corridor.new(
   Corridor { windows, columns }
 }
 
-// Returns the positions of the items that a quick diff finds in both lists.
+// Returns the positions of the items that a quick diff finds in both lists. Among many changes,
+// that diff relies on what occurs only once. In repetitive text no single item does, and in heavily
+// edited text no run of them survives, so both are tried.
 pub fn equal_items(before: [Id], after: [Id]) -> List<(Size, Size)> {
-  diff.items(before, after).filter_map(change => if change is :same(i, j) { (i, j) } else { none })
+  by_item = unchanged(diff.items(before, after))
+  by_run = unchanged(diff.items(runs_of_three(before), runs_of_three(after)))
+
+  // An edit breaks three runs, so there are always fewer of them, but they seldom match by chance.
+  if 2 * by_run.size > by_item.size { by_run } else { by_item }
+}
+
+fn unchanged(changes: [diff.ItemChange]) -> List<(Size, Size)> {
+  changes.filter_map(change => if change is :same(i, j) { (i, j) } else { none })
+}
+
+fn runs_of_three(ids: [Id]) -> List<(Id, Id, Id)> {
+  List.filled_by(max(0, ids.size - 2), at => (ids[at], ids[at + 1], ids[at + 2]))
 }
 
 // Returns a column for each row, on straight lines from corner to corner by way of the anchors.
