@@ -11,35 +11,40 @@ pub data Offer { gain: Int, rows: Size = 1, columns: Size = 1 }
 // An offer that was taken, and the first items that it matches.
 pub data Step { row: Size, column: Size, offer: Offer }
 
-// Holds, for each cell of a corridor, the best total gain from the items at or after it.
-type Table {
-  windows: [Window],
-  columns: Size,
-  row_offsets: List<Int>,  // What to add to a column to get its cell's position in `totals`.
-  totals: List<Int>,
-}
+// If every offer is for one item on each side, only two rows of totals have to be kept, which saves
+// most of the memory that a very long line would take.
+pub type OfferSize = single | any_size
+
+// The best thing to do at a cell.
+type Move = skip_row | skip_column | take_offer
+
+// Has the best move at each cell of a corridor, and the total gain that it leads to. Adding a row's
+// offset to a column gives that cell's position.
+type Table { windows: [Window], offsets: List<Offsets>, moves: List<Move>, totals: List<Int> }
+
+data Offsets { in_moves: Int, in_totals: Int }
 
 // Returns the offers with the highest total gain that neither cross nor overlap, in order. In a
 // tie, earlier items are matched. `offer_at(row, column)` is the offer that starts at those items,
 // and is only asked about the cells in the corridor.
-pub fn best_steps(corridor: Corridor, offer_at: pure fn(Size, Size) -> Offer?) -> List<Step> {
-  totals = fill_table(corridor, offer_at)
+pub fn best_steps(
+  corridor: Corridor,
+  offer_size: OfferSize,
+  offer_at: pure fn(Size, Size) -> Offer?,
+) -> List<Step> {
+  best = fill_table(corridor, offer_size, offer_at)
   var steps = List<Step>(), row = 0, column = 0
   while row < corridor.windows.size {
-    window = corridor.windows[row]
-    column = max(column, window.start)
-    best = totals.at(row, column)
-    if column >= window.end {
-      row += 1
-    } else if offer_at(row, column) is some(offer)
-        and totals.with_offer(row, column, offer) == best {
-      steps.push(Step { row, column, offer })
-      row += offer.rows
-      column += offer.columns
-    } else if totals.at(row, column + 1) == best {
-      column += 1
-    } else {
-      row += 1
+    column = max(column, corridor.windows[row].start)
+    match best.move_at(row, column) {
+      :skip_row => row += 1
+      :skip_column => column += 1
+      :take_offer => {
+        offer = offer_at(row, column) else panic("the table only takes offers that were made")
+        steps.push(Step { row, column, offer })
+        row += offer.rows
+        column += offer.columns
+      }
     }
   }
 
@@ -47,61 +52,86 @@ pub fn best_steps(corridor: Corridor, offer_at: pure fn(Size, Size) -> Offer?) -
 }
 
 // Returns the total gain of `best_steps`, with less work.
-pub fn best_total(corridor: Corridor, offer_at: pure fn(Size, Size) -> Offer?) -> Int {
-  fill_table(corridor, offer_at).at(0, 0)
+pub fn best_total(
+  corridor: Corridor,
+  offer_size: OfferSize,
+  offer_at: pure fn(Size, Size) -> Offer?,
+) -> Int {
+  fill_table(corridor, offer_size, offer_at).total_at(0, 0)
 }
 
-fn fill_table(corridor: Corridor, offer_at: pure fn(Size, Size) -> Offer?) -> Table {
+fn fill_table(
+  corridor: Corridor,
+  offer_size: OfferSize,
+  offer_at: pure fn(Size, Size) -> Offer?,
+) -> Table {
   from corridor
 
-  var totals = Table(corridor)
+  var best = Table(corridor, offer_size)
   for row, window in reverse corridor.windows {
-    offset = totals.row_offsets[row]
-    var best = totals.at(row + 1, window.end)
-    totals.totals[offset + window.end] = best
+    offsets = best.offsets[row]
+    var total = best.total_at(row + 1, window.end)
+    best.totals[offsets.in_totals + window.end] = total
     for column in reverse window.start..window.end {
-      best = max(best, totals.at(row + 1, column))
+      below = best.total_at(row + 1, column)
+      var move: Move = if below > total { :skip_row } else { :skip_column }
+      total = max(total, below)
       if offer_at(row, column) is some(offer) {
-        best = max(best, totals.with_offer(row, column, offer))
+        if offer_size is :single and offer.rows + offer.columns > 2 {
+          panic("an offer is for too many items")
+        }
+
+        with_offer = offer.gain + best.total_at(row + offer.rows, column + offer.columns)
+        if with_offer >= total { (move, total) = (:take_offer, with_offer) }
       }
 
-      totals.totals[offset + column] = best
+      best.moves[offsets.in_moves + column] = move
+      best.totals[offsets.in_totals + column] = total
     }
   }
 
-  totals
+  best
 }
 
-// Each row has one more cell than its window, for when all of the window has been passed.
-fn Table.new(corridor: Corridor) -> Table {
-  var row_offsets = List.filled(corridor.windows.size, 0), size = 0
+// A row has one more total than its window has columns, for when all of those have been passed.
+fn Table.new(corridor: Corridor, offer_size: OfferSize) -> Table {
+  var offsets = List.filled(corridor.windows.size, Offsets { in_moves: 0, in_totals: 0 }), cells = 0
   for row, window in corridor.windows {
-    row_offsets[row] = size - window.start
-    size += window.end - window.start + 1
+    in_moves = cells - window.start
+    in_totals = match offer_size {
+      :single => (row % 2) * (corridor.columns + 1)
+      :any_size => in_moves + row
+    }
+
+    offsets[row] = Offsets { in_moves, in_totals }
+    cells += window.end - window.start
+  }
+
+  total_count = match offer_size {
+    :single => 2 * (corridor.columns + 1)
+    :any_size => cells + corridor.windows.size
   }
 
   Table {
     windows: corridor.windows,
-    columns: corridor.columns,
-    row_offsets,
-    totals: List.filled(size, 0),
+    offsets,
+    moves: List.filled(cells, Move.skip_row),
+    totals: List.filled(total_count, 0),
   }
 }
 
+fn Table.move_at(self, row: Size, column: Size) -> Move {
+  if column >= @windows[row].end { :skip_row } else { @moves[@offsets[row].in_moves + column] }
+}
+
 // From outside the corridor, items are skipped until it's reached.
-fn Table.at(self, row: Size, column: Size) -> Int {
+fn Table.total_at(self, row: Size, column: Size) -> Int {
   for next in row..@windows.size {
     window = @windows[next]
     if column <= window.end {
-      return @totals[@row_offsets[next] + max(column, window.start)]
+      return @totals[@offsets[next].in_totals + max(column, window.start)]
     }
   }
 
   0
-}
-
-fn Table.with_offer(self, row: Size, column: Size, offer: Offer) -> Int {
-  require row + offer.rows <= @windows.size, column + offer.columns <= @columns
-
-  offer.gain + @at(row + offer.rows, column + offer.columns)
 }

@@ -28,7 +28,7 @@ fn plain_total(listed: [Listed], corridor: Corridor, top: Size, left: Size) -> I
 }
 
 fn matches(before: Str, after: Str) -> List<(Int, Int)> {
-  steps = best_steps(Corridor(before.size, after.size, 9, () => []), (row, column) => {
+  steps = best_steps(Corridor(before.size, after.size, 9, () => []), :single, (row, column) => {
     if before[row] == after[column] { Offer { gain: 1 } } else { none }
   })
 
@@ -53,8 +53,8 @@ test "no series of offers is worth more" (
   reach: Small,
 ) {
   corridor = Corridor(rows, columns, reach + 1, () => [])
-  steps = best_steps(corridor, (i, j) => listed_offer(listed, corridor, i, j))
-  total = best_total(corridor, (i, j) => listed_offer(listed, corridor, i, j))
+  steps = best_steps(corridor, :any_size, (i, j) => listed_offer(listed, corridor, i, j))
+  total = best_total(corridor, :any_size, (i, j) => listed_offer(listed, corridor, i, j))
   expect total == plain_total(listed, corridor, 0, 0)
   expect steps.sum(step => step.offer.gain) == total
 
@@ -65,4 +65,16 @@ test "no series of offers is worth more" (
     row = step.row + step.offer.rows
     column = step.column + step.offer.columns
   }
+}
+
+test "two rows of totals are enough for single offers" (
+  listed: List<Listed>,
+  rows: Small,
+  columns: Small,
+  reach: Small,
+) {
+  flat = listed.map(each => Listed { ..each, rows: 1, columns: 1 })
+  corridor = Corridor(rows, columns, reach + 1, () => [])
+  expect best_steps(corridor, :single, (i, j) => listed_offer(flat, corridor, i, j))
+    == best_steps(corridor, :any_size, (i, j) => listed_offer(flat, corridor, i, j))
 }

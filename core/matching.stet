@@ -20,8 +20,9 @@ pub fn best_pairs(
 ) -> List<(Size, Size)> {
   Ends { head, tail } = equal_ends(before, after)
   middle = corridor_of(before[head..before.size - tail], after[head..after.size - tail], reach)
-  steps =
-    align.best_steps(middle, (row, column) => { offer_of(gain_of(head + row, head + column)) })
+  steps = align.best_steps(middle, :single, (row, column) => {
+    offer_of(gain_of(head + row, head + column))
+  })
 
   var pairs = List<(Size, Size)>()
   for at in 0..head { pairs.push((at, at)) }
@@ -40,7 +41,7 @@ pub fn best_total(
   Ends { head, tail } = equal_ends(before, after)
   middle = corridor_of(before[head..before.size - tail], after[head..after.size - tail], reach)
   var total =
-    align.best_total(middle, (row, column) => offer_of(gain_of(head + row, head + column)))
+    align.best_total(middle, :single, (row, column) => offer_of(gain_of(head + row, head + column)))
   for at in 0..head { total += gain_of(at, at) }
   for back in 1..=tail { total += gain_of(before.size - back, after.size - back) }
   total

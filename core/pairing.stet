@@ -36,7 +36,7 @@ pub fn pair(
   reach: Reach,
 ) -> List<Pairing> {
   nearby = Corridor(removed.size, added.size, reach, () => lines_sharing_words(removed, added))
-  steps = align.best_steps(nearby, (row, column) => {
+  steps = align.best_steps(nearby, :any_size, (row, column) => {
     candidate_at(removed, added, row, column, threshold, reach).map(candidate => candidate.offer())
   })
 
