@@ -32,6 +32,11 @@ test "a changed phrase is one highlight" {
   expect_marks("it was [very cold] outside", "it was [a bit warm] outside")
 }
 
+test "a word that could be matched in two places is kept beside the next one" {
+  expect_marks("(x) => y[,]", "[map(list, ](x) => y[)]")
+  expect_marks("a, b[;]", "a, [x, ]b[.]")
+}
+
 test "a long word is kept in preference to punctuation" {
   expect_marks("[(), ]temperature", "temperature[ (),]")
 }

@@ -28,6 +28,7 @@ pub fn best_pairs(
   for at in 0..head { pairs.push((at, at)) }
   for step in steps { pairs.push((head + step.row, head + step.column)) }
   for back in reverse 1..=tail { pairs.push((before.size - back, after.size - back)) }
+  attach_strays(edit pairs, before, after)
   pairs
 }
 
@@ -45,6 +46,19 @@ pub fn best_total(
   for at in 0..head { total += gain_of(at, at) }
   for back in 1..=tail { total += gain_of(before.size - back, after.size - back) }
   total
+}
+
+// In a tie the earliest item is matched, which can leave a bracket alone in the middle of a change.
+// This moves such a pair up against the next one, if the same items are there.
+fn attach_strays(edit pairs: [(Size, Size)], before: [Id], after: [Id]) {
+  for at in reverse 1..pairs.size {
+    (i, j) = pairs[at - 1]
+    is_attached = if at == 1 { (i, j) == (0, 0) } else { (i - 1, j - 1) == pairs[at - 2] }
+    (later_i, later_j) = (pairs[at].0 - 1, pairs[at].1 - 1)
+    if not is_attached and before[later_i] == before[i] and after[later_j] == after[j] {
+      pairs[at - 1] = (later_i, later_j)
+    }
+  }
 }
 
 fn equal_ends(before: [Id], after: [Id]) -> Ends {
