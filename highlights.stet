@@ -42,23 +42,57 @@ pub fn compare(
   threshold: Percent = default_threshold,
   reach: Reach = default_reach,
 ) -> Comparison {
+  claim join_back(result.removed, removed), join_back(result.added, added)
+  claim pairing.never_cross(result.pairings)
+  claim every each in result.pairings { each.similarity >= threshold }
+
+  // A line that's in no pairing is never shown as an edit.
+  claim every at, line in result.removed {
+    is_plain(line) or any each in result.pairings { is_in(at, each.removed) }
+  }
+
+  claim every at, line in result.added {
+    is_plain(line) or any each in result.pairings { is_in(at, each.added) }
+  }
+
   var scanner = Scanner()
-  before = removed.map(text => scanner.scan(text))
-  after = added.map(text => scanner.scan(text))
+  before = scanner.scan_all(removed)
+  after = scanner.scan_all(added)
   pairings = pairing.pair(before, after, threshold, reach)
 
-  var old_lines = removed.map(text => Line { spans: spans.plain(text) })
-  var new_lines = added.map(text => Line { spans: spans.plain(text) })
+  var old_lines = plain_lines(before)
+  var new_lines = plain_lines(after)
   for each in pairings {
+    invariant match_scanned(old_lines, before), match_scanned(new_lines, after)
+    invariant every at, line in old_lines {
+      is_plain(line) or any other in pairings { is_in(at, other.removed) }
+    }
+
+    invariant every at, line in new_lines {
+      is_plain(line) or any other in pairings { is_in(at, other.added) }
+    }
+
     old_run = before[each.removed.start..each.removed.end]
     new_run = after[each.added.start..each.added.end]
     (old_marks, new_marks) = marks_of(each.kind, old_run, new_run, reach)
-    highlight(edit old_lines[each.removed.start..each.removed.end], old_run, old_marks)
-    highlight(edit new_lines[each.added.start..each.added.end], new_run, new_marks)
+    highlight(edit old_lines, before, each.removed, old_marks)
+    highlight(edit new_lines, after, each.added, new_marks)
   }
 
   Comparison { removed: old_lines, added: new_lines, pairings }
 }
+
+// There's a Line for each text, and its spans join into exactly that text.
+spec fn join_back(lines: [Line], texts: [Str]) -> Bool {
+  lines.size == texts.size
+    and every at, line in lines { spans.joined(line.spans) == texts[at].bytes }
+}
+
+spec fn is_plain(line: Line) -> Bool {
+  every span in line.spans { not span.is_highlighted }
+}
+
+spec fn is_in(at: Int, range: LineRange) -> Bool { range.start <= at < range.end }
 
 // Says which characters to highlight, in each old line and each new line of one pairing.
 fn marks_of(
@@ -78,10 +112,29 @@ fn marks_of(
   }
 }
 
-fn highlight(edit lines: [Line], scanned: [ScannedLine], marks: [List<Bool>]) {
-  for at, line in scanned {
-    lines[at] = Line { spans: spans.from_marks(line, marks[at]) }
+fn plain_lines(scanned: [ScannedLine]) -> List<Line> {
+  claim match_scanned(result, scanned)
+  claim every line in result { is_plain(line) }
+
+  var lines = List<Line>()
+  for line in scanned { lines.push(Line { spans: spans.plain(line.text) }) }
+  lines
+}
+
+// Replaces the spans of the lines in `range`, which has a list of marks for each.
+fn highlight(edit lines: [Line], scanned: [ScannedLine], range: LineRange, marks: [List<Bool>]) {
+  proved require match_scanned(lines, scanned)
+  claim match_scanned(lines, scanned)
+  claim every at, line in lines { is_in(at, range) or line == (old lines)[at] }
+
+  for at in range.start..range.end {
+    lines[at] = Line { spans: spans.from_marks(scanned[at], marks[at - range.start]) }
   }
+}
+
+spec fn match_scanned(lines: [Line], scanned: [ScannedLine]) -> Bool {
+  lines.size == scanned.size
+    and every at, line in lines { spans.joined(line.spans) == scanned[at].text.bytes }
 }
 
 // Returns the share of two lines' visible characters that would be left plain if they were paired,

@@ -11,6 +11,10 @@ pub data Offer { gain: Int, rows: Size = 1, columns: Size = 1 }
 // An offer that was taken, and the first items that it matches.
 pub data Step { row: Size, column: Size, offer: Offer }
 
+pub spec fn Step.ends_by(self, row: Int, column: Int) -> Bool {
+  @row + @offer.rows <= row and @column + @offer.columns <= column
+}
+
 // If every offer is for one item on each side, only two rows of totals have to be kept, which saves
 // most of the memory that a very long line would take.
 pub type OfferSize = single | any_size
@@ -32,9 +36,18 @@ pub fn best_steps(
   offer_size: OfferSize,
   offer_at: pure fn(Size, Size) -> Offer?,
 ) -> List<Step> {
+  claim every step in result { offer_at(step.row, step.column) == step.offer }
+  claim every later in 0..result.size {
+    every earlier in 0..later {
+      result[earlier].ends_by(result[later].row, result[later].column)
+    }
+  }
+
   best = fill_table(corridor, offer_size, offer_at)
   var steps = List<Step>(), row = 0, column = 0
   while row < corridor.windows.size {
+    invariant every step in steps { step.ends_by(row, column) }
+
     column = max(column, corridor.windows[row].start)
     match best.move_at(row, column) {
       :skip_row => row += 1

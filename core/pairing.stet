@@ -25,8 +25,18 @@ pub type PairingKind = unchanged | edited | split | joined | rewrapped
 // Says that some removed lines became some added ones.
 pub data Pairing { kind: PairingKind, removed: LineRange, added: LineRange, similarity: Percent }
 
+// Each pairing is wholly above every later one, on both sides.
+pub spec fn never_cross(pairings: [Pairing]) -> Bool {
+  every later in 0..pairings.size {
+    every earlier in 0..later {
+      pairings[earlier].removed.end <= pairings[later].removed.start
+        and pairings[earlier].added.end <= pairings[later].added.start
+    }
+  }
+}
+
 // A pairing that could be chosen, and how many visible characters it would keep on each side.
-data Candidate { pairing: Pairing, kept: Int }
+data Candidate { pairing: Pairing, kept: Size }
 
 // Returns the pairings, in order, that are worth the most in total.
 pub fn pair(
@@ -35,16 +45,35 @@ pub fn pair(
   threshold: Percent,
   reach: Reach,
 ) -> List<Pairing> {
+  claim never_cross(result)
+  claim every pairing in result { pairing.similarity >= threshold }
+
   nearby = Corridor(removed.size, added.size, reach, () => lines_sharing_words(removed, added))
   steps = align.best_steps(nearby, :any_size, (row, column) => {
     candidate_at(removed, added, row, column, threshold, reach).map(candidate => candidate.offer())
   })
 
-  steps.map(step => {
+  var pairings = List<Pairing>()
+  for at, step in steps {
+    invariant pairings.size == at
+    invariant every k, pairing in pairings {
+      covers_step(pairing, steps[k]) and pairing.similarity >= threshold
+    }
+
     candidate = candidate_at(removed, added, step.row, step.column, threshold, reach)
       else panic("a step is only taken where there's a candidate")
-    candidate.pairing
-  })
+    prove candidate.offer() == step.offer
+    pairings.push(candidate.pairing)
+  }
+
+  pairings
+}
+
+spec fn covers_step(pairing: Pairing, step: align.Step) -> Bool {
+  pairing.removed.start == step.row
+    and pairing.removed.end == step.row + step.offer.rows
+    and pairing.added.start == step.column
+    and pairing.added.end == step.column + step.offer.columns
 }
 
 // Returns the share of both lines' visible characters that's kept, if each keeps `kept` of them.
@@ -78,6 +107,12 @@ fn candidate_at(
   threshold: Percent,
   reach: Reach,
 ) -> Candidate? {
+  claim if result is some(found) {
+    found.pairing.removed.start == row
+      and found.pairing.added.start == column
+      and found.pairing.similarity >= threshold
+  }
+
   if reflow.at_start(removed[row..], added[column..]) is some(found) {
     pairing = Pairing {
       kind: kind_of(found),

@@ -25,7 +25,7 @@ pub data ScannedLine {
   words: List<Word>,
   word_ids: List<Id>,
   visible_count: Size,
-}
+} where offsets.size == characters.size + 1, offsets[0] == 0, offsets[characters.size] == text.size
 
 type Class = space | word_part | standalone
 
@@ -39,6 +39,7 @@ pub fn Scanner.new() -> Scanner { Scanner { ids: Map() } }
 
 pub fn Scanner.scan(edit self, text: Str) -> ScannedLine {
   from text
+  claim result.text == text
 
   var characters = List<Id>(), offsets: List<Size> = [0], classes = List<Class>()
   for character in unicode.graphemes(text) {
@@ -62,6 +63,13 @@ pub fn Scanner.scan(edit self, text: Str) -> ScannedLine {
   is_space = classes.map(class => class is :space)
   visible_count = words.sum(word => word.size())
   ScannedLine { text, characters, offsets, is_space, words, word_ids, visible_count }
+}
+
+pub fn Scanner.scan_all(edit self, texts: [Str]) -> List<ScannedLine> {
+  from texts
+  claim result.size == texts.size, every at, line in result { line.text == texts[at] }
+
+  texts.map(text => @scan(text))
 }
 
 fn Scanner.id_of(edit self, text: Str) -> Id {
