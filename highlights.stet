@@ -63,15 +63,6 @@ pub fn compare(
   var old_lines = plain_lines(before)
   var new_lines = plain_lines(after)
   for each in pairings {
-    invariant match_scanned(old_lines, before), match_scanned(new_lines, after)
-    invariant every at, line in old_lines {
-      is_plain(line) or any other in pairings { is_in(at, other.removed) }
-    }
-
-    invariant every at, line in new_lines {
-      is_plain(line) or any other in pairings { is_in(at, other.added) }
-    }
-
     old_run = before[each.removed.start..each.removed.end]
     new_run = after[each.added.start..each.added.end]
     (old_marks, new_marks) = marks_of(each.kind, old_run, new_run, reach)

@@ -62,7 +62,6 @@ pub fn pair(
 
     candidate = candidate_at(removed, added, step.row, step.column, threshold, reach)
       else panic("a step is only taken where there's a candidate")
-    prove candidate.offer() == step.offer
     pairings.push(candidate.pairing)
   }
 

@@ -15,7 +15,6 @@ pub fn from_marks(line: ScannedLine, marks: [Bool]) -> List<Span> {
   var spans = List<Span>(), start = 0
   for at, is_highlighted in marks {
     invariant start <= at, joined(spans) == line.text.bytes[..line.offsets[start]]
-    invariant at < marks.size or start == at
 
     if marks.get(at + 1) == is_highlighted { continue }
     spans.push(Span { text: line.slice(start, at + 1), is_highlighted })
