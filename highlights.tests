@@ -169,3 +169,11 @@ test "edits are found after many new lines, even if no two words stay together" 
     List.filled_by(300, at => "# note {at % 7}") + List.filled_by(300, at => "setting_{at}: {at},")
   expect starts(compare(removed, added, reach: 4)) == List.filled_by(300, at => (at, 300 + at))
 }
+
+test "many short lines against one long one don't take quadratic time, even with no threshold" {
+  lines = List.filled_by(3000, at => "value_{at} = compute(a, b{at})")
+  long = "first " + lines.join(" ") + " last"
+  comparison = compare(lines, [long], threshold: 0)
+  expect comparison.pairings.map(each => (each.kind, each.similarity)) == [(PairingKind.edited, 0)]
+  expect comparison.added[0].marked("", "") == long
+}

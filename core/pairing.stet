@@ -127,11 +127,12 @@ fn candidate_at(
   before = removed[row]
   after = added[column]
 
-  // Lines of very different sizes can't be alike, and would be slow to compare.
-  most_kept = min(before.visible_count, after.visible_count)
-  if similarity(most_kept, before, after) < threshold { return none }
+  // Lines of very different sizes can't be alike, and would be slow to compare. Even if the
+  // threshold lets them through, a pair that's 0% alike is worth the same whatever it keeps.
+  at_most = similarity(min(before.visible_count, after.visible_count), before, after)
+  if at_most < threshold { return none }
 
-  kept = edits.kept_count(before, after, reach)
+  kept = if at_most == 0 { 0 } else { edits.kept_count(before, after, reach) }
   percent = similarity(kept, before, after)
   if percent < threshold { return none }
 
