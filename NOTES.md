@@ -14,3 +14,16 @@ SPEC.md leaves these open. Each has the answer that the package gives today.
 4. Lines less alike than my threshold stay unpaired.
 5. No change is hidden: what's left plain in an edited line is the same, in the same order, as what's left plain in its partner.
 6. Lines are called split or joined only if nothing changed but the line breaks and the spaces at the ends of lines.
+
+## Other rules
+- A split, join or rewrap counts as 100% alike, so no threshold rules it out. The threshold applies to its lines together, and not to each piece.
+- A split may fall inside a word. It may have blank lines inside it, but not at its ends.
+- In a split, join or rewrap, only a change to the first line's indentation or the last line's trailing spaces is highlighted.
+- Where a split, join or rewrap starts at two lines, those two aren't considered as an edit of each other.
+- Two blank lines are 100% alike, and so are lines that differ only in the spaces between their words.
+- Lines exactly as alike as the threshold can be paired.
+- Of two equally good partners, the earlier is chosen, but an exact copy beats one with other spacing.
+- The spaces inside a changed phrase are highlighted with it.
+- Text is compared as it's written: case matters, and é differs from e with a combining accent.
+- A line ending that's left in a line is treated as a space.
+- An empty line has no spans, no span is empty, and plain and highlighted spans alternate.
