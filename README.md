@@ -68,12 +68,12 @@ Beyond that size, time grows about in proportion to the text. These are from ben
 
 | Block | 60 KB a side | 600 KB a side |
 |-|-:|-:|
-| Lines of 10 words, edited or unrelated | 0.2 s | 2.5 s |
+| Lines of 10 words, edited or unrelated | 0.2 s | 2.7 s |
 | One long line | 0.1 s | 0.7 s |
 | Lines of 200 words | 0.8 s | 19 s |
-| Lines of random hashes | 3 s | 32 s |
+| Lines of random hashes | 3 s | 36 s |
 
-A block of seven lines takes under a millisecond. A smaller `reach` is faster. Looking for a join among thousands of identical lines takes quadratic time, about 2 s for 10,000.
+An ordinary block of seven lines takes about 0.1 ms. A smaller `reach` is faster. Looking for a join among thousands of identical lines takes quadratic time, about 2 s for 10,000.
 
 ## What's proved
 For every call of `compare` that returns:
