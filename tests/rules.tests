@@ -1,6 +1,6 @@
 // Checks the rules in NOTES.md on generated blocks, as a user of the package.
 
-import highlights { Comparison, Line, Percent }
+import highlights { Comparison, Line, LineRange, Percent }
 import random
 import unicode
 import ./model
@@ -113,10 +113,36 @@ fn check_rules(comparison: Comparison, removed: [Str], added: [Str], threshold: 
 
   check_unpaired(comparison.removed[old_end..])
   check_unpaired(comparison.added[new_end..])
+  check_rows(comparison)
+}
 
+fn check_rows(comparison: Comparison) {
   rows = comparison.rows()
-  expect rows.filter_map(row => row.removed) == List.filled_by(removed.size, at => at)
-  expect rows.filter_map(row => row.added) == List.filled_by(added.size, at => at)
+  expect rows.filter_map(row => row.removed) == List.filled_by(comparison.removed.size, at => at)
+  expect rows.filter_map(row => row.added) == List.filled_by(comparison.added.size, at => at)
+
+  for row in rows {
+    old_pairing = comparison.pairings.first_where(each => is_in(row.removed, each.removed))
+    new_pairing = comparison.pairings.first_where(each => is_in(row.added, each.added))
+    expect row.removed is not none or row.added is not none
+    expect row.kind == (old_pairing?.kind else new_pairing?.kind)
+    if row.removed is not none and row.added is not none {
+      expect old_pairing is not none and old_pairing == new_pairing
+    }
+  }
+
+  // A pairing's lines go down both sides together, from the same row.
+  for each in comparison.pairings {
+    for offset in 0..min(each.removed.size(), each.added.size()) {
+      expect rows.any(row => {
+        row.removed == each.removed.start + offset and row.added == each.added.start + offset
+      })
+    }
+  }
+}
+
+fn is_in(position: Size?, range: LineRange) -> Bool {
+  position is some(at) and range.start <= at < range.end
 }
 
 fn visible_plain_count(line: Line) -> Int {
