@@ -6,6 +6,8 @@
 
 pub module
 
+part promises
+
 import ./core/corridor
 import ./core/edits
 import ./core/pairing
@@ -43,7 +45,7 @@ pub fn compare(
   reach: Reach = default_reach,
 ) -> Comparison {
   claim join_back(result.removed, removed), join_back(result.added, added)
-  claim pairing.never_cross(result.pairings)
+  claim result.is_in_order()
   claim every each in result.pairings { each.similarity >= threshold }
 
   // A line that's in no pairing is never shown as an edit.
@@ -72,18 +74,6 @@ pub fn compare(
 
   Comparison { removed: old_lines, added: new_lines, pairings }
 }
-
-// There's a Line for each text, and its spans join into exactly that text.
-spec fn join_back(lines: [Line], texts: [Str]) -> Bool {
-  lines.size == texts.size
-    and every at, line in lines { spans.joined(line.spans) == texts[at].bytes }
-}
-
-spec fn is_plain(line: Line) -> Bool {
-  every span in line.spans { not span.is_highlighted }
-}
-
-spec fn is_in(at: Int, range: LineRange) -> Bool { range.start <= at < range.end }
 
 // Says which characters to highlight, in each old line and each new line of one pairing.
 fn marks_of(
@@ -155,11 +145,45 @@ pub data Row { removed: Size? = none, added: Size? = none, kind: PairingKind? = 
 // on the same row. An unpaired line has a row to itself, with no `kind`, so that it isn't taken for
 // an edit of its neighbor.
 pub fn Comparison.rows(self) -> List<Row> {
+  // Each line is on one row, in order.
+  claim if @is_in_order() {
+    removed_in(result) == range_list(0, @removed.size)
+      and added_in(result) == range_list(0, @added.size)
+  }
+
+  // Only paired lines share a row, and it has their pairing's kind.
+  claim if @is_in_order() {
+    every row in result { is_true_to(row, @pairings) }
+  }
+
   var rows = List<Row>(), old_end = 0, new_end = 0
-  for each in @pairings {
-    for at in old_end..each.removed.start { rows.push(Row { removed: at }) }
-    for at in new_end..each.added.start { rows.push(Row { added: at }) }
+  for done, each in @pairings {
+    invariant old_end == if done == 0 { 0 } else { @pairings[done - 1].removed.end }
+    invariant new_end == if done == 0 { 0 } else { @pairings[done - 1].added.end }
+    invariant if @is_in_order() { lays_out(rows, @pairings, old_end, new_end) }
+
+    for at in old_end..each.removed.start {
+      invariant if @is_in_order() { lays_out(rows, @pairings, at, new_end) }
+
+      rows.push(Row { removed: at })
+    }
+
+    for at in new_end..each.added.start {
+      invariant if @is_in_order() { lays_out(rows, @pairings, each.removed.start, at) }
+
+      rows.push(Row { added: at })
+    }
+
     for offset in 0..max(each.removed.size(), each.added.size()) {
+      invariant if @is_in_order() {
+        lays_out(
+          rows,
+          @pairings,
+          min(each.removed.start + offset, each.removed.end),
+          min(each.added.start + offset, each.added.end),
+        )
+      }
+
       rows.push(Row {
         removed: each.removed.get(offset),
         added: each.added.get(offset),
@@ -170,7 +194,23 @@ pub fn Comparison.rows(self) -> List<Row> {
     (old_end, new_end) = (each.removed.end, each.added.end)
   }
 
-  for at in old_end..@removed.size { rows.push(Row { removed: at }) }
-  for at in new_end..@added.size { rows.push(Row { added: at }) }
+  for at in old_end..@removed.size {
+    invariant if @is_in_order() { lays_out(rows, @pairings, at, new_end) }
+
+    rows.push(Row { removed: at })
+  }
+
+  for at in new_end..@added.size {
+    invariant if @is_in_order() { lays_out(rows, @pairings, @removed.size, at) }
+
+    rows.push(Row { added: at })
+  }
+
   rows
+}
+
+spec fn lays_out(rows: [Row], pairings: [Pairing], old_end: Int, new_end: Int) -> Bool {
+  removed_in(rows) == range_list(0, old_end)
+    and added_in(rows) == range_list(0, new_end)
+    and every row in rows { is_true_to(row, pairings) }
 }

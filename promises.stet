@@ -1,0 +1,50 @@
+// Defines the words that the claims in highlights.stet use. None of this runs.
+
+part of highlights
+
+// There's a Line for each text, and its spans join into exactly that text.
+spec fn join_back(lines: [Line], texts: [Str]) -> Bool {
+  lines.size == texts.size
+    and every at, line in lines { spans.joined(line.spans) == texts[at].bytes }
+}
+
+spec fn is_plain(line: Line) -> Bool {
+  every span in line.spans { not span.is_highlighted }
+}
+
+spec fn is_in(at: Int, range: LineRange) -> Bool { range.start <= at < range.end }
+
+// The pairings are of lines that exist, and never cross.
+spec fn Comparison.is_in_order(self) -> Bool {
+  pairing.never_cross(@pairings) and every each in @pairings {
+    each.removed.end <= @removed.size and each.added.end <= @added.size
+  }
+}
+
+spec fn removed_in(rows: [Row]) -> [Int] { rows.flat_map(row => listed(row.removed)) }
+spec fn added_in(rows: [Row]) -> [Int] { rows.flat_map(row => listed(row.added)) }
+
+spec fn listed(position: Size?) -> [Int] {
+  if position is some(at) { [at] } else { [] }
+}
+
+// A row has one unpaired line and no kind, or else it has the kind of a pairing, and the lines that
+// are equally far down the two sides of that pairing.
+spec fn is_true_to(row: Row, pairings: [Pairing]) -> Bool {
+  match (row.removed, row.added, row.kind) {
+    (some(at), none, none) => every each in pairings { not is_in(at, each.removed) }
+    (none, some(at), none) => every each in pairings { not is_in(at, each.added) }
+    else => any each in pairings { is_row_of(row, each) }
+  }
+}
+
+spec fn is_row_of(row: Row, each: Pairing) -> Bool {
+  row.kind == each.kind and match (row.removed, row.added) {
+    (some(i), some(j)) => is_in(i, each.removed)
+      and is_in(j, each.added)
+      and i - each.removed.start == j - each.added.start
+    (some(i), none) => is_in(i, each.removed) and i - each.removed.start >= each.added.size()
+    (none, some(j)) => is_in(j, each.added) and j - each.added.start >= each.removed.size()
+    (none, none) => false
+  }
+}
