@@ -45,6 +45,7 @@ pub fn compare(
   reach: Reach = default_reach,
 ) -> Comparison {
   claim join_back(result.removed, removed), join_back(result.added, added)
+  claim are_cut_well(result.removed, removed), are_cut_well(result.added, added)
   claim result.is_in_order()
   claim every each in result.pairings { each.similarity >= threshold }
 
@@ -114,8 +115,11 @@ fn highlight(edit lines: [Line], scanned: [ScannedLine], range: LineRange, marks
 }
 
 spec fn match_scanned(lines: [Line], scanned: [ScannedLine]) -> Bool {
-  lines.size == scanned.size
-    and every at, line in lines { spans.joined(line.spans) == scanned[at].text.bytes }
+  lines.size == scanned.size and every at, line in lines {
+    spans.joined(line.spans) == scanned[at].text.bytes
+      and spans.keep_characters_whole(line.spans, scanned[at].text)
+      and spans.alternate(line.spans)
+  }
 }
 
 // Returns the share of two lines' visible characters that would be left plain if they were paired,

@@ -8,6 +8,13 @@ spec fn join_back(lines: [Line], texts: [Str]) -> Bool {
     and every at, line in lines { spans.joined(line.spans) == texts[at].bytes }
 }
 
+// No span divides a character or is empty, and plain and highlighted spans alternate.
+spec fn are_cut_well(lines: [Line], texts: [Str]) -> Bool {
+  lines.size == texts.size and every at, line in lines {
+    spans.keep_characters_whole(line.spans, texts[at]) and spans.alternate(line.spans)
+  }
+}
+
 spec fn is_plain(line: Line) -> Bool {
   every span in line.spans { not span.is_highlighted }
 }

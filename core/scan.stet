@@ -1,6 +1,7 @@
 // Divides lines into characters and words, and numbers those so that they're quick to compare.
 
 import unicode
+import ./characters { boundaries, boundaries_from, characters_of, is_visible }
 
 // Two characters, or two words, from one Scanner have the same id exactly if their text is the
 // same.
@@ -17,15 +18,39 @@ pub data Word {
 pub fn Word.size(self) -> Int { @end - @start }
 
 // A character is a grapheme, and a visible one is any that isn't white space.
-pub data ScannedLine {
-  text: Str,
-  characters: List<Id>,
-  offsets: List<Size>,   // The byte at which each character starts, and then the text's size.
-  is_space: List<Bool>,  // For each character.
-  words: List<Word>,
-  word_ids: List<Id>,
-  visible_count: Size,
-} where offsets.size == characters.size + 1, offsets[0] == 0, offsets[characters.size] == text.size
+pub type ScannedLine {
+  pub readonly text: Str,
+  pub readonly characters: List<Id>,
+  // The byte at which each character starts, and then the text's size.
+  pub readonly offsets: List<Size>,
+  pub readonly is_space: List<Bool>,  // For each character.
+  pub readonly words: List<Word>,
+  pub readonly word_ids: List<Id>,
+  pub readonly visible_count: Size,
+}
+  claim @offsets == boundaries(@text), @offsets.size == @characters.size + 1
+  claim @is_space.size == @characters.size, @word_ids.size == @words.size
+  claim every at, is_space in @is_space { is_space != is_visible(characters_of(@text)[at]) }
+  claim cover_visible(@words, @is_space, @is_space.size)
+  claim @visible_count == @is_space.count(is_space => not is_space)
+  claim @visible_count == @words.sum(word => word.end - word.start)
+  claim every word in @words {
+    word.letters == letters_of(@characters[word.start..word.end])
+  }
+
+// The words are in order, and have all the visible characters before `end`, and no spaces.
+pub spec fn cover_visible(words: [Word], is_space: [Bool], end: Int) -> Bool {
+  end <= is_space.size
+    and (every word in words { word.start < word.end <= end })
+    and (every j in 0..words.size {
+      every i in 0..j { words[i].end <= words[j].start }
+    })
+    and (every word in words {
+      every at in word.start..word.end { not is_space[at] }
+    })
+    and (every at in 0..(words.first()?.start else end) { is_space[at] })
+    and (every at in (words.last()?.end else 0)..end { is_space[at] })
+}
 
 type Class = space | word_part | standalone
 
@@ -41,15 +66,52 @@ pub fn Scanner.scan(edit self, text: Str) -> ScannedLine {
   from text
   claim result.text == text
 
-  var characters = List<Id>(), offsets: List<Size> = [0], classes = List<Class>()
-  for character in unicode.graphemes(text) {
-    offsets.push(offsets[characters.size] + character.size)
+  var characters = List<Id>(), offsets: List<Size> = [0], classes = List<Class>(), start = 0
+  while start < text.size {
+    invariant text.is_boundary(start),
+      classes.size == characters.size,
+      offsets.size == characters.size + 1
+    invariant offsets[characters.size] == start
+    invariant offsets[..characters.size] + boundaries_from(text, start) == boundaries(text)
+    invariant characters.size <= characters_of(text).size
+    invariant every at, class in classes {
+      (class is not :space) == is_visible(characters_of(text)[at])
+    }
+
+    decreases text.size - start
+
+    character = unicode.first_graphemes(text[start..], 1)
+    prove character == characters_of(text)[characters.size]
+    start += character.size
+    offsets.push(start)
     characters.push(@id_of(character))
     classes.push(class_of(character))
   }
 
+  is_space = classes.map(class => class is :space)
+  words = split_words(characters, classes)
+  word_ids = words.map(word => @id_of(text[offsets[word.start]..offsets[word.end]]))
+  visible_count = is_space.count(each => not each)
+  ScannedLine { text, characters, offsets, is_space, words, word_ids, visible_count }
+}
+
+fn split_words(characters: [Id], classes: [Class]) -> List<Word> {
+  spec is_space = classes.map(class => class is :space)
+
+  proved require characters.size == classes.size
+  claim cover_visible(result, is_space, classes.size)
+  claim result.sum(word => word.end - word.start) == is_space.count(each => not each)
+  claim every word in result { word.letters == letters_of(characters[word.start..word.end]) }
+
   var words = List<Word>(), start = 0
   for at, class in classes {
+    invariant 0 <= start <= at, cover_visible(words, is_space, start)
+    invariant start == at or classes.get(at) == :word_part
+    invariant every k in start..at { not is_space[k] }
+    invariant words.sum(word => word.end - word.start) + at - start
+      == is_space[..at].count(each => not each)
+    invariant every word in words { word.letters == letters_of(characters[word.start..word.end]) }
+
     end = at + 1
     if class is :word_part and classes.get(end) == :word_part { continue }
     if class is not :space {
@@ -59,10 +121,7 @@ pub fn Scanner.scan(edit self, text: Str) -> ScannedLine {
     start = end
   }
 
-  word_ids = words.map(word => @id_of(text[offsets[word.start]..offsets[word.end]]))
-  is_space = classes.map(class => class is :space)
-  visible_count = words.sum(word => word.size())
-  ScannedLine { text, characters, offsets, is_space, words, word_ids, visible_count }
+  words
 }
 
 pub fn Scanner.scan_all(edit self, texts: [Str]) -> List<ScannedLine> {
@@ -84,6 +143,8 @@ fn letters_of(characters: [Id]) -> u64 {
 }
 
 fn class_of(character: Str) -> Class {
+  claim (result is not :space) == is_visible(character)
+
   // A space that carries an accent can be seen, so every code point has to be a space.
   if character.chars.all(c => c.is_space()) { return :space }
   if character.chars.first() is some(base) and is_word_part(base) {

@@ -1,3 +1,5 @@
+import unicode
+
 fn scanned(text: Str) -> ScannedLine {
   var scanner = Scanner()
   scanner.scan(text)
@@ -21,6 +23,29 @@ test "each character is a word in a script that has no spaces" {
 test "accents, flags and joined emoji stay whole" {
   expect scanned("e\u{301}🇫🇷👩\u{200d}💻").offsets == [0, 3, 11, 22]
   expect words_of("cafe\u{301}s \u{301}") == ["cafe\u{301}s", " \u{301}"]
+}
+
+// The scanner starts afresh at each character, which mustn't change where the next one ends.
+test "characters are those that one pass over the line finds" (picks: List<u8>) {
+  parts = [
+    "a",
+    " ",
+    "\r",
+    "\n",
+    "\u{301}",
+    "\u{200d}",
+    "👩",
+    "🇫",
+    "\u{600}",
+    "क",
+    "\u{94d}",
+    "ᄀ",
+    "ᅡ",
+  ]
+  text = picks.map(pick => parts[pick % parts.size]).join("")
+  line = scanned(text)
+  expect List.filled_by(line.characters.size, at => line.slice(at, at + 1))
+    == unicode.graphemes(text).list()
 }
 
 test "spaces aren't counted as visible" { expect scanned("  a bc\t").visible_count == 3 }

@@ -1,5 +1,6 @@
 // Cuts a line into plain and highlighted spans.
 
+import ./characters { boundaries }
 import ./scan { ScannedLine }
 
 // A piece of a line. It's never empty, and its neighbors differ from it in `is_highlighted`.
@@ -7,14 +8,29 @@ pub data Span { text: Text, is_highlighted: Bool }
 
 pub spec fn joined(spans: [Span]) -> [u8] { spans.flat_map(span => span.text.bytes) }
 
+// Each span ends where one of the text's characters does.
+pub spec fn keep_characters_whole(spans: [Span], text: Str) -> Bool {
+  every count in 0..=spans.size { boundaries(text).has(joined(spans[..count]).size) }
+}
+
+// No span is empty, and plain and highlighted ones alternate.
+pub spec fn alternate(spans: [Span]) -> Bool {
+  (every span in spans { not span.text.is_empty() })
+    and every at in 1..spans.size { spans[at].is_highlighted != spans[at - 1].is_highlighted }
+}
+
 // Makes a span of each run of characters that have the same mark.
 pub fn from_marks(line: ScannedLine, marks: [Bool]) -> List<Span> {
   require marks.size == line.characters.size
   claim joined(result) == line.text.bytes
+  claim keep_characters_whole(result, line.text), alternate(result)
 
   var spans = List<Span>(), start = 0
   for at, is_highlighted in marks {
     invariant start <= at, joined(spans) == line.text.bytes[..line.offsets[start]]
+    invariant keep_characters_whole(spans, line.text), alternate(spans)
+    invariant start == at or marks.get(at) == marks[start]
+    invariant if spans.last() is some(last) { marks.get(start) != last.is_highlighted }
 
     if marks.get(at + 1) == is_highlighted { continue }
     spans.push(Span { text: line.slice(start, at + 1), is_highlighted })
@@ -27,6 +43,7 @@ pub fn from_marks(line: ScannedLine, marks: [Bool]) -> List<Span> {
 // Returns the spans of a line that has no highlights.
 pub fn plain(text: Str) -> List<Span> {
   claim joined(result) == text.bytes
+  claim keep_characters_whole(result, text), alternate(result)
   claim every span in result { not span.is_highlighted }
 
   if text.is_empty() { [] } else { [Span { text, is_highlighted: false }] }
