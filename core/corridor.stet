@@ -1,6 +1,8 @@
 // Chooses which pairs of items an alignment looks at. Trying every pair takes quadratic time, so
 // when both sequences are long, it keeps near the path that a quick diff takes through them.
 
+must only panic explicitly
+
 import diff
 import ./scan { Id }
 
@@ -10,8 +12,27 @@ pub type Reach = Size where it >= 1
 // The columns that are tried in one row, from `start` up to but not including `end`.
 pub data Window { start: Size, end: Size }
 
-// Has a window for each row. Neither end of a window is to the left of the one above.
+// Has a window for each row.
 pub type Corridor { pub readonly windows: List<Window>, pub readonly columns: Size }
+  claim every window in @windows { window.start <= window.end <= @columns }
+  // Neither end of a window is to the left of one above.
+  claim every lower in 0..@windows.size {
+    every upper in 0..lower {
+      @windows[upper].start <= @windows[lower].start and @windows[upper].end <= @windows[lower].end
+    }
+  }
+
+pub spec fn Corridor.has(self, row: Int, column: Int) -> Bool {
+  0 <= row < @windows.size and @windows[row].start <= column < @windows[row].end
+}
+
+// The anchors are inside the table, and none is above or to the left of an earlier one.
+pub spec fn are_anchors(anchors: [(Size, Size)], rows: Int, columns: Int) -> Bool {
+  (every anchor in anchors { anchor.0 < rows and anchor.1 < columns })
+    and every at in 1..anchors.size {
+      anchors[at - 1].0 <= anchors[at].0 and anchors[at - 1].1 <= anchors[at].1
+    }
+}
 
 // `find_anchors` returns rows and columns that probably match, in order. It isn't called if either
 // side is within `reach`, since every pair is tried then.
@@ -19,8 +40,15 @@ pub fn Corridor.new(
   rows: Size,
   columns: Size,
   reach: Reach,
-  find_anchors: fn() -> List<(Size, Size)>,
+  find_anchors: pure fn() -> List<(Size, Size)>,
 ) -> Corridor {
+  proved require rows <= Size.max_items()
+  proved require if find_anchors() returns anchors { are_anchors(anchors, rows, columns) }
+  claim result.windows.size == rows, result.columns == columns
+  claim if rows <= reach or columns <= reach {
+    every window in result.windows { window.start == 0 and window.end == columns }
+  }
+
   if rows <= reach or columns <= reach {
     return Corridor { windows: List.filled(rows, Window { start: 0, end: columns }), columns }
   }
@@ -44,15 +72,31 @@ pub fn Corridor.new(
 // that diff relies on what occurs only once. In repetitive text no single item does, and in heavily
 // edited text no run of them survives, so both are tried.
 pub fn equal_items(before: [Id], after: [Id]) -> List<(Size, Size)> {
-  by_item = unchanged(diff.items(before, after))
-  by_run = unchanged(diff.items(runs_of_three(before), runs_of_three(after)))
+  claim are_anchors(result, before.size, after.size)
+
+  by_item = unchanged(before, after)
+  by_run = unchanged(runs_of_three(before), runs_of_three(after))
 
   // An edit breaks three runs, so there are always fewer of them, but they seldom match by chance.
   if 2 * by_run.size > by_item.size { by_run } else { by_item }
 }
 
-fn unchanged(changes: [diff.ItemChange]) -> List<(Size, Size)> {
-  changes.filter_map(change => if change is :same(i, j) { (i, j) } else { none })
+// `diff.items` has no claims, so what's needed of its answer is checked here.
+fn unchanged<T: Key>(before: [T], after: [T]) -> List<(Size, Size)> {
+  claim are_anchors(result, before.size, after.size)
+
+  var anchors = List<(Size, Size)>()
+  for change in diff.items(before, after) {
+    :same(i, j) = change else continue
+    (last_i, last_j) = anchors.last() else (0, 0)
+    if not (last_i <= i < before.size and last_j <= j < after.size) {
+      panic("diff.items gives positions in its lists, in order")
+    }
+
+    anchors.push((i, j))
+  }
+
+  anchors
 }
 
 fn runs_of_three(ids: [Id]) -> List<(Id, Id, Id)> {
@@ -61,14 +105,46 @@ fn runs_of_three(ids: [Id]) -> List<(Id, Id, Id)> {
 
 // Returns a column for each row, on straight lines from corner to corner by way of the anchors.
 fn path_through(anchors: [(Size, Size)], rows: Size, columns: Size) -> List<Int> {
+  proved require are_anchors(anchors, rows, columns)
+  claim result.size == rows, rises_to(result, columns)
+
   var path = List<Int>(), last_row = 0, last_column = 0
-  for (row, column) in anchors + [(rows, columns)] {
-    for between in path.size..row {
-      path.push(last_column + (column - last_column) * (between - last_row) / (row - last_row))
+  for at in 0..anchors.size + 1 {
+    invariant (last_row, last_column)
+      == if at == 0 { (0, 0) } else { anchors.get(at - 1) else (rows, columns) }
+    invariant path.size == last_row, rises_to(path, last_column)
+
+    (row, column) = anchors.get(at) else (rows, columns)
+    for between in last_row..row {
+      invariant path.size == between
+      invariant rises_to(
+        path,
+        last_column + share_of(column - last_column, between - last_row, row - last_row),
+      )
+
+      path.push(last_column + part_way(column - last_column, between - last_row, row - last_row))
     }
 
     (last_row, last_column) = (row, column)
   }
 
   path
+}
+
+// The product is worked out in 128 bits, so that it can't overflow.
+fn part_way(distance: Size, done: Size, whole: Size) -> Size {
+  require done < whole
+  claim result == share_of(distance, done, whole), result <= distance
+
+  Int(i128(distance) * i128(done) / i128(whole))
+}
+
+spec fn share_of(distance: Int, done: Int, whole: Int) -> Int {
+  if whole == 0 { 0 } else { distance * done / whole }
+}
+
+spec fn rises_to(path: [Int], most: Int) -> Bool {
+  (every column in path { 0 <= column <= most }) and every lower in 0..path.size {
+    every upper in 0..lower { path[upper] <= path[lower] }
+  }
 }

@@ -83,6 +83,8 @@ pub fn similarity(kept: Int, before: ScannedLine, after: ScannedLine) -> Percent
 
 // Runs a quick diff on all the words of the block, and returns the lines of each one that it keeps.
 fn lines_sharing_words(removed: [ScannedLine], added: [ScannedLine]) -> List<(Size, Size)> {
+  claim corridor.are_anchors(result, removed.size, added.size)
+
   old_lines = line_of_each_word(removed)
   new_lines = line_of_each_word(added)
   shared = corridor.equal_items(
@@ -93,6 +95,12 @@ fn lines_sharing_words(removed: [ScannedLine], added: [ScannedLine]) -> List<(Si
 }
 
 fn line_of_each_word(lines: [ScannedLine]) -> List<Size> {
+  claim result.size == lines.flat_map(line => line.word_ids).size
+  claim every at in result { at < lines.size }
+  claim every later in 0..result.size {
+    every earlier in 0..later { result[earlier] <= result[later] }
+  }
+
   var positions = List<Size>()
   for at, line in lines { positions.grow_by(line.words.size, at) }
   positions
