@@ -2,7 +2,12 @@
 // characters are all matched this way. The old sequence's items are a table's rows, and the new
 // one's are its columns.
 
+must only panic explicitly
+
+part proofs/align
+
 import ./corridor { Corridor, Window }
+import ./limits
 
 // An offer to match `rows` old items with `columns` new ones, and what that would be worth.
 pub data Offer { gain: Int, rows: Size = 1, columns: Size = 1 }
@@ -24,9 +29,49 @@ type Move = skip_row | skip_column | take_offer
 
 // Has the best move at each cell of a corridor, and the total gain that it leads to. Adding a row's
 // offset to a column gives that cell's position.
-type Table { windows: [Window], offsets: List<Offsets>, moves: List<Move>, totals: List<Int> }
+type Table {
+  windows: [Window],
+  offer_size: OfferSize,
+  offsets: List<Offsets>,
+  moves: List<Move>,
+  totals: List<Int>,
+}
+  claim has_room(@windows, @offsets, @moves.size, @totals.size)
+  claim are_apart(@windows, @offsets, @offer_size)
 
 data Offsets { in_moves: Int, in_totals: Int }
+
+// The offer at each row and column, as claims see them. A spec function can't be given `offer_at`
+// itself, since that may panic outside the table.
+pub type Offers = List<List<Offer?>>
+
+pub spec fn offer_in(offers: Offers, row: Int, column: Int) -> Offer? {
+  if 0 <= row < offers.size and 0 <= column < offers[row].size { offers[row][column] } else { none }
+}
+
+pub spec fn are_single(offers: Offers) -> Bool {
+  every row in offers {
+    every offer in row {
+      if offer is some(made) { made.rows == 1 and made.columns == 1 }
+    }
+  }
+}
+
+// The most that can be gained from the items at and after `row` and `column`.
+pub spec fn best_from(windows: [Window], offers: Offers, row: Int, column: Int) -> Int {
+  opaque
+
+  decreases (max(0, windows.size - row), max(0, (windows.get(row)?.end else 0) - column))
+  claim result >= 0
+
+  window = windows.get(row) else return 0
+  first = max(column, window.start)
+  below = best_from(windows, offers, row + 1, first)
+  if first >= window.end { return below }
+  skipping = max(below, best_from(windows, offers, row, first + 1))
+  offer = offer_in(offers, row, first) else return skipping
+  max(skipping, offer.gain + best_from(windows, offers, row + offer.rows, first + offer.columns))
+}
 
 // Returns the offers with the highest total gain that neither cross nor overlap, in order. In a
 // tie, earlier items are matched. `offer_at(row, column)` is the offer that starts at those items,
@@ -36,31 +81,48 @@ pub fn best_steps(
   offer_size: OfferSize,
   offer_at: pure fn(Size, Size) -> Offer?,
 ) -> List<Step> {
-  claim every step in result { offer_at(step.row, step.column) == step.offer }
+  spec offers = range_list(0, corridor.windows.size).map(row => {
+    range_list(0, corridor.columns).map(column => offer_at(row, column))
+  })
+
+  proved require offer_size is :any_size or are_single(offers)
+  claim every step in result {
+    corridor.has(step.row, step.column) and offer_in(offers, step.row, step.column) == step.offer
+  }
+
   claim every later in 0..result.size {
     every earlier in 0..later {
       result[earlier].ends_by(result[later].row, result[later].column)
     }
   }
 
+  claim result.sum(step => step.offer.gain) == best_from(corridor.windows, offers, 0, 0)
+
   best = fill_table(corridor, offer_size, offer_at)
   var steps = List<Step>(), row = 0, column = 0
   while row < corridor.windows.size {
-    invariant every step in steps { step.ends_by(row, column) }
+    invariant row >= 0, column >= 0, is_walk_to(steps, corridor.windows, offers, row, column)
+    decreases (corridor.windows.size - row, max(0, corridor.columns - column))
 
+    spec (start_row, start_column, earlier) = (row, column, steps)
     column = max(column, corridor.windows[row].start)
+    proof move_is_best(best, offers, row, column)
     match best.move_at(row, column) {
       :skip_row => row += 1
       :skip_column => column += 1
       :take_offer => {
-        offer = offer_at(row, column) else panic("the table only takes offers that were made")
+        offer = offer_at(row, column) else never
+        prove offer_in(offers, row, column) == offer
         steps.push(Step { row, column, offer })
         row += offer.rows
         column += offer.columns
       }
     }
+
+    proof walks_on(best, offers, earlier, start_row, start_column, steps, row, column)
   }
 
+  proof walk_ends(steps, corridor.windows, offers, row, column)
   steps
 }
 
@@ -70,7 +132,16 @@ pub fn best_total(
   offer_size: OfferSize,
   offer_at: pure fn(Size, Size) -> Offer?,
 ) -> Int {
-  fill_table(corridor, offer_size, offer_at).total_at(0, 0)
+  spec offers = range_list(0, corridor.windows.size).map(row => {
+    range_list(0, corridor.columns).map(column => offer_at(row, column))
+  })
+
+  proved require offer_size is :any_size or are_single(offers)
+  claim result == best_from(corridor.windows, offers, 0, 0)
+
+  best = fill_table(corridor, offer_size, offer_at)
+  proof total_is_best(best, offers, 0, 0, 0)
+  best.total_at(0, 0)
 }
 
 fn fill_table(
@@ -79,28 +150,47 @@ fn fill_table(
   offer_at: pure fn(Size, Size) -> Offer?,
 ) -> Table {
   from corridor
+  spec offers = range_list(0, corridor.windows.size).map(row => {
+    range_list(0, corridor.columns).map(column => offer_at(row, column))
+  })
+
+  proved require offer_size is :any_size or are_single(offers)
+  claim result.windows == corridor.windows, result.has_rows_from(offers, 0)
 
   var best = Table(corridor, offer_size)
+  proof has_no_rows(best, offers)
   for row, window in reverse corridor.windows {
+    invariant best.windows == corridor.windows, best.offer_size == offer_size
+    invariant best.has_rows_from(offers, row)
+
     offsets = best.offsets[row]
     var total = best.total_at(row + 1, window.end)
+    spec without_row = best
     best.totals[offsets.in_totals + window.end] = total
+    proof starts_row(without_row, best, offers, row)
     for column in reverse window.start..window.end {
+      invariant best.windows == corridor.windows, best.offer_size == offer_size
+      invariant offsets == best.offsets[row], total == best.total_in(row, column)
+      invariant best.has_cells_from(offers, row, column)
+
       below = best.total_at(row + 1, column)
       var move: Move = if below > total { :skip_row } else { :skip_column }
       total = max(total, below)
       if offer_at(row, column) is some(offer) {
-        if offer_size is :single and offer.rows + offer.columns > 2 {
-          panic("an offer is for too many items")
-        }
-
-        with_offer = offer.gain + best.total_at(row + offer.rows, column + offer.columns)
+        prove offer_in(offers, row, column) == offer
+        rest = best.total_at(row + offer.rows, column + offer.columns)
+        with_offer = offer.gain.checked_add(rest) else limits.too_large()
         if with_offer >= total { (move, total) = (:take_offer, with_offer) }
       }
 
+      spec without_cell = best
+      prove best.chooses(offer_in(offers, row, column), row, column, move, total)
       best.moves[offsets.in_moves + column] = move
       best.totals[offsets.in_totals + column] = total
+      proof fills_cell(without_cell, best, offers, row, column, move, total)
     }
+
+    proof ends_row(best, offers, row)
   }
 
   best
@@ -108,8 +198,30 @@ fn fill_table(
 
 // A row has one more total than its window has columns, for when all of those have been passed.
 fn Table.new(corridor: Corridor, offer_size: OfferSize) -> Table {
+  claim result.windows == corridor.windows, result.offer_size == offer_size
+
   var offsets = List.filled(corridor.windows.size, Offsets { in_moves: 0, in_totals: 0 }), cells = 0
   for row, window in corridor.windows {
+    invariant 0 <= cells <= Size.max_items(), offsets.size == corridor.windows.size
+    invariant every done in 0..row {
+      offsets[done].in_totals == match offer_size {
+        :single => (done % 2) * (corridor.columns + 1)
+        :any_size => offsets[done].in_moves + done
+      }
+    }
+
+    invariant every done in 0..row {
+      0 <= offsets[done].in_moves + corridor.windows[done].start
+        and offsets[done].in_moves + corridor.windows[done].end <= cells
+    }
+
+    invariant every lower in 0..row {
+      every upper in 0..lower {
+        offsets[upper].in_moves + corridor.windows[upper].end
+          <= offsets[lower].in_moves + corridor.windows[lower].start
+      }
+    }
+
     in_moves = cells - window.start
     in_totals = match offer_size {
       :single => (row % 2) * (corridor.columns + 1)
@@ -118,6 +230,7 @@ fn Table.new(corridor: Corridor, offer_size: OfferSize) -> Table {
 
     offsets[row] = Offsets { in_moves, in_totals }
     cells += window.end - window.start
+    if cells > Size.max_items() { limits.too_large() }
   }
 
   total_count = match offer_size {
@@ -125,21 +238,31 @@ fn Table.new(corridor: Corridor, offer_size: OfferSize) -> Table {
     :any_size => cells + corridor.windows.size
   }
 
+  if total_count > Size.max_items() { limits.too_large() }
   Table {
     windows: corridor.windows,
+    offer_size,
     offsets,
     moves: List.filled(cells, Move.skip_row),
     totals: List.filled(total_count, 0),
   }
 }
 
-fn Table.move_at(self, row: Size, column: Size) -> Move {
+fn Table.move_at(self, row: Size, column: Int) -> Move {
+  proved require row < @windows.size, column >= @windows[row].start
+  claim result == @move_in(row, column)
+
   if column >= @windows[row].end { :skip_row } else { @moves[@offsets[row].in_moves + column] }
 }
 
 // From outside the corridor, items are skipped until it's reached.
-fn Table.total_at(self, row: Size, column: Size) -> Int {
+fn Table.total_at(self, row: Int, column: Int) -> Int {
+  proved require row >= 0
+  claim result == @total_from(row, column)
+
   for next in row..@windows.size {
+    invariant @total_from(next, column) == @total_from(row, column)
+
     window = @windows[next]
     if column <= window.end {
       return @totals[@offsets[next].in_totals + max(column, window.start)]

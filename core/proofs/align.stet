@@ -1,0 +1,318 @@
+// Says what an alignment's table holds while it's being filled, and while it's followed.
+
+part of align
+
+// The layout
+
+// Each cell has a place.
+spec fn has_room(windows: [Window], offsets: [Offsets], moves: Int, totals: Int) -> Bool {
+  offsets.size == windows.size and every row, window in windows {
+    window.start <= window.end
+      and 0 <= offsets[row].in_moves + window.start
+      and offsets[row].in_moves + window.end <= moves
+      and 0 <= offsets[row].in_totals + window.start
+      and offsets[row].in_totals + window.end < totals
+  }
+}
+
+// No two cells have the same place, unless one's total is no longer needed.
+spec fn are_apart(windows: [Window], offsets: [Offsets], offer_size: OfferSize) -> Bool {
+  opaque
+  offsets.size == windows.size and every lower in 0..windows.size {
+    every upper in 0..lower {
+      (above, below) = (windows[upper], windows[lower])
+      (first, second) = (offsets[upper], offsets[lower])
+      share_totals = first.in_totals + above.end >= second.in_totals + below.start
+        and second.in_totals + below.end >= first.in_totals + above.start
+      above.start <= below.start
+        and above.end <= below.end
+        and first.in_moves + above.end <= second.in_moves + below.start
+        and (not share_totals or offer_size is :single and lower > upper + 1)
+    }
+  }
+}
+
+spec fn Table.move_in(self, row: Int, column: Int) -> Move {
+  window = @windows.get(row) else return :skip_row
+  if column >= window.end { return :skip_row }
+  @moves.get(@offsets[row].in_moves + column) else :skip_row
+}
+
+spec fn Table.total_in(self, row: Int, column: Int) -> Int {
+  offsets = @offsets.get(row) else return 0
+  @totals.get(offsets.in_totals + column) else 0
+}
+
+spec fn Table.total_from(self, row: Int, column: Int) -> Int {
+  decreases max(0, @windows.size - row)
+
+  window = @windows.get(row) else return 0
+  if column > window.end { return @total_from(row + 1, column) }
+  @total_in(row, max(column, window.start))
+}
+
+// Filling it
+
+// Making this move at a cell loses nothing.
+spec fn is_best(windows: [Window], offers: Offers, row: Int, column: Int, move: Move) -> Bool {
+  opaque
+  best = best_from(windows, offers, row, column)
+  match move {
+    :skip_row => best == best_from(windows, offers, row + 1, column)
+    :skip_column => best == best_from(windows, offers, row, column + 1)
+    :take_offer => offer_in(offers, row, column) is some(offer)
+      and best == offer.gain + best_from(windows, offers, row + offer.rows, column + offer.columns)
+  }
+}
+
+spec fn Table.has_moves(self, offers: Offers, row: Int, left: Int) -> Bool {
+  @windows.get(row) is some(window) and every column in left..window.end {
+    is_best(@windows, offers, row, column, @move_in(row, column))
+  }
+}
+
+spec fn Table.has_totals(self, offers: Offers, row: Int, left: Int) -> Bool {
+  @windows.get(row) is some(window) and every column in left..window.end + 1 {
+    @total_in(row, column) == best_from(@windows, offers, row, column)
+  }
+}
+
+// The rows from `top` down have their moves. That row has its totals, as do any others that are
+// kept.
+spec fn Table.has_rows_from(self, offers: Offers, top: Size) -> Bool {
+  opaque
+  every row in top..@windows.size {
+    @has_moves(offers, row, @windows[row].start)
+      and (@offer_size is :single and row > top or @has_totals(offers, row, @windows[row].start))
+  }
+}
+
+// The rows below `row` are done, and so is that row from `left` on.
+spec fn Table.has_cells_from(self, offers: Offers, row: Size, left: Int) -> Bool {
+  opaque
+  row < @windows.size
+    and @has_rows_from(offers, row + 1)
+    and @has_moves(offers, row, left)
+    and @has_totals(offers, row, left)
+}
+
+// Going by the totals around a cell, `move` is the best there and leads to `total`.
+spec fn Table.chooses(self, offer: Offer?, row: Int, column: Int, move: Move, total: Int) -> Bool {
+  below = @total_from(row + 1, column)
+  beside = @total_in(row, column + 1)
+  taking = offer.map(made => made.gain + @total_from(row + made.rows, column + made.columns))
+  total == max(max(below, beside), taking else below) and match move {
+    :skip_row => total == below
+    :skip_column => total == beside
+    :take_offer => taking == total
+  }
+}
+
+spec fn Table.is_laid_out_as(self, other: Table) -> Bool {
+  @windows == other.windows and @offsets == other.offsets and @offer_size == other.offer_size
+}
+
+proof fn has_no_rows(table: Table, offers: Offers) {
+  claim table.has_rows_from(offers, table.windows.size)
+}
+
+// Windows only move right, so a single offer never leads past the row below.
+proof fn total_is_best(table: Table, offers: Offers, top: Size, row: Int, column: Int) {
+  require table.has_rows_from(offers, top), row >= top
+  require table.offer_size is :any_size
+    or row >= table.windows.size
+    or row == top and column <= table.windows[row].end
+  decreases max(0, table.windows.size - row)
+  claim table.total_from(row, column) == best_from(table.windows, offers, row, column)
+
+  unfold best_from(table.windows, offers, row, column)
+  if row < table.windows.size {
+    if column > table.windows[row].end {
+      total_is_best(table, offers, top, row + 1, column)
+    } else {
+      first = max(column, table.windows[row].start)
+      unfold best_from(table.windows, offers, row, first)
+      prove table.has_totals(offers, row, table.windows[row].start)
+      prove table.total_in(row, first) == best_from(table.windows, offers, row, first)
+    }
+  }
+}
+
+// Writing a row's own places leaves the rows below it as they were.
+proof fn keeps_rows_below(before: Table, after: Table, offers: Offers, row: Size, column: Int) {
+  require after.is_laid_out_as(before),
+    row < before.windows.size,
+    before.has_rows_from(offers, row + 1)
+  require before.windows[row].start <= column <= before.windows[row].end
+  require after.totals.size == before.totals.size, after.moves.size == before.moves.size
+  require every at, total in after.totals {
+    at == before.offsets[row].in_totals + column or total == before.totals[at]
+  }
+
+  require every at, move in after.moves {
+    at == before.offsets[row].in_moves + column and column < before.windows[row].end
+      or move == before.moves[at]
+  }
+
+  claim after.has_rows_from(offers, row + 1)
+
+  unfold are_apart(before.windows, before.offsets, before.offer_size)
+  unfold before.has_rows_from(offers, row + 1)
+  prove every lower in row + 1..before.windows.size {
+    every at in before.windows[lower].start..before.windows[lower].end {
+      after.move_in(lower, at) == before.move_in(lower, at)
+    }
+  }
+
+  prove every lower in row + 1..before.windows.size {
+    if before.offer_size is :any_size or lower == row + 1 {
+      every at in before.windows[lower].start..before.windows[lower].end + 1 {
+        after.total_in(lower, at) == before.total_in(lower, at)
+      }
+    }
+  }
+}
+
+proof fn starts_row(before: Table, after: Table, offers: Offers, row: Size) {
+  require after.is_laid_out_as(before),
+    row < before.windows.size,
+    before.has_rows_from(offers, row + 1)
+  require after.moves == before.moves
+  require after.totals == before.totals.with_item_at(
+    before.offsets[row].in_totals + before.windows[row].end,
+    before.total_from(row + 1, before.windows[row].end),
+  )
+  claim after.has_cells_from(offers, row, before.windows[row].end)
+
+  end = before.windows[row].end
+  prove row + 1 >= before.windows.size or end <= before.windows[row + 1].end
+  total_is_best(before, offers, row + 1, row + 1, end)
+  keeps_rows_below(before, after, offers, row, end)
+  unfold best_from(before.windows, offers, row, end)
+}
+
+proof fn fills_cell(
+  before: Table,
+  after: Table,
+  offers: Offers,
+  row: Size,
+  column: Int,
+  move: Move,
+  total: Int,
+) {
+  require after.is_laid_out_as(before), row < before.windows.size
+  require before.windows[row].start <= column < before.windows[row].end
+  require before.offer_size is :any_size or are_single(offers)
+  require before.has_cells_from(offers, row, column + 1)
+  require before.chooses(offer_in(offers, row, column), row, column, move, total)
+  require after.moves == before.moves.with_item_at(before.offsets[row].in_moves + column, move)
+  require after.totals == before.totals.with_item_at(before.offsets[row].in_totals + column, total)
+  claim after.has_cells_from(offers, row, column)
+
+  unfold before.has_cells_from(offers, row, column + 1)
+  prove row + 1 >= before.windows.size or column < before.windows[row + 1].end
+  total_is_best(before, offers, row + 1, row + 1, column)
+  if offer_in(offers, row, column) is some(offer) {
+    total_is_best(before, offers, row + 1, row + offer.rows, column + offer.columns)
+  }
+
+  keeps_rows_below(before, after, offers, row, column)
+  unfold best_from(before.windows, offers, row, column)
+  prove before.total_in(row, column + 1) == best_from(before.windows, offers, row, column + 1)
+  prove total == best_from(before.windows, offers, row, column)
+  prove is_best(before.windows, offers, row, column, move)
+  prove every at in column + 1..before.windows[row].end + 1 {
+    after.total_in(row, at) == before.total_in(row, at)
+      and after.move_in(row, at) == before.move_in(row, at)
+  }
+
+  prove after.has_moves(offers, row, column)
+  prove after.has_totals(offers, row, column)
+}
+
+proof fn ends_row(table: Table, offers: Offers, row: Size) {
+  require row < table.windows.size, table.has_cells_from(offers, row, table.windows[row].start)
+  claim table.has_rows_from(offers, row)
+
+  unfold table.has_cells_from(offers, row, table.windows[row].start)
+  unfold table.has_rows_from(offers, row + 1)
+}
+
+// Following it
+
+// These steps lead to `row` and `column`, and have lost nothing on the way.
+spec fn is_walk_to(
+  steps: [Step],
+  windows: [Window],
+  offers: Offers,
+  row: Int,
+  column: Int,
+) -> Bool {
+  (every step in steps {
+    step.ends_by(row, column)
+      and windows.get(step.row) is some(window)
+      and window.start <= step.column < window.end
+      and offer_in(offers, step.row, step.column) == step.offer
+  })
+    and (every later in 0..steps.size {
+      every earlier in 0..later {
+        steps[earlier].ends_by(steps[later].row, steps[later].column)
+      }
+    })
+    and steps.sum(step => step.offer.gain) + best_from(windows, offers, row, column)
+      == best_from(windows, offers, 0, 0)
+}
+
+proof fn move_is_best(table: Table, offers: Offers, row: Size, column: Int) {
+  require table.has_rows_from(offers, 0),
+    row < table.windows.size,
+    column >= table.windows[row].start
+  claim is_best(table.windows, offers, row, column, table.move_in(row, column))
+  claim if table.move_in(row, column) is :take_offer { offer_in(offers, row, column) is not none }
+
+  prove table.has_moves(offers, row, table.windows[row].start)
+
+  unfold best_from(table.windows, offers, row, column)
+}
+
+proof fn walks_on(
+  table: Table,
+  offers: Offers,
+  earlier: [Step],
+  start_row: Size,
+  start_column: Int,
+  steps: [Step],
+  row: Int,
+  column: Int,
+) {
+  require table.has_rows_from(offers, 0), start_row < table.windows.size
+  require is_walk_to(earlier, table.windows, offers, start_row, start_column)
+
+  spec first = max(start_column, table.windows[start_row].start)
+
+  require match table.move_in(start_row, first) {
+    :skip_row => steps == earlier and row == start_row + 1 and column == first
+    :skip_column => steps == earlier and row == start_row and column == first + 1
+    :take_offer => offer_in(offers, start_row, first) is some(offer)
+      and steps == earlier + [Step { row: start_row, column: first, offer }]
+      and row == start_row + offer.rows
+      and column == first + offer.columns
+  }
+
+  claim is_walk_to(steps, table.windows, offers, row, column)
+
+  move_is_best(table, offers, start_row, first)
+  unfold is_best(table.windows, offers, start_row, first, table.move_in(start_row, first))
+  prove best_from(table.windows, offers, start_row, start_column)
+      == best_from(table.windows, offers, start_row, first) by {
+    unfold best_from(table.windows, offers, start_row, start_column)
+    unfold best_from(table.windows, offers, start_row, first)
+  }
+}
+
+proof fn walk_ends(steps: [Step], windows: [Window], offers: Offers, row: Int, column: Int) {
+  require row >= windows.size, is_walk_to(steps, windows, offers, row, column)
+  claim steps.sum(step => step.offer.gain) == best_from(windows, offers, 0, 0)
+
+  unfold best_from(windows, offers, row, column)
+}
