@@ -12,7 +12,7 @@ import ./core/corridor
 import ./core/edits
 import ./core/pairing
 import ./core/reflow
-import ./core/scan { ScannedLine, Scanner }
+import ./core/scan { ScannedLine }
 import ./core/spans
 
 pub type Percent = pairing.Percent
@@ -58,9 +58,7 @@ pub fn compare(
     is_plain(line) or any each in result.pairings { is_in(at, each.added) }
   }
 
-  var scanner = Scanner()
-  before = scanner.scan_all(removed)
-  after = scanner.scan_all(added)
+  (before, after) = scan.scan_block(removed, added)
   pairings = pairing.pair(before, after, threshold, reach)
 
   var old_lines = plain_lines(before)
@@ -125,9 +123,7 @@ spec fn match_scanned(lines: [Line], scanned: [ScannedLine]) -> Bool {
 // Returns the share of two lines' visible characters that would be left plain if they were paired,
 // rounded down. Spaces don't count, so two blank lines are 100% alike.
 pub fn similarity(removed: Str, added: Str, reach: Reach = default_reach) -> Percent {
-  var scanner = Scanner()
-  before = scanner.scan(removed)
-  after = scanner.scan(added)
+  (before, after) = scan.scan_lines(removed, added)
   pairing.similarity(edits.kept_count(before, after, reach), before, after)
 }
 

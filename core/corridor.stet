@@ -14,6 +14,7 @@ pub data Window { start: Size, end: Size }
 
 // Has a window for each row.
 pub type Corridor { pub readonly windows: List<Window>, pub readonly columns: Size }
+  claim @columns <= Size.max_items()
   claim every window in @windows { window.start <= window.end <= @columns }
   // Neither end of a window is to the left of one above.
   claim every lower in 0..@windows.size {
@@ -42,7 +43,7 @@ pub fn Corridor.new(
   reach: Reach,
   find_anchors: pure fn() -> List<(Size, Size)>,
 ) -> Corridor {
-  proved require rows <= Size.max_items()
+  proved require rows <= Size.max_items(), columns <= Size.max_items()
   proved require if find_anchors() returns anchors { are_anchors(anchors, rows, columns) }
   claim result.windows.size == rows, result.columns == columns
   claim if rows <= reach or columns <= reach {

@@ -1,4 +1,3 @@
-import ./scan { Scanner }
 import ./spans
 
 const reach = 64
@@ -12,9 +11,7 @@ fn bracketed(line: ScannedLine, marks: [Bool]) -> Text {
 fn expect_marks(first: Str, second: Str) {
   first_text = first.replace("[", "").replace("]", "")
   second_text = second.replace("[", "").replace("]", "")
-  var scanner = Scanner()
-  before = scanner.scan(first_text)
-  after = scanner.scan(second_text)
+  (before, after) = scan.scan_lines(first_text, second_text)
   marks = mark_changes(before, after, reach)
   expect (bracketed(before, marks.before), bracketed(after, marks.after)) == (first, second)
 }
@@ -71,9 +68,7 @@ test "changed spaces are highlighted" {
 }
 
 test "what's left plain is the same in both lines, and is counted" (first: Text, second: Text) {
-  var scanner = Scanner()
-  before = scanner.scan(first)
-  after = scanner.scan(second)
+  (before, after) = scan.scan_lines(first, second)
   marks = mark_changes(before, after, reach)
   expect unmarked(before.characters, marks.before) == unmarked(after.characters, marks.after)
   expect unmarked(before.is_space, marks.before).count(it => not it)

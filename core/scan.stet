@@ -1,7 +1,10 @@
 // Divides lines into characters and words, and numbers those so that they're quick to compare.
 
+must only panic explicitly
+
 import unicode
 import ./characters { boundaries, boundaries_from, characters_of, is_visible }
+import ./limits
 
 // Two characters, or two words, from one Scanner have the same id exactly if their text is the
 // same.
@@ -57,14 +60,80 @@ type Class = space | word_part | standalone
 // A character that's one code point has that as its id, and other ids start after the last of them.
 const first_assigned_id = 0x11_0000
 
-// Lines can only be compared if the same Scanner scanned them.
-pub type Scanner { ids: Map<Text, Id> }
+// Lines can only be compared if the same Scanner scanned them, so it's private to this module.
+type Scanner { character_ids: Map<Text, Id>, word_ids: Map<List<Id>, Id> }
+  claim are_numbered(@character_ids.values(), first_assigned_id)
+  claim are_numbered(@word_ids.values(), 0)
 
-pub fn Scanner.new() -> Scanner { Scanner { ids: Map() } }
+spec fn are_numbered(ids: [Id], first: Int) -> Bool {
+  every at, id in ids { id == first + at }
+}
 
-pub fn Scanner.scan(edit self, text: Str) -> ScannedLine {
+fn Scanner.new() -> Scanner { Scanner { character_ids: Map(), word_ids: Map() } }
+
+// Where two lines have the same id, they have the same character, or the same word.
+pub spec fn are_comparable(before: ScannedLine, after: ScannedLine) -> Bool {
+  opaque
+  (every i, old_id in before.characters {
+    every j, new_id in after.characters {
+      if old_id == new_id {
+        characters_of(before.text)[i] == characters_of(after.text)[j]
+      }
+    }
+  }) and have_same_words(before, after)
+}
+
+pub spec fn have_same_words(before: ScannedLine, after: ScannedLine) -> Bool {
+  every i, old_id in before.word_ids {
+    every j, new_id in after.word_ids {
+      if old_id == new_id { before.word_characters(i) == after.word_characters(j) }
+    }
+  }
+}
+
+pub spec fn are_all_comparable(removed: [ScannedLine], added: [ScannedLine]) -> Bool {
+  every before in removed {
+    every after in added { are_comparable(before, after) }
+  }
+}
+
+// Scans two lines, so that they can be compared.
+pub fn scan_lines(removed: Str, added: Str) -> (ScannedLine, ScannedLine) {
+  from removed, added
+  claim result.0.text == removed, result.1.text == added, are_comparable(result.0, result.1)
+
+  var scanner = Scanner()
+  before = scanner.scan(removed)
+  after = scanner.scan(added)
+  proof scanned_alike(scanner, before, after)
+  (before, after)
+}
+
+// Scans the two sides of a block, so that any of their lines can be compared.
+pub fn scan_block(removed: [Str], added: [Str]) -> (List<ScannedLine>, List<ScannedLine>) {
+  from removed, added
+  claim have_texts(result.0, removed), have_texts(result.1, added)
+  claim are_all_comparable(result.0, result.1)
+
+  var scanner = Scanner()
+  before = scanner.scan_all(removed)
+  after = scanner.scan_all(added)
+  prove every old_line in before {
+    every new_line in after { are_comparable(old_line, new_line) }
+  } by {
+    scanned_alike(scanner, old_line, new_line)
+  }
+
+  (before, after)
+}
+
+pub spec fn have_texts(lines: [ScannedLine], texts: [Str]) -> Bool {
+  lines.size == texts.size and every at, line in lines { line.text == texts[at] }
+}
+
+fn Scanner.scan(edit self, text: Str) -> ScannedLine {
   from text
-  claim result.text == text
+  claim result.text == text, @has_scanned(result), @extends(old self)
 
   var characters = List<Id>(), offsets: List<Size> = [0], classes = List<Class>(), start = 0
   while start < text.size {
@@ -78,6 +147,7 @@ pub fn Scanner.scan(edit self, text: Str) -> ScannedLine {
       (class is not :space) == is_visible(characters_of(text)[at])
     }
 
+    invariant @extends(old self), every at, id in characters { @names(id, characters_of(text)[at]) }
     decreases text.size - start
 
     character = unicode.first_graphemes(text[start..], 1)
@@ -90,7 +160,17 @@ pub fn Scanner.scan(edit self, text: Str) -> ScannedLine {
 
   is_space = classes.map(class => class is :space)
   words = split_words(characters, classes)
-  word_ids = words.map(word => @id_of(text[offsets[word.start]..offsets[word.end]]))
+  var word_ids = List<Id>()
+  for done, word in words {
+    invariant @extends(old self), every at, id in characters { @names(id, characters_of(text)[at]) }
+    invariant word_ids.size == done
+    invariant every at, id in word_ids {
+      @word_ids.get(characters[words[at].start..words[at].end]) == id
+    }
+
+    word_ids.push(@word_id_of(characters[word.start..word.end]))
+  }
+
   visible_count = is_space.count(each => not each)
   ScannedLine { text, characters, offsets, is_space, words, word_ids, visible_count }
 }
@@ -124,16 +204,65 @@ fn split_words(characters: [Id], classes: [Class]) -> List<Word> {
   words
 }
 
-pub fn Scanner.scan_all(edit self, texts: [Str]) -> List<ScannedLine> {
+fn Scanner.scan_all(edit self, texts: [Str]) -> List<ScannedLine> {
   from texts
-  claim result.size == texts.size, every at, line in result { line.text == texts[at] }
+  claim have_texts(result, texts), @extends(old self), every line in result { @has_scanned(line) }
 
-  texts.map(text => @scan(text))
+  var lines = List<ScannedLine>()
+  for done, text in texts {
+    invariant have_texts(lines, texts[..done]),
+      @extends(old self),
+      every line in lines { @has_scanned(line) }
+
+    lines.push(@scan(text))
+  }
+
+  lines
 }
 
-fn Scanner.id_of(edit self, text: Str) -> Id {
-  if text.bytes.decode_char(0) is some((only, size)) and size == text.size { return u32(only) }
-  @ids.get_or_insert(text, u32(first_assigned_id + @ids.size))
+fn Scanner.id_of(edit self, character: Str) -> Id {
+  claim @names(result, character), @extends(old self)
+
+  if character.bytes.decode_char(0) is some((only, size)) and size == character.size {
+    return u32(only)
+  }
+
+  @character_ids.get_or_insert(character, new_id(first_assigned_id + @character_ids.size))
+}
+
+fn Scanner.word_id_of(edit self, characters: [Id]) -> Id {
+  claim @word_ids.get(characters) == result, @extends(old self)
+
+  @word_ids.get_or_insert(characters, new_id(@word_ids.size))
+}
+
+// The last id isn't used, since a Map couldn't hold that many.
+fn new_id(number: Int) -> Id {
+  if 0 <= number < u32.max_value() { u32(number) } else { limits.too_large() }
+}
+
+spec fn Scanner.names(self, id: Id, character: Str) -> Bool {
+  if id < first_assigned_id {
+    character.bytes == utf8_of(id)
+  } else {
+    @character_ids.get(character) == id
+  }
+}
+
+spec fn Scanner.has_scanned(self, line: ScannedLine) -> Bool {
+  (every at, id in line.characters { @names(id, characters_of(line.text)[at]) })
+    and every at, id in line.word_ids { @word_ids.get(line.word_characters(at)) == id }
+}
+
+// It has kept all the ids that it had given.
+spec fn Scanner.extends(self, earlier: Scanner) -> Bool {
+  (every character, id in earlier.character_ids { @character_ids.get(character) == id })
+    and every word, id in earlier.word_ids { @word_ids.get(word) == id }
+}
+
+proof fn scanned_alike(scanner: Scanner, before: ScannedLine, after: ScannedLine) {
+  require scanner.has_scanned(before), scanner.has_scanned(after)
+  claim are_comparable(before, after)
 }
 
 fn letters_of(characters: [Id]) -> u64 {
@@ -166,10 +295,14 @@ fn is_written_without_spaces(c: Char) -> Bool {
 
 // Returns the text of the characters from `start` up to `end`.
 pub fn ScannedLine.slice(self, start: Size, end: Size) -> Str {
+  proved require start <= end <= @characters.size
+
   @text[@offsets[start]..@offsets[end]]
 }
 
 pub fn ScannedLine.word_characters(self, word: Size) -> [Id] {
+  proved require word < @words.size
+
   @characters[@words[word].start..@words[word].end]
 }
 

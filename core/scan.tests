@@ -51,15 +51,18 @@ test "characters are those that one pass over the line finds" (picks: List<u8>) 
 test "spaces aren't counted as visible" { expect scanned("  a bc\t").visible_count == 3 }
 
 test "ids are equal exactly when the text is" (first: Text, second: Text) {
-  var scanner = Scanner(), pairs = List<(Id, Text)>()
-  for line in [scanner.scan(first), scanner.scan(second)] {
-    for at, id in line.characters { pairs.push((id, "{line.slice(at, at + 1)}")) }
+  var characters = List<(Id, Text)>(), words = List<(Id, Text)>()
+  (before, after) = scan_lines(first, second)
+  for line in [before, after] {
+    for at, id in line.characters { characters.push((id, "{line.slice(at, at + 1)}")) }
     for at, word in line.words {
-      pairs.push((line.word_ids[at], "{line.slice(word.start, word.end)}"))
+      words.push((line.word_ids[at], "{line.slice(word.start, word.end)}"))
     }
   }
 
-  distinct = Set.of(pairs).size
-  expect Set.of(pairs.map(pair => pair.0)).size == distinct
-  expect Set.of(pairs.map(pair => pair.1)).size == distinct
+  for pairs in [characters, words] {
+    distinct = Set.of(pairs).size
+    expect Set.of(pairs.map(pair => pair.0)).size == distinct
+    expect Set.of(pairs.map(pair => pair.1)).size == distinct
+  }
 }
