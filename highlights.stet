@@ -8,6 +8,7 @@ pub module
 
 part promises
 
+import ./core/characters { Character, characters_of, unmarked }
 import ./core/corridor
 import ./core/edits
 import ./core/pairing
@@ -49,6 +50,11 @@ pub fn compare(
   claim result.is_in_order()
   claim every each in result.pairings { each.similarity >= threshold }
 
+  // No change is hidden.
+  claim every each in result.pairings {
+    hides_nothing(each, result.removed, result.added, removed, added)
+  }
+
   // A line that's in no pairing is never shown as an edit.
   claim every at, line in result.removed {
     is_plain(line) or any each in result.pairings { is_in(at, each.removed) }
@@ -63,7 +69,11 @@ pub fn compare(
 
   var old_lines = plain_lines(before)
   var new_lines = plain_lines(after)
-  for each in pairings {
+  for done, each in pairings {
+    invariant every earlier in pairings[..done] {
+      hides_nothing(earlier, old_lines, new_lines, removed, added)
+    }
+
     old_run = before[each.removed.start..each.removed.end]
     new_run = after[each.added.start..each.added.end]
     (old_marks, new_marks) = marks_of(each.kind, old_run, new_run, reach)
@@ -81,6 +91,14 @@ fn marks_of(
   after: [ScannedLine],
   reach: Reach,
 ) -> (List<List<Bool>>, List<List<Bool>>) {
+  proved require scan.are_all_comparable(before, after), before.size > 0, after.size > 0
+  claim if kind is :unchanged | :edited {
+    result.0.size == 1
+      and result.1.size == 1
+      and unmarked(characters_of(before[0].text), result.0[0])
+        == unmarked(characters_of(after[0].text), result.1[0])
+  }
+
   match kind {
     :unchanged | :edited => {
       marks = edits.mark_changes(before[0], after[0], reach)
@@ -106,6 +124,11 @@ fn highlight(edit lines: [Line], scanned: [ScannedLine], range: LineRange, marks
   proved require match_scanned(lines, scanned)
   claim match_scanned(lines, scanned)
   claim every at, line in lines { is_in(at, range) or line == (old lines)[at] }
+  claim every at, line in lines {
+    if is_in(at, range) {
+      marks.get(at - range.start) == spans.character_marks(line.spans, scanned[at].text)
+    }
+  }
 
   for at in range.start..range.end {
     lines[at] = Line { spans: spans.from_marks(scanned[at], marks[at - range.start]) }

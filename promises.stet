@@ -15,6 +15,26 @@ spec fn are_cut_well(lines: [Line], texts: [Str]) -> Bool {
   }
 }
 
+// The characters of `text` that are in the line's plain spans.
+spec fn plain_characters(line: Line, text: Str) -> [Character] {
+  unmarked(characters_of(text), spans.character_marks(line.spans, text))
+}
+
+// What's left plain in an edited line is the same, in the same order, as in its partner.
+spec fn hides_nothing(
+  each: Pairing,
+  old_lines: [Line],
+  new_lines: [Line],
+  removed: [Str],
+  added: [Str],
+) -> Bool {
+  (i, j) = (each.removed.start, each.added.start)
+  if each.kind is :split | :joined | :rewrapped { return true }
+  i < min(old_lines.size, removed.size)
+    and j < min(new_lines.size, added.size)
+    and plain_characters(old_lines[i], removed[i]) == plain_characters(new_lines[j], added[j])
+}
+
 spec fn is_plain(line: Line) -> Bool {
   every span in line.spans { not span.is_highlighted }
 }

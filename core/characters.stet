@@ -29,18 +29,51 @@ pub spec fn boundaries_from(text: Str, start: Int) -> [Int] {
   [start] + boundaries_from(text, if size == 0 { text.size } else { start + size })
 }
 
-pub spec fn characters_of(text: Str) -> [Str] {
+// The text of character number `at`.
+pub spec fn character_text(text: Str, at: Int) -> Str {
+  require 0 <= at < boundaries(text).size - 1
+
+  text[boundaries(text)[at]..boundaries(text)[at + 1]]
+}
+
+// It has a code point that isn't white space. Every text that a program can hold is within the
+// limit.
+pub spec fn is_visible(character: Str) -> Bool {
+  character.size <= Size.max_items() and any c in character.chars { not c.is_space() }
+}
+
+pub spec data Character { bytes: [u8], is_visible: Bool }
+
+pub spec fn characters_of(text: Str) -> [Character] {
+  opaque
+
   claim result.size == boundaries(text).size - 1
   claim every at, character in result {
-    character == text[boundaries(text)[at]..boundaries(text)[at + 1]]
+    character.bytes == character_text(text, at).bytes
+      and character.is_visible == is_visible(character_text(text, at))
   }
 
-  range_list(0, boundaries(text).size - 1)
-    .map(at => text[boundaries(text)[at]..boundaries(text)[at + 1]])
+  range_list(0, boundaries(text).size - 1).map(at => {
+    Character {
+      bytes: character_text(text, at).bytes,
+      is_visible: is_visible(character_text(text, at)),
+    }
+  })
 }
 
-pub spec fn is_visible(character: Str) -> Bool {
-  any c in character.chars { not c.is_space() }
+pub spec fn visible_count(characters: [Character]) -> Int {
+  characters.count(each => each.is_visible)
 }
 
-pub spec fn visible_count(characters: [Str]) -> Int { characters.count(each => is_visible(each)) }
+// The characters that aren't marked, in order.
+pub spec fn unmarked(characters: [Character], marks: [Bool]) -> [Character] {
+  unmarked_before(characters, marks, characters.size)
+}
+
+pub spec fn unmarked_before(characters: [Character], marks: [Bool], end: Int) -> [Character] {
+  decreases max(0, end)
+
+  last = characters.get(end - 1) else return []
+  earlier = unmarked_before(characters, marks, end - 1)
+  if marks.get(end - 1) == true { earlier } else { earlier + [last] }
+}

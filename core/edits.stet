@@ -1,5 +1,8 @@
 // Compares one old line with one new one, word by word, and narrows small changes to characters.
 
+part proofs/edits
+
+import ./characters { Character, characters_of, unmarked, unmarked_before, visible_count }
 import ./corridor { Reach }
 import ./matching
 import ./scan { Id, ScannedLine, Word }
@@ -9,15 +12,27 @@ pub data Marks { before: List<Bool>, after: List<Bool> }
 
 // Marks as few visible characters as it can.
 pub fn mark_changes(before: ScannedLine, after: ScannedLine, reach: Reach) -> Marks {
+  proved require scan.are_comparable(before, after)
+  claim result.before.size == before.characters.size, result.after.size == after.characters.size
+  claim unmarked(characters_of(before.text), result.before)
+    == unmarked(characters_of(after.text), result.after)
+
   var marks = Marks {
     before: List.filled(before.characters.size, true),
     after: List.filled(after.characters.size, true),
   }
 
   var gap_starts = (0, 0)
-  for (i, j) in kept_characters(before, after, reach) {
+  kept = kept_characters(before, after, reach)
+  for done, (i, j) in kept {
+    invariant gap_starts
+      == if done == 0 { (0, 0) } else { (kept[done - 1].0 + 1, kept[done - 1].1 + 1) }
+    invariant marks.agree_before(before, after, gap_starts, done)
+
     marks.keep_spaces(before, after, gap_starts, (i, j))
+    spec gap_kept = marks
     marks.keep(i, j)
+    proof keeps_character(gap_kept, marks, before, after, i, j, done)
     gap_starts = (i + 1, j + 1)
   }
 
@@ -37,22 +52,55 @@ pub fn kept_count(before: ScannedLine, after: ScannedLine, reach: Reach) -> Int 
 
 // Returns the positions in both lines of each visible character that's kept.
 fn kept_characters(before: ScannedLine, after: ScannedLine, reach: Reach) -> List<(Size, Size)> {
+  proved require scan.are_comparable(before, after)
+  claim are_kept(result, before, after, before.characters.size, after.characters.size)
+
   word_pairs = matching.best_pairs(before.word_ids, after.word_ids, reach, (i, j) => {
     kept_in_word(before, i, after, j, reach)
   })
 
   var kept = List<(Size, Size)>()
-  for (i, j) in word_pairs {
-    old_word = before.word_characters(i)
-    new_word = after.word_characters(j)
-    pairs =
-      matching.best_pairs(old_word, new_word, reach, (x, y) => Int(old_word[x] == new_word[y]))
-    for (x, y) in pairs {
-      kept.push((before.words[i].start + x, after.words[j].start + y))
+  for done, (i, j) in word_pairs {
+    invariant if done == 0 {
+      kept.is_empty()
+    } else {
+      are_kept(
+        kept,
+        before,
+        after,
+        before.words[word_pairs[done - 1].0].end,
+        after.words[word_pairs[done - 1].1].end,
+      )
+    }
+
+    (old_start, new_start) = (before.words[i].start, after.words[j].start)
+    shared = shared_characters(before.word_characters(i), after.word_characters(j), reach)
+    for at, (x, y) in shared {
+      invariant if at == 0 {
+        are_kept(kept, before, after, old_start, new_start)
+      } else {
+        are_kept(
+          kept,
+          before,
+          after,
+          old_start + shared[at - 1].0 + 1,
+          new_start + shared[at - 1].1 + 1,
+        )
+      }
+
+      kept.push((old_start + x, new_start + y))
     }
   }
 
   kept
+}
+
+// Returns the positions of the characters that two words have in common.
+fn shared_characters(old_word: [Id], new_word: [Id], reach: Reach) -> List<(Size, Size)> {
+  claim matching.are_in_order(result, old_word.size, new_word.size)
+  claim every pair in result { old_word[pair.0] == new_word[pair.1] }
+
+  matching.best_pairs(old_word, new_word, reach, (x, y) => Int(old_word[x] == new_word[y]))
 }
 
 // Returns how many characters are kept if word `i` of the old line became word `j` of the new one.
@@ -101,17 +149,35 @@ fn Marks.keep_spaces(
   starts: (Int, Int),
   ends: (Int, Int),
 ) {
+  spec kept = visible_count(unmarked_before(characters_of(before.text), old @before, starts.0))
+
+  proved require 0 <= starts.0 <= ends.0 <= before.characters.size,
+    0 <= starts.1 <= ends.1 <= after.characters.size
+  proved require scan.are_comparable(before, after), @agree_before(before, after, starts, kept)
+  claim @agree_before(before, after, ends, kept)
+
   room = min(ends.0 - starts.0, ends.1 - starts.1)
-  var head = 0
+  var head = 0, tail = 0
   while head < room and is_same_space(before, starts.0 + head, after, starts.1 + head) {
+    invariant 0 <= head <= room, are_same_spaces(before, after, starts.0, starts.1, head)
+    invariant has_kept_ends(@before, old @before, starts.0, ends.0, head, 0)
+    invariant has_kept_ends(@after, old @after, starts.1, ends.1, head, 0)
+
     @keep(starts.0 + head, starts.1 + head)
     head += 1
   }
 
-  for back in 1..=room - head {
-    if not is_same_space(before, ends.0 - back, after, ends.1 - back) { break }
-    @keep(ends.0 - back, ends.1 - back)
+  while head + tail < room and is_same_space(before, ends.0 - 1 - tail, after, ends.1 - 1 - tail) {
+    invariant 0 <= tail <= room - head,
+      are_same_spaces(before, after, ends.0 - tail, ends.1 - tail, tail)
+    invariant has_kept_ends(@before, old @before, starts.0, ends.0, head, tail)
+    invariant has_kept_ends(@after, old @after, starts.1, ends.1, head, tail)
+
+    tail += 1
+    @keep(ends.0 - tail, ends.1 - tail)
   }
+
+  proof keeps_spaces(old self, self, before, after, starts, ends, head, tail, kept)
 }
 
 fn is_same_space(before: ScannedLine, i: Size, after: ScannedLine, j: Size) -> Bool {

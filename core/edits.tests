@@ -70,12 +70,12 @@ test "changed spaces are highlighted" {
 test "what's left plain is the same in both lines, and is counted" (first: Text, second: Text) {
   (before, after) = scan.scan_lines(first, second)
   marks = mark_changes(before, after, reach)
-  expect unmarked(before.characters, marks.before) == unmarked(after.characters, marks.after)
-  expect unmarked(before.is_space, marks.before).count(it => not it)
+  expect left_plain(before.characters, marks.before) == left_plain(after.characters, marks.after)
+  expect left_plain(before.is_space, marks.before).count(it => not it)
     == kept_count(before, after, reach)
 }
 
-fn unmarked<T: Copy>(items: [T], marks: [Bool]) -> List<T> {
+fn left_plain<T: Copy>(items: [T], marks: [Bool]) -> List<T> {
   var kept = List<T>()
   for at, item in items {
     if not marks[at] { kept.push(item) }

@@ -3,7 +3,7 @@
 must only panic explicitly
 
 import unicode
-import ./characters { boundaries, boundaries_from, characters_of, is_visible }
+import ./characters { boundaries, boundaries_from, character_text, characters_of, is_visible }
 import ./limits
 
 // Two characters, or two words, from one Scanner have the same id exactly if their text is the
@@ -33,7 +33,7 @@ pub type ScannedLine {
 }
   claim @offsets == boundaries(@text), @offsets.size == @characters.size + 1
   claim @is_space.size == @characters.size, @word_ids.size == @words.size
-  claim every at, is_space in @is_space { is_space != is_visible(characters_of(@text)[at]) }
+  claim every at, is_space in @is_space { is_space != characters_of(@text)[at].is_visible }
   claim cover_visible(@words, @is_space, @is_space.size)
   claim @visible_count == @is_space.count(is_space => not is_space)
   claim @visible_count == @words.sum(word => word.end - word.start)
@@ -80,7 +80,10 @@ pub spec fn are_comparable(before: ScannedLine, after: ScannedLine) -> Bool {
         characters_of(before.text)[i] == characters_of(after.text)[j]
       }
     }
-  }) and have_same_words(before, after)
+  })
+    and have_same_words(before, after)
+    and have_same_words(before, before)
+    and have_same_words(after, after)
 }
 
 pub spec fn have_same_words(before: ScannedLine, after: ScannedLine) -> Bool {
@@ -144,14 +147,15 @@ fn Scanner.scan(edit self, text: Str) -> ScannedLine {
     invariant offsets[..characters.size] + boundaries_from(text, start) == boundaries(text)
     invariant characters.size <= characters_of(text).size
     invariant every at, class in classes {
-      (class is not :space) == is_visible(characters_of(text)[at])
+      (class is not :space) == is_visible(character_text(text, at))
     }
 
-    invariant @extends(old self), every at, id in characters { @names(id, characters_of(text)[at]) }
+    invariant @extends(old self),
+      every at, id in characters { @names(id, character_text(text, at)) }
     decreases text.size - start
 
     character = unicode.first_graphemes(text[start..], 1)
-    prove character == characters_of(text)[characters.size]
+    prove character == character_text(text, characters.size)
     start += character.size
     offsets.push(start)
     characters.push(@id_of(character))
@@ -162,7 +166,8 @@ fn Scanner.scan(edit self, text: Str) -> ScannedLine {
   words = split_words(characters, classes)
   var word_ids = List<Id>()
   for done, word in words {
-    invariant @extends(old self), every at, id in characters { @names(id, characters_of(text)[at]) }
+    invariant @extends(old self),
+      every at, id in characters { @names(id, character_text(text, at)) }
     invariant word_ids.size == done
     invariant every at, id in word_ids {
       @word_ids.get(characters[words[at].start..words[at].end]) == id
@@ -250,7 +255,7 @@ spec fn Scanner.names(self, id: Id, character: Str) -> Bool {
 }
 
 spec fn Scanner.has_scanned(self, line: ScannedLine) -> Bool {
-  (every at, id in line.characters { @names(id, characters_of(line.text)[at]) })
+  (every at, id in line.characters { @names(id, character_text(line.text, at)) })
     and every at, id in line.word_ids { @word_ids.get(line.word_characters(at)) == id }
 }
 
