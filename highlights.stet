@@ -50,6 +50,9 @@ pub fn compare(
   claim result.is_in_order()
   claim every each in result.pairings { each.similarity >= threshold }
 
+  // A pairing's kind says what happened to its lines.
+  claim every each in result.pairings { is_named_truly(each, removed, added) }
+
   // No change is hidden.
   claim every each in result.pairings {
     hides_nothing(each, result.removed, result.added, removed, added)

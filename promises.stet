@@ -15,6 +15,15 @@ spec fn are_cut_well(lines: [Line], texts: [Str]) -> Bool {
   }
 }
 
+spec fn is_named_truly(each: Pairing, removed: [Str], added: [Str]) -> Bool {
+  if each.removed.end > removed.size or each.added.end > added.size { return false }
+  pairing.has_fitting_kind(each) and match each.kind {
+    :unchanged => removed[each.removed.start] == added[each.added.start]
+    :edited => removed[each.removed.start] != added[each.added.start]
+    :split | :joined | :rewrapped => each.similarity == 100
+  }
+}
+
 // The characters of `text` that are in the line's plain spans.
 spec fn plain_characters(line: Line, text: Str) -> [Character] {
   unmarked(characters_of(text), spans.character_marks(line.spans, text))

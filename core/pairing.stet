@@ -35,6 +35,30 @@ pub spec fn never_cross(pairings: [Pairing]) -> Bool {
   }
 }
 
+// The kind fits how many lines there are on each side.
+pub spec fn has_fitting_kind(pairing: Pairing) -> Bool {
+  (old_count, new_count) =
+    (pairing.removed.end - pairing.removed.start, pairing.added.end - pairing.added.start)
+  match pairing.kind {
+    :unchanged | :edited => old_count == 1 and new_count == 1
+    :split => old_count == 1 and new_count > 1
+    :joined => old_count > 1 and new_count == 1
+    :rewrapped => old_count > 1 and new_count > 1
+  }
+}
+
+// The pairing is of lines that exist, and says truly what happened to them.
+pub spec fn describes(pairing: Pairing, removed: [ScannedLine], added: [ScannedLine]) -> Bool {
+  pairing.removed.end <= removed.size
+    and pairing.added.end <= added.size
+    and has_fitting_kind(pairing)
+    and match pairing.kind {
+      :unchanged => removed[pairing.removed.start].text == added[pairing.added.start].text
+      :edited => removed[pairing.removed.start].text != added[pairing.added.start].text
+      :split | :joined | :rewrapped => pairing.similarity == 100
+    }
+}
+
 // A pairing that could be chosen, and how many visible characters it would keep on each side.
 data Candidate { pairing: Pairing, kept: Size }
 
@@ -46,7 +70,9 @@ pub fn pair(
   reach: Reach,
 ) -> List<Pairing> {
   claim never_cross(result)
-  claim every pairing in result { pairing.similarity >= threshold }
+  claim every pairing in result {
+    pairing.similarity >= threshold and describes(pairing, removed, added)
+  }
 
   nearby = Corridor(removed.size, added.size, reach, () => lines_sharing_words(removed, added))
   steps = align.best_steps(nearby, :any_size, (row, column) => {
@@ -57,11 +83,12 @@ pub fn pair(
   for at, step in steps {
     invariant pairings.size == at
     invariant every k, pairing in pairings {
-      covers_step(pairing, steps[k]) and pairing.similarity >= threshold
+      covers_step(pairing, steps[k])
+        and pairing.similarity >= threshold
+        and describes(pairing, removed, added)
     }
 
-    candidate = candidate_at(removed, added, step.row, step.column, threshold, reach)
-      else panic("a step is only taken where there's a candidate")
+    candidate = candidate_at(removed, added, step.row, step.column, threshold, reach) else never
     pairings.push(candidate.pairing)
   }
 
@@ -118,6 +145,7 @@ fn candidate_at(
     found.pairing.removed.start == row
       and found.pairing.added.start == column
       and found.pairing.similarity >= threshold
+      and describes(found.pairing, removed, added)
   }
 
   if reflow.at_start(removed[row..], added[column..]) is some(found) {

@@ -7,11 +7,18 @@ pub data Reflow { removed_count: Size, added_count: Size }
 
 // Reads the text of a series of lines, without the spaces at either end of each.
 type Reader { lines: [ScannedLine], lines_read: Size, rest: [Id], rest_is_space: [Bool] }
+  claim @lines_read <= @lines.size, @lines_read > 0 or @rest.is_empty()
 
 // Finds the fewest lines at the start of each list that differ only in where they're broken. Spaces
 // may differ where either side has a break, and nowhere else, so "not able" isn't "notable". Blank
 // lines can be inside a reflow, but not at its ends.
 pub fn at_start(removed: [ScannedLine], added: [ScannedLine]) -> Reflow? {
+  claim if result is some(found) {
+    1 <= found.removed_count <= removed.size
+      and 1 <= found.added_count <= added.size
+      and found.removed_count + found.added_count > 2
+  }
+
   if (try removed.first()).is_blank() or (try added.first()).is_blank() { return none }
 
   var before = Reader(removed), after = Reader(added)
