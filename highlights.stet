@@ -67,8 +67,9 @@ pub fn compare(
     is_plain(line) or any each in result.pairings { is_in(at, each.added) }
   }
 
-  (before, after) = scan.scan_block(removed, added)
-  pairings = pairing.pair(before, after, threshold, reach)
+  block = scan.Block(removed, added)
+  (before, after) = (block.removed[..], block.added[..])
+  pairings = pairing.pair(block, threshold, reach)
 
   var old_lines = plain_lines(before)
   var new_lines = plain_lines(after)

@@ -15,12 +15,19 @@ spec fn are_cut_well(lines: [Line], texts: [Str]) -> Bool {
   }
 }
 
+// The kind fits the number of lines on each side, and what changed in them.
 spec fn is_named_truly(each: Pairing, removed: [Str], added: [Str]) -> Bool {
   if each.removed.end > removed.size or each.added.end > added.size { return false }
-  pairing.has_fitting_kind(each) and match each.kind {
-    :unchanged => removed[each.removed.start] == added[each.added.start]
-    :edited => removed[each.removed.start] != added[each.added.start]
-    :split | :joined | :rewrapped => each.similarity == 100
+  if not pairing.has_fitting_kind(each) { return false }
+
+  before = removed[each.removed.start..each.removed.end]
+  after = added[each.added.start..each.added.end]
+  match each.kind {
+    :unchanged => before[0] == after[0]
+    :edited => before[0] != after[0]
+    :split | :joined | :rewrapped => {
+      characters.only_breaks_differ(before.map(characters_of), after.map(characters_of))
+    }
   }
 }
 

@@ -77,3 +77,41 @@ pub spec fn unmarked_before(characters: [Character], marks: [Bool], end: Int) ->
   earlier = unmarked_before(characters, marks, end - 1)
   if marks.get(end - 1) == true { earlier } else { earlier + [last] }
 }
+
+// A visible character, with the spaces before it, or with none if it's the first in its line.
+pub spec data Spaced { character: Character, spaces: List<Character>? }
+
+// The two runs of lines have the same visible characters, and the same spaces between two of them
+// unless either run has a line break there.
+pub spec fn only_breaks_differ(before: [List<Character>], after: [List<Character>]) -> Bool {
+  agree(spaced_lines(before), spaced_lines(after))
+}
+
+pub spec fn agree(before: [Spaced], after: [Spaced]) -> Bool {
+  before.size == after.size and every at, each in before {
+    each.character == after[at].character
+      and (each.spaces is none or after[at].spaces is none or each.spaces == after[at].spaces)
+  }
+}
+
+pub spec fn spaced_lines(lines: [List<Character>]) -> [Spaced] {
+  lines.flat_map(line => spaced_before(line, line.size))
+}
+
+pub spec fn spaced_before(line: [Character], end: Int) -> [Spaced] {
+  decreases max(0, end)
+
+  last = line.get(end - 1) else return []
+  earlier = spaced_before(line, end - 1)
+  if not last.is_visible { return earlier }
+  earlier + [Spaced { character: last, spaces: spaces_before(line, end - 1) }]
+}
+
+pub spec fn spaces_before(line: [Character], end: Int) -> List<Character>? {
+  decreases max(0, end)
+
+  last = line.get(end - 1) else return none
+  if last.is_visible { return [] }
+  earlier = spaces_before(line, end - 1) else return none
+  earlier + [last]
+}

@@ -1,10 +1,11 @@
 // Decides which old lines became which new ones.
 
 import ./align { Offer }
+import ./characters { only_breaks_differ }
 import ./corridor { Corridor, Reach }
 import ./edits
 import ./reflow { Reflow }
-import ./scan { ScannedLine }
+import ./scan { Block, ScannedLine, characters_in }
 
 pub type Percent = Int where 0 <= it <= 100
 
@@ -48,35 +49,36 @@ pub spec fn has_fitting_kind(pairing: Pairing) -> Bool {
 }
 
 // The pairing is of lines that exist, and says truly what happened to them.
-pub spec fn describes(pairing: Pairing, removed: [ScannedLine], added: [ScannedLine]) -> Bool {
-  pairing.removed.end <= removed.size
-    and pairing.added.end <= added.size
-    and has_fitting_kind(pairing)
-    and match pairing.kind {
-      :unchanged => removed[pairing.removed.start].text == added[pairing.added.start].text
-      :edited => removed[pairing.removed.start].text != added[pairing.added.start].text
-      :split | :joined | :rewrapped => pairing.similarity == 100
+pub spec fn describes(pairing: Pairing, block: Block) -> Bool {
+  Block { removed, added } = block
+  if pairing.removed.end > removed.size or pairing.added.end > added.size { return false }
+  if not has_fitting_kind(pairing) { return false }
+
+  before = removed[pairing.removed.start..pairing.removed.end]
+  after = added[pairing.added.start..pairing.added.end]
+  match pairing.kind {
+    :unchanged => before[0].text == after[0].text
+    :edited => before[0].text != after[0].text
+    :split | :joined | :rewrapped => {
+      pairing.similarity == 100 and only_breaks_differ(characters_in(before), characters_in(after))
     }
+  }
 }
 
 // A pairing that could be chosen, and how many visible characters it would keep on each side.
 data Candidate { pairing: Pairing, kept: Size }
 
 // Returns the pairings, in order, that are worth the most in total.
-pub fn pair(
-  removed: [ScannedLine],
-  added: [ScannedLine],
-  threshold: Percent,
-  reach: Reach,
-) -> List<Pairing> {
+pub fn pair(block: Block, threshold: Percent, reach: Reach) -> List<Pairing> {
   claim never_cross(result)
   claim every pairing in result {
-    pairing.similarity >= threshold and describes(pairing, removed, added)
+    pairing.similarity >= threshold and describes(pairing, block)
   }
 
+  Block { removed, added } = block
   nearby = Corridor(removed.size, added.size, reach, () => lines_sharing_words(removed, added))
   steps = align.best_steps(nearby, :any_size, (row, column) => {
-    candidate_at(removed, added, row, column, threshold, reach).map(candidate => candidate.offer())
+    candidate_at(block, row, column, threshold, reach).map(candidate => candidate.offer())
   })
 
   var pairings = List<Pairing>()
@@ -85,10 +87,10 @@ pub fn pair(
     invariant every k, pairing in pairings {
       covers_step(pairing, steps[k])
         and pairing.similarity >= threshold
-        and describes(pairing, removed, added)
+        and describes(pairing, block)
     }
 
-    candidate = candidate_at(removed, added, step.row, step.column, threshold, reach) else never
+    candidate = candidate_at(block, step.row, step.column, threshold, reach) else never
     pairings.push(candidate.pairing)
   }
 
@@ -134,8 +136,7 @@ fn line_of_each_word(lines: [ScannedLine]) -> List<Size> {
 }
 
 fn candidate_at(
-  removed: [ScannedLine],
-  added: [ScannedLine],
+  block: Block,
   row: Size,
   column: Size,
   threshold: Percent,
@@ -145,9 +146,10 @@ fn candidate_at(
     found.pairing.removed.start == row
       and found.pairing.added.start == column
       and found.pairing.similarity >= threshold
-      and describes(found.pairing, removed, added)
+      and describes(found.pairing, block)
   }
 
+  Block { removed, added } = block
   if reflow.at_start(removed[row..], added[column..]) is some(found) {
     pairing = Pairing {
       kind: kind_of(found),

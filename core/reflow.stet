@@ -1,34 +1,60 @@
 // Finds lines that were only split, joined or rewrapped.
 
-import ./scan { Id, ScannedLine }
+must only panic explicitly
+
+part proofs/reflow
+
+import ./characters {
+  Character, Spaced, agree, characters_of, only_breaks_differ, spaced_before, spaced_lines,
+  spaces_before,
+}
+import ./scan { Id, ScannedLine, characters_in }
 
 // How many old lines became how many new ones. At least one side has several.
 pub data Reflow { removed_count: Size, added_count: Size }
 
 // Reads the text of a series of lines, without the spaces at either end of each.
 type Reader { lines: [ScannedLine], lines_read: Size, rest: [Id], rest_is_space: [Bool] }
-  claim @lines_read <= @lines.size, @lines_read > 0 or @rest.is_empty()
+  claim @lines_read <= @lines.size, is_rest_of(@lines[..@lines_read], @rest, @rest_is_space)
 
 // Finds the fewest lines at the start of each list that differ only in where they're broken. Spaces
 // may differ where either side has a break, and nowhere else, so "not able" isn't "notable". Blank
 // lines can be inside a reflow, but not at its ends.
 pub fn at_start(removed: [ScannedLine], added: [ScannedLine]) -> Reflow? {
+  proved require scan.are_all_comparable(removed, added)
   claim if result is some(found) {
     1 <= found.removed_count <= removed.size
       and 1 <= found.added_count <= added.size
       and found.removed_count + found.added_count > 2
+      and only_breaks_differ(
+        characters_in(removed[..found.removed_count]),
+        characters_in(added[..found.added_count]),
+      )
   }
 
   if (try removed.first()).is_blank() or (try added.first()).is_blank() { return none }
 
   var before = Reader(removed), after = Reader(added)
   loop {
+    invariant before.lines == removed,
+      after.lines == added,
+      before.rest.is_empty() or after.rest.is_empty()
+    invariant agree(before.text_read(), after.text_read())
+    decreases removed.size - before.lines_read + added.size - after.lines_read
+
     if not (before.find_text() and after.find_text()) { return none }
     size = min(before.rest.size, after.rest.size)
     if before.rest[..size] != after.rest[..size] { return none }
+    spec (old_start, new_start) = (before, after)
     before.skip(size)
     after.skip(size)
+    proof reads_alike(old_start, new_start, before, after, size)
     if before.rest.is_empty() and after.rest.is_empty() { break }
+  }
+
+  proof {
+    has_read_lines(before)
+    has_read_lines(after)
   }
 
   if before.lines_read == 1 and after.lines_read == 1 { return none }
@@ -39,6 +65,7 @@ pub fn at_start(removed: [ScannedLine], added: [ScannedLine]) -> Reflow? {
 // only marks are for those that the other side lacks before the first word or after the last.
 pub fn mark_margins(lines: [ScannedLine], other_side: [ScannedLine]) -> List<List<Bool>> {
   require not lines.is_empty(), not other_side.is_empty()
+  claim marks_only_spaces(result, lines)
 
   var marks = lines.map(line => List.filled(line.characters.size, false))
   (first, other_first) = (lines[0], other_side[0])
@@ -57,7 +84,17 @@ pub fn mark_margins(lines: [ScannedLine], other_side: [ScannedLine]) -> List<Lis
   marks
 }
 
+// There's a mark for each character of each line, and no visible one is marked.
+pub spec fn marks_only_spaces(marks: [List<Bool>], lines: [ScannedLine]) -> Bool {
+  marks.size == lines.size and every number, line in lines {
+    marks[number].size == line.is_space.size
+      and every at, is_marked in marks[number] { line.is_space[at] or not is_marked }
+  }
+}
+
 fn mark_after_shared(edit marks: [Bool], spaces: [Id], other_spaces: [Id]) {
+  require marks.size == spaces.size
+
   var shared = 0
   while shared < spaces.size and other_spaces.get(shared) == spaces[shared] { shared += 1 }
   marks[shared..].fill(true)
@@ -69,18 +106,47 @@ fn Reader.new(lines: [ScannedLine]) -> Reader {
 
 // Moves to the next visible character, on a later line if need be. Returns false if there's none.
 fn Reader.find_text(edit self) -> Bool {
+  claim @lines == old @lines, @lines_read >= old @lines_read
+  claim if result { @is_at_text() and @text_read() == (old self).text_read() }
+  claim if result and (old @rest).is_empty() {
+    @lines_read > old @lines_read and @is_at_line_start()
+  }
+
   while @rest.is_empty() {
+    invariant @lines == old @lines,
+      @lines_read >= old @lines_read,
+      @text_read() == (old self).text_read()
+    invariant (not (old @rest).is_empty() and self == old self)
+      or (@lines_read == old @lines_read and @rest.is_empty())
+      or (@lines_read > old @lines_read and @is_at_line_start())
+    decreases @lines.size - @lines_read
+
     line = @lines.get(@lines_read) else return false
+    spec finished = self
     @lines_read += 1
     @rest = line.characters[..line.text_end()]
     @rest_is_space = line.is_space[..line.text_end()]
+    proof starts_line(finished, self)
   }
 
-  while @rest_is_space[0] { @skip(1) }
+  spec found = self
+  while @rest_is_space[0] {
+    invariant @lines == found.lines, @lines_read == found.lines_read, not @rest.is_empty()
+    invariant @text_read() == found.text_read(), not found.is_at_line_start() or @is_at_line_start()
+    decreases @rest.size
+
+    spec earlier = self
+    @skip(1)
+    proof skips_space(earlier, self)
+  }
+
   true
 }
 
 fn Reader.skip(edit self, count: Size) {
+  require count <= @rest.size
+  claim @is_past(old self, count)
+
   @rest = @rest[count..]
   @rest_is_space = @rest_is_space[count..]
 }

@@ -3,7 +3,9 @@
 must only panic explicitly
 
 import unicode
-import ./characters { boundaries, boundaries_from, character_text, characters_of, is_visible }
+import ./characters {
+  Character, boundaries, boundaries_from, character_text, characters_of, is_visible,
+}
 import ./limits
 
 // Two characters, or two words, from one Scanner have the same id exactly if their text is the
@@ -112,11 +114,13 @@ pub fn scan_lines(removed: Str, added: Str) -> (ScannedLine, ScannedLine) {
   (before, after)
 }
 
-// Scans the two sides of a block, so that any of their lines can be compared.
-pub fn scan_block(removed: [Str], added: [Str]) -> (List<ScannedLine>, List<ScannedLine>) {
+// The two sides of a block, any of whose lines can be compared.
+pub type Block { pub readonly removed: List<ScannedLine>, pub readonly added: List<ScannedLine> }
+  claim are_all_comparable(@removed, @added)
+
+pub fn Block.new(removed: [Str], added: [Str]) -> Block {
   from removed, added
-  claim have_texts(result.0, removed), have_texts(result.1, added)
-  claim are_all_comparable(result.0, result.1)
+  claim have_texts(result.removed, removed), have_texts(result.added, added)
 
   var scanner = Scanner()
   before = scanner.scan_all(removed)
@@ -127,7 +131,11 @@ pub fn scan_block(removed: [Str], added: [Str]) -> (List<ScannedLine>, List<Scan
     scanned_alike(scanner, old_line, new_line)
   }
 
-  (before, after)
+  Block { removed: before, added: after }
+}
+
+pub spec fn characters_in(lines: [ScannedLine]) -> [List<Character>] {
+  lines.map(line => characters_of(line.text))
 }
 
 pub spec fn have_texts(lines: [ScannedLine], texts: [Str]) -> Bool {
@@ -315,8 +323,19 @@ pub fn ScannedLine.is_blank(self) -> Bool { @words.is_empty() }
 
 // The positions of the first visible character, and just after the last. Both are 0 in a blank
 // line.
-pub fn ScannedLine.text_start(self) -> Size { @words.first()?.start else 0 }
-pub fn ScannedLine.text_end(self) -> Size { @words.last()?.end else 0 }
+pub fn ScannedLine.text_start(self) -> Size {
+  claim result <= @text_end(), every at in 0..result { @is_space[at] }
+  claim result == @text_end() or not @is_space[result]
+
+  @words.first()?.start else 0
+}
+
+pub fn ScannedLine.text_end(self) -> Size {
+  claim result <= @characters.size, every at in result..@characters.size { @is_space[at] }
+  claim result == 0 or not @is_space[result - 1]
+
+  @words.last()?.end else 0
+}
 
 pub fn ScannedLine.leading_spaces(self) -> [Id] { @characters[..@text_start()] }
 pub fn ScannedLine.trailing_spaces(self) -> [Id] { @characters[@text_end()..] }
