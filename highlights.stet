@@ -8,7 +8,7 @@ pub module
 
 part promises
 
-import ./core/characters { Character, characters_of, unmarked }
+import ./core/characters { Character, characters_of, percent_of, unmarked, visible_count_of }
 import ./core/corridor
 import ./core/edits
 import ./core/pairing
@@ -53,9 +53,9 @@ pub fn compare(
   // A pairing's kind says what happened to its lines.
   claim every each in result.pairings { is_named_truly(each, removed, added) }
 
-  // No change is hidden.
+  // No change is hidden, and a pairing's similarity is what the reader sees.
   claim every each in result.pairings {
-    hides_nothing(each, result.removed, result.added, removed, added)
+    is_shown_truly(each, result.removed, result.added, removed, added)
   }
 
   // A line that's in no pairing is never shown as an edit.
@@ -75,14 +75,15 @@ pub fn compare(
   var new_lines = plain_lines(after)
   for done, each in pairings {
     invariant every earlier in pairings[..done] {
-      hides_nothing(earlier, old_lines, new_lines, removed, added)
+      is_shown_truly(earlier, old_lines, new_lines, removed, added)
     }
 
-    old_run = before[each.removed.start..each.removed.end]
-    new_run = after[each.added.start..each.added.end]
-    (old_marks, new_marks) = marks_of(each.kind, old_run, new_run, reach)
+    (old_marks, new_marks) = marks_of(each, block, reach)
     highlight(edit old_lines, before, each.removed, old_marks)
     highlight(edit new_lines, after, each.added, new_marks)
+    prove seen_in(old_lines, removed, each.removed) == left_by(old_marks, before, each.removed)
+    prove seen_in(new_lines, added, each.added) == left_by(new_marks, after, each.added)
+    prove is_shown_truly(each, old_lines, new_lines, removed, added)
   }
 
   Comparison { removed: old_lines, added: new_lines, pairings }
@@ -90,28 +91,50 @@ pub fn compare(
 
 // Says which characters to highlight, in each old line and each new line of one pairing.
 fn marks_of(
-  kind: PairingKind,
-  before: [ScannedLine],
-  after: [ScannedLine],
+  each: Pairing,
+  block: scan.Block,
   reach: Reach,
 ) -> (List<List<Bool>>, List<List<Bool>>) {
-  proved require scan.are_all_comparable(before, after), before.size > 0, after.size > 0
-  claim if kind is :unchanged | :edited {
-    result.0.size == 1
-      and result.1.size == 1
-      and unmarked(characters_of(before[0].text), result.0[0])
-        == unmarked(characters_of(after[0].text), result.1[0])
-  }
+  proved require pairing.describes(each, block, reach)
+  claim fit(result.0, block.removed, each.removed), fit(result.1, block.added, each.added)
+  claim is_true_of(
+    each,
+    left_by(result.0, block.removed, each.removed),
+    left_by(result.1, block.added, each.added),
+  )
 
-  match kind {
+  before = block.removed[each.removed.start..each.removed.end]
+  after = block.added[each.added.start..each.added.end]
+  match each.kind {
     :unchanged | :edited => {
       marks = edits.mark_changes(before[0], after[0], reach)
+      proof {
+        scan.counts_visible(before[0])
+        scan.counts_visible(after[0])
+      }
+
       ([marks.before], [marks.after])
     }
     :split | :joined | :rewrapped => {
       (reflow.mark_margins(before, after), reflow.mark_margins(after, before))
     }
   }
+}
+
+// There's a mark for each character of the lines in `range`.
+spec fn fit(marks: [List<Bool>], scanned: [ScannedLine], range: LineRange) -> Bool {
+  range.end <= scanned.size
+    and marks.size == range.end - range.start
+    and every at, line_marks in marks {
+      line_marks.size == scanned[range.start + at].characters.size
+    }
+}
+
+spec fn left_by(marks: [List<Bool>], scanned: [ScannedLine], range: LineRange) -> [Seen] {
+  range_list(range.start, range.end).map(at => {
+    all = characters_of(scanned.get(at)?.text else "")
+    Seen { all, plain: unmarked(all, marks.get(at - range.start) else []) }
+  })
 }
 
 fn plain_lines(scanned: [ScannedLine]) -> List<Line> {
@@ -125,7 +148,7 @@ fn plain_lines(scanned: [ScannedLine]) -> List<Line> {
 
 // Replaces the spans of the lines in `range`, which has a list of marks for each.
 fn highlight(edit lines: [Line], scanned: [ScannedLine], range: LineRange, marks: [List<Bool>]) {
-  proved require match_scanned(lines, scanned)
+  proved require match_scanned(lines, scanned), fit(marks, scanned, range)
   claim match_scanned(lines, scanned)
   claim every at, line in lines { is_in(at, range) or line == (old lines)[at] }
   claim every at, line in lines {

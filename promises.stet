@@ -31,24 +31,42 @@ spec fn is_named_truly(each: Pairing, removed: [Str], added: [Str]) -> Bool {
   }
 }
 
-// The characters of `text` that are in the line's plain spans.
-spec fn plain_characters(line: Line, text: Str) -> [Character] {
-  unmarked(characters_of(text), spans.character_marks(line.spans, text))
+// A line as its reader sees it: all its characters, and those of them that are in plain spans.
+spec data Seen { all: List<Character>, plain: List<Character> }
+
+spec fn seen_in(lines: [Line], texts: [Str], range: LineRange) -> [Seen] {
+  range_list(range.start, range.end).map(at => {
+    text = texts.get(at) else ""
+    all = characters_of(text)
+    Seen { all, plain: unmarked(all, spans.character_marks(lines.get(at)?.spans else [], text)) }
+  })
 }
 
-// What's left plain in an edited line is the same, in the same order, as in its partner.
-spec fn hides_nothing(
+spec fn is_shown_truly(
   each: Pairing,
   old_lines: [Line],
   new_lines: [Line],
   removed: [Str],
   added: [Str],
 ) -> Bool {
-  (i, j) = (each.removed.start, each.added.start)
-  if each.kind is :split | :joined | :rewrapped { return true }
-  i < min(old_lines.size, removed.size)
-    and j < min(new_lines.size, added.size)
-    and plain_characters(old_lines[i], removed[i]) == plain_characters(new_lines[j], added[j])
+  is_true_of(each, seen_in(old_lines, removed, each.removed), seen_in(new_lines, added, each.added))
+}
+
+spec fn is_true_of(each: Pairing, before: [Seen], after: [Seen]) -> Bool {
+  opaque
+  if each.kind is :split | :joined | :rewrapped {
+    // Only spaces are highlighted.
+    return each.similarity == 100 and every line in before + after {
+      visible_count_of(line.plain) == visible_count_of(line.all)
+    }
+  }
+
+  // What's left plain is the same in both, and the similarity is its share of what's visible.
+  [old_line] = before else return false
+  [new_line] = after else return false
+  plain = visible_count_of(old_line.plain) + visible_count_of(new_line.plain)
+  visible = visible_count_of(old_line.all) + visible_count_of(new_line.all)
+  old_line.plain == new_line.plain and each.similarity == percent_of(plain, visible)
 }
 
 spec fn is_plain(line: Line) -> Bool {

@@ -61,8 +61,13 @@ pub spec fn characters_of(text: Str) -> [Character] {
   })
 }
 
-pub spec fn visible_count(characters: [Character]) -> Int {
+pub spec fn visible_count_of(characters: [Character]) -> Int {
   characters.count(each => each.is_visible)
+}
+
+// A whole percentage, rounded down. All of nothing is 100%.
+pub spec fn percent_of(part: Int, whole: Int) -> Int {
+  if whole == 0 { 100 } else { 100 * part / whole }
 }
 
 // The characters that aren't marked, in order.
@@ -72,6 +77,8 @@ pub spec fn unmarked(characters: [Character], marks: [Bool]) -> [Character] {
 
 pub spec fn unmarked_before(characters: [Character], marks: [Bool], end: Int) -> [Character] {
   decreases max(0, end)
+  claim visible_count_of(result)
+    <= visible_count_of(characters[..max(0, min(end, characters.size))])
 
   last = characters.get(end - 1) else return []
   earlier = unmarked_before(characters, marks, end - 1)

@@ -2,13 +2,18 @@
 
 part proofs/edits
 
-import ./characters { Character, characters_of, unmarked, unmarked_before, visible_count }
+import ./characters { Character, characters_of, unmarked, unmarked_before, visible_count_of }
 import ./corridor { Reach }
-import ./matching
+import ./matching { Gains, Search }
 import ./scan { Id, ScannedLine, Word }
 
 // Whether each character of the old line and of the new one has changed.
 pub data Marks { before: List<Bool>, after: List<Bool> }
+
+// How many visible characters of each line are left unmarked.
+pub spec fn most_kept(before: ScannedLine, after: ScannedLine, reach: Reach) -> Int {
+  Search(before.word_ids, after.word_ids, reach).best_gain(word_gains(before, after, reach))
+}
 
 // Marks as few visible characters as it can.
 pub fn mark_changes(before: ScannedLine, after: ScannedLine, reach: Reach) -> Marks {
@@ -16,6 +21,8 @@ pub fn mark_changes(before: ScannedLine, after: ScannedLine, reach: Reach) -> Ma
   claim result.before.size == before.characters.size, result.after.size == after.characters.size
   claim unmarked(characters_of(before.text), result.before)
     == unmarked(characters_of(after.text), result.after)
+  claim visible_count_of(unmarked(characters_of(before.text), result.before))
+    == most_kept(before, after, reach)
 
   var marks = Marks {
     before: List.filled(before.characters.size, true),
@@ -42,19 +49,33 @@ pub fn mark_changes(before: ScannedLine, after: ScannedLine, reach: Reach) -> Ma
 
 // Returns how many visible characters of each line `mark_changes` leaves unmarked.
 pub fn kept_count(before: ScannedLine, after: ScannedLine, reach: Reach) -> Int {
-  matching.best_total(
+  proved require scan.are_comparable(before, after)
+  claim result == most_kept(before, after, reach)
+  claim 0 <= result <= min(before.visible_count, after.visible_count)
+
+  kept = matching.best_total(
     before.word_ids,
     after.word_ids,
     reach,
     (i, j) => kept_in_word(before, i, after, j, reach),
   )
+
+  proof kept_is_visible(
+    Search(before.word_ids, after.word_ids, reach),
+    word_gains(before, after, reach),
+    before,
+    after,
+  )
+  kept
 }
 
 // Returns the positions in both lines of each visible character that's kept.
 fn kept_characters(before: ScannedLine, after: ScannedLine, reach: Reach) -> List<(Size, Size)> {
   proved require scan.are_comparable(before, after)
   claim are_kept(result, before, after, before.characters.size, after.characters.size)
+  claim result.size == most_kept(before, after, reach)
 
+  spec gains = word_gains(before, after, reach)
   word_pairs = matching.best_pairs(before.word_ids, after.word_ids, reach, (i, j) => {
     kept_in_word(before, i, after, j, reach)
   })
@@ -73,9 +94,14 @@ fn kept_characters(before: ScannedLine, after: ScannedLine, reach: Reach) -> Lis
       )
     }
 
+    invariant kept.size == matching.gains_of(word_pairs, gains)[..done].sum()
+
     (old_start, new_start) = (before.words[i].start, after.words[j].start)
     shared = shared_characters(before.word_characters(i), after.word_characters(j), reach)
+    prove shared.size == matching.gain_in(gains, i, j)
+    spec size_before = kept.size
     for at, (x, y) in shared {
+      invariant kept.size == size_before + at
       invariant if at == 0 {
         are_kept(kept, before, after, old_start, new_start)
       } else {
@@ -99,8 +125,12 @@ fn kept_characters(before: ScannedLine, after: ScannedLine, reach: Reach) -> Lis
 fn shared_characters(old_word: [Id], new_word: [Id], reach: Reach) -> List<(Size, Size)> {
   claim matching.are_in_order(result, old_word.size, new_word.size)
   claim every pair in result { old_word[pair.0] == new_word[pair.1] }
+  claim result.size == most_shared(old_word, new_word, reach)
+  claim if old_word == new_word { result.size == old_word.size }
 
-  matching.best_pairs(old_word, new_word, reach, (x, y) => Int(old_word[x] == new_word[y]))
+  pairs = matching.best_pairs(old_word, new_word, reach, (x, y) => Int(old_word[x] == new_word[y]))
+  prove matching.gains_of(pairs, character_gains(old_word, new_word)).sum() == pairs.size
+  pairs
 }
 
 // Returns how many characters are kept if word `i` of the old line became word `j` of the new one.
@@ -111,13 +141,21 @@ inline fn kept_in_word(
   j: Size,
   reach: Reach,
 ) -> Int {
+  claim if scan.have_same_words(before, after) {
+    is_kept_in_word(result, before, i, after, j, reach)
+  }
+
   if not may_be_small_change(before.words[i], after.words[j]) { return 0 }
   if before.word_ids[i] == after.word_ids[j] { return before.words[i].size() }
   kept_by_narrowing(before.word_characters(i), after.word_characters(j), reach)
 }
 
 fn kept_by_narrowing(old_word: [Id], new_word: [Id], reach: Reach) -> Int {
+  claim result == 0 or result == most_shared(old_word, new_word, reach)
+  claim 0 <= result <= min(old_word.size, new_word.size)
+
   shared = matching.best_total(old_word, new_word, reach, (x, y) => Int(old_word[x] == new_word[y]))
+  proof shared_fits(Search(old_word, new_word, reach), old_word, new_word)
   if is_small_change(shared, old_word.size, new_word.size) { shared } else { 0 }
 }
 
@@ -149,7 +187,7 @@ fn Marks.keep_spaces(
   starts: (Int, Int),
   ends: (Int, Int),
 ) {
-  spec kept = visible_count(unmarked_before(characters_of(before.text), old @before, starts.0))
+  spec kept = visible_count_of(unmarked_before(characters_of(before.text), old @before, starts.0))
 
   proved require 0 <= starts.0 <= ends.0 <= before.characters.size,
     0 <= starts.1 <= ends.1 <= after.characters.size

@@ -3,13 +3,16 @@
 // `gain_of(i, j)` is the worth of matching `before[i]` with `after[j]`, or 0 if they can't be
 // matched. An item must be worth at least as much with its equal as with any other.
 
-import ./align { Offer, Step }
+part proofs/matching
+
+import ./align { Offer, Offers, Step }
 import ./corridor { Corridor, Reach }
+import ./limits
 import ./scan { Id }
 
 // How many items are equal at the start of both lists, and how many more at the end. A best
 // matching always exists that has these, so only the middle has to be searched.
-data Ends { head: Size, tail: Size }
+pub data Search { head: Size, middle: Corridor, tail: Size }
 
 // The pairs are of positions in two lists of these sizes, and each is past the last in both.
 pub spec fn are_in_order(pairs: [(Size, Size)], rows: Int, columns: Int) -> Bool {
@@ -23,6 +26,10 @@ pub type Gains = List<List<Int>>
 
 pub spec fn gain_in(gains: Gains, i: Int, j: Int) -> Int {
   if 0 <= i < gains.size and 0 <= j < gains[i].size { gains[i][j] } else { 0 }
+}
+
+pub spec fn gains_of(pairs: [(Size, Size)], gains: Gains) -> [Int] {
+  pairs.map(pair => gain_in(gains, pair.0, pair.1))
 }
 
 // Equal items have equal gains.
@@ -41,6 +48,28 @@ pub spec fn go_by_ids(gains: Gains, before: [Id], after: [Id]) -> Bool {
   }
 }
 
+// What the equal ends and the best way through the middle are worth together.
+pub spec fn Search.best_gain(self, gains: Gains) -> Int {
+  opaque
+  (old_end, new_end) = (@head + @middle.windows.size, @head + @middle.columns)
+  diagonal(gains, 0, 0, @head).sum()
+    + align.best_from(@middle.windows, @offers(gains), 0, 0)
+    + diagonal(gains, old_end, new_end, @tail).sum()
+}
+
+spec fn diagonal(gains: Gains, i: Int, j: Int, count: Int) -> [Int] {
+  range_list(0, count).map(at => gain_in(gains, i + at, j + at))
+}
+
+spec fn Search.offers(self, gains: Gains) -> Offers {
+  range_list(0, @middle.windows.size).map(row => {
+    range_list(0, @middle.columns).map(column => {
+      gain = gain_in(gains, @head + row, @head + column)
+      if 0 < gain <= Int.max_value() { some(Offer { gain }) } else { none }
+    })
+  })
+}
+
 // Returns the positions of the matched items, in order.
 pub fn best_pairs(
   before: [Id],
@@ -57,21 +86,27 @@ pub fn best_pairs(
     before[pair.0] == after[pair.1] or gain_in(gains, pair.0, pair.1) > 0
   }
 
-  Ends { head, tail } = equal_ends(before, after)
-  middle = corridor_of(before[head..before.size - tail], after[head..after.size - tail], reach)
-  steps = align.best_steps(middle, :single, (row, column) => {
-    offer_of(gain_of(head + row, head + column))
+  claim gains_of(result, gains).sum() == Search(before, after, reach).best_gain(gains)
+  claim if before == after { result.size == before.size }
+
+  search = Search(before, after, reach)
+  steps = align.best_steps(search.middle, :single, (row, column) => {
+    offer_of(gain_of(search.head + row, search.head + column))
   })
 
   prove every step in steps {
-    gain_in(gains, head + step.row, head + step.column) == step.offer.gain
+    gain_in(gains, search.head + step.row, search.head + step.column) == step.offer.gain
   }
 
-  var pairs = pairs_of(steps, head, tail, before.size, after.size)
+  prove steps.sum(step => step.offer.gain)
+    == align.best_from(search.middle.windows, search.offers(gains), 0, 0)
+
+  var pairs = search.pairs_with(steps)
   prove every pair in pairs {
     before[pair.0] == after[pair.1] or gain_in(gains, pair.0, pair.1) > 0
   }
 
+  proof adds_up(search, steps, pairs, gains)
   spec unattached = pairs
   attach_strays(edit pairs, before, after)
   proof keeps_gains(unattached, pairs, gains, before, after)
@@ -85,75 +120,91 @@ pub fn best_total(
   reach: Reach,
   gain_of: pure fn(Size, Size) -> Int,
 ) -> Int {
-  Ends { head, tail } = equal_ends(before, after)
-  middle = corridor_of(before[head..before.size - tail], after[head..after.size - tail], reach)
-  var total =
-    align.best_total(middle, :single, (row, column) => offer_of(gain_of(head + row, head + column)))
-  for at in 0..head { total += gain_of(at, at) }
-  for back in 1..=tail { total += gain_of(before.size - back, after.size - back) }
+  spec gains =
+    range_list(0, before.size).map(i => range_list(0, after.size).map(j => gain_of(i, j)))
+
+  claim Search(before, after, reach) returns _
+  claim result == Search(before, after, reach).best_gain(gains)
+
+  search = Search(before, after, reach)
+  var total = align.best_total(search.middle, :single, (row, column) => {
+    offer_of(gain_of(search.head + row, search.head + column))
+  })
+
+  prove total == align.best_from(search.middle.windows, search.offers(gains), 0, 0)
+  spec middle_total = total
+  for at in 0..search.head {
+    invariant total == middle_total + diagonal(gains, 0, 0, at).sum()
+
+    total = total.checked_add(gain_of(at, at)) else limits.too_large()
+  }
+
+  spec head_total = total
+  (old_end, new_end) = (before.size - search.tail, after.size - search.tail)
+  for at in 0..search.tail {
+    invariant total == head_total + diagonal(gains, old_end, new_end, at).sum()
+
+    total = total.checked_add(gain_of(old_end + at, new_end + at)) else limits.too_large()
+  }
+
+  proof unfold search.best_gain(gains)
   total
 }
 
-// Lists the equal items at the start, the steps through the middle, and the equal items at the end.
-fn pairs_of(
-  steps: [Step],
-  head: Size,
-  tail: Size,
-  rows: Size,
-  columns: Size,
-) -> List<(Size, Size)> {
-  proved require head + tail <= min(rows, columns)
-  proved require every step in steps {
-    head + step.row + tail < rows and head + step.column + tail < columns
+pub fn Search.new(before: [Id], after: [Id], reach: Reach) -> Search {
+  claim result.rows() == before.size, result.columns() == after.size
+  claim every at in 0..result.head { before[at] == after[at] }
+  claim every at in before.size - result.tail..before.size {
+    before[at] == after[at + after.size - before.size]
   }
 
+  claim if before == after { result.head == before.size }
+
+  shorter = min(before.size, after.size)
+  var head = 0, tail = 0
+  while head < shorter and before[head] == after[head] { head += 1 }
+  while head + tail < shorter and before[before.size - 1 - tail] == after[after.size - 1 - tail] {
+    tail += 1
+  }
+
+  middle = corridor_of(before[head..before.size - tail], after[head..after.size - tail], reach)
+  Search { head, middle, tail }
+}
+
+pub spec fn Search.rows(self) -> Int { @head + @middle.windows.size + @tail }
+pub spec fn Search.columns(self) -> Int { @head + @middle.columns + @tail }
+
+// Lists the equal items at the start, the steps through the middle, and the equal items at the end.
+fn Search.pairs_with(self, steps: [Step]) -> List<(Size, Size)> {
+  proved require max(@rows(), @columns()) <= Size.max_items()
+  proved require every step in steps { @middle.has(step.row, step.column) }
   proved require every at in 1..steps.size {
     steps[at - 1].row < steps[at].row and steps[at - 1].column < steps[at].column
   }
 
-  claim result.size == head + steps.size + tail, are_in_order(result, rows, columns)
-  claim every at, pair in result {
-    if at < head {
-      pair.0 == at and pair.1 == at
-    } else if at < head + steps.size {
-      pair.0 == head + steps[at - head].row and pair.1 == head + steps[at - head].column
-    } else {
-      pair.0 == rows - result.size + at and pair.1 == columns - result.size + at
-    }
-  }
+  claim @lists(steps, result), are_in_order(result, @rows(), @columns())
 
   var pairs = List<(Size, Size)>()
-  for at in 0..head { pairs.push((at, at)) }
-  for step in steps { pairs.push((head + step.row, head + step.column)) }
-  for at in 0..tail { pairs.push((rows - tail + at, columns - tail + at)) }
+  (old_end, new_end) = (@head + @middle.windows.size, @head + @middle.columns)
+  for at in 0..@head {
+    invariant pairs.size == at, @lists_first(steps, pairs)
+
+    pairs.push((at, at))
+  }
+
+  for at, step in steps {
+    invariant pairs.size == @head + at, @lists_first(steps, pairs)
+
+    pairs.push((@head + step.row, @head + step.column))
+  }
+
+  for at in 0..@tail {
+    invariant pairs.size == @head + steps.size + at, @lists_first(steps, pairs)
+
+    pairs.push((old_end + at, new_end + at))
+  }
+
   pairs
-}
-
-spec fn have_same_items(
-  pairs: [(Size, Size)],
-  others: [(Size, Size)],
-  before: [Id],
-  after: [Id],
-) -> Bool {
-  pairs.size == others.size and every at, pair in pairs {
-    before.get(pair.0) == before.get(others[at].0) and after.get(pair.1) == after.get(others[at].1)
-  }
-}
-
-proof fn keeps_gains(
-  pairs: [(Size, Size)],
-  moved: [(Size, Size)],
-  gains: Gains,
-  before: [Id],
-  after: [Id],
-) {
-  require go_by_ids(gains, before, after), have_same_items(moved, pairs, before, after)
-  require are_in_order(pairs, before.size, after.size), are_in_order(moved, before.size, after.size)
-  claim every at, pair in moved {
-    gain_in(gains, pair.0, pair.1) == gain_in(gains, pairs[at].0, pairs[at].1)
-  }
-
-  unfold go_by_ids(gains, before, after)
 }
 
 // In a tie the earliest item is matched, which can leave a bracket alone in the middle of a change.
@@ -174,23 +225,6 @@ fn attach_strays(edit pairs: [(Size, Size)], before: [Id], after: [Id]) {
       pairs[at - 1] = (later_i, later_j)
     }
   }
-}
-
-fn equal_ends(before: [Id], after: [Id]) -> Ends {
-  claim result.head + result.tail <= min(before.size, after.size)
-  claim every at in 0..result.head { before[at] == after[at] }
-  claim every at in before.size - result.tail..before.size {
-    before[at] == after[at + after.size - before.size]
-  }
-
-  shorter = min(before.size, after.size)
-  var head = 0, tail = 0
-  while head < shorter and before[head] == after[head] { head += 1 }
-  while head + tail < shorter and before[before.size - 1 - tail] == after[after.size - 1 - tail] {
-    tail += 1
-  }
-
-  Ends { head, tail }
 }
 
 fn corridor_of(before: [Id], after: [Id], reach: Reach) -> Corridor {

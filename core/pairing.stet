@@ -1,7 +1,7 @@
 // Decides which old lines became which new ones.
 
 import ./align { Offer }
-import ./characters { only_breaks_differ }
+import ./characters { only_breaks_differ, percent_of }
 import ./corridor { Corridor, Reach }
 import ./edits
 import ./reflow { Reflow }
@@ -49,7 +49,7 @@ pub spec fn has_fitting_kind(pairing: Pairing) -> Bool {
 }
 
 // The pairing is of lines that exist, and says truly what happened to them.
-pub spec fn describes(pairing: Pairing, block: Block) -> Bool {
+pub spec fn describes(pairing: Pairing, block: Block, reach: Reach) -> Bool {
   Block { removed, added } = block
   if pairing.removed.end > removed.size or pairing.added.end > added.size { return false }
   if not has_fitting_kind(pairing) { return false }
@@ -57,12 +57,23 @@ pub spec fn describes(pairing: Pairing, block: Block) -> Bool {
   before = removed[pairing.removed.start..pairing.removed.end]
   after = added[pairing.added.start..pairing.added.end]
   match pairing.kind {
-    :unchanged => before[0].text == after[0].text
-    :edited => before[0].text != after[0].text
+    :unchanged | :edited => {
+      (pairing.kind is :unchanged) == (before[0].text == after[0].text)
+        and pairing.similarity == likeness(before[0], after[0], reach)
+    }
     :split | :joined | :rewrapped => {
       pairing.similarity == 100 and only_breaks_differ(characters_in(before), characters_in(after))
     }
   }
+}
+
+// How alike two lines are, going by what an edit of one into the other would keep.
+pub spec fn likeness(before: ScannedLine, after: ScannedLine, reach: Reach) -> Int {
+  kept = max(
+    0,
+    min(edits.most_kept(before, after, reach), min(before.visible_count, after.visible_count)),
+  )
+  percent_of(2 * kept, before.visible_count + after.visible_count)
 }
 
 // A pairing that could be chosen, and how many visible characters it would keep on each side.
@@ -72,7 +83,7 @@ data Candidate { pairing: Pairing, kept: Size }
 pub fn pair(block: Block, threshold: Percent, reach: Reach) -> List<Pairing> {
   claim never_cross(result)
   claim every pairing in result {
-    pairing.similarity >= threshold and describes(pairing, block)
+    pairing.similarity >= threshold and describes(pairing, block, reach)
   }
 
   Block { removed, added } = block
@@ -87,7 +98,7 @@ pub fn pair(block: Block, threshold: Percent, reach: Reach) -> List<Pairing> {
     invariant every k, pairing in pairings {
       covers_step(pairing, steps[k])
         and pairing.similarity >= threshold
-        and describes(pairing, block)
+        and describes(pairing, block, reach)
     }
 
     candidate = candidate_at(block, step.row, step.column, threshold, reach) else never
@@ -106,6 +117,9 @@ spec fn covers_step(pairing: Pairing, step: align.Step) -> Bool {
 
 // Returns the share of both lines' visible characters that's kept, if each keeps `kept` of them.
 pub fn similarity(kept: Int, before: ScannedLine, after: ScannedLine) -> Percent {
+  require 0 <= kept <= min(before.visible_count, after.visible_count)
+  claim result == percent_of(2 * kept, before.visible_count + after.visible_count)
+
   visible = before.visible_count + after.visible_count
   if visible == 0 { 100 } else { 100 * (2 * kept) / visible }
 }
@@ -146,7 +160,7 @@ fn candidate_at(
     found.pairing.removed.start == row
       and found.pairing.added.start == column
       and found.pairing.similarity >= threshold
-      and describes(found.pairing, block)
+      and describes(found.pairing, block, reach)
   }
 
   Block { removed, added } = block
@@ -172,6 +186,7 @@ fn candidate_at(
 
   kept = if at_most == 0 { 0 } else { edits.kept_count(before, after, reach) }
   percent = similarity(kept, before, after)
+  prove percent == likeness(before, after, reach)
   if percent < threshold { return none }
 
   pairing = Pairing {

@@ -6,7 +6,7 @@ part proofs/reflow
 
 import ./characters {
   Character, Spaced, agree, characters_of, only_breaks_differ, spaced_before, spaced_lines,
-  spaces_before,
+  spaces_before, unmarked, unmarked_before, visible_count_of,
 }
 import ./scan { Id, ScannedLine, characters_in }
 
@@ -66,6 +66,10 @@ pub fn at_start(removed: [ScannedLine], added: [ScannedLine]) -> Reflow? {
 pub fn mark_margins(lines: [ScannedLine], other_side: [ScannedLine]) -> List<List<Bool>> {
   require not lines.is_empty(), not other_side.is_empty()
   claim marks_only_spaces(result, lines)
+  claim every at, line in lines {
+    visible_count_of(unmarked(characters_of(line.text), result[at]))
+      == visible_count_of(characters_of(line.text))
+  }
 
   var marks = lines.map(line => List.filled(line.characters.size, false))
   (first, other_first) = (lines[0], other_side[0])
@@ -81,6 +85,14 @@ pub fn mark_margins(lines: [ScannedLine], other_side: [ScannedLine]) -> List<Lis
     last.trailing_spaces(),
     other_last.trailing_spaces(),
   )
+  prove marks_only_spaces(marks, lines)
+  prove every at, line in lines {
+    visible_count_of(unmarked(characters_of(line.text), marks[at]))
+      == visible_count_of(characters_of(line.text))
+  } by {
+    leaves_visible(characters_of(line.text), marks[at], line.characters.size)
+  }
+
   marks
 }
 

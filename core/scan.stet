@@ -5,6 +5,7 @@ must only panic explicitly
 import unicode
 import ./characters {
   Character, boundaries, boundaries_from, character_text, characters_of, is_visible,
+  visible_count_of,
 }
 import ./limits
 
@@ -42,6 +43,12 @@ pub type ScannedLine {
   claim every word in @words {
     word.letters == letters_of(@characters[word.start..word.end])
   }
+
+pub proof fn counts_visible(line: ScannedLine) {
+  claim line.visible_count == visible_count_of(characters_of(line.text))
+
+  prove characters_of(line.text).map(each => not each.is_visible) == line.is_space
+}
 
 // The words are in order, and have all the visible characters before `end`, and no spaces.
 pub spec fn cover_visible(words: [Word], is_space: [Bool], end: Int) -> Bool {

@@ -316,3 +316,42 @@ proof fn walk_ends(steps: [Step], windows: [Window], offers: Offers, row: Int, c
 
   unfold best_from(windows, offers, row, column)
 }
+
+// What it's worth
+
+// If no single offer is worth more than either of its items, nor is the total.
+pub proof fn best_is_at_most(
+  windows: [Window],
+  offers: Offers,
+  old_worths: [Int],
+  new_worths: [Int],
+  row: Int,
+  column: Int,
+) {
+  require are_single(offers), 0 <= row <= old_worths.size, 0 <= column <= new_worths.size
+  require windows.size == old_worths.size,
+    every window in windows { window.start <= window.end <= new_worths.size }
+  require every worth in old_worths { worth >= 0 }, every worth in new_worths { worth >= 0 }
+  require every i, old_worth in old_worths {
+    every j, new_worth in new_worths {
+      (offer_in(offers, i, j)?.gain else 0) <= min(old_worth, new_worth)
+    }
+  }
+
+  decreases (old_worths.size - row, new_worths.size - column)
+  claim best_from(windows, offers, row, column)
+    <= min(old_worths[row..].sum(), new_worths[column..].sum())
+
+  unfold best_from(windows, offers, row, column)
+  if row < windows.size {
+    first = max(column, windows[row].start)
+    prove new_worths[first..].sum() <= new_worths[column..].sum()
+    prove old_worths[row..].sum() == old_worths[row] + old_worths[row + 1..].sum()
+    best_is_at_most(windows, offers, old_worths, new_worths, row + 1, first)
+    if first < windows[row].end {
+      prove new_worths[first..].sum() == new_worths[first] + new_worths[first + 1..].sum()
+      best_is_at_most(windows, offers, old_worths, new_worths, row, first + 1)
+      best_is_at_most(windows, offers, old_worths, new_worths, row + 1, first + 1)
+    }
+  }
+}

@@ -30,7 +30,7 @@ spec fn Marks.agree_before(
   @before.size == before.characters.size
     and @after.size == after.characters.size
     and plain == unmarked_before(characters_of(after.text), @after, ends.1)
-    and visible_count(plain) == kept
+    and visible_count_of(plain) == kept
     and (every at, is_marked in @before { at < ends.0 or is_marked })
     and every at, is_marked in @after { at < ends.1 or is_marked }
 }
@@ -113,7 +113,7 @@ proof fn same_spaces_are_equal(
   require 0 <= i <= before.characters.size - count, 0 <= j <= after.characters.size - count
   require scan.are_comparable(before, after), are_same_spaces(before, after, i, j, count)
   claim characters_of(before.text)[i..i + count] == characters_of(after.text)[j..j + count]
-  claim visible_count(characters_of(before.text)[i..i + count]) == 0
+  claim visible_count_of(characters_of(before.text)[i..i + count]) == 0
 
   unfold scan.are_comparable(before, after)
   prove every at in i..i + count {
@@ -171,4 +171,71 @@ proof fn keeps_character(
   prove characters_of(before.text)[i] == characters_of(after.text)[j]
   later_marks_are_ignored(characters_of(before.text), marks.before, earlier.before, i)
   later_marks_are_ignored(characters_of(after.text), marks.after, earlier.after, j)
+}
+
+// How much is kept
+
+spec fn character_gains(old_word: [Id], new_word: [Id]) -> Gains {
+  range_list(0, old_word.size)
+    .map(x => range_list(0, new_word.size).map(y => Int(old_word[x] == new_word[y])))
+}
+
+spec fn word_gains(before: ScannedLine, after: ScannedLine, reach: Reach) -> Gains {
+  range_list(0, before.words.size).map(i => {
+    range_list(0, after.words.size).map(j => kept_in_word(before, i, after, j, reach))
+  })
+}
+
+spec fn most_shared(old_word: [Id], new_word: [Id], reach: Reach) -> Int {
+  Search(old_word, new_word, reach).best_gain(character_gains(old_word, new_word))
+}
+
+// All of an equal word is kept. Of another, it's either nothing or all that the two share.
+spec fn is_kept_in_word(
+  kept: Int,
+  before: ScannedLine,
+  i: Size,
+  after: ScannedLine,
+  j: Size,
+  reach: Reach,
+) -> Bool {
+  if i >= before.words.size or j >= after.words.size { return false }
+  (old_word, new_word) = (before.word_characters(i), after.word_characters(j))
+  if kept < 0 or kept > min(old_word.size, new_word.size) { return false }
+  if before.word_ids[i] == after.word_ids[j] { return kept == old_word.size }
+  kept == 0 or kept == most_shared(old_word, new_word, reach)
+}
+
+proof fn shared_fits(search: Search, old_word: [Id], new_word: [Id]) {
+  require search.rows() == old_word.size, search.columns() == new_word.size
+  claim 0
+    <= search.best_gain(character_gains(old_word, new_word))
+    <= min(old_word.size, new_word.size)
+
+  matching.best_is_at_most(
+    search,
+    character_gains(old_word, new_word),
+    old_word.map(_ => 1),
+    new_word.map(_ => 1),
+  )
+}
+
+proof fn kept_is_visible(search: Search, gains: Gains, before: ScannedLine, after: ScannedLine) {
+  require search.rows() == before.words.size, search.columns() == after.words.size
+  require every i, old_word in before.words {
+    every j, new_word in after.words {
+      0
+        <= matching.gain_in(gains, i, j)
+        <= min(old_word.end - old_word.start, new_word.end - new_word.start)
+    }
+  }
+
+  claim 0 <= search.best_gain(gains) <= min(before.visible_count, after.visible_count)
+
+  matching.best_is_at_most(
+    search,
+    gains,
+    before.words.map(word => word.end - word.start),
+    after.words.map(word => word.end - word.start),
+  )
 }

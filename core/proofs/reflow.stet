@@ -143,3 +143,12 @@ proof fn reads_alike(
   unfold before.text_read()
   unfold after.text_read()
 }
+
+proof fn leaves_visible(line: [Character], marks: [Bool], end: Int) {
+  require 0 <= end <= line.size,
+    every at, character in line { not (character.is_visible and marks.get(at) == true) }
+  decreases end
+  claim visible_count_of(unmarked_before(line, marks, end)) == visible_count_of(line[..end])
+
+  if end > 0 { leaves_visible(line, marks, end - 1) }
+}

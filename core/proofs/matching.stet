@@ -1,0 +1,121 @@
+// Shows what the matched pairs are worth.
+
+part of matching
+
+spec fn Search.lists(self, steps: [Step], pairs: [(Size, Size)]) -> Bool {
+  pairs.size == @head + steps.size + @tail and @lists_first(steps, pairs)
+}
+
+spec fn Search.lists_first(self, steps: [Step], pairs: [(Size, Size)]) -> Bool {
+  every at, pair in pairs {
+    if at < @head {
+      pair.0 == at and pair.1 == at
+    } else if at < @head + steps.size {
+      pair.0 == @head + steps[at - @head].row and pair.1 == @head + steps[at - @head].column
+    } else {
+      pair.0 == at - steps.size + @middle.windows.size
+        and pair.1 == at - steps.size + @middle.columns
+    }
+  }
+}
+
+proof fn adds_up(search: Search, steps: [Step], pairs: [(Size, Size)], gains: Gains) {
+  require search.lists(steps, pairs)
+  require every step in steps {
+    gain_in(gains, search.head + step.row, search.head + step.column) == step.offer.gain
+  }
+
+  require steps.sum(step => step.offer.gain)
+    == align.best_from(search.middle.windows, search.offers(gains), 0, 0)
+  claim gains_of(pairs, gains).sum() == search.best_gain(gains)
+
+  unfold search.best_gain(gains)
+  tail = diagonal(gains, search.rows() - search.tail, search.columns() - search.tail, search.tail)
+  prove gains_of(pairs, gains)
+    == diagonal(gains, 0, 0, search.head) + steps.map(step => step.offer.gain) + tail
+}
+
+spec fn have_same_items(
+  pairs: [(Size, Size)],
+  others: [(Size, Size)],
+  before: [Id],
+  after: [Id],
+) -> Bool {
+  pairs.size == others.size and every at, pair in pairs {
+    before.get(pair.0) == before.get(others[at].0) and after.get(pair.1) == after.get(others[at].1)
+  }
+}
+
+proof fn keeps_gains(
+  pairs: [(Size, Size)],
+  moved: [(Size, Size)],
+  gains: Gains,
+  before: [Id],
+  after: [Id],
+) {
+  require go_by_ids(gains, before, after), have_same_items(moved, pairs, before, after)
+  require are_in_order(pairs, before.size, after.size), are_in_order(moved, before.size, after.size)
+  claim every at, pair in moved {
+    gain_in(gains, pair.0, pair.1) == gain_in(gains, pairs[at].0, pairs[at].1)
+  }
+
+  claim gains_of(moved, gains) == gains_of(pairs, gains)
+
+  unfold go_by_ids(gains, before, after)
+}
+
+// If no pair is worth more than either of its items, the total isn't more than either list's.
+pub proof fn best_is_at_most(search: Search, gains: Gains, old_worths: [Int], new_worths: [Int]) {
+  require old_worths.size == search.rows(), new_worths.size == search.columns()
+  require every worth in old_worths { worth >= 0 }, every worth in new_worths { worth >= 0 }
+  require every i, old_worth in old_worths {
+    every j, new_worth in new_worths { 0 <= gain_in(gains, i, j) <= min(old_worth, new_worth) }
+  }
+
+  claim 0 <= search.best_gain(gains) <= min(old_worths.sum(), new_worths.sum())
+
+  (head, old_end, new_end) =
+    (search.head, old_worths.size - search.tail, new_worths.size - search.tail)
+  unfold search.best_gain(gains)
+  diagonal_is_at_most(gains, old_worths, new_worths, 0, 0, head)
+  diagonal_is_at_most(gains, old_worths, new_worths, old_end, new_end, search.tail)
+  align.best_is_at_most(
+    search.middle.windows,
+    search.offers(gains),
+    old_worths[head..old_end],
+    new_worths[head..new_end],
+    0,
+    0,
+  )
+  prove old_worths.sum()
+    == old_worths[..head].sum() + old_worths[head..old_end].sum() + old_worths[old_end..].sum()
+  prove new_worths.sum()
+    == new_worths[..head].sum() + new_worths[head..new_end].sum() + new_worths[new_end..].sum()
+}
+
+proof fn diagonal_is_at_most(
+  gains: Gains,
+  old_worths: [Int],
+  new_worths: [Int],
+  i: Int,
+  j: Int,
+  count: Int,
+) {
+  require count >= 0, 0 <= i <= old_worths.size - count, 0 <= j <= new_worths.size - count
+  require every row, old_worth in old_worths {
+    every column, new_worth in new_worths {
+      0 <= gain_in(gains, row, column) <= min(old_worth, new_worth)
+    }
+  }
+
+  decreases count
+  claim 0
+    <= diagonal(gains, i, j, count).sum()
+    <= min(old_worths[i..i + count].sum(), new_worths[j..j + count].sum())
+
+  if count > 0 {
+    diagonal_is_at_most(gains, old_worths, new_worths, i, j, count - 1)
+    prove diagonal(gains, i, j, count)
+      == diagonal(gains, i, j, count - 1) + [gain_in(gains, i + count - 1, j + count - 1)]
+  }
+}
