@@ -6,7 +6,7 @@
 
 pub module
 
-part promises
+part promises, proofs/highlights
 
 import ./core/characters { Character, characters_of, percent_of, unmarked, visible_count_of }
 import ./core/corridor
@@ -67,9 +67,22 @@ pub fn compare(
     is_plain(line) or any each in result.pairings { is_in(at, each.added) }
   }
 
+  // If every pair is tried, a line is never left apart from its copy when there's room to pair
+  // them.
+  claim if min(removed.size, added.size) <= reach {
+    every i, old_text in removed {
+      every j, new_text in added {
+        old_text != new_text or not pairing.has_room_for(result.pairings, i, j)
+      }
+    }
+  }
+
   block = scan.Block(removed, added)
   (before, after) = (block.removed[..], block.added[..])
   pairings = pairing.pair(block, threshold, reach)
+  prove every each in pairings { is_named_truly(each, removed, added) } by {
+    names_truly(each, block, reach, removed, added)
+  }
 
   var old_lines = plain_lines(before)
   var new_lines = plain_lines(after)
@@ -106,7 +119,16 @@ fn marks_of(
   before = block.removed[each.removed.start..each.removed.end]
   after = block.added[each.added.start..each.added.end]
   match each.kind {
-    :unchanged | :edited => {
+    :unchanged => {
+      no_marks = List.filled(before[0].characters.size, false)
+      proof characters.none_marked(characters_of(before[0].text), no_marks, no_marks.size)
+      prove percent_of(
+        2 * visible_count_of(characters_of(before[0].text)),
+        2 * visible_count_of(characters_of(before[0].text)),
+      ) == 100
+      ([no_marks], [no_marks])
+    }
+    :edited => {
       marks = edits.mark_changes(before[0], after[0], reach)
       proof {
         scan.counts_visible(before[0])
@@ -119,22 +141,6 @@ fn marks_of(
       (reflow.mark_margins(before, after), reflow.mark_margins(after, before))
     }
   }
-}
-
-// There's a mark for each character of the lines in `range`.
-spec fn fit(marks: [List<Bool>], scanned: [ScannedLine], range: LineRange) -> Bool {
-  range.end <= scanned.size
-    and marks.size == range.end - range.start
-    and every at, line_marks in marks {
-      line_marks.size == scanned[range.start + at].characters.size
-    }
-}
-
-spec fn left_by(marks: [List<Bool>], scanned: [ScannedLine], range: LineRange) -> [Seen] {
-  range_list(range.start, range.end).map(at => {
-    all = characters_of(scanned.get(at)?.text else "")
-    Seen { all, plain: unmarked(all, marks.get(at - range.start) else []) }
-  })
 }
 
 fn plain_lines(scanned: [ScannedLine]) -> List<Line> {
@@ -159,14 +165,6 @@ fn highlight(edit lines: [Line], scanned: [ScannedLine], range: LineRange, marks
 
   for at in range.start..range.end {
     lines[at] = Line { spans: spans.from_marks(scanned[at], marks[at - range.start]) }
-  }
-}
-
-spec fn match_scanned(lines: [Line], scanned: [ScannedLine]) -> Bool {
-  lines.size == scanned.size and every at, line in lines {
-    spans.joined(line.spans) == scanned[at].text.bytes
-      and spans.keep_characters_whole(line.spans, scanned[at].text)
-      and spans.alternate(line.spans)
   }
 }
 
@@ -257,10 +255,4 @@ pub fn Comparison.rows(self) -> List<Row> {
   }
 
   rows
-}
-
-spec fn lays_out(rows: [Row], pairings: [Pairing], old_end: Int, new_end: Int) -> Bool {
-  removed_in(rows) == range_list(0, old_end)
-    and added_in(rows) == range_list(0, new_end)
-    and every row in rows { is_true_to(row, pairings) }
 }

@@ -64,6 +64,7 @@ spec fn is_true_of(each: Pairing, before: [Seen], after: [Seen]) -> Bool {
   // What's left plain is the same in both, and the similarity is its share of what's visible.
   [old_line] = before else return false
   [new_line] = after else return false
+  if each.kind is :unchanged and old_line.plain != old_line.all { return false }
   plain = visible_count_of(old_line.plain) + visible_count_of(new_line.plain)
   visible = visible_count_of(old_line.all) + visible_count_of(new_line.all)
   old_line.plain == new_line.plain and each.similarity == percent_of(plain, visible)

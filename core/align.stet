@@ -20,6 +20,11 @@ pub spec fn Step.ends_by(self, row: Int, column: Int) -> Bool {
   @row + @offer.rows <= row and @column + @offer.columns <= column
 }
 
+// Both steps can be taken, one after the other.
+pub spec fn Step.is_clear_of(self, other: Step) -> Bool {
+  @ends_by(other.row, other.column) or other.ends_by(@row, @column)
+}
+
 // If every offer is for one item on each side, only two rows of totals have to be kept, which saves
 // most of the memory that a very long line would take.
 pub type OfferSize = single | any_size
@@ -73,6 +78,13 @@ pub spec fn best_from(windows: [Window], offers: Offers, row: Int, column: Int) 
   max(skipping, offer.gain + best_from(windows, offers, row + offer.rows, first + offer.columns))
 }
 
+// The step takes an offer that was made in the corridor.
+pub spec fn is_offered(step: Step, windows: [Window], offers: Offers) -> Bool {
+  windows.get(step.row) is some(window)
+    and window.start <= step.column < window.end
+    and offer_in(offers, step.row, step.column) == step.offer
+}
+
 // Returns the offers with the highest total gain that neither cross nor overlap, in order. In a
 // tie, earlier items are matched. `offer_at(row, column)` is the offer that starts at those items,
 // and is only asked about the cells in the corridor.
@@ -98,6 +110,13 @@ pub fn best_steps(
 
   claim result.sum(step => step.offer.gain) == best_from(corridor.windows, offers, 0, 0)
 
+  // No offer is passed over that there was room for.
+  claim every other: Step {
+    if is_offered(other, corridor.windows, offers) {
+      any step in result { not step.is_clear_of(other) }
+    }
+  }
+
   best = fill_table(corridor, offer_size, offer_at)
   var steps = List<Step>(), row = 0, column = 0
   while row < corridor.windows.size {
@@ -122,7 +141,7 @@ pub fn best_steps(
     proof walks_on(best, offers, earlier, start_row, start_column, steps, row, column)
   }
 
-  proof walk_ends(steps, corridor.windows, offers, row, column)
+  proof walk_ends(steps, corridor, offers, row, column)
   steps
 }
 

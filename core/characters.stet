@@ -85,6 +85,11 @@ pub spec fn unmarked_before(characters: [Character], marks: [Bool], end: Int) ->
   if marks.get(end - 1) == true { earlier } else { earlier + [last] }
 }
 
+pub proof fn none_marked(characters: [Character], marks: [Bool], end: Int) {
+  require 0 <= end <= characters.size, not marks.has(true)
+  claim unmarked_before(characters, marks, end) == characters[..end]
+}
+
 // A visible character, with the spaces before it, or with none if it's the first in its line.
 pub spec data Spaced { character: Character, spaces: List<Character>? }
 

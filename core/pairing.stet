@@ -1,5 +1,7 @@
 // Decides which old lines became which new ones.
 
+part proofs/pairing
+
 import ./align { Offer }
 import ./characters { only_breaks_differ, percent_of }
 import ./corridor { Corridor, Reach }
@@ -36,6 +38,14 @@ pub spec fn never_cross(pairings: [Pairing]) -> Bool {
   }
 }
 
+// These two lines are in no pairing, and could be paired without crossing one.
+pub spec fn has_room_for(pairings: [Pairing], row: Int, column: Int) -> Bool {
+  every each in pairings {
+    (each.removed.end <= row and each.added.end <= column)
+      or (row < each.removed.start and column < each.added.start)
+  }
+}
+
 // The kind fits how many lines there are on each side.
 pub spec fn has_fitting_kind(pairing: Pairing) -> Bool {
   (old_count, new_count) =
@@ -50,6 +60,7 @@ pub spec fn has_fitting_kind(pairing: Pairing) -> Bool {
 
 // The pairing is of lines that exist, and says truly what happened to them.
 pub spec fn describes(pairing: Pairing, block: Block, reach: Reach) -> Bool {
+  opaque
   Block { removed, added } = block
   if pairing.removed.end > removed.size or pairing.added.end > added.size { return false }
   if not has_fitting_kind(pairing) { return false }
@@ -57,9 +68,9 @@ pub spec fn describes(pairing: Pairing, block: Block, reach: Reach) -> Bool {
   before = removed[pairing.removed.start..pairing.removed.end]
   after = added[pairing.added.start..pairing.added.end]
   match pairing.kind {
-    :unchanged | :edited => {
-      (pairing.kind is :unchanged) == (before[0].text == after[0].text)
-        and pairing.similarity == likeness(before[0], after[0], reach)
+    :unchanged => before[0].text == after[0].text and pairing.similarity == 100
+    :edited => {
+      before[0].text != after[0].text and pairing.similarity == likeness(before[0], after[0], reach)
     }
     :split | :joined | :rewrapped => {
       pairing.similarity == 100 and only_breaks_differ(characters_in(before), characters_in(after))
@@ -69,11 +80,27 @@ pub spec fn describes(pairing: Pairing, block: Block, reach: Reach) -> Bool {
 
 // How alike two lines are, going by what an edit of one into the other would keep.
 pub spec fn likeness(before: ScannedLine, after: ScannedLine, reach: Reach) -> Int {
+  opaque
   kept = max(
     0,
     min(edits.most_kept(before, after, reach), min(before.visible_count, after.visible_count)),
   )
   percent_of(2 * kept, before.visible_count + after.visible_count)
+}
+
+// The two lines are the same, or else they're alike enough and no split or join starts at them.
+pub spec fn can_pair(
+  block: Block,
+  row: Int,
+  column: Int,
+  threshold: Percent,
+  reach: Reach,
+) -> Bool {
+  before = block.removed.get(row) else return false
+  after = block.added.get(column) else return false
+  before.text == after.text
+    or likeness(before, after, reach) >= threshold
+      and reflow.at_start(block.removed[row..], block.added[column..]) is none
 }
 
 // A pairing that could be chosen, and how many visible characters it would keep on each side.
@@ -86,19 +113,91 @@ pub fn pair(block: Block, threshold: Percent, reach: Reach) -> List<Pairing> {
     pairing.similarity >= threshold and describes(pairing, block, reach)
   }
 
+  // If every pair is tried, lines are only left apart for a reason.
+  claim if min(block.removed.size, block.added.size) <= reach {
+    every row in 0..block.removed.size {
+      every column in 0..block.added.size {
+        if candidate_at(block, row, column, threshold, reach) returns _ {
+          not (has_room_for(result, row, column) and can_pair(block, row, column, threshold, reach))
+        }
+      }
+    }
+  }
+
+  claim if min(block.removed.size, block.added.size) <= reach {
+    every row, before in block.removed {
+      every column, after in block.added {
+        before.text != after.text or not has_room_for(result, row, column)
+      }
+    }
+  }
+
   Block { removed, added } = block
   nearby = Corridor(removed.size, added.size, reach, () => lines_sharing_words(removed, added))
   steps = align.best_steps(nearby, :any_size, (row, column) => {
     candidate_at(block, row, column, threshold, reach).map(candidate => candidate.offer())
   })
 
+  spec offers = range_list(0, nearby.windows.size).map(row => {
+    range_list(0, nearby.columns).map(column => {
+      candidate_at(block, row, column, threshold, reach).map(candidate => candidate.offer())
+    })
+  })
+
+  prove every row in 0..removed.size {
+    every column in 0..added.size {
+      if candidate_at(block, row, column, threshold, reach) returns _ {
+        if can_pair(block, row, column, threshold, reach) {
+          is_single(align.offer_in(offers, row, column))
+        }
+      }
+    }
+  }
+
+  prove every row, before in removed {
+    every column, after in added {
+      if before.text == after.text { is_single(align.offer_in(offers, row, column)) }
+    }
+  }
+
+  pairings = pairings_at(steps, block, threshold, reach)
+  prove every row in 0..removed.size {
+    every column in 0..added.size {
+      if nearby.has(row, column) and is_single(align.offer_in(offers, row, column)) {
+        not has_room_for(pairings, row, column)
+      }
+    }
+  } by {
+    leaves_no_room(pairings, steps, nearby, offers, row, column)
+  }
+
+  pairings
+}
+
+fn pairings_at(
+  steps: [align.Step],
+  block: Block,
+  threshold: Percent,
+  reach: Reach,
+) -> List<Pairing> {
+  proved require every step in steps {
+    step.row < block.removed.size
+      and step.column < block.added.size
+      and candidate_at(block, step.row, step.column, threshold, reach) is some(found)
+      and covers_step(found.pairing, step)
+  }
+
+  claim result.size == steps.size, every at, pairing in result { covers_step(pairing, steps[at]) }
+  claim every pairing in result {
+    pairing.similarity >= threshold and describes(pairing, block, reach)
+  }
+
   var pairings = List<Pairing>()
-  for at, step in steps {
-    invariant pairings.size == at
-    invariant every k, pairing in pairings {
-      covers_step(pairing, steps[k])
-        and pairing.similarity >= threshold
-        and describes(pairing, block, reach)
+  for done, step in steps {
+    invariant pairings.size == done,
+      every at, pairing in pairings { covers_step(pairing, steps[at]) }
+    invariant every pairing in pairings {
+      pairing.similarity >= threshold and describes(pairing, block, reach)
     }
 
     candidate = candidate_at(block, step.row, step.column, threshold, reach) else never
@@ -106,13 +205,6 @@ pub fn pair(block: Block, threshold: Percent, reach: Reach) -> List<Pairing> {
   }
 
   pairings
-}
-
-spec fn covers_step(pairing: Pairing, step: align.Step) -> Bool {
-  pairing.removed.start == step.row
-    and pairing.removed.end == step.row + step.offer.rows
-    and pairing.added.start == step.column
-    and pairing.added.end == step.column + step.offer.columns
 }
 
 // Returns the share of both lines' visible characters that's kept, if each keeps `kept` of them.
@@ -163,7 +255,19 @@ fn candidate_at(
       and describes(found.pairing, block, reach)
   }
 
+  claim if can_pair(block, row, column, threshold, reach) {
+    result?.pairing.kind is some(:unchanged | :edited)
+  }
+
   Block { removed, added } = block
+  (before, after) = (removed[row], added[column])
+  if before.text == after.text {
+    return Candidate {
+      pairing: one_to_one(:unchanged, row, column, 100),
+      kept: before.visible_count,
+    }
+  }
+
   if reflow.at_start(removed[row..], added[column..]) is some(found) {
     pairing = Pairing {
       kind: kind_of(found),
@@ -176,9 +280,6 @@ fn candidate_at(
     return Candidate { pairing, kept }
   }
 
-  before = removed[row]
-  after = added[column]
-
   // Lines of very different sizes can't be alike, and would be slow to compare. Even if the
   // threshold lets them through, a pair that's 0% alike is worth the same whatever it keeps.
   at_most = similarity(min(before.visible_count, after.visible_count), before, after)
@@ -189,14 +290,16 @@ fn candidate_at(
   prove percent == likeness(before, after, reach)
   if percent < threshold { return none }
 
-  pairing = Pairing {
-    kind: if before.text == after.text { :unchanged } else { :edited },
+  Candidate { pairing: one_to_one(:edited, row, column, percent), kept }
+}
+
+inline fn one_to_one(kind: PairingKind, row: Size, column: Size, percent: Percent) -> Pairing {
+  Pairing {
+    kind,
     removed: LineRange { start: row, end: row + 1 },
     added: LineRange { start: column, end: column + 1 },
     similarity: percent,
   }
-
-  Candidate { pairing, kept }
 }
 
 fn kind_of(found: Reflow) -> PairingKind {

@@ -310,11 +310,21 @@ proof fn walks_on(
   }
 }
 
-proof fn walk_ends(steps: [Step], windows: [Window], offers: Offers, row: Int, column: Int) {
-  require row >= windows.size, is_walk_to(steps, windows, offers, row, column)
-  claim steps.sum(step => step.offer.gain) == best_from(windows, offers, 0, 0)
+proof fn walk_ends(steps: [Step], corridor: Corridor, offers: Offers, row: Int, column: Int) {
+  require row >= corridor.windows.size, is_walk_to(steps, corridor.windows, offers, row, column)
+  claim steps.sum(step => step.offer.gain) == best_from(corridor.windows, offers, 0, 0)
+  claim every other: Step {
+    if is_offered(other, corridor.windows, offers) {
+      any step in steps { not step.is_clear_of(other) }
+    }
+  } by {
+    if is_offered(other, corridor.windows, offers)
+        and every step in steps { step.is_clear_of(other) } {
+      one_more_is_better(steps, other, corridor, offers, 0, 0)
+    }
+  }
 
-  unfold best_from(windows, offers, row, column)
+  unfold best_from(corridor.windows, offers, row, column)
 }
 
 // What it's worth
@@ -353,5 +363,96 @@ pub proof fn best_is_at_most(
       best_is_at_most(windows, offers, old_worths, new_worths, row, first + 1)
       best_is_at_most(windows, offers, old_worths, new_worths, row + 1, first + 1)
     }
+  }
+}
+
+// The steps are offered, and are in order, from `row` and `column` on.
+spec fn is_series(steps: [Step], windows: [Window], offers: Offers, row: Int, column: Int) -> Bool {
+  (every step in steps {
+    is_offered(step, windows, offers) and step.row >= row and step.column >= column
+  })
+    and every later in 0..steps.size {
+      every earlier in 0..later {
+        steps[earlier].ends_by(steps[later].row, steps[later].column)
+      }
+    }
+}
+
+proof fn can_take(step: Step, corridor: Corridor, offers: Offers, row: Int, column: Int) {
+  require is_offered(step, corridor.windows, offers), 0 <= row <= step.row, column <= step.column
+  decreases (step.row - row, step.column - column)
+  claim best_from(corridor.windows, offers, row, column)
+    >= step.offer.gain + best_from(
+      corridor.windows,
+      offers,
+      step.row + step.offer.rows,
+      step.column + step.offer.columns,
+    )
+
+  unfold best_from(corridor.windows, offers, row, column)
+  first = max(column, corridor.windows[row].start)
+  if row < step.row {
+    can_take(step, corridor, offers, row + 1, first)
+  } else if first < step.column {
+    can_take(step, corridor, offers, row, first + 1)
+  }
+}
+
+proof fn no_series_is_better(
+  steps: [Step],
+  corridor: Corridor,
+  offers: Offers,
+  row: Int,
+  column: Int,
+) {
+  require row >= 0, is_series(steps, corridor.windows, offers, row, column)
+  decreases steps.size
+  claim steps.sum(step => step.offer.gain) <= best_from(corridor.windows, offers, row, column)
+
+  if steps.first() is some(first) {
+    can_take(first, corridor, offers, row, column)
+    no_series_is_better(
+      steps[1..],
+      corridor,
+      offers,
+      first.row + first.offer.rows,
+      first.column + first.offer.columns,
+    )
+  }
+}
+
+proof fn one_more_is_better(
+  steps: [Step],
+  other: Step,
+  corridor: Corridor,
+  offers: Offers,
+  row: Int,
+  column: Int,
+) {
+  require 0 <= row <= other.row, column <= other.column, is_offered(other, corridor.windows, offers)
+  require is_series(steps, corridor.windows, offers, row, column),
+    every step in steps { step.is_clear_of(other) }
+  decreases steps.size
+  claim steps.sum(step => step.offer.gain) < best_from(corridor.windows, offers, row, column)
+
+  if steps.first() is some(first) and first.ends_by(other.row, other.column) {
+    can_take(first, corridor, offers, row, column)
+    one_more_is_better(
+      steps[1..],
+      other,
+      corridor,
+      offers,
+      first.row + first.offer.rows,
+      first.column + first.offer.columns,
+    )
+  } else {
+    can_take(other, corridor, offers, row, column)
+    no_series_is_better(
+      steps,
+      corridor,
+      offers,
+      other.row + other.offer.rows,
+      other.column + other.offer.columns,
+    )
   }
 }

@@ -1,0 +1,45 @@
+// Carries what's known of scanned lines and their marks over to the texts and their spans.
+
+part of highlights
+
+proof fn names_truly(each: Pairing, block: scan.Block, reach: Reach, removed: [Str], added: [Str]) {
+  require scan.have_texts(block.removed, removed), scan.have_texts(block.added, added)
+  require pairing.describes(each, block, reach)
+  claim is_named_truly(each, removed, added)
+
+  unfold pairing.describes(each, block, reach)
+  prove removed[each.removed.start..each.removed.end].map(characters_of)
+    == scan.characters_in(block.removed[each.removed.start..each.removed.end])
+  prove added[each.added.start..each.added.end].map(characters_of)
+    == scan.characters_in(block.added[each.added.start..each.added.end])
+}
+
+spec fn match_scanned(lines: [Line], scanned: [ScannedLine]) -> Bool {
+  lines.size == scanned.size and every at, line in lines {
+    spans.joined(line.spans) == scanned[at].text.bytes
+      and spans.keep_characters_whole(line.spans, scanned[at].text)
+      and spans.alternate(line.spans)
+  }
+}
+
+// There's a mark for each character of the lines in `range`.
+spec fn fit(marks: [List<Bool>], scanned: [ScannedLine], range: LineRange) -> Bool {
+  range.end <= scanned.size
+    and marks.size == range.end - range.start
+    and every at, line_marks in marks {
+      line_marks.size == scanned[range.start + at].characters.size
+    }
+}
+
+spec fn left_by(marks: [List<Bool>], scanned: [ScannedLine], range: LineRange) -> [Seen] {
+  range_list(range.start, range.end).map(at => {
+    all = characters_of(scanned.get(at)?.text else "")
+    Seen { all, plain: unmarked(all, marks.get(at - range.start) else []) }
+  })
+}
+
+spec fn lays_out(rows: [Row], pairings: [Pairing], old_end: Int, new_end: Int) -> Bool {
+  removed_in(rows) == range_list(0, old_end)
+    and added_in(rows) == range_list(0, new_end)
+    and every row in rows { is_true_to(row, pairings) }
+}
