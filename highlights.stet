@@ -6,6 +6,9 @@
 
 pub module
 
+// This covers every module in core/ too.
+must only panic explicitly
+
 part promises, proofs/highlights
 
 import ./core/characters { Character, characters_of, percent_of, unmarked, visible_count_of }
@@ -45,6 +48,7 @@ pub fn compare(
   threshold: Percent = default_threshold,
   reach: Reach = default_reach,
 ) -> Comparison {
+  claim terminates
   claim join_back(result.removed, removed), join_back(result.added, added)
   claim are_cut_well(result.removed, removed), are_cut_well(result.added, added)
   claim result.is_in_order()
@@ -171,6 +175,8 @@ fn highlight(edit lines: [Line], scanned: [ScannedLine], range: LineRange, marks
 // Returns the share of two lines' visible characters that would be left plain if they were paired,
 // rounded down. Spaces don't count, so two blank lines are 100% alike.
 pub fn similarity(removed: Str, added: Str, reach: Reach = default_reach) -> Percent {
+  claim terminates
+
   (before, after) = scan.scan_lines(removed, added)
   pairing.similarity(edits.kept_count(before, after, reach), before, after)
 }

@@ -2,8 +2,6 @@
 // characters are all matched this way. The old sequence's items are a table's rows, and the new
 // one's are its columns.
 
-must only panic explicitly
-
 part proofs/align
 
 import ./corridor { Corridor, Window }
@@ -88,7 +86,7 @@ pub spec fn is_offered(step: Step, windows: [Window], offers: Offers) -> Bool {
 // Returns the offers with the highest total gain that neither cross nor overlap, in order. In a
 // tie, earlier items are matched. `offer_at(row, column)` is the offer that starts at those items,
 // and is only asked about the cells in the corridor.
-pub fn best_steps(
+pub inline fn best_steps(
   corridor: Corridor,
   offer_size: OfferSize,
   offer_at: pure fn(Size, Size) -> Offer?,
@@ -130,7 +128,7 @@ pub fn best_steps(
       :skip_row => row += 1
       :skip_column => column += 1
       :take_offer => {
-        offer = offer_at(row, column) else never
+        offer = ask(offer_at, corridor, row, column) else never
         prove offer_in(offers, row, column) == offer
         steps.push(Step { row, column, offer })
         row += offer.rows
@@ -146,7 +144,7 @@ pub fn best_steps(
 }
 
 // Returns the total gain of `best_steps`, with less work.
-pub fn best_total(
+pub inline fn best_total(
   corridor: Corridor,
   offer_size: OfferSize,
   offer_at: pure fn(Size, Size) -> Offer?,
@@ -163,7 +161,7 @@ pub fn best_total(
   best.total_at(0, 0)
 }
 
-fn fill_table(
+inline fn fill_table(
   corridor: Corridor,
   offer_size: OfferSize,
   offer_at: pure fn(Size, Size) -> Offer?,
@@ -195,7 +193,7 @@ fn fill_table(
       below = best.total_at(row + 1, column)
       var move: Move = if below > total { :skip_row } else { :skip_column }
       total = max(total, below)
-      if offer_at(row, column) is some(offer) {
+      if ask(offer_at, corridor, row, column) is some(offer) {
         prove offer_in(offers, row, column) == offer
         rest = best.total_at(row + offer.rows, column + offer.columns)
         with_offer = offer.gain.checked_add(rest) else limits.too_large()
@@ -213,6 +211,16 @@ fn fill_table(
   }
 
   best
+}
+
+inline fn ask(
+  offer_at: pure fn(Size, Size) -> Offer?,
+  corridor: Corridor,
+  row: Size,
+  column: Size,
+) -> Offer? {
+  if row >= corridor.windows.size or column >= corridor.columns { never }
+  offer_at(row, column)
 }
 
 // A row has one more total than its window has columns, for when all of those have been passed.

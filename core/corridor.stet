@@ -1,8 +1,6 @@
 // Chooses which pairs of items an alignment looks at. Trying every pair takes quadratic time, so
 // when both sequences are long, it keeps near the path that a quick diff takes through them.
 
-must only panic explicitly
-
 import diff
 import ./scan { Id }
 

@@ -169,11 +169,13 @@ fn may_be_small_change(old_word: Word, new_word: Word) -> Bool {
 
 // A change is small if it keeps two thirds of the two words' characters. With fewer, the letters in
 // common tend to be chance ones, and the word is easier to read highlighted whole.
-fn is_small_change(kept: Int, old_size: Int, new_size: Int) -> Bool {
+inline fn is_small_change(kept: Int, old_size: Int, new_size: Int) -> Bool {
   3 * (2 * kept) >= 2 * (old_size + new_size)
 }
 
 fn Marks.keep(edit self, i: Size, j: Size) {
+  require i < @before.size, j < @after.size
+
   @before[i] = false
   @after[j] = false
 }
@@ -219,5 +221,7 @@ fn Marks.keep_spaces(
 }
 
 fn is_same_space(before: ScannedLine, i: Size, after: ScannedLine, j: Size) -> Bool {
+  require i < before.characters.size, j < after.characters.size
+
   before.is_space[i] and before.characters[i] == after.characters[j]
 }

@@ -12,7 +12,8 @@ import ./scan { Id }
 
 // How many items are equal at the start of both lists, and how many more at the end. A best
 // matching always exists that has these, so only the middle has to be searched.
-pub data Search { head: Size, middle: Corridor, tail: Size }
+pub data Search { rows: Size, columns: Size, head: Size, middle: Corridor, tail: Size }
+  where head + middle.windows.size + tail == rows, head + middle.columns + tail == columns
 
 // The pairs are of positions in two lists of these sizes, and each is past the last in both.
 pub spec fn are_in_order(pairs: [(Size, Size)], rows: Int, columns: Int) -> Bool {
@@ -71,7 +72,7 @@ spec fn Search.offers(self, gains: Gains) -> Offers {
 }
 
 // Returns the positions of the matched items, in order.
-pub fn best_pairs(
+pub inline fn best_pairs(
   before: [Id],
   after: [Id],
   reach: Reach,
@@ -114,7 +115,7 @@ pub fn best_pairs(
 }
 
 // Returns the total gain of `best_pairs`, with less work.
-pub fn best_total(
+pub inline fn best_total(
   before: [Id],
   after: [Id],
   reach: Reach,
@@ -152,7 +153,7 @@ pub fn best_total(
 }
 
 pub fn Search.new(before: [Id], after: [Id], reach: Reach) -> Search {
-  claim result.rows() == before.size, result.columns() == after.size
+  claim result.rows == before.size, result.columns == after.size
   claim every at in 0..result.head { before[at] == after[at] }
   claim every at in before.size - result.tail..before.size {
     before[at] == after[at + after.size - before.size]
@@ -168,21 +169,18 @@ pub fn Search.new(before: [Id], after: [Id], reach: Reach) -> Search {
   }
 
   middle = corridor_of(before[head..before.size - tail], after[head..after.size - tail], reach)
-  Search { head, middle, tail }
+  Search { rows: before.size, columns: after.size, head, middle, tail }
 }
-
-pub spec fn Search.rows(self) -> Int { @head + @middle.windows.size + @tail }
-pub spec fn Search.columns(self) -> Int { @head + @middle.columns + @tail }
 
 // Lists the equal items at the start, the steps through the middle, and the equal items at the end.
 fn Search.pairs_with(self, steps: [Step]) -> List<(Size, Size)> {
-  proved require max(@rows(), @columns()) <= Size.max_items()
+  proved require max(@rows, @columns) <= Size.max_items()
   proved require every step in steps { @middle.has(step.row, step.column) }
   proved require every at in 1..steps.size {
     steps[at - 1].row < steps[at].row and steps[at - 1].column < steps[at].column
   }
 
-  claim @lists(steps, result), are_in_order(result, @rows(), @columns())
+  claim @lists(steps, result), are_in_order(result, @rows, @columns)
 
   var pairs = List<(Size, Size)>()
   (old_end, new_end) = (@head + @middle.windows.size, @head + @middle.columns)

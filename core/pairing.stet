@@ -6,6 +6,7 @@ import ./align { Offer }
 import ./characters { only_breaks_differ, percent_of }
 import ./corridor { Corridor, Reach }
 import ./edits
+import ./limits
 import ./reflow { Reflow }
 import ./scan { Block, ScannedLine, characters_in }
 
@@ -248,6 +249,7 @@ fn candidate_at(
   threshold: Percent,
   reach: Reach,
 ) -> Candidate? {
+  require row < block.removed.size, column < block.added.size
   claim if result is some(found) {
     found.pairing.removed.start == row
       and found.pairing.added.start == column
@@ -276,8 +278,7 @@ fn candidate_at(
       similarity: 100,
     }
 
-    kept = removed[row..pairing.removed.end].sum(line => line.visible_count)
-    return Candidate { pairing, kept }
+    return Candidate { pairing, kept: total_visible(removed[row..pairing.removed.end]) }
   }
 
   // Lines of very different sizes can't be alike, and would be slow to compare. Even if the
@@ -291,6 +292,15 @@ fn candidate_at(
   if percent < threshold { return none }
 
   Candidate { pairing: one_to_one(:edited, row, column, percent), kept }
+}
+
+fn total_visible(lines: [ScannedLine]) -> Size {
+  var total: Size = 0
+  for line in lines {
+    total = Size.of(total + line.visible_count) else limits.too_large()
+  }
+
+  total
 }
 
 inline fn one_to_one(kind: PairingKind, row: Size, column: Size, percent: Percent) -> Pairing {

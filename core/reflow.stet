@@ -1,7 +1,5 @@
 // Finds lines that were only split, joined or rewrapped.
 
-must only panic explicitly
-
 part proofs/reflow
 
 import ./characters {

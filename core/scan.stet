@@ -1,7 +1,5 @@
 // Divides lines into characters and words, and numbers those so that they're quick to compare.
 
-must only panic explicitly
-
 import unicode
 import ./characters {
   Character, boundaries, boundaries_from, character_text, characters_of, is_visible,
@@ -33,9 +31,9 @@ pub type ScannedLine {
   pub readonly words: List<Word>,
   pub readonly word_ids: List<Id>,
   pub readonly visible_count: Size,
-}
+} where word_ids.size == words.size
   claim @offsets == boundaries(@text), @offsets.size == @characters.size + 1
-  claim @is_space.size == @characters.size, @word_ids.size == @words.size
+  claim @is_space.size == @characters.size
   claim every at, is_space in @is_space { is_space != characters_of(@text)[at].is_visible }
   claim cover_visible(@words, @is_space, @is_space.size)
   claim @visible_count == @is_space.count(is_space => not is_space)

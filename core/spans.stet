@@ -1,7 +1,5 @@
 // Cuts a line into plain and highlighted spans.
 
-must only panic explicitly
-
 import ./characters { boundaries }
 import ./scan { ScannedLine }
 

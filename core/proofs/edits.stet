@@ -207,7 +207,7 @@ spec fn is_kept_in_word(
 }
 
 proof fn shared_fits(search: Search, old_word: [Id], new_word: [Id]) {
-  require search.rows() == old_word.size, search.columns() == new_word.size
+  require search.rows == old_word.size, search.columns == new_word.size
   claim 0
     <= search.best_gain(character_gains(old_word, new_word))
     <= min(old_word.size, new_word.size)
@@ -221,7 +221,7 @@ proof fn shared_fits(search: Search, old_word: [Id], new_word: [Id]) {
 }
 
 proof fn kept_is_visible(search: Search, gains: Gains, before: ScannedLine, after: ScannedLine) {
-  require search.rows() == before.words.size, search.columns() == after.words.size
+  require search.rows == before.words.size, search.columns == after.words.size
   require every i, old_word in before.words {
     every j, new_word in after.words {
       0

@@ -30,7 +30,7 @@ proof fn adds_up(search: Search, steps: [Step], pairs: [(Size, Size)], gains: Ga
   claim gains_of(pairs, gains).sum() == search.best_gain(gains)
 
   unfold search.best_gain(gains)
-  tail = diagonal(gains, search.rows() - search.tail, search.columns() - search.tail, search.tail)
+  tail = diagonal(gains, search.rows - search.tail, search.columns - search.tail, search.tail)
   prove gains_of(pairs, gains)
     == diagonal(gains, 0, 0, search.head) + steps.map(step => step.offer.gain) + tail
 }
@@ -66,7 +66,7 @@ proof fn keeps_gains(
 
 // If no pair is worth more than either of its items, the total isn't more than either list's.
 pub proof fn best_is_at_most(search: Search, gains: Gains, old_worths: [Int], new_worths: [Int]) {
-  require old_worths.size == search.rows(), new_worths.size == search.columns()
+  require old_worths.size == search.rows, new_worths.size == search.columns
   require every worth in old_worths { worth >= 0 }, every worth in new_worths { worth >= 0 }
   require every i, old_worth in old_worths {
     every j, new_worth in new_worths { 0 <= gain_in(gains, i, j) <= min(old_worth, new_worth) }
