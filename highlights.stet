@@ -6,8 +6,9 @@
 
 pub module
 
-// This covers every module in core/ too.
+// These cover every module in core/ too.
 must only panic explicitly
+must terminate
 
 part promises, proofs/highlights
 

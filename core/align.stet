@@ -117,9 +117,9 @@ pub inline fn best_steps(
 
   best = fill_table(corridor, offer_size, offer_at)
   var steps = List<Step>(), row = 0, column = 0
-  while row < corridor.windows.size {
+  while row < corridor.windows.size and column < corridor.columns {
     invariant row >= 0, column >= 0, is_walk_to(steps, corridor.windows, offers, row, column)
-    decreases (corridor.windows.size - row, max(0, corridor.columns - column))
+    decreases corridor.windows.size - row + corridor.columns - column
 
     spec (start_row, start_column, earlier) = (row, column, steps)
     column = max(column, corridor.windows[row].start)

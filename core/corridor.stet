@@ -73,22 +73,23 @@ pub fn Corridor.new(
 pub fn equal_items(before: [Id], after: [Id]) -> List<(Size, Size)> {
   claim are_anchors(result, before.size, after.size)
 
-  by_item = unchanged(before, after)
-  by_run = unchanged(runs_of_three(before), runs_of_three(after))
+  by_item = unchanged(diff.items(before, after), before.size, after.size)
+  run_changes = diff.items(runs_of_three(before), runs_of_three(after))
+  by_run = unchanged(run_changes, before.size, after.size)
 
   // An edit breaks three runs, so there are always fewer of them, but they seldom match by chance.
   if 2 * by_run.size > by_item.size { by_run } else { by_item }
 }
 
 // `diff.items` has no claims, so what's needed of its answer is checked here.
-fn unchanged<T: Key>(before: [T], after: [T]) -> List<(Size, Size)> {
-  claim are_anchors(result, before.size, after.size)
+fn unchanged(changes: [diff.ItemChange], rows: Size, columns: Size) -> List<(Size, Size)> {
+  claim are_anchors(result, rows, columns)
 
   var anchors = List<(Size, Size)>()
-  for change in diff.items(before, after) {
+  for change in changes {
     :same(i, j) = change else continue
     (last_i, last_j) = anchors.last() else (0, 0)
-    if not (last_i <= i < before.size and last_j <= j < after.size) {
+    if not (last_i <= i < rows and last_j <= j < columns) {
       panic("diff.items gives positions in its lists, in order")
     }
 

@@ -13,7 +13,8 @@ pub data Reflow { removed_count: Size, added_count: Size }
 
 // Reads the text of a series of lines, without the spaces at either end of each.
 type Reader { lines: [ScannedLine], lines_read: Size, rest: [Id], rest_is_space: [Bool] }
-  claim @lines_read <= @lines.size, is_rest_of(@lines[..@lines_read], @rest, @rest_is_space)
+  where lines_read <= lines.size
+  claim is_rest_of(@lines[..@lines_read], @rest, @rest_is_space)
 
 // Finds the fewest lines at the start of each list that differ only in where they're broken. Spaces
 // may differ where either side has a break, and nowhere else, so "not able" isn't "notable". Blank
@@ -40,7 +41,11 @@ pub fn at_start(removed: [ScannedLine], added: [ScannedLine]) -> Reflow? {
     invariant agree(before.text_read(), after.text_read())
     decreases removed.size - before.lines_read + added.size - after.lines_read
 
+    lines_read = before.lines_read + after.lines_read
     if not (before.find_text() and after.find_text()) { return none }
+
+    // Shows the loop's progress to those who add the package, and don't prove its claims.
+    if before.lines_read + after.lines_read <= lines_read { never }
     size = min(before.rest.size, after.rest.size)
     if before.rest[..size] != after.rest[..size] { return none }
     spec (old_start, new_start) = (before, after)
@@ -155,6 +160,7 @@ fn Reader.find_text(edit self) -> Bool {
 
 fn Reader.skip(edit self, count: Size) {
   require count <= @rest.size
+  claim @rest.size == old @rest.size - count  // On its own, so that a plain check can use it.
   claim @is_past(old self, count)
 
   @rest = @rest[count..]

@@ -168,6 +168,9 @@ fn Scanner.scan(edit self, text: Str) -> ScannedLine {
     decreases text.size - start
 
     character = unicode.first_graphemes(text[start..], 1)
+
+    // Shows the loop's progress to those who add the package, and don't prove its claims.
+    if character.is_empty() { never }
     prove character == character_text(text, characters.size)
     start += character.size
     offsets.push(start)

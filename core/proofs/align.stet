@@ -310,8 +310,18 @@ proof fn walks_on(
   }
 }
 
+proof fn nothing_is_left(corridor: Corridor, offers: Offers, row: Int, column: Int) {
+  require row >= corridor.windows.size or row >= 0 and column >= corridor.columns
+  decreases max(0, corridor.windows.size - row)
+  claim best_from(corridor.windows, offers, row, column) == 0
+
+  unfold best_from(corridor.windows, offers, row, column)
+  if row < corridor.windows.size { nothing_is_left(corridor, offers, row + 1, column) }
+}
+
 proof fn walk_ends(steps: [Step], corridor: Corridor, offers: Offers, row: Int, column: Int) {
-  require row >= corridor.windows.size, is_walk_to(steps, corridor.windows, offers, row, column)
+  require row >= corridor.windows.size or row >= 0 and column >= corridor.columns,
+    is_walk_to(steps, corridor.windows, offers, row, column)
   claim steps.sum(step => step.offer.gain) == best_from(corridor.windows, offers, 0, 0)
   claim every other: Step {
     if is_offered(other, corridor.windows, offers) {
@@ -324,7 +334,7 @@ proof fn walk_ends(steps: [Step], corridor: Corridor, offers: Offers, row: Int, 
     }
   }
 
-  unfold best_from(corridor.windows, offers, row, column)
+  nothing_is_left(corridor, offers, row, column)
 }
 
 // What it's worth
