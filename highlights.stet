@@ -72,8 +72,13 @@ pub fn compare(
     is_plain(line) or any each in result.pairings { is_in(at, each.added) }
   }
 
-  // If every pair is tried, a line is never left apart from its copy when there's room to pair
+  // If every pair is tried, lines that are alike enough aren't left apart when there's room to pair
   // them.
+  claim if min(removed.size, added.size) <= reach and scan.Block(removed, added) returns scanned {
+    pairing.misses_no_pair(result.pairings, scanned, threshold, reach)
+  }
+
+  // Nor is a line left apart from its copy. This doesn't rest on how likeness is worked out.
   claim if min(removed.size, added.size) <= reach {
     every i, old_text in removed {
       every j, new_text in added {
@@ -85,6 +90,10 @@ pub fn compare(
   block = scan.Block(removed, added)
   (before, after) = (block.removed[..], block.added[..])
   pairings = pairing.pair(block, threshold, reach)
+  proof if min(removed.size, added.size) <= reach {
+    misses_none_in_copy(pairings, block, scan.Block(removed, added), threshold, reach)
+  }
+
   prove every each in pairings { is_named_truly(each, removed, added) } by {
     names_truly(each, block, reach, removed, added)
   }
@@ -177,6 +186,9 @@ fn highlight(edit lines: [Line], scanned: [ScannedLine], range: LineRange, marks
 // rounded down. Spaces don't count, so two blank lines are 100% alike.
 pub fn similarity(removed: Str, added: Str, reach: Reach = default_reach) -> Percent {
   claim terminates
+  claim if scan.scan_lines(removed, added) returns lines {
+    result == pairing.likeness(lines.0, lines.1, reach)
+  }
 
   (before, after) = scan.scan_lines(removed, added)
   pairing.similarity(edits.kept_count(before, after, reach), before, after)

@@ -104,6 +104,24 @@ pub spec fn can_pair(
       and reflow.at_start(block.removed[row..], block.added[column..]) is none
 }
 
+// No two lines that can be paired are left apart when there's room to pair them. It says nothing of
+// two lines that are too large to compare.
+pub spec fn misses_no_pair(
+  pairings: [Pairing],
+  block: Block,
+  threshold: Percent,
+  reach: Reach,
+) -> Bool {
+  opaque
+  every row in 0..block.removed.size {
+    every column in 0..block.added.size {
+      if candidate_at(block, row, column, threshold, reach) returns _ {
+        not (has_room_for(pairings, row, column) and can_pair(block, row, column, threshold, reach))
+      }
+    }
+  }
+}
+
 // A pairing that could be chosen, and how many visible characters it would keep on each side.
 data Candidate { pairing: Pairing, kept: Size }
 
@@ -116,13 +134,7 @@ pub fn pair(block: Block, threshold: Percent, reach: Reach) -> List<Pairing> {
 
   // If every pair is tried, lines are only left apart for a reason.
   claim if min(block.removed.size, block.added.size) <= reach {
-    every row in 0..block.removed.size {
-      every column in 0..block.added.size {
-        if candidate_at(block, row, column, threshold, reach) returns _ {
-          not (has_room_for(result, row, column) and can_pair(block, row, column, threshold, reach))
-        }
-      }
-    }
+    misses_no_pair(result, block, threshold, reach)
   }
 
   claim if min(block.removed.size, block.added.size) <= reach {
@@ -153,6 +165,14 @@ pub fn pair(block: Block, threshold: Percent, reach: Reach) -> List<Pairing> {
         }
       }
     }
+  } by {
+    // The search for this is slow without these steps.
+    if candidate_at(block, row, column, threshold, reach) returns found {
+      prove align.offer_in(offers, row, column) == found.map(candidate => candidate.offer())
+      prove if can_pair(block, row, column, threshold, reach) {
+        is_single(found.map(candidate => candidate.offer()))
+      }
+    }
   }
 
   prove every row, before in removed {
@@ -172,6 +192,7 @@ pub fn pair(block: Block, threshold: Percent, reach: Reach) -> List<Pairing> {
     leaves_no_room(pairings, steps, nearby, offers, row, column)
   }
 
+  proof unfold misses_no_pair(pairings, block, threshold, reach)
   pairings
 }
 
@@ -254,6 +275,7 @@ fn candidate_at(
     found.pairing.removed.start == row
       and found.pairing.added.start == column
       and found.pairing.similarity >= threshold
+      and has_fitting_kind(found.pairing)
       and describes(found.pairing, block, reach)
   }
 

@@ -43,3 +43,15 @@ spec fn lays_out(rows: [Row], pairings: [Pairing], old_end: Int, new_end: Int) -
     and added_in(rows) == range_list(0, new_end)
     and every row in rows { is_true_to(row, pairings) }
 }
+
+// A claim scans the block again, and gets the same one.
+proof fn misses_none_in_copy(
+  pairings: [Pairing],
+  block: scan.Block,
+  again: scan.Block,
+  threshold: Percent,
+  reach: Reach,
+) {
+  require identical(block, again), pairing.misses_no_pair(pairings, block, threshold, reach)
+  claim pairing.misses_no_pair(pairings, again, threshold, reach)
+}

@@ -202,3 +202,18 @@ test "the rules hold however short the reach is" (
   (removed, added) = (before.lines(), after.lines())
   check_rules(highlights.compare(removed, added, threshold, reach), removed, added, threshold)
 }
+
+// Each call numbers characters and words afresh, which mustn't change how alike two lines are.
+test "an edit's similarity is the one that its two lines have on their own" (
+  seed: u64,
+  reach: ShortReach,
+) {
+  (before, after) = edited_texts(seed, 80)
+  (removed, added) = (before.lines(), after.lines())
+  for each in highlights.compare(removed, added, 0, reach).pairings {
+    if each.kind is :unchanged | :edited {
+      (old_line, new_line) = (removed[each.removed.start], added[each.added.start])
+      expect each.similarity == highlights.similarity(old_line, new_line, reach)
+    }
+  }
+}
