@@ -177,3 +177,9 @@ test "many short lines against one long one don't take quadratic time, even with
   expect comparison.pairings.map(each => (each.kind, each.similarity)) == [(PairingKind.edited, 0)]
   expect comparison.added[0].marked("", "") == long
 }
+
+test "a long run of spaces isn't read again for each line that it's tried with" {
+  spaces = " ".repeat(200_000)
+  lines: List<Str> = List.filled(20_000, "a") + ["b"]
+  expect pairings_of(["{spaces}a{spaces}b"], lines) == ["split 0..1 19999..20001"]
+}

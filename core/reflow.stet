@@ -12,9 +12,8 @@ import ./scan { Id, ScannedLine, characters_in }
 pub data Reflow { removed_count: Size, added_count: Size }
 
 // Reads the text of a series of lines, without the spaces at either end of each.
-type Reader { lines: [ScannedLine], lines_read: Size, rest: [Id], rest_is_space: [Bool] }
-  where lines_read <= lines.size
-  claim is_rest_of(@lines[..@lines_read], @rest, @rest_is_space)
+type Reader { lines: [ScannedLine], lines_read: Size, rest: [Id] } where lines_read <= lines.size
+  claim is_rest_of(@lines[..@lines_read], @rest)
 
 // Finds the fewest lines at the start of each list that differ only in where they're broken. Spaces
 // may differ where either side has a break, and nowhere else, so "not able" isn't "notable". Blank
@@ -115,9 +114,7 @@ fn mark_after_shared(edit marks: [Bool], spaces: [Id], other_spaces: [Id]) {
   marks[shared..].fill(true)
 }
 
-fn Reader.new(lines: [ScannedLine]) -> Reader {
-  Reader { lines, lines_read: 0, rest: [], rest_is_space: [] }
-}
+fn Reader.new(lines: [ScannedLine]) -> Reader { Reader { lines, lines_read: 0, rest: [] } }
 
 // Moves to the next visible character, on a later line if need be. Returns false if there's none.
 fn Reader.find_text(edit self) -> Bool {
@@ -140,29 +137,20 @@ fn Reader.find_text(edit self) -> Bool {
     spec finished = self
     @lines_read += 1
     @rest = line.characters[..line.text_end()]
-    @rest_is_space = line.is_space[..line.text_end()]
     proof starts_line(finished, self)
   }
 
-  spec found = self
-  while @rest_is_space[0] {
-    invariant @lines == found.lines, @lines_read == found.lines_read, not @rest.is_empty()
-    invariant @text_read() == found.text_read(), not found.is_at_line_start() or @is_at_line_start()
-    decreases @rest.size
-
-    spec earlier = self
-    @skip(1)
-    proof skips_space(earlier, self)
-  }
-
+  line = @lines[@lines_read - 1]
+  spaces = line.spaces_at(line.text_end() - @rest.size)
+  spec earlier = self
+  @skip(spaces)
+  proof skips_spaces(earlier, self, spaces)
   true
 }
 
 fn Reader.skip(edit self, count: Size) {
   require count <= @rest.size
-  claim @rest.size == old @rest.size - count  // On its own, so that a plain check can use it.
   claim @is_past(old self, count)
 
   @rest = @rest[count..]
-  @rest_is_space = @rest_is_space[count..]
 }

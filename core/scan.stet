@@ -59,6 +59,9 @@ pub spec fn cover_visible(words: [Word], is_space: [Bool], end: Int) -> Bool {
       every at in word.start..word.end { not is_space[at] }
     })
     and (every at in 0..(words.first()?.start else end) { is_space[at] })
+    and (every i in 1..words.size {
+      every at in words[i - 1].end..words[i].start { is_space[at] }
+    })
     and (every at in (words.last()?.end else 0)..end { is_space[at] })
 }
 
@@ -343,6 +346,17 @@ pub fn ScannedLine.text_end(self) -> Size {
   claim result == 0 or not @is_space[result - 1]
 
   @words.last()?.end else 0
+}
+
+// How many spaces in a row there are from `start` on. It's quick however many that is.
+pub fn ScannedLine.spaces_at(self, start: Size) -> Size {
+  proved require start < @text_end()
+  claim start + result < @text_end(), not @is_space[start + result]
+  claim every at in start..start + result { @is_space[at] }
+
+  if not @is_space[start] { return 0 }
+  next = @words.partition_point(word => word.end <= start)
+  @words[next].start - start
 }
 
 pub fn ScannedLine.leading_spaces(self) -> [Id] { @characters[..@text_start()] }

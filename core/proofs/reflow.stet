@@ -3,12 +3,10 @@
 part of reflow
 
 // What's left to read is the end of the last of these lines, without its trailing spaces.
-spec fn is_rest_of(lines: [ScannedLine], rest: [Id], rest_is_space: [Bool]) -> Bool {
-  line = lines.last() else return rest.is_empty() and rest_is_space.is_empty()
+spec fn is_rest_of(lines: [ScannedLine], rest: [Id]) -> Bool {
+  line = lines.last() else return rest.is_empty()
   end = line.text_end()
-  rest.size <= end
-    and rest == line.characters[end - rest.size..end]
-    and rest_is_space == line.is_space[end - rest.size..end]
+  rest.size <= end and rest == line.characters[end - rest.size..end]
 }
 
 spec fn Reader.line(self) -> [Character] {
@@ -29,7 +27,9 @@ spec fn Reader.text_read(self) -> [Spaced] {
   @earlier_lines() + spaced_before(@line(), @position())
 }
 
-spec fn Reader.is_at_text(self) -> Bool { @rest_is_space.first() == false }
+spec fn Reader.is_at_text(self) -> Bool {
+  not @rest.is_empty() and @line().get(@position())?.is_visible == true
+}
 
 spec fn Reader.is_at_line_start(self) -> Bool {
   opaque
@@ -46,6 +46,7 @@ proof fn spaces_add_nothing(line: [Character], start: Int, end: Int) {
   require 0 <= start <= end <= line.size, every at in start..end { not line[at].is_visible }
   decreases end - start
   claim spaced_before(line, end) == spaced_before(line, start)
+  claim if spaces_before(line, start) is none { spaces_before(line, end) is none }
 
   if start < end { spaces_add_nothing(line, start, end - 1) }
 }
@@ -71,13 +72,16 @@ proof fn starts_line(finished: Reader, reader: Reader) {
   unfold reader.text_read()
 }
 
-proof fn skips_space(earlier: Reader, reader: Reader) {
-  require earlier.rest_is_space.first() == true, reader.is_past(earlier, 1)
-  claim reader.text_read() == earlier.text_read(), not reader.rest.is_empty()
+proof fn skips_spaces(earlier: Reader, reader: Reader, count: Size) {
+  require reader.is_past(earlier, count), not earlier.rest.is_empty()
+  require every at in earlier.position()..earlier.position() + count {
+    earlier.lines[earlier.lines_read - 1].is_space[at]
+  }
+
+  claim reader.text_read() == earlier.text_read()
   claim if earlier.is_at_line_start() { reader.is_at_line_start() }
 
-  prove not earlier.line()[earlier.position()].is_visible
-
+  spaces_add_nothing(earlier.line(), earlier.position(), reader.position())
   unfold reader.text_read()
   unfold earlier.text_read()
 }
