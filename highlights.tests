@@ -128,6 +128,16 @@ test "a split line's change of indentation is still highlighted" {
   expect bracketed(comparison.added) == ["  [  ]f(a,", "      b)"]
 }
 
+test "a split line's margins are compared with those at the same end, space by space" {
+  kept = compare(["  f(a, b) "], ["  f(a,", "b) "])
+  expect bracketed(kept.removed) == ["  f(a, b) "]
+  expect bracketed(kept.added) == ["  f(a,", "b) "]
+
+  swapped = compare([" \tf(a, b)\t"], ["  f(a,\t", " \tb) "])
+  expect bracketed(swapped.removed) == [" [\t]f(a, b)[\t]"]
+  expect bracketed(swapped.added) == [" [ ]f(a,\t", " \tb)[ ]"]
+}
+
 test "edits are found beyond the reach, after many new lines" {
   removed = List.filled_by(40, at => "total_{at} = price_{at} * 2")
   inserted = List.filled_by(100, at => "# note {at}")

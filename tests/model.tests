@@ -91,6 +91,34 @@ pub fn is_reflow(removed: [Str], added: [Str]) -> Bool {
   true
 }
 
+// One side of a reflow, with brackets around the spaces at its two ends that the other side lacks.
+pub fn with_marked_margins(lines: [Str], other_side: [Str]) -> List<Text> {
+  (indent, _, _) = margins_of(other_side[0])
+  (_, _, ending) = margins_of(other_side[other_side.size - 1])
+  List.filled_by(lines.size, at => {
+    (start, text, end) = margins_of(lines[at])
+    marked_after_shared(start, if at == 0 { indent } else { start })
+      + text.join("")
+      + marked_after_shared(end, if at == lines.size - 1 { ending } else { end })
+  })
+}
+
+// A line's leading spaces, its text and its trailing spaces.
+fn margins_of(line: Str) -> (List<Text>, List<Text>, List<Text>) {
+  all = characters_of(line)
+  start = all.find_where(each => not is_space(each)) else return (all, [], [])
+  end = (all.find_last_where(each => not is_space(each)) else start) + 1
+  (all[..start], all[start..end], all[end..])
+}
+
+fn marked_after_shared(spaces: [Text], others: [Text]) -> Text {
+  for at, space in spaces {
+    if others.get(at) != space { return "{spaces[..at].join("")}[{spaces[at..].join("")}]" }
+  }
+
+  spaces.join("")
+}
+
 // What it's worth to pair two runs of lines, or 0 if they're too unlike.
 pub fn worth(removed: [Str], added: [Str], threshold: Int) -> Int {
   if is_reflow(removed, added) { return 100 * removed.sum(line => visible_count(line)) + 1 }

@@ -103,6 +103,10 @@ fn check_rules(comparison: Comparison, removed: [Str], added: [Str], threshold: 
       expect plain_text(old_lines[0]) == plain_text(new_lines[0])
     } else {
       expect model.is_reflow(before, after)
+      expect old_lines.map(line => line.marked("[", "]"))
+        == model.with_marked_margins(before, after)
+      expect new_lines.map(line => line.marked("[", "]"))
+        == model.with_marked_margins(after, before)
     }
 
     // The similarity is what the reader sees.
