@@ -23,6 +23,7 @@ SPEC.md leaves these open. Each has the answer that the package gives today.
 - Two blank lines are 100% alike, and so are lines that differ only in the spaces between their words.
 - Lines exactly as alike as the threshold can be paired.
 - Of two equally good partners, the earlier is chosen, but an exact copy beats one with other spacing.
+- If two equally good pairings would cross, the one with the earlier old line is made.
 - The spaces inside a changed phrase are highlighted with it.
 - Text is compared as it's written: case matters, and é differs from e with a combining accent.
 - A line ending that's left in a line is treated as a space.

@@ -55,6 +55,14 @@ test "lines that are exactly as alike as the threshold are paired" {
   expect compare(["a = b"], ["  a=b"], threshold: 100).pairings.size == 1
 }
 
+test "the threshold is 50 unless another is given" {
+  just_under = "a".repeat(49) + " " + "b".repeat(51)
+  other = "a".repeat(49) + " " + "c".repeat(51)
+  expect similarity(just_under, other) == 49
+  expect compare([just_under], [other]).pairings.is_empty()
+  expect compare(["keep this"], ["keep away"]).pairings.size == 1
+}
+
 test "similarity counts characters, and isn't rounded up" {
   expect similarity("colour", "color") == 90
   expect similarity("ééé a", "ééé b") == 75
@@ -66,6 +74,10 @@ test "similarity counts characters, and isn't rounded up" {
 test "when lines swap places, the larger edit is kept" {
   comparison = compare(["}", ")", "send(message, now)"], ["send(message, later)", "}", ")"])
   expect starts(comparison) == [(2, 0)]
+}
+
+test "when equally good lines swap places, the earlier old line is kept" {
+  expect starts(compare(["one", "two"], ["two", "one"])) == [(0, 1)]
 }
 
 test "the closer of two candidates wins" {
@@ -136,6 +148,14 @@ test "a split line's margins are compared with those at the same end, space by s
   swapped = compare([" \tf(a, b)\t"], ["  f(a,\t", " \tb) "])
   expect bracketed(swapped.removed) == [" [\t]f(a, b)[\t]"]
   expect bracketed(swapped.added) == [" [ ]f(a,\t", " \tb)[ ]"]
+}
+
+// No word is left whole, so a quick diff has nothing to go by.
+test "every pair is tried if one side has 64 lines, unless another reach is given" {
+  removed = ["colour"] + List.filled(63, "+")
+  added = List.filled(300, "-") + ["color"]
+  expect starts(compare(removed, added)) == [(0, 300)]
+  expect starts(compare(removed, added, reach: 63)).is_empty()
 }
 
 test "edits are found beyond the reach, after many new lines" {

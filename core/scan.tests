@@ -12,12 +12,17 @@ fn words_of(text: Str) -> List<Text> {
 
 test "a word is a run of letters, digits and underscores, or one other character" {
   expect words_of("  max_2 += f(été);") == ["max_2", "+", "=", "f", "(", "été", ")", ";"]
+  expect words_of("getURL2 Имя٣") == ["getURL2", "Имя٣"]
   expect words_of(" \t\u{a0}\r\n").is_empty()
   expect words_of("").is_empty()
 }
 
 test "each character is a word in a script that has no spaces" {
   expect words_of("今日はrain") == ["今", "日", "は", "rain"]
+
+  // These are Katakana, Thai, Lao, Khmer, Myanmar and Tibetan.
+  letter = each("カ", "ก", "ກ", "ក", "က", "ཀ")
+  expect words_of(letter.repeat(2)) == [letter, letter]
 }
 
 test "accents, flags and joined emoji stay whole" {
