@@ -76,6 +76,22 @@ fn kept_characters(before: ScannedLine, after: ScannedLine, reach: Reach) -> Lis
   claim result.size == most_kept(before, after, reach)
 
   spec gains = word_gains(before, after, reach)
+
+  // Without this step, the proof needs a long search.
+  prove every i in 0..before.words.size {
+    every j in 0..after.words.size {
+      every k in 0..before.words.size {
+        every l in 0..after.words.size {
+          if before.word_ids[i] == before.word_ids[k] and after.word_ids[j] == after.word_ids[l] {
+            matching.gain_in(gains, i, j) == matching.gain_in(gains, k, l)
+          }
+        }
+      }
+    }
+  } by {
+    keeps_alike(before, i, k, after, j, l, reach)
+  }
+
   word_pairs = matching.best_pairs(before.word_ids, after.word_ids, reach, (i, j) => {
     kept_in_word(before, i, after, j, reach)
   })

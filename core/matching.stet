@@ -99,6 +99,12 @@ pub inline fn best_pairs(
     gain_in(gains, search.head + step.row, search.head + step.column) == step.offer.gain
   }
 
+  // Without this step, the next needs a long search.
+  prove search.offers(gains) == range_list(0, search.middle.windows.size).map(row => {
+    range_list(0, search.middle.columns)
+      .map(column => offer_of(gain_of(search.head + row, search.head + column)))
+  })
+
   prove steps.sum(step => step.offer.gain)
     == align.best_from(search.middle.windows, search.offers(gains), 0, 0)
 

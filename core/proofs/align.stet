@@ -100,11 +100,15 @@ spec fn Table.has_cells_from(self, offers: Offers, row: Size, left: Int) -> Bool
 spec fn Table.chooses(self, offer: Offer?, row: Int, column: Int, move: Move, total: Int) -> Bool {
   below = @total_from(row + 1, column)
   beside = @total_in(row, column + 1)
-  taking = offer.map(made => made.gain + @total_from(row + made.rows, column + made.columns))
-  total == max(max(below, beside), taking else below) and match move {
+  taking = match offer {
+    some(made) => made.gain + @total_from(row + made.rows, column + made.columns)
+    none => below
+  }
+
+  total == max(max(below, beside), taking) and match move {
     :skip_row => total == below
     :skip_column => total == beside
-    :take_offer => taking == total
+    :take_offer => offer is not none and total == taking
   }
 }
 

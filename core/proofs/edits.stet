@@ -206,6 +206,31 @@ spec fn is_kept_in_word(
   kept == 0 or kept == most_shared(old_word, new_word, reach)
 }
 
+// What's kept of a word depends only on its characters, and not on where it is in its line.
+proof fn keeps_alike(
+  before: ScannedLine,
+  i: Size,
+  k: Size,
+  after: ScannedLine,
+  j: Size,
+  l: Size,
+  reach: Reach,
+) {
+  require scan.are_comparable(before, after)
+  require max(i, k) < before.words.size, max(j, l) < after.words.size
+  claim if before.word_ids[i] == before.word_ids[k] and after.word_ids[j] == after.word_ids[l] {
+    kept_in_word(before, i, after, j, reach) == kept_in_word(before, k, after, l, reach)
+  }
+
+  unfold scan.are_comparable(before, after)
+  if before.word_ids[i] == before.word_ids[k] and after.word_ids[j] == after.word_ids[l] {
+    prove before.word_characters(i) == before.word_characters(k)
+    prove after.word_characters(j) == after.word_characters(l)
+    prove before.words[i].letters == before.words[k].letters
+    prove after.words[j].letters == after.words[l].letters
+  }
+}
+
 proof fn shared_fits(search: Search, old_word: [Id], new_word: [Id]) {
   require search.rows == old_word.size, search.columns == new_word.size
   claim 0
