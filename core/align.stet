@@ -175,7 +175,6 @@ inline fn fill_table(
   claim result.windows == corridor.windows, result.has_rows_from(offers, 0)
 
   var best = Table(corridor, offer_size)
-  proof has_no_rows(best, offers)
   for row, window in reverse corridor.windows {
     invariant best.windows == corridor.windows, best.offer_size == offer_size
     invariant best.has_rows_from(offers, row)
@@ -229,7 +228,6 @@ fn Table.new(corridor: Corridor, offer_size: OfferSize) -> Table {
 
   var offsets = List.filled(corridor.windows.size, Offsets { in_moves: 0, in_totals: 0 }), cells = 0
   for row, window in corridor.windows {
-    invariant 0 <= cells <= Size.max_items(), offsets.size == corridor.windows.size
     invariant every done in 0..row {
       offsets[done].in_totals == match offer_size {
         :single => (done % 2) * (corridor.columns + 1)
@@ -240,13 +238,6 @@ fn Table.new(corridor: Corridor, offer_size: OfferSize) -> Table {
     invariant every done in 0..row {
       0 <= offsets[done].in_moves + corridor.windows[done].start
         and offsets[done].in_moves + corridor.windows[done].end <= cells
-    }
-
-    invariant every lower in 0..row {
-      every upper in 0..lower {
-        offsets[upper].in_moves + corridor.windows[upper].end
-          <= offsets[lower].in_moves + corridor.windows[lower].start
-      }
     }
 
     in_moves = cells - window.start
@@ -288,8 +279,6 @@ fn Table.total_at(self, row: Int, column: Int) -> Int {
   claim result == @total_from(row, column)
 
   for next in row..@windows.size {
-    invariant @total_from(next, column) == @total_from(row, column)
-
     window = @windows[next]
     if column <= window.end {
       return @totals[@offsets[next].in_totals + max(column, window.start)]

@@ -116,12 +116,6 @@ fn path_through(anchors: [(Size, Size)], rows: Size, columns: Size) -> List<Int>
 
     (row, column) = anchors.get(at) else (rows, columns)
     for between in last_row..row {
-      invariant path.size == between
-      invariant rises_to(
-        path,
-        last_column + share_of(column - last_column, between - last_row, row - last_row),
-      )
-
       path.push(last_column + part_way(column - last_column, between - last_row, row - last_row))
     }
 

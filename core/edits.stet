@@ -215,6 +215,7 @@ fn Marks.keep_spaces(
   room = min(ends.0 - starts.0, ends.1 - starts.1)
   var head = 0, tail = 0
   while head < room and is_same_space(before, starts.0 + head, after, starts.1 + head) {
+    // The gap's first `head` characters are the same spaces in both lines, and only they are kept.
     invariant 0 <= head <= room, are_same_spaces(before, after, starts.0, starts.1, head)
     invariant has_kept_ends(@before, old @before, starts.0, ends.0, head, 0)
     invariant has_kept_ends(@after, old @after, starts.1, ends.1, head, 0)
@@ -224,6 +225,7 @@ fn Marks.keep_spaces(
   }
 
   while head + tail < room and is_same_space(before, ends.0 - 1 - tail, after, ends.1 - 1 - tail) {
+    // So are its last `tail`, which never overlap those.
     invariant 0 <= tail <= room - head,
       are_same_spaces(before, after, ends.0 - tail, ends.1 - tail, tail)
     invariant has_kept_ends(@before, old @before, starts.0, ends.0, head, tail)

@@ -190,11 +190,7 @@ fn Search.pairs_with(self, steps: [Step]) -> List<(Size, Size)> {
 
   var pairs = List<(Size, Size)>()
   (old_end, new_end) = (@head + @middle.windows.size, @head + @middle.columns)
-  for at in 0..@head {
-    invariant pairs.size == at, @lists_first(steps, pairs)
-
-    pairs.push((at, at))
-  }
+  for at in 0..@head { pairs.push((at, at)) }
 
   for at, step in steps {
     invariant pairs.size == @head + at, @lists_first(steps, pairs)
@@ -202,11 +198,7 @@ fn Search.pairs_with(self, steps: [Step]) -> List<(Size, Size)> {
     pairs.push((@head + step.row, @head + step.column))
   }
 
-  for at in 0..@tail {
-    invariant pairs.size == @head + steps.size + at, @lists_first(steps, pairs)
-
-    pairs.push((old_end + at, new_end + at))
-  }
+  for at in 0..@tail { pairs.push((old_end + at, new_end + at)) }
 
   pairs
 }
@@ -219,9 +211,6 @@ fn attach_strays(edit pairs: [(Size, Size)], before: [Id], after: [Id]) {
     have_same_items(pairs, old pairs, before, after)
 
   for at in reverse 1..pairs.size {
-    invariant are_in_order(pairs, before.size, after.size),
-      have_same_items(pairs, old pairs, before, after)
-
     (i, j) = pairs[at - 1]
     is_attached = if at == 1 { (i, j) == (0, 0) } else { (i - 1, j - 1) == pairs[at - 2] }
     (later_i, later_j) = (pairs[at].0 - 1, pairs[at].1 - 1)

@@ -215,9 +215,7 @@ fn pairings_at(
   }
 
   var pairings = List<Pairing>()
-  for done, step in steps {
-    invariant pairings.size == done,
-      every at, pairing in pairings { covers_step(pairing, steps[at]) }
+  for step in steps {
     invariant every pairing in pairings {
       pairing.similarity >= threshold and describes(pairing, block, reach)
     }
@@ -310,7 +308,7 @@ fn candidate_at(
 
   kept = if at_most == 0 { 0 } else { edits.kept_count(before, after, reach) }
   percent = similarity(kept, before, after)
-  prove percent == likeness(before, after, reach)
+  prove percent == likeness(before, after, reach)  // The shortcut doesn't change the answer.
   if percent < threshold { return none }
 
   Candidate { pairing: one_to_one(:edited, row, column, percent), kept }

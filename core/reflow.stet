@@ -87,7 +87,6 @@ pub fn mark_margins(lines: [ScannedLine], other_side: [ScannedLine]) -> List<Lis
     last.trailing_spaces(),
     other_last.trailing_spaces(),
   )
-  prove marks_only_spaces(marks, lines)
   prove every at, line in lines {
     visible_count_of(unmarked(characters_of(line.text), marks[at]))
       == visible_count_of(characters_of(line.text))

@@ -44,8 +44,6 @@ pub type ScannedLine {
 
 pub proof fn counts_visible(line: ScannedLine) {
   claim line.visible_count == visible_count_of(characters_of(line.text))
-
-  prove characters_of(line.text).map(each => not each.is_visible) == line.is_space
 }
 
 // The words are in order, and have all the visible characters before `end`, and no spaces.
@@ -214,7 +212,6 @@ fn split_words(characters: [Id], classes: [Class]) -> List<Word> {
     invariant every k in start..at { not is_space[k] }
     invariant words.sum(word => word.end - word.start) + at - start
       == is_space[..at].count(each => not each)
-    invariant every word in words { word.letters == letters_of(characters[word.start..word.end]) }
 
     end = at + 1
     if class is :word_part and classes.get(end) == :word_part { continue }

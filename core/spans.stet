@@ -44,7 +44,6 @@ pub fn from_marks(line: ScannedLine, marks: [Bool]) -> List<Span> {
   var spans = List<Span>(), start = 0
   for at, is_highlighted in marks {
     invariant start <= at, joined(spans) == line.text.bytes[..line.offsets[start]]
-    invariant keep_characters_whole(spans, line.text), alternate(spans)
     invariant every done in 0..start { byte_marks(spans).get(line.offsets[done]) == marks[done] }
     invariant every later in start..at + 1 { start == at or marks.get(later) == marks[start] }
     invariant if spans.last() is some(last) { marks.get(start) != last.is_highlighted }

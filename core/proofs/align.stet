@@ -116,10 +116,6 @@ spec fn Table.is_laid_out_as(self, other: Table) -> Bool {
   @windows == other.windows and @offsets == other.offsets and @offer_size == other.offer_size
 }
 
-proof fn has_no_rows(table: Table, offers: Offers) {
-  claim table.has_rows_from(offers, table.windows.size)
-}
-
 // Windows only move right, so a single offer never leads past the row below.
 proof fn total_is_best(table: Table, offers: Offers, top: Size, row: Int, column: Int) {
   require table.has_rows_from(offers, top), row >= top
@@ -129,51 +125,8 @@ proof fn total_is_best(table: Table, offers: Offers, top: Size, row: Int, column
   decreases max(0, table.windows.size - row)
   claim table.total_from(row, column) == best_from(table.windows, offers, row, column)
 
-  unfold best_from(table.windows, offers, row, column)
   if row < table.windows.size {
-    if column > table.windows[row].end {
-      total_is_best(table, offers, top, row + 1, column)
-    } else {
-      first = max(column, table.windows[row].start)
-      unfold best_from(table.windows, offers, row, first)
-      prove table.has_totals(offers, row, table.windows[row].start)
-      prove table.total_in(row, first) == best_from(table.windows, offers, row, first)
-    }
-  }
-}
-
-// Writing a row's own places leaves the rows below it as they were.
-proof fn keeps_rows_below(before: Table, after: Table, offers: Offers, row: Size, column: Int) {
-  require after.is_laid_out_as(before),
-    row < before.windows.size,
-    before.has_rows_from(offers, row + 1)
-  require before.windows[row].start <= column <= before.windows[row].end
-  require after.totals.size == before.totals.size, after.moves.size == before.moves.size
-  require every at, total in after.totals {
-    at == before.offsets[row].in_totals + column or total == before.totals[at]
-  }
-
-  require every at, move in after.moves {
-    at == before.offsets[row].in_moves + column and column < before.windows[row].end
-      or move == before.moves[at]
-  }
-
-  claim after.has_rows_from(offers, row + 1)
-
-  unfold are_apart(before.windows, before.offsets, before.offer_size)
-  unfold before.has_rows_from(offers, row + 1)
-  prove every lower in row + 1..before.windows.size {
-    every at in before.windows[lower].start..before.windows[lower].end {
-      after.move_in(lower, at) == before.move_in(lower, at)
-    }
-  }
-
-  prove every lower in row + 1..before.windows.size {
-    if before.offer_size is :any_size or lower == row + 1 {
-      every at in before.windows[lower].start..before.windows[lower].end + 1 {
-        after.total_in(lower, at) == before.total_in(lower, at)
-      }
-    }
+    if column > table.windows[row].end { total_is_best(table, offers, top, row + 1, column) }
   }
 }
 
@@ -187,12 +140,6 @@ proof fn starts_row(before: Table, after: Table, offers: Offers, row: Size) {
     before.total_from(row + 1, before.windows[row].end),
   )
   claim after.has_cells_from(offers, row, before.windows[row].end)
-
-  end = before.windows[row].end
-  prove row + 1 >= before.windows.size or end <= before.windows[row + 1].end
-  total_is_best(before, offers, row + 1, row + 1, end)
-  keeps_rows_below(before, after, offers, row, end)
-  unfold best_from(before.windows, offers, row, end)
 }
 
 proof fn fills_cell(
@@ -213,33 +160,14 @@ proof fn fills_cell(
   require after.totals == before.totals.with_item_at(before.offsets[row].in_totals + column, total)
   claim after.has_cells_from(offers, row, column)
 
-  unfold before.has_cells_from(offers, row, column + 1)
-  prove row + 1 >= before.windows.size or column < before.windows[row + 1].end
-  total_is_best(before, offers, row + 1, row + 1, column)
   if offer_in(offers, row, column) is some(offer) {
     total_is_best(before, offers, row + 1, row + offer.rows, column + offer.columns)
   }
-
-  keeps_rows_below(before, after, offers, row, column)
-  unfold best_from(before.windows, offers, row, column)
-  prove before.total_in(row, column + 1) == best_from(before.windows, offers, row, column + 1)
-  prove total == best_from(before.windows, offers, row, column)
-  prove is_best(before.windows, offers, row, column, move)
-  prove every at in column + 1..before.windows[row].end + 1 {
-    after.total_in(row, at) == before.total_in(row, at)
-      and after.move_in(row, at) == before.move_in(row, at)
-  }
-
-  prove after.has_moves(offers, row, column)
-  prove after.has_totals(offers, row, column)
 }
 
 proof fn ends_row(table: Table, offers: Offers, row: Size) {
   require row < table.windows.size, table.has_cells_from(offers, row, table.windows[row].start)
   claim table.has_rows_from(offers, row)
-
-  unfold table.has_cells_from(offers, row, table.windows[row].start)
-  unfold table.has_rows_from(offers, row + 1)
 }
 
 // Following it
@@ -273,10 +201,6 @@ proof fn move_is_best(table: Table, offers: Offers, row: Size, column: Int) {
     column >= table.windows[row].start
   claim is_best(table.windows, offers, row, column, table.move_in(row, column))
   claim if table.move_in(row, column) is :take_offer { offer_in(offers, row, column) is not none }
-
-  prove table.has_moves(offers, row, table.windows[row].start)
-
-  unfold best_from(table.windows, offers, row, column)
 }
 
 proof fn walks_on(
@@ -304,14 +228,6 @@ proof fn walks_on(
   }
 
   claim is_walk_to(steps, table.windows, offers, row, column)
-
-  move_is_best(table, offers, start_row, first)
-  unfold is_best(table.windows, offers, start_row, first, table.move_in(start_row, first))
-  prove best_from(table.windows, offers, start_row, start_column)
-      == best_from(table.windows, offers, start_row, first) by {
-    unfold best_from(table.windows, offers, start_row, start_column)
-    unfold best_from(table.windows, offers, start_row, first)
-  }
 }
 
 proof fn nothing_is_left(corridor: Corridor, offers: Offers, row: Int, column: Int) {
@@ -319,7 +235,6 @@ proof fn nothing_is_left(corridor: Corridor, offers: Offers, row: Int, column: I
   decreases max(0, corridor.windows.size - row)
   claim best_from(corridor.windows, offers, row, column) == 0
 
-  unfold best_from(corridor.windows, offers, row, column)
   if row < corridor.windows.size { nothing_is_left(corridor, offers, row + 1, column) }
 }
 
@@ -366,14 +281,10 @@ pub proof fn best_is_at_most(
   claim best_from(windows, offers, row, column)
     <= min(old_worths[row..].sum(), new_worths[column..].sum())
 
-  unfold best_from(windows, offers, row, column)
   if row < windows.size {
     first = max(column, windows[row].start)
-    prove new_worths[first..].sum() <= new_worths[column..].sum()
-    prove old_worths[row..].sum() == old_worths[row] + old_worths[row + 1..].sum()
     best_is_at_most(windows, offers, old_worths, new_worths, row + 1, first)
     if first < windows[row].end {
-      prove new_worths[first..].sum() == new_worths[first] + new_worths[first + 1..].sum()
       best_is_at_most(windows, offers, old_worths, new_worths, row, first + 1)
       best_is_at_most(windows, offers, old_worths, new_worths, row + 1, first + 1)
     }
@@ -403,7 +314,6 @@ proof fn can_take(step: Step, corridor: Corridor, offers: Offers, row: Int, colu
       step.column + step.offer.columns,
     )
 
-  unfold best_from(corridor.windows, offers, row, column)
   first = max(column, corridor.windows[row].start)
   if row < step.row {
     can_take(step, corridor, offers, row + 1, first)
@@ -460,7 +370,6 @@ proof fn one_more_is_better(
       first.column + first.offer.columns,
     )
   } else {
-    can_take(other, corridor, offers, row, column)
     no_series_is_better(
       steps,
       corridor,

@@ -97,7 +97,6 @@ proof fn adds_ends(
       + characters[start..start + head]
       + characters[end - tail..end]
 
-  later_marks_are_ignored(characters, marks, earlier, start)
   adds_run(characters, marks, start, start + head, false)
   adds_run(characters, marks, start + head, end - tail, true)
   adds_run(characters, marks, end - tail, end, false)
@@ -115,13 +114,8 @@ proof fn same_spaces_are_equal(
   claim characters_of(before.text)[i..i + count] == characters_of(after.text)[j..j + count]
   claim visible_count_of(characters_of(before.text)[i..i + count]) == 0
 
-  unfold scan.are_comparable(before, after)
   prove every at in i..i + count {
     before.characters[at] == after.characters[at - i + j] and before.is_space[at]
-  }
-
-  prove every at in i..i + count {
-    characters_of(before.text)[at] == characters_of(after.text)[at - i + j]
   }
 }
 
@@ -167,8 +161,6 @@ proof fn keeps_character(
     marks.after == earlier.after.with_item_at(j, false)
   claim marks.agree_before(before, after, (i + 1, j + 1), kept + 1)
 
-  unfold scan.are_comparable(before, after)
-  prove characters_of(before.text)[i] == characters_of(after.text)[j]
   later_marks_are_ignored(characters_of(before.text), marks.before, earlier.before, i)
   later_marks_are_ignored(characters_of(after.text), marks.after, earlier.after, j)
 }
@@ -222,7 +214,6 @@ proof fn keeps_alike(
     kept_in_word(before, i, after, j, reach) == kept_in_word(before, k, after, l, reach)
   }
 
-  unfold scan.are_comparable(before, after)
   if before.word_ids[i] == before.word_ids[k] and after.word_ids[j] == after.word_ids[l] {
     prove before.word_characters(i) == before.word_characters(k)
     prove after.word_characters(j) == after.word_characters(l)

@@ -29,7 +29,6 @@ proof fn adds_up(search: Search, steps: [Step], pairs: [(Size, Size)], gains: Ga
     == align.best_from(search.middle.windows, search.offers(gains), 0, 0)
   claim gains_of(pairs, gains).sum() == search.best_gain(gains)
 
-  unfold search.best_gain(gains)
   tail = diagonal(gains, search.rows - search.tail, search.columns - search.tail, search.tail)
   prove gains_of(pairs, gains)
     == diagonal(gains, 0, 0, search.head) + steps.map(step => step.offer.gain) + tail
@@ -60,8 +59,6 @@ proof fn keeps_gains(
   }
 
   claim gains_of(moved, gains) == gains_of(pairs, gains)
-
-  unfold go_by_ids(gains, before, after)
 }
 
 // If no pair is worth more than either of its items, the total isn't more than either list's.
@@ -76,7 +73,6 @@ pub proof fn best_is_at_most(search: Search, gains: Gains, old_worths: [Int], ne
 
   (head, old_end, new_end) =
     (search.head, old_worths.size - search.tail, new_worths.size - search.tail)
-  unfold search.best_gain(gains)
   diagonal_is_at_most(gains, old_worths, new_worths, 0, 0, head)
   diagonal_is_at_most(gains, old_worths, new_worths, old_end, new_end, search.tail)
   align.best_is_at_most(
@@ -87,10 +83,6 @@ pub proof fn best_is_at_most(search: Search, gains: Gains, old_worths: [Int], ne
     0,
     0,
   )
-  prove old_worths.sum()
-    == old_worths[..head].sum() + old_worths[head..old_end].sum() + old_worths[old_end..].sum()
-  prove new_worths.sum()
-    == new_worths[..head].sum() + new_worths[head..new_end].sum() + new_worths[new_end..].sum()
 }
 
 proof fn diagonal_is_at_most(
@@ -115,7 +107,5 @@ proof fn diagonal_is_at_most(
 
   if count > 0 {
     diagonal_is_at_most(gains, old_worths, new_worths, i, j, count - 1)
-    prove diagonal(gains, i, j, count)
-      == diagonal(gains, i, j, count - 1) + [gain_in(gains, i + count - 1, j + count - 1)]
   }
 }

@@ -58,8 +58,6 @@ proof fn has_read_lines(reader: Reader) {
   unfold reader.text_read()
   if reader.lines_read > 0 {
     spaces_add_nothing(reader.line(), reader.position(), reader.line().size)
-    prove characters_in(reader.lines[..reader.lines_read])
-      == characters_in(reader.lines[..reader.lines_read - 1]) + [reader.line()]
   }
 }
 
@@ -69,7 +67,6 @@ proof fn starts_line(finished: Reader, reader: Reader) {
   claim reader.text_read() == finished.text_read(), reader.is_at_line_start()
 
   has_read_lines(finished)
-  unfold reader.text_read()
 }
 
 proof fn skips_spaces(earlier: Reader, reader: Reader, count: Size) {
@@ -82,8 +79,6 @@ proof fn skips_spaces(earlier: Reader, reader: Reader, count: Size) {
   claim if earlier.is_at_line_start() { reader.is_at_line_start() }
 
   spaces_add_nothing(earlier.line(), earlier.position(), reader.position())
-  unfold reader.text_read()
-  unfold earlier.text_read()
 }
 
 // Two lines go on with the same characters, and one of them has nothing visible before those.
@@ -110,8 +105,6 @@ proof fn same_characters_agree(
   if size > 1 {
     same_characters_agree(old_lines, old_line, i, new_lines, new_line, j, size - 1)
   }
-
-  prove old_line[i + size - 1] == new_line[j + size - 1]
 }
 
 proof fn reads_alike(
@@ -131,8 +124,6 @@ proof fn reads_alike(
   (old_line, new_line) = (before.lines[before.lines_read - 1], after.lines[after.lines_read - 1])
   (i, j) = (old_start.position(), new_start.position())
   unfold scan.are_comparable(old_line, new_line)
-  prove old_line.characters[i..i + size] == new_line.characters[j..j + size]
-  prove every at in i..i + size { old_line.characters[at] == new_line.characters[at - i + j] }
   unfold old_start.text_read()
   unfold new_start.text_read()
   same_characters_agree(
@@ -144,8 +135,6 @@ proof fn reads_alike(
     j,
     size,
   )
-  unfold before.text_read()
-  unfold after.text_read()
 }
 
 proof fn leaves_visible(line: [Character], marks: [Bool], end: Int) {
