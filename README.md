@@ -13,7 +13,7 @@ This is what demo/main.stet prints, with the highlights in brackets:
     unchanged return total                    | return total
 
 ## Using it
-Add it to your program with `stet add PATH/TO/THIS/FOLDER review/highlights`. It uses no files, network or clock.
+Add it to your program with `stet add PATH/TO/THIS/FOLDER review/highlights`. That takes a minute or two, since Stet proves the package's guards. It uses no files, network or clock.
 
 ```stet
 import review/highlights
@@ -64,7 +64,7 @@ the colo[u]r of it
 ## Large blocks
 If either side has at most `reach` lines, every pair is tried. Otherwise a line is only tried near where a quick diff puts it, and the same goes for a line's words and a word's characters. That can miss a pairing or highlight more than it has to, but breaks none of the rules below.
 
-Beyond that size, time grows about in proportion to the text. These are from bench/main.stet, on one core:
+Beyond that size, time usually grows about in proportion to the text. These are from bench/main.stet, on one core:
 
 | Block | 60 KB a side | 600 KB a side |
 |-|-:|-:|
@@ -73,21 +73,41 @@ Beyond that size, time grows about in proportion to the text. These are from ben
 | Lines of 200 words | 0.8 s | 19 s |
 | Lines of random hashes | 3 s | 36 s |
 
-An ordinary block of seven lines takes about 0.1 ms. A smaller `reach` is faster. Looking for a join among thousands of identical lines takes quadratic time, about 2 s for 10,000.
+An ordinary block of seven lines takes about 0.1 ms. A smaller `reach` is faster.
+
+Text that's written to be slow takes far longer. Forty lines of forty words, each of 36 random a's and b's, are 60 KB and take about 25 s, or 3 s with a `reach` of 4. Looking for a join among thousands of identical lines takes quadratic time, about 10 s for 40,000. So if anyone can write the text, call `compare` inside `tasks.isolated`, with limits on its CPU time and memory.
 
 ## What's proved
-For every call of `compare` that returns:
-- Each line's spans join back into exactly that line.
-- Pairings never cross, and no line is in two of them.
-- No pairing's `similarity` is below the threshold. Working that number out is only tested.
-- A line that's in no pairing has no highlights.
+These hold for any text, threshold and reach. The claims are at the top of `compare`, `similarity` and `rows` in highlights.stet, and promises.stet defines their words.
 
-The first relies on Unicode's characters covering the whole line, which is checked on every call. A span is a `Text`, so it can't hold part of a code point.
+**Spans**
+- Each line's spans join back into exactly that line, and never divide a character.
+- No span is empty, and plain and highlighted ones alternate.
+- A line that's in no pairing has no highlights, and nor has an `unchanged` one.
+- No change is hidden: the two lines of an edit have the same plain characters, in the same order.
+
+**Pairings**
+- They never cross, and no line is in two of them.
+- No pairing's `similarity` is below the threshold. For two single lines, that number is the share of their visible characters that the spans leave plain, rounded down.
+- A pairing's `kind` fits the number of lines on each side. `unchanged` lines are equal, and `edited` ones aren't.
+- Split, joined and rewrapped lines differ only in their breaks and in the spaces at the ends of lines. They count as 100% alike, and only spaces are highlighted in them.
+- If either side has at most `reach` lines, two lines aren't both left unpaired when they're equal and pairing them would cross nothing. The same goes for two that the package measures as alike enough, unless a split, join or rewrap starts at them. That it finds all they have in common is only tested.
+
+**Rows**
+- Given what `compare` returned, `rows` has every line once and in order. Only paired lines share a row, and it has their pairing's kind.
+
+**Panics and loops**
+- Every call ends, and no index, sum or conversion can fail. How long it takes, and how much memory, isn't proved.
+- `stet add` still counts three calls of `panic`. One is for a block too large to count in, which takes billions of different words, or 2^48 pairs to try. One checks on every call of `diff.items` that its positions are in range and in order. The last is inside `diff.items`, which is only used beyond `reach`.
+
+The proofs take the claims of std and `unicode` as given. A character is whatever `unicode` finds first in the rest of the line.
 
 ## What's only tested
-On generated blocks, and against a plain model in tests/:
-- Spans never divide a character that's made of several code points.
-- A pairing's similarity is the share that its spans leave plain, and the best pairings are found when every pair is tried.
-- What's left plain is the same in both lines of an edit, so no change is hidden.
-- Splits and joins are found, and nothing else is called one.
-- `rows` has every line once and in order, and no input causes a panic.
+On examples and generated blocks, and against a plain model in tests/:
+- When every pair is tried, as much of an edit is left plain as the rules for words allow, and the pairings are the best there are.
+- Splits, joins and rewraps are found, and which spaces are highlighted at their ends.
+- What counts as a word, when a change is narrowed, and how ties are settled.
+- `similarity` gives two lines the number that their pairing has in a block.
+- Edits are still found beyond `reach`.
+- Taking a line's characters one at a time gives the same ones as a single pass over it.
+- `marked` puts its markers around the highlights.
