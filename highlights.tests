@@ -80,6 +80,13 @@ test "when equally good lines swap places, the earlier old line is kept" {
   expect starts(compare(["one", "two"], ["two", "one"])) == [(0, 1)]
 }
 
+test "of two equally good partners the earlier is chosen, even after something that was removed" {
+  expect starts(compare(["  debug()", "}"], ["}", "", "fn other() \{", "  work = 1", "}"]))
+    == [(1, 0)]
+  expect bracketed(compare(["foo(x, long_name"], ["bar(g(y, long_name"]).added)
+    == ["[bar]([g(y], long_name"]
+}
+
 test "the closer of two candidates wins" {
   expect starts(compare(["f(a)"], ["f(a, b, c)", "f(a, b)"])) == [(0, 1)]
   expect starts(compare(["  end"], ["    end", "  end"])) == [(0, 1)]
