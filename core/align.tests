@@ -1,3 +1,5 @@
+import random
+
 type Small = Int where 0 <= it <= 5
 type Extent = Int where 1 <= it <= 3
 type Gain = Int where 1 <= it <= 9
@@ -27,6 +29,21 @@ fn plain_total(listed: [Listed], corridor: Corridor, top: Size, left: Size) -> I
   best
 }
 
+// Of the offers that a best series can start with, returns the first by row and then by column.
+fn earliest_best(listed: [Listed], corridor: Corridor, top: Size, left: Size) -> Step? {
+  best = plain_total(listed, corridor, top, left)
+  for row in top..corridor.windows.size {
+    window = corridor.windows[row]
+    for column in max(left, window.start)..window.end {
+      offer = listed_offer(listed, corridor, row, column) else continue
+      rest = plain_total(listed, corridor, row + offer.rows, column + offer.columns)
+      if offer.gain + rest == best { return Step { row, column, offer } }
+    }
+  }
+
+  none
+}
+
 fn matches(before: Str, after: Str) -> List<(Int, Int)> {
   steps = best_steps(Corridor(before.size, after.size, 9, () => []), :single, (row, column) => {
     if before[row] == after[column] { Offer { gain: 1 } } else { none }
@@ -44,6 +61,30 @@ test "matches keep their order" {
 test "a tie goes to the earlier item" {
   expect matches("a", "aa") == [(0, 0)]
   expect matches("aa", "a") == [(0, 0)]
+}
+
+// There are many offers and few different gains, so that most tables have ties.
+test "each step is the earliest that loses nothing" (seed: u64, reach: Small) {
+  var rng = random.new(seed)
+  listed = List.filled_by(20, _ => {
+    Listed {
+      row: rng.below(5),
+      column: rng.below(5),
+      rows: 1 + rng.below(2),
+      columns: 1 + rng.below(2),
+      gain: 1 + rng.below(2),
+    }
+  })
+
+  corridor = Corridor(5, 5, reach + 1, () => [])
+  var row = 0, column = 0
+  for step in best_steps(corridor, :any_size, (i, j) => listed_offer(listed, corridor, i, j)) {
+    expect step == earliest_best(listed, corridor, row, column)
+    row = step.row + step.offer.rows
+    column = step.column + step.offer.columns
+  }
+
+  expect earliest_best(listed, corridor, row, column) is none
 }
 
 test "no series of offers is worth more" (
