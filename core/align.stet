@@ -180,7 +180,7 @@ inline fn fill_table(
     invariant best.has_rows_from(offers, row)
 
     offsets = best.offsets[row]
-    var total = best.total_at(row + 1, window.end)
+    var move = Move.skip_row, total = best.total_at(row + 1, window.end)
     spec without_row = best
     best.totals[offsets.in_totals + window.end] = total
     proof starts_row(without_row, best, offers, row)
@@ -189,8 +189,11 @@ inline fn fill_table(
       invariant offsets == best.offsets[row], total == best.total_in(row, column)
       invariant best.has_cells_from(offers, row, column)
 
+      // In a tie, a column is only skipped on the way to an offer in this row. Otherwise it's left
+      // for the rows below.
       below = best.total_at(row + 1, column)
-      var move: Move = if below > total { :skip_row } else { :skip_column }
+      skips_row = below > total or below == total and move is :skip_row
+      move = if skips_row { :skip_row } else { :skip_column }
       total = max(total, below)
       if ask(offer_at, corridor, row, column) is some(offer) {
         prove offer_in(offers, row, column) == offer
