@@ -134,6 +134,14 @@ test "splits and joins keep their place among edits" {
   expect pairings_of(removed, added) == ["edited 0..1 0..1", "joined 1..3 1..2", "split 4..5 3..5"]
 }
 
+// The first old line could be a split too, but the second has more to gain from the "#".
+test "lines that are alike are still paired if a split or join that starts at them isn't chosen" {
+  whole: List<Str> = ["total = sum(prices) #", "# apples oranges bananas cherries"]
+  pieces: List<Str> = ["total = sum(prices)", "#", "apples", "oranges", "bananas", "cherries"]
+  expect pairings_of(whole, pieces) == ["edited 0..1 0..1", "split 1..2 1..6"]
+  expect pairings_of(pieces, whole) == ["edited 0..1 0..1", "joined 1..6 1..2"]
+}
+
 test "a split with any other change isn't called a split" {
   expect pairings_of(["he is not able to"], ["he is notable", "to"]) == ["edited 0..1 0..1"]
   expect pairings_of(["send(message, b)"], ["send(message,", "b,)"]) == ["edited 0..1 0..1"]
