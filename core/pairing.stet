@@ -89,7 +89,7 @@ pub spec fn likeness(before: ScannedLine, after: ScannedLine, reach: Reach) -> I
   percent_of(2 * kept, before.visible_count + after.visible_count)
 }
 
-// The two lines are the same, or else they're alike enough and no split or join starts at them.
+// The two lines are the same, or else they're alike enough.
 pub spec fn can_pair(
   block: Block,
   row: Int,
@@ -99,9 +99,7 @@ pub spec fn can_pair(
 ) -> Bool {
   before = block.removed.get(row) else return false
   after = block.added.get(column) else return false
-  before.text == after.text
-    or likeness(before, after, reach) >= threshold
-      and reflow.at_start(block.removed[row..], block.added[column..]) is none
+  before.text == after.text or likeness(before, after, reach) >= threshold
 }
 
 // No two lines that can be paired are left apart when there's room to pair them. It says nothing of

@@ -144,9 +144,11 @@ pub fn best_worth(removed: [Str], added: [Str], threshold: Int) -> Int {
   var best = List.filled(removed.size + 1, List.filled(added.size + 1, 0))
   for i in reverse 0..removed.size {
     for j in reverse 0..added.size {
-      (rows, columns) = first_runs(removed[i..], added[j..])
-      paired = worth(removed[i..i + rows], added[j..j + columns], threshold)
-      best[i][j] = max(paired + best[i + rows][j + columns], max(best[i + 1][j], best[i][j + 1]))
+      best[i][j] = max(best[i + 1][j], best[i][j + 1])
+      for (rows, columns) in [(1, 1), first_runs(removed[i..], added[j..])] {
+        paired = worth(removed[i..i + rows], added[j..j + columns], threshold)
+        best[i][j] = max(best[i][j], paired + best[i + rows][j + columns])
+      }
     }
   }
 

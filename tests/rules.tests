@@ -162,7 +162,27 @@ test "the rules hold for edited blocks, whose pairings are the best there are" (
   threshold: Percent,
 ) {
   (before, after) = edited_texts(seed, 30)
-  (removed, added) = (before.lines(), after.lines())
+  check_best(before.lines(), after.lines(), threshold)
+}
+
+// With so few words, a line can often be part of several edits, splits and joins.
+test "the pairings are the best there are when several compete for a line" (
+  seed: u64,
+  threshold: Percent,
+) {
+  var rng = random.new(seed)
+  for _ in 0..5 {
+    check_best(repetitive_lines(edit rng), repetitive_lines(edit rng), threshold)
+  }
+}
+
+fn repetitive_lines(edit rng: random.Rng) -> List<Text> {
+  List.filled_by(2 + rng.below(4), _ => {
+    List.filled_by(1 + rng.below(3), _ => ["a", "item"][rng.below(2)]).join(" ")
+  })
+}
+
+fn check_best(removed: [Str], added: [Str], threshold: Percent) {
   comparison = highlights.compare(removed, added, threshold)
   check_rules(comparison, removed, added, threshold)
 
