@@ -19,7 +19,6 @@ SPEC.md leaves these open. Each has the answer that the package gives today.
 - A split, join or rewrap counts as 100% alike, so no threshold rules it out. The threshold applies to its lines together, and not to each piece.
 - A split may fall inside a word. It may have blank lines inside it, but not at its ends.
 - In a split, join or rewrap, only a change to the first line's indentation or the last line's trailing spaces is highlighted.
-- Where a split, join or rewrap starts at two lines, those two aren't considered as an edit of each other.
 - Two blank lines are 100% alike, and so are lines that differ only in the spaces between their words.
 - Lines exactly as alike as the threshold can be paired.
 - Of two equally good partners, the earlier is chosen, but an exact copy beats one with other spacing.

@@ -91,7 +91,7 @@ These hold for any text, threshold and reach. The claims are at the top of `comp
 - No pairing's `similarity` is below the threshold. For two single lines, that number is the share of their visible characters that the spans leave plain, rounded down.
 - A pairing's `kind` fits the number of lines on each side. `unchanged` lines are equal, and `edited` ones aren't.
 - Split, joined and rewrapped lines differ only in their breaks and in the spaces at the ends of lines. They count as 100% alike, and only spaces are highlighted in them.
-- If either side has at most `reach` lines, two lines aren't both left unpaired when they're equal and pairing them would cross nothing. The same goes for two that the package measures as alike enough, unless a split, join or rewrap starts at them. That it finds all they have in common is only tested.
+- If either side has at most `reach` lines, two lines aren't both left unpaired when they're equal and pairing them would cross nothing. The same goes for two that the package measures as alike enough. That it finds all they have in common is only tested.
 
 **Rows**
 - Given what `compare` returned, `rows` has every line once and in order. Only paired lines share a row, and it has their pairing's kind.

@@ -11,6 +11,12 @@ import ./limits
 pub data Offer { gain: Int, rows: Size = 1, columns: Size = 1 }
   where gain > 0, rows > 0, columns > 0
 
+// The offers that start at one cell: for one item on each side, and for more. The longer wins a
+// tie.
+pub data Choices { single: Offer? = none, longer: Offer? = none }
+
+pub spec fn Choices.has(self, offer: Offer) -> Bool { @single == offer or @longer == offer }
+
 // An offer that was taken, and the first items that it matches.
 pub data Step { row: Size, column: Size, offer: Offer }
 
@@ -28,7 +34,15 @@ pub spec fn Step.is_clear_of(self, other: Step) -> Bool {
 pub type OfferSize = single | any_size
 
 // The best thing to do at a cell.
-type Move = skip_row | skip_column | take_offer
+type Move = skip_row | skip_column | take_single | take_longer
+
+inline fn Choices.taken_by(self, move: Move) -> Offer? {
+  match move {
+    :take_single => @single
+    :take_longer => @longer
+    :skip_row | :skip_column => none
+  }
+}
 
 // Has the best move at each cell of a corridor, and the total gain that it leads to. Adding a row's
 // offset to a column gives that cell's position.
@@ -44,18 +58,23 @@ type Table {
 
 data Offsets { in_moves: Int, in_totals: Int }
 
-// The offer at each row and column, as claims see them. A spec function can't be given `offer_at`
-// itself, since that may panic outside the table.
-pub type Offers = List<List<Offer?>>
+// The offers at each row and column, as claims see them. A spec function can't be given
+// `choices_at` itself, since that may panic outside the table.
+pub type Offers = List<List<Choices>>
 
-pub spec fn offer_in(offers: Offers, row: Int, column: Int) -> Offer? {
-  if 0 <= row < offers.size and 0 <= column < offers[row].size { offers[row][column] } else { none }
+pub spec fn choices_in(offers: Offers, row: Int, column: Int) -> Choices {
+  if 0 <= row < offers.size and 0 <= column < offers[row].size {
+    offers[row][column]
+  } else {
+    Choices {}
+  }
 }
 
 pub spec fn are_single(offers: Offers) -> Bool {
   every row in offers {
-    every offer in row {
-      if offer is some(made) { made.rows == 1 and made.columns == 1 }
+    every choices in row {
+      choices.longer is none
+        and if choices.single is some(made) { made.rows == 1 and made.columns == 1 }
     }
   }
 }
@@ -72,32 +91,43 @@ pub spec fn best_from(windows: [Window], offers: Offers, row: Int, column: Int) 
   below = best_from(windows, offers, row + 1, first)
   if first >= window.end { return below }
   skipping = max(below, best_from(windows, offers, row, first + 1))
-  offer = offer_in(offers, row, first) else return skipping
-  max(skipping, offer.gain + best_from(windows, offers, row + offer.rows, first + offer.columns))
+  choices = choices_in(offers, row, first)
+  with_single = match choices.single {
+    some(offer) => offer.gain + best_from(windows, offers, row + offer.rows, first + offer.columns)
+    none => 0
+  }
+
+  with_longer = match choices.longer {
+    some(offer) => offer.gain + best_from(windows, offers, row + offer.rows, first + offer.columns)
+    none => 0
+  }
+
+  max(skipping, max(with_single, with_longer))
 }
 
 // The step takes an offer that was made in the corridor.
 pub spec fn is_offered(step: Step, windows: [Window], offers: Offers) -> Bool {
   windows.get(step.row) is some(window)
     and window.start <= step.column < window.end
-    and offer_in(offers, step.row, step.column) == step.offer
+    and choices_in(offers, step.row, step.column).has(step.offer)
 }
 
 // Returns the offers with the highest total gain that neither cross nor overlap, in order. In a
-// tie, earlier items are matched. `offer_at(row, column)` is the offer that starts at those items,
-// and is only asked about the cells in the corridor.
+// tie, earlier items are matched. `choices_at(row, column)` has the offers that start at those
+// items, and is only asked about the cells in the corridor.
 pub inline fn best_steps(
   corridor: Corridor,
   offer_size: OfferSize,
-  offer_at: pure fn(Size, Size) -> Offer?,
+  choices_at: pure fn(Size, Size) -> Choices,
 ) -> List<Step> {
   spec offers = range_list(0, corridor.windows.size).map(row => {
-    range_list(0, corridor.columns).map(column => offer_at(row, column))
+    range_list(0, corridor.columns).map(column => choices_at(row, column))
   })
 
   proved require offer_size is :any_size or are_single(offers)
   claim every step in result {
-    corridor.has(step.row, step.column) and offer_in(offers, step.row, step.column) == step.offer
+    corridor.has(step.row, step.column)
+      and choices_in(offers, step.row, step.column).has(step.offer)
   }
 
   claim every later in 0..result.size {
@@ -115,7 +145,7 @@ pub inline fn best_steps(
     }
   }
 
-  best = fill_table(corridor, offer_size, offer_at)
+  best = fill_table(corridor, offer_size, choices_at)
   var steps = List<Step>(), row = 0, column = 0
   while row < corridor.windows.size and column < corridor.columns {
     invariant row >= 0, column >= 0, is_walk_to(steps, corridor.windows, offers, row, column)
@@ -124,12 +154,14 @@ pub inline fn best_steps(
     spec (start_row, start_column, earlier) = (row, column, steps)
     column = max(column, corridor.windows[row].start)
     proof move_is_best(best, offers, row, column)
-    match best.move_at(row, column) {
+    move = best.move_at(row, column)
+    match move {
       :skip_row => row += 1
       :skip_column => column += 1
-      :take_offer => {
-        offer = ask(offer_at, corridor, row, column) else never
-        prove offer_in(offers, row, column) == offer
+      :take_single | :take_longer => {
+        choices = ask(choices_at, corridor, row, column)
+        prove choices_in(offers, row, column) == choices
+        offer = choices.taken_by(move) else never
         steps.push(Step { row, column, offer })
         row += offer.rows
         column += offer.columns
@@ -147,16 +179,16 @@ pub inline fn best_steps(
 pub inline fn best_total(
   corridor: Corridor,
   offer_size: OfferSize,
-  offer_at: pure fn(Size, Size) -> Offer?,
+  choices_at: pure fn(Size, Size) -> Choices,
 ) -> Int {
   spec offers = range_list(0, corridor.windows.size).map(row => {
-    range_list(0, corridor.columns).map(column => offer_at(row, column))
+    range_list(0, corridor.columns).map(column => choices_at(row, column))
   })
 
   proved require offer_size is :any_size or are_single(offers)
   claim result == best_from(corridor.windows, offers, 0, 0)
 
-  best = fill_table(corridor, offer_size, offer_at)
+  best = fill_table(corridor, offer_size, choices_at)
   proof total_is_best(best, offers, 0, 0, 0)
   best.total_at(0, 0)
 }
@@ -164,11 +196,11 @@ pub inline fn best_total(
 inline fn fill_table(
   corridor: Corridor,
   offer_size: OfferSize,
-  offer_at: pure fn(Size, Size) -> Offer?,
+  choices_at: pure fn(Size, Size) -> Choices,
 ) -> Table {
   from corridor
   spec offers = range_list(0, corridor.windows.size).map(row => {
-    range_list(0, corridor.columns).map(column => offer_at(row, column))
+    range_list(0, corridor.columns).map(column => choices_at(row, column))
   })
 
   proved require offer_size is :any_size or are_single(offers)
@@ -195,15 +227,20 @@ inline fn fill_table(
       skips_row = below > total or below == total and move is :skip_row
       move = if skips_row { :skip_row } else { :skip_column }
       total = max(total, below)
-      if ask(offer_at, corridor, row, column) is some(offer) {
-        prove offer_in(offers, row, column) == offer
-        rest = best.total_at(row + offer.rows, column + offer.columns)
-        with_offer = offer.gain.checked_add(rest) else limits.too_large()
-        if with_offer >= total { (move, total) = (:take_offer, with_offer) }
+      choices = ask(choices_at, corridor, row, column)
+      prove choices_in(offers, row, column) == choices
+      if choices.single is some(offer) {
+        with_offer = best.total_with(offer, row, column)
+        if with_offer >= total { (move, total) = (:take_single, with_offer) }
+      }
+
+      if choices.longer is some(offer) {
+        with_offer = best.total_with(offer, row, column)
+        if with_offer >= total { (move, total) = (:take_longer, with_offer) }
       }
 
       spec without_cell = best
-      prove best.chooses(offer_in(offers, row, column), row, column, move, total)
+      prove best.chooses(choices, row, column, move, total)
       best.moves[offsets.in_moves + column] = move
       best.totals[offsets.in_totals + column] = total
       proof fills_cell(without_cell, best, offers, row, column, move, total)
@@ -216,13 +253,13 @@ inline fn fill_table(
 }
 
 inline fn ask(
-  offer_at: pure fn(Size, Size) -> Offer?,
+  choices_at: pure fn(Size, Size) -> Choices,
   corridor: Corridor,
   row: Size,
   column: Size,
-) -> Offer? {
+) -> Choices {
   if row >= corridor.windows.size or column >= corridor.columns { never }
-  offer_at(row, column)
+  choices_at(row, column)
 }
 
 // A row has one more total than its window has columns, for when all of those have been passed.
@@ -274,6 +311,12 @@ fn Table.move_at(self, row: Size, column: Int) -> Move {
   claim result == @move_in(row, column)
 
   if column >= @windows[row].end { :skip_row } else { @moves[@offsets[row].in_moves + column] }
+}
+
+// The total that taking an offer at this cell leads to.
+inline fn Table.total_with(self, offer: Offer, row: Size, column: Size) -> Int {
+  rest = @total_at(row + offer.rows, column + offer.columns)
+  offer.gain.checked_add(rest) else limits.too_large()
 }
 
 // From outside the corridor, items are skipped until it's reached.

@@ -5,13 +5,29 @@ type Extent = Int where 1 <= it <= 3
 type Gain = Int where 1 <= it <= 9
 data Listed { row: Small, column: Small, rows: Extent, columns: Extent, gain: Gain }
 
-fn listed_offer(listed: [Listed], corridor: Corridor, row: Size, column: Size) -> Offer? {
-  found = try listed.first_where(each => each.row == row and each.column == column)
-  if row + found.rows > corridor.windows.size or column + found.columns > corridor.columns {
-    return none
+fn listed_choices(listed: [Listed], corridor: Corridor, row: Size, column: Size) -> Choices {
+  var choices = Choices {}
+  for each in listed {
+    if each.row != row or each.column != column { continue }
+    if row + each.rows > corridor.windows.size or column + each.columns > corridor.columns {
+      continue
+    }
+
+    offer = Offer { gain: each.gain, rows: each.rows, columns: each.columns }
+    if each.rows == 1 and each.columns == 1 {
+      choices.single = offer
+    } else {
+      choices.longer = offer
+    }
   }
 
-  Offer { gain: found.gain, rows: found.rows, columns: found.columns }
+  choices
+}
+
+// The one that wins a tie is first.
+fn listed_offers(listed: [Listed], corridor: Corridor, row: Size, column: Size) -> List<Offer> {
+  choices = listed_choices(listed, corridor, row, column)
+  [choices.longer, choices.single].filter_map(offer => offer)
 }
 
 // Tries every series of offers in the corridor.
@@ -20,9 +36,10 @@ fn plain_total(listed: [Listed], corridor: Corridor, top: Size, left: Size) -> I
   for row in top..corridor.windows.size {
     window = corridor.windows[row]
     for column in max(left, window.start)..window.end {
-      offer = listed_offer(listed, corridor, row, column) else continue
-      rest = plain_total(listed, corridor, row + offer.rows, column + offer.columns)
-      best = max(best, offer.gain + rest)
+      for offer in listed_offers(listed, corridor, row, column) {
+        rest = plain_total(listed, corridor, row + offer.rows, column + offer.columns)
+        best = max(best, offer.gain + rest)
+      }
     }
   }
 
@@ -35,9 +52,10 @@ fn earliest_best(listed: [Listed], corridor: Corridor, top: Size, left: Size) ->
   for row in top..corridor.windows.size {
     window = corridor.windows[row]
     for column in max(left, window.start)..window.end {
-      offer = listed_offer(listed, corridor, row, column) else continue
-      rest = plain_total(listed, corridor, row + offer.rows, column + offer.columns)
-      if offer.gain + rest == best { return Step { row, column, offer } }
+      for offer in listed_offers(listed, corridor, row, column) {
+        rest = plain_total(listed, corridor, row + offer.rows, column + offer.columns)
+        if offer.gain + rest == best { return Step { row, column, offer } }
+      }
     }
   }
 
@@ -46,7 +64,7 @@ fn earliest_best(listed: [Listed], corridor: Corridor, top: Size, left: Size) ->
 
 fn matches(before: Str, after: Str) -> List<(Int, Int)> {
   steps = best_steps(Corridor(before.size, after.size, 9, () => []), :single, (row, column) => {
-    if before[row] == after[column] { Offer { gain: 1 } } else { none }
+    if before[row] == after[column] { Choices { single: Offer { gain: 1 } } } else { Choices {} }
   })
 
   steps.map(step => (step.row, step.column))
@@ -78,7 +96,7 @@ test "each step is the earliest that loses nothing" (seed: u64, reach: Small) {
 
   corridor = Corridor(5, 5, reach + 1, () => [])
   var row = 0, column = 0
-  for step in best_steps(corridor, :any_size, (i, j) => listed_offer(listed, corridor, i, j)) {
+  for step in best_steps(corridor, :any_size, (i, j) => listed_choices(listed, corridor, i, j)) {
     expect step == earliest_best(listed, corridor, row, column)
     row = step.row + step.offer.rows
     column = step.column + step.offer.columns
@@ -94,15 +112,15 @@ test "no series of offers is worth more" (
   reach: Small,
 ) {
   corridor = Corridor(rows, columns, reach + 1, () => [])
-  steps = best_steps(corridor, :any_size, (i, j) => listed_offer(listed, corridor, i, j))
-  total = best_total(corridor, :any_size, (i, j) => listed_offer(listed, corridor, i, j))
+  steps = best_steps(corridor, :any_size, (i, j) => listed_choices(listed, corridor, i, j))
+  total = best_total(corridor, :any_size, (i, j) => listed_choices(listed, corridor, i, j))
   expect total == plain_total(listed, corridor, 0, 0)
   expect steps.sum(step => step.offer.gain) == total
 
   var row = 0, column = 0
   for step in steps {
     expect step.row >= row and step.column >= column
-    expect listed_offer(listed, corridor, step.row, step.column) == step.offer
+    expect listed_offers(listed, corridor, step.row, step.column).has(step.offer)
     row = step.row + step.offer.rows
     column = step.column + step.offer.columns
   }
@@ -116,6 +134,6 @@ test "two rows of totals are enough for single offers" (
 ) {
   flat = listed.map(each => Listed { ..each, rows: 1, columns: 1 })
   corridor = Corridor(rows, columns, reach + 1, () => [])
-  expect best_steps(corridor, :single, (i, j) => listed_offer(flat, corridor, i, j))
-    == best_steps(corridor, :any_size, (i, j) => listed_offer(flat, corridor, i, j))
+  expect best_steps(corridor, :single, (i, j) => listed_choices(flat, corridor, i, j))
+    == best_steps(corridor, :any_size, (i, j) => listed_choices(flat, corridor, i, j))
 }

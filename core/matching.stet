@@ -5,7 +5,7 @@
 
 part proofs/matching
 
-import ./align { Offer, Offers, Step }
+import ./align { Choices, Offer, Offers, Step }
 import ./corridor { Corridor, Reach }
 import ./limits
 import ./scan { Id }
@@ -66,7 +66,7 @@ spec fn Search.offers(self, gains: Gains) -> Offers {
   range_list(0, @middle.windows.size).map(row => {
     range_list(0, @middle.columns).map(column => {
       gain = gain_in(gains, @head + row, @head + column)
-      if 0 < gain <= Int.max_value() { some(Offer { gain }) } else { none }
+      if 0 < gain <= Int.max_value() { Choices { single: Offer { gain } } } else { Choices {} }
     })
   })
 }
@@ -92,7 +92,7 @@ pub inline fn best_pairs(
 
   search = Search(before, after, reach)
   steps = align.best_steps(search.middle, :single, (row, column) => {
-    offer_of(gain_of(search.head + row, search.head + column))
+    choices_of(gain_of(search.head + row, search.head + column))
   })
 
   prove every step in steps {
@@ -102,7 +102,7 @@ pub inline fn best_pairs(
   // Without this step, the next needs a long search.
   prove search.offers(gains) == range_list(0, search.middle.windows.size).map(row => {
     range_list(0, search.middle.columns)
-      .map(column => offer_of(gain_of(search.head + row, search.head + column)))
+      .map(column => choices_of(gain_of(search.head + row, search.head + column)))
   })
 
   prove steps.sum(step => step.offer.gain)
@@ -135,7 +135,7 @@ pub inline fn best_total(
 
   search = Search(before, after, reach)
   var total = align.best_total(search.middle, :single, (row, column) => {
-    offer_of(gain_of(search.head + row, search.head + column))
+    choices_of(gain_of(search.head + row, search.head + column))
   })
 
   prove total == align.best_from(search.middle.windows, search.offers(gains), 0, 0)
@@ -224,6 +224,6 @@ fn corridor_of(before: [Id], after: [Id], reach: Reach) -> Corridor {
   Corridor(before.size, after.size, reach, () => corridor.equal_items(before, after))
 }
 
-fn offer_of(gain: Int) -> Offer? {
-  if gain > 0 { Offer { gain } } else { none }
+fn choices_of(gain: Int) -> Choices {
+  if gain > 0 { Choices { single: Offer { gain } } } else { Choices {} }
 }

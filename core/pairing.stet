@@ -2,7 +2,7 @@
 
 part proofs/pairing
 
-import ./align { Offer }
+import ./align { Choices, Offer }
 import ./characters { only_breaks_differ, percent_of }
 import ./corridor { Corridor, Reach }
 import ./edits
@@ -113,7 +113,7 @@ pub spec fn misses_no_pair(
   opaque
   every row in 0..block.removed.size {
     every column in 0..block.added.size {
-      if candidate_at(block, row, column, threshold, reach) returns _ {
+      if choices_at(block, row, column, threshold, reach) returns _ {
         not (has_room_for(pairings, row, column) and can_pair(block, row, column, threshold, reach))
       }
     }
@@ -146,43 +146,40 @@ pub fn pair(block: Block, threshold: Percent, reach: Reach) -> List<Pairing> {
   Block { removed, added } = block
   nearby = Corridor(removed.size, added.size, reach, () => lines_sharing_words(removed, added))
   steps = align.best_steps(nearby, :any_size, (row, column) => {
-    candidate_at(block, row, column, threshold, reach).map(candidate => candidate.offer())
+    choices_at(block, row, column, threshold, reach)
   })
 
   spec offers = range_list(0, nearby.windows.size).map(row => {
-    range_list(0, nearby.columns).map(column => {
-      candidate_at(block, row, column, threshold, reach).map(candidate => candidate.offer())
-    })
+    range_list(0, nearby.columns)
+      .map(column => { choices_at(block, row, column, threshold, reach) })
   })
 
   prove every row in 0..removed.size {
     every column in 0..added.size {
-      if candidate_at(block, row, column, threshold, reach) returns _ {
+      if choices_at(block, row, column, threshold, reach) returns _ {
         if can_pair(block, row, column, threshold, reach) {
-          is_single(align.offer_in(offers, row, column))
+          is_single(align.choices_in(offers, row, column).single)
         }
       }
     }
   } by {
     // The search for this is slow without these steps.
-    if candidate_at(block, row, column, threshold, reach) returns found {
-      prove align.offer_in(offers, row, column) == found.map(candidate => candidate.offer())
-      prove if can_pair(block, row, column, threshold, reach) {
-        is_single(found.map(candidate => candidate.offer()))
-      }
+    if choices_at(block, row, column, threshold, reach) returns found {
+      prove align.choices_in(offers, row, column) == found
+      prove if can_pair(block, row, column, threshold, reach) { is_single(found.single) }
     }
   }
 
   prove every row, before in removed {
     every column, after in added {
-      if before.text == after.text { is_single(align.offer_in(offers, row, column)) }
+      if before.text == after.text { is_single(align.choices_in(offers, row, column).single) }
     }
   }
 
   pairings = pairings_at(steps, block, threshold, reach)
   prove every row in 0..removed.size {
     every column in 0..added.size {
-      if nearby.has(row, column) and is_single(align.offer_in(offers, row, column)) {
+      if nearby.has(row, column) and is_single(align.choices_in(offers, row, column).single) {
         not has_room_for(pairings, row, column)
       }
     }
@@ -203,7 +200,7 @@ fn pairings_at(
   proved require every step in steps {
     step.row < block.removed.size
       and step.column < block.added.size
-      and candidate_at(block, step.row, step.column, threshold, reach) is some(found)
+      and candidate_of(step, block, threshold, reach) is some(found)
       and covers_step(found.pairing, step)
   }
 
@@ -218,7 +215,7 @@ fn pairings_at(
       pairing.similarity >= threshold and describes(pairing, block, reach)
     }
 
-    candidate = candidate_at(block, step.row, step.column, threshold, reach) else never
+    candidate = candidate_of(step, block, threshold, reach) else never
     pairings.push(candidate.pairing)
   }
 
@@ -259,7 +256,30 @@ fn line_of_each_word(lines: [ScannedLine]) -> List<Size> {
   positions
 }
 
-fn candidate_at(
+// Two lines may be both an edit and the start of a reflow. Which is better depends on what else the
+// reflow's other lines could be paired with.
+fn choices_at(block: Block, row: Size, column: Size, threshold: Percent, reach: Reach) -> Choices {
+  require row < block.removed.size, column < block.added.size
+
+  Choices {
+    single: single_at(block, row, column, threshold, reach).map(candidate => candidate.offer()),
+    longer: reflow_at(block, row, column).map(candidate => candidate.offer()),
+  }
+}
+
+// Returns the candidate whose offer the step took.
+fn candidate_of(step: align.Step, block: Block, threshold: Percent, reach: Reach) -> Candidate? {
+  require step.row < block.removed.size, step.column < block.added.size
+
+  if step.offer.rows == 1 and step.offer.columns == 1 {
+    single_at(block, step.row, step.column, threshold, reach)
+  } else {
+    reflow_at(block, step.row, step.column)
+  }
+}
+
+// Pairs one old line with one new one, if they're alike enough.
+fn single_at(
   block: Block,
   row: Size,
   column: Size,
@@ -271,32 +291,19 @@ fn candidate_at(
     found.pairing.removed.start == row
       and found.pairing.added.start == column
       and found.pairing.similarity >= threshold
+      and found.pairing.kind is :unchanged | :edited
       and has_fitting_kind(found.pairing)
       and describes(found.pairing, block, reach)
   }
 
-  claim if can_pair(block, row, column, threshold, reach) {
-    result?.pairing.kind is some(:unchanged | :edited)
-  }
+  claim if can_pair(block, row, column, threshold, reach) { result is not none }
 
-  Block { removed, added } = block
-  (before, after) = (removed[row], added[column])
+  (before, after) = (block.removed[row], block.added[column])
   if before.text == after.text {
     return Candidate {
       pairing: one_to_one(:unchanged, row, column, 100),
       kept: before.visible_count,
     }
-  }
-
-  if reflow.at_start(removed[row..], added[column..]) is some(found) {
-    pairing = Pairing {
-      kind: kind_of(found),
-      removed: LineRange { start: row, end: row + found.removed_count },
-      added: LineRange { start: column, end: column + found.added_count },
-      similarity: 100,
-    }
-
-    return Candidate { pairing, kept: total_visible(removed[row..pairing.removed.end]) }
   }
 
   // Lines of very different sizes can't be alike, and would be slow to compare. Even if the
@@ -310,6 +317,32 @@ fn candidate_at(
   if percent < threshold { return none }
 
   Candidate { pairing: one_to_one(:edited, row, column, percent), kept }
+}
+
+// Pairs the lines of the split, join or rewrap that starts at these two, if there is one.
+fn reflow_at(block: Block, row: Size, column: Size) -> Candidate? {
+  require row < block.removed.size, column < block.added.size
+  claim if result is some(found) {
+    found.pairing.removed.start == row
+      and found.pairing.added.start == column
+      and found.pairing.similarity == 100
+      and found.pairing.kind is :split | :joined | :rewrapped
+      and has_fitting_kind(found.pairing)
+      and every reach: Reach { describes(found.pairing, block, reach) }
+  }
+
+  Block { removed, added } = block
+  if removed[row].text == added[column].text { return none }
+
+  found = try reflow.at_start(removed[row..], added[column..])
+  pairing = Pairing {
+    kind: kind_of(found),
+    removed: LineRange { start: row, end: row + found.removed_count },
+    added: LineRange { start: column, end: column + found.added_count },
+    similarity: 100,
+  }
+
+  Candidate { pairing, kept: total_visible(removed[row..pairing.removed.end]) }
 }
 
 fn total_visible(lines: [ScannedLine]) -> Size {

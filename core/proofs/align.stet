@@ -60,7 +60,7 @@ spec fn is_best(windows: [Window], offers: Offers, row: Int, column: Int, move: 
   match move {
     :skip_row => best == best_from(windows, offers, row + 1, column)
     :skip_column => best == best_from(windows, offers, row, column + 1)
-    :take_offer => offer_in(offers, row, column) is some(offer)
+    :take_single | :take_longer => choices_in(offers, row, column).taken_by(move) is some(offer)
       and best == offer.gain + best_from(windows, offers, row + offer.rows, column + offer.columns)
   }
 }
@@ -97,19 +97,29 @@ spec fn Table.has_cells_from(self, offers: Offers, row: Size, left: Int) -> Bool
 }
 
 // Going by the totals around a cell, `move` is the best there and leads to `total`.
-spec fn Table.chooses(self, offer: Offer?, row: Int, column: Int, move: Move, total: Int) -> Bool {
+spec fn Table.chooses(
+  self,
+  choices: Choices,
+  row: Int,
+  column: Int,
+  move: Move,
+  total: Int,
+) -> Bool {
   below = @total_from(row + 1, column)
   beside = @total_in(row, column + 1)
-  taking = match offer {
-    some(made) => made.gain + @total_from(row + made.rows, column + made.columns)
-    none => below
-  }
-
-  total == max(max(below, beside), taking) and match move {
+  with_single = @total_taking(choices.single, row, column) else below
+  with_longer = @total_taking(choices.longer, row, column) else below
+  total == max(max(below, beside), max(with_single, with_longer)) and match move {
     :skip_row => total == below
     :skip_column => total == beside
-    :take_offer => offer is not none and total == taking
+    :take_single => choices.single is not none and total == with_single
+    :take_longer => choices.longer is not none and total == with_longer
   }
+}
+
+spec fn Table.total_taking(self, offer: Offer?, row: Int, column: Int) -> Int? {
+  made = offer else return none
+  made.gain + @total_from(row + made.rows, column + made.columns)
 }
 
 spec fn Table.is_laid_out_as(self, other: Table) -> Bool {
@@ -155,12 +165,16 @@ proof fn fills_cell(
   require before.windows[row].start <= column < before.windows[row].end
   require before.offer_size is :any_size or are_single(offers)
   require before.has_cells_from(offers, row, column + 1)
-  require before.chooses(offer_in(offers, row, column), row, column, move, total)
+  require before.chooses(choices_in(offers, row, column), row, column, move, total)
   require after.moves == before.moves.with_item_at(before.offsets[row].in_moves + column, move)
   require after.totals == before.totals.with_item_at(before.offsets[row].in_totals + column, total)
   claim after.has_cells_from(offers, row, column)
 
-  if offer_in(offers, row, column) is some(offer) {
+  if choices_in(offers, row, column).single is some(offer) {
+    total_is_best(before, offers, row + 1, row + offer.rows, column + offer.columns)
+  }
+
+  if choices_in(offers, row, column).longer is some(offer) {
     total_is_best(before, offers, row + 1, row + offer.rows, column + offer.columns)
   }
 }
@@ -184,7 +198,7 @@ spec fn is_walk_to(
     step.ends_by(row, column)
       and windows.get(step.row) is some(window)
       and window.start <= step.column < window.end
-      and offer_in(offers, step.row, step.column) == step.offer
+      and choices_in(offers, step.row, step.column).has(step.offer)
   })
     and (every later in 0..steps.size {
       every earlier in 0..later {
@@ -200,7 +214,9 @@ proof fn move_is_best(table: Table, offers: Offers, row: Size, column: Int) {
     row < table.windows.size,
     column >= table.windows[row].start
   claim is_best(table.windows, offers, row, column, table.move_in(row, column))
-  claim if table.move_in(row, column) is :take_offer { offer_in(offers, row, column) is not none }
+  claim if table.move_in(row, column) is :take_single | :take_longer {
+    choices_in(offers, row, column).taken_by(table.move_in(row, column)) is not none
+  }
 }
 
 proof fn walks_on(
@@ -217,11 +233,13 @@ proof fn walks_on(
   require is_walk_to(earlier, table.windows, offers, start_row, start_column)
 
   spec first = max(start_column, table.windows[start_row].start)
+  spec move = table.move_in(start_row, first)
 
-  require match table.move_in(start_row, first) {
+  require match move {
     :skip_row => steps == earlier and row == start_row + 1 and column == first
     :skip_column => steps == earlier and row == start_row and column == first + 1
-    :take_offer => offer_in(offers, start_row, first) is some(offer)
+    :take_single | :take_longer => choices_in(offers, start_row, first).taken_by(move)
+        is some(offer)
       and steps == earlier + [Step { row: start_row, column: first, offer }]
       and row == start_row + offer.rows
       and column == first + offer.columns
@@ -273,7 +291,7 @@ pub proof fn best_is_at_most(
   require every worth in old_worths { worth >= 0 }, every worth in new_worths { worth >= 0 }
   require every i, old_worth in old_worths {
     every j, new_worth in new_worths {
-      (offer_in(offers, i, j)?.gain else 0) <= min(old_worth, new_worth)
+      (choices_in(offers, i, j).single?.gain else 0) <= min(old_worth, new_worth)
     }
   }
 

@@ -22,11 +22,11 @@ proof fn leaves_no_room(
     }
   }
 
-  claim if nearby.has(row, column) and is_single(align.offer_in(offers, row, column)) {
+  claim if nearby.has(row, column) and is_single(align.choices_in(offers, row, column).single) {
     not has_room_for(pairings, row, column)
   }
 
-  if nearby.has(row, column) and align.offer_in(offers, row, column) is some(offer) {
+  if nearby.has(row, column) and align.choices_in(offers, row, column).single is some(offer) {
     other = align.Step { row, column, offer }
     prove align.is_offered(other, nearby.windows, offers)
     prove any at in 0..steps.size {
