@@ -60,6 +60,11 @@ test "narrowing doesn't divide a character" {
   expect_marks("今日は[晴れ]です", "今日は[雨]です")
 }
 
+test "a Japanese long vowel isn't highlighted with the word after it" {
+  expect_marks("ユーザー[ID]を入力", "ユーザー[名]を入力")
+  expect_marks("エラー[404]", "エラー[500]")
+}
+
 test "changed spaces are highlighted" {
   expect_marks("  x = 1", "  [  ]x = 1[ ]")
   expect_marks("[\t]x=1", "[  ]x[ ]=[ ]1")
