@@ -25,6 +25,51 @@ test "each character is a word in a script that has no spaces" {
   expect words_of(letter.repeat(2)) == [letter, letter]
 }
 
+// Returns the letters with a Unicode property that do, or don't, make one word with a Latin letter.
+fn letters_where(property: Str, joins_word: Bool) -> List<Char> {
+  var letters = List<Char>()
+  ranges = unicode.property_ranges(property) else panic("it's a property")
+  for range in ranges.chunks(2) {
+    for code in range[0]..=range[1] {
+      c = Char.of(u32(code)) else continue
+      if unicode.is_letter(c) and (words_of("{c}a").size == 1) == joins_word { letters.push(c) }
+    }
+  }
+
+  letters
+}
+
+// With scx=, a script also has the letters that it shares with others.
+test "every letter of a script that has no spaces is a word" {
+  script = each(
+    "scx=Han",
+    "scx=Hiragana",
+    "scx=Katakana",
+    "Bopomofo",
+    "Yi",
+    "Tangut",
+    "Nushu",
+    "Tibetan",
+    "Thai",
+    "Lao",
+    "Khmer",
+    "Myanmar",
+    "Tai_Le",
+    "New_Tai_Lue",
+    "Tai_Tham",
+    "Tai_Viet",
+    "Ahom",
+    "Javanese",
+    "Balinese",
+  )
+  expect letters_where(script, joins_word: true) == []
+}
+
+test "no letter of a script that has spaces ends a word" {
+  script = each("Latin", "Greek", "Cyrillic", "Arabic", "Hebrew", "Devanagari", "Hangul")
+  expect letters_where("scx={script}", joins_word: false) == []
+}
+
 test "accents, flags and joined emoji stay whole" {
   expect scanned("e\u{301}🇫🇷👩\u{200d}💻").offsets == [0, 3, 11, 22]
   expect words_of("cafe\u{301}s \u{301}") == ["cafe\u{301}s", " \u{301}"]
