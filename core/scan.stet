@@ -311,7 +311,14 @@ fn is_word_part(c: Char) -> Bool {
 
 // In these scripts a run of letters is a whole clause, so each character counts as a word.
 fn is_written_without_spaces(c: Char) -> Bool {
-  unicode.script(c) is :han | :hiragana | :katakana | :thai | :lao | :khmer | :myanmar | :tibetan
+  match unicode.script(c) {
+    :han | :hiragana | :katakana | :bopomofo | :yi | :tangut | :nushu | :tibetan => true
+    :thai | :lao | :khmer | :myanmar | :javanese | :balinese => true
+    :tai_le | :new_tai_lue | :tai_tham | :tai_viet | :ahom => true
+    // These letters, such as the long vowel ー, are shared by the scripts of Japanese.
+    :common => c is '〆' | '〱'..='〵' | '〼' | 'ー' | 'ｰ' | '\u{ff9e}' | '\u{ff9f}'
+    else => false
+  }
 }
 
 // Returns the text of the characters from `start` up to `end`.
