@@ -165,6 +165,12 @@ test "a split line's margins are compared with those at the same end, space by s
   expect bracketed(swapped.added) == [" [ ]f(a,\t", " \tb)[ ]"]
 }
 
+test "a split line's ending isn't highlighted with the spaces before it" {
+  comparison = compare(["f(a, b) \n"], ["f(a,\n", "b)\n"])
+  expect bracketed(comparison.removed) == ["f(a, b)[ ]\n"]
+  expect bracketed(comparison.added) == ["f(a,\n", "b)\n"]
+}
+
 // No word is left whole, so a quick diff has nothing to go by.
 test "every pair is tried if one side has 64 lines, unless another reach is given" {
   removed = ["colour"] + List.filled(63, "+")
