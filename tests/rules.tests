@@ -197,6 +197,26 @@ fn check_best(removed: [Str], added: [Str], threshold: Percent) {
   expect total == model.best_worth(removed, added, threshold)
 }
 
+fn random_margin(edit rng: random.Rng) -> Text {
+  List.filled_by(rng.below(4), _ => [" ", "\t", "\n"][rng.below(3)]).join("")
+}
+
+test "breaking a line doesn't change which of its margins' spaces are highlighted" (seed: u64) {
+  var rng = random.new(seed)
+  before = "{random_margin(edit rng)}a,b;c{random_margin(edit rng)}"
+  after = "{random_margin(edit rng)}a,b;c{random_margin(edit rng)}"
+  whole = highlights.compare([before], [after])
+
+  // A | stands for a break.
+  (comma, semicolon) = each((",", ";|"), (",|", ";"), (",|", ";|"))
+  (old_text, new_text) = (before.replace(",", comma), after.replace(";", semicolon))
+  broken = highlights.compare(old_text.split('|').list(), new_text.split('|').list())
+  expect marked_together(broken.removed) == marked_together(whole.removed)
+  expect marked_together(broken.added) == marked_together(whole.added)
+}
+
+fn marked_together(lines: [Line]) -> Text { lines.map(line => line.marked("[", "]")).join("") }
+
 test "similarity agrees with the model, in both directions" (seed: u64) {
   (before, after) = edited_texts(seed, 20)
   expect highlights.similarity(before, after) == model.similarity(before, after)
