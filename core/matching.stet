@@ -167,6 +167,13 @@ pub fn Search.new(before: [Id], after: [Id], reach: Reach) -> Search {
 
   claim if before == after { result.head == before.size }
 
+  (head, tail) = equal_ends(before, after)
+  middle = corridor_of(before[head..before.size - tail], after[head..after.size - tail], reach)
+  Search { rows: before.size, columns: after.size, head, middle, tail }
+}
+
+// Returns how many items are equal at the start of both lists, and how many more at the end.
+pub inline fn equal_ends(before: [Id], after: [Id]) -> (Size, Size) {
   shorter = min(before.size, after.size)
   var head = 0, tail = 0
   while head < shorter and before[head] == after[head] { head += 1 }
@@ -174,8 +181,7 @@ pub fn Search.new(before: [Id], after: [Id], reach: Reach) -> Search {
     tail += 1
   }
 
-  middle = corridor_of(before[head..before.size - tail], after[head..after.size - tail], reach)
-  Search { rows: before.size, columns: after.size, head, middle, tail }
+  (head, tail)
 }
 
 // Lists the equal items at the start, the steps through the middle, and the equal items at the end.

@@ -6,6 +6,7 @@ import ./characters {
   Character, Spaced, agree, characters_of, only_breaks_differ, spaced_before, spaced_lines,
   spaces_before, unmarked, unmarked_before, visible_count_of,
 }
+import ./matching
 import ./scan { Id, ScannedLine, characters_in }
 
 // How many old lines became how many new ones. At least one side has several.
@@ -75,14 +76,14 @@ pub fn mark_margins(lines: [ScannedLine], other_side: [ScannedLine]) -> List<Lis
 
   var marks = lines.map(line => List.filled(line.characters.size, false))
   (first, other_first) = (lines[0], other_side[0])
-  mark_after_shared(
+  mark_changed_spaces(
     edit marks[0][..first.text_start()],
     first.leading_spaces(),
     other_first.leading_spaces(),
   )
 
   (last, other_last) = (lines[lines.size - 1], other_side[other_side.size - 1])
-  mark_after_shared(
+  mark_changed_spaces(
     edit marks[lines.size - 1][last.text_end()..],
     last.trailing_spaces(),
     other_last.trailing_spaces(),
@@ -105,12 +106,11 @@ pub spec fn marks_only_spaces(marks: [List<Bool>], lines: [ScannedLine]) -> Bool
   }
 }
 
-fn mark_after_shared(edit marks: [Bool], spaces: [Id], other_spaces: [Id]) {
+fn mark_changed_spaces(edit marks: [Bool], spaces: [Id], other_spaces: [Id]) {
   require marks.size == spaces.size
 
-  var shared = 0
-  while shared < spaces.size and other_spaces.get(shared) == spaces[shared] { shared += 1 }
-  marks[shared..].fill(true)
+  (head, tail) = matching.equal_ends(spaces, other_spaces)
+  marks[head..spaces.size - tail].fill(true)
 }
 
 fn Reader.new(lines: [ScannedLine]) -> Reader { Reader { lines, lines_read: 0, rest: [] } }

@@ -97,9 +97,9 @@ pub fn with_marked_margins(lines: [Str], other_side: [Str]) -> List<Text> {
   (_, _, ending) = margins_of(other_side[other_side.size - 1])
   List.filled_by(lines.size, at => {
     (start, text, end) = margins_of(lines[at])
-    marked_after_shared(start, if at == 0 { indent } else { start })
+    marked_where_changed(start, if at == 0 { indent } else { start })
       + text.join("")
-      + marked_after_shared(end, if at == lines.size - 1 { ending } else { end })
+      + marked_where_changed(end, if at == lines.size - 1 { ending } else { end })
   })
 }
 
@@ -111,12 +111,19 @@ fn margins_of(line: Str) -> (List<Text>, List<Text>, List<Text>) {
   (all[..start], all[start..end], all[end..])
 }
 
-fn marked_after_shared(spaces: [Text], others: [Text]) -> Text {
+fn marked_where_changed(spaces: [Text], others: [Text]) -> Text {
+  start = shared_at_start(spaces, others)
+  end = spaces.size - shared_at_start(spaces[start..].reversed(), others[start..].reversed())
+  if start == end { return spaces.join("") }
+  "{spaces[..start].join("")}[{spaces[start..end].join("")}]{spaces[end..].join("")}"
+}
+
+fn shared_at_start(spaces: [Text], others: [Text]) -> Int {
   for at, space in spaces {
-    if others.get(at) != space { return "{spaces[..at].join("")}[{spaces[at..].join("")}]" }
+    if others.get(at) != space { return at }
   }
 
-  spaces.join("")
+  spaces.size
 }
 
 // What it's worth to pair two runs of lines, or 0 if they're too unlike.
