@@ -5,7 +5,10 @@ SPEC.md leaves these open. Each has the answer that the package gives today.
 - **What is a character?** What a reader sees as one (a grapheme), so an accent stays with its letter and a flag stays whole.
 - **How alike are two lines?** The share of their visible characters that would be left plain, as a whole percentage, rounded down. Spaces don't count, so shared indentation can't make two lines alike.
 - **Is an unpaired line highlighted?** No. There's nothing to compare it with, so it's one plain span.
-- **Is a line that was split and also edited still "only split"?** No, not even for a trailing comma or a repeated comment marker. Its pieces are paired like any other lines.
+- **Is a line that was split and also edited still "only split"?** No, not even for a trailing comma or a repeated comment marker. Its pieces are paired like any other lines, so a call that's spread over many lines and gains a comma may not be paired at all.
+- **Is a break that joins or divides a word still "only a break"?** Yes. From "he is not / able to" to "he is notable / to" is a rewrap, with nothing highlighted. The alternative is to allow breaks only between words, which would lose long words and hashes that were wrapped.
+- **May a large block get worse pairings, to save time?** Yes, beyond `reach`. The alternative is to try every pair, in quadratic time.
+- **Must a call's time be bounded?** It isn't, and README.md has the slow cases. The alternative is a limit on the work, past which the remaining lines stay unpaired.
 
 ## Rules that always hold
 1. The spans of a line join back into exactly that line.

@@ -62,7 +62,7 @@ the colo[u]r of it
 - **Split, joined and rewrapped** lines differ only in their breaks and in the spaces at the ends of lines.
 
 ## Large blocks
-If either side has at most `reach` lines, every pair is tried. Otherwise a line is only tried near where a quick diff puts it, and the same goes for a line's words and a word's characters. That can miss a pairing or highlight more than it has to, but breaks none of the rules below.
+If either side has at most `reach` lines, every pair is tried. Otherwise a line is only tried near where a quick diff puts it, and the same goes for a line's words and a word's characters. That can miss a pairing or highlight more than it has to, but breaks none of the rules below. It can miss many if few words are left whole. When 600 lines of one word are all respelled, and one unchanged line moves from above them to below, only 127 are paired.
 
 Beyond that size, time usually grows about in proportion to the text. These are from bench/main.stet, on one core:
 
@@ -75,7 +75,7 @@ Beyond that size, time usually grows about in proportion to the text. These are 
 
 An ordinary block of seven lines takes about 0.1 ms. A smaller `reach` is faster.
 
-Text that's written to be slow takes far longer. Forty lines of forty words, each of 36 random a's and b's, are 60 KB and take about 25 s, or 3 s with a `reach` of 4. Looking for a join among thousands of identical lines takes quadratic time, about 10 s for 40,000. So if anyone can write the text, call `compare` inside `tasks.isolated`, with limits on its CPU time and memory.
+Text that's written to be slow takes far longer. Forty lines of forty words, each of 36 random a's and b's, are 60 KB and take about 25 s, or 3 s with a `reach` of 4. Looking for a split or a join among thousands of identical or blank lines takes quadratic time, which generated data can cause by accident. Joining 10,000 lines of `0,` into one takes about 4 s, and 40,000 take over a minute. So if anyone can write the text, call `compare` inside `tasks.isolated`, with limits on its CPU time and memory.
 
 ## What's proved
 These hold for any text, threshold and reach. The claims are at the top of `compare`, `similarity` and `rows` in highlights.stet, and promises.stet defines their words.
@@ -104,10 +104,11 @@ The proofs take the claims of std and `unicode` as given. A character is whateve
 
 ## What's only tested
 On examples and generated blocks, and against a plain model in tests/:
-- When every pair is tried, as much of an edit is left plain as the rules for words allow, and the pairings are the best there are.
+- When every pair is tried, as many of an edit's visible characters are left plain as the rules for words allow, and the pairings are the best there are.
+- Which of an edit's unchanged spaces are left plain.
 - Splits, joins and rewraps are found, and which spaces are highlighted at their ends.
 - What counts as a word, when a change is narrowed, and how ties are settled.
 - `similarity` gives two lines the number that their pairing has in a block.
-- Edits are still found beyond `reach`.
+- Edits are still found beyond `reach`, if they leave some words whole.
 - Taking a line's characters one at a time gives the same ones as a single pass over it.
 - `marked` puts its markers around the highlights.
