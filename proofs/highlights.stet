@@ -7,6 +7,7 @@ proof fn names_truly(each: Pairing, block: scan.Block, reach: Reach, removed: [S
   require pairing.describes(each, block, reach)
   claim is_named_truly(each, removed, added)
 
+  // On each side, the scanned lines have the characters of the texts.
   prove removed[each.removed.start..each.removed.end].map(characters_of)
     == scan.characters_in(block.removed[each.removed.start..each.removed.end])
   prove added[each.added.start..each.added.end].map(characters_of)

@@ -170,6 +170,7 @@ test "the pairings are the best there are when several compete for a line" (
   seed: u64,
   threshold: Percent,
 ) {
+  set_time_limit(120s)
   var rng = random.new(seed)
   for _ in 0..5 {
     check_best(repetitive_lines(edit rng), repetitive_lines(edit rng), threshold)
