@@ -118,9 +118,56 @@ test "a line that was only split or joined is noticed, and isn't highlighted" {
   expect bracketed(comparison.added).join("|") == pieces.join("|")
 }
 
-test "a line may be split inside a word, but not inside a character" {
-  expect pairings_of(["abcdef"], ["abc", "def"]) == ["split 0..1 0..2"]
+test "a break inside a word or a character isn't a split" {
+  expect pairings_of(["abcdef"], ["abc", "def"]) == ["edited 0..1 0..1"]
   expect pairings_of(["cafe\u{301}"], ["cafe", "\u{301}"]) == ["edited 0..1 0..1"]
+}
+
+// Describes each pairing by its first lines, as in "edited 90% 0:colo[u]r 0:color".
+fn edits_of(removed: [Str], added: [Str]) -> List<Text> {
+  comparison = compare(removed, added)
+  (before, after) = (bracketed(comparison.removed), bracketed(comparison.added))
+  comparison.pairings.map(each => {
+    (i, j) = (each.removed.start, each.added.start)
+    "{each.kind.name} {each.similarity}% {i}:{before[i]} {j}:{after[j]}"
+  })
+}
+
+test "lines whose words ran together or came apart are paired like any others" {
+  expect similarity("he is not", "he is notable") == 44
+  expect edits_of(["he is not", "able to"], ["he is notable", "to"])
+    == ["edited 50% 1:[able ]to 1:to"]
+  expect edits_of(["return", "value"], ["returnvalue"]) == ["edited 70% 0:return 0:return[value]"]
+  expect edits_of(["limit = 1000"], ["limit = 10", "00"])
+    == ["edited 88% 0:limit = 10[00] 0:limit = 10"]
+  expect edits_of(["the cat sat on", "the mat all day"], ["the cat sat onthe mat", "all day"]) == [
+    "edited 64% 0:the cat sat [on] 0:the cat sat [onthe mat]",
+    "edited 66% 1:[the mat ]all day 1:all day",
+  ]
+}
+
+// All the pieces are one join, or one split with the sides swapped, and nothing is highlighted.
+fn check_only_joined(pieces: [Str], whole: Str) {
+  (all, one) = (LineRange { start: 0, end: pieces.size }, LineRange { start: 0, end: 1 })
+  joined = compare(pieces, [whole])
+  expect joined.pairings == [Pairing { kind: :joined, removed: all, added: one, similarity: 100 }]
+  split = compare([whole], pieces)
+  expect split.pairings == [Pairing { kind: :split, removed: one, added: all, similarity: 100 }]
+  for lines in [joined.removed, joined.added, split.removed, split.added] {
+    expect lines.all(line => line.spans.all(span => not span.is_highlighted))
+  }
+}
+
+test "a break may come or go at a space, beside a sign, or in a script without spaces" {
+  check_only_joined(["not", "able"], "not able")
+  check_only_joined(["f(a,", "b)"], "f(a,b)")
+  check_only_joined(["user", ".name"], "user.name")
+  check_only_joined(["今天天气", "很好"], "今天天气很好")
+}
+
+test "a join is still a join if it changes what a program means" {
+  check_only_joined(["// Pay now.", "pay()"], "// Pay now. pay()")
+  check_only_joined(["a =", "= b"], "a == b")
 }
 
 test "a rewrapped paragraph ends where the breaks agree again" {
