@@ -1,6 +1,7 @@
-// Says what a line's characters are, for claims to use. None of this runs.
+// Says what a line's characters and words are, for claims to use. None of this runs.
 
 import unicode
+import ./scan
 
 // The byte at which each character starts, and then the text's size. A character is a grapheme.
 pub spec fn boundaries(text: Str) -> [Int] {
@@ -42,7 +43,12 @@ pub spec fn is_visible(character: Str) -> Bool {
   character.size <= Size.max_items() and any c in character.chars { not c.is_space() }
 }
 
-pub spec data Character { bytes: [u8], is_visible: Bool }
+// It's a letter, digit or underscore, and not of a script without spaces.
+pub spec fn is_word_character(character: Str) -> Bool {
+  is_visible(character) and character.chars.first() is some(base) and scan.is_word_part(base)
+}
+
+pub spec data Character { bytes: [u8], is_visible: Bool, is_word_part: Bool }
 
 pub spec fn characters_of(text: Str) -> [Character] {
   opaque
@@ -51,12 +57,14 @@ pub spec fn characters_of(text: Str) -> [Character] {
   claim every at, character in result {
     character.bytes == character_text(text, at).bytes
       and character.is_visible == is_visible(character_text(text, at))
+      and character.is_word_part == is_word_character(character_text(text, at))
   }
 
   range_list(0, boundaries(text).size - 1).map(at => {
     Character {
       bytes: character_text(text, at).bytes,
       is_visible: is_visible(character_text(text, at)),
+      is_word_part: is_word_character(character_text(text, at)),
     }
   })
 }
@@ -90,13 +98,36 @@ pub proof fn none_marked(characters: [Character], marks: [Bool], end: Int) {
   claim unmarked_before(characters, marks, end) == characters[..end]
 }
 
+// The words of these lines, in order. A line's end always ends a word.
+pub spec fn words_in(lines: [List<Character>]) -> [List<Character>] {
+  lines.flat_map(line => words_before(line, line.size))
+}
+
+pub spec fn words_before(line: [Character], end: Int) -> [List<Character>] {
+  decreases max(0, end)
+
+  last = line.get(end - 1) else return []
+  earlier = words_before(line, end - 1)
+  if not last.is_visible { return earlier }
+  if is_inside_word(line, end - 1) and earlier.last() is some(word) {
+    earlier[..earlier.size - 1] + [word + [last]]
+  } else {
+    earlier + [[last]]
+  }
+}
+
+// The character at `at` is in the same word as the one before it.
+pub spec fn is_inside_word(line: [Character], at: Int) -> Bool {
+  0 < at < line.size and line[at - 1].is_word_part and line[at].is_word_part
+}
+
 // A visible character, with the spaces before it, or with none if it's the first in its line.
 pub spec data Spaced { character: Character, spaces: List<Character>? }
 
-// The two runs of lines have the same visible characters, and the same spaces between two of them
-// unless either run has a line break there.
+// The two runs of lines have the same words in the same order, and the same spaces between two
+// visible characters unless either run has a line break there.
 pub spec fn only_breaks_differ(before: [List<Character>], after: [List<Character>]) -> Bool {
-  agree(spaced_lines(before), spaced_lines(after))
+  words_in(before) == words_in(after) and agree(spaced_lines(before), spaced_lines(after))
 }
 
 pub spec fn agree(before: [Spaced], after: [Spaced]) -> Bool {

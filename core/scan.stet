@@ -304,7 +304,7 @@ fn class_of(character: Str) -> Class {
   }
 }
 
-fn is_word_part(c: Char) -> Bool {
+pub fn is_word_part(c: Char) -> Bool {
   if Int(c) < 128 { return c is 'a'..='z' | 'A'..='Z' | '0'..='9' | '_' }
   (unicode.is_letter(c) or unicode.is_digit(c)) and not is_written_without_spaces(c)
 }

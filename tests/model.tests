@@ -74,10 +74,12 @@ fn spaced_characters(lines: [Str]) -> List<(Text, Text?)> {
   spaced
 }
 
-// Whether two runs of lines differ only in their breaks, and in the spaces at the ends of lines.
+// Whether two runs of lines have the same words, and differ only in their breaks and in the spaces
+// at the ends of lines.
 pub fn is_reflow(removed: [Str], added: [Str]) -> Bool {
   ends = [removed[0], removed[removed.size - 1], added[0], added[added.size - 1]]
   if removed.size + added.size == 2 or ends.any(line => is_space(line)) { return false }
+  if removed.flat_map(words_of) != added.flat_map(words_of) { return false }
 
   before = spaced_characters(removed)
   after = spaced_characters(added)

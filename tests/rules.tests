@@ -183,6 +183,18 @@ fn repetitive_lines(edit rng: random.Rng) -> List<Text> {
   })
 }
 
+// Both sides have the same visible characters, so only their words and spaces tell them apart.
+test "a text that's broken anywhere is only rewrapped if its words are the same" (seed: u64) {
+  var rng = random.new(seed)
+  characters = List.filled_by(8, _ => ["a", "1", "_", "e\u{301}", ",", "雨", " "][rng.below(7)])
+  check_best(broken_anywhere(edit rng, characters), broken_anywhere(edit rng, characters), 50)
+}
+
+fn broken_anywhere(edit rng: random.Rng, characters: [Str]) -> List<Text> {
+  text = characters.map(each => if rng.below(4) == 0 { "{each}\n" } else { "{each}" }).join("")
+  text.lines().map(line => "{line.trim()}")
+}
+
 fn check_best(removed: [Str], added: [Str], threshold: Percent) {
   comparison = highlights.compare(removed, added, threshold)
   check_rules(comparison, removed, added, threshold)
