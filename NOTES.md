@@ -6,7 +6,6 @@ SPEC.md leaves these open. Each has the answer that the package gives today.
 - **How alike are two lines?** The share of their visible characters that would be left plain, as a whole percentage, rounded down. Spaces don't count, so shared indentation can't make two lines alike.
 - **Is an unpaired line highlighted?** No. There's nothing to compare it with, so it's one plain span.
 - **Is a line that was split and also edited still "only split"?** No, not even for a trailing comma or a repeated comment marker. Its pieces are paired like any other lines, so a call that's spread over many lines and gains a comma may not be paired at all.
-- **Is a break that joins or divides a word still "only a break"?** Yes. From "he is not / able to" to "he is notable / to" is a rewrap, with nothing highlighted. The alternative is to allow breaks only between words, which would lose long words and hashes that were wrapped.
 - **May a large block get worse pairings, to save time?** Yes, beyond `reach`. The alternative is to try every pair, in quadratic time.
 - **Must a call's time be bounded?** It isn't, and README.md has the slow cases. The alternative is a limit on the work, past which the remaining lines stay unpaired.
 
@@ -17,10 +16,11 @@ SPEC.md leaves these open. Each has the answer that the package gives today.
 4. Lines less alike than my threshold stay unpaired.
 5. No change is hidden: what's left plain in an edited line is the same, in the same order, as what's left plain in its partner.
 6. Lines are called split or joined only if nothing changed but the line breaks and the spaces at the ends of lines.
+7. Lines that are called split, joined or rewrapped have the same words, in the same order, on both sides.
 
 ## Other rules
 - A split, join or rewrap counts as 100% alike, so no threshold rules it out. The threshold applies to its lines together, and not to each piece.
-- A split may fall inside a word. It may have blank lines inside it, but not at its ends.
+- A split may have blank lines inside it, but not at its ends.
 - In a split, join or rewrap, only a change to the first line's indentation or the last line's trailing spaces is highlighted.
 - Two blank lines are 100% alike, and so are lines that differ only in the spaces between their words.
 - Lines exactly as alike as the threshold can be paired.

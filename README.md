@@ -59,7 +59,9 @@ the colo[u]r of it
 - **A change is narrowed** to characters if it keeps at least two thirds of the two words' characters.
 - **Similarity** is the share of the two lines' visible characters that stays plain. Spaces don't count toward it, but changed ones are highlighted.
 - **The pairings** are those that keep the most text, weighted by similarity, without crossing.
-- **Split, joined and rewrapped** lines differ only in their breaks and in the spaces at the ends of lines.
+- **Split, joined and rewrapped** lines have the same words in the same order, and differ only in their breaks and in the spaces at the ends of lines. A line's end always ends a word, so a break may come or go at a space, beside a punctuation mark or sign, or between the characters of a script without spaces. If words ran together, or a long word or hash was wrapped in its middle, the lines are paired like any others.
+
+The package knows no programming language, so a join can change what a program means. Code that's joined onto the end of a comment is still a join, and so is `a =` above `= b` becoming `a == b`.
 
 ## Large blocks
 If either side has at most `reach` lines, every pair is tried. Otherwise a line is only tried near where a quick diff puts it, and the same goes for a line's words and a word's characters. That can miss a pairing or highlight more than it has to, but breaks none of the rules below. It can miss many if few words are left whole. When 600 lines of one word are all respelled, and one unchanged line moves from above them to below, only 127 are paired.
@@ -90,7 +92,7 @@ These hold for any text, threshold and reach. The claims are at the top of `comp
 - They never cross, and no line is in two of them.
 - No pairing's `similarity` is below the threshold. For two single lines, that number is the share of their visible characters that the spans leave plain, rounded down.
 - A pairing's `kind` fits the number of lines on each side. `unchanged` lines are equal, and `edited` ones aren't.
-- Split, joined and rewrapped lines differ only in their breaks and in the spaces at the ends of lines. They count as 100% alike, and only spaces are highlighted in them.
+- Split, joined and rewrapped lines have the same words in the same order, and differ only in their breaks and in the spaces at the ends of lines. They count as 100% alike, and only spaces are highlighted in them.
 - If either side has at most `reach` lines, two lines aren't both left unpaired when they're equal and pairing them would cross nothing. The same goes for two that the package measures as alike enough. That it finds all they have in common is only tested.
 
 **Rows**
@@ -107,7 +109,7 @@ On examples and generated blocks, and against a plain model in tests/:
 - When every pair is tried, as many of an edit's visible characters are left plain as the rules for words allow, and the pairings are the best there are.
 - Which of an edit's unchanged spaces are left plain.
 - Splits, joins and rewraps are found, and which spaces are highlighted at their ends.
-- What counts as a word, when a change is narrowed, and how ties are settled.
+- Which characters count as letters, digits and underscores, where an edit's words are divided, when a change is narrowed, and how ties are settled.
 - `similarity` gives two lines the number that their pairing has in a block.
 - Edits are still found beyond `reach`, if they leave some words whole.
 - Taking a line's characters one at a time gives the same ones as a single pass over it.

@@ -107,12 +107,20 @@ pub spec fn words_before(line: [Character], end: Int) -> [List<Character>] {
   decreases max(0, end)
 
   last = line.get(end - 1) else return []
-  earlier = words_before(line, end - 1)
-  if not last.is_visible { return earlier }
-  if is_inside_word(line, end - 1) and earlier.last() is some(word) {
-    earlier[..earlier.size - 1] + [word + [last]]
+  with_character(words_before(line, end - 1), last, is_inside_word(line, end - 1))
+}
+
+// A visible character either goes on the end of the last word, or starts a new one.
+pub spec fn with_character(
+  words: [List<Character>],
+  character: Character,
+  continues_word: Bool,
+) -> [List<Character>] {
+  if not character.is_visible { return words }
+  if continues_word and words.last() is some(word) {
+    words[..words.size - 1] + [word + [character]]
   } else {
-    earlier + [[last]]
+    words + [[character]]
   }
 }
 

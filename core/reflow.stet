@@ -3,21 +3,23 @@
 part proofs/reflow
 
 import ./characters {
-  Character, Spaced, agree, characters_of, only_breaks_differ, spaced_before, spaced_lines,
-  spaces_before, unmarked, unmarked_before, visible_count_of,
+  Character, Spaced, agree, characters_of, is_inside_word, only_breaks_differ, spaced_before,
+  spaced_lines, spaces_before, unmarked, unmarked_before, visible_count_of, with_character,
+  words_before, words_in,
 }
 import ./matching
-import ./scan { Id, ScannedLine, characters_in }
+import ./scan { Id, ScannedLine, Word, characters_in }
 
 // How many old lines became how many new ones. At least one side has several.
 pub data Reflow { removed_count: Size, added_count: Size }
 
-// Reads the text of a series of lines, without the spaces at either end of each.
-type Reader { lines: [ScannedLine], lines_read: Size, rest: [Id] } where lines_read <= lines.size
+// Reads a series of lines in whole words, so it never stops inside one. `rest` is the words that
+// are left in its line.
+type Reader { lines: [ScannedLine], lines_read: Size, rest: [Word] } where lines_read <= lines.size
   claim is_rest_of(@lines[..@lines_read], @rest)
 
-// Finds the fewest lines at the start of each list that differ only in where they're broken. Spaces
-// may differ where either side has a break, and nowhere else, so "not able" isn't "notable". Blank
+// Finds the fewest lines at the start of each list that have the same words, and differ only in
+// where they're broken. Spaces may differ where either side has a break, and nowhere else. Blank
 // lines can be inside a reflow, but not at its ends.
 pub fn at_start(removed: [ScannedLine], added: [ScannedLine]) -> Reflow? {
   proved require scan.are_all_comparable(removed, added)
@@ -38,7 +40,7 @@ pub fn at_start(removed: [ScannedLine], added: [ScannedLine]) -> Reflow? {
     invariant before.lines == removed,
       after.lines == added,
       before.rest.is_empty() or after.rest.is_empty()
-    invariant agree(before.text_read(), after.text_read())
+    invariant are_alike(before.text_read(), after.text_read())
     decreases removed.size - before.lines_read + added.size - after.lines_read
 
     lines_read = before.lines_read + after.lines_read
@@ -46,12 +48,12 @@ pub fn at_start(removed: [ScannedLine], added: [ScannedLine]) -> Reflow? {
 
     // Shows the loop's progress to those who add the package, and don't prove its claims.
     if before.lines_read + after.lines_read <= lines_read { never }
-    size = min(before.rest.size, after.rest.size)
-    if before.rest[..size] != after.rest[..size] { return none }
+    count = min(before.rest.size, after.rest.size)
+    if before.next_words(count) != after.next_words(count) { return none }
     spec (old_start, new_start) = (before, after)
-    before.skip(size)
-    after.skip(size)
-    proof reads_alike(old_start, new_start, before, after, size)
+    before.skip(count)
+    after.skip(count)
+    proof reads_alike(old_start, new_start, before, after, count)
     if before.rest.is_empty() and after.rest.is_empty() { break }
   }
 
@@ -115,10 +117,13 @@ fn mark_changed_spaces(edit marks: [Bool], spaces: [Id], other_spaces: [Id]) {
 
 fn Reader.new(lines: [ScannedLine]) -> Reader { Reader { lines, lines_read: 0, rest: [] } }
 
-// Moves to the next visible character, on a later line if need be. Returns false if there's none.
+// Moves to the next word, on a later line if need be. Returns false if there's none.
 fn Reader.find_text(edit self) -> Bool {
   claim @lines == old @lines, @lines_read >= old @lines_read
-  claim if result { @is_at_text() and @text_read() == (old self).text_read() }
+  claim if result {
+    not @rest.is_empty() and @text_read() == (old self).text_read()
+  }
+
   claim if result and (old @rest).is_empty() {
     @lines_read > old @lines_read and @is_at_line_start()
   }
@@ -135,16 +140,18 @@ fn Reader.find_text(edit self) -> Bool {
     line = @lines.get(@lines_read) else return false
     spec finished = self
     @lines_read += 1
-    @rest = line.characters[..line.text_end()]
+    @rest = line.words
     proof starts_line(finished, self)
   }
 
-  line = @lines[@lines_read - 1]
-  spaces = line.spaces_at(line.text_end() - @rest.size)
-  spec earlier = self
-  @skip(spaces)
-  proof skips_spaces(earlier, self, spaces)
   true
+}
+
+// The characters of the next `count` words, and of the spaces between them.
+fn Reader.next_words(self, count: Size) -> [Id] {
+  proved require 1 <= count <= @rest.size
+
+  @lines[@lines_read - 1].characters[@rest[0].start..@rest[count - 1].end]
 }
 
 fn Reader.skip(edit self, count: Size) {

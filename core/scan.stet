@@ -2,8 +2,8 @@
 
 import unicode
 import ./characters {
-  Character, boundaries, boundaries_from, character_text, characters_of, is_visible,
-  visible_count_of,
+  Character, boundaries, boundaries_from, character_text, characters_of, is_inside_word, is_visible,
+  is_word_character, visible_count_of,
 }
 import ./limits
 
@@ -36,6 +36,7 @@ pub type ScannedLine {
   claim @is_space.size == @characters.size
   claim every at, is_space in @is_space { is_space != characters_of(@text)[at].is_visible }
   claim cover_visible(@words, @is_space, @is_space.size)
+  claim every word in @words { not is_inside_word(characters_of(@text), word.start) }
   claim @visible_count == @is_space.count(is_space => not is_space)
   claim @visible_count == @words.sum(word => word.end - word.start)
   claim every word in @words {
@@ -162,6 +163,7 @@ fn Scanner.scan(edit self, text: Str) -> ScannedLine {
     invariant characters.size <= characters_of(text).size
     invariant every at, class in classes {
       (class is not :space) == is_visible(character_text(text, at))
+        and (class is :word_part) == is_word_character(character_text(text, at))
     }
 
     invariant @extends(old self),
@@ -204,11 +206,13 @@ fn split_words(characters: [Id], classes: [Class]) -> List<Word> {
   claim cover_visible(result, is_space, classes.size)
   claim result.sum(word => word.end - word.start) == is_space.count(each => not each)
   claim every word in result { word.letters == letters_of(characters[word.start..word.end]) }
+  claim every word in result { not continues_word(classes, word.start) }
 
   var words = List<Word>(), start = 0
   for at, class in classes {
     invariant 0 <= start <= at, cover_visible(words, is_space, start)
     invariant start == at or classes.get(at) == :word_part
+    invariant not continues_word(classes, start)
     invariant every k in start..at { not is_space[k] }
     invariant words.sum(word => word.end - word.start) + at - start
       == is_space[..at].count(each => not each)
@@ -223,6 +227,10 @@ fn split_words(characters: [Id], classes: [Class]) -> List<Word> {
   }
 
   words
+}
+
+spec fn continues_word(classes: [Class], at: Int) -> Bool {
+  classes.get(at - 1) == :word_part and classes.get(at) == :word_part
 }
 
 fn Scanner.scan_all(edit self, texts: [Str]) -> List<ScannedLine> {
@@ -294,6 +302,7 @@ fn letters_of(characters: [Id]) -> u64 {
 
 fn class_of(character: Str) -> Class {
   claim (result is not :space) == is_visible(character)
+  claim (result is :word_part) == is_word_character(character)
 
   // A space that carries an accent can be seen, so every code point has to be a space.
   if character.chars.all(c => c.is_space()) { return :space }
@@ -350,17 +359,6 @@ pub fn ScannedLine.text_end(self) -> Size {
   claim result == 0 or not @is_space[result - 1]
 
   @words.last()?.end else 0
-}
-
-// How many spaces in a row there are from `start` on. It's quick however many that is.
-pub fn ScannedLine.spaces_at(self, start: Size) -> Size {
-  proved require start < @text_end()
-  claim start + result < @text_end(), not @is_space[start + result]
-  claim every at in start..start + result { @is_space[at] }
-
-  if not @is_space[start] { return 0 }
-  next = @words.partition_point(word => word.end <= start)
-  @words[next].start - start
 }
 
 pub fn ScannedLine.leading_spaces(self) -> [Id] { @characters[..@text_start()] }

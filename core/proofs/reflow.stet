@@ -2,33 +2,45 @@
 
 part of reflow
 
-// What's left to read is the end of the last of these lines, without its trailing spaces.
-spec fn is_rest_of(lines: [ScannedLine], rest: [Id]) -> Bool {
+// What's left to read is the last words of the last of these lines.
+spec fn is_rest_of(lines: [ScannedLine], rest: [Word]) -> Bool {
   line = lines.last() else return rest.is_empty()
-  end = line.text_end()
-  rest.size <= end and rest == line.characters[end - rest.size..end]
+  rest.size <= line.words.size and rest == line.words[line.words.size - rest.size..]
 }
 
 spec fn Reader.line(self) -> [Character] {
   if @lines_read == 0 { [] } else { characters_of(@lines[@lines_read - 1].text) }
 }
 
-// How far into its line it is.
+// How many characters into its line it is.
 spec fn Reader.position(self) -> Int {
-  if @lines_read == 0 { 0 } else { @lines[@lines_read - 1].text_end() - @rest.size }
+  if @rest.is_empty() { @line().size } else { @rest[0].start }
 }
 
-spec fn Reader.earlier_lines(self) -> [Spaced] {
-  spaced_lines(characters_in(@lines[..max(0, @lines_read - 1)]))
+// Some text, in the two ways that `only_breaks_differ` looks at it.
+spec data Passage { spaced: List<Spaced>, words: List<List<Character>> }
+
+spec fn are_alike(before: Passage, after: Passage) -> Bool {
+  before.words == after.words and agree(before.spaced, after.spaced)
 }
 
-spec fn Reader.text_read(self) -> [Spaced] {
+spec fn passage_of(lines: [ScannedLine]) -> Passage {
+  Passage { spaced: spaced_lines(characters_in(lines)), words: words_in(characters_in(lines)) }
+}
+
+// The passage, and then a new line up to `end`.
+spec fn extended(earlier: Passage, line: [Character], end: Int) -> Passage {
+  Passage {
+    spaced: earlier.spaced + spaced_before(line, end),
+    words: earlier.words + words_before(line, end),
+  }
+}
+
+spec fn Reader.earlier_lines(self) -> Passage { passage_of(@lines[..max(0, @lines_read - 1)]) }
+
+spec fn Reader.text_read(self) -> Passage {
   opaque
-  @earlier_lines() + spaced_before(@line(), @position())
-}
-
-spec fn Reader.is_at_text(self) -> Bool {
-  not @rest.is_empty() and @line().get(@position())?.is_visible == true
+  extended(@earlier_lines(), @line(), @position())
 }
 
 spec fn Reader.is_at_line_start(self) -> Bool {
@@ -46,6 +58,7 @@ proof fn spaces_add_nothing(line: [Character], start: Int, end: Int) {
   require 0 <= start <= end <= line.size, every at in start..end { not line[at].is_visible }
   decreases end - start
   claim spaced_before(line, end) == spaced_before(line, start)
+  claim words_before(line, end) == words_before(line, start)
   claim if spaces_before(line, start) is none { spaces_before(line, end) is none }
 
   if start < end { spaces_add_nothing(line, start, end - 1) }
@@ -53,58 +66,69 @@ proof fn spaces_add_nothing(line: [Character], start: Int, end: Int) {
 
 proof fn has_read_lines(reader: Reader) {
   require reader.rest.is_empty()
-  claim reader.text_read() == spaced_lines(characters_in(reader.lines[..reader.lines_read]))
+  claim reader.text_read() == passage_of(reader.lines[..reader.lines_read])
 
   unfold reader.text_read()
-  if reader.lines_read > 0 {
-    spaces_add_nothing(reader.line(), reader.position(), reader.line().size)
-  }
 }
 
 proof fn starts_line(finished: Reader, reader: Reader) {
   require finished.rest.is_empty(), reader.lines == finished.lines
-  require reader.lines_read == finished.lines_read + 1, reader.position() == 0
+  require reader.lines_read == finished.lines_read + 1
+  require reader.rest == reader.lines[finished.lines_read].words
   claim reader.text_read() == finished.text_read(), reader.is_at_line_start()
 
   has_read_lines(finished)
+  spaces_add_nothing(reader.line(), 0, reader.position())
 }
 
-proof fn skips_spaces(earlier: Reader, reader: Reader, count: Size) {
-  require reader.is_past(earlier, count), not earlier.rest.is_empty()
-  require every at in earlier.position()..earlier.position() + count {
-    earlier.lines[earlier.lines_read - 1].is_space[at]
-  }
+// Skipping some words reads to the end of the last of them.
+proof fn skips_words(earlier: Reader, reader: Reader, count: Int) {
+  require count >= 1, reader.is_past(earlier, count)
+  claim reader.text_read()
+    == extended(earlier.earlier_lines(), earlier.line(), earlier.rest[count - 1].end)
 
-  claim reader.text_read() == earlier.text_read()
-  claim if earlier.is_at_line_start() { reader.is_at_line_start() }
-
-  spaces_add_nothing(earlier.line(), earlier.position(), reader.position())
+  unfold reader.text_read()
+  spaces_add_nothing(earlier.line(), earlier.rest[count - 1].end, reader.position())
 }
 
-// Two lines go on with the same characters, and one of them has nothing visible before those.
+// A word never runs on from an earlier line.
+proof fn adds_character(earlier: [List<Character>], line: [Character], at: Int) {
+  require 0 <= at < line.size
+  require if is_inside_word(line, at) { line[at - 1].is_visible }
+  claim earlier + words_before(line, at + 1)
+    == with_character(earlier + words_before(line, at), line[at], is_inside_word(line, at))
+
+  prove if is_inside_word(line, at) { not words_before(line, at).is_empty() }
+}
+
+// Two lines go on with the same characters, from the start of a word in each, and one of them has
+// nothing visible before those.
 proof fn same_characters_agree(
-  old_lines: [Spaced],
+  old_lines: Passage,
   old_line: [Character],
   i: Int,
-  new_lines: [Spaced],
+  new_lines: Passage,
   new_line: [Character],
   j: Int,
   size: Int,
 ) {
   require size >= 1, 0 <= i <= old_line.size - size, 0 <= j <= new_line.size - size
   require old_line[i].is_visible, every at in i..i + size { old_line[at] == new_line[at - i + j] }
+  require every character in old_line { character.is_visible or not character.is_word_part }
+  require not is_inside_word(old_line, i), not is_inside_word(new_line, j)
   require spaces_before(old_line, i) is none or spaces_before(new_line, j) is none
-  require agree(old_lines + spaced_before(old_line, i), new_lines + spaced_before(new_line, j))
+  require are_alike(extended(old_lines, old_line, i), extended(new_lines, new_line, j))
   decreases size
-  claim agree(
-    old_lines + spaced_before(old_line, i + size),
-    new_lines + spaced_before(new_line, j + size),
-  )
+  claim are_alike(extended(old_lines, old_line, i + size), extended(new_lines, new_line, j + size))
   claim spaces_before(old_line, i + size) == spaces_before(new_line, j + size)
 
   if size > 1 {
     same_characters_agree(old_lines, old_line, i, new_lines, new_line, j, size - 1)
   }
+
+  prove is_inside_word(old_line, i + size - 1) == is_inside_word(new_line, j + size - 1)
+  adds_character(old_lines.words, old_line, i + size - 1)
+  adds_character(new_lines.words, new_line, j + size - 1)
 }
 
 proof fn reads_alike(
@@ -112,28 +136,30 @@ proof fn reads_alike(
   new_start: Reader,
   before: Reader,
   after: Reader,
-  size: Int,
+  count: Size,
 ) {
   require scan.are_all_comparable(before.lines, after.lines)
-  require size >= 1, before.is_past(old_start, size), after.is_past(new_start, size)
-  require old_start.is_at_text(), old_start.rest[..size] == new_start.rest[..size]
+  require count >= 1, before.is_past(old_start, count), after.is_past(new_start, count)
+  require old_start.next_words(count) == new_start.next_words(count)
   require old_start.is_at_line_start() or new_start.is_at_line_start()
-  require agree(old_start.text_read(), new_start.text_read())
-  claim agree(before.text_read(), after.text_read())
+  require are_alike(old_start.text_read(), new_start.text_read())
+  claim are_alike(before.text_read(), after.text_read())
 
   (old_line, new_line) = (before.lines[before.lines_read - 1], after.lines[after.lines_read - 1])
   (i, j) = (old_start.position(), new_start.position())
   unfold scan.are_comparable(old_line, new_line)
   unfold old_start.text_read()
   unfold new_start.text_read()
+  skips_words(old_start, before, count)
+  skips_words(new_start, after, count)
   same_characters_agree(
-    before.earlier_lines(),
-    before.line(),
+    old_start.earlier_lines(),
+    old_start.line(),
     i,
-    after.earlier_lines(),
-    after.line(),
+    new_start.earlier_lines(),
+    new_start.line(),
     j,
-    size,
+    old_start.rest[count - 1].end - i,
   )
 }
 
