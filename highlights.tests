@@ -281,3 +281,14 @@ test "a long run of spaces isn't read again for each line that it's tried with" 
   lines: List<Str> = List.filled(20_000, "a") + ["b"]
   expect pairings_of(["{spaces}a{spaces}b"], lines) == ["split 0..1 19999..20001"]
 }
+
+// These would run past a test's limit if the table were read again from each of its lines.
+test "a table of repeated lines is joined and split quickly" {
+  lines: List<Str> = List.filled(40_000, "0,")
+  check_only_joined(lines, lines.join(" "))
+}
+
+test "a join of repeated lines that fails at its very end is given up quickly" {
+  lines: List<Str> = List.filled(40_000, "0,")
+  expect pairings_of(lines, [lines.join(" ") + " 1"]).is_empty()
+}
