@@ -1,0 +1,68 @@
+// Checks that a table is joined or split about as quickly when its rows are all the same as when
+// they differ, whether that succeeds or not, and wherever it fails.
+
+import highlights
+
+const row_count = 10_000
+
+// Leaves room for a busy machine. Reading the table again from each row takes far longer than this.
+const most_times_slower = 5
+
+type Change =
+  | nothing
+  | word_added_at_end
+  | last_row_lost
+  | last_row_replaced
+  | middle_row_replaced
+  | second_half_replaced
+  | later_lines_lost
+
+// Returns the lines before and after the rows were joined.
+fn joined_with(change: Change, rows: [Text]) -> (List<Text>, List<Text>) {
+  var before = copy rows, after = copy rows
+  match change {
+    :nothing => {}
+    :word_added_at_end => after.push("end")
+    :last_row_lost => after.truncate(rows.size - 1)
+    :last_row_replaced => after[rows.size - 1] = "other,"
+    :middle_row_replaced => after[rows.size / 2] = "other,"
+    :second_half_replaced => after = rows[..rows.size / 2] + ["other,"]
+    :later_lines_lost => before.grow_by(rows.size, "other,")
+  }
+
+  (before, [after.join(" ")])
+}
+
+fn time_to_join_and_split(change: Change, rows: [Text]) -> Duration {
+  (pieces, whole) = joined_with(change, rows)
+  start = Clock.monotonic()
+  _ = highlights.compare(pieces, whole)
+  _ = highlights.compare(whole, pieces)
+  Clock.monotonic() - start
+}
+
+// The # in `pattern` stands for a row's number. There are three tries, in case the machine stalls.
+fn is_as_quick(change: Change, pattern: Str) -> Bool {
+  different = List.filled_by(row_count, at => pattern.replace("#", "{at}"))
+  repeated = List.filled(row_count, pattern.replace("#", "0"))
+  for _ in 0..3 {
+    limit = time_to_join_and_split(change, different) * most_times_slower
+    if time_to_join_and_split(change, repeated) <= limit { return true }
+  }
+
+  false
+}
+
+fn main() -> u8 {
+  var status: u8 = 0
+  for pattern in ["#", "#,", "  (#, 0),"] {
+    for change in Change.all {
+      if not is_as_quick(change, pattern) {
+        Log.line("repeated rows of {pattern} are too slow with {change.name}")
+        status = 1
+      }
+    }
+  }
+
+  status
+}
