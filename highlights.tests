@@ -195,6 +195,11 @@ test "a split with any other change isn't called a split" {
   expect pairings_of(["send(message, b)"], ["send(message,"]) == ["edited 0..1 0..1"]
 }
 
+// Their checksums are the same.
+test "the same words in another order aren't a split" {
+  expect pairings_of(["send a b"], ["send", "b a"]) == ["edited 0..1 0..1"]
+}
+
 test "a split line's change of indentation is still highlighted" {
   comparison = compare(["  f(a, b) "], ["    f(a,", "      b)"])
   expect comparison.pairings.map(each => each.kind) == [:split]

@@ -62,7 +62,7 @@ pub spec fn has_fitting_kind(pairing: Pairing) -> Bool {
 // The pairing is of lines that exist, and says truly what happened to them.
 pub spec fn describes(pairing: Pairing, block: Block, reach: Reach) -> Bool {
   opaque
-  Block { removed, added } = block
+  Block { removed, added, .. } = block
   if pairing.removed.end > removed.size or pairing.added.end > added.size { return false }
   if not has_fitting_kind(pairing) { return false }
 
@@ -143,7 +143,7 @@ pub fn pair(block: Block, threshold: Percent, reach: Reach) -> List<Pairing> {
     }
   }
 
-  Block { removed, added } = block
+  Block { removed, added, .. } = block
   nearby = Corridor(removed.size, added.size, reach, () => lines_sharing_words(removed, added))
   steps = align.best_steps(nearby, :any_size, (row, column) => {
     choices_at(block, row, column, threshold, reach)
@@ -331,10 +331,15 @@ fn reflow_at(block: Block, row: Size, column: Size) -> Candidate? {
       and every reach: Reach { describes(found.pairing, block, reach) }
   }
 
-  Block { removed, added } = block
+  Block { removed, added, .. } = block
   if removed[row].text == added[column].text { return none }
 
-  found = try reflow.at_start(removed[row..], added[column..])
+  found = try reflow.at_start(
+    removed[row..],
+    added[column..],
+    block.removed_sums.from_line(row),
+    block.added_sums.from_line(column),
+  )
   pairing = Pairing {
     kind: kind_of(found),
     removed: LineRange { start: row, end: row + found.removed_count },

@@ -7,6 +7,7 @@ import ./characters {
   spaced_lines, spaces_before, unmarked, unmarked_before, visible_count_of, with_character,
   words_before, words_in,
 }
+import ./checksums { WordsAhead }
 import ./matching
 import ./scan { Id, ScannedLine, Word, characters_in }
 
@@ -20,8 +21,14 @@ type Reader { lines: [ScannedLine], lines_read: Size, rest: [Word] } where lines
 
 // Finds the fewest lines at the start of each list that have the same words, and differ only in
 // where they're broken. Spaces may differ where either side has a break, and nowhere else. Blank
-// lines can be inside a reflow, but not at its ends.
-pub fn at_start(removed: [ScannedLine], added: [ScannedLine]) -> Reflow? {
+// lines can be inside a reflow, but not at its ends. `old_words` and `new_words` are the words of
+// the two lists.
+pub fn at_start(
+  removed: [ScannedLine],
+  added: [ScannedLine],
+  old_words: WordsAhead,
+  new_words: WordsAhead,
+) -> Reflow? {
   proved require scan.are_all_comparable(removed, added)
   claim if result is some(found) {
     1 <= found.removed_count <= removed.size
@@ -35,7 +42,7 @@ pub fn at_start(removed: [ScannedLine], added: [ScannedLine]) -> Reflow? {
 
   if (try removed.first()).is_blank() or (try added.first()).is_blank() { return none }
 
-  var before = Reader(removed), after = Reader(added)
+  var before = Reader(removed), after = Reader(added), words_read: Size = 0
   loop {
     invariant before.lines == removed,
       after.lines == added,
@@ -48,11 +55,18 @@ pub fn at_start(removed: [ScannedLine], added: [ScannedLine]) -> Reflow? {
 
     // Shows the loop's progress to those who add the package, and don't prove its claims.
     if before.lines_read + after.lines_read <= lines_read { never }
+
+    // A reflow has to take in all of both lines. Without this look ahead, a table of repeated lines
+    // would be read to its end from each of them.
+    words_needed = words_read + max(before.rest.size, after.rest.size)
+    if not old_words.may_match(new_words, words_needed) { return none }
+
     count = min(before.rest.size, after.rest.size)
     if before.next_words(count) != after.next_words(count) { return none }
     spec (old_start, new_start) = (before, after)
     before.skip(count)
     after.skip(count)
+    words_read += count
     proof reads_alike(old_start, new_start, before, after, count)
     if before.rest.is_empty() and after.rest.is_empty() { break }
   }

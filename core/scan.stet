@@ -5,6 +5,7 @@ import ./characters {
   Character, boundaries, boundaries_from, character_text, characters_of, is_inside_word, is_visible,
   is_word_character, visible_count_of,
 }
+import ./checksums { Checksums }
 import ./limits
 
 // Two characters, or two words, from one Scanner have the same id exactly if their text is the
@@ -122,8 +123,14 @@ pub fn scan_lines(removed: Str, added: Str) -> (ScannedLine, ScannedLine) {
 }
 
 // The two sides of a block, any of whose lines can be compared.
-pub type Block { pub readonly removed: List<ScannedLine>, pub readonly added: List<ScannedLine> }
+pub type Block {
+  pub readonly removed: List<ScannedLine>,
+  pub readonly added: List<ScannedLine>,
+  pub readonly removed_sums: Checksums,
+  pub readonly added_sums: Checksums,
+}
   claim are_all_comparable(@removed, @added)
+  claim @removed_sums.line_count() == @removed.size, @added_sums.line_count() == @added.size
 
 pub fn Block.new(removed: [Str], added: [Str]) -> Block {
   from removed, added
@@ -138,7 +145,12 @@ pub fn Block.new(removed: [Str], added: [Str]) -> Block {
     scanned_alike(scanner, old_line, new_line)
   }
 
-  Block { removed: before, added: after }
+  Block {
+    removed: before,
+    added: after,
+    removed_sums: Checksums(before),
+    added_sums: Checksums(after),
+  }
 }
 
 pub spec fn characters_in(lines: [ScannedLine]) -> [List<Character>] {

@@ -1,0 +1,46 @@
+// Tells most different runs of words apart at once, however long they are and however they're
+// broken into lines. A run's checksum is the sum of its words' ids. Different runs can have the
+// same one, so it can only rule a match out.
+
+import ./scan { Id, ScannedLine }
+
+// For one side of a block.
+pub type Checksums {
+  totals: List<Id>,         // The sum of the ids before each word, and then of them all. It wraps.
+  line_starts: List<Size>,  // How many words come before each line.
+}
+  claim every start in @line_starts { start < @totals.size }
+
+// The words from the start of one line to the end of its side.
+pub type WordsAhead { totals: [Id] }
+
+pub spec fn Checksums.line_count(self) -> Int { @line_starts.size }
+
+pub fn Checksums.new(lines: [ScannedLine]) -> Checksums {
+  claim result.line_count() == lines.size
+
+  var totals: List<Id> = [0], line_starts = List<Size>(), total: Id = 0
+  for line in lines {
+    line_starts.push(totals.size - 1)
+    for id in line.word_ids {
+      total = total +% id
+      totals.push(total)
+    }
+  }
+
+  Checksums { totals, line_starts }
+}
+
+pub fn Checksums.from_line(self, line: Size) -> WordsAhead {
+  proved require line < @line_count()
+
+  WordsAhead { totals: @totals[@line_starts[line]..] }
+}
+
+// Returns false only if the first `count` words differ, or either side doesn't have that many.
+pub fn WordsAhead.may_match(self, other: WordsAhead, count: Int) -> Bool {
+  proved require count >= 0
+
+  count < min(@totals.size, other.totals.size)
+    and @totals[count] -% @totals[0] == other.totals[count] -% other.totals[0]
+}

@@ -1,0 +1,20 @@
+fn may_match(removed: [Str], row: Size, added: [Str], column: Size, count: Size) -> Bool {
+  block = scan.Block(removed, added)
+  block.removed_sums.from_line(row).may_match(block.added_sums.from_line(column), count)
+}
+
+test "the same words may match, wherever they start and however they're broken" {
+  expect may_match(["x y", "a", "", "b c"], 1, ["z", "", "a b", "c d"], 2, each(0..=3))
+}
+
+test "another word, or too few, rules a match out" {
+  expect not may_match(["a", "a", "a"], 0, ["a a b"], 0, 3)
+  expect not may_match(["a", "a", "a"], 1, ["a a a"], 0, 3)
+  expect not may_match(["a a a"], 0, ["a", "a", "a"], 1, 3)
+}
+
+test "the same words may match where one side's total wraps" {
+  wrapping: List<Id> = [u32.max_value() - 1, 3]
+  plain: List<Id> = [0, 5]
+  expect WordsAhead { totals: wrapping }.may_match(WordsAhead { totals: plain }, 1)
+}
