@@ -1,13 +1,8 @@
 # Notes
 
 ## Open questions
-SPEC.md leaves these open. Each has the answer that the package gives today.
-- **What is a character?** What a reader sees as one (a grapheme), so an accent stays with its letter and a flag stays whole.
-- **How alike are two lines?** The share of their visible characters that would be left plain, as a whole percentage, rounded down. Spaces don't count, so shared indentation can't make two lines alike.
-- **Is an unpaired line highlighted?** No. There's nothing to compare it with, so it's one plain span.
+SPEC.md leaves this open. It has the answer that the package gives today.
 - **Is a line that was split and also edited still "only split"?** No, not even for a trailing comma or a repeated comment marker. Its pieces are paired like any other lines, so a call that's spread over many lines and gains a comma may not be paired at all.
-- **May a large block get worse pairings, to save time?** Yes, beyond `reach`. The alternative is to try every pair, in quadratic time.
-- **Must a call's time be bounded?** It isn't, and README.md has the slow cases. The alternative is a limit on the work, past which the remaining lines stay unpaired.
 
 ## Rules that always hold
 1. The spans of a line join back into exactly that line.
@@ -19,6 +14,16 @@ SPEC.md leaves these open. Each has the answer that the package gives today.
 7. Lines that are called split, joined or rewrapped have the same words, in the same order, on both sides.
 
 ## Other rules
+The owner has settled these:
+- A character is what a reader sees as one (a grapheme), so an accent stays with its letter and a flag stays whole.
+- Two lines' likeness is the share of their visible characters that would be left plain, as a whole percentage, rounded down. Spaces don't count, so shared indentation can't make two lines alike.
+- An unpaired line isn't highlighted. It's one plain span.
+- A large block may get worse pairings beyond `reach`.
+- There's no limit on a call's work. README.md gives whatever stays slow, with true times.
+- The package knows no programming language, so a join that changes a program's meaning is still a join.
+- A long word or hash that's wrapped in its middle isn't a split.
+
+The package also keeps to these:
 - A split, join or rewrap counts as 100% alike, so no threshold rules it out. The threshold applies to its lines together, and not to each piece.
 - A split may have blank lines inside it, but not at its ends.
 - In a split, join or rewrap, only a change to the first line's indentation or the last line's trailing spaces is highlighted.

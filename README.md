@@ -66,7 +66,7 @@ The package knows no programming language, so a join can change what a program m
 ## Large blocks
 If either side has at most `reach` lines, every pair is tried. Otherwise a line is only tried near where a quick diff puts it, and the same goes for a line's words and a word's characters. That can miss a pairing or highlight more than it has to, but breaks none of the rules below. It can miss many if few words are left whole. When 600 lines of one word are all respelled, and one unchanged line moves from above them to below, only 127 are paired.
 
-Beyond that size, time usually grows about in proportion to the text. These are from bench/main.stet, on one core:
+Beyond that size, time usually grows about in proportion to the text. These are from bench/main.stet, on one core, and a busy machine can take twice as long:
 
 | Block | 60 KB a side | 600 KB a side |
 |-|-:|-:|
@@ -77,7 +77,18 @@ Beyond that size, time usually grows about in proportion to the text. These are 
 
 An ordinary block of seven lines takes about 0.1 ms. A smaller `reach` is faster.
 
-Text that's written to be slow takes far longer. Forty lines of forty words, each of 36 random a's and b's, are 60 KB and take about 25 s, or 3 s with a `reach` of 4. Looking for a split or a join among thousands of identical or blank lines takes quadratic time, which generated data can cause by accident. Joining 10,000 lines of `0,` into one takes about 4 s, and 40,000 take over a minute. So if anyone can write the text, call `compare` inside `tasks.isolated`, with limits on its CPU time and memory.
+Joining 40,000 lines of `0,` into one takes about 0.05 s, which is no longer than with different numbers. The same goes for splitting them again, and for a join that fails at its very end.
+
+There's no limit on a call's work, and some text takes far longer:
+
+| Block | Size a side | Time |
+|-|-:|-:|
+| 40,000 lines of `0,` joined into 40 lines of 1,000 | 120 KB | 18 to 29 s |
+| The same, joined into 2 lines of 20,000 | 120 KB | 21 s |
+| 40,000 blank lines between `a` and `b`, if `a` is tried with each of 40,000 lines of `a b` | 40 and 160 KB | 18 s |
+| Forty lines of forty words, each of 36 random a's and b's | 60 KB | 25 to 37 s, or 3 s with a `reach` of 4 |
+
+The first three are slow because a long join could start at any of thousands of lines, and each is read in full. Generated data can cause that by accident. So if anyone can write the text, call `compare` inside `tasks.isolated`, with limits on its CPU time and memory.
 
 ## What's proved
 These hold for any text, threshold and reach. The claims are at the top of `compare`, `similarity` and `rows` in highlights.stet, and promises.stet defines their words.
@@ -109,6 +120,7 @@ On examples and generated blocks, and against a plain model in tests/:
 - When every pair is tried, as many of an edit's visible characters are left plain as the rules for words allow, and the pairings are the best there are.
 - Which of an edit's unchanged spaces are left plain.
 - Splits, joins and rewraps are found, and which spaces are highlighted at their ends.
+- Repeated lines are joined into one, or split from it, about as quickly as different ones (test/repeats.stet).
 - Which characters count as letters, digits and underscores, where an edit's words are divided, when a change is narrowed, and how ties are settled.
 - `similarity` gives two lines the number that their pairing has in a block.
 - Edits are still found beyond `reach`, if they leave some words whole.
