@@ -143,6 +143,7 @@ fn Reader.find_text(edit self) -> Bool {
   }
 
   while @rest.is_empty() {
+    // It has read no more text, and if it has moved, it's at the start of a line.
     invariant @lines == old @lines,
       @lines_read >= old @lines_read,
       @text_read() == (old self).text_read()

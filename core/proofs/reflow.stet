@@ -67,8 +67,6 @@ proof fn spaces_add_nothing(line: [Character], start: Int, end: Int) {
 proof fn has_read_lines(reader: Reader) {
   require reader.rest.is_empty()
   claim reader.text_read() == passage_of(reader.lines[..reader.lines_read])
-
-  unfold reader.text_read()
 }
 
 proof fn starts_line(finished: Reader, reader: Reader) {
@@ -87,7 +85,6 @@ proof fn skips_words(earlier: Reader, reader: Reader, count: Int) {
   claim reader.text_read()
     == extended(earlier.earlier_lines(), earlier.line(), earlier.rest[count - 1].end)
 
-  unfold reader.text_read()
   spaces_add_nothing(earlier.line(), earlier.rest[count - 1].end, reader.position())
 }
 
@@ -97,8 +94,6 @@ proof fn adds_character(earlier: [List<Character>], line: [Character], at: Int) 
   require if is_inside_word(line, at) { line[at - 1].is_visible }
   claim earlier + words_before(line, at + 1)
     == with_character(earlier + words_before(line, at), line[at], is_inside_word(line, at))
-
-  prove if is_inside_word(line, at) { not words_before(line, at).is_empty() }
 }
 
 // Two lines go on with the same characters, from the start of a word in each, and one of them has
@@ -126,7 +121,7 @@ proof fn same_characters_agree(
     same_characters_agree(old_lines, old_line, i, new_lines, new_line, j, size - 1)
   }
 
-  prove is_inside_word(old_line, i + size - 1) == is_inside_word(new_line, j + size - 1)
+  // The last character does the same to the words of each side.
   adds_character(old_lines.words, old_line, i + size - 1)
   adds_character(new_lines.words, new_line, j + size - 1)
 }
