@@ -1,8 +1,7 @@
 # Notes
 
 ## Open questions
-SPEC.md leaves this open. It has the answer that the package gives today.
-- **Is a line that was split and also edited still "only split"?** No, not even for a trailing comma or a repeated comment marker. Its pieces are paired like any other lines, so a call that's spread over many lines and gains a comma may not be paired at all.
+None.
 
 ## Rules that always hold
 1. The spans of a line join back into exactly that line.
@@ -12,6 +11,9 @@ SPEC.md leaves this open. It has the answer that the package gives today.
 5. No change is hidden: what's left plain in an edited line is the same, in the same order, as what's left plain in its partner.
 6. Lines are called split or joined only if nothing changed but the line breaks and the spaces at the ends of lines.
 7. Lines that are called split, joined or rewrapped have the same words, in the same order, on both sides.
+8. No change is hidden in reworked lines. What's left plain is the same on both sides, in the same order, apart from spaces where either side has a line break.
+9. A reworked pairing takes in no line that it doesn't need. Wherever it's cut in two between lines, some plain visible character is parted from its partner.
+10. A reworked pairing's similarity is the share that the reader sees plain, and is never below my threshold.
 
 ## Other rules
 The owner has settled these:
@@ -22,6 +24,11 @@ The owner has settled these:
 - There's no limit on a call's work. README.md gives whatever stays slow, with true times.
 - The package knows no programming language, so a join that changes a program's meaning is still a join.
 - A long word or hash that's wrapped in its middle isn't a split.
+- Lines that were split and also edited are never "only split". With `across_breaks` they're reworked, and without it they're paired like any others.
+- A reworked pairing has at most 20 lines a side, and several on at least one. Lines that were only split, joined or rewrapped keep their kind, at any length.
+- Its runs keep more visible characters together than if they were cut anywhere between lines.
+- It's weighed like any other pairing. Of two that are equally good, the earlier wins, and then the shorter. If reworked pairings gain nothing, the answer is the one without `across_breaks`.
+- With at most 20 lines and `reach` words a side, the pairings are the best there are. In a larger block they're never worse in total than without `across_breaks`, and reworked lines that leave most words whole are still found.
 
 The package also keeps to these:
 - A split, join or rewrap counts as 100% alike, so no threshold rules it out. The threshold applies to its lines together, and not to each piece.
@@ -31,6 +38,8 @@ The package also keeps to these:
 - Lines exactly as alike as the threshold can be paired.
 - Of two equally good partners, the earlier is chosen, but an exact copy beats one with other spacing.
 - If two equally good pairings would cross, the one with the earlier old line is made.
+- The shorter of two reworked pairings is the one with fewer lines in all, and then the one with fewer old lines. One that's only as good as an edit, split, join or rewrap that starts at the same lines loses to it.
+- A break at either end of a change matches the other side's spaces at that end, as a space would in an edit. So `a x b` against `a` above `b` is `a [x ]b`.
 - The spaces inside a changed phrase are highlighted with it.
 - Text is compared as it's written: case matters, and é differs from e with a combining accent.
 - A line ending that's left in a line is treated as a space.
