@@ -70,7 +70,11 @@ pub fn kept_count(before: ScannedLine, after: ScannedLine, reach: Reach) -> Int 
 }
 
 // Returns the positions in both lines of each visible character that's kept.
-fn kept_characters(before: ScannedLine, after: ScannedLine, reach: Reach) -> List<(Size, Size)> {
+pub fn kept_characters(
+  before: ScannedLine,
+  after: ScannedLine,
+  reach: Reach,
+) -> List<(Size, Size)> {
   proved require scan.are_comparable(before, after)
   claim are_kept(result, before, after, before.characters.size, after.characters.size)
   claim result.size == most_kept(before, after, reach)
