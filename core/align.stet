@@ -11,11 +11,13 @@ import ./limits
 pub data Offer { gain: Int, rows: Size = 1, columns: Size = 1 }
   where gain > 0, rows > 0, columns > 0
 
-// The offers that start at one cell: for one item on each side, and for more. The longer wins a
-// tie.
-pub data Choices { single: Offer? = none, longer: Offer? = none }
+// The offers that start at one cell: for one item on each side, for more, and any number of others.
+// A tie goes to the longer, then to the single, and then to the first of the others.
+pub data Choices { single: Offer? = none, longer: Offer? = none, others: List<Offer> = [] }
 
-pub spec fn Choices.has(self, offer: Offer) -> Bool { @single == offer or @longer == offer }
+pub spec fn Choices.has(self, offer: Offer) -> Bool {
+  @single == offer or @longer == offer or @others.has(offer)
+}
 
 // An offer that was taken, and the first items that it matches.
 pub data Step { row: Size, column: Size, offer: Offer }
@@ -34,15 +36,7 @@ pub spec fn Step.is_clear_of(self, other: Step) -> Bool {
 pub type OfferSize = single | any_size
 
 // The best thing to do at a cell.
-type Move = skip_row | skip_column | take_single | take_longer
-
-inline fn Choices.taken_by(self, move: Move) -> Offer? {
-  match move {
-    :take_single => @single
-    :take_longer => @longer
-    :skip_row | :skip_column => none
-  }
-}
+type Move = skip_row | skip_column | take_single | take_longer | take_other
 
 // Has the best move at each cell of a corridor, and the total gain that it leads to. Adding a row's
 // offset to a column gives that cell's position.
@@ -158,10 +152,10 @@ pub inline fn best_steps(
     match move {
       :skip_row => row += 1
       :skip_column => column += 1
-      :take_single | :take_longer => {
+      :take_single | :take_longer | :take_other => {
         choices = ask(choices_at, corridor, row, column)
         prove choices_in(offers, row, column) == choices
-        offer = choices.taken_by(move) else never
+        offer = best.taken_by(move, choices, row, column) else never
         steps.push(Step { row, column, offer })
         row += offer.rows
         column += offer.columns
@@ -229,6 +223,11 @@ inline fn fill_table(
       total = max(total, below)
       choices = ask(choices_at, corridor, row, column)
       prove choices_in(offers, row, column) == choices
+      if best.best_of(choices.others, row, column) is some(offer) {
+        with_offer = best.total_with(offer, row, column)
+        if with_offer >= total { (move, total) = (:take_other, with_offer) }
+      }
+
       if choices.single is some(offer) {
         with_offer = best.total_with(offer, row, column)
         if with_offer >= total { (move, total) = (:take_single, with_offer) }
@@ -311,6 +310,25 @@ fn Table.move_at(self, row: Size, column: Int) -> Move {
   claim result == @move_in(row, column)
 
   if column >= @windows[row].end { :skip_row } else { @moves[@offsets[row].in_moves + column] }
+}
+
+inline fn Table.taken_by(self, move: Move, choices: Choices, row: Size, column: Size) -> Offer? {
+  match move {
+    :take_single => choices.single
+    :take_longer => choices.longer
+    :take_other => @best_of(choices.others, row, column)
+    :skip_row | :skip_column => none
+  }
+}
+
+// Returns the first of the offers at this cell that lead to the highest total.
+inline fn Table.best_of(self, offers: [Offer], row: Size, column: Size) -> Offer? {
+  var best = try offers.first()
+  for offer in offers {
+    if @total_with(offer, row, column) > @total_with(best, row, column) { best = offer }
+  }
+
+  best
 }
 
 // The total that taking an offer at this cell leads to.

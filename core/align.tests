@@ -16,8 +16,10 @@ fn listed_choices(listed: [Listed], corridor: Corridor, row: Size, column: Size)
     offer = Offer { gain: each.gain, rows: each.rows, columns: each.columns }
     if each.rows == 1 and each.columns == 1 {
       choices.single = offer
-    } else {
+    } else if choices.longer is none {
       choices.longer = offer
+    } else {
+      choices.others.push(offer)
     }
   }
 
@@ -27,7 +29,7 @@ fn listed_choices(listed: [Listed], corridor: Corridor, row: Size, column: Size)
 // The one that wins a tie is first.
 fn listed_offers(listed: [Listed], corridor: Corridor, row: Size, column: Size) -> List<Offer> {
   choices = listed_choices(listed, corridor, row, column)
-  [choices.longer, choices.single].filter_map(offer => offer)
+  [choices.longer, choices.single].filter_map(offer => offer) + choices.others
 }
 
 // Tries every series of offers in the corridor.
@@ -79,6 +81,16 @@ test "matches keep their order" {
 test "a tie goes to the earlier item" {
   expect matches("a", "aa") == [(0, 0)]
   expect matches("aa", "a") == [(0, 0)]
+}
+
+test "one of the other offers is only taken if it's better, and the first of them wins a tie" {
+  (wide, tall) = (Offer { gain: 2, columns: 2 }, Offer { gain: 2, rows: 2 })
+  single = Offer { gain: each(1, 2) }
+  steps = best_steps(Corridor(2, 2, 9, () => []), :any_size, (row, column) => {
+    if row + column == 0 { Choices { single, others: [wide, tall] } } else { Choices {} }
+  })
+
+  expect steps.map(step => step.offer) == [if single.gain == 2 { single } else { wide }]
 }
 
 // There are many offers and few different gains, so that most tables have ties.

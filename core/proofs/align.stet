@@ -38,6 +38,10 @@ spec fn Table.move_in(self, row: Int, column: Int) -> Move {
   @moves.get(@offsets[row].in_moves + column) else :skip_row
 }
 
+spec fn Choices.taken_by(self, move: Move) -> Offer? {
+  if move is :take_single { @single } else if move is :take_longer { @longer } else { none }
+}
+
 spec fn Table.total_in(self, row: Int, column: Int) -> Int {
   offsets = @offsets.get(row) else return 0
   @totals.get(offsets.in_totals + column) else 0
@@ -60,7 +64,8 @@ spec fn is_best(windows: [Window], offers: Offers, row: Int, column: Int, move: 
   match move {
     :skip_row => best == best_from(windows, offers, row + 1, column)
     :skip_column => best == best_from(windows, offers, row, column + 1)
-    :take_single | :take_longer => choices_in(offers, row, column).taken_by(move) is some(offer)
+    :take_single | :take_longer | :take_other => choices_in(offers, row, column).taken_by(move)
+        is some(offer)
       and best == offer.gain + best_from(windows, offers, row + offer.rows, column + offer.columns)
   }
 }
@@ -114,6 +119,7 @@ spec fn Table.chooses(
     :skip_column => total == beside
     :take_single => choices.single is not none and total == with_single
     :take_longer => choices.longer is not none and total == with_longer
+    :take_other => any offer in choices.others { total == @total_taking(offer, row, column) }
   }
 }
 
@@ -238,7 +244,7 @@ proof fn walks_on(
   require match move {
     :skip_row => steps == earlier and row == start_row + 1 and column == first
     :skip_column => steps == earlier and row == start_row and column == first + 1
-    :take_single | :take_longer => choices_in(offers, start_row, first).taken_by(move)
+    :take_single | :take_longer | :take_other => choices_in(offers, start_row, first).taken_by(move)
         is some(offer)
       and steps == earlier + [Step { row: start_row, column: first, offer }]
       and row == start_row + offer.rows
