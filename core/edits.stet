@@ -154,7 +154,7 @@ fn shared_characters(old_word: [Id], new_word: [Id], reach: Reach) -> List<(Size
 }
 
 // Returns how many characters are kept if word `i` of the old line became word `j` of the new one.
-inline fn kept_in_word(
+pub inline fn kept_in_word(
   before: ScannedLine,
   i: Size,
   after: ScannedLine,

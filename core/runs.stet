@@ -1,0 +1,121 @@
+// Finds runs of old and new lines that belong together. They do if they keep more visible
+// characters than they would if they were cut, anywhere between lines, into an upper and a lower
+// pair of runs.
+
+import ./corridor { Corridor, Reach }
+import ./limits
+import ./scan { ScannedLine }
+import ./sides { Side }
+
+// The most lines that one run may have.
+pub const most_lines = 20
+
+// How many old and new lines belong together, and how many visible characters each side keeps.
+pub data Runs { removed_count: Size, added_count: Size, kept: Size }
+  where 1 <= removed_count <= most_lines, 1 <= added_count <= most_lines
+
+// A block's old words as rows and its new words as columns, with the pairs that may be matched.
+type Grid { before: Side, after: Side, nearby: Corridor }
+
+// Many runs have the same two words in them, so what each pair keeps is worked out only once.
+pub type Search { grid: Grid, kept: List<List<u32>> }
+
+pub fn Search.new(removed: [ScannedLine], added: [ScannedLine], reach: Reach) -> Search {
+  from removed, added
+
+  (before, after) = (Side(removed), Side(added))
+  nearby = Corridor(before.words.size, after.words.size, widened(reach), () => {
+    corridor.equal_items(before.word_ids(), after.word_ids())
+  })
+
+  kept = List.filled_by(before.words.size, i => {
+    window = nearby.windows[i]
+    after.words[window.start..window.end].map(
+      word => sides.kept_between(before.words[i], word, reach)
+    )
+  })
+
+  Search { grid: Grid { before, after, nearby }, kept }
+}
+
+// A run has many lines and more words, so a search for one needs room however short the reach is.
+pub fn widened(reach: Reach) -> Reach { max(reach, 64) }
+
+// Returns the runs that start at these two lines and belong together, with the fewest lines first.
+// At least one of each two has several lines.
+pub fn Search.runs_at(self, row: Size, column: Size) -> List<Runs> {
+  var found = @grid.runs_at(row, column, (i, j) => @kept[i][j - @grid.nearby.windows[i].start])
+  found.sort_by(runs => runs.removed_count + runs.added_count)
+  found
+}
+
+// The best way to match the words up to some point in two runs. It's twice the characters that are
+// kept, and one more if that many can be kept with a cut on the way. So the larger of two scores
+// keeps more, or else shows that a cut costs nothing.
+type Score = u64
+
+fn with_cut(score: Score) -> Score { score | 1 }
+fn has_cut(score: Score) -> Bool { score == with_cut(score) }
+
+// Matches one old word after another with the new lines. `scores[j]` is for the old words so far
+// and the first `j` new ones, so one pass answers for runs of every length.
+inline fn Grid.runs_at(
+  self,
+  row: Size,
+  column: Size,
+  kept_at: pure fn(Size, Size) -> u32,
+) -> List<Runs> {
+  if not @are_near(row, column) { return [] }
+
+  old_starts = @before.line_starts[row..].first_items(most_lines + 1)
+  first = @after.line_starts[column]
+  new_ends = @after.line_starts[column..].first_items(most_lines + 1).map(start => start - first)
+  width = new_ends[new_ends.size - 1]
+  var scores = List.filled_by(width + 1, j => if j < new_ends[1] { Score(0) } else { with_cut(0) })
+  var found = List<Runs>()
+  for removed_count in 1..old_starts.size {
+    for i in old_starts[removed_count - 1]..old_starts[removed_count] {
+      start = max(@nearby.windows[i].start, first)
+      end = min(@nearby.windows[i].end, first + width)
+      if start < end {
+        add_word(edit scores[start - first..end - first + 1], at => kept_at(i, start + at))
+      }
+    }
+
+    // An old line has ended, so the end of each new line is a place to stop or to cut.
+    scores[0] = with_cut(0)
+    for added_count in 1..new_ends.size {
+      end = new_ends[added_count]
+      for j in new_ends[added_count - 1]..end { scores[j + 1] = max(scores[j + 1], scores[j]) }
+      if not has_cut(scores[end]) and removed_count + added_count > 2 {
+        kept = Size.of(Int(scores[end] / 2)) else limits.too_large()
+        found.push(Runs { removed_count, added_count, kept })
+      }
+
+      scores[end] = with_cut(scores[end])
+    }
+
+    if scores.all(has_cut) { break }
+  }
+
+  found
+}
+
+// Brings the scores up to date with one more old word, which keeps `kept_with(j)` of new word `j`.
+inline fn add_word(edit scores: [Score], kept_with: pure fn(Size) -> u32) {
+  var without_word = scores[0], best = scores[0]
+  for j in 1..scores.size {
+    matched = without_word.checked_add(2 * Score(kept_with(j - 1))) else limits.too_large()
+    without_word = max(without_word, scores[j])
+    best = max(best, max(without_word, matched))
+    scores[j] = best
+  }
+}
+
+// Runs can only start at two lines if a word of one may be matched with a word of the other.
+fn Grid.are_near(self, row: Size, column: Size) -> Bool {
+  (top, bottom) = (@before.line_starts[row], @before.line_starts[row + 1])
+  (left, right) = (@after.line_starts[column], @after.line_starts[column + 1])
+  top < bottom
+    and max(left, @nearby.windows[top].start) < min(right, @nearby.windows[bottom - 1].end)
+}

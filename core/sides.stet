@@ -1,0 +1,33 @@
+// Numbers the words of several lines straight through, so that they can be matched across breaks.
+
+import ./corridor { Reach }
+import ./edits
+import ./limits
+import ./scan { Id, ScannedLine }
+
+// Word number `at` of a line.
+pub data PlacedWord { line: read ScannedLine, at: Size } where at < line.words.size
+
+pub type Side {
+  pub readonly words: List<PlacedWord>,
+  // How many words come before each line, and then how many there are.
+  pub readonly line_starts: List<Size>,
+}
+
+pub fn Side.new(lines: [ScannedLine]) -> Side {
+  var words = List<PlacedWord>(), line_starts: List<Size> = [0]
+  for line in lines {
+    for at in 0..line.words.size { words.push(PlacedWord { line, at }) }
+    line_starts.push(words.size)
+  }
+
+  Side { words, line_starts }
+}
+
+pub fn Side.word_ids(self) -> List<Id> { @words.map(word => word.line.word_ids[word.at]) }
+
+// Returns how many characters are kept if one word became the other.
+pub inline fn kept_between(before: PlacedWord, after: PlacedWord, reach: Reach) -> u32 {
+  kept = edits.kept_in_word(before.line, before.at, after.line, after.at, reach)
+  u32.of(kept) else limits.too_large()
+}
