@@ -17,6 +17,7 @@ import ./core/corridor
 import ./core/edits
 import ./core/pairing
 import ./core/reflow
+import ./core/rework
 import ./core/scan { ScannedLine }
 import ./core/spans
 
@@ -43,11 +44,15 @@ pub const default_reach: Reach = 64
 // If both sides have more than `reach` lines, a line is only tried with those within about `reach`
 // of where a quick diff puts it. The same goes for a line's words and a word's characters. A larger
 // `reach` takes longer, and may find more in common.
+//
+// With `across_breaks`, lines that were both broken differently and edited can be paired too, as
+// `reworked`. That takes several times as long.
 pub fn compare(
   removed: [Str],
   added: [Str],
   threshold: Percent = default_threshold,
   reach: Reach = default_reach,
+  across_breaks: Bool = false,
 ) -> Comparison {
   claim terminates
   claim join_back(result.removed, removed), join_back(result.added, added)
@@ -89,7 +94,7 @@ pub fn compare(
 
   block = scan.Block(removed, added)
   (before, after) = (block.removed[..], block.added[..])
-  pairings = pairing.pair(block, threshold, reach)
+  pairings = pairing.pair(block, threshold, reach, across_breaks)
   proof if min(removed.size, added.size) <= reach {
     misses_none_in_copy(pairings, block, scan.Block(removed, added), threshold, reach)
   }
@@ -154,6 +159,7 @@ fn marks_of(
     :split | :joined | :rewrapped => {
       (reflow.mark_margins(before, after), reflow.mark_margins(after, before))
     }
+    :reworked => rework.mark_changes(before, after, reach)
   }
 }
 

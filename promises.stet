@@ -28,6 +28,7 @@ spec fn is_named_truly(each: Pairing, removed: [Str], added: [Str]) -> Bool {
     :split | :joined | :rewrapped => {
       characters.only_breaks_differ(before.map(characters_of), after.map(characters_of))
     }
+    :reworked => true
   }
 }
 

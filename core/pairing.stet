@@ -1,6 +1,6 @@
 // Decides which old lines became which new ones.
 
-part proofs/pairing
+part reworked, proofs/pairing
 
 import ./align { Choices, Offer }
 import ./characters { only_breaks_differ, percent_of }
@@ -8,6 +8,8 @@ import ./corridor { Corridor, Reach }
 import ./edits
 import ./limits
 import ./reflow { Reflow }
+import ./rework
+import ./runs
 import ./scan { Block, ScannedLine, characters_in }
 
 pub type Percent = Int where 0 <= it <= 100
@@ -22,9 +24,10 @@ pub fn LineRange.get(self, offset: Size) -> Size? {
   if offset < @size() { @start + offset } else { none }
 }
 
-// The first two pair one line with one. The others only move line breaks: one line became several,
-// several became one, or several became several.
-pub type PairingKind = unchanged | edited | split | joined | rewrapped
+// The first two pair one line with one. The next three only move line breaks: one line became
+// several, several became one, or several became several. Reworked lines were both broken
+// differently and edited.
+pub type PairingKind = unchanged | edited | split | joined | rewrapped | reworked
 
 // Says that some removed lines became some added ones.
 pub data Pairing { kind: PairingKind, removed: LineRange, added: LineRange, similarity: Percent }
@@ -56,6 +59,7 @@ pub spec fn has_fitting_kind(pairing: Pairing) -> Bool {
     :split => old_count == 1 and new_count > 1
     :joined => old_count > 1 and new_count == 1
     :rewrapped => old_count > 1 and new_count > 1
+    :reworked => old_count <= 20 and new_count <= 20 and old_count + new_count > 2
   }
 }
 
@@ -75,6 +79,10 @@ pub spec fn describes(pairing: Pairing, block: Block, reach: Reach) -> Bool {
     }
     :split | :joined | :rewrapped => {
       pairing.similarity == 100 and only_breaks_differ(characters_in(before), characters_in(after))
+    }
+    :reworked => {
+      rework.kept_count(before, after, reach) is some(kept)
+        and pairing.similarity == percent_of(2 * kept, visible_in(before) + visible_in(after))
     }
   }
 }
@@ -124,7 +132,7 @@ pub spec fn misses_no_pair(
 data Candidate { pairing: Pairing, kept: Size }
 
 // Returns the pairings, in order, that are worth the most in total.
-pub fn pair(block: Block, threshold: Percent, reach: Reach) -> List<Pairing> {
+pub fn pair(block: Block, threshold: Percent, reach: Reach, across_breaks: Bool) -> List<Pairing> {
   claim never_cross(result)
   claim every pairing in result {
     pairing.similarity >= threshold and describes(pairing, block, reach)
@@ -143,15 +151,61 @@ pub fn pair(block: Block, threshold: Percent, reach: Reach) -> List<Pairing> {
     }
   }
 
+  ordinary = choose(block, nearby_lines(block, reach), threshold, reach, [])
+  if not across_breaks { return take ordinary.pairings }
+
+  nearby = nearby_lines(block, runs.widened(reach))
+  reworked = find_reworked(block, nearby, threshold, reach)
+  if reworked.is_empty() { return take ordinary.pairings }
+
+  chosen = choose(block, nearby, threshold, reach, reworked)
+  has_reworked = chosen.pairings.any(each => each.kind is :reworked)
+  if has_reworked and chosen.worth > ordinary.worth { return take chosen.pairings }
+  take ordinary.pairings
+}
+
+fn nearby_lines(block: Block, reach: Reach) -> Corridor {
   Block { removed, added, .. } = block
-  nearby = Corridor(removed.size, added.size, reach, () => lines_sharing_words(removed, added))
+  Corridor(removed.size, added.size, reach, () => lines_sharing_words(removed, added))
+}
+
+data Chosen { pairings: List<Pairing>, worth: Int }
+
+// Chooses among the `reworked` candidates, which are in order, and all those of other kinds.
+fn choose(
+  block: Block,
+  nearby: Corridor,
+  threshold: Percent,
+  reach: Reach,
+  reworked: [Candidate],
+) -> Chosen {
+  claim never_cross(result.pairings)
+  claim every pairing in result.pairings {
+    pairing.similarity >= threshold and describes(pairing, block, reach)
+  }
+
+  // If every pair is tried, lines are only left apart for a reason.
+  claim if min(block.removed.size, block.added.size) <= reach {
+    misses_no_pair(result.pairings, block, threshold, reach)
+  }
+
+  claim if min(block.removed.size, block.added.size) <= reach {
+    every row, before in block.removed {
+      every column, after in block.added {
+        before.text != after.text or not has_room_for(result.pairings, row, column)
+      }
+    }
+  }
+
+  Block { removed, added, .. } = block
   steps = align.best_steps(nearby, :any_size, (row, column) => {
-    choices_at(block, row, column, threshold, reach)
+    with_listed(choices_at(block, row, column, threshold, reach), reworked, row, column)
   })
 
   spec offers = range_list(0, nearby.windows.size).map(row => {
-    range_list(0, nearby.columns)
-      .map(column => { choices_at(block, row, column, threshold, reach) })
+    range_list(0, nearby.columns).map(column => {
+      with_listed(choices_at(block, row, column, threshold, reach), reworked, row, column)
+    })
   })
 
   prove every row in 0..removed.size {
@@ -165,7 +219,7 @@ pub fn pair(block: Block, threshold: Percent, reach: Reach) -> List<Pairing> {
   } by {
     // The search for this is slow without these steps.
     if choices_at(block, row, column, threshold, reach) returns found {
-      prove align.choices_in(offers, row, column) == found
+      prove align.choices_in(offers, row, column).single == found.single
       prove if can_pair(block, row, column, threshold, reach) { is_single(found.single) }
     }
   }
@@ -176,7 +230,7 @@ pub fn pair(block: Block, threshold: Percent, reach: Reach) -> List<Pairing> {
     }
   }
 
-  pairings = pairings_at(steps, block, threshold, reach)
+  pairings = pairings_at(steps, block, threshold, reach, reworked)
   prove every row in 0..removed.size {
     every column in 0..added.size {
       if nearby.has(row, column) and is_single(align.choices_in(offers, row, column).single) {
@@ -188,7 +242,16 @@ pub fn pair(block: Block, threshold: Percent, reach: Reach) -> List<Pairing> {
   }
 
   proof unfold misses_no_pair(pairings, block, threshold, reach)
-  pairings
+  Chosen { pairings, worth: worth_of(steps) }
+}
+
+fn worth_of(steps: [align.Step]) -> Int {
+  var total = 0
+  for step in steps {
+    total = total.checked_add(step.offer.gain) else limits.too_large()
+  }
+
+  total
 }
 
 fn pairings_at(
@@ -196,11 +259,12 @@ fn pairings_at(
   block: Block,
   threshold: Percent,
   reach: Reach,
+  reworked: [Candidate],
 ) -> List<Pairing> {
   proved require every step in steps {
     step.row < block.removed.size
       and step.column < block.added.size
-      and candidate_of(step, block, threshold, reach) is some(found)
+      and candidate_of(step, block, threshold, reach, reworked) is some(found)
       and covers_step(found.pairing, step)
   }
 
@@ -215,7 +279,7 @@ fn pairings_at(
       pairing.similarity >= threshold and describes(pairing, block, reach)
     }
 
-    candidate = candidate_of(step, block, threshold, reach) else never
+    candidate = candidate_of(step, block, threshold, reach, reworked) else never
     pairings.push(candidate.pairing)
   }
 
@@ -227,7 +291,14 @@ pub fn similarity(kept: Int, before: ScannedLine, after: ScannedLine) -> Percent
   require 0 <= kept <= min(before.visible_count, after.visible_count)
   claim result == percent_of(2 * kept, before.visible_count + after.visible_count)
 
-  visible = before.visible_count + after.visible_count
+  share_kept(kept, before.visible_count, after.visible_count)
+}
+
+fn share_kept(kept: Int, old_visible: Size, new_visible: Size) -> Percent {
+  require 0 <= kept <= min(old_visible, new_visible)
+  claim result == percent_of(2 * kept, old_visible + new_visible)
+
+  visible = old_visible + new_visible
   if visible == 0 { 100 } else { 100 * (2 * kept) / visible }
 }
 
@@ -268,11 +339,20 @@ fn choices_at(block: Block, row: Size, column: Size, threshold: Percent, reach: 
 }
 
 // Returns the candidate whose offer the step took.
-fn candidate_of(step: align.Step, block: Block, threshold: Percent, reach: Reach) -> Candidate? {
+fn candidate_of(
+  step: align.Step,
+  block: Block,
+  threshold: Percent,
+  reach: Reach,
+  reworked: [Candidate],
+) -> Candidate? {
   require step.row < block.removed.size, step.column < block.added.size
 
   if step.offer.rows == 1 and step.offer.columns == 1 {
     single_at(block, step.row, step.column, threshold, reach)
+  } else if listed_at(reworked, step.row, step.column) is some(found)
+      and found.offer() == step.offer {
+    found
   } else {
     reflow_at(block, step.row, step.column)
   }
@@ -349,6 +429,8 @@ fn reflow_at(block: Block, row: Size, column: Size) -> Candidate? {
 
   Candidate { pairing, kept: total_visible(removed[row..pairing.removed.end]) }
 }
+
+spec fn visible_in(lines: [ScannedLine]) -> Int { lines.sum(line => line.visible_count) }
 
 fn total_visible(lines: [ScannedLine]) -> Size {
   var total: Size = 0

@@ -2,6 +2,7 @@
 
 import ./corridor { Reach }
 import ./edits { Marks }
+import ./limits
 import ./scan { ScannedLine }
 
 // One character of a run, or the break between two of its lines.
@@ -11,6 +12,34 @@ type PieceKind = visible | space | line_break
 // Stands for a break in the long line. A tab ends a word, and is always a character of its own. A
 // space would take on an accent that follows it, and a newline would join a carriage return.
 const break_text = "\t"
+
+// Returns how many visible characters of each run `mark_changes` leaves plain. It's none if the
+// runs could be cut in two, between lines, without parting any of those from its partner.
+pub fn kept_count(before: [ScannedLine], after: [ScannedLine], reach: Reach) -> Size? {
+  (old_marks, new_marks) = mark_changes(before, after, reach)
+  (old_counts, new_counts) = (plain_above(before, old_marks), plain_above(after, new_marks))
+  for i, old_count in old_counts {
+    for j, new_count in new_counts {
+      if old_count == new_count and 0 < i + j < before.size + after.size { return none }
+    }
+  }
+
+  old_counts[before.size]
+}
+
+// Counts the plain visible characters above each line, and then in all of them.
+fn plain_above(lines: [ScannedLine], marks: [List<Bool>]) -> List<Size> {
+  var counts: List<Size> = [0], count: Size = 0
+  for number, line in lines {
+    for at, is_space in line.is_space {
+      if not (is_space or marks[number][at]) { count = Size.of(count + 1) else limits.too_large() }
+    }
+
+    counts.push(count)
+  }
+
+  counts
+}
 
 // Says which characters to highlight, in each old line and each new line.
 pub fn mark_changes(

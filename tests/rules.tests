@@ -237,15 +237,21 @@ test "similarity agrees with the model, in both directions" (seed: u64) {
 }
 
 test "the generated blocks have every kind of pairing" {
+  across_breaks = each(false, true)
   var kinds = Set<Text>()
   for seed in 0..30 {
     (before, after) = edited_texts(u64(seed), 30)
-    for each in highlights.compare(before.lines(), after.lines()).pairings {
+    for each in highlights.compare(
+      before.lines(),
+      after.lines(),
+      across_breaks: across_breaks,
+    ).pairings {
       kinds.add(each.kind.name)
     }
   }
 
-  expect kinds.size == highlights.PairingKind.all.size
+  expect kinds.has("reworked") == across_breaks
+  expect highlights.PairingKind.all.all(kind => kind is :reworked or kinds.has(kind.name))
 }
 
 type ShortReach = Int where 1 <= it <= 3
