@@ -79,8 +79,11 @@ fn spaced_characters(lines: [Str]) -> List<(Text, Text?)> {
 pub fn is_reflow(removed: [Str], added: [Str]) -> Bool {
   ends = [removed[0], removed[removed.size - 1], added[0], added[added.size - 1]]
   if removed.size + added.size == 2 or ends.any(line => is_space(line)) { return false }
-  if removed.flat_map(words_of) != added.flat_map(words_of) { return false }
+  removed.flat_map(words_of) == added.flat_map(words_of) and differ_only_at_ends(removed, added)
+}
 
+// Whether two runs are the same, but for their breaks and the spaces at the ends of lines.
+pub fn differ_only_at_ends(removed: [Str], added: [Str]) -> Bool {
   before = spaced_characters(removed)
   after = spaced_characters(added)
   if before.size != after.size { return false }
@@ -106,7 +109,7 @@ pub fn with_marked_margins(lines: [Str], other_side: [Str]) -> List<Text> {
 }
 
 // A line's leading spaces, its text and its trailing spaces.
-fn margins_of(line: Str) -> (List<Text>, List<Text>, List<Text>) {
+pub fn margins_of(line: Str) -> (List<Text>, List<Text>, List<Text>) {
   all = characters_of(line)
   start = all.find_where(each => not is_space(each)) else return (all, [], [])
   end = (all.find_last_where(each => not is_space(each)) else start) + 1
@@ -131,9 +134,42 @@ fn shared_at_start(spaces: [Text], others: [Text]) -> Int {
 // What it's worth to pair two runs of lines, or 0 if they're too unlike.
 pub fn worth(removed: [Str], added: [Str], threshold: Int) -> Int {
   if is_reflow(removed, added) { return 100 * removed.sum(line => visible_count(line)) + 1 }
-  percent = similarity(removed[0], added[0])
+  (before, after) = (removed.join(" "), added.join(" "))
+  percent = similarity(before, after)
   if percent < threshold { return 0 }
-  kept_count(removed[0], added[0]) * percent + if removed[0] == added[0] { 2 } else { 1 }
+  kept_count(before, after) * percent + if removed == added { 2 } else { 1 }
+}
+
+fn kept_in_runs(removed: [Str], added: [Str]) -> Int {
+  kept_count(removed.join(" "), added.join(" "))
+}
+
+// Whether two runs may be paired as reworked, if they're alike enough.
+pub fn is_rework(removed: [Str], added: [Str]) -> Bool {
+  if not (2 <= max(removed.size, added.size) <= 20) { return false }
+
+  together = kept_in_runs(removed, added)
+  for i in 0..=removed.size {
+    for j in 0..=added.size {
+      if i + j == 0 or i + j == removed.size + added.size { continue }
+      apart = kept_in_runs(removed[..i], added[..j]) + kept_in_runs(removed[i..], added[j..])
+      if apart >= together { return false }
+    }
+  }
+
+  not is_reflow(removed, added)
+}
+
+// The sizes of all the runs at the start of two lists that may be paired as reworked.
+fn first_reworks(removed: [Str], added: [Str]) -> List<(Int, Int)> {
+  var sizes = List<(Int, Int)>()
+  for rows in 1..=removed.size {
+    for columns in 1..=added.size {
+      if is_rework(removed[..rows], added[..columns]) { sizes.push((rows, columns)) }
+    }
+  }
+
+  sizes
 }
 
 // The sizes of the shortest reflow at the start of two lists, or else one line of each.
@@ -149,12 +185,14 @@ fn first_runs(removed: [Str], added: [Str]) -> (Int, Int) {
 }
 
 // The most that any pairings which don't cross are worth.
-pub fn best_worth(removed: [Str], added: [Str], threshold: Int) -> Int {
+pub fn best_worth(removed: [Str], added: [Str], threshold: Int, across_breaks: Bool) -> Int {
   var best = List.filled(removed.size + 1, List.filled(added.size + 1, 0))
   for i in reverse 0..removed.size {
     for j in reverse 0..added.size {
       best[i][j] = max(best[i + 1][j], best[i][j + 1])
-      for (rows, columns) in [(1, 1), first_runs(removed[i..], added[j..])] {
+      var sizes: List<(Int, Int)> = [(1, 1), first_runs(removed[i..], added[j..])]
+      if across_breaks { sizes.append(first_reworks(removed[i..], added[j..])) }
+      for (rows, columns) in sizes {
         paired = worth(removed[i..i + rows], added[j..j + columns], threshold)
         best[i][j] = max(best[i][j], paired + best[i + rows][j + columns])
       }

@@ -1,6 +1,6 @@
 // Checks the rules in NOTES.md on generated blocks, as a user of the package.
 
-import highlights { Comparison, Line, LineRange, Percent }
+import highlights { Comparison, Line, LineRange, Percent, Reach }
 import random
 import unicode
 import ./model
@@ -90,17 +90,20 @@ fn check_rules(comparison: Comparison, removed: [Str], added: [Str], threshold: 
     before = removed[pairing.removed.start..old_end]
     after = added[pairing.added.start..new_end]
     expect pairing.similarity >= threshold
-    expect pairing.kind == match (before.size, after.size) {
-      (1, 1) => if before[0] == after[0] { :unchanged } else { :edited }
-      (1, _) => :split
-      (_, 1) => :joined
-      else => :rewrapped
-    }
+    expect pairing.kind is :reworked
+      or pairing.kind == match (before.size, after.size) {
+        (1, 1) => if before[0] == after[0] { :unchanged } else { :edited }
+        (1, _) => :split
+        (_, 1) => :joined
+        else => :rewrapped
+      }
 
     old_lines = comparison.removed[pairing.removed.start..old_end]
     new_lines = comparison.added[pairing.added.start..new_end]
     if pairing.kind is :unchanged | :edited {
       expect plain_text(old_lines[0]) == plain_text(new_lines[0])
+    } else if pairing.kind is :reworked {
+      check_reworked(old_lines, new_lines, before, after)
     } else {
       expect model.is_reflow(before, after)
       expect old_lines.map(line => line.marked("[", "]"))
@@ -118,6 +121,40 @@ fn check_rules(comparison: Comparison, removed: [Str], added: [Str], threshold: 
   check_unpaired(comparison.removed[old_end..])
   check_unpaired(comparison.added[new_end..])
   check_rows(comparison)
+}
+
+fn check_reworked(old_lines: [Line], new_lines: [Line], before: [Str], after: [Str]) {
+  expect 2 <= max(before.size, after.size) <= 20
+  expect not model.is_reflow(before, after)
+  old_plain = old_lines.map(plain_text)
+  new_plain = new_lines.map(plain_text)
+  expect model.differ_only_at_ends(old_plain, new_plain)
+  check_ends_of_lines(old_lines, before, after)
+  check_ends_of_lines(new_lines, after, before)
+
+  // Every cut parts some plain character from its partner.
+  for i in 0..=before.size {
+    for j in 0..=after.size {
+      if 0 < i + j < before.size + after.size {
+        expect old_lines[..i].sum(visible_plain_count) != new_lines[..j].sum(visible_plain_count)
+      }
+    }
+  }
+}
+
+// With only the highlights on the spaces at the ends of its lines, a run looks like a split.
+fn check_ends_of_lines(lines: [Line], texts: [Str], other_side: [Str]) {
+  for at, expected in model.with_marked_margins(texts, other_side) {
+    (start, text, _) = model.margins_of(texts[at])
+    marked = lines[at].spans.flat_map(span => {
+      model.characters_of(span.text)
+        .map(each => if span.is_highlighted { "[{each}]" } else { each })
+    })
+
+    indent = marked[..start.size].join("").replace("][", "")
+    ending = marked[start.size + text.size..].join("").replace("][", "")
+    expect indent + text.join("") + ending == expected
+  }
 }
 
 fn check_rows(comparison: Comparison) {
@@ -154,7 +191,8 @@ fn visible_plain_count(line: Line) -> Int {
 }
 
 test "the rules hold for any text" (removed: List<Text>, added: List<Text>, threshold: Percent) {
-  check_rules(highlights.compare(removed, added, threshold), removed, added, threshold)
+  comparison = highlights.compare(removed, added, threshold, across_breaks: each(false, true))
+  check_rules(comparison, removed, added, threshold)
 }
 
 test "the rules hold for edited blocks, whose pairings are the best there are" (
@@ -198,16 +236,87 @@ fn broken_anywhere(edit rng: random.Rng, characters: [Str]) -> List<Text> {
 fn check_best(removed: [Str], added: [Str], threshold: Percent) {
   comparison = highlights.compare(removed, added, threshold)
   check_rules(comparison, removed, added, threshold)
+  expect comparison.pairings.all(each => each.kind is not :reworked)
+  expect worth_of(comparison, removed, added, threshold)
+    == model.best_worth(removed, added, threshold, false)
+}
 
-  total = comparison.pairings.sum(each => {
+fn worth_of(comparison: Comparison, removed: [Str], added: [Str], threshold: Percent) -> Int {
+  comparison.pairings.sum(each => {
     model.worth(
       removed[each.removed.start..each.removed.end],
       added[each.added.start..each.added.end],
       threshold,
     )
   })
+}
 
-  expect total == model.best_worth(removed, added, threshold)
+// Checks what holds of any block with `across_breaks`, and returns its comparison.
+fn check_across_breaks(
+  removed: [Str],
+  added: [Str],
+  threshold: Percent,
+  reach: Reach,
+) -> Comparison {
+  comparison = highlights.compare(removed, added, threshold, reach, across_breaks: true)
+  check_rules(comparison, removed, added, threshold)
+  for each in comparison.pairings {
+    if each.kind is :reworked {
+      expect model.is_rework(
+        removed[each.removed.start..each.removed.end],
+        added[each.added.start..each.added.end],
+      )
+    }
+  }
+
+  without = highlights.compare(removed, added, threshold, reach)
+  if comparison != without {
+    expect worth_shown(comparison) > worth_shown(without)
+    expect comparison.pairings.any(each => each.kind is :reworked)
+  }
+
+  comparison
+}
+
+fn worth_shown(comparison: Comparison) -> Int {
+  comparison.pairings.sum(each => {
+    kept = comparison.removed[each.removed.start..each.removed.end].sum(visible_plain_count)
+    kept * each.similarity + if each.kind is :unchanged { 2 } else { 1 }
+  })
+}
+
+fn check_best_across_breaks(removed: [Str], added: [Str], threshold: Percent) {
+  comparison = check_across_breaks(removed, added, threshold, highlights.default_reach)
+  expect worth_of(comparison, removed, added, threshold)
+    == model.best_worth(removed, added, threshold, true)
+}
+
+test "across breaks, an edited block's pairings are the best there are" (
+  seed: u64,
+  threshold: Percent,
+) {
+  set_time_limit(120s)
+  (before, after) = edited_texts(seed, 20)
+  check_best_across_breaks(before.lines(), after.lines(), threshold)
+}
+
+test "across breaks, the best of several runs that compete for a line is chosen" (
+  seed: u64,
+  threshold: Percent,
+) {
+  set_time_limit(120s)
+  var rng = random.new(seed)
+  check_best_across_breaks(repetitive_lines(edit rng), repetitive_lines(edit rng), threshold)
+}
+
+test "across breaks, the rules hold however short the reach is" (
+  seed: u64,
+  threshold: Percent,
+  reach: ShortReach,
+) {
+  set_time_limit(120s)
+  (before, after) = edited_texts(seed, 60)
+  _ = check_across_breaks(before.lines(), after.lines(), threshold, reach)
 }
 
 fn random_margin(edit rng: random.Rng) -> Text {
