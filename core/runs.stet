@@ -68,15 +68,22 @@ inline fn Grid.runs_at(
   if not @are_near(row, column) { return [] }
 
   old_starts = @before.line_starts[row..].first_items(most_lines + 1)
-  first = @after.line_starts[column]
-  new_ends = @after.line_starts[column..].first_items(most_lines + 1).map(start => start - first)
-  width = new_ends[new_ends.size - 1]
+  new_starts = @after.line_starts[column..].first_items(most_lines + 1)
+
+  // A long line is tried with many short ones, so only the words that are near those are read.
+  windows = @nearby.windows[..old_starts[old_starts.size - 1]]
+  first = max(new_starts[0], windows[old_starts[0]].start)
+  width = min(new_starts[new_starts.size - 1], windows[windows.size - 1].end) - first
+  top = windows.partition_point(window => window.end <= first)
+  bottom = windows.partition_point(window => window.start < first + width)
+
+  new_ends = new_starts.map(start => (start - first).clamp(0, width))
   var scores = List.filled_by(width + 1, j => if j < new_ends[1] { Score(0) } else { with_cut(0) })
   var found = List<Runs>()
   for removed_count in 1..old_starts.size {
-    for i in old_starts[removed_count - 1]..old_starts[removed_count] {
-      start = max(@nearby.windows[i].start, first)
-      end = min(@nearby.windows[i].end, first + width)
+    for i in max(old_starts[removed_count - 1], top)..min(old_starts[removed_count], bottom) {
+      start = max(windows[i].start, first)
+      end = min(windows[i].end, first + width)
       if start < end {
         add_word(edit scores[start - first..end - first + 1], at => kept_at(i, start + at))
       }

@@ -113,3 +113,22 @@ test "an earlier reworked pairing that gains nothing isn't made" {
   expect described(follow(before, after)) == ["edited 0..1 2..3 100%"]
   expect follow(before, after) == without_option(before, after)
 }
+
+fn ten_to_a_line(words: [Text]) -> Text { words.chunks(10).map(line => line.join(" ")).join("|") }
+
+test "a word that's put in front of a paragraph is all that's highlighted in it" {
+  words = List.filled_by(150, at => "w{at + 1}")
+  check(ten_to_a_line(words), ten_to_a_line(["NEW"] + words).replace("NEW ", "[NEW ]"), [
+    "reworked 0..15 0..16 99%",
+  ])
+}
+
+test "each of a thousand split calls is reworked with its own lines" {
+  set_time_limit(120s)
+  numbers = List.filled_by(1000, at => at + 1)
+  check(
+    numbers.map(n => "row_{n} = make(left_{n}, right_{n})").join("|"),
+    numbers.map(n => "row_{n} = make(|left_{n},|right_{n}[,]|)").join("|"),
+    numbers.map(n => "reworked {n - 1}..{n} {4 * n - 4}..{4 * n} 98%"),
+  )
+}
