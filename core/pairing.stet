@@ -154,7 +154,7 @@ pub fn pair(block: Block, threshold: Percent, reach: Reach, across_breaks: Bool)
   ordinary = choose(block, nearby_lines(block, reach), threshold, reach, [])
   if not across_breaks { return take ordinary.pairings }
 
-  nearby = nearby_lines(block, runs.widened(reach))
+  nearby = nearby_lines(block, rework.widened(reach))
   reworked = find_reworked(block, nearby, threshold, reach)
   if reworked.is_empty() { return take ordinary.pairings }
 

@@ -13,6 +13,9 @@ type PieceKind = visible | space | line_break
 // space would take on an accent that follows it, and a newline would join a carriage return.
 const break_text = "\t"
 
+// A run has many lines and more words, so it needs room however short the reach is.
+pub fn widened(reach: Reach) -> Reach { max(reach, 64) }
+
 // Returns how many visible characters of each run `mark_changes` leaves plain. It's none if the
 // runs could be cut in two, between lines, without parting any of those from its partner.
 pub fn kept_count(before: [ScannedLine], after: [ScannedLine], reach: Reach) -> Size? {
@@ -78,7 +81,7 @@ fn kept_pieces(before: [Piece], after: [Piece], reach: Reach) -> List<(Size, Siz
     panic("lines keep their characters when they're joined by tabs")
   }
 
-  edits.kept_characters(old_line, new_line, reach)
+  edits.kept_characters(old_line, new_line, widened(reach))
 }
 
 fn text_of(pieces: [Piece]) -> Text { pieces.map(piece => piece.text).join("") }

@@ -4,6 +4,7 @@
 
 import ./corridor { Corridor, Reach }
 import ./limits
+import ./rework
 import ./scan { ScannedLine }
 import ./sides { Side }
 
@@ -24,22 +25,19 @@ pub fn Search.new(removed: [ScannedLine], added: [ScannedLine], reach: Reach) ->
   from removed, added
 
   (before, after) = (Side(removed), Side(added))
-  nearby = Corridor(before.words.size, after.words.size, widened(reach), () => {
+  nearby = Corridor(before.words.size, after.words.size, rework.widened(reach), () => {
     corridor.equal_items(before.word_ids(), after.word_ids())
   })
 
   kept = List.filled_by(before.words.size, i => {
     window = nearby.windows[i]
     after.words[window.start..window.end].map(
-      word => sides.kept_between(before.words[i], word, reach)
+      word => sides.kept_between(before.words[i], word, rework.widened(reach))
     )
   })
 
   Search { grid: Grid { before, after, nearby }, kept }
 }
-
-// A run has many lines and more words, so a search for one needs room however short the reach is.
-pub fn widened(reach: Reach) -> Reach { max(reach, 64) }
 
 // Returns the runs that start at these two lines and belong together, with the fewest lines first.
 // At least one of each two has several lines.

@@ -132,3 +132,11 @@ test "each of a thousand split calls is reworked with its own lines" {
     numbers.map(n => "reworked {n - 1}..{n} {4 * n - 4}..{4 * n} 98%"),
   )
 }
+
+// A quick diff would keep the signs, which are more words, and lose the name.
+test "a short reach doesn't cost reworked lines what they have in common" {
+  (before, after) = ("- - - - receipts x", "receipts|x - - - -")
+  comparison =
+    highlights.compare([before], after.split('|').list(), reach: each(1, 64), across_breaks: true)
+  expect described(comparison) == ["reworked 0..1 0..2 69%"]
+}

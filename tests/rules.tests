@@ -262,10 +262,10 @@ fn check_across_breaks(
   check_rules(comparison, removed, added, threshold)
   for each in comparison.pairings {
     if each.kind is :reworked {
-      expect model.is_rework(
-        removed[each.removed.start..each.removed.end],
-        added[each.added.start..each.added.end],
-      )
+      before = removed[each.removed.start..each.removed.end]
+      after = added[each.added.start..each.added.end]
+      expect model.is_rework(before, after)
+      expect each.similarity == model.similarity(before.join(" "), after.join(" "))
     }
   }
 
