@@ -9,8 +9,10 @@ import ./edits
 import ./limits
 import ./reflow { Reflow }
 import ./rework
+import ./routes
 import ./runs
 import ./scan { Block, ScannedLine, characters_in }
+import ./sides { Side }
 
 pub type Percent = Int where 0 <= it <= 100
 
@@ -151,22 +153,23 @@ pub fn pair(block: Block, threshold: Percent, reach: Reach, across_breaks: Bool)
     }
   }
 
-  ordinary = choose(block, nearby_lines(block, reach), threshold, reach, [])
-  if not across_breaks { return take ordinary.pairings }
-
-  nearby = nearby_lines(block, rework.widened(reach))
-  reworked = find_reworked(block, nearby, threshold, reach)
-  if reworked.is_empty() { return take ordinary.pairings }
-
-  chosen = choose(block, nearby, threshold, reach, reworked)
-  has_reworked = chosen.pairings.any(each => each.kind is :reworked)
-  if has_reworked and chosen.worth > ordinary.worth { return take chosen.pairings }
-  take ordinary.pairings
-}
-
-fn nearby_lines(block: Block, reach: Reach) -> Corridor {
   Block { removed, added, .. } = block
-  Corridor(removed.size, added.size, reach, () => lines_sharing_words(removed, added))
+  nearby = Corridor(removed.size, added.size, reach, () => lines_sharing_words(removed, added))
+  var best = choose(block, nearby, threshold, reach, [])
+  if not across_breaks { return take best.pairings }
+
+  (before, after) = (Side(removed), Side(added))
+  for route in routes.routes_through(before, after, rework.widened(reach)) {
+    search = runs.Search(before, after, route.words, rework.widened(reach))
+    reworked = find_reworked(block, route.lines, search, threshold, reach)
+    if reworked.is_empty() { continue }
+
+    chosen = choose(block, route.lines, threshold, reach, reworked)
+    has_reworked = chosen.pairings.any(each => each.kind is :reworked)
+    if has_reworked and chosen.worth > best.worth { best = chosen }
+  }
+
+  take best.pairings
 }
 
 data Chosen { pairings: List<Pairing>, worth: Int }

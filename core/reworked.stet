@@ -7,10 +7,10 @@ part of pairing
 fn find_reworked(
   block: Block,
   nearby: Corridor,
+  search: runs.Search,
   threshold: Percent,
   reach: Reach,
 ) -> List<Candidate> {
-  search = runs.Search(block.removed, block.added, reach)
   steps = align.best_steps(nearby, :any_size, (row, column) => {
     others = expected_offers(search, block, row, column, threshold)
     Choices { ..choices_at(block, row, column, threshold, reach), others }

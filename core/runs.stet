@@ -4,8 +4,6 @@
 
 import ./corridor { Corridor, Reach }
 import ./limits
-import ./rework
-import ./scan { ScannedLine }
 import ./sides { Side }
 
 // The most lines that one run may have.
@@ -16,35 +14,25 @@ pub data Runs { removed_count: Size, added_count: Size, kept: Size }
   where 1 <= removed_count <= most_lines, 1 <= added_count <= most_lines
 
 // A block's old words as rows and its new words as columns, with the pairs that may be matched.
-type Grid { before: Side, after: Side, nearby: Corridor }
-
 // Many runs have the same two words in them, so what each pair keeps is worked out only once.
-pub type Search { grid: Grid, kept: List<List<u32>> }
+pub type Search {
+  before: read Side,
+  after: read Side,
+  nearby: read Corridor,
+  kept: List<List<u32>>,
+}
 
-pub fn Search.new(removed: [ScannedLine], added: [ScannedLine], reach: Reach) -> Search {
-  from removed, added
-
-  (before, after) = (Side(removed), Side(added))
-  nearby = Corridor(before.words.size, after.words.size, rework.widened(reach), () => {
-    corridor.equal_items(before.word_ids(), after.word_ids())
-  })
+pub fn Search.new(before: Side, after: Side, nearby: Corridor, reach: Reach) -> Search {
+  from before, after, nearby
 
   kept = List.filled_by(before.words.size, i => {
     window = nearby.windows[i]
     after.words[window.start..window.end].map(
-      word => sides.kept_between(before.words[i], word, rework.widened(reach))
+      word => sides.kept_between(before.words[i], word, reach)
     )
   })
 
-  Search { grid: Grid { before, after, nearby }, kept }
-}
-
-// Returns the runs that start at these two lines and belong together, with the fewest lines first.
-// At least one of each two has several lines.
-pub fn Search.runs_at(self, row: Size, column: Size) -> List<Runs> {
-  var found = @grid.runs_at(row, column, (i, j) => @kept[i][j - @grid.nearby.windows[i].start])
-  found.sort_by(runs => runs.removed_count + runs.added_count)
-  found
+  Search { before, after, nearby, kept }
 }
 
 // The best way to match the words up to some point in two runs. It's twice the characters that are
@@ -55,14 +43,12 @@ type Score = u64
 fn with_cut(score: Score) -> Score { score | 1 }
 fn has_cut(score: Score) -> Bool { score == with_cut(score) }
 
-// Matches one old word after another with the new lines. `scores[j]` is for the old words so far
+// Returns the runs that start at these two lines and belong together, with the fewest lines first.
+// At least one of each two has several lines.
+//
+// It matches one old word after another with the new lines. `scores[j]` is for the old words so far
 // and the first `j` new ones, so one pass answers for runs of every length.
-inline fn Grid.runs_at(
-  self,
-  row: Size,
-  column: Size,
-  kept_at: pure fn(Size, Size) -> u32,
-) -> List<Runs> {
+pub fn Search.runs_at(self, row: Size, column: Size) -> List<Runs> {
   if not @are_near(row, column) { return [] }
 
   old_starts = @before.line_starts[row..].first_items(most_lines + 1)
@@ -83,7 +69,8 @@ inline fn Grid.runs_at(
       start = max(windows[i].start, first)
       end = min(windows[i].end, first + width)
       if start < end {
-        add_word(edit scores[start - first..end - first + 1], at => kept_at(i, start + at))
+        kept = @kept[i][start - windows[i].start..end - windows[i].start]
+        add_word(edit scores[start - first..end - first + 1], kept)
       }
     }
 
@@ -103,14 +90,15 @@ inline fn Grid.runs_at(
     if scores.all(has_cut) { break }
   }
 
+  found.sort_by(runs => runs.removed_count + runs.added_count)
   found
 }
 
-// Brings the scores up to date with one more old word, which keeps `kept_with(j)` of new word `j`.
-inline fn add_word(edit scores: [Score], kept_with: pure fn(Size) -> u32) {
+// Brings the scores up to date with one more old word, which keeps `kept[j]` of new word `j`.
+fn add_word(edit scores: [Score], kept: [u32]) {
   var without_word = scores[0], best = scores[0]
   for j in 1..scores.size {
-    matched = without_word.checked_add(2 * Score(kept_with(j - 1))) else limits.too_large()
+    matched = without_word.checked_add(2 * Score(kept[j - 1])) else limits.too_large()
     without_word = max(without_word, scores[j])
     best = max(best, max(without_word, matched))
     scores[j] = best
@@ -118,7 +106,7 @@ inline fn add_word(edit scores: [Score], kept_with: pure fn(Size) -> u32) {
 }
 
 // Runs can only start at two lines if a word of one may be matched with a word of the other.
-fn Grid.are_near(self, row: Size, column: Size) -> Bool {
+fn Search.are_near(self, row: Size, column: Size) -> Bool {
   (top, bottom) = (@before.line_starts[row], @before.line_starts[row + 1])
   (left, right) = (@after.line_starts[column], @after.line_starts[column + 1])
   top < bottom

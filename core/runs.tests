@@ -1,9 +1,13 @@
+import ./scan
+
 // Describes the runs that start at the first lines, as in "1 with 2 keep 5". A | stands for a
 // break.
 fn runs_of(before: Str, after: Str) -> List<Text> {
   (removed, added) = (before.split('|').list(), after.split('|').list())
   block = scan.Block(removed, added)
-  found = Search(block.removed, block.added, 64).runs_at(0, 0)
+  (old_side, new_side) = (Side(block.removed), Side(block.added))
+  all_pairs = Corridor(old_side.words.size, new_side.words.size, 64, () => [])
+  found = Search(old_side, new_side, all_pairs, 64).runs_at(0, 0)
   found.map(runs => "{runs.removed_count} with {runs.added_count} keep {runs.kept}")
 }
 

@@ -6,25 +6,28 @@ import ./limits
 import ./scan { Id, ScannedLine }
 
 // Word number `at` of a line.
-pub data PlacedWord { line: read ScannedLine, at: Size } where at < line.words.size
+pub data PlacedWord { line: read ScannedLine, line_number: Size, at: Size }
+  where at < line.words.size
 
 pub type Side {
   pub readonly words: List<PlacedWord>,
+  pub readonly word_ids: List<Id>,
   // How many words come before each line, and then how many there are.
   pub readonly line_starts: List<Size>,
 }
 
 pub fn Side.new(lines: [ScannedLine]) -> Side {
   var words = List<PlacedWord>(), line_starts: List<Size> = [0]
-  for line in lines {
-    for at in 0..line.words.size { words.push(PlacedWord { line, at }) }
+  for line_number, line in lines {
+    for at in 0..line.words.size { words.push(PlacedWord { line, line_number, at }) }
     line_starts.push(words.size)
   }
 
-  Side { words, line_starts }
+  word_ids = words.map(word => word.line.word_ids[word.at])
+  Side { words, word_ids, line_starts }
 }
 
-pub fn Side.word_ids(self) -> List<Id> { @words.map(word => word.line.word_ids[word.at]) }
+pub fn Side.line_count(self) -> Int { @line_starts.size - 1 }
 
 // Returns how many characters are kept if one word became the other.
 pub inline fn kept_between(before: PlacedWord, after: PlacedWord, reach: Reach) -> u32 {

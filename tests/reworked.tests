@@ -140,3 +140,33 @@ test "a short reach doesn't cost reworked lines what they have in common" {
     highlights.compare([before], after.split('|').list(), reach: each(1, 64), across_breaks: true)
   expect described(comparison) == ["reworked 0..1 0..2 69%"]
 }
+
+// Two lists of these have only their signs in common, and no two lines are alike enough to pair.
+fn unrelated_calls(count: Size, name: Str) -> Text {
+  List.filled_by(count, at => "{name}_{at} = {name}({name}, {name})").join("|")
+}
+
+test "a reworked call is found among unrelated lines, however far it is from their diff" {
+  set_time_limit(120s)
+  count = each(10, 60, 150, 400)
+  (gone, fresh) = (unrelated_calls(count, "previous"), unrelated_calls(count, "waylaying"))
+  (whole, pieces) = each(
+    ("send(customer, receipt, total)", "send(|customer,|receipt,|total[,]|)"),
+    ("send(customer receipt total)", "send(|customer[,]|receipt[,]|total[,]|)"),
+  )
+
+  percent = if whole.contains(",") { 98 } else { 94 }
+  (low, high) = ("{count}..{count + 1}", "{count}..{count + 5}")
+  check("{gone}|{whole}", "{pieces}|{fresh}", ["reworked {low} 0..5 {percent}%"])
+  check("{whole}|{gone}", "{fresh}|{pieces}", ["reworked 0..1 {high} {percent}%"])
+  check("{pieces}|{fresh}", "{gone}|{whole}", ["reworked 0..5 {low} {percent}%"])
+}
+
+test "repeated calls are each reworked, after many new lines" {
+  set_time_limit(120s)
+  check(
+    List.filled(200, "row = make(left, right)").join("|"),
+    "{unrelated_calls(300, "waylaying")}|{List.filled(200, "row = make(|left,|right[,]|)").join("|")}",
+    List.filled_by(200, n => "reworked {n}..{n + 1} {300 + 4 * n}..{304 + 4 * n} 97%"),
+  )
+}

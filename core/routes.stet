@@ -1,0 +1,86 @@
+// Chooses where in a block to look for reworked lines. A large one has too many pairs of words to
+// try them all, so a search keeps near a quick diff.
+
+import ./corridor { Corridor, Reach }
+import ./scan { Id }
+import ./sides { Side }
+
+// Every pair of words is tried if neither side has more than this, which takes well under a second.
+const few_words = 1000
+
+// The pairs of lines, and of words, that one search looks at.
+pub data Route { lines: Corridor, words: Corridor }
+
+// A diff of all the words can be drawn away from a few reworked lines by the brackets and commas of
+// many unrelated ones. So there's a second route if a diff without those lines goes another way.
+pub fn routes_through(before: Side, after: Side, reach: Reach) -> List<Route> {
+  first = route_along(corridor.equal_items(before.word_ids, after.word_ids), before, after, reach)
+  anchors = familiar_anchors(before, after)
+  is_covered = anchors.all(((i, j)) => {
+    is_in(first.words, i, j)
+      and is_in(first.lines, before.words[i].line_number, after.words[j].line_number)
+  })
+
+  if is_covered { [first] } else { [first, route_along(anchors, before, after, reach)] }
+}
+
+fn is_in(nearby: Corridor, row: Size, column: Size) -> Bool {
+  nearby.windows[row].start <= column < nearby.windows[row].end
+}
+
+// The anchors are positions of words that probably match.
+fn route_along(anchors: [(Size, Size)], before: Side, after: Side, reach: Reach) -> Route {
+  (rows, columns) = (before.words.size, after.words.size)
+  word_reach = if max(rows, columns) <= few_words { few_words } else { reach }
+  Route {
+    lines: Corridor(before.line_count(), after.line_count(), reach, () => {
+      anchors.map(((i, j)) => (before.words[i].line_number, after.words[j].line_number))
+    }),
+    words: Corridor(rows, columns, word_reach, () => copy anchors),
+  }
+}
+
+// Runs a quick diff on just the lines that look familiar from the other side.
+fn familiar_anchors(before: Side, after: Side) -> List<(Size, Size)> {
+  old_words = familiar_words(before, after)
+  new_words = familiar_words(after, before)
+  shared = corridor.equal_items(
+    old_words.map(at => before.word_ids[at]),
+    new_words.map(at => after.word_ids[at]),
+  )
+  shared.map(((i, j)) => (old_words[i], new_words[j]))
+}
+
+// Returns the positions of the words in each line that's mostly made of familiar ones.
+fn familiar_words(side: Side, other_side: Side) -> List<Size> {
+  is_familiar = have_same_neighbor(side.word_ids, other_side.word_ids)
+  var sizes = List.filled(side.line_count(), 0)
+  for at, word in side.words {
+    if is_familiar[at] { sizes[word.line_number] += word.line.words[word.at].size() }
+  }
+
+  var positions = List<Size>()
+  for at, word in side.words {
+    if 2 * sizes[word.line_number] > word.line.visible_count { positions.push(at) }
+  }
+
+  positions
+}
+
+// Says of each word whether it's near one that it's also near in `others`. Two words are near if
+// there's at most one between them, such as a new comma.
+fn have_same_neighbor(ids: [Id], others: [Id]) -> List<Bool> {
+  var neighbors = Set<(Id, Id)>()
+  for j in 0..others.size {
+    for i in max(0, j - 2)..j { neighbors.add((others[i], others[j])) }
+  }
+
+  var found = List.filled(ids.size, false)
+  for j in 0..ids.size {
+    for i in max(0, j - 2)..j {
+      if neighbors.has((ids[i], ids[j])) { (found[i], found[j]) = (true, true) }
+    }
+  }
+
+  found
+}
