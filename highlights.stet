@@ -12,7 +12,9 @@ must terminate
 
 part promises, proofs/highlights
 
-import ./core/characters { Character, characters_of, percent_of, unmarked, visible_count_of }
+import ./core/characters {
+  Character, characters_of, percent_of, unmarked, visible_count_of, visible_in,
+}
 import ./core/corridor
 import ./core/edits
 import ./core/pairing
@@ -59,6 +61,7 @@ pub fn compare(
   claim are_cut_well(result.removed, removed), are_cut_well(result.added, added)
   claim result.is_in_order()
   claim every each in result.pairings { each.similarity >= threshold }
+  claim across_breaks or every each in result.pairings { each.kind is not :reworked }
 
   // A pairing's kind says what happened to its lines.
   claim every each in result.pairings { is_named_truly(each, removed, added) }
@@ -159,7 +162,15 @@ fn marks_of(
     :split | :joined | :rewrapped => {
       (reflow.mark_margins(before, after), reflow.mark_margins(after, before))
     }
-    :reworked => rework.mark_changes(before, after, reach)
+    :reworked => {
+      marked = rework.compare(before, after, reach) else never
+      proof {
+        leaves_plain(marked.before, block.removed, each.removed)
+        leaves_plain(marked.after, block.added, each.added)
+      }
+
+      (marked.before, marked.after)
+    }
   }
 }
 

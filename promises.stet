@@ -62,6 +62,8 @@ spec fn is_true_of(each: Pairing, before: [Seen], after: [Seen]) -> Bool {
     }
   }
 
+  if each.kind is :reworked { return is_true_of_runs(each.similarity, before, after) }
+
   // What's left plain is the same in both, and the similarity is its share of what's visible.
   [old_line] = before else return false
   [new_line] = after else return false
@@ -70,6 +72,24 @@ spec fn is_true_of(each: Pairing, before: [Seen], after: [Seen]) -> Bool {
   visible = visible_count_of(old_line.all) + visible_count_of(new_line.all)
   old_line.plain == new_line.plain and each.similarity == percent_of(plain, visible)
 }
+
+// What's left plain is the same in both runs, apart from spaces at a break, and no cut between
+// lines leaves all of it with its partner. The similarity is its share of what's visible.
+spec fn is_true_of_runs(percent: Int, before: [Seen], after: [Seen]) -> Bool {
+  opaque
+  (old_plain, new_plain) = (plain_of(before), plain_of(after))
+  plain = visible_in(old_plain) + visible_in(new_plain)
+  visible = visible_in(all_of(before)) + visible_in(all_of(after))
+  characters.are_same_but_for_breaks(
+    characters.as_one_line(old_plain),
+    characters.as_one_line(new_plain),
+  )
+    and characters.cannot_be_cut(old_plain, new_plain)
+    and percent == percent_of(plain, visible)
+}
+
+spec fn plain_of(lines: [Seen]) -> [List<Character>] { lines.map(line => line.plain) }
+spec fn all_of(lines: [Seen]) -> [List<Character>] { lines.map(line => line.all) }
 
 spec fn is_plain(line: Line) -> Bool {
   every span in line.spans { not span.is_highlighted }

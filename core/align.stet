@@ -68,6 +68,7 @@ pub spec fn are_single(offers: Offers) -> Bool {
   every row in offers {
     every choices in row {
       choices.longer is none
+        and choices.others.is_empty()
         and if choices.single is some(made) { made.rows == 1 and made.columns == 1 }
     }
   }
@@ -77,7 +78,7 @@ pub spec fn are_single(offers: Offers) -> Bool {
 pub spec fn best_from(windows: [Window], offers: Offers, row: Int, column: Int) -> Int {
   opaque
 
-  decreases (max(0, windows.size - row), max(0, (windows.get(row)?.end else 0) - column))
+  decreases (max(0, windows.size - row), max(0, (windows.get(row)?.end else 0) - column), 0)
   claim result >= 0
 
   window = windows.get(row) else return 0
@@ -96,7 +97,26 @@ pub spec fn best_from(windows: [Window], offers: Offers, row: Int, column: Int) 
     none => 0
   }
 
-  max(skipping, max(with_single, with_longer))
+  with_other = best_taking(windows, offers, row, first, choices.others)
+  max(max(skipping, with_other), max(with_single, with_longer))
+}
+
+// The most that can be gained by taking one of `others` at this cell.
+spec fn best_taking(
+  windows: [Window],
+  offers: Offers,
+  row: Int,
+  column: Int,
+  others: [Offer],
+) -> Int {
+  decreases (max(0, windows.size - row), 0, others.size)
+
+  if row >= windows.size { return 0 }
+  last = others.last() else return 0
+  max(
+    best_taking(windows, offers, row, column, others[..others.size - 1]),
+    last.gain + best_from(windows, offers, row + last.rows, column + last.columns),
+  )
 }
 
 // The step takes an offer that was made in the corridor.
@@ -156,6 +176,7 @@ pub inline fn best_steps(
         choices = ask(choices_at, corridor, row, column)
         prove choices_in(offers, row, column) == choices
         offer = best.taken_by(move, choices, row, column) else never
+        proof takes_best(best, offers, row, column, offer)
         steps.push(Step { row, column, offer })
         row += offer.rows
         column += offer.columns
@@ -198,7 +219,8 @@ inline fn fill_table(
   })
 
   proved require offer_size is :any_size or are_single(offers)
-  claim result.windows == corridor.windows, result.has_rows_from(offers, 0)
+  claim result.windows == corridor.windows, result.offer_size == offer_size
+  claim result.has_rows_from(offers, 0)
 
   var best = Table(corridor, offer_size)
   for row, window in reverse corridor.windows {
@@ -323,8 +345,16 @@ inline fn Table.taken_by(self, move: Move, choices: Choices, row: Size, column: 
 
 // Returns the first of the offers at this cell that lead to the highest total.
 inline fn Table.best_of(self, offers: [Offer], row: Size, column: Size) -> Offer? {
+  claim (result is none) == offers.is_empty()
+  claim if result is some(found) { @is_best_of(found, offers, row, column) }
+
   var best = try offers.first()
-  for offer in offers {
+  for done, offer in offers {
+    invariant offers.has(best)
+    invariant every earlier in offers[..done] {
+      @total_after(earlier, row, column) <= @total_after(best, row, column)
+    }
+
     if @total_with(offer, row, column) > @total_with(best, row, column) { best = offer }
   }
 

@@ -166,3 +166,57 @@ pub spec fn spaces_before(line: [Character], end: Int) -> List<Character>? {
   earlier = spaces_before(line, end - 1) else return none
   earlier + [last]
 }
+
+pub spec fn visible_in(lines: [List<Character>]) -> Int {
+  lines.sum(line => visible_count_of(line))
+}
+
+// Stands for a break where several lines are read as one. No real character is empty.
+pub spec fn line_break() -> Character {
+  Character { bytes: [], is_visible: false, is_word_part: false }
+}
+
+pub spec fn as_one_line(lines: [List<Character>]) -> [Character] {
+  decreases lines.size
+
+  last = lines.last() else return []
+  if lines.size == 1 { last } else { as_one_line(lines[..lines.size - 1]) + [line_break()] + last }
+}
+
+// A text's visible characters, and the spaces after the last. Spaces are none where they have a
+// break among them.
+pub spec data Reading { visible: List<Spaced>, ending: List<Character>? }
+
+pub spec fn reading_of(text: [Character]) -> Reading {
+  decreases text.size
+  claim result.visible.size == visible_count_of(text)
+
+  last = text.last() else return Reading { visible: [], ending: some([]) }
+  earlier = reading_of(text[..text.size - 1])
+  if last.is_visible {
+    spaced = Spaced { character: last, spaces: earlier.ending }
+    Reading { visible: earlier.visible + [spaced], ending: some([]) }
+  } else if last != line_break() and earlier.ending is some(spaces) {
+    Reading { visible: earlier.visible, ending: spaces + [last] }
+  } else {
+    Reading { visible: earlier.visible, ending: none }
+  }
+}
+
+// The two texts are the same, margins included, apart from spaces where either has a line break.
+pub spec fn are_same_but_for_breaks(before: [Character], after: [Character]) -> Bool {
+  opaque
+  (first, second) = (reading_of(before), reading_of(after))
+  agree(first.visible, second.visible)
+    and (first.ending is none or second.ending is none or first.ending == second.ending)
+}
+
+// Wherever two runs with the same visible characters are cut in two, between lines, one of those
+// would be above the cut on one side and below it on the other.
+pub spec fn cannot_be_cut(before: [List<Character>], after: [List<Character>]) -> Bool {
+  every i in 0..=before.size {
+    every j in 0..=after.size {
+      if 0 < i + j < before.size + after.size { visible_in(before[..i]) != visible_in(after[..j]) }
+    }
+  }
+}

@@ -25,6 +25,10 @@ pub spec fn Corridor.has(self, row: Int, column: Int) -> Bool {
   0 <= row < @windows.size and @windows[row].start <= column < @windows[row].end
 }
 
+pub spec fn Corridor.is_full(self) -> Bool {
+  every window in @windows { window.start == 0 and window.end == @columns }
+}
+
 // The anchors are inside the table, and none is above or to the left of an earlier one.
 pub spec fn are_anchors(anchors: [(Size, Size)], rows: Int, columns: Int) -> Bool {
   (every anchor in anchors { anchor.0 < rows and anchor.1 < columns })
@@ -44,9 +48,7 @@ pub fn Corridor.new(
   proved require rows <= Size.max_items(), columns <= Size.max_items()
   proved require if find_anchors() returns anchors { are_anchors(anchors, rows, columns) }
   claim result.windows.size == rows, result.columns == columns
-  claim if rows <= reach or columns <= reach {
-    every window in result.windows { window.start == 0 and window.end == columns }
-  }
+  claim if rows <= reach or columns <= reach { result.is_full() }
 
   if rows <= reach or columns <= reach {
     return Corridor { windows: List.filled(rows, Window { start: 0, end: columns }), columns }

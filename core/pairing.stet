@@ -3,7 +3,7 @@
 part reworked, proofs/pairing
 
 import ./align { Choices, Offer }
-import ./characters { only_breaks_differ, percent_of }
+import ./characters { only_breaks_differ, percent_of, visible_in }
 import ./corridor { Corridor, Reach }
 import ./edits
 import ./limits
@@ -83,8 +83,9 @@ pub spec fn describes(pairing: Pairing, block: Block, reach: Reach) -> Bool {
       pairing.similarity == 100 and only_breaks_differ(characters_in(before), characters_in(after))
     }
     :reworked => {
-      rework.kept_count(before, after, reach) is some(kept)
-        and pairing.similarity == percent_of(2 * kept, visible_in(before) + visible_in(after))
+      visible = visible_in(characters_in(before)) + visible_in(characters_in(after))
+      rework.compare(before, after, reach) is some(found)
+        and pairing.similarity == percent_of(2 * found.kept, visible)
     }
   }
 }
@@ -130,12 +131,22 @@ pub spec fn misses_no_pair(
   }
 }
 
+// No line is left apart from its copy when there's room to pair them.
+pub spec fn misses_no_copy(pairings: [Pairing], block: Block) -> Bool {
+  every row, before in block.removed {
+    every column, after in block.added {
+      before.text != after.text or not has_room_for(pairings, row, column)
+    }
+  }
+}
+
 // A pairing that could be chosen, and how many visible characters it would keep on each side.
 data Candidate { pairing: Pairing, kept: Size }
 
 // Returns the pairings, in order, that are worth the most in total.
 pub fn pair(block: Block, threshold: Percent, reach: Reach, across_breaks: Bool) -> List<Pairing> {
   claim never_cross(result)
+  claim across_breaks or every pairing in result { pairing.kind is not :reworked }
   claim every pairing in result {
     pairing.similarity >= threshold and describes(pairing, block, reach)
   }
@@ -145,13 +156,7 @@ pub fn pair(block: Block, threshold: Percent, reach: Reach, across_breaks: Bool)
     misses_no_pair(result, block, threshold, reach)
   }
 
-  claim if min(block.removed.size, block.added.size) <= reach {
-    every row, before in block.removed {
-      every column, after in block.added {
-        before.text != after.text or not has_room_for(result, row, column)
-      }
-    }
-  }
+  claim if min(block.removed.size, block.added.size) <= reach { misses_no_copy(result, block) }
 
   Block { removed, added, .. } = block
   nearby = Corridor(removed.size, added.size, reach, () => lines_sharing_words(removed, added))
@@ -160,6 +165,16 @@ pub fn pair(block: Block, threshold: Percent, reach: Reach, across_breaks: Bool)
 
   (before, after) = (Side(removed), Side(added))
   for route in routes.routes_through(before, after, rework.widened(reach)) {
+    invariant never_cross(best.pairings)
+    invariant every pairing in best.pairings {
+      pairing.similarity >= threshold and describes(pairing, block, reach)
+    }
+
+    invariant if min(removed.size, added.size) <= reach {
+      misses_no_pair(best.pairings, block, threshold, reach)
+        and misses_no_copy(best.pairings, block)
+    }
+
     search = runs.Search(before, after, route.words, rework.widened(reach))
     reworked = find_reworked(block, route.lines, search, threshold, reach)
     if reworked.is_empty() { continue }
@@ -182,7 +197,14 @@ fn choose(
   reach: Reach,
   reworked: [Candidate],
 ) -> Chosen {
+  require nearby.windows.size == block.removed.size, nearby.columns == block.added.size
+  proved require if min(block.removed.size, block.added.size) <= reach { nearby.is_full() }
+  proved require are_reworked(reworked, block, threshold, reach)
   claim never_cross(result.pairings)
+  claim if reworked.is_empty() {
+    every pairing in result.pairings { pairing.kind is not :reworked }
+  }
+
   claim every pairing in result.pairings {
     pairing.similarity >= threshold and describes(pairing, block, reach)
   }
@@ -193,21 +215,23 @@ fn choose(
   }
 
   claim if min(block.removed.size, block.added.size) <= reach {
-    every row, before in block.removed {
-      every column, after in block.added {
-        before.text != after.text or not has_room_for(result.pairings, row, column)
-      }
-    }
+    misses_no_copy(result.pairings, block)
   }
 
   Block { removed, added, .. } = block
   steps = align.best_steps(nearby, :any_size, (row, column) => {
-    with_listed(choices_at(block, row, column, threshold, reach), reworked, row, column)
+    Choices {
+      ..choices_at(block, row, column, threshold, reach),
+      others: listed_offers(reworked, row, column),
+    }
   })
 
   spec offers = range_list(0, nearby.windows.size).map(row => {
     range_list(0, nearby.columns).map(column => {
-      with_listed(choices_at(block, row, column, threshold, reach), reworked, row, column)
+      Choices {
+        ..choices_at(block, row, column, threshold, reach),
+        others: listed_offers(reworked, row, column),
+      }
     })
   })
 
@@ -264,14 +288,13 @@ fn pairings_at(
   reach: Reach,
   reworked: [Candidate],
 ) -> List<Pairing> {
-  proved require every step in steps {
-    step.row < block.removed.size
-      and step.column < block.added.size
-      and candidate_of(step, block, threshold, reach, reworked) is some(found)
-      and covers_step(found.pairing, step)
+  proved require are_reworked(reworked, block, threshold, reach)
+  proved require every step in steps { has_candidate(step, block, threshold, reach, reworked) }
+  claim result.size == steps.size, every at, pairing in result { covers_step(pairing, steps[at]) }
+  claim if reworked.is_empty() {
+    every pairing in result { pairing.kind is not :reworked }
   }
 
-  claim result.size == steps.size, every at, pairing in result { covers_step(pairing, steps[at]) }
   claim every pairing in result {
     pairing.similarity >= threshold and describes(pairing, block, reach)
   }
@@ -302,7 +325,7 @@ fn share_kept(kept: Int, old_visible: Size, new_visible: Size) -> Percent {
   claim result == percent_of(2 * kept, old_visible + new_visible)
 
   visible = old_visible + new_visible
-  if visible == 0 { 100 } else { 100 * (2 * kept) / visible }
+  if visible == 0 { 100 } else { Int(200 * u64(kept) / u64(visible)) }
 }
 
 // Runs a quick diff on all the words of the block, and returns the lines of each one that it keeps.
@@ -350,6 +373,11 @@ fn candidate_of(
   reworked: [Candidate],
 ) -> Candidate? {
   require step.row < block.removed.size, step.column < block.added.size
+  claim if are_reworked(reworked, block, threshold, reach) and result is some(found) {
+    found.pairing.similarity >= threshold and describes(found.pairing, block, reach)
+  }
+
+  claim if reworked.is_empty() and result is some(found) { found.pairing.kind is not :reworked }
 
   if step.offer.rows == 1 and step.offer.columns == 1 {
     single_at(block, step.row, step.column, threshold, reach)
@@ -433,11 +461,14 @@ fn reflow_at(block: Block, row: Size, column: Size) -> Candidate? {
   Candidate { pairing, kept: total_visible(removed[row..pairing.removed.end]) }
 }
 
-spec fn visible_in(lines: [ScannedLine]) -> Int { lines.sum(line => line.visible_count) }
-
 fn total_visible(lines: [ScannedLine]) -> Size {
+  claim result == visible_in(characters_in(lines))
+
   var total: Size = 0
-  for line in lines {
+  for done, line in lines {
+    invariant total == visible_in(characters_in(lines)[..done])
+
+    proof scan.counts_visible(line)
     total = Size.of(total + line.visible_count) else limits.too_large()
   }
 

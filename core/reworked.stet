@@ -11,10 +11,16 @@ fn find_reworked(
   threshold: Percent,
   reach: Reach,
 ) -> List<Candidate> {
+  require nearby.windows.size == block.removed.size, nearby.columns == block.added.size
+  require search.is_of(block.removed.size, block.added.size)
+  claim are_reworked(result, block, threshold, reach)
+
   steps = align.best_steps(nearby, :any_size, (row, column) => {
-    others = expected_offers(search, block, row, column, threshold)
+    others = expected_offers(search, block, row, column, threshold) else []
     Choices { ..choices_at(block, row, column, threshold, reach), others }
   })
+
+  prove every step in steps { fits_in(block, step.row, step.column, step.offer) }
 
   var found = List<Candidate>()
   for step in steps {
@@ -24,24 +30,42 @@ fn find_reworked(
   found
 }
 
+// Returns none if no runs that start at these two lines belong together.
 fn expected_offers(
   search: runs.Search,
   block: Block,
   row: Size,
   column: Size,
   threshold: Percent,
-) -> List<Offer> {
-  search.runs_at(row, column).filter_map(found => {
+) -> List<Offer>? {
+  require row < block.removed.size, column < block.added.size
+  require search.is_of(block.removed.size, block.added.size)
+  claim if result is some(offers) {
+    every offer in offers { fits_in(block, row, column, offer) }
+  }
+
+  all = search.runs_at(row, column)
+  if all.is_empty() { return none }
+
+  var offers = List<Offer>()
+  for found in all {
     removed = LineRange { start: row, end: row + found.removed_count }
     added = LineRange { start: column, end: column + found.added_count }
-    reworked_keeping(found.kept, removed, added, block, threshold).map(each => each.offer())
-  })
+    if reworked_keeping(found.kept, removed, added, block, threshold) is some(candidate) {
+      offers.push(candidate.offer())
+    }
+  }
+
+  offers
 }
 
 // Pairs a step's lines as reworked, by the marks that they'd really get, unless they're of another
 // kind.
 fn reworked_at(step: align.Step, block: Block, threshold: Percent, reach: Reach) -> Candidate? {
-  if step.offer.rows == 1 and step.offer.columns == 1 { return none }
+  proved require fits_in(block, step.row, step.column, step.offer)
+  claim if result is some(found) { is_reworked(found.pairing, block, threshold, reach) }
+
+  if not (2 <= max(step.offer.rows, step.offer.columns) <= runs.most_lines) { return none }
 
   removed = LineRange { start: step.row, end: step.row + step.offer.rows }
   added = LineRange { start: step.column, end: step.column + step.offer.columns }
@@ -51,7 +75,8 @@ fn reworked_at(step: align.Step, block: Block, threshold: Percent, reach: Reach)
 
   before = block.removed[removed.start..removed.end]
   after = block.added[added.start..added.end]
-  reworked_keeping(try rework.kept_count(before, after, reach), removed, added, block, threshold)
+  marked = try rework.compare(before, after, reach)
+  reworked_keeping(marked.kept, removed, added, block, threshold)
 }
 
 // Pairs two runs that each keep `kept` visible characters, if that makes them alike enough.
@@ -62,21 +87,39 @@ fn reworked_keeping(
   block: Block,
   threshold: Percent,
 ) -> Candidate? {
+  proved require removed.end <= block.removed.size, added.end <= block.added.size
+  claim if result is some(found) {
+    visible = visible_in(characters_in(block.removed[removed.start..removed.end]))
+      + visible_in(characters_in(block.added[added.start..added.end]))
+    found.pairing.kind is :reworked
+      and (found.pairing.removed, found.pairing.added) == (removed, added)
+      and threshold <= found.pairing.similarity == percent_of(2 * kept, visible)
+  }
+
   old_visible = total_visible(block.removed[removed.start..removed.end])
   new_visible = total_visible(block.added[added.start..added.end])
+  if kept > min(old_visible, new_visible) { panic("a run keeps no more characters than it has") }
+
   percent = share_kept(kept, old_visible, new_visible)
   if percent < threshold { return none }
 
   Candidate { pairing: Pairing { kind: :reworked, removed, added, similarity: percent }, kept }
 }
 
-// Adds the offer of the reworked candidate that starts at these two lines, if there is one.
-fn with_listed(take choices: Choices, reworked: [Candidate], row: Size, column: Size) -> Choices {
-  found = listed_at(reworked, row, column) else return choices
-  Choices { ..choices, others: [found.offer()] }
+fn listed_offers(reworked: [Candidate], row: Size, column: Size) -> List<Offer> {
+  found = listed_at(reworked, row, column) else return []
+  [found.offer()]
 }
 
 fn listed_at(reworked: [Candidate], row: Size, column: Size) -> Candidate? {
+  claim never panics
+  claim terminates
+  claim if result is some(found) {
+    reworked.has(found)
+      and found.pairing.removed.start == row
+      and found.pairing.added.start == column
+  }
+
   found = try reworked.get(reworked.partition_point(each => each.pairing.removed.start < row))
   if found.pairing.removed.start == row and found.pairing.added.start == column {
     found

@@ -1,7 +1,8 @@
 // Chooses where in a block to look for reworked lines. A large one has too many pairs of words to
 // try them all, so a search keeps near a quick diff.
 
-import ./corridor { Corridor, Reach }
+import ./corridor { Corridor, Reach, are_anchors }
+import ./limits
 import ./scan { Id }
 import ./sides { Side }
 
@@ -11,9 +12,18 @@ const few_words = 1000
 // The pairs of lines, and of words, that one search looks at.
 pub data Route { lines: Corridor, words: Corridor }
 
+// The route is of these two sides, and has every pair of lines if either side is within reach.
+pub spec fn Route.is_through(self, before: Side, after: Side, reach: Reach) -> Bool {
+  (@lines.windows.size, @lines.columns) == (before.line_count(), after.line_count())
+    and (@words.windows.size, @words.columns) == (before.words.size, after.words.size)
+    and if min(before.line_count(), after.line_count()) <= reach { @lines.is_full() }
+}
+
 // A diff of all the words can be drawn away from a few reworked lines by the brackets and commas of
 // many unrelated ones. So there's a second route if a diff without those lines goes another way.
 pub fn routes_through(before: Side, after: Side, reach: Reach) -> List<Route> {
+  claim every route in result { route.is_through(before, after, reach) }
+
   first = route_along(corridor.equal_items(before.word_ids, after.word_ids), before, after, reach)
   anchors = familiar_anchors(before, after)
   is_covered = anchors.all(((i, j)) => {
@@ -25,23 +35,29 @@ pub fn routes_through(before: Side, after: Side, reach: Reach) -> List<Route> {
 }
 
 fn is_in(nearby: Corridor, row: Size, column: Size) -> Bool {
+  proved require row < nearby.windows.size
+
   nearby.windows[row].start <= column < nearby.windows[row].end
 }
 
 // The anchors are positions of words that probably match.
 fn route_along(anchors: [(Size, Size)], before: Side, after: Side, reach: Reach) -> Route {
+  proved require are_anchors(anchors, before.words.size, after.words.size)
+  claim result.is_through(before, after, reach)
+
   (rows, columns) = (before.words.size, after.words.size)
   word_reach = if max(rows, columns) <= few_words { few_words } else { reach }
+  line_anchors = anchors.map(((i, j)) => (before.words[i].line_number, after.words[j].line_number))
   Route {
-    lines: Corridor(before.line_count(), after.line_count(), reach, () => {
-      anchors.map(((i, j)) => (before.words[i].line_number, after.words[j].line_number))
-    }),
+    lines: Corridor(before.line_count(), after.line_count(), reach, () => copy line_anchors),
     words: Corridor(rows, columns, word_reach, () => copy anchors),
   }
 }
 
 // Runs a quick diff on just the lines that look familiar from the other side.
 fn familiar_anchors(before: Side, after: Side) -> List<(Size, Size)> {
+  claim are_anchors(result, before.words.size, after.words.size)
+
   old_words = familiar_words(before, after)
   new_words = familiar_words(after, before)
   shared = corridor.equal_items(
@@ -53,10 +69,18 @@ fn familiar_anchors(before: Side, after: Side) -> List<(Size, Size)> {
 
 // Returns the positions of the words in each line that's mostly made of familiar ones.
 fn familiar_words(side: Side, other_side: Side) -> List<Size> {
+  claim every at in result { at < side.words.size }
+  claim every later in 0..result.size {
+    every earlier in 0..later { result[earlier] <= result[later] }
+  }
+
   is_familiar = have_same_neighbor(side.word_ids, other_side.word_ids)
-  var sizes = List.filled(side.line_count(), 0)
+  var sizes = List.filled(side.line_count(), Size(0))
   for at, word in side.words {
-    if is_familiar[at] { sizes[word.line_number] += word.line.words[word.at].size() }
+    if is_familiar[at] {
+      edit size = sizes[word.line_number]
+      size = Size.of(size + word.line.words[word.at].size()) else limits.too_large()
+    }
   }
 
   var positions = List<Size>()
@@ -70,6 +94,8 @@ fn familiar_words(side: Side, other_side: Side) -> List<Size> {
 // Says of each word whether it's near one that it's also near in `others`. Two words are near if
 // there's at most one between them, such as a new comma.
 fn have_same_neighbor(ids: [Id], others: [Id]) -> List<Bool> {
+  claim result.size == ids.size
+
   var neighbors = Set<(Id, Id)>()
   for j in 0..others.size {
     for i in max(0, j - 2)..j { neighbors.add((others[i], others[j])) }

@@ -21,9 +21,17 @@ pub type Search {
   nearby: read Corridor,
   kept: List<List<u32>>,
 }
+  claim @nearby.windows.size == @before.words.size, @kept.size == @before.words.size
+  claim every i, window in @nearby.windows { @kept[i].size == window.end - window.start }
+
+pub fn Search.is_of(self, removed_count: Int, added_count: Int) -> Bool {
+  @before.line_count() == removed_count and @after.line_count() == added_count
+}
 
 pub fn Search.new(before: Side, after: Side, nearby: Corridor, reach: Reach) -> Search {
   from before, after, nearby
+  proved require nearby.windows.size == before.words.size, nearby.columns == after.words.size
+  claim result.is_of(before.line_count(), after.line_count())
 
   kept = List.filled_by(before.words.size, i => {
     window = nearby.windows[i]
@@ -49,6 +57,12 @@ fn has_cut(score: Score) -> Bool { score == with_cut(score) }
 // It matches one old word after another with the new lines. `scores[j]` is for the old words so far
 // and the first `j` new ones, so one pass answers for runs of every length.
 pub fn Search.runs_at(self, row: Size, column: Size) -> List<Runs> {
+  proved require row < @before.line_count(), column < @after.line_count()
+  claim every runs in result {
+    row + runs.removed_count <= @before.line_count()
+      and column + runs.added_count <= @after.line_count()
+  }
+
   if not @are_near(row, column) { return [] }
 
   old_starts = @before.line_starts[row..].first_items(most_lines + 1)
@@ -96,6 +110,8 @@ pub fn Search.runs_at(self, row: Size, column: Size) -> List<Runs> {
 
 // Brings the scores up to date with one more old word, which keeps `kept[j]` of new word `j`.
 fn add_word(edit scores: [Score], kept: [u32]) {
+  require scores.size == kept.size + 1
+
   var without_word = scores[0], best = scores[0]
   for j in 1..scores.size {
     matched = without_word.checked_add(2 * Score(kept[j - 1])) else limits.too_large()
@@ -107,6 +123,8 @@ fn add_word(edit scores: [Score], kept: [u32]) {
 
 // Runs can only start at two lines if a word of one may be matched with a word of the other.
 fn Search.are_near(self, row: Size, column: Size) -> Bool {
+  proved require row < @before.line_count(), column < @after.line_count()
+
   (top, bottom) = (@before.line_starts[row], @before.line_starts[row + 1])
   (left, right) = (@after.line_starts[column], @after.line_starts[column + 1])
   top < bottom

@@ -14,9 +14,19 @@ pub type Side {
   pub readonly word_ids: List<Id>,
   // How many words come before each line, and then how many there are.
   pub readonly line_starts: List<Size>,
-}
+} where word_ids.size == words.size, line_starts.size >= 1
+  claim every start in @line_starts { start <= @words.size }
+  claim every word in @words { word.line_number < @line_starts.size - 1 }
+  claim every later in 0..@line_starts.size {
+    every earlier in 0..later { @line_starts[earlier] <= @line_starts[later] }
+  }
+  claim every later in 0..@words.size {
+    every earlier in 0..later { @words[earlier].line_number <= @words[later].line_number }
+  }
 
 pub fn Side.new(lines: [ScannedLine]) -> Side {
+  claim result.line_count() == lines.size
+
   var words = List<PlacedWord>(), line_starts: List<Size> = [0]
   for line_number, line in lines {
     for at in 0..line.words.size { words.push(PlacedWord { line, line_number, at }) }

@@ -38,6 +38,15 @@ spec fn left_by(marks: [List<Bool>], scanned: [ScannedLine], range: LineRange) -
   })
 }
 
+proof fn leaves_plain(marks: [List<Bool>], scanned: [ScannedLine], range: LineRange) {
+  require range.end <= scanned.size
+
+  spec lines = scanned[range.start..range.end]
+
+  claim plain_of(left_by(marks, scanned, range)) == rework.plain_in(lines, marks)
+  claim all_of(left_by(marks, scanned, range)) == scan.characters_in(lines)
+}
+
 spec fn lays_out(rows: [Row], pairings: [Pairing], old_end: Int, new_end: Int) -> Bool {
   removed_in(rows) == range_list(0, old_end)
     and added_in(rows) == range_list(0, new_end)

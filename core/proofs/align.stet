@@ -38,10 +38,6 @@ spec fn Table.move_in(self, row: Int, column: Int) -> Move {
   @moves.get(@offsets[row].in_moves + column) else :skip_row
 }
 
-spec fn Choices.taken_by(self, move: Move) -> Offer? {
-  if move is :take_single { @single } else if move is :take_longer { @longer } else { none }
-}
-
 spec fn Table.total_in(self, row: Int, column: Int) -> Int {
   offsets = @offsets.get(row) else return 0
   @totals.get(offsets.in_totals + column) else 0
@@ -61,13 +57,29 @@ spec fn Table.total_from(self, row: Int, column: Int) -> Int {
 spec fn is_best(windows: [Window], offers: Offers, row: Int, column: Int, move: Move) -> Bool {
   opaque
   best = best_from(windows, offers, row, column)
+  choices = choices_in(offers, row, column)
   match move {
     :skip_row => best == best_from(windows, offers, row + 1, column)
     :skip_column => best == best_from(windows, offers, row, column + 1)
-    :take_single | :take_longer | :take_other => choices_in(offers, row, column).taken_by(move)
-        is some(offer)
-      and best == offer.gain + best_from(windows, offers, row + offer.rows, column + offer.columns)
+    :take_single =>
+      choices.single is some(offer) and loses_nothing(windows, offers, row, column, offer)
+    :take_longer =>
+      choices.longer is some(offer) and loses_nothing(windows, offers, row, column, offer)
+    :take_other => any offer in choices.others {
+      loses_nothing(windows, offers, row, column, offer)
+    }
   }
+}
+
+spec fn loses_nothing(
+  windows: [Window],
+  offers: Offers,
+  row: Int,
+  column: Int,
+  offer: Offer,
+) -> Bool {
+  best_from(windows, offers, row, column)
+    == offer.gain + best_from(windows, offers, row + offer.rows, column + offer.columns)
 }
 
 spec fn Table.has_moves(self, offers: Offers, row: Int, left: Int) -> Bool {
@@ -112,20 +124,27 @@ spec fn Table.chooses(
 ) -> Bool {
   below = @total_from(row + 1, column)
   beside = @total_in(row, column + 1)
-  with_single = @total_taking(choices.single, row, column) else below
-  with_longer = @total_taking(choices.longer, row, column) else below
-  total == max(max(below, beside), max(with_single, with_longer)) and match move {
-    :skip_row => total == below
-    :skip_column => total == beside
-    :take_single => choices.single is not none and total == with_single
-    :take_longer => choices.longer is not none and total == with_longer
-    :take_other => any offer in choices.others { total == @total_taking(offer, row, column) }
-  }
+  total >= max(below, beside)
+    and (if choices.single is some(offer) { total >= @total_after(offer, row, column) })
+    and (if choices.longer is some(offer) { total >= @total_after(offer, row, column) })
+    and (every offer in choices.others { total >= @total_after(offer, row, column) })
+    and match move {
+      :skip_row => total == below
+      :skip_column => total == beside
+      :take_single => choices.single is some(offer) and total == @total_after(offer, row, column)
+      :take_longer => choices.longer is some(offer) and total == @total_after(offer, row, column)
+      :take_other => any offer in choices.others { total == @total_after(offer, row, column) }
+    }
 }
 
-spec fn Table.total_taking(self, offer: Offer?, row: Int, column: Int) -> Int? {
-  made = offer else return none
-  made.gain + @total_from(row + made.rows, column + made.columns)
+spec fn Table.total_after(self, offer: Offer, row: Int, column: Int) -> Int {
+  offer.gain + @total_from(row + offer.rows, column + offer.columns)
+}
+
+spec fn Table.is_best_of(self, best: Offer, offers: [Offer], row: Int, column: Int) -> Bool {
+  offers.has(best) and every offer in offers {
+    @total_after(offer, row, column) <= @total_after(best, row, column)
+  }
 }
 
 spec fn Table.is_laid_out_as(self, other: Table) -> Bool {
@@ -183,6 +202,52 @@ proof fn fills_cell(
   if choices_in(offers, row, column).longer is some(offer) {
     total_is_best(before, offers, row + 1, row + offer.rows, column + offer.columns)
   }
+
+  others_are_known(before, offers, row + 1, row, column)
+  takes_highest(before.windows, offers, row, column, choices_in(offers, row, column).others)
+  prove total == best_from(before.windows, offers, row, column)
+  prove is_best(before.windows, offers, row, column, move)
+}
+
+// The table has the true total for each of a cell's other offers.
+proof fn others_are_known(table: Table, offers: Offers, top: Size, row: Int, column: Int) {
+  require table.has_rows_from(offers, top), row + 1 >= top
+  require table.offer_size is :any_size or are_single(offers)
+  claim every offer in choices_in(offers, row, column).others {
+    table.total_from(row + offer.rows, column + offer.columns)
+      == best_from(table.windows, offers, row + offer.rows, column + offer.columns)
+  } by {
+    total_is_best(table, offers, top, row + offer.rows, column + offer.columns)
+  }
+}
+
+proof fn no_other_is_better(windows: [Window], offers: Offers, row: Int, column: Int) {
+  require windows.get(row) is some(window) and window.start <= column < window.end
+  claim every offer in choices_in(offers, row, column).others {
+    best_from(windows, offers, row, column)
+      >= offer.gain + best_from(windows, offers, row + offer.rows, column + offer.columns)
+  }
+
+  takes_highest(windows, offers, row, column, choices_in(offers, row, column).others)
+}
+
+proof fn takes_highest(windows: [Window], offers: Offers, row: Int, column: Int, others: [Offer]) {
+  spec best = best_taking(windows, offers, row, column, others)
+
+  require row < windows.size
+  decreases others.size
+
+  claim every offer in others {
+    best >= offer.gain + best_from(windows, offers, row + offer.rows, column + offer.columns)
+  }
+
+  claim best == 0 or any offer in others {
+    best == offer.gain + best_from(windows, offers, row + offer.rows, column + offer.columns)
+  }
+
+  if not others.is_empty() {
+    takes_highest(windows, offers, row, column, others[..others.size - 1])
+  }
 }
 
 proof fn ends_row(table: Table, offers: Offers, row: Size) {
@@ -220,9 +285,25 @@ proof fn move_is_best(table: Table, offers: Offers, row: Size, column: Int) {
     row < table.windows.size,
     column >= table.windows[row].start
   claim is_best(table.windows, offers, row, column, table.move_in(row, column))
-  claim if table.move_in(row, column) is :take_single | :take_longer {
-    choices_in(offers, row, column).taken_by(table.move_in(row, column)) is not none
+}
+
+proof fn takes_best(table: Table, offers: Offers, row: Size, column: Int, offer: Offer) {
+  require table.has_rows_from(offers, 0), row < table.windows.size
+  require table.offer_size is :any_size or are_single(offers)
+  require column >= table.windows[row].start
+  require match table.move_in(row, column) {
+    :take_single => choices_in(offers, row, column).single == offer
+    :take_longer => choices_in(offers, row, column).longer == offer
+    :take_other => table.is_best_of(offer, choices_in(offers, row, column).others, row, column)
+    :skip_row | :skip_column => false
   }
+
+  claim choices_in(offers, row, column).has(offer)
+  claim loses_nothing(table.windows, offers, row, column, offer)
+
+  move_is_best(table, offers, row, column)
+  others_are_known(table, offers, 0, row, column)
+  no_other_is_better(table.windows, offers, row, column)
 }
 
 proof fn walks_on(
@@ -244,8 +325,9 @@ proof fn walks_on(
   require match move {
     :skip_row => steps == earlier and row == start_row + 1 and column == first
     :skip_column => steps == earlier and row == start_row and column == first + 1
-    :take_single | :take_longer | :take_other => choices_in(offers, start_row, first).taken_by(move)
-        is some(offer)
+    :take_single | :take_longer | :take_other => steps.last()?.offer is some(offer)
+      and choices_in(offers, start_row, first).has(offer)
+      and loses_nothing(table.windows, offers, start_row, first, offer)
       and steps == earlier + [Step { row: start_row, column: first, offer }]
       and row == start_row + offer.rows
       and column == first + offer.columns
@@ -343,6 +425,8 @@ proof fn can_take(step: Step, corridor: Corridor, offers: Offers, row: Int, colu
     can_take(step, corridor, offers, row + 1, first)
   } else if first < step.column {
     can_take(step, corridor, offers, row, first + 1)
+  } else {
+    no_other_is_better(corridor.windows, offers, row, first)
   }
 }
 

@@ -41,3 +41,36 @@ spec fn covers_step(pairing: Pairing, step: align.Step) -> Bool {
     and pairing.added.start == step.column
     and pairing.added.end == step.column + step.offer.columns
 }
+
+spec fn are_reworked(
+  candidates: [Candidate],
+  block: Block,
+  threshold: Percent,
+  reach: Reach,
+) -> Bool {
+  every each in candidates { is_reworked(each.pairing, block, threshold, reach) }
+}
+
+spec fn is_reworked(pairing: Pairing, block: Block, threshold: Percent, reach: Reach) -> Bool {
+  pairing.kind is :reworked
+    and has_fitting_kind(pairing)
+    and pairing.similarity >= threshold
+    and describes(pairing, block, reach)
+}
+
+spec fn fits_in(block: Block, row: Int, column: Int, offer: Offer) -> Bool {
+  row + offer.rows <= block.removed.size and column + offer.columns <= block.added.size
+}
+
+spec fn has_candidate(
+  step: align.Step,
+  block: Block,
+  threshold: Percent,
+  reach: Reach,
+  reworked: [Candidate],
+) -> Bool {
+  step.row < block.removed.size
+    and step.column < block.added.size
+    and candidate_of(step, block, threshold, reach, reworked) is some(found)
+    and covers_step(found.pairing, step)
+}
