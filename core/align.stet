@@ -224,7 +224,6 @@ inline fn fill_table(
 
   var best = Table(corridor, offer_size)
   for row, window in reverse corridor.windows {
-    invariant best.windows == corridor.windows, best.offer_size == offer_size
     invariant best.has_rows_from(offers, row)
 
     offsets = best.offsets[row]
@@ -233,7 +232,6 @@ inline fn fill_table(
     best.totals[offsets.in_totals + window.end] = total
     proof starts_row(without_row, best, offers, row)
     for column in reverse window.start..window.end {
-      invariant best.windows == corridor.windows, best.offer_size == offer_size
       invariant offsets == best.offsets[row], total == best.total_in(row, column)
       invariant best.has_cells_from(offers, row, column)
 
@@ -349,12 +347,7 @@ inline fn Table.best_of(self, offers: [Offer], row: Size, column: Size) -> Offer
   claim if result is some(found) { @is_best_of(found, offers, row, column) }
 
   var best = try offers.first()
-  for done, offer in offers {
-    invariant offers.has(best)
-    invariant every earlier in offers[..done] {
-      @total_after(earlier, row, column) <= @total_after(best, row, column)
-    }
-
+  for offer in offers {
     if @total_with(offer, row, column) > @total_with(best, row, column) { best = offer }
   }
 

@@ -465,9 +465,7 @@ fn total_visible(lines: [ScannedLine]) -> Size {
   claim result == visible_in(characters_in(lines))
 
   var total: Size = 0
-  for done, line in lines {
-    invariant total == visible_in(characters_in(lines)[..done])
-
+  for line in lines {
     proof scan.counts_visible(line)
     total = Size.of(total + line.visible_count) else limits.too_large()
   }

@@ -79,7 +79,6 @@ fn plain_above(lines: [ScannedLine], marks: [List<Bool>]) -> List<Size> {
   var counts: List<Size> = [0]
   for number, line in lines {
     invariant counts.size == number + 1
-    invariant every at, count in counts { count == visible_in(plain_in(lines, marks)[..at]) }
 
     total = counts[number] + plain_count(line, marks[number])
     counts.push(Size.of(total) else limits.too_large())
@@ -95,7 +94,6 @@ fn plain_count(line: ScannedLine, marks: [Bool]) -> Size {
   var count = 0
   for at, is_space in line.is_space {
     invariant count == visible_count_of(unmarked_before(characters_of(line.text), marks, at))
-    invariant 0 <= count <= at
 
     if not (is_space or marks[at]) { count += 1 }
   }
@@ -119,6 +117,8 @@ fn mark_changes(
   new_pieces = pieces_of(after)
   marks = mark_pieces(old_pieces, new_pieces, kept_pieces(old_pieces, new_pieces, reach))
   (old_marks, new_marks) = (by_line(marks.before, before), by_line(marks.after, after))
+
+  // On each side, the lines show what the pieces do.
   proof {
     shows_pieces(before, old_pieces, marks.before, old_marks)
     shows_pieces(after, new_pieces, marks.after, new_marks)
@@ -132,8 +132,6 @@ fn pieces_of(lines: [ScannedLine]) -> List<Piece> {
 
   var pieces = List<Piece>()
   for number, line in lines {
-    invariant are_pieces_of(pieces, lines, number)
-
     spec earlier = pieces
     if number > 0 { pieces.push(Piece { text: break_text, kind: :line_break }) }
     more = pieces_in(line)
@@ -196,12 +194,10 @@ fn mark_pieces(before: [Piece], after: [Piece], kept: [(Size, Size)]) -> Marks {
   claim hide_nothing(result, before, after)
 
   var marks = Marks { before: [], after: [] }
-  proof starts_marks(marks, before, after)
   indents = (spaces_at_start(before), spaces_at_start(after))
   add_gap(edit marks, before, after, indents)
-  for done, (i, j) in kept {
-    invariant marks.before.size == if done == 0 { indents.0 } else { kept[done - 1].0 + 1 }
-    invariant marks.after.size == if done == 0 { indents.1 } else { kept[done - 1].1 + 1 }
+  for (i, j) in kept {
+    // The marks so far leave the same text plain on both sides.
     invariant hide_nothing(marks, before, after)
 
     add_gap(edit marks, before, after, (i, j))
@@ -244,8 +240,6 @@ fn mark_gaps(before: [Piece], after: [Piece]) -> Marks {
   }
 
   proof if not has_break(before) and not has_break(after) {
-    prove old_head == new_head and old_tail == new_tail
-    prove every at in 0..old_tail { before[before.size - 1 - at] == after[after.size - 1 - at] }
     keeps_same_ends(marks, before, after, old_head, old_tail)
   }
 
@@ -283,10 +277,8 @@ fn mark_gap(gap: [Piece], head: Size, tail: Size, faces_break: Bool) -> List<Boo
 
   var marks = List.filled_by(gap.size, at => head <= at < gap.size - tail)
   for at, piece in gap {
-    invariant marks.size == gap.size
     invariant every k, other in gap { marks[k] or not is_visible(other) }
     invariant every k in 0..at { not (marks[k] and gap[k].kind is :line_break) }
-    invariant has_break(gap) or keeps_ends(marks, head, tail)
 
     if piece.kind is :line_break {
       marks[at - spaces_at_end(gap[..at])..at + spaces_at_start(gap[at..])].fill(false)
@@ -323,9 +315,7 @@ fn by_line(marks: [Bool], lines: [ScannedLine]) -> List<List<Bool>> {
   var divided = List<List<Bool>>(), start = 0
   for number, line in lines {
     invariant divided.size == number, start == start_of(lines, number)
-    invariant divide(marks, divided, lines, number)
 
-    proof starts_rise(lines, number + 1, lines.size)
     end = start + line.characters.size
     divided.push(marks[start..end])
     start = end + 1

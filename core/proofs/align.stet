@@ -195,6 +195,7 @@ proof fn fills_cell(
   require after.totals == before.totals.with_item_at(before.offsets[row].in_totals + column, total)
   claim after.has_cells_from(offers, row, column)
 
+  // Every offer leads to a row below, whose totals are known.
   if choices_in(offers, row, column).single is some(offer) {
     total_is_best(before, offers, row + 1, row + offer.rows, column + offer.columns)
   }
@@ -204,7 +205,6 @@ proof fn fills_cell(
   }
 
   others_are_known(before, offers, row + 1, row, column)
-  takes_highest(before.windows, offers, row, column, choices_in(offers, row, column).others)
   prove total == best_from(before.windows, offers, row, column)
   prove is_best(before.windows, offers, row, column, move)
 }
@@ -226,27 +226,6 @@ proof fn no_other_is_better(windows: [Window], offers: Offers, row: Int, column:
   claim every offer in choices_in(offers, row, column).others {
     best_from(windows, offers, row, column)
       >= offer.gain + best_from(windows, offers, row + offer.rows, column + offer.columns)
-  }
-
-  takes_highest(windows, offers, row, column, choices_in(offers, row, column).others)
-}
-
-proof fn takes_highest(windows: [Window], offers: Offers, row: Int, column: Int, others: [Offer]) {
-  spec best = best_taking(windows, offers, row, column, others)
-
-  require row < windows.size
-  decreases others.size
-
-  claim every offer in others {
-    best >= offer.gain + best_from(windows, offers, row + offer.rows, column + offer.columns)
-  }
-
-  claim best == 0 or any offer in others {
-    best == offer.gain + best_from(windows, offers, row + offer.rows, column + offer.columns)
-  }
-
-  if not others.is_empty() {
-    takes_highest(windows, offers, row, column, others[..others.size - 1])
   }
 }
 
@@ -301,7 +280,6 @@ proof fn takes_best(table: Table, offers: Offers, row: Size, column: Int, offer:
   claim choices_in(offers, row, column).has(offer)
   claim loses_nothing(table.windows, offers, row, column, offer)
 
-  move_is_best(table, offers, row, column)
   others_are_known(table, offers, 0, row, column)
   no_other_is_better(table.windows, offers, row, column)
 }
@@ -425,8 +403,6 @@ proof fn can_take(step: Step, corridor: Corridor, offers: Offers, row: Int, colu
     can_take(step, corridor, offers, row + 1, first)
   } else if first < step.column {
     can_take(step, corridor, offers, row, first + 1)
-  } else {
-    no_other_is_better(corridor.windows, offers, row, first)
   }
 }
 

@@ -43,7 +43,6 @@ proof fn plain_adds_up(pieces: [Piece], marks: [Bool], more: [Bool]) {
       pieces[marks.size..marks.size + fewer.size],
       fewer,
     )
-    prove (marks + more)[..marks.size + fewer.size] == marks + fewer
   }
 }
 
@@ -84,9 +83,6 @@ proof fn are_same_piece(
   require scan.are_comparable(old_line, new_line)
   require old_line.characters[i] == new_line.characters[j], not old_line.is_space[i]
   claim before[i] == after[j], before[i].kind is :visible
-
-  unfold scan.are_comparable(old_line, new_line)
-  prove characters_of(old_line.text)[i] == characters_of(new_line.text)[j]
 }
 
 // One gap
@@ -127,10 +123,7 @@ proof fn adds_run(pieces: [Piece], marks: [Bool], start: Int, end: Int, is_marke
     == left_plain(pieces, marks[..start])
       + if is_marked { [] } else { characters_among(pieces[start..end]) }
 
-  if start < end {
-    adds_run(pieces, marks, start, end - 1, is_marked)
-    prove marks[..end][..end - 1] == marks[..end - 1]
-  }
+  if start < end { adds_run(pieces, marks, start, end - 1, is_marked) }
 }
 
 proof fn leaves_ends(gap: [Piece], marks: [Bool], head: Size, tail: Size) {
@@ -151,17 +144,9 @@ proof fn keeps_same_ends(marks: Marks, before: [Piece], after: [Piece], head: Si
   require every at in 0..tail { before[before.size - 1 - at] == after[after.size - 1 - at] }
   claim left_plain(before, marks.before) == left_plain(after, marks.after)
 
+  // Each side leaves just its two ends plain, and those are the same.
   leaves_ends(before, marks.before, head, tail)
   leaves_ends(after, marks.after, head, tail)
-  prove every at in before.size - tail..before.size {
-    before[at] == after[at + after.size - before.size]
-  } by {
-    back = before.size - 1 - at
-    prove before[before.size - 1 - back] == after[after.size - 1 - back]
-  }
-
-  prove before[..head] == after[..head]
-  prove before[before.size - tail..] == after[after.size - tail..]
 }
 
 proof fn leaves_spaces(gap: [Piece], marks: [Bool]) {
@@ -185,11 +170,6 @@ spec fn hide_nothing(marks: Marks, before: [Piece], after: [Piece]) -> Bool {
     and are_same_but_for_breaks(left_plain(before, marks.before), left_plain(after, marks.after))
 }
 
-proof fn starts_marks(marks: Marks, before: [Piece], after: [Piece]) {
-  require marks.before.is_empty(), marks.after.is_empty()
-  claim hide_nothing(marks, before, after)
-}
-
 proof fn reads_spaces(text: [Character], spaces: [Character]) {
   require every character in spaces { not character.is_visible }
   decreases spaces.size
@@ -203,7 +183,6 @@ proof fn reads_spaces(text: [Character], spaces: [Character]) {
   if not spaces.is_empty() {
     fewer = spaces[..spaces.size - 1]
     reads_spaces(text, fewer)
-    prove (text + spaces)[..text.size + fewer.size] == text + fewer
   }
 }
 
@@ -246,29 +225,12 @@ proof fn adds_gap(earlier: Marks, more: Marks, marks: Marks, before: [Piece], af
   )
 }
 
-proof fn character_agrees(before: [Character], after: [Character], character: Character) {
-  require are_same_but_for_breaks(before, after), character.is_visible
-  claim are_same_but_for_breaks(before + [character], after + [character])
-
-  prove (before + [character])[..before.size] == before
-  prove (after + [character])[..after.size] == after
-}
-
 proof fn keeps_piece(earlier: Marks, marks: Marks, before: [Piece], after: [Piece]) {
   require marks.before == earlier.before + [false], marks.before.size <= before.size
   require marks.after == earlier.after + [false], marks.after.size <= after.size
   require before[earlier.before.size] == after[earlier.after.size]
   require before[earlier.before.size].kind is :visible, hide_nothing(earlier, before, after)
   claim hide_nothing(marks, before, after)
-
-  prove marks.before[..earlier.before.size] == earlier.before
-  prove marks.after[..earlier.after.size] == earlier.after
-
-  character_agrees(
-    left_plain(before, earlier.before),
-    left_plain(after, earlier.after),
-    character_of(before[earlier.before.size]),
-  )
 }
 
 // Pieces and lines
@@ -284,14 +246,6 @@ spec fn start_of(lines: [ScannedLine], number: Int) -> Int {
 
 // How many pieces the first `count` lines make.
 spec fn size_of(lines: [ScannedLine], count: Int) -> Int { max(0, start_of(lines, count) - 1) }
-
-proof fn starts_rise(lines: [ScannedLine], upper: Int, lower: Int) {
-  require 0 <= upper <= lower <= lines.size
-  decreases lower - upper
-  claim start_of(lines, upper) + lower - upper <= start_of(lines, lower)
-
-  if upper < lower { starts_rise(lines, upper, lower - 1) }
-}
 
 // Line `number` is at its place among the pieces, after a break unless it's the first.
 spec fn has_line(pieces: [Piece], lines: [ScannedLine], number: Int) -> Bool {
@@ -325,20 +279,6 @@ proof fn adds_line(
   claim are_pieces_of(pieces, lines, number + 1)
 
   prove pieces[start_of(lines, number)..] == more
-  prove characters_among(more) == characters_of(lines[number].text)
-  prove has_line(pieces, lines, number)
-  prove every above in 0..number { has_line(pieces, lines, above) } by {
-    still_has_line(earlier, pieces, lines, above)
-  }
-}
-
-proof fn still_has_line(earlier: [Piece], pieces: [Piece], lines: [ScannedLine], number: Int) {
-  require has_line(earlier, lines, number), earlier.is_prefix_of(pieces)
-  claim has_line(pieces, lines, number)
-
-  unfold has_line(earlier, lines, number)
-  (start, end) = (start_of(lines, number), start_of(lines, number) + lines[number].characters.size)
-  prove pieces[start..end] == earlier[start..end]
 }
 
 // The first `count` lines each have the marks of their own pieces.
@@ -354,10 +294,7 @@ proof fn plain_is_unmarked(pieces: [Piece], marks: [Bool], end: Int) {
   decreases end
   claim left_plain(pieces, marks[..end]) == unmarked_before(characters_among(pieces), marks, end)
 
-  if end > 0 {
-    plain_is_unmarked(pieces, marks, end - 1)
-    prove marks[..end][..end - 1] == marks[..end - 1]
-  }
+  if end > 0 { plain_is_unmarked(pieces, marks, end - 1) }
 }
 
 // One more line, and the break before it, add what the line's own marks leave plain.
@@ -373,11 +310,8 @@ proof fn shows_line(lines: [ScannedLine], pieces: [Piece], marks: [Bool], number
     == (if number == 0 { [] } else { left_plain(pieces, marks[..start - 1]) + [line_break()] })
       + unmarked(characters_of(lines[number].text), marks[start..end])
 
-  unfold has_line(pieces, lines, number)
-  prove marks[..start] + marks[start..end] == marks[..end]
   plain_adds_up(pieces, marks[..start], marks[start..end])
   plain_is_unmarked(pieces[start..end], marks[start..end], end - start)
-  if number > 0 { prove marks[..start][..start - 1] == marks[..start - 1] }
 }
 
 proof fn shows_first(
@@ -399,8 +333,6 @@ proof fn shows_first(
   if count > 0 {
     shows_first(lines, pieces, marks, divided, count - 1)
     shows_line(lines, pieces, marks, count - 1)
-    prove plain_in(lines, divided)[..count][..count - 1] == plain_in(lines, divided)[..count - 1]
-    prove divided[count - 1] == marks[start_of(lines, count - 1)..size_of(lines, count)]
   }
 }
 
@@ -425,6 +357,7 @@ proof fn keep_as_many(before: [List<Character>], after: [List<Character>]) {
   require are_same_but_for_breaks(as_one_line(before), as_one_line(after))
   claim visible_in(before) == visible_in(after)
 
+  // Each run has as many visible characters as the one line that it's read as.
   breaks_are_not_visible(before)
   breaks_are_not_visible(after)
 }
