@@ -161,6 +161,7 @@ pub inline fn kept_in_word(
   j: Size,
   reach: Reach,
 ) -> Int {
+  require i < before.words.size, j < after.words.size
   claim if scan.have_same_words(before, after) {
     is_kept_in_word(result, before, i, after, j, reach)
   }
