@@ -25,12 +25,20 @@ fn edited(edit rng: random.Rng, lines: [Text]) -> List<Text> {
   )
 }
 
-fn time(name: Str, removed: [Str], added: [Str]) {
+fn timed(removed: [Str], added: [Str], across_breaks: Bool) -> Text {
   start = Clock.monotonic()
-  pairings = highlights.compare(removed, added).pairings.size
-  Console.print(
-    "  {name.pad_end(28)}{"{pairings}".pad_start(7)} pairings in {Clock.monotonic() - start}"
-  )
+  pairings = highlights.compare(removed, added, across_breaks: across_breaks).pairings.size
+  "{"{pairings}".pad_start(7)} pairings in {"{Clock.monotonic() - start}".pad_end(12)}"
+}
+
+fn time(name: Str, removed: [Str], added: [Str]) {
+  (without, across) = (timed(removed, added, false), timed(removed, added, true))
+  Console.print("  {name.pad_end(24)}{without} across breaks:{across}".trim_end())
+}
+
+// Puts twelve words on each line.
+fn rewrapped(lines: [Text]) -> List<Text> {
+  lines.join(" ").words().list().chunks(12).map(words => words.join(" "))
 }
 
 fn time_shapes(size: Size) {
@@ -40,10 +48,15 @@ fn time_shapes(size: Size) {
   time("edited lines", lines, edited(edit rng, lines))
   time("unrelated lines", lines, others)
   time("edits after new lines", lines, others + edited(edit rng, lines))
+  time("edited and rewrapped", lines, rewrapped(edited(edit rng, lines)))
   time("all joined", lines, [lines.join(" ")])
   time("one long line", [lines.join(" ")], [edited(edit rng, lines).join(" ")])
   time("one long word", [random_word(edit rng, 60 * size)], [random_word(edit rng, 60 * size)])
   time("repeated lines", List.filled(size, "x = f(a, b) + 1"), List.filled(size, "y = f(a, b) + 2"))
+
+  calls = List.filled_by(size, at => "row_{at} = make(left_{at}, right_{at})")
+  pieces = calls.join("\n").replace("(", "(\n").replace(", ", ",\n").replace(")", ",\n)")
+  time("calls split and edited", calls, pieces.lines())
 
   hashes = List.filled_by(2 * size, _ => "hash: {random_word(edit rng, 64)}")
   time("lines of hashes", hashes[..size], hashes[size..])

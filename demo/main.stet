@@ -1,6 +1,7 @@
-// Shows five old lines and the seven that replaced them, side by side.
+// Shows five old lines and the seven that replaced them, side by side. Then it shows a call
+// that was both split and edited, without `across_breaks` and with it.
 
-import highlights { Line }
+import highlights { Comparison, Line }
 import unicode
 
 const before = """
@@ -21,16 +22,35 @@ const after = """
   return total
   """
 
+const call_before = "post(customer, receipt, total)"
+
+const call_after = """
+  post(
+      customer,
+      receipts,
+      total,
+  )
+  """
+
 fn cell(lines: [Line], position: Size?) -> Text {
   at = position else return ""
   lines[at].marked("[", "]")
 }
 
-fn main() {
-  comparison = highlights.compare(before.lines(), after.lines())
+fn show(comparison: Comparison) {
   for row in comparison.rows() {
     label = row.kind?.name else if row.removed is none { "added" } else { "removed" }
     left = unicode.pad_end(cell(comparison.removed, row.removed), 32)
     Console.print("{label.pad_end(10)}{left}| {cell(comparison.added, row.added)}".trim_end())
   }
+}
+
+fn main() {
+  show(highlights.compare(before.lines(), after.lines()))
+
+  Console.print("\nWithout across_breaks:")
+  show(highlights.compare(call_before.lines(), call_after.lines()))
+
+  Console.print("\nWith across_breaks:")
+  show(highlights.compare(call_before.lines(), call_after.lines(), across_breaks: true))
 }

@@ -1,6 +1,6 @@
 import system { FakeLog, FakeStdout }
 
-test "the demo prints the block side by side" {
+test "the demo prints the block side by side, and a call without and with the option" {
   var stdout = FakeStdout.new()
   _ = with Console = edit stdout, Log = FakeLog.new() { main() }
   expect stdout.out.utf8_lossy().trim_end() == """
@@ -12,5 +12,20 @@ test "the demo prints the block side by side" {
     split                                     |      receipt, total)
     added                                     | audit.record(order)
     unchanged return total                    | return total
+
+    Without across_breaks:
+    removed   post(customer, receipt, total)  |
+    added                                     | post(
+    added                                     |     customer,
+    added                                     |     receipts,
+    added                                     |     total,
+    added                                     | )
+
+    With across_breaks:
+    reworked  post(customer, receipt, total)  | post(
+    reworked                                  |     customer,
+    reworked                                  |     receipt[s],
+    reworked                                  |     total[,]
+    reworked                                  | )
     """
 }
