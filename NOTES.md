@@ -39,7 +39,6 @@ The package also keeps to these:
 - Of two equally good partners, the earlier is chosen, but an exact copy beats one with other spacing.
 - If two equally good pairings would cross, the one with the earlier old line is made.
 - The shorter of two reworked pairings is the one with fewer lines in all, and then the one with fewer old lines. One that's only as good as an edit, split, join or rewrap that starts at the same lines loses to it.
-- Reworked lines are looked for and compared with a `reach` of at least 64, even if a smaller one is given.
 - A break at either end of a change matches the other side's spaces at that end, as a space would in an edit. So `a x b` against `a` above `b` is `a [x ]b`.
 - The spaces inside a changed phrase are highlighted with it.
 - Text is compared as it's written: case matters, and é differs from e with a combining accent.

@@ -1,5 +1,5 @@
 # highlights
-A Stet package for review screens. Give it the lines that a block lost and the lines that it gained. It works out which old lines became which new ones, highlights the words or characters that differ in each pair, and notices lines that were only split or joined.
+A Stet package for review screens. Give it the lines that a block lost and the lines that it gained. It works out which old lines became which new ones, highlights the words or characters that differ in each pair, and notices lines that were only split or joined. With an option, it also follows an edit across line breaks.
 
 This is what demo/main.stet prints, with the highlights in brackets:
 
@@ -11,6 +11,21 @@ This is what demo/main.stet prints, with the highlights in brackets:
     split                                     |      receipt, total)
     added                                     | audit.record(order)
     unchanged return total                    | return total
+
+    Without across_breaks:
+    removed   post(customer, receipt, total)  |
+    added                                     | post(
+    added                                     |     customer,
+    added                                     |     receipts,
+    added                                     |     total,
+    added                                     | )
+
+    With across_breaks:
+    reworked  post(customer, receipt, total)  | post(
+    reworked                                  |     customer,
+    reworked                                  |     receipt[s],
+    reworked                                  |     total[,]
+    reworked                                  | )
 
 ## Using it
 Add it to your program with `stet add PATH/TO/THIS/FOLDER review/highlights`. That takes a minute or two, since Stet proves the package's guards. It uses no files, network or clock.
@@ -46,9 +61,9 @@ the colo[u]r of it
 
 | Name | What it is |
 |-|-|
-| `compare(removed, added, threshold: 50, reach: 64)` | Compares one block, and returns a `Comparison`. The threshold is a `Percent`, so check a user's number with `highlights.Percent.of(n)`. |
+| `compare(removed, added, threshold: 50, reach: 64, across_breaks: false)` | Compares one block, and returns a `Comparison`. The threshold is a `Percent`, so check a user's number with `highlights.Percent.of(n)`. |
 | `comparison.removed`, `.added` | A `Line` for each line given, with its `spans`. An unpaired line is all plain. |
-| `comparison.pairings` | From top to bottom. Each has `removed` and `added` ranges of lines (from 0, with `end` left out), a `similarity`, and a `kind`: `unchanged`, `edited`, `split`, `joined` or `rewrapped`. |
+| `comparison.pairings` | From top to bottom. Each has `removed` and `added` ranges of lines (from 0, with `end` left out), a `similarity`, and a `kind`: `unchanged`, `edited`, `split`, `joined` or `rewrapped`, or with `across_breaks`, `reworked`. |
 | `comparison.rows()` | The rows of a side-by-side view. |
 | `line.marked(open, close)` | The line with markers around its highlights, such as a terminal's color codes. It escapes nothing. |
 | `similarity(removed, added)` | How alike two lines are, from 0 to 100. |
@@ -63,35 +78,53 @@ the colo[u]r of it
 
 The package knows no programming language, so a join can change what a program means. Code that's joined onto the end of a comment is still a join, and so is `a =` above `= b` becoming `a == b`.
 
+## Following an edit across line breaks
+`compare(removed, added, across_breaks: true)` can also pair lines that were both broken differently and edited, such as a call that's split and gains a comma, or a paragraph that's edited and rewrapped. Their kind is `reworked`, and `rows` lays them out as it does a split.
+
+- **Which lines.** A run of old lines is paired with a run of new ones. Each has at most 20 lines, and at least one has several. Lines that were only split, joined or rewrapped keep their kind, at any length.
+- **Highlights.** Each run is read as one long line, and the two are compared as an edit's lines are. A line's end still ends a word. A break, with the spaces around it, matches whatever spaces the other side has there, or none.
+- **Similarity** is the share of both runs' visible characters that stays plain, and the threshold applies to the runs as a whole.
+- **No line rides along.** The runs have to keep more together than they would if they were cut anywhere between lines. So neighboring edits stay separate, and a blank or wholly new line may be inside a run but not at its end.
+- **Choosing.** A reworked pairing is weighed like any other. Of two that are equally good, the earlier wins, and then the shorter. If they gain nothing, the answer is the one without the option.
+
+A comment marker that moved is highlighted like any other word, since the package knows no programming language. So when a comment is rewrapped, the `#` that starts each later line is usually highlighted:
+
+    # Pick the colo[u]r of the | # Pick the
+    [# ]button first.          | [# ]color of the button first.
+
 ## Large blocks
 If either side has at most `reach` lines, every pair is tried. Otherwise a line is only tried near where a quick diff puts it, and the same goes for a line's words and a word's characters. That can miss a pairing or highlight more than it has to, but breaks none of the rules below. It can miss many if few words are left whole. When 600 lines of one word are all respelled, and one unchanged line moves from above them to below, only 127 are paired.
 
-Beyond that size, time usually grows about in proportion to the text. These are from bench/main.stet, on one core, and a busy machine can take twice as long:
+With `across_breaks`, the pairings are the best there are if neither side has more than 20 lines or `reach` words. A larger block may get worse ones, but never worse in total than without the option. Beyond 1,000 words a side or `reach` lines, reworked lines are looked for near two quick diffs: one of all the words, and one that leaves out lines which look unrelated. They're looked for and compared with a `reach` of at least 64, whatever you give.
 
-| Block | 60 KB a side | 600 KB a side |
-|-|-:|-:|
-| Lines of 10 words, edited or unrelated | 0.2 s | 2.7 s |
-| One long line | 0.1 s | 0.7 s |
-| Lines of 200 words | 0.8 s | 19 s |
-| Lines of random hashes | 3 s | 36 s |
+In a large block, time usually grows about in proportion to the text. These are from bench/main.stet, on one core, and a busy machine can take twice as long:
 
-An ordinary block of seven lines takes about 0.1 ms. A smaller `reach` is faster.
+| Block | 60 KB a side | With `across_breaks` | 600 KB a side | With `across_breaks` |
+|-|-:|-:|-:|-:|
+| Lines of 10 words, edited or rewrapped | 0.2 s | 0.6 s | 1.4 s | 5.5 s |
+| Lines of 10 words, unrelated | 0.2 s | 0.8 s | 1.9 s | 9 s |
+| One long line | 0.05 s | 0.1 s | 0.5 s | 0.9 s |
+| Lines of 200 words | 0.6 s | 1.3 s | 12 to 18 s | 25 to 52 s |
+| Lines of random hashes | 2.5 s | 6 s | 24 s | 57 s |
 
-Joining 40,000 lines of `0,` into one takes about 0.05 s, which is no longer than with different numbers. The same goes for splitting them again, and for a join that fails at its very end.
+An ordinary block of seven lines takes about 0.1 ms, or 0.2 ms with `across_breaks`. With it, 1,000 calls that were each split into four lines and given a comma take 0.3 s. Without it, a smaller `reach` is faster.
+
+Joining 40,000 lines of `0,` into one takes about 0.05 s, which is no longer than with different numbers. The same goes for splitting them again, and for a join that fails at its very end. With `across_breaks`, each takes about 0.5 s.
 
 There's no limit on a call's work, and some text takes far longer:
 
-| Block | Size a side | Time |
-|-|-:|-:|
-| 40,000 lines of `0,` joined into 40 lines of 1,000 | 120 KB | 18 to 29 s |
-| The same, joined into 2 lines of 20,000 | 120 KB | 21 s |
-| 40,000 blank lines between `a` and `b`, if `a` is tried with each of 40,000 lines of `a b` | 40 and 160 KB | 18 s |
-| Forty lines of forty words, each of 36 random a's and b's | 60 KB | 25 to 37 s, or 3 s with a `reach` of 4 |
+| Block | Size a side | Time | With `across_breaks` |
+|-|-:|-:|-:|
+| 40,000 lines of `0,` joined into 40 lines of 1,000 | 120 KB | 16 s | 34 s |
+| The same, joined into 2 lines of 20,000 | 120 KB | 11 s | 23 s |
+| 40,000 blank lines between `a` and `b`, if `a` is tried with each of 40,000 lines of `a b` | 40 and 160 KB | 9 s | 19 s |
+| Forty lines of forty words, each of 36 random a's and b's | 60 KB | 24 s, or 3 s with a `reach` of 4 | 60 s, or 28 s |
+| 32 short lines against 10,000, all of the same three words | 0.1 and 200 KB | 0.02 s | 3 s |
 
 The first three are slow because a long join could start at any of thousands of lines, and each is read in full. Generated data can cause that by accident. So if anyone can write the text, call `compare` inside `tasks.isolated`, with limits on its CPU time and memory.
 
 ## What's proved
-These hold for any text, threshold and reach. The claims are at the top of `compare`, `similarity` and `rows` in highlights.stet, and promises.stet defines their words.
+These hold for any text, threshold and reach, with or without `across_breaks`. The claims are at the top of `compare`, `similarity` and `rows` in highlights.stet, and promises.stet defines their words.
 
 **Spans**
 - Each line's spans join back into exactly that line, and never divide a character.
@@ -106,12 +139,19 @@ These hold for any text, threshold and reach. The claims are at the top of `comp
 - Split, joined and rewrapped lines have the same words in the same order, and differ only in their breaks and in the spaces at the ends of lines. They count as 100% alike, and only spaces are highlighted in them.
 - If either side has at most `reach` lines, two lines aren't both left unpaired when they're equal and pairing them would cross nothing. The same goes for two that the package measures as alike enough. That it finds all they have in common is only tested.
 
+**Reworked lines**
+- There are none without `across_breaks`. Each has at most 20 lines a side, and several on at least one.
+- No change is hidden: what's left plain is the same on both sides, in the same order, apart from spaces where either side has a line break.
+- The `similarity` is the share of both runs' visible characters that the spans leave plain, rounded down.
+- Wherever the pairing is cut in two between lines, some plain visible character is parted from its partner. This is checked on every call, and a run that fails the check isn't paired. The proof is that the check is right and is never skipped.
+
 **Rows**
 - Given what `compare` returned, `rows` has every line once and in order. Only paired lines share a row, and it has their pairing's kind.
 
 **Panics and loops**
 - Every call ends, and no index, sum or conversion can fail. How long it takes, and how much memory, isn't proved.
-- `stet add` still counts three calls of `panic`. One is for a block too large to count in, which takes billions of different words, or 2^48 pairs to try. One checks on every call of `diff.items` that its positions are in range and in order. The last is inside `diff.items`, which is only used beyond `reach`.
+- `stet add` still counts five calls of `panic`. One is for a block too large to count in, which takes billions of different words, or 2^48 pairs to try. One checks on every call of `diff.items` that its positions are in range and in order, and one is inside `diff.items`, which is only used beyond `reach` or with `across_breaks`. The other two are only reached with `across_breaks`. They check on every call that lines keep their characters when they're read as one, and that the search expects no run to keep more than it has.
+- It also counts one guard as unproved. `stet prove` in this folder proves them all.
 
 The proofs take the claims of std and `unicode` as given. A character is whatever `unicode` finds first in the rest of the line.
 
@@ -124,5 +164,9 @@ On examples and generated blocks, and against a plain model in tests/:
 - Which characters count as letters, digits and underscores, where an edit's words are divided, when a change is narrowed, and how ties are settled.
 - `similarity` gives two lines the number that their pairing has in a block.
 - Edits are still found beyond `reach`, if they leave some words whole.
+- With `across_breaks`, a small block's pairings are the best there are, and no block's are worse in total than without it. If reworked pairings gain nothing, the answer is the same as without it.
+- Reworked runs keep as much as the rules for words allow, keep more together than if they were cut and compared again, and are never lines that were only split, joined or rewrapped.
+- Which spaces are highlighted in reworked lines.
+- Reworked lines are found in a large block, if they leave most words whole, and the blocks in test/reworked.stet take well under ten seconds.
 - Taking a line's characters one at a time gives the same ones as a single pass over it.
 - `marked` puts its markers around the highlights.

@@ -48,7 +48,7 @@ pub const default_reach: Reach = 64
 // `reach` takes longer, and may find more in common.
 //
 // With `across_breaks`, lines that were both broken differently and edited can be paired too, as
-// `reworked`. That takes several times as long.
+// `reworked`. That takes several times as long, and those lines get a `reach` of at least 64.
 pub fn compare(
   removed: [Str],
   added: [Str],
