@@ -1,7 +1,7 @@
 # Notes
 
 ## Open questions
-None.
+- With `by_parts` and `across_breaks`, should a name that's broken between two parts show a highlight? `getUser` above `Name`, against `getUserName`, isn't a join, by rule 7. But every part is kept, and a break matches no space at all. So for now it's reworked and 100% alike, with nothing highlighted.
 
 ## Rules that always hold
 1. The spans of a line join back into exactly that line.
@@ -10,10 +10,12 @@ None.
 4. Lines less alike than my threshold stay unpaired.
 5. No change is hidden: what's left plain in an edited line is the same, in the same order, as what's left plain in its partner.
 6. Lines are called split or joined only if nothing changed but the line breaks and the spaces at the ends of lines.
-7. Lines that are called split, joined or rewrapped have the same words, in the same order, on both sides.
+7. Lines that are called split, joined or rewrapped have the same words, in the same order, on both sides. These are whole words, even with `by_parts`.
 8. No change is hidden in reworked lines. What's left plain is the same on both sides, in the same order, apart from spaces where either side has a line break.
 9. A reworked pairing takes in no line that it doesn't need. Wherever it's cut in two between lines, some plain visible character is parted from its partner.
 10. A reworked pairing's similarity is the share that the reader sees plain, and is never below my threshold.
+11. With `by_parts`, a similarity is still the share that the reader sees plain.
+12. A block in which no word has more than one part gets the same answer with `by_parts` as without it.
 
 ## Other rules
 The owner has settled these:
@@ -29,6 +31,9 @@ The owner has settled these:
 - Its runs keep more visible characters together than if they were cut anywhere between lines.
 - It's weighed like any other pairing. Of two that are equally good, the earlier wins, and then the shorter. If reworked pairings gain nothing, the answer is the one without `across_breaks`.
 - With at most 20 lines and `reach` words a side, the pairings are the best there are. In a larger block they're never worse in total than without `across_breaks`, and reworked lines that leave most words whole are still found.
+- With `by_parts`, each underscore is a part to itself. A capital starts a part if it follows a small letter or a digit, or if it follows a capital and comes before a small letter. Nothing else divides a word, and the letters may be of any script.
+- Lines are then compared part by part wherever they'd be compared word by word, so parts are what's narrowed to characters, and what `reach` counts.
+- One part is never matched with two, so a name that's only divided differently can look less alike with `by_parts`.
 
 The package also keeps to these:
 - A split, join or rewrap counts as 100% alike, so no threshold rules it out. The threshold applies to its lines together, and not to each piece.
@@ -42,5 +47,7 @@ The package also keeps to these:
 - A break at either end of a change matches the other side's spaces at that end, as a space would in an edit. So `a x b` against `a` above `b` is `a [x ]b`.
 - The spaces inside a changed phrase are highlighted with it.
 - Text is compared as it's written: case matters, and é differs from e with a combining accent.
+- A character is a capital, a small letter, a digit or an underscore by its first code point, so accents make no difference to a name's parts. A title-case letter such as ǅ is a capital, and a digit may be of any script.
+- A letter that has no case, as in Hebrew or Korean, is neither a capital nor a small letter, so a capital after it starts no part.
 - A line ending that's left in a line is treated as a space.
 - An empty line has no spans, no span is empty, and plain and highlighted spans alternate.
