@@ -1,4 +1,5 @@
 // Divides lines into characters and words, and numbers those so that they're quick to compare.
+// With `by_parts`, each part of a name is a Word, and so the rest of the package compares parts.
 
 import unicode
 import ./characters {
@@ -7,17 +8,19 @@ import ./characters {
 }
 import ./checksums { Checksums }
 import ./limits
+import ./names
 
 // Two characters, or two words, from one Scanner have the same id exactly if their text is the
 // same.
 pub type Id = u32
 
-// A run of letters, digits and underscores, or else one visible character. `start` and `end` are
-// positions among its line's characters.
+// A run of letters, digits and underscores, or one part of such a run, or else one visible
+// character. `start` and `end` are positions among its line's characters.
 pub data Word {
   start: Size,
   end: Size,
   letters: u64,  // Has a bit set for each of its characters. Different characters may share a bit.
+  is_later_part: Bool,  // It goes on with the name that the Word before it is in.
 }
 
 pub fn Word.size(self) -> Int { @end - @start }
@@ -37,7 +40,9 @@ pub type ScannedLine {
   claim @is_space.size == @characters.size
   claim every at, is_space in @is_space { is_space != characters_of(@text)[at].is_visible }
   claim cover_visible(@words, @is_space, @is_space.size)
-  claim every word in @words { not is_inside_word(characters_of(@text), word.start) }
+  claim every word in @words {
+    word.is_later_part == is_inside_word(characters_of(@text), word.start)
+  }
   claim @visible_count == @is_space.count(is_space => not is_space)
   claim @visible_count == @words.sum(word => word.end - word.start)
   claim every word in @words {
@@ -71,7 +76,7 @@ type Class = space | word_part | standalone
 const first_assigned_id = 0x11_0000
 
 // Lines can only be compared if the same Scanner scanned them, so it's private to this module.
-type Scanner { character_ids: Map<Text, Id>, word_ids: Map<List<Id>, Id> }
+type Scanner { by_parts: Bool, character_ids: Map<Text, Id>, word_ids: Map<List<Id>, Id> }
   claim are_numbered(@character_ids.values(), first_assigned_id)
   claim are_numbered(@word_ids.values(), 0)
 
@@ -79,7 +84,9 @@ spec fn are_numbered(ids: [Id], first: Int) -> Bool {
   every at, id in ids { id == first + at }
 }
 
-fn Scanner.new() -> Scanner { Scanner { character_ids: Map(), word_ids: Map() } }
+fn Scanner.new(by_parts: Bool = false) -> Scanner {
+  Scanner { by_parts, character_ids: Map(), word_ids: Map() }
+}
 
 // Where two lines have the same id, they have the same character, or the same word.
 pub spec fn are_comparable(before: ScannedLine, after: ScannedLine) -> Bool {
@@ -111,11 +118,11 @@ pub spec fn are_all_comparable(removed: [ScannedLine], added: [ScannedLine]) -> 
 }
 
 // Scans two lines, so that they can be compared.
-pub fn scan_lines(removed: Str, added: Str) -> (ScannedLine, ScannedLine) {
+pub fn scan_lines(removed: Str, added: Str, by_parts: Bool = false) -> (ScannedLine, ScannedLine) {
   from removed, added
   claim result.0.text == removed, result.1.text == added, are_comparable(result.0, result.1)
 
-  var scanner = Scanner()
+  var scanner = Scanner(by_parts)
   before = scanner.scan(removed)
   after = scanner.scan(added)
   proof scanned_alike(scanner, before, after)
@@ -128,15 +135,16 @@ pub type Block {
   pub readonly added: List<ScannedLine>,
   pub readonly removed_sums: Checksums,
   pub readonly added_sums: Checksums,
+  pub readonly by_parts: Bool,
 }
   claim are_all_comparable(@removed, @added)
   claim @removed_sums.line_count() == @removed.size, @added_sums.line_count() == @added.size
 
-pub fn Block.new(removed: [Str], added: [Str]) -> Block {
+pub fn Block.new(removed: [Str], added: [Str], by_parts: Bool = false) -> Block {
   from removed, added
   claim have_texts(result.removed, removed), have_texts(result.added, added)
 
-  var scanner = Scanner()
+  var scanner = Scanner(by_parts)
   before = scanner.scan_all(removed)
   after = scanner.scan_all(added)
   prove every old_line in before {
@@ -150,6 +158,7 @@ pub fn Block.new(removed: [Str], added: [Str]) -> Block {
     added: after,
     removed_sums: Checksums(before),
     added_sums: Checksums(after),
+    by_parts,
   }
 }
 
@@ -164,6 +173,7 @@ pub spec fn have_texts(lines: [ScannedLine], texts: [Str]) -> Bool {
 fn Scanner.scan(edit self, text: Str) -> ScannedLine {
   from text
   claim result.text == text, @has_scanned(result), @extends(old self)
+  claim @by_parts or every word in result.words { not word.is_later_part }
 
   var characters = List<Id>(), offsets: List<Size> = [0], classes = List<Class>(), start = 0
   while start < text.size {
@@ -194,7 +204,8 @@ fn Scanner.scan(edit self, text: Str) -> ScannedLine {
   }
 
   is_space = classes.map(class => class is :space)
-  words = split_words(characters, classes)
+  part_starts: List<Bool> = if @by_parts { part_starts_in(text, offsets) } else { [] }
+  words = split_words(characters, classes, part_starts)
   var word_ids = List<Id>()
   for done, word in words {
     invariant @extends(old self),
@@ -211,31 +222,40 @@ fn Scanner.scan(edit self, text: Str) -> ScannedLine {
   ScannedLine { text, characters, offsets, is_space, words, word_ids, visible_count }
 }
 
-fn split_words(characters: [Id], classes: [Class]) -> List<Word> {
+fn part_starts_in(text: Str, offsets: [Size]) -> List<Bool> {
+  proved require offsets == boundaries(text)
+
+  kinds = List.filled_by(offsets.size - 1, at => names.kind_of(text[offsets[at]..offsets[at + 1]]))
+  names.later_part_starts(kinds)
+}
+
+// `part_starts` says at which characters a name is divided, and is empty if names are left whole.
+fn split_words(characters: [Id], classes: [Class], part_starts: [Bool]) -> List<Word> {
   spec is_space = classes.map(class => class is :space)
 
   proved require characters.size == classes.size
   claim cover_visible(result, is_space, classes.size)
   claim result.sum(word => word.end - word.start) == is_space.count(each => not each)
   claim every word in result { word.letters == letters_of(characters[word.start..word.end]) }
-  claim every word in result { not continues_word(classes, word.start) }
+  claim every word in result { word.is_later_part == continues_word(classes, word.start) }
 
-  var words = List<Word>(), start = 0
+  var words = List<Word>(), start = 0, is_later_part = false
   for at, class in classes {
     invariant 0 <= start <= at, cover_visible(words, is_space, start)
     invariant start == at or classes.get(at) == :word_part
-    invariant not continues_word(classes, start)
+    invariant is_later_part == continues_word(classes, start)
     invariant every k in start..at { not is_space[k] }
     invariant words.sum(word => word.end - word.start) + at - start
       == is_space[..at].count(each => not each)
 
     end = at + 1
-    if class is :word_part and classes.get(end) == :word_part { continue }
+    goes_on = class is :word_part and classes.get(end) == :word_part
+    if goes_on and part_starts.get(end) != true { continue }
     if class is not :space {
-      words.push(Word { start, end, letters: letters_of(characters[start..end]) })
+      words.push(Word { start, end, letters: letters_of(characters[start..end]), is_later_part })
     }
 
-    start = end
+    (start, is_later_part) = (end, goes_on)
   }
 
   words
@@ -295,9 +315,10 @@ spec fn Scanner.has_scanned(self, line: ScannedLine) -> Bool {
     and every at, id in line.word_ids { @word_ids.get(line.word_characters(at)) == id }
 }
 
-// It has kept all the ids that it had given.
+// It divides lines the same way, and has kept all the ids that it had given.
 spec fn Scanner.extends(self, earlier: Scanner) -> Bool {
-  (every character, id in earlier.character_ids { @character_ids.get(character) == id })
+  @by_parts == earlier.by_parts
+    and (every character, id in earlier.character_ids { @character_ids.get(character) == id })
     and every word, id in earlier.word_ids { @word_ids.get(word) == id }
 }
 

@@ -17,6 +17,48 @@ test "a word is a run of letters, digits and underscores, or one other character
   expect words_of("").is_empty()
 }
 
+// Puts a space before each word, and a slash before each later part of one.
+fn divided(text: Str) -> Text {
+  (line, _) = scan_lines(text, "", by_parts: true)
+  shown = line.words.map(word => {
+    "{if word.is_later_part { "/" } else { " " }}{line.slice(word.start, word.end)}"
+  })
+
+  "{shown.join("").trim_start()}"
+}
+
+// Takes words with a slash between their parts.
+fn expect_parts(marked: Str) { expect divided(marked.replace("/", "")) == marked }
+
+test "each underscore is a part to itself" {
+  expect_parts("max/_/retry/_/count MAX/_/2 _/_/init/_/_ _ a/_/B")
+}
+
+test "a capital starts a part after a small letter or a digit" {
+  expect_parts("get/User/Name utf8/Decode a/B 0/XFF get/X")
+}
+
+test "a capital starts a part between a capital and a small letter" {
+  expect_parts("parse/HTTP/Response XML/Parser A/Bc UR/Ls")
+}
+
+test "nothing else divides a name" {
+  expect_parts("sha256 SHA256 utf8decode Name HTTP AB1c 100 AB c")
+}
+
+test "capitals, small letters and digits are those of any script, with any accents" {
+  expect_parts("взять/Имя νέο/Όνομα été/Été cafe\u{301}/E\u{301}te\u{301} x٣/Y a/_\u{301}/b")
+  expect_parts("moj/ǅep AB/ǅep ǅ/Ab")
+}
+
+test "a letter without case is neither a capital nor a small letter" {
+  expect_parts("이름Name name이름 AB이 שם/_/name")
+}
+
+test "a character that isn't in a name has no say in its parts" {
+  expect divided("ABⓐB aⒶb a今_(_") == "AB ⓐ B a Ⓐ b a 今 _ ( _"
+}
+
 test "each character is a word in a script that has no spaces" {
   expect words_of("今日はrain") == ["今", "日", "は", "rain"]
 
