@@ -22,8 +22,11 @@ pub fn Checksums.new(lines: [ScannedLine]) -> Checksums {
   var totals: List<Id> = [0], line_starts = List<Size>(), total: Id = 0
   for line in lines {
     line_starts.push(totals.size - 1)
-    for id in line.word_ids {
-      total = total +% id
+    var mixed: Id = 0
+    for at, id in line.word_ids {
+      // Mixing in a name's earlier parts tells it from other words that have the same ones.
+      mixed = if line.words[at].is_later_part { (mixed +% 1) *% 31 +% id } else { id }
+      total = total +% mixed
       totals.push(total)
     }
   }

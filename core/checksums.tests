@@ -13,6 +13,17 @@ test "another word, or too few, rules a match out" {
   expect not may_match(["a a a"], 0, ["a", "a", "a"], 1, 3)
 }
 
+fn may_match_by_parts(removed: [Str], added: [Str], count: Size) -> Bool {
+  block = scan.Block(removed, added, by_parts: true)
+  block.removed_sums.from_line(0).may_match(block.added_sums.from_line(0), count)
+}
+
+test "the same names may match, but not others that have the same parts" {
+  expect may_match_by_parts(["a_b", "AbAb"], ["a_b AbAb"], each(0..=5))
+  expect not may_match_by_parts(["Ab", "Ab"], ["AbAb"], 2)
+  expect not may_match_by_parts(["a_b"], ["b_a"], 3)
+}
+
 test "the same words may match where one side's total wraps" {
   wrapping: List<Id> = [u32.max_value() - 1, 3]
   plain: List<Id> = [0, 5]

@@ -14,8 +14,8 @@ import ./scan { Id, ScannedLine, Word, characters_in }
 // How many old lines became how many new ones. At least one side has several.
 pub data Reflow { removed_count: Size, added_count: Size }
 
-// Reads a series of lines in whole words, so it never stops inside one. `rest` is the words that
-// are left in its line.
+// Reads a series of lines a Word at a time, so it only stops inside a name between its parts.
+// `rest` is the words that are left in its line.
 type Reader { lines: [ScannedLine], lines_read: Size, rest: [Word] } where lines_read <= lines.size
   claim is_rest_of(@lines[..@lines_read], @rest)
 
@@ -55,6 +55,9 @@ pub fn at_start(
 
     // Shows the loop's progress to those who add the package, and don't prove its claims.
     if before.lines_read + after.lines_read <= lines_read { never }
+
+    // The other side has a break here, which would have divided the name into two words.
+    if before.rest[0].is_later_part or after.rest[0].is_later_part { return none }
 
     // A reflow has to take in all of both lines. Without this look ahead, a table of repeated lines
     // would be read to its end from each of them.

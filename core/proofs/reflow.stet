@@ -136,6 +136,7 @@ proof fn reads_alike(
   require scan.are_all_comparable(before.lines, after.lines)
   require count >= 1, before.is_past(old_start, count), after.is_past(new_start, count)
   require old_start.next_words(count) == new_start.next_words(count)
+  require not old_start.rest[0].is_later_part, not new_start.rest[0].is_later_part
   require old_start.is_at_line_start() or new_start.is_at_line_start()
   require are_alike(old_start.text_read(), new_start.text_read())
   claim are_alike(before.text_read(), after.text_read())
