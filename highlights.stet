@@ -49,12 +49,16 @@ pub const default_reach: Reach = 64
 //
 // With `across_breaks`, lines that were both broken differently and edited can be paired too, as
 // `reworked`. That takes several times as long, and those lines get a `reach` of at least 64.
+//
+// With `by_parts`, a name such as `getUserName` or `max_size` is compared part by part, and `reach`
+// counts parts. Lines are still only split, joined or rewrapped if their whole words are the same.
 pub fn compare(
   removed: [Str],
   added: [Str],
   threshold: Percent = default_threshold,
   reach: Reach = default_reach,
   across_breaks: Bool = false,
+  by_parts: Bool = false,
 ) -> Comparison {
   claim terminates
   claim join_back(result.removed, removed), join_back(result.added, added)
@@ -82,7 +86,8 @@ pub fn compare(
 
   // If every pair is tried, lines that are alike enough aren't left apart when there's room to pair
   // them.
-  claim if min(removed.size, added.size) <= reach and scan.Block(removed, added) returns scanned {
+  claim if min(removed.size, added.size) <= reach
+      and scan.Block(removed, added, by_parts) returns scanned {
     pairing.misses_no_pair(result.pairings, scanned, threshold, reach)
   }
 
@@ -95,11 +100,11 @@ pub fn compare(
     }
   }
 
-  block = scan.Block(removed, added)
+  block = scan.Block(removed, added, by_parts)
   (before, after) = (block.removed[..], block.added[..])
   pairings = pairing.pair(block, threshold, reach, across_breaks)
   proof if min(removed.size, added.size) <= reach {
-    misses_none_in_copy(pairings, block, scan.Block(removed, added), threshold, reach)
+    misses_none_in_copy(pairings, block, scan.Block(removed, added, by_parts), threshold, reach)
   }
 
   prove every each in pairings { is_named_truly(each, removed, added) } by {
@@ -163,7 +168,7 @@ fn marks_of(
       (reflow.mark_margins(before, after), reflow.mark_margins(after, before))
     }
     :reworked => {
-      marked = rework.compare(before, after, reach) else never
+      marked = rework.compare(before, after, reach, block.by_parts) else never
       proof {
         leaves_plain(marked.before, block.removed, each.removed)
         leaves_plain(marked.after, block.added, each.added)
@@ -200,14 +205,20 @@ fn highlight(edit lines: [Line], scanned: [ScannedLine], range: LineRange, marks
 }
 
 // Returns the share of two lines' visible characters that would be left plain if they were paired,
-// rounded down. Spaces don't count, so two blank lines are 100% alike.
-pub fn similarity(removed: Str, added: Str, reach: Reach = default_reach) -> Percent {
+// rounded down. Spaces don't count, so two blank lines are 100% alike. `reach` and `by_parts` are
+// as in `compare`.
+pub fn similarity(
+  removed: Str,
+  added: Str,
+  reach: Reach = default_reach,
+  by_parts: Bool = false,
+) -> Percent {
   claim terminates
-  claim if scan.scan_lines(removed, added) returns lines {
+  claim if scan.scan_lines(removed, added, by_parts) returns lines {
     result == pairing.likeness(lines.0, lines.1, reach)
   }
 
-  (before, after) = scan.scan_lines(removed, added)
+  (before, after) = scan.scan_lines(removed, added, by_parts)
   pairing.similarity(edits.kept_count(before, after, reach), before, after)
 }
 

@@ -84,7 +84,7 @@ pub spec fn describes(pairing: Pairing, block: Block, reach: Reach) -> Bool {
     }
     :reworked => {
       visible = visible_in(characters_in(before)) + visible_in(characters_in(after))
-      rework.compare(before, after, reach) is some(found)
+      rework.compare(before, after, reach, block.by_parts) is some(found)
         and pairing.similarity == percent_of(2 * found.kept, visible)
     }
   }

@@ -46,8 +46,13 @@ const break_text = "\t"
 pub fn widened(reach: Reach) -> Reach { max(reach, 64) }
 
 // Marks two runs, unless they could then be cut in two, between lines, without parting any plain
-// visible character from its partner.
-pub fn compare(before: [ScannedLine], after: [ScannedLine], reach: Reach) -> Marked? {
+// visible character from its partner. `by_parts` has to be as it was when they were scanned.
+pub fn compare(
+  before: [ScannedLine],
+  after: [ScannedLine],
+  reach: Reach,
+  by_parts: Bool,
+) -> Marked? {
   claim if result is some(found) {
     (old_plain, new_plain) = (plain_in(before, found.before), plain_in(after, found.after))
     fit(found.before, before)
@@ -58,7 +63,7 @@ pub fn compare(before: [ScannedLine], after: [ScannedLine], reach: Reach) -> Mar
       and found.kept == visible_in(new_plain)
   }
 
-  (old_marks, new_marks) = mark_changes(before, after, reach)
+  (old_marks, new_marks) = mark_changes(before, after, reach, by_parts)
   (old_counts, new_counts) = (plain_above(before, old_marks), plain_above(after, new_marks))
   for i, old_count in old_counts {
     for j, new_count in new_counts {
@@ -106,6 +111,7 @@ fn mark_changes(
   before: [ScannedLine],
   after: [ScannedLine],
   reach: Reach,
+  by_parts: Bool,
 ) -> (List<List<Bool>>, List<List<Bool>>) {
   claim fit(result.0, before), fit(result.1, after)
   claim are_same_but_for_breaks(
@@ -115,7 +121,8 @@ fn mark_changes(
 
   old_pieces = pieces_of(before)
   new_pieces = pieces_of(after)
-  marks = mark_pieces(old_pieces, new_pieces, kept_pieces(old_pieces, new_pieces, reach))
+  kept = kept_pieces(old_pieces, new_pieces, reach, by_parts)
+  marks = mark_pieces(old_pieces, new_pieces, kept)
   (old_marks, new_marks) = (by_line(marks.before, before), by_line(marks.after, after))
 
   // On each side, the lines show what the pieces do.
@@ -152,12 +159,17 @@ fn pieces_in(line: ScannedLine) -> List<Piece> {
 }
 
 // Returns the positions in both runs of each visible character that an edit would keep.
-fn kept_pieces(before: [Piece], after: [Piece], reach: Reach) -> List<(Size, Size)> {
+fn kept_pieces(
+  before: [Piece],
+  after: [Piece],
+  reach: Reach,
+  by_parts: Bool,
+) -> List<(Size, Size)> {
   claim are_kept(result, before, after)
 
   old_text = text_of(before)
   new_text = text_of(after)
-  (old_line, new_line) = scan.scan_lines(old_text, new_text)
+  (old_line, new_line) = scan.scan_lines(old_text, new_text, by_parts)
   if not (is_made_of(old_line, before) and is_made_of(new_line, after)) {
     panic("lines keep their characters when they're joined by tabs")
   }

@@ -17,7 +17,7 @@ fn expect_marks(first: Str, second: Str) {
     new_text = after.replace("[", "").replace("]", "")
     (removed, added) = (old_text.split('|').list(), new_text.split('|').list())
     block = scan.Block(removed, added)
-    (old_marks, new_marks) = mark_changes(block.removed, block.added, 64)
+    (old_marks, new_marks) = mark_changes(block.removed, block.added, 64, block.by_parts)
     expect bracketed(block.removed, old_marks) == before
     expect bracketed(block.added, new_marks) == after
   }

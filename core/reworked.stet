@@ -75,7 +75,7 @@ fn reworked_at(step: align.Step, block: Block, threshold: Percent, reach: Reach)
 
   before = block.removed[removed.start..removed.end]
   after = block.added[added.start..added.end]
-  marked = try rework.compare(before, after, reach)
+  marked = try rework.compare(before, after, reach, block.by_parts)
   reworked_keeping(marked.kept, removed, added, block, threshold)
 }
 

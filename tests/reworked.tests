@@ -34,7 +34,7 @@ fn check(before: Str, after: Str, pairings: [Text], threshold: Percent = 50) {
   expect bracketed(comparison.added) == after
 }
 
-fn unbracketed(text: Str) -> Text { text.replace("[", "").replace("]", "") }
+pub fn unbracketed(text: Str) -> Text { text.replace("[", "").replace("]", "") }
 
 test "a call that's split and gains a comma has only that comma highlighted" {
   whole = "send(customer, receipt, total)"
