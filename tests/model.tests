@@ -8,9 +8,19 @@ pub fn is_space(character: Str) -> Bool { unicode.trim(character).is_empty() }
 
 pub fn visible_count(text: Str) -> Int { characters_of(text).count(each => not is_space(each)) }
 
-// This only knows the letters that the generated lines use.
+// These only know the letters that the generated lines use.
+fn is_small(character: Str) -> Bool {
+  "abcdefghijklmnopqrstuvwxyzя".contains(character) or character == "e\u{301}"
+}
+
+fn is_capital(character: Str) -> Bool {
+  "ABCDEFGHIJKLMNOPQRSTUVWXYZЯ".contains(character) or character == "E\u{301}"
+}
+
+fn is_digit(character: Str) -> Bool { "0123456789".contains(character) }
+
 fn is_word_part(character: Str) -> Bool {
-  "abcdefghijklmnopqrstuvwxyz_0123456789".contains(character) or character == "e\u{301}"
+  is_small(character) or is_capital(character) or is_digit(character) or "_이".contains(character)
 }
 
 fn words_of(text: Str) -> List<List<Text>> {
@@ -28,6 +38,28 @@ fn words_of(text: Str) -> List<List<Text>> {
   words
 }
 
+fn starts_part(word: [Text], at: Size) -> Bool {
+  if at == 0 or word[at] == "_" or word[at - 1] == "_" { return true }
+  if not is_capital(word[at]) { return false }
+  if is_small(word[at - 1]) or is_digit(word[at - 1]) { return true }
+  is_capital(word[at - 1]) and at + 1 < word.size and is_small(word[at + 1])
+}
+
+fn parts_of(text: Str) -> List<List<Text>> {
+  var parts = List<List<Text>>()
+  for word in words_of(text) {
+    for at, character in word {
+      if starts_part(word, at) { parts.push([]) }
+      parts[parts.size - 1].push(character)
+    }
+  }
+
+  parts
+}
+
+// Whether some word has more than one part.
+pub fn has_parts(text: Str) -> Bool { parts_of(text) != words_of(text) }
+
 // The most that can be gained by matching items one to one, in order.
 fn best_matching(rows: Size, columns: Size, gain_of: fn(Size, Size) -> Int) -> Int {
   var best = List.filled(rows + 1, List.filled(columns + 1, 0))
@@ -41,9 +73,9 @@ fn best_matching(rows: Size, columns: Size, gain_of: fn(Size, Size) -> Int) -> I
 }
 
 // The most visible characters of each line that can be left plain.
-pub fn kept_count(removed: Str, added: Str) -> Int {
-  before = words_of(removed)
-  after = words_of(added)
+pub fn kept_count(removed: Str, added: Str, by_parts: Bool) -> Int {
+  before = if by_parts { parts_of(removed) } else { words_of(removed) }
+  after = if by_parts { parts_of(added) } else { words_of(added) }
   best_matching(before.size, after.size, (i, j) => {
     shared =
       best_matching(before[i].size, after[j].size, (x, y) => Int(before[i][x] == after[j][y]))
@@ -51,9 +83,9 @@ pub fn kept_count(removed: Str, added: Str) -> Int {
   })
 }
 
-pub fn similarity(removed: Str, added: Str) -> Int {
+pub fn similarity(removed: Str, added: Str, by_parts: Bool = false) -> Int {
   visible = visible_count(removed) + visible_count(added)
-  if visible == 0 { 100 } else { 200 * kept_count(removed, added) / visible }
+  if visible == 0 { 100 } else { 200 * kept_count(removed, added, by_parts) / visible }
 }
 
 // Lists the visible characters, each with the spaces before it, or with none if it starts a line.
@@ -132,27 +164,28 @@ fn shared_at_start(spaces: [Text], others: [Text]) -> Int {
 }
 
 // What it's worth to pair two runs of lines, or 0 if they're too unlike.
-pub fn worth(removed: [Str], added: [Str], threshold: Int) -> Int {
+pub fn worth(removed: [Str], added: [Str], threshold: Int, by_parts: Bool) -> Int {
   if is_reflow(removed, added) { return 100 * removed.sum(line => visible_count(line)) + 1 }
   (before, after) = (removed.join(" "), added.join(" "))
-  percent = similarity(before, after)
+  percent = similarity(before, after, by_parts)
   if percent < threshold { return 0 }
-  kept_count(before, after) * percent + if removed == added { 2 } else { 1 }
+  kept_count(before, after, by_parts) * percent + if removed == added { 2 } else { 1 }
 }
 
-fn kept_in_runs(removed: [Str], added: [Str]) -> Int {
-  kept_count(removed.join(" "), added.join(" "))
+fn kept_in_runs(removed: [Str], added: [Str], by_parts: Bool) -> Int {
+  kept_count(removed.join(" "), added.join(" "), by_parts)
 }
 
 // Whether two runs may be paired as reworked, if they're alike enough.
-pub fn is_rework(removed: [Str], added: [Str]) -> Bool {
+pub fn is_rework(removed: [Str], added: [Str], by_parts: Bool) -> Bool {
   if not (2 <= max(removed.size, added.size) <= 20) { return false }
 
-  together = kept_in_runs(removed, added)
+  together = kept_in_runs(removed, added, by_parts)
   for i in 0..=removed.size {
     for j in 0..=added.size {
       if i + j == 0 or i + j == removed.size + added.size { continue }
-      apart = kept_in_runs(removed[..i], added[..j]) + kept_in_runs(removed[i..], added[j..])
+      apart = kept_in_runs(removed[..i], added[..j], by_parts)
+        + kept_in_runs(removed[i..], added[j..], by_parts)
       if apart >= together { return false }
     }
   }
@@ -161,11 +194,11 @@ pub fn is_rework(removed: [Str], added: [Str]) -> Bool {
 }
 
 // The sizes of all the runs at the start of two lists that may be paired as reworked.
-fn first_reworks(removed: [Str], added: [Str]) -> List<(Int, Int)> {
+fn first_reworks(removed: [Str], added: [Str], by_parts: Bool) -> List<(Int, Int)> {
   var sizes = List<(Int, Int)>()
   for rows in 1..=removed.size {
     for columns in 1..=added.size {
-      if is_rework(removed[..rows], added[..columns]) { sizes.push((rows, columns)) }
+      if is_rework(removed[..rows], added[..columns], by_parts) { sizes.push((rows, columns)) }
     }
   }
 
@@ -185,15 +218,24 @@ fn first_runs(removed: [Str], added: [Str]) -> (Int, Int) {
 }
 
 // The most that any pairings which don't cross are worth.
-pub fn best_worth(removed: [Str], added: [Str], threshold: Int, across_breaks: Bool) -> Int {
+pub fn best_worth(
+  removed: [Str],
+  added: [Str],
+  threshold: Int,
+  across_breaks: Bool,
+  by_parts: Bool,
+) -> Int {
   var best = List.filled(removed.size + 1, List.filled(added.size + 1, 0))
   for i in reverse 0..removed.size {
     for j in reverse 0..added.size {
       best[i][j] = max(best[i + 1][j], best[i][j + 1])
       var sizes: List<(Int, Int)> = [(1, 1), first_runs(removed[i..], added[j..])]
-      if across_breaks { sizes.append(first_reworks(removed[i..], added[j..])) }
+      if across_breaks {
+        sizes.append(first_reworks(removed[i..], added[j..], by_parts))
+      }
+
       for (rows, columns) in sizes {
-        paired = worth(removed[i..i + rows], added[j..j + columns], threshold)
+        paired = worth(removed[i..i + rows], added[j..j + columns], threshold, by_parts)
         best[i][j] = max(best[i][j], paired + best[i + rows][j + columns])
       }
     }

@@ -31,14 +31,37 @@ const pieces: List<Text> = [
   "\n",
 ]
 
+// These run together into names, and meet in every way that does or doesn't start a part.
+const name_pieces: List<Text> = [
+  "get",
+  "item",
+  "Item",
+  "Items",
+  "XML",
+  "A",
+  "Яя",
+  "e\u{301}",
+  "E\u{301}",
+  "이",
+  "8",
+  "_",
+  "_",
+  "(",
+  "雨",
+  " ",
+  " ",
+  "\n",
+  "\n",
+]
+
 // Returns a text of a few lines, and a copy in which some pieces, or only some breaks, have
 // changed.
-fn edited_texts(seed: u64, size: Size) -> (Text, Text) {
+fn edited_texts(seed: u64, size: Size, choices: [Text] = pieces) -> (Text, Text) {
   var rng = random.new(seed), before = "", after = ""
   edit_odds = 2 + rng.below(30)
   for _ in 0..size {
-    piece = pieces[rng.below(pieces.size)]
-    other = pieces[rng.below(pieces.size)]
+    piece = choices[rng.below(choices.size)]
+    other = choices[rng.below(choices.size)]
     before.add(piece)
     if rng.below(edit_odds) == 0 {
       after.add([other, piece + other, ""][rng.below(3)])
@@ -233,20 +256,27 @@ fn broken_anywhere(edit rng: random.Rng, characters: [Str]) -> List<Text> {
   text.lines().map(line => "{line.trim()}")
 }
 
-fn check_best(removed: [Str], added: [Str], threshold: Percent) {
-  comparison = highlights.compare(removed, added, threshold)
+fn check_best(removed: [Str], added: [Str], threshold: Percent, by_parts: Bool = false) {
+  comparison = highlights.compare(removed, added, threshold, by_parts: by_parts)
   check_rules(comparison, removed, added, threshold)
   expect comparison.pairings.all(each => each.kind is not :reworked)
-  expect worth_of(comparison, removed, added, threshold)
-    == model.best_worth(removed, added, threshold, false)
+  expect worth_of(comparison, removed, added, threshold, by_parts)
+    == model.best_worth(removed, added, threshold, false, by_parts)
 }
 
-fn worth_of(comparison: Comparison, removed: [Str], added: [Str], threshold: Percent) -> Int {
+fn worth_of(
+  comparison: Comparison,
+  removed: [Str],
+  added: [Str],
+  threshold: Percent,
+  by_parts: Bool,
+) -> Int {
   comparison.pairings.sum(each => {
     model.worth(
       removed[each.removed.start..each.removed.end],
       added[each.added.start..each.added.end],
       threshold,
+      by_parts,
     )
   })
 }
@@ -257,19 +287,21 @@ fn check_across_breaks(
   added: [Str],
   threshold: Percent,
   reach: Reach,
+  by_parts: Bool = false,
 ) -> Comparison {
-  comparison = highlights.compare(removed, added, threshold, reach, across_breaks: true)
+  comparison =
+    highlights.compare(removed, added, threshold, reach, across_breaks: true, by_parts: by_parts)
   check_rules(comparison, removed, added, threshold)
   for each in comparison.pairings {
     if each.kind is :reworked {
       before = removed[each.removed.start..each.removed.end]
       after = added[each.added.start..each.added.end]
-      expect model.is_rework(before, after)
-      expect each.similarity == model.similarity(before.join(" "), after.join(" "))
+      expect model.is_rework(before, after, by_parts)
+      expect each.similarity == model.similarity(before.join(" "), after.join(" "), by_parts)
     }
   }
 
-  without = highlights.compare(removed, added, threshold, reach)
+  without = highlights.compare(removed, added, threshold, reach, by_parts: by_parts)
   if comparison != without {
     expect worth_shown(comparison) > worth_shown(without)
     expect comparison.pairings.any(each => each.kind is :reworked)
@@ -285,10 +317,15 @@ fn worth_shown(comparison: Comparison) -> Int {
   })
 }
 
-fn check_best_across_breaks(removed: [Str], added: [Str], threshold: Percent) {
-  comparison = check_across_breaks(removed, added, threshold, highlights.default_reach)
-  expect worth_of(comparison, removed, added, threshold)
-    == model.best_worth(removed, added, threshold, true)
+fn check_best_across_breaks(
+  removed: [Str],
+  added: [Str],
+  threshold: Percent,
+  by_parts: Bool = false,
+) {
+  comparison = check_across_breaks(removed, added, threshold, highlights.default_reach, by_parts)
+  expect worth_of(comparison, removed, added, threshold, by_parts)
+    == model.best_worth(removed, added, threshold, true, by_parts)
 }
 
 test "across breaks, an edited block's pairings are the best there are" (
@@ -388,4 +425,115 @@ test "an edit's similarity is the one that its two lines have on their own" (
       expect each.similarity == highlights.similarity(old_line, new_line, reach)
     }
   }
+}
+
+test "by parts, the rules hold for any text" (
+  removed: List<Text>,
+  added: List<Text>,
+  threshold: Percent,
+) {
+  comparison =
+    highlights.compare(removed, added, threshold, across_breaks: each(false, true), by_parts: true)
+  check_rules(comparison, removed, added, threshold)
+}
+
+test "by parts, similarity agrees with the model, in both directions" (seed: u64) {
+  (before, after) = edited_texts(seed, 20, name_pieces)
+  expected = model.similarity(before, after, by_parts: true)
+  expect highlights.similarity(before, after, by_parts: true) == expected
+  expect highlights.similarity(after, before, by_parts: true) == expected
+}
+
+test "by parts, an edited block's pairings are the best there are" (seed: u64, threshold: Percent) {
+  set_time_limit(120s)
+  (before, after) = edited_texts(seed, 25, name_pieces)
+  check_best(before.lines(), after.lines(), threshold, by_parts: true)
+}
+
+test "by parts and across breaks, the pairings are the best there are" (
+  seed: u64,
+  threshold: Percent,
+) {
+  set_time_limit(120s)
+  (before, after) = edited_texts(seed, 16, name_pieces)
+  check_best_across_breaks(before.lines(), after.lines(), threshold, by_parts: true)
+}
+
+test "by parts, names that are broken anywhere are only rewrapped if they're the same" (seed: u64) {
+  set_time_limit(120s)
+  var rng = random.new(seed)
+  characters = List.filled_by(8, _ => ["a", "A", "Ab", "1", "_", ",", " "][rng.below(7)])
+  (removed, added) = (broken_anywhere(edit rng, characters), broken_anywhere(edit rng, characters))
+  check_best(removed, added, 50, by_parts: true)
+  check_best_across_breaks(removed, added, 50, by_parts: true)
+}
+
+test "by parts, the rules hold however short the reach is" (
+  seed: u64,
+  threshold: Percent,
+  reach: ShortReach,
+) {
+  set_time_limit(120s)
+  (before, after) = edited_texts(seed, 50, name_pieces)
+  (removed, added) = (before.lines(), after.lines())
+  comparison = highlights.compare(removed, added, threshold, reach, by_parts: true)
+  check_rules(comparison, removed, added, threshold)
+  for each in comparison.pairings {
+    if each.kind is :edited {
+      (old_line, new_line) = (removed[each.removed.start], added[each.added.start])
+      expect each.similarity == highlights.similarity(old_line, new_line, reach, by_parts: true)
+    }
+  }
+
+  _ = check_across_breaks(removed, added, threshold, reach, by_parts: true)
+}
+
+// Each ends its word, so two of them never run together.
+const one_part_pieces: List<Text> = [
+  "item ",
+  "items,",
+  "Item(",
+  "Items ",
+  "XML ",
+  "SHA256 ",
+  "sha256,",
+  "이Ab ",
+  "E\u{301}te\u{301} ",
+  "_ ",
+  "雨",
+  "(",
+  " ",
+  "\n",
+  "\n",
+  "\n",
+]
+
+test "a block whose words each have one part gets the same answer by parts" (
+  seed: u64,
+  threshold: Percent,
+) {
+  set_time_limit(120s)
+  (before, after) = edited_texts(seed, 40, one_part_pieces)
+  expect not model.has_parts(before) and not model.has_parts(after)
+
+  (removed, added) = (before.lines(), after.lines())
+  (reach, across_breaks) = (each(1, 64), each(false, true))
+  expect highlights.compare(removed, added, threshold, reach, across_breaks, by_parts: true)
+    == highlights.compare(removed, added, threshold, reach, across_breaks)
+  expect highlights.similarity(before, after, reach, by_parts: true)
+    == highlights.similarity(before, after, reach)
+}
+
+test "the generated names get every kind of pairing, and other answers by parts" {
+  var kinds = Set<Text>(), changed_count = 0
+  for seed in 0..200 {
+    (before, after) = edited_texts(u64(seed), 25, name_pieces)
+    (removed, added) = (before.lines(), after.lines())
+    comparison = highlights.compare(removed, added, across_breaks: true, by_parts: true)
+    kinds.extend(comparison.pairings.map(each => "{each.kind.name}"))
+    if comparison != highlights.compare(removed, added, across_breaks: true) { changed_count += 1 }
+  }
+
+  expect highlights.PairingKind.all.filter(kind => not kinds.has(kind.name)) == []
+  expect changed_count >= 60
 }
