@@ -175,6 +175,18 @@ fn Scanner.scan(edit self, text: Str) -> ScannedLine {
   claim result.text == text, @has_scanned(result), @extends(old self)
   claim @by_parts or every word in result.words { not word.is_later_part }
 
+  // A word is divided wherever one of its parts starts, and nowhere else.
+  claim every word in result.words {
+    if word.is_later_part { names.is_divided_at(kinds_in(text), word.start) }
+  }
+
+  claim every word in result.words {
+    every at in word.start + 1..word.end {
+      is_inside_word(characters_of(text), at)
+        and not (@by_parts and names.is_divided_at(kinds_in(text), at))
+    }
+  }
+
   var characters = List<Id>(), offsets: List<Size> = [0], classes = List<Class>(), start = 0
   while start < text.size {
     invariant text.is_boundary(start),
@@ -222,8 +234,14 @@ fn Scanner.scan(edit self, text: Str) -> ScannedLine {
   ScannedLine { text, characters, offsets, is_space, words, word_ids, visible_count }
 }
 
+spec fn kinds_in(text: Str) -> [names.Kind] {
+  range_list(0, boundaries(text).size - 1).map(at => names.kind_of(character_text(text, at)))
+}
+
 fn part_starts_in(text: Str, offsets: [Size]) -> List<Bool> {
   proved require offsets == boundaries(text)
+  claim result.size == offsets.size - 1
+  claim every at, starts in result { starts == names.is_divided_at(kinds_in(text), at) }
 
   kinds = List.filled_by(offsets.size - 1, at => names.kind_of(text[offsets[at]..offsets[at + 1]]))
   names.later_part_starts(kinds)
@@ -238,6 +256,15 @@ fn split_words(characters: [Id], classes: [Class], part_starts: [Bool]) -> List<
   claim result.sum(word => word.end - word.start) == is_space.count(each => not each)
   claim every word in result { word.letters == letters_of(characters[word.start..word.end]) }
   claim every word in result { word.is_later_part == continues_word(classes, word.start) }
+  claim every word in result {
+    not word.is_later_part or part_starts.get(word.start) == true
+  }
+
+  claim every word in result {
+    every at in word.start + 1..word.end {
+      continues_word(classes, at) and part_starts.get(at) != true
+    }
+  }
 
   var words = List<Word>(), start = 0, is_later_part = false
   for at, class in classes {
