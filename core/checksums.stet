@@ -1,6 +1,6 @@
 // Tells most different runs of words apart at once, however long they are and however they're
-// broken into lines. A run's checksum is the sum of its words' ids. Different runs can have the
-// same one, so it can only rule a match out.
+// broken into lines. A run's checksum is the sum of its words' scrambled ids. Different runs can
+// have the same one, so it can only rule a match out.
 
 import ./scan { Id, ScannedLine }
 
@@ -25,13 +25,19 @@ pub fn Checksums.new(lines: [ScannedLine]) -> Checksums {
     var mixed: Id = 0
     for at, id in line.word_ids {
       // Mixing in a name's earlier parts tells it from other words that have the same ones.
-      mixed = if line.words[at].is_later_part { (mixed +% 1) *% 31 +% id } else { id }
+      mixed = scrambled(if line.words[at].is_later_part { mixed +% id } else { id })
       total = total +% mixed
       totals.push(total)
     }
   }
 
   Checksums { totals, line_starts }
+}
+
+// Ids are small, so different ones would often add up to the same total.
+fn scrambled(id: Id) -> Id {
+  spread = (id +% 1) *% 0x9e37_79b1
+  spread ^ (spread >> 15)
 }
 
 pub fn Checksums.from_line(self, line: Size) -> WordsAhead {

@@ -13,6 +13,11 @@ test "another word, or too few, rules a match out" {
   expect not may_match(["a a a"], 0, ["a", "a", "a"], 1, 3)
 }
 
+// The words are numbered from 0, so both sides' plain ids would add up to 3.
+test "other words whose ids have the same sum rule a match out" {
+  expect not may_match(["a b c d", "a d"], 1, ["b c"], 0, 2)
+}
+
 fn may_match_by_parts(removed: [Str], added: [Str], count: Size) -> Bool {
   block = scan.Block(removed, added, by_parts: true)
   block.removed_sums.from_line(0).may_match(block.added_sums.from_line(0), count)

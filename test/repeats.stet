@@ -1,5 +1,6 @@
 // Checks that a table is joined or split about as quickly when its rows are all the same as when
-// they differ, whether that succeeds or not, and wherever it fails.
+// they differ, whether that succeeds or not, and wherever it fails. That goes for rows of names
+// that are compared by parts too.
 
 import highlights
 
@@ -16,6 +17,7 @@ type Change =
   | middle_row_replaced
   | second_half_replaced
   | later_lines_lost
+  | middle_rows_run_together
 
 // Returns the lines before and after the rows were joined.
 fn joined_with(change: Change, rows: [Text]) -> (List<Text>, List<Text>) {
@@ -28,26 +30,29 @@ fn joined_with(change: Change, rows: [Text]) -> (List<Text>, List<Text>) {
     :middle_row_replaced => after[rows.size / 2] = "other,"
     :second_half_replaced => after = rows[..rows.size / 2] + ["other,"]
     :later_lines_lost => before.grow_by(rows.size, "other,")
+    :middle_rows_run_together => {
+      after = rows[..rows.size / 2] + [rows[rows.size / 2].replace(",", "").repeat(2)]
+    }
   }
 
   (before, [after.join(" ")])
 }
 
-fn time_to_join_and_split(change: Change, rows: [Text]) -> Duration {
+fn time_to_join_and_split(change: Change, rows: [Text], by_parts: Bool) -> Duration {
   (pieces, whole) = joined_with(change, rows)
   start = Clock.monotonic()
-  _ = highlights.compare(pieces, whole)
-  _ = highlights.compare(whole, pieces)
+  _ = highlights.compare(pieces, whole, by_parts: by_parts)
+  _ = highlights.compare(whole, pieces, by_parts: by_parts)
   Clock.monotonic() - start
 }
 
 // The # in `pattern` stands for a row's number. There are three tries, in case the machine stalls.
-fn is_as_quick(change: Change, pattern: Str) -> Bool {
+fn is_as_quick(change: Change, pattern: Str, by_parts: Bool) -> Bool {
   different = List.filled_by(row_count, at => pattern.replace("#", "{at}"))
   repeated = List.filled(row_count, pattern.replace("#", "0"))
   for _ in 0..3 {
-    limit = time_to_join_and_split(change, different) * most_times_slower
-    if time_to_join_and_split(change, repeated) <= limit { return true }
+    limit = time_to_join_and_split(change, different, by_parts) * most_times_slower
+    if time_to_join_and_split(change, repeated, by_parts) <= limit { return true }
   }
 
   false
@@ -55,9 +60,10 @@ fn is_as_quick(change: Change, pattern: Str) -> Bool {
 
 fn main() -> u8 {
   var status: u8 = 0
-  for pattern in ["#", "#,", "  (#, 0),"] {
+  tables = [("#", false), ("#,", false), ("  (#, 0),", false), ("Row#", true), ("row_#,", true)]
+  for (pattern, by_parts) in tables {
     for change in Change.all {
-      if not is_as_quick(change, pattern) {
+      if not is_as_quick(change, pattern, by_parts) {
         Log.line("repeated rows of {pattern} are too slow with {change.name}")
         status = 1
       }

@@ -20,30 +20,34 @@ fn is_all(comparison: Comparison, count: Size, kind: PairingKind, gained: Str) -
 }
 
 // Tries the two sides both ways round.
-fn passes(first: [Str], second: [Str], is_right: fn(Comparison) -> Bool) -> Bool {
+fn passes(first: [Str], second: [Str], by_parts: Bool, is_right: fn(Comparison) -> Bool) -> Bool {
   start = Clock.monotonic()
-  is_right(highlights.compare(first, second, across_breaks: true))
-    and is_right(highlights.compare(second, first, across_breaks: true))
+  is_right(highlights.compare(first, second, across_breaks: true, by_parts: by_parts))
+    and is_right(highlights.compare(second, first, across_breaks: true, by_parts: by_parts))
     and Clock.monotonic() - start < time_limit
 }
 
-fn follows_split_calls() -> Bool {
+fn follows_split_calls(by_parts: Bool) -> Bool {
   calls = List.filled_by(1000, at => "row_{at + 1} = make(left_{at + 1}, right_{at + 1})")
   pieces = calls.join("\n").replace("(", "(\n").replace(", ", ",\n").replace(")", ",\n)")
-  passes(calls, pieces.lines(), found => is_all(found, 1000, :reworked, ",".repeat(1000)))
+  passes(calls, pieces.lines(), by_parts, found => is_all(found, 1000, :reworked, ",".repeat(1000)))
 }
 
 // Reading all of the long line for each of the short ones takes minutes.
 fn joins_a_table() -> Bool {
   rows = List.filled(40_000, "0,")
-  passes(rows, [rows.join(" ")], found => {
+  passes(rows, [rows.join(" ")], false, found => {
     is_all(found, 1, if found.added.size == 1 { :joined } else { :split }, "")
   })
 }
 
 fn main() -> u8 {
   var status: u8 = 0
-  for (name, has_passed) in [("calls", follows_split_calls()), ("table", joins_a_table())] {
+  for (name, has_passed) in [
+    ("calls", follows_split_calls(false)),
+    ("calls by parts", follows_split_calls(true)),
+    ("table", joins_a_table()),
+  ] {
     if not has_passed {
       Log.line("the block of {name} was too slow, or was paired wrongly")
       status = 1

@@ -1,7 +1,7 @@
 // Examples of names that are compared part by part. A | stands for a break.
 
 import highlights { Comparison, Percent, Reach }
-import ./reworked { bracketed, described, unbracketed }
+import ./reworked { bracketed, described, unbracketed, unrelated_calls }
 
 // Takes the two sides with or without brackets.
 fn compared(
@@ -103,4 +103,28 @@ test "reach counts parts" {
   (before, after) = ("AaBbCcDdEeFfInternationalization", "InternationalisationAaBbCcDdEeFf")
   expect highlights.similarity(before, after, reach: 7, by_parts: true) == 59
   expect highlights.similarity(before, after, reach: 1, by_parts: true) == 37
+}
+
+test "renames are found beyond the reach, after many new lines" {
+  set_time_limit(120s)
+  inserted = List.filled_by(300, at => "# note_{at % 7}").join("|")
+  check(
+    List.filled_by(200, at => "[user]Total{100 + at} = get[User]Price(item_{100 + at})").join("|"),
+    inserted
+      + "|"
+      + List
+        .filled_by(200, at => "[admin]Total{100 + at} = get[Admin]Price(item_{100 + at})")
+        .join("|"),
+    List.filled_by(200, at => "edited {at}..{at + 1} {300 + at}..{301 + at} 75%"),
+  )
+}
+
+test "a renamed and split call is found among unrelated lines, however far it is from their diff" {
+  set_time_limit(120s)
+  count = each(10, 60, 150, 400)
+  (gone, fresh) = (unrelated_calls(count, "previous"), unrelated_calls(count, "waylaying"))
+  (whole, pieces) = ("send[User]Mail(customer, total)", "send[Admin]Mail(|customer,|total[,]|)")
+  (low, high) = ("{count}..{count + 1}", "{count}..{count + 4}")
+  check("{gone}|{whole}", "{pieces}|{fresh}", ["reworked {low} 0..4 82%"], across_breaks: true)
+  check("{whole}|{gone}", "{fresh}|{pieces}", ["reworked 0..1 {high} 82%"], across_breaks: true)
 }

@@ -142,7 +142,7 @@ test "a short reach doesn't cost reworked lines what they have in common" {
 }
 
 // Two lists of these have only their signs in common, and no two lines are alike enough to pair.
-fn unrelated_calls(count: Size, name: Str) -> Text {
+pub fn unrelated_calls(count: Size, name: Str) -> Text {
   List.filled_by(count, at => "{name}_{at} = {name}({name}, {name})").join("|")
 }
 
