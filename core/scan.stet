@@ -188,6 +188,9 @@ fn Scanner.scan(edit self, text: Str) -> ScannedLine {
   }
 
   var characters = List<Id>(), offsets: List<Size> = [0], classes = List<Class>(), start = 0
+  characters.reserve(text.size)
+  offsets.reserve(text.size)
+  classes.reserve(text.size)
   while start < text.size {
     invariant text.is_boundary(start),
       classes.size == characters.size,
@@ -219,6 +222,7 @@ fn Scanner.scan(edit self, text: Str) -> ScannedLine {
   part_starts: List<Bool> = if @by_parts { part_starts_in(text, offsets) } else { [] }
   words = split_words(characters, classes, part_starts)
   var word_ids = List<Id>()
+  word_ids.reserve(words.size)
   for done, word in words {
     invariant @extends(old self),
       every at, id in characters { @names(id, character_text(text, at)) }
