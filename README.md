@@ -27,6 +27,15 @@ This is what demo/main.stet prints, with the highlights in brackets:
     reworked                                  |     total[,]
     reworked                                  | )
 
+    Without by_parts:
+    removed   getUserName(userId)             |
+    added                                     | getAccountName(accountId)
+    edited    max_[r]et[ry]_count = 100       | max_[att]e[mp]t_count = 100
+
+    With by_parts:
+    edited    get[User]Name([user]Id)         | get[Account]Name([account]Id)
+    edited    max_[retry]_count = 100         | max_[attempt]_count = 100
+
 ## Using it
 Add it to your program with `stet add PATH/TO/THIS/FOLDER review/highlights`. That takes a minute or two, since Stet proves the package's guards. It uses no files, network or clock.
 

@@ -25,15 +25,26 @@ fn edited(edit rng: random.Rng, lines: [Text]) -> List<Text> {
   )
 }
 
-fn timed(removed: [Str], added: [Str], across_breaks: Bool) -> Text {
+fn timed(removed: [Str], added: [Str], across_breaks: Bool, by_parts: Bool) -> Text {
   start = Clock.monotonic()
-  pairings = highlights.compare(removed, added, across_breaks: across_breaks).pairings.size
+  pairings = highlights.compare(
+    removed,
+    added,
+    across_breaks: across_breaks,
+    by_parts: by_parts,
+  ).pairings.size
   "{"{pairings}".pad_start(7)} pairings in {"{Clock.monotonic() - start}".pad_end(12)}"
 }
 
-fn time(name: Str, removed: [Str], added: [Str]) {
-  (without, across) = (timed(removed, added, false), timed(removed, added, true))
+fn time(name: Str, removed: [Str], added: [Str], by_parts: Bool = false) {
+  (without, across) =
+    (timed(removed, added, false, by_parts), timed(removed, added, true, by_parts))
   Console.print("  {name.pad_end(24)}{without} across breaks:{across}".trim_end())
+}
+
+fn time_by_parts_too(name: Str, removed: [Str], added: [Str]) {
+  time(name, removed, added)
+  time("  by parts", removed, added, by_parts: true)
 }
 
 // Puts twelve words on each line.
@@ -41,11 +52,54 @@ fn rewrapped(lines: [Text]) -> List<Text> {
   lines.join(" ").words().list().chunks(12).map(words => words.join(" "))
 }
 
+// Makes a name of every three words, as in one_two_three.
+fn with_underscores(lines: [Text]) -> List<Text> {
+  lines.map(line => line.words().list().chunks(3).map(words => words.join("_")).join(" "))
+}
+
+// The same, as in OneTwoThree.
+fn with_capitals(lines: [Text]) -> List<Text> {
+  lines.map(line => {
+    words = line.words().map(word => word[..1].upper_ascii() + word[1..])
+    words.chunks(3).map(parts => parts.join("")).join(" ")
+  })
+}
+
+// Makes about half the letters capitals, as they are in base64.
+fn in_mixed_case(edit rng: random.Rng, word: Str) -> Text {
+  List
+    .filled_by(word.size, at => {
+      if rng.below(2) == 0 { word[at..at + 1].upper_ascii() } else { "{word[at..at + 1]}" }
+    })
+    .join("")
+}
+
+fn time_names(size: Size) {
+  var rng = random.new(1)
+  lines = random_lines(edit rng, size, 10)
+  (changed, others) = (edited(edit rng, lines), random_lines(edit rng, size, 10))
+  time_by_parts_too("edited CamelCase", with_capitals(lines), with_capitals(changed))
+  time_by_parts_too("unrelated CamelCase", with_capitals(lines), with_capitals(others))
+  time_by_parts_too("edited snake_case", with_underscores(lines), with_underscores(changed))
+  time_by_parts_too("unrelated snake_case", with_underscores(lines), with_underscores(others))
+
+  paragraphs = random_lines(edit rng, size / 20, 200)
+  time_by_parts_too(
+    "long snake_case lines",
+    with_underscores(paragraphs),
+    with_underscores(edited(edit rng, paragraphs)),
+  )
+
+  hashes =
+    List.filled_by(2 * size, _ => "hash: {in_mixed_case(edit rng, random_word(edit rng, 64))}")
+  time_by_parts_too("hashes in mixed case", hashes[..size], hashes[size..])
+}
+
 fn time_shapes(size: Size) {
   var rng = random.new(1)
   lines = random_lines(edit rng, size, 10)
   others = random_lines(edit rng, size, 10)
-  time("edited lines", lines, edited(edit rng, lines))
+  time_by_parts_too("edited lines", lines, edited(edit rng, lines))
   time("unrelated lines", lines, others)
   time("edits after new lines", lines, others + edited(edit rng, lines))
   time("edited and rewrapped", lines, rewrapped(edited(edit rng, lines)))
@@ -75,6 +129,7 @@ fn main() -> u8 {
 
     Console.print("{size} lines of 10 words, or as much text in another shape")
     time_shapes(size)
+    time_names(size)
   }
 
   0

@@ -1,5 +1,6 @@
 // Shows five old lines and the seven that replaced them, side by side. Then it shows a call
-// that was both split and edited, without `across_breaks` and with it.
+// that was both split and edited, without `across_breaks` and with it, and some renames,
+// without `by_parts` and with it.
 
 import highlights { Comparison, Line }
 import unicode
@@ -32,6 +33,16 @@ const call_after = """
   )
   """
 
+const names_before = """
+  getUserName(userId)
+  max_retry_count = 100
+  """
+
+const names_after = """
+  getAccountName(accountId)
+  max_attempt_count = 100
+  """
+
 fn cell(lines: [Line], position: Size?) -> Text {
   at = position else return ""
   lines[at].marked("[", "]")
@@ -53,4 +64,10 @@ fn main() {
 
   Console.print("\nWith across_breaks:")
   show(highlights.compare(call_before.lines(), call_after.lines(), across_breaks: true))
+
+  Console.print("\nWithout by_parts:")
+  show(highlights.compare(names_before.lines(), names_after.lines()))
+
+  Console.print("\nWith by_parts:")
+  show(highlights.compare(names_before.lines(), names_after.lines(), by_parts: true))
 }

@@ -1,6 +1,6 @@
 import system { FakeLog, FakeStdout }
 
-test "the demo prints the block side by side, and a call without and with the option" {
+test "the demo prints the block side by side, and lines without and with each option" {
   var stdout = FakeStdout.new()
   _ = with Console = edit stdout, Log = FakeLog.new() { main() }
   expect stdout.out.utf8_lossy().trim_end() == """
@@ -27,5 +27,14 @@ test "the demo prints the block side by side, and a call without and with the op
     reworked                                  |     receipt[s],
     reworked                                  |     total[,]
     reworked                                  | )
+
+    Without by_parts:
+    removed   getUserName(userId)             |
+    added                                     | getAccountName(accountId)
+    edited    max_[r]et[ry]_count = 100       | max_[att]e[mp]t_count = 100
+
+    With by_parts:
+    edited    get[User]Name([user]Id)         | get[Account]Name([account]Id)
+    edited    max_[retry]_count = 100         | max_[attempt]_count = 100
     """
 }
