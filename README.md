@@ -1,5 +1,5 @@
 # highlights
-A Stet package for review screens. Give it the lines that a block lost and the lines that it gained. It works out which old lines became which new ones, highlights the words or characters that differ in each pair, and notices lines that were only split or joined. With an option, it also follows an edit across line breaks.
+A Stet package for review screens. Give it the lines that a block lost and the lines that it gained. It works out which old lines became which new ones, highlights the words or characters that differ in each pair, and notices lines that were only split or joined. With options, it also follows an edit across line breaks, and compares names part by part.
 
 This is what demo/main.stet prints, with the highlights in brackets:
 
@@ -70,12 +70,12 @@ the colo[u]r of it
 
 | Name | What it is |
 |-|-|
-| `compare(removed, added, threshold: 50, reach: 64, across_breaks: false)` | Compares one block, and returns a `Comparison`. The threshold is a `Percent`, so check a user's number with `highlights.Percent.of(n)`. |
+| `compare(removed, added, threshold: 50, reach: 64, across_breaks: false, by_parts: false)` | Compares one block, and returns a `Comparison`. The threshold is a `Percent`, so check a user's number with `highlights.Percent.of(n)`. |
 | `comparison.removed`, `.added` | A `Line` for each line given, with its `spans`. An unpaired line is all plain. |
 | `comparison.pairings` | From top to bottom. Each has `removed` and `added` ranges of lines (from 0, with `end` left out), a `similarity`, and a `kind`: `unchanged`, `edited`, `split`, `joined` or `rewrapped`, or with `across_breaks`, `reworked`. |
 | `comparison.rows()` | The rows of a side-by-side view. |
 | `line.marked(open, close)` | The line with markers around its highlights, such as a terminal's color codes. It escapes nothing. |
-| `similarity(removed, added)` | How alike two lines are, from 0 to 100. |
+| `similarity(removed, added, reach: 64, by_parts: false)` | How alike two lines are, from 0 to 100. |
 
 ## How it decides
 - **A character** is what a reader sees as one, such as a letter with its accent, or a flag.
@@ -101,6 +101,21 @@ A comment marker that moved is highlighted like any other word, since the packag
     # Pick the colo[u]r of the | # Pick the
     [# ]button first.          | [# ]color of the button first.
 
+## Comparing names part by part
+`compare(removed, added, by_parts: true)` shows a rename by the parts of the name that changed. It works with `across_breaks`, and `similarity` takes it too. A word is divided like this, and in no other way:
+
+- Each underscore is a part to itself.
+- A capital starts a part if it follows a small letter or a digit.
+- A capital also starts a part if it follows a capital and comes before a small letter.
+
+So `parseHTTPResponse` is `parse`, `HTTP` and `Response`, `utf8Decode` is `utf8` and `Decode`, and `sha256` is one part. Capitals and small letters are those of any script.
+
+Lines are then compared part by part wherever this page says that they're compared word by word. A changed part is narrowed to characters if it keeps two thirds of the two parts' characters, and case still matters. `reach` counts parts, and so do the limits in words below. A block in which no word has more than one part gets the same answer as without the option.
+
+**One part is never matched with two,** so a name that's only divided differently can look less alike. `login(user)` and `log_in(user)` are 95% alike without the option. With it they're 78%, and are shown as `log[in](user)` and `log[_in](user)`.
+
+Split, joined and rewrapped lines still need the same whole words, so `getUser` above `Name` isn't joined into `getUserName`. With `across_breaks` too, those lines are reworked and 100% alike, with nothing highlighted.
+
 ## Large blocks
 If either side has at most `reach` lines, every pair is tried. Otherwise a line is only tried near where a quick diff puts it, and the same goes for a line's words and a word's characters. That can miss a pairing or highlight more than it has to, but breaks none of the rules below. It can miss many if few words are left whole. When 600 lines of one word are all respelled, and one unchanged line moves from above them to below, only 127 are paired.
 
@@ -120,6 +135,19 @@ An ordinary block of seven lines takes about 0.1 ms, or 0.2 ms with `across_brea
 
 Joining 40,000 lines of `0,` into one takes about 0.05 s, which is no longer than with different numbers. The same goes for splitting them again, and for a join that fails at its very end. With `across_breaks`, each takes about 0.5 s.
 
+With `by_parts`, time goes by the number of parts. That costs nothing much if no word has several, and long names can even be quicker, since there are fewer letters to compare one by one. The names here have three words each, and each cell has the time without `by_parts` and then with it:
+
+| Block | 60 KB a side | With `across_breaks` | 600 KB a side | With `across_breaks` |
+|-|-:|-:|-:|-:|
+| Lines of 10 plain words, edited | 0.15 s → 0.15 s | 0.4 s → 0.4 s | 2 s → 2 s | 5 s → 5 s |
+| The same words as `CamelCase` names | 0.05 s → 0.1 s | 0.15 s → 0.35 s | 0.6 s → 1.6 s | 2 s → 4.5 s |
+| `CamelCase` names, unrelated | 0.1 s → 0.2 s | 0.2 s → 0.9 s | 0.8 s → 1.9 s | 2.5 s → 7.5 s |
+| `snake_case` names, edited or unrelated | 1 s → 0.5 s | 2.5 s → 1.3 s | 11 s → 5.5 s | 28 s → 14 s |
+| `snake_case` names, 67 to a line | 7.5 s → 1 s | 15 s → 3 s | 170 s → 31 s | 325 s → 50 s |
+| Lines of random hashes in mixed case | 4 s → 1.1 s | 7 s → 2.5 s | 27 s → 11 s | 70 s → 49 s |
+
+A word of very many parts costs the most. If each of 1,000 edited lines has a row of 55 underscores, which is 60 KB a side, they take 4 s with `by_parts` and 0.03 s without. With `across_breaks`, that's 14 s and 0.1 s.
+
 There's no limit on a call's work, and some text takes far longer:
 
 | Block | Size a side | Time | With `across_breaks` |
@@ -133,7 +161,7 @@ There's no limit on a call's work, and some text takes far longer:
 The first three are slow because a long join could start at any of thousands of lines, and each is read in full. Generated data can cause that by accident. So if anyone can write the text, call `compare` inside `tasks.isolated`, with limits on its CPU time and memory.
 
 ## What's proved
-These hold for any text, threshold and reach, with or without `across_breaks`. The claims are at the top of `compare`, `similarity` and `rows` in highlights.stet, and promises.stet defines their words.
+These hold for any text, threshold and reach, with or without `across_breaks` and `by_parts`. The claims are at the top of `compare`, `similarity` and `rows` in highlights.stet, and promises.stet defines their words. Those about parts are on `Scanner.scan` in core/scan.stet.
 
 **Spans**
 - Each line's spans join back into exactly that line, and never divide a character.
@@ -145,7 +173,7 @@ These hold for any text, threshold and reach, with or without `across_breaks`. T
 - They never cross, and no line is in two of them.
 - No pairing's `similarity` is below the threshold. For two single lines, that number is the share of their visible characters that the spans leave plain, rounded down.
 - A pairing's `kind` fits the number of lines on each side. `unchanged` lines are equal, and `edited` ones aren't.
-- Split, joined and rewrapped lines have the same words in the same order, and differ only in their breaks and in the spaces at the ends of lines. They count as 100% alike, and only spaces are highlighted in them.
+- Split, joined and rewrapped lines have the same whole words in the same order, and differ only in their breaks and in the spaces at the ends of lines. They count as 100% alike, and only spaces are highlighted in them.
 - If either side has at most `reach` lines, two lines aren't both left unpaired when they're equal and pairing them would cross nothing. The same goes for two that the package measures as alike enough. That it finds all they have in common is only tested.
 
 **Reworked lines**
@@ -153,6 +181,9 @@ These hold for any text, threshold and reach, with or without `across_breaks`. T
 - No change is hidden: what's left plain is the same on both sides, in the same order, apart from spaces where either side has a line break.
 - The `similarity` is the share of both runs' visible characters that the spans leave plain, rounded down.
 - Wherever the pairing is cut in two between lines, some plain visible character is parted from its partner. This is checked on every call, and a run that fails the check isn't paired. The proof is that the check is right and is never skipped.
+
+**Parts**
+- When a line is read with `by_parts`, its words are divided just where the three rules say, so a word of one part stays whole. Without it, no word is divided. Which characters count as capitals, small letters and digits is only tested.
 
 **Rows**
 - Given what `compare` returned, `rows` has every line once and in order. Only paired lines share a row, and it has their pairing's kind.
@@ -170,12 +201,14 @@ On examples and generated blocks, and against a plain model in tests/:
 - Which of an edit's unchanged spaces are left plain.
 - Splits, joins and rewraps are found, and which spaces are highlighted at their ends.
 - Repeated lines are joined into one, or split from it, about as quickly as different ones (test/repeats.stet).
-- Which characters count as letters, digits and underscores, where an edit's words are divided, when a change is narrowed, and how ties are settled.
+- Which characters count as letters, digits and underscores, when a change is narrowed, and how ties are settled.
 - `similarity` gives two lines the number that their pairing has in a block.
 - Edits are still found beyond `reach`, if they leave some words whole.
 - With `across_breaks`, a small block's pairings are the best there are, and no block's are worse in total than without it. If reworked pairings gain nothing, the answer is the same as without it.
 - Reworked runs keep as much as the rules for words allow, keep more together than if they were cut and compared again, and are never lines that were only split, joined or rewrapped.
 - Which spaces are highlighted in reworked lines.
 - Reworked lines are found in a large block, if they leave most words whole, and the blocks in test/reworked.stet take well under ten seconds.
+- With `by_parts`, parts are what's compared, in edits, reworked lines and `similarity`. A small block's pairings are still the best there are, and renames are found in a large one.
+- A block in which no word has more than one part gets the same answer with `by_parts` as without it.
 - Taking a line's characters one at a time gives the same ones as a single pass over it.
 - `marked` puts its markers around the highlights.
