@@ -161,7 +161,9 @@ There's no limit on a call's work, and some text takes far longer:
 The first three are slow because a long join could start at any of thousands of lines, and each is read in full. Generated data can cause that by accident. So if anyone can write the text, call `compare` inside `tasks.isolated`, with limits on its CPU time and memory.
 
 ## What's proved
-These hold for any text, threshold and reach, with or without `across_breaks` and `by_parts`. The claims are at the top of `compare`, `similarity` and `rows` in highlights.stet, and promises.stet defines their words. Those about parts are on `Scanner.scan` in core/scan.stet.
+These hold for any text, threshold and reach, with or without `across_breaks` and `by_parts`. Most say that what's shown is true, and not that it's the best answer. That splits, joins, rewraps and reworked lines are found at all is only tested, and so is finding any pairing beyond `reach`.
+
+The claims are at the top of `compare`, `similarity` and `rows` in highlights.stet, and promises.stet defines their words. Those about parts are on `Scanner.scan` in core/scan.stet.
 
 **Spans**
 - Each line's spans join back into exactly that line, and never divide a character.
@@ -174,26 +176,29 @@ These hold for any text, threshold and reach, with or without `across_breaks` an
 - No pairing's `similarity` is below the threshold. For two single lines, that number is the share of their visible characters that the spans leave plain, rounded down.
 - A pairing's `kind` fits the number of lines on each side. `unchanged` lines are equal, and `edited` ones aren't.
 - Split, joined and rewrapped lines have the same whole words in the same order, and differ only in their breaks and in the spaces at the ends of lines. They count as 100% alike, and only spaces are highlighted in them.
-- If either side has at most `reach` lines, two lines aren't both left unpaired when they're equal and pairing them would cross nothing. The same goes for two that the package measures as alike enough. That it finds all they have in common is only tested.
+- If either side has at most `reach` lines, two equal lines are never both left unpaired, unless pairing them would cross another pairing. Nor are two that the package measures as alike enough. That its measure finds all they have in common is only tested.
 
 **Reworked lines**
 - There are none without `across_breaks`. Each has at most 20 lines a side, and several on at least one.
-- No change is hidden: what's left plain is the same on both sides, in the same order, apart from spaces where either side has a line break.
+- No change is hidden: what's left plain is the same on both sides, in the same order, apart from spaces where either side has a line break. That doesn't cover words that run together at a break: with `by_parts`, `return` above `Value` can become `returnValue` with no highlight.
 - The `similarity` is the share of both runs' visible characters that the spans leave plain, rounded down.
-- Wherever the pairing is cut in two between lines, some plain visible character is parted from its partner. This is checked on every call, and a run that fails the check isn't paired. The proof is that the check is right and is never skipped.
+- No line rides along: wherever the pairing is cut in two between lines, some plain visible character is parted from its partner. This is checked on every call, and runs that fail aren't paired. What's proved is that the check is right and is never skipped.
 
 **Parts**
-- When a line is read with `by_parts`, its words are divided just where the three rules say, so a word of one part stays whole. Without it, no word is divided. Which characters count as capitals, small letters and digits is only tested.
+- With `by_parts`, a word is divided just where the three rules say, and without it no word is divided. This is proved of the step that reads a line. That `compare` and `similarity` pass your option to that step is only tested, and so is which characters count as capitals, small letters, digits and underscores.
 
 **Rows**
 - Given what `compare` returned, `rows` has every line once and in order. Only paired lines share a row, and it has their pairing's kind.
 
 **Panics and loops**
-- Every call ends, and no index, sum or conversion can fail. How long it takes, and how much memory, isn't proved.
-- `stet add` still counts five calls of `panic`. One is for a block too large to count in, which takes billions of different words, or 2^48 pairs to try. One checks on every call of `diff.items` that its positions are in range and in order, and one is inside `diff.items`, which is only used beyond `reach` or with `across_breaks`. The other two are only reached with `across_breaks`. They check on every call that lines keep their characters when they're read as one, and that the search expects no run to keep more than it has.
-- It also counts one guard as unproved. `stet prove` in this folder proves them all.
+- No call runs forever. How long it takes, and how much memory, isn't proved.
+- No index, sum or conversion in the package's own code can fail. That doesn't cover the libraries that it calls, such as `diff` and `unicode`. `stet add` counts one such guard as unproved, but `stet prove` in this folder proves them all.
+- It isn't proved that a call never panics. `stet add` counts five places where one could:
+  - One stops a block that's too large to count in, which takes billions of different words, or 2^48 pairs to try.
+  - One is inside the quick diff, `diff.items`, and another checks that its positions are in range and in order. It's only used beyond `reach` or with `across_breaks`.
+  - Two are checks that only run with `across_breaks`: that lines keep their characters when they're read as one, and that no run is expected to keep more characters than it has.
 
-The proofs take the claims of std and `unicode` as given. A character is whatever `unicode` finds first in the rest of the line.
+The proofs take the claims of std and `unicode` as given, and trust `unicode` to say where each character ends.
 
 ## What's only tested
 On examples and generated blocks, and against a plain model in tests/:
