@@ -537,3 +537,39 @@ test "the generated names get every kind of pairing, and other answers by parts"
   expect highlights.PairingKind.all.filter(kind => not kinds.has(kind.name)) == []
   expect changed_count >= 60
 }
+
+// A table whose names stay in their rows while its short values move up or down, as they do when
+// it's renumbered. Some rows are also replaced, indented or blank.
+fn shifted_table(edit rng: random.Rng) -> (List<Text>, List<Text>) {
+  count = 4 + rng.below(12)
+  values = List.filled_by(2 * count, _ => "{rng.below(30)} {rng.below(30)}")
+  (old_shift, new_shift) = (rng.below(count), rng.below(count))
+  var removed = List<Text>(), added = List<Text>()
+  for at in 0..count {
+    name = ["a", "ab", "item", "getItem", "x_y"][rng.below(5)].repeat(1 + rng.below(4))
+    row = "{name} {values[at + new_shift]}"
+    removed.push("{name} {values[at + old_shift]}")
+    added.push([row, row, row, "  {row}", "other", ""][rng.below(6)])
+  }
+
+  (removed, added[..count - rng.below(3)])
+}
+
+test "however short the reach, pairings are worth as much as pairing lines in place" (
+  seed: u64,
+  threshold: Percent,
+  reach: ShortReach,
+  across_breaks: Bool,
+  by_parts: Bool,
+) {
+  set_time_limit(120s)
+  var rng = random.new(seed)
+  (removed, added) = shifted_table(edit rng)
+  in_place = List.filled_by(min(removed.size, added.size), at => {
+    highlights.compare([removed[at]], [added[at]], threshold, reach, by_parts: by_parts)
+  })
+
+  comparison = highlights.compare(removed, added, threshold, reach, across_breaks, by_parts)
+  check_rules(comparison, removed, added, threshold)
+  expect worth_shown(comparison) >= in_place.sum(worth_shown)
+}
