@@ -1,8 +1,9 @@
 // Decides which old lines became which new ones.
 
-part reworked, proofs/pairing
+part distant, reworked, proofs/pairing
 
 import ./align { Choices, Offer }
+import ./chains
 import ./characters { only_breaks_differ, percent_of, visible_in }
 import ./corridor { Corridor, Reach }
 import ./edits
@@ -161,6 +162,7 @@ pub fn pair(block: Block, threshold: Percent, reach: Reach, across_breaks: Bool)
   Block { removed, added, .. } = block
   nearby = Corridor(removed.size, added.size, reach, () => lines_sharing_words(removed, added))
   var best = choose(block, nearby, threshold, reach, [])
+  if min(removed.size, added.size) > reach { best = improved(best, block, threshold, reach) }
   if not across_breaks { return take best.pairings }
 
   (before, after) = (Side(removed), Side(added))
@@ -187,7 +189,8 @@ pub fn pair(block: Block, threshold: Percent, reach: Reach, across_breaks: Bool)
   take best.pairings
 }
 
-data Chosen { pairings: List<Pairing>, worth: Int }
+// There's a step for each pairing, and `worth` is their total gain.
+data Chosen { pairings: List<Pairing>, steps: List<align.Step>, worth: Int }
 
 // Chooses among the `reworked` candidates, which are in order, and all those of other kinds.
 fn choose(
@@ -269,7 +272,7 @@ fn choose(
   }
 
   proof unfold misses_no_pair(pairings, block, threshold, reach)
-  Chosen { pairings, worth: worth_of(steps) }
+  Chosen { pairings, worth: worth_of(steps), steps }
 }
 
 fn worth_of(steps: [align.Step]) -> Int {
