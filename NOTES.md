@@ -17,6 +17,7 @@
 11. With `by_parts`, a similarity is still the share that the reader sees plain.
 12. A block in which no word has more than one part gets the same answer with `by_parts` as without it.
 13. In a block of any size, the pairings are worth at least as much in total as pairing each old line with the new line of the same number, wherever those two are alike enough.
+14. They're also worth at least as much as the best pairing, without crossing, of the lines that occur exactly once on each side, if the spaces at their ends are ignored.
 
 ## Other rules
 The owner has settled these:

@@ -243,3 +243,18 @@ pub fn best_worth(
 
   best[0][0]
 }
+
+// The most that's gained by pairing lines that occur once on each side, apart from the spaces at
+// their ends, with their copies.
+pub fn best_worth_of_copies(removed: [Str], added: [Str]) -> Int {
+  before = removed.map(line => margins_of(line).1)
+  after = added.map(line => margins_of(line).1)
+  best_matching(before.size, after.size, (i, j) => {
+    text = before[i]
+    is_only_copy = after[j] == text
+      and before.count(each => each == text) == 1
+      and after.count(each => each == text) == 1
+    bonus = if removed[i] == added[j] { 2 } else { 1 }
+    if is_only_copy { 100 * visible_count(removed[i]) + bonus } else { 0 }
+  })
+}

@@ -573,3 +573,30 @@ test "however short the reach, pairings are worth as much as pairing lines in pl
   check_rules(comparison, removed, added, threshold)
   expect worth_shown(comparison) >= in_place.sum(worth_shown)
 }
+
+// Picks lines in any order, so that copies cross and some occur twice, and gives them margins.
+fn picked_from(edit rng: random.Rng, lines: [Text]) -> List<Text> {
+  margins = ["", "", "", "  ", "\t", "\u{a0}", "\r\n"]
+  List.filled_by(4 + rng.below(12), _ => {
+    "{margins[rng.below(7)]}{lines[rng.below(lines.size)]}{margins[rng.below(7)]}"
+  })
+}
+
+test "however short the reach, pairings are worth as much as pairing lines that occur once" (
+  seed: u64,
+  threshold: Percent,
+  reach: ShortReach,
+  across_breaks: Bool,
+  by_parts: Bool,
+) {
+  set_time_limit(120s)
+  var rng = random.new(seed)
+  lines = List.filled_by(16, _ => {
+    List.filled_by(rng.below(6), _ => ["0", "1", "getItem"][rng.below(3)]).join(",")
+  })
+
+  (removed, added) = (picked_from(edit rng, lines), picked_from(edit rng, lines))
+  comparison = highlights.compare(removed, added, threshold, reach, across_breaks, by_parts)
+  check_rules(comparison, removed, added, threshold)
+  expect worth_shown(comparison) >= model.best_worth_of_copies(removed, added)
+}
