@@ -15,9 +15,13 @@ fn improved(take first: Chosen, block: Block, threshold: Percent, reach: Reach) 
   choose(block, along, threshold, reach, [])
 }
 
-// Pairs each old line with the new line of the same number.
+// Pairs each old line with the new line of the same number, and with its only copy.
 fn likely_pairs(block: Block) -> List<(Size, Size)> {
-  List.filled_by(min(block.removed.size, block.added.size), at => (Size(at), Size(at)))
+  Block { removed, added, .. } = block
+  in_place = List.filled_by(min(removed.size, added.size), at => (Size(at), Size(at)))
+  copies =
+    landmarks.only_copies(removed.map(line => line.trimmed()), added.map(line => line.trimmed()))
+  in_place + copies
 }
 
 // Returns every offer that starts at one of these pairs of lines.

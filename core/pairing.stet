@@ -7,6 +7,7 @@ import ./chains
 import ./characters { only_breaks_differ, percent_of, visible_in }
 import ./corridor { Corridor, Reach }
 import ./edits
+import ./landmarks
 import ./limits
 import ./reflow { Reflow }
 import ./rework

@@ -425,5 +425,8 @@ pub fn ScannedLine.text_end(self) -> Size {
   @words.last()?.end else 0
 }
 
+// Returns the text without the spaces at its ends.
+pub fn ScannedLine.trimmed(self) -> Str { @slice(@text_start(), @text_end()) }
+
 pub fn ScannedLine.leading_spaces(self) -> [Id] { @characters[..@text_start()] }
 pub fn ScannedLine.trailing_spaces(self) -> [Id] { @characters[@text_end()..] }
