@@ -2,7 +2,7 @@
 
 import highlights
 import sha256
-import ./reworked { bracketed, described }
+import ./reworked { bracketed, described, unbracketed }
 
 fn constant_names() -> List<Text> {
   verbs = "READ WRITE OPEN CLOSE CREATE DELETE UPDATE LIST"
@@ -93,4 +93,35 @@ test "a copy of a call is found among unrelated lines" {
   added = [call] + unrelated_lines("waylaying") + moved
   expect described(highlights.compare(removed, added, across_breaks: each(false, true)))
     == ["unchanged {removed.size - 1}..{removed.size} 0..1 100%"]
+}
+
+// Splits each row after its fifth comma, and adds `ending` to its second half.
+fn in_halves(rows: [Text], ending: Str) -> List<Text> {
+  rows.flat_map(row => ["{row[..10]}", "{row[10..]}{ending}"].list())
+}
+
+test "rows of digits that are split below new ones are still splits" {
+  set_time_limit(120s)
+  removed = digit_rows()
+  expect described(highlights.compare(removed, rows_on_top() + in_halves(removed, "")))
+    == List.filled_by(1000, at => "split {at}..{at + 1} {2 * at + 100}..{2 * at + 102} 100%")
+}
+
+test "rows of digits that are split and gain a comma below new ones are reworked" {
+  set_time_limit(120s)
+  removed = digit_rows()
+  added = rows_on_top() + in_halves(removed, ",")
+  expect described(highlights.compare(removed, added, across_breaks: true))
+    == List.filled_by(1000, at => "reworked {at}..{at + 1} {2 * at + 100}..{2 * at + 102} 97%")
+}
+
+test "a reworked call is found among unrelated lines, though a line of more words crosses it" {
+  pieces = "schedule_delivery(|    customer_address,|    delivery_window,|    insurance_amount[,]|)"
+  removed = [for_line] + unrelated_lines("previous") + [call]
+  added =
+    unbracketed(pieces).split('|').map(line => "{line}") + unrelated_lines("waylaying") + [for_line]
+  comparison = highlights.compare(removed, added, across_breaks: true)
+  expect described(comparison) == ["reworked 71..72 0..5 99%"]
+  expect bracketed(comparison.removed) == removed.join("|")
+  expect bracketed(comparison.added[..5]) == pieces
 }
