@@ -600,3 +600,34 @@ test "however short the reach, pairings are worth as much as pairing lines that 
   check_rules(comparison, removed, added, threshold)
   expect worth_shown(comparison) >= model.best_worth_of_copies(removed, added)
 }
+
+type Radix = Int where 3 <= it <= 10
+
+fn random_row(edit rng: random.Rng, radix: Radix) -> Text {
+  List.filled_by(20, _ => "{rng.below(radix)}").join(",")
+}
+
+// No word of such a table occurs only once, and nor do most runs of three.
+test "a table's rows are followed past new ones, however they're broken" (
+  seed: u64,
+  radix: Radix,
+  reach: ShortReach,
+  across_breaks: Bool,
+) {
+  set_time_limit(120s)
+  var rng = random.new(seed), before = List<Text>(), after = List<Text>(), known_worth = 0
+  for _ in 0..20 + rng.below(20) { after.push(random_row(edit rng, radix)) }
+
+  for _ in 0..30 {
+    row = random_row(edit rng, radix)
+    cut = 2 + 2 * rng.below(19)
+    ending = if across_breaks { "," } else { "" }
+    halves: List<Text> = [row[..cut], "{row[cut..]}{ending}"]
+    known_worth += worth_shown(highlights.compare([row], halves, across_breaks: across_breaks))
+    before.push(row)
+    after.extend(halves)
+  }
+
+  (removed, added) = if rng.below(2) == 0 { (before, after) } else { (after, before) }
+  expect worth_shown(highlights.compare(removed, added, 50, reach, across_breaks)) >= known_worth
+}
