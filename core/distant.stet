@@ -15,13 +15,17 @@ fn improved(take first: Chosen, block: Block, threshold: Percent, reach: Reach) 
   choose(block, along, threshold, reach, [])
 }
 
-// Pairs each old line with the new line of the same number, and with its only copy.
+// Pairs each old line with the new line of the same number, with its only copy, and with the line
+// that its first words seem to have gone to.
 fn likely_pairs(block: Block) -> List<(Size, Size)> {
   Block { removed, added, .. } = block
   in_place = List.filled_by(min(removed.size, added.size), at => (Size(at), Size(at)))
   copies =
     landmarks.only_copies(removed.map(line => line.trimmed()), added.map(line => line.trimmed()))
-  in_place + copies
+  (before, after) = (Side(removed), Side(added))
+  var followed = sides.lines_of(landmarks.followed_words(before, after), before, after)
+  followed.dedup_by(pair => pair.0)
+  in_place + copies + followed
 }
 
 // Returns every offer that starts at one of these pairs of lines.

@@ -9,6 +9,8 @@ import ./scan { Id, ScannedLine }
 pub data PlacedWord { line: read ScannedLine, line_number: Size, at: Size }
   where at < line.words.size
 
+pub fn PlacedWord.size(self) -> Int { @line.words[@at].size() }
+
 pub type Side {
   pub readonly words: List<PlacedWord>,
   pub readonly word_ids: List<Id>,
@@ -38,6 +40,11 @@ pub fn Side.new(lines: [ScannedLine]) -> Side {
 }
 
 pub fn Side.line_count(self) -> Int { @line_starts.size - 1 }
+
+// Returns the lines that these pairs of an old word and a new word are in.
+pub fn lines_of(pairs: [(Size, Size)], before: Side, after: Side) -> List<(Size, Size)> {
+  pairs.map(((i, j)) => (before.words[i].line_number, after.words[j].line_number))
+}
 
 // Returns how many characters are kept if one word became the other.
 pub inline fn kept_between(before: PlacedWord, after: PlacedWord, reach: Reach) -> u32 {
