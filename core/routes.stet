@@ -1,7 +1,10 @@
 // Chooses where in a block to look for reworked lines. A large one has too many pairs of words to
 // try them all, so a search keeps near a quick diff.
 
+import ./align { Offer, Step }
+import ./chains
 import ./corridor { Corridor, Reach, are_anchors }
+import ./landmarks
 import ./limits
 import ./scan { Id }
 import ./sides { Side }
@@ -20,18 +23,32 @@ pub spec fn Route.is_through(self, before: Side, after: Side, reach: Reach) -> B
 }
 
 // A diff of all the words can be drawn away from a few reworked lines by the brackets and commas of
-// many unrelated ones. So there's a second route if a diff without those lines goes another way.
+// many unrelated ones. So there's another route if a diff without those lines goes another way, or
+// if the runs of words that occur once do.
 pub fn routes_through(before: Side, after: Side, reach: Reach) -> List<Route> {
   claim every route in result { route.is_through(before, after, reach) }
 
   first = route_along(corridor.equal_items(before.word_ids, after.word_ids), before, after, reach)
-  anchors = familiar_anchors(before, after)
-  is_covered = anchors.all(((i, j)) => {
-    is_in(first.words, i, j)
-      and is_in(first.lines, before.words[i].line_number, after.words[j].line_number)
-  })
+  var routes: List<Route> = [first]
+  if tries_all(first.lines) and tries_all(first.words) { return routes }
 
-  if is_covered { [first] } else { [first, route_along(anchors, before, after, reach)] }
+  for anchors in [familiar_anchors(before, after), followed_anchors(before, after)] {
+    if not routes.any(route => route.covers(anchors, before, after)) {
+      routes.push(route_along(anchors, before, after, reach))
+    }
+  }
+
+  routes
+}
+
+fn tries_all(nearby: Corridor) -> Bool {
+  nearby.windows.all(window => window.start == 0 and window.end == nearby.columns)
+}
+
+fn Route.covers(self, anchors: [(Size, Size)], before: Side, after: Side) -> Bool {
+  anchors.all(((i, j)) => {
+    is_in(@words, i, j) and is_in(@lines, before.words[i].line_number, after.words[j].line_number)
+  })
 }
 
 fn is_in(nearby: Corridor, row: Size, column: Size) -> Bool {
@@ -47,11 +64,20 @@ fn route_along(anchors: [(Size, Size)], before: Side, after: Side, reach: Reach)
 
   (rows, columns) = (before.words.size, after.words.size)
   word_reach = if max(rows, columns) <= few_words { few_words } else { reach }
-  line_anchors = anchors.map(((i, j)) => (before.words[i].line_number, after.words[j].line_number))
+  line_anchors = sides.lines_of(anchors, before, after)
   Route {
     lines: Corridor(before.line_count(), after.line_count(), reach, () => copy line_anchors),
     words: Corridor(rows, columns, word_reach, () => copy anchors),
   }
+}
+
+// Of the words that can be followed, returns those that keep the most characters without crossing.
+fn followed_anchors(before: Side, after: Side) -> List<(Size, Size)> {
+  steps = landmarks.followed_words(before, after).map(((row, column)) => {
+    Step { row, column, offer: Offer { gain: before.words[row].size() } }
+  })
+
+  chains.heaviest(steps, before.words.size, after.words.size).map(step => (step.row, step.column))
 }
 
 // Runs a quick diff on just the lines that look familiar from the other side.
@@ -79,7 +105,7 @@ fn familiar_words(side: Side, other_side: Side) -> List<Size> {
   for at, word in side.words {
     if is_familiar[at] {
       edit size = sizes[word.line_number]
-      size = Size.of(size + word.line.words[word.at].size()) else limits.too_large()
+      size = Size.of(size + word.size()) else limits.too_large()
     }
   }
 
