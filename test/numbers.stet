@@ -1,6 +1,7 @@
-// Checks that tables of long numbers are compared quickly.
+// Checks that tables of long numbers and hashes are compared quickly.
 
 import highlights { Comparison, Line }
+import random
 
 // Something is only too slow if it is in all of these, since the machine can stall.
 const tries = 3
@@ -47,13 +48,48 @@ fn pairs_sines_within(time_limit: Duration, count: Size, width: Size) -> Bool {
   false
 }
 
+const line_count = 20
+const words_per_line = 10
+
+fn random_table(edit rng: random.Rng, alphabet: Str, word_size: Size) -> List<Text> {
+  letters = alphabet.chars.map(letter => "{letter}")
+  List.filled_by(line_count, _ => {
+    words = List.filled_by(words_per_line, _ => {
+      List.filled_by(word_size, _ => letters[rng.below(letters.size)]).join("")
+    })
+
+    words.join(",")
+  })
+}
+
+// Ruling out a pair of unrelated words should take time by their size, and not by its square. The
+// limit is 30 ns a character, which leaves room for a busy machine.
+fn rules_out_quickly(alphabet: Str, word_size: Size) -> Bool {
+  var rng = random.new(1)
+  removed = random_table(edit rng, alphabet, word_size)
+  added = random_table(edit rng, alphabet, word_size)
+  word_pairs = (line_count * words_per_line).pow(2)
+  time_limit = 30us * (word_pairs * word_size / 1000)
+  any _ in 0..tries { timed(removed, added).1 < time_limit }
+}
+
 fn main() -> u8 {
-  for (time_limit, count, width) in [(2s, 60, 50), (30s, 600, 50), (15s, 3000, 10)] {
-    if not pairs_sines_within(time_limit, count, width) {
-      Log.line("{count} lines of {width} sines were too slow, or were paired wrongly")
-      return 1
+  var status: u8 = 0
+  for alphabet in ["0123456789", "0123456789abcdef", "abcdefghijklmnopqrstuvwxyz234567"] {
+    for word_size in [10, 16, 40, 64, 128] {
+      if not rules_out_quickly(alphabet, word_size) {
+        Log.line("words of {word_size} characters from {alphabet} are too slow")
+        status = 1
+      }
     }
   }
 
-  0
+  for (time_limit, count, width) in [(2s, 60, 50), (30s, 600, 50), (15s, 3000, 10)] {
+    if not pairs_sines_within(time_limit, count, width) {
+      Log.line("{count} lines of {width} sines were too slow, or were paired wrongly")
+      status = 1
+    }
+  }
+
+  status
 }
