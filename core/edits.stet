@@ -5,6 +5,7 @@ part proofs/edits
 import ./characters { Character, characters_of, unmarked, unmarked_before, visible_count_of }
 import ./corridor { Reach }
 import ./matching { Gains, Search }
+import ./overlap
 import ./scan { Id, ScannedLine, Word }
 
 // Whether each character of the old line and of the new one has changed.
@@ -174,6 +175,11 @@ pub inline fn kept_in_word(
 fn kept_by_narrowing(old_word: [Id], new_word: [Id], reach: Reach) -> Int {
   claim result == 0 or result == most_shared(old_word, new_word, reach)
   claim 0 <= result <= min(old_word.size, new_word.size)
+
+  // Long numbers and hashes have all the same letters, so it's their order that rules them out.
+  if not is_small_change(overlap.at_most(old_word, new_word), old_word.size, new_word.size) {
+    return 0
+  }
 
   shared = matching.best_total(old_word, new_word, reach, (x, y) => Int(old_word[x] == new_word[y]))
   proof shared_fits(Search(old_word, new_word, reach), old_word, new_word)
