@@ -190,22 +190,33 @@ pub inline fn best_steps(
   steps
 }
 
-// Returns the total gain of `best_steps`, with less work.
-pub inline fn best_total(
-  corridor: Corridor,
-  offer_size: OfferSize,
-  choices_at: pure fn(Size, Size) -> Choices,
-) -> Int {
+// Returns the total gain of `best_steps` where every offer is for one item on each side. Most of a
+// call's time is spent here, so it keeps no moves, and just one row of totals.
+pub inline fn best_total(corridor: Corridor, choices_at: pure fn(Size, Size) -> Choices) -> Int {
   spec offers = range_list(0, corridor.windows.size).map(row => {
     range_list(0, corridor.columns).map(column => choices_at(row, column))
   })
 
-  proved require offer_size is :any_size or are_single(offers)
+  proved require are_single(offers)
   claim result == best_from(corridor.windows, offers, 0, 0)
 
-  best = fill_table(corridor, offer_size, choices_at)
-  proof total_is_best(best, offers, 0, 0, 0)
-  best.total_at(0, 0)
+  // `left` is where the window of the row below starts. The totals before it are out of date.
+  var totals = List.filled(corridor.columns + 1, 0), left = corridor.columns
+  for row, window in reverse corridor.windows {
+    totals[window.start..left].fill(totals[left])
+    var total = totals[window.end], diagonal = total
+    for column in reverse window.start..window.end {
+      gain = ask(choices_at, corridor, row, column).single?.gain else 0
+      with_offer = gain.checked_add(diagonal) else limits.too_large()
+      diagonal = totals[column]
+      total = max(total, max(diagonal, with_offer))
+      totals[column] = total
+    }
+
+    left = window.start
+  }
+
+  totals[left]
 }
 
 inline fn fill_table(

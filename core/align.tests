@@ -125,9 +125,7 @@ test "no series of offers is worth more" (
 ) {
   corridor = Corridor(rows, columns, reach + 1, () => [])
   steps = best_steps(corridor, :any_size, (i, j) => listed_choices(listed, corridor, i, j))
-  total = best_total(corridor, :any_size, (i, j) => listed_choices(listed, corridor, i, j))
-  expect total == plain_total(listed, corridor, 0, 0)
-  expect steps.sum(step => step.offer.gain) == total
+  expect steps.sum(step => step.offer.gain) == plain_total(listed, corridor, 0, 0)
 
   var row = 0, column = 0
   for step in steps {
@@ -148,4 +146,16 @@ test "two rows of totals are enough for single offers" (
   corridor = Corridor(rows, columns, reach + 1, () => [])
   expect best_steps(corridor, :single, (i, j) => listed_choices(flat, corridor, i, j))
     == best_steps(corridor, :any_size, (i, j) => listed_choices(flat, corridor, i, j))
+}
+
+test "one row of totals is enough for their total gain" (
+  listed: List<Listed>,
+  rows: Small,
+  columns: Small,
+  reach: Small,
+) {
+  flat = listed.map(each => Listed { ..each, rows: 1, columns: 1 })
+  corridor = Corridor(rows, columns, reach + 1, () => [])
+  expect best_total(corridor, (i, j) => listed_choices(flat, corridor, i, j))
+    == plain_total(flat, corridor, 0, 0)
 }

@@ -26,10 +26,10 @@ test "a chain is worth as much as an alignment that tries every pair" (seed: u64
     expect chain[at - 1].column + chain[at - 1].offer.columns <= chain[at].column
   }
 
-  best = align.best_total(Corridor(20, 20, 20, () => []), :any_size, (row, column) => {
+  best = align.best_steps(Corridor(20, 20, 20, () => []), :any_size, (row, column) => {
     here = steps.filter(step => step.row == row and step.column == column)
     Choices { others: here.map(step => step.offer) }
   })
 
-  expect chain.sum(step => step.offer.gain) == best
+  expect chain.sum(step => step.offer.gain) == best.sum(step => step.offer.gain)
 }

@@ -134,7 +134,7 @@ pub inline fn best_total(
   claim result == Search(before, after, reach).best_gain(gains)
 
   search = Search(before, after, reach)
-  var total = align.best_total(search.middle, :single, (row, column) => {
+  var total = align.best_total(search.middle, (row, column) => {
     choices_of(gain_of(search.head + row, search.head + column))
   })
 
