@@ -93,9 +93,31 @@ test "lines with names in them are still split, joined and rewrapped" {
 }
 
 test "a name that's broken between two parts isn't a split or a join" {
-  check("getUser|Name", "getUser[Name]", ["edited 0..1 0..1 77%"])
-  check("max_[size]", "max_|size", ["edited 0..1 0..1 66%"])
-  check("getUser|Name", "getUserName", ["reworked 0..2 0..1 100%"], across_breaks: true)
+  across_breaks = each(false, true)
+  check("getUser|Name", "getUser[Name]", ["edited 0..1 0..1 77%"], across_breaks)
+  check("max_[size]", "max_|size", ["edited 0..1 0..1 66%"], across_breaks)
+  check("[max]_size", "max|_size", ["edited 0..1 1..2 76%"], across_breaks)
+}
+
+test "lines whose words would run together or come apart unseen aren't reworked" {
+  across_breaks = true
+  check("return new|User()", "return new[User()]", ["edited 0..1 0..1 75%"], across_breaks)
+  check("return new|    User(a)", "return new[User(b)]", ["edited 0..1 0..1 72%"], across_breaks)
+}
+
+test "the rest of such lines can still be reworked" {
+  check(
+    "x = new|User(a, b)",
+    "[x = new]User(a,|b)",
+    ["reworked 1..2 0..2 78%"],
+    across_breaks: true,
+  )
+}
+
+test "a break is still free beside a sign, or where something else is highlighted" {
+  across_breaks = true
+  check("get(|user)", "get(user[s])", ["reworked 0..2 0..1 94%"], across_breaks)
+  check("f(max_size)", "f(max_[count,]|  [min_]size)", ["reworked 0..1 0..2 68%"], across_breaks)
 }
 
 // Each line is one word of seven parts. A quick diff follows the six short ones, which are equal.
