@@ -1,7 +1,7 @@
 # Notes
 
 ## Open questions
-- With `by_parts` and `across_breaks`, should a name that's broken between two parts show a highlight? `getUser` above `Name`, against `getUserName`, isn't a join, by rule 7. But every part is kept, and a break matches no space at all. So for now it's reworked and 100% alike, with nothing highlighted.
+None.
 
 ## Rules that always hold
 1. The spans of a line join back into exactly that line.
@@ -18,6 +18,7 @@
 12. A block in which no word has more than one part gets the same answer with `by_parts` as without it.
 13. In a block of any size, the pairings are worth at least as much in total as pairing each old line with the new line of the same number, wherever those two are alike enough.
 14. They're also worth at least as much as the best pairing, without crossing, of the lines that occur exactly once on each side, if the spaces at their ends are ignored.
+15. Words never run together or come apart in reworked lines without a highlight at that place. If two characters are side by side in one word, and only spaces and breaks part their partners, they're never both left plain.
 
 ## Other rules
 The owner has settled these:

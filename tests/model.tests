@@ -19,7 +19,7 @@ fn is_capital(character: Str) -> Bool {
 
 fn is_digit(character: Str) -> Bool { "0123456789".contains(character) }
 
-fn is_word_part(character: Str) -> Bool {
+pub fn is_word_part(character: Str) -> Bool {
   is_small(character) or is_capital(character) or is_digit(character) or "_이".contains(character)
 }
 

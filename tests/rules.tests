@@ -154,6 +154,8 @@ fn check_reworked(old_lines: [Line], new_lines: [Line], before: [Str], after: [S
   expect model.differ_only_at_ends(old_plain, new_plain)
   check_ends_of_lines(old_lines, before, after)
   check_ends_of_lines(new_lines, after, before)
+  check_words_stay_whole(old_lines, new_lines)
+  check_words_stay_whole(new_lines, old_lines)
 
   // Every cut parts some plain character from its partner.
   for i in 0..=before.size {
@@ -161,6 +163,41 @@ fn check_reworked(old_lines: [Line], new_lines: [Line], before: [Str], after: [S
       if 0 < i + j < before.size + after.size {
         expect old_lines[..i].sum(visible_plain_count) != new_lines[..j].sum(visible_plain_count)
       }
+    }
+  }
+}
+
+// Returns each plain visible character, with all that's between it and the one before. A
+// highlighted visible character is given as "!", and a break as "\n".
+fn plain_after_gaps(lines: [Line]) -> List<(Text, Text)> {
+  var found = List<(Text, Text)>(), gap = ""
+  for line in lines {
+    for span in line.spans {
+      for character in model.characters_of(span.text) {
+        if model.is_space(character) {
+          gap.add(character)
+        } else if span.is_highlighted {
+          gap.add("!")
+        } else {
+          found.push((replace(edit gap, ""), character))
+        }
+      }
+    }
+
+    gap.add("\n")
+  }
+
+  found
+}
+
+// If two plain characters are side by side in one word, no spaces or breaks alone part their
+// partners.
+fn check_words_stay_whole(lines: [Line], other_side: [Line]) {
+  (here, there) = (plain_after_gaps(lines), plain_after_gaps(other_side))
+  for at in 1..here.size {
+    (gap, character) = here[at]
+    if gap.is_empty() and model.is_word_part(here[at - 1].1) and model.is_word_part(character) {
+      expect there[at].0.is_empty() or there[at].0.contains("!")
     }
   }
 }
