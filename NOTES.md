@@ -46,6 +46,7 @@ The package also keeps to these:
 - Lines exactly as alike as the threshold can be paired.
 - Of two equally good partners, the earlier is chosen, but an exact copy beats one with other spacing.
 - If two equally good pairings would cross, the one with the earlier old line is made.
+- Lines whose highlights would break rule 15 aren't reworked, though fewer of them may be. That goes for a space between two parts as well as a break. Where words can be matched in several equally good ways, only the way that's shown counts.
 - The shorter of two reworked pairings is the one with fewer lines in all, and then the one with fewer old lines. One that's only as good as an edit, split, join or rewrap that starts at the same lines loses to it.
 - A break at either end of a change matches the other side's spaces at that end, as a space would in an edit. So `a x b` against `a` above `b` is `a [x ]b`.
 - The spaces inside a changed phrase are highlighted with it.

@@ -11,6 +11,7 @@ import ./edits { Marks }
 import ./limits
 import ./matching
 import ./scan { ScannedLine, characters_in }
+import ./seams
 
 // Which characters to highlight in each old line and each new line, and how many visible ones that
 // leaves plain on each side.
@@ -46,7 +47,8 @@ const break_text = "\t"
 pub fn widened(reach: Reach) -> Reach { max(reach, 64) }
 
 // Marks two runs, unless they could then be cut in two, between lines, without parting any plain
-// visible character from its partner. `by_parts` has to be as it was when they were scanned.
+// visible character from its partner, or words would run together or come apart with no highlight.
+// `by_parts` has to be as it was when they were scanned.
 pub fn compare(
   before: [ScannedLine],
   after: [ScannedLine],
@@ -71,8 +73,23 @@ pub fn compare(
     }
   }
 
+  if seams.hide_word_end(seams.shown_in(before, old_marks), seams.shown_in(after, new_marks)) {
+    return none
+  }
+
   proof keep_as_many(plain_in(before, old_marks), plain_in(after, new_marks))
   Marked { before: old_marks, after: new_marks, kept: old_counts[before.size] }
+}
+
+// Whether the marks of two runs would let words run together or come apart with no highlight.
+pub fn hides_word_end(
+  before: [ScannedLine],
+  after: [ScannedLine],
+  reach: Reach,
+  by_parts: Bool,
+) -> Bool {
+  (old_marks, new_marks) = mark_changes(before, after, reach, by_parts)
+  seams.hide_word_end(seams.shown_in(before, old_marks), seams.shown_in(after, new_marks))
 }
 
 // Counts the plain visible characters above each line, and then in all of them.

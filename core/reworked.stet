@@ -15,19 +15,67 @@ fn find_reworked(
   require search.is_of(block.removed.size, block.added.size)
   claim are_reworked(result, block, threshold, reach)
 
-  steps = align.best_steps(nearby, :any_size, (row, column) => {
-    others = expected_offers(search, block, row, column, threshold) else []
-    Choices { ..choices_at(block, row, column, threshold, reach), others }
-  })
-
-  prove every step in steps { fits_in(block, step.row, step.column, step.offer) }
-
-  var found = List<Candidate>()
-  for step in steps {
-    if reworked_at(step, block, threshold, reach) is some(candidate) { found.push(candidate) }
+  var is_doubtful = List.filled(block.removed.size, false), found = List<Candidate>()
+  for step in expected_steps(block, nearby, search, threshold, reach, is_doubtful) {
+    if reworked_at(step, block, threshold, reach) is some(candidate) {
+      found.push(candidate)
+    } else if hides_word_end(step, block, reach) {
+      end = min(step.row + runs.most_lines, block.removed.size)
+      is_doubtful[max(0, step.row - runs.most_lines)..end].fill(true)
+    }
   }
 
-  found
+  if not is_doubtful.has(true) { return found }
+
+  // The search can't tell that a run hides the end of a word. Shorter runs of the same lines may
+  // not, so it's tried again, and this time each run that starts near that one is marked first.
+  expected_steps(block, nearby, search, threshold, reach, is_doubtful)
+    .filter_map(step => reworked_at(step, block, threshold, reach))
+}
+
+// Runs that start at a doubtful old line are left out if they'd hide the end of a word.
+fn expected_steps(
+  block: Block,
+  nearby: Corridor,
+  search: runs.Search,
+  threshold: Percent,
+  reach: Reach,
+  is_doubtful: [Bool],
+) -> List<align.Step> {
+  require nearby.windows.size == block.removed.size, nearby.columns == block.added.size
+  require search.is_of(block.removed.size, block.added.size), is_doubtful.size == block.removed.size
+  claim every step in result { fits_in(block, step.row, step.column, step.offer) }
+
+  align.best_steps(nearby, :any_size, (row, column) => {
+    var others = expected_offers(search, block, row, column, threshold) else []
+    if is_doubtful[row] {
+      others.retain(offer => not hides_word_end(align.Step { row, column, offer }, block, reach))
+    }
+
+    Choices { ..choices_at(block, row, column, threshold, reach), others }
+  })
+}
+
+fn hides_word_end(step: align.Step, block: Block, reach: Reach) -> Bool {
+  proved require fits_in(block, step.row, step.column, step.offer)
+
+  // A whole word is only ever matched with one other.
+  if not block.by_parts or not may_be_reworked(step, block) { return false }
+
+  before = block.removed[step.row..step.row + step.offer.rows]
+  after = block.added[step.column..step.column + step.offer.columns]
+  rework.hides_word_end(before, after, reach, block.by_parts)
+}
+
+// Whether a step has the right number of lines, and they aren't just split, joined or rewrapped.
+fn may_be_reworked(step: align.Step, block: Block) -> Bool {
+  proved require fits_in(block, step.row, step.column, step.offer)
+
+  if not (2 <= max(step.offer.rows, step.offer.columns) <= runs.most_lines) { return false }
+
+  found = reflow_at(block, step.row, step.column) else return true
+  (found.pairing.removed.size(), found.pairing.added.size())
+    != (step.offer.rows, step.offer.columns)
 }
 
 // Returns none if no runs that start at these two lines belong together.
@@ -65,14 +113,10 @@ fn reworked_at(step: align.Step, block: Block, threshold: Percent, reach: Reach)
   proved require fits_in(block, step.row, step.column, step.offer)
   claim if result is some(found) { is_reworked(found.pairing, block, threshold, reach) }
 
-  if not (2 <= max(step.offer.rows, step.offer.columns) <= runs.most_lines) { return none }
+  if not may_be_reworked(step, block) { return none }
 
   removed = LineRange { start: step.row, end: step.row + step.offer.rows }
   added = LineRange { start: step.column, end: step.column + step.offer.columns }
-  if reflow_at(block, step.row, step.column) is some(found) {
-    if found.pairing.removed == removed and found.pairing.added == added { return none }
-  }
-
   before = block.removed[removed.start..removed.end]
   after = block.added[added.start..added.end]
   marked = try rework.compare(before, after, reach, block.by_parts)

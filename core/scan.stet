@@ -407,6 +407,15 @@ pub fn ScannedLine.word_characters(self, word: Size) -> [Id] {
   @characters[@words[word].start..@words[word].end]
 }
 
+// Whether a character is in the same whole word as the one before it.
+pub fn ScannedLine.is_inside_word(self, at: Size) -> Bool {
+  proved require at < @characters.size
+
+  at > 0
+    and class_of(@slice(at, at + 1)) is :word_part
+    and class_of(@slice(at - 1, at)) is :word_part
+}
+
 pub fn ScannedLine.is_blank(self) -> Bool { @words.is_empty() }
 
 // The positions of the first visible character, and just after the last. Both are 0 in a blank

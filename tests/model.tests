@@ -76,11 +76,16 @@ fn best_matching(rows: Size, columns: Size, gain_of: fn(Size, Size) -> Int) -> I
 pub fn kept_count(removed: Str, added: Str, by_parts: Bool) -> Int {
   before = if by_parts { parts_of(removed) } else { words_of(removed) }
   after = if by_parts { parts_of(added) } else { words_of(added) }
-  best_matching(before.size, after.size, (i, j) => {
-    shared =
-      best_matching(before[i].size, after[j].size, (x, y) => Int(before[i][x] == after[j][y]))
-    if 3 * shared >= before[i].size + after[j].size { shared } else { 0 }
-  })
+  kept_in_words(before, after)
+}
+
+fn kept_in_words(before: [List<Text>], after: [List<Text>]) -> Int {
+  best_matching(before.size, after.size, (i, j) => kept_in_word(before[i], after[j]))
+}
+
+fn kept_in_word(before: [Text], after: [Text]) -> Int {
+  shared = best_matching(before.size, after.size, (x, y) => Int(before[x] == after[y]))
+  if 3 * shared >= before.size + after.size { shared } else { 0 }
 }
 
 pub fn similarity(removed: Str, added: Str, by_parts: Bool = false) -> Int {
@@ -193,12 +198,44 @@ pub fn is_rework(removed: [Str], added: [Str], by_parts: Bool) -> Bool {
   not is_reflow(removed, added)
 }
 
+// Whether one of the best ways to match two runs by parts might leave two characters of one word
+// plain, with only spaces and breaks between their partners.
+pub fn may_hide_word_end(removed: [Str], added: [Str]) -> Bool {
+  (old_text, new_text) = (removed.join(" "), added.join(" "))
+  (before, after) = (parts_of(old_text), parts_of(new_text))
+  (old_starts, new_starts) = (word_starts_in(old_text), word_starts_in(new_text))
+  for i in 1..before.size {
+    for j in 1..after.size {
+      if old_starts[i] == new_starts[j] { continue }
+      if before[i - 1].last() != after[j - 1].last() or before[i][0] != after[j][0] { continue }
+
+      (left, right) = (kept_in_word(before[i - 1], after[j - 1]), kept_in_word(before[i], after[j]))
+      rest = kept_in_words(before[..i - 1], after[..j - 1])
+        + kept_in_words(before[i + 1..], after[j + 1..])
+      if min(left, right) > 0 and left + right + rest == kept_in_words(before, after) {
+        return true
+      }
+    }
+  }
+
+  false
+}
+
+// Says of each part whether it's the first of its word.
+fn word_starts_in(text: Str) -> List<Bool> {
+  words_of(text).flat_map(word => List.filled_by(parts_of(word.join("")).size, at => at == 0))
+}
+
 // The sizes of all the runs at the start of two lists that may be paired as reworked.
 fn first_reworks(removed: [Str], added: [Str], by_parts: Bool) -> List<(Int, Int)> {
   var sizes = List<(Int, Int)>()
   for rows in 1..=removed.size {
     for columns in 1..=added.size {
-      if is_rework(removed[..rows], added[..columns], by_parts) { sizes.push((rows, columns)) }
+      (before, after) = (removed[..rows], added[..columns])
+      if is_rework(before, after, by_parts)
+          and not (by_parts and may_hide_word_end(before, after)) {
+        sizes.push((rows, columns))
+      }
     }
   }
 
@@ -217,7 +254,8 @@ fn first_runs(removed: [Str], added: [Str]) -> (Int, Int) {
   (1, 1)
 }
 
-// The most that any pairings which don't cross are worth.
+// The most that any pairings which don't cross are worth. Runs that might hide the end of a word
+// are left out.
 pub fn best_worth(
   removed: [Str],
   added: [Str],

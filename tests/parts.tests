@@ -1,7 +1,7 @@
 // Examples of names that are compared part by part. A | stands for a break.
 
 import highlights { Comparison, Percent, Reach }
-import ./reworked { bracketed, described, unbracketed, unrelated_calls }
+import ./reworked { bracketed, described, ten_to_a_line, unbracketed, unrelated_calls }
 
 // Takes the two sides with or without brackets.
 fn compared(
@@ -149,4 +149,14 @@ test "a renamed and split call is found among unrelated lines, however far it is
   (low, high) = ("{count}..{count + 1}", "{count}..{count + 4}")
   check("{gone}|{whole}", "{pieces}|{fresh}", ["reworked {low} 0..4 82%"], across_breaks: true)
   check("{whole}|{gone}", "{fresh}|{pieces}", ["reworked 0..1 {high} 82%"], across_breaks: true)
+}
+
+test "a paragraph in which two words ran together is still reworked on either side of them" {
+  set_time_limit(120s)
+  words = List.filled_by(150, at => "w{at + 1}")
+  before = ten_to_a_line(words).replace("w71", "Name")
+  after = ten_to_a_line(["NEW"] + words).replace("w70 w71", "w70Name")
+  comparison = compared(before, after, across_breaks: true)
+  expect described(comparison) == ["reworked 0..7 0..7 98%", "reworked 7..15 7..16 99%"]
+  expect bracketed(comparison.removed).contains("w69[ w70]|Name w72")
 }

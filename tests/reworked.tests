@@ -114,7 +114,9 @@ test "an earlier reworked pairing that gains nothing isn't made" {
   expect follow(before, after) == without_option(before, after)
 }
 
-fn ten_to_a_line(words: [Text]) -> Text { words.chunks(10).map(line => line.join(" ")).join("|") }
+pub fn ten_to_a_line(words: [Text]) -> Text {
+  words.chunks(10).map(line => line.join(" ")).join("|")
+}
 
 test "a word that's put in front of a paragraph is all that's highlighted in it" {
   words = List.filled_by(150, at => "w{at + 1}")
