@@ -1,4 +1,4 @@
-// Checks that tables of long numbers and hashes are compared quickly.
+// Checks that tables of long numbers and hashes are compared quickly. test/numbers.sh runs it.
 
 import highlights { Comparison, Line }
 import random
