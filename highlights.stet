@@ -21,6 +21,7 @@ import ./core/pairing
 import ./core/reflow
 import ./core/rework
 import ./core/scan { ScannedLine }
+import ./core/seams
 import ./core/spans
 
 pub type Percent = pairing.Percent
@@ -98,6 +99,17 @@ pub fn compare(
         old_text != new_text or not pairing.has_room_for(result.pairings, i, j)
       }
     }
+  }
+
+  // In a block of any size, nothing would be gained by just pairing lines with those of the same
+  // number, or with their only copies.
+  claim if scan.Block(removed, added, by_parts) returns scanned {
+    pairing.beats_obvious(
+      pairing.worth_of_all(result.pairings, scanned, reach),
+      scanned,
+      threshold,
+      reach,
+    )
   }
 
   block = scan.Block(removed, added, by_parts)

@@ -32,15 +32,19 @@ spec fn is_named_truly(each: Pairing, removed: [Str], added: [Str]) -> Bool {
   }
 }
 
-// A line as its reader sees it: all its characters, and those of them that are in plain spans.
-spec data Seen { all: List<Character>, plain: List<Character> }
+// A line as its reader sees it: all its characters, those of them that are in plain spans, and how
+// each visible one is shown.
+spec data Seen { all: List<Character>, plain: List<Character>, shown: List<seams.Shown> }
 
 spec fn seen_in(lines: [Line], texts: [Str], range: LineRange) -> [Seen] {
   range_list(range.start, range.end).map(at => {
     text = texts.get(at) else ""
-    all = characters_of(text)
-    Seen { all, plain: unmarked(all, spans.character_marks(lines.get(at)?.spans else [], text)) }
+    seen_with(characters_of(text), spans.character_marks(lines.get(at)?.spans else [], text))
   })
+}
+
+spec fn seen_with(all: [Character], marks: [Bool]) -> Seen {
+  Seen { all, plain: unmarked(all, marks), shown: seams.shown_before(all, marks, all.size) }
 }
 
 spec fn is_shown_truly(
@@ -74,7 +78,8 @@ spec fn is_true_of(each: Pairing, before: [Seen], after: [Seen]) -> Bool {
 }
 
 // What's left plain is the same in both runs, apart from spaces at a break, and no cut between
-// lines leaves all of it with its partner. The similarity is its share of what's visible.
+// lines leaves all of it with its partner. No words run together or come apart in it. The
+// similarity is its share of what's visible.
 spec fn is_true_of_runs(percent: Int, before: [Seen], after: [Seen]) -> Bool {
   opaque
   (old_plain, new_plain) = (plain_of(before), plain_of(after))
@@ -85,10 +90,12 @@ spec fn is_true_of_runs(percent: Int, before: [Seen], after: [Seen]) -> Bool {
     characters.as_one_line(new_plain),
   )
     and characters.cannot_be_cut(old_plain, new_plain)
+    and seams.keep_word_ends(shown_of(before), shown_of(after))
     and percent == percent_of(plain, visible)
 }
 
 spec fn plain_of(lines: [Seen]) -> [List<Character>] { lines.map(line => line.plain) }
+spec fn shown_of(lines: [Seen]) -> [List<seams.Shown>] { lines.map(line => line.shown) }
 spec fn all_of(lines: [Seen]) -> [List<Character>] { lines.map(line => line.all) }
 
 spec fn is_plain(line: Line) -> Bool {

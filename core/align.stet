@@ -31,6 +31,17 @@ pub spec fn Step.is_clear_of(self, other: Step) -> Bool {
   @ends_by(other.row, other.column) or other.ends_by(@row, @column)
 }
 
+// Each step is wholly before every later one.
+pub spec fn is_chain(steps: [Step]) -> Bool {
+  every later in 0..steps.size {
+    every earlier in 0..later {
+      steps[earlier].ends_by(steps[later].row, steps[later].column)
+    }
+  }
+}
+
+pub spec fn gain_of(steps: [Step]) -> Int { steps.sum(step => step.offer.gain) }
+
 // If every offer is for one item on each side, only two rows of totals have to be kept, which saves
 // most of the memory that a very long line would take.
 pub type OfferSize = single | any_size
@@ -200,14 +211,32 @@ pub inline fn best_total(corridor: Corridor, choices_at: pure fn(Size, Size) -> 
   proved require are_single(offers)
   claim result == best_from(corridor.windows, offers, 0, 0)
 
+  if corridor.columns >= Size.max_items() { limits.too_large() }
+
   // `left` is where the window of the row below starts. The totals before it are out of date.
   var totals = List.filled(corridor.columns + 1, 0), left = corridor.columns
   for row, window in reverse corridor.windows {
+    invariant left == (corridor.windows.get(row)?.start else corridor.columns)
+    invariant every at in left..(corridor.windows.get(row)?.end else corridor.columns) + 1 {
+      totals[at] == best_from(corridor.windows, offers, row, at)
+    }
+
     totals[window.start..left].fill(totals[left])
     var total = totals[window.end], diagonal = total
     for column in reverse window.start..window.end {
-      gain = ask(choices_at, corridor, row, column).single?.gain else 0
-      with_offer = gain.checked_add(diagonal) else limits.too_large()
+      // The totals from `column` on are this row's, and the others are still those of the row
+      // below.
+      invariant every at in window.start..window.end + 1 {
+        totals[at]
+          == best_from(corridor.windows, offers, if at < column { row + 1 } else { row }, at)
+      }
+
+      invariant total == best_from(corridor.windows, offers, row, column)
+      invariant diagonal == best_from(corridor.windows, offers, row + 1, column)
+
+      choices = ask(choices_at, corridor, row, column)
+      prove choices_in(offers, row, column) == choices
+      with_offer = (choices.single?.gain else 0).checked_add(diagonal) else limits.too_large()
       diagonal = totals[column]
       total = max(total, max(diagonal, with_offer))
       totals[column] = total

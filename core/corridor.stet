@@ -29,6 +29,12 @@ pub spec fn Corridor.is_full(self) -> Bool {
   every window in @windows { window.start == 0 and window.end == @columns }
 }
 
+pub spec fn Corridor.has_last_of_each_row(self, anchors: [(Size, Size)]) -> Bool {
+  every at, anchor in anchors {
+    anchors.get(at + 1)?.0 == anchor.0 or @has(anchor.0, anchor.1)
+  }
+}
+
 // The anchors are inside the table, and none is above or to the left of an earlier one.
 pub spec fn are_anchors(anchors: [(Size, Size)], rows: Int, columns: Int) -> Bool {
   (every anchor in anchors { anchor.0 < rows and anchor.1 < columns })
@@ -49,6 +55,7 @@ pub fn Corridor.new(
   proved require if find_anchors() returns anchors { are_anchors(anchors, rows, columns) }
   claim result.windows.size == rows, result.columns == columns
   claim if rows <= reach or columns <= reach { result.is_full() }
+  claim if find_anchors() returns anchors { result.has_last_of_each_row(anchors) }
 
   if rows <= reach or columns <= reach {
     return Corridor { windows: List.filled(rows, Window { start: 0, end: columns }), columns }
@@ -109,12 +116,18 @@ fn runs_of_three(ids: [Id]) -> List<(Id, Id, Id)> {
 fn path_through(anchors: [(Size, Size)], rows: Size, columns: Size) -> List<Int> {
   proved require are_anchors(anchors, rows, columns)
   claim result.size == rows, rises_to(result, columns)
+  claim every at, anchor in anchors {
+    anchors.get(at + 1)?.0 == anchor.0 or result[anchor.0] == anchor.1
+  }
 
   var path = List<Int>(), last_row = 0, last_column = 0
   for at in 0..anchors.size + 1 {
     invariant (last_row, last_column)
       == if at == 0 { (0, 0) } else { anchors.get(at - 1) else (rows, columns) }
     invariant path.size == last_row, rises_to(path, last_column)
+    invariant every done in 0..at - 1 {
+      anchors.get(done + 1)?.0 == anchors[done].0 or path.get(anchors[done].0) == anchors[done].1
+    }
 
     (row, column) = anchors.get(at) else (rows, columns)
     for between in last_row..row {

@@ -16,6 +16,12 @@ pub spec fn most_kept(before: ScannedLine, after: ScannedLine, reach: Reach) -> 
   Search(before.word_ids, after.word_ids, reach).best_gain(word_gains(before, after, reach))
 }
 
+// The same, or 0 if the lines are too large to compare.
+pub spec fn kept_if_compared(before: ScannedLine, after: ScannedLine, reach: Reach) -> Int {
+  is_compared = scan.are_comparable(before, after) and kept_count(before, after, reach) returns _
+  if is_compared { kept_count(before, after, reach) } else { 0 }
+}
+
 // Marks as few visible characters as it can.
 pub fn mark_changes(before: ScannedLine, after: ScannedLine, reach: Reach) -> Marks {
   proved require scan.are_comparable(before, after)
@@ -119,6 +125,8 @@ pub fn kept_characters(
 
     (old_start, new_start) = (before.words[i].start, after.words[j].start)
     shared = shared_characters(before.word_characters(i), after.word_characters(j), reach)
+    prove matching.gain_in(gains, i, j) == kept_in_word(before, i, after, j, reach)
+    prove is_kept_in_word(matching.gain_in(gains, i, j), before, i, after, j, reach)
     prove shared.size == matching.gain_in(gains, i, j)
     spec size_before = kept.size
     for at, (x, y) in shared {

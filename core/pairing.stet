@@ -2,7 +2,7 @@
 
 part distant, reworked, proofs/pairing
 
-import ./align { Choices, Offer }
+import ./align { Choices, Offer, gain_of }
 import ./chains
 import ./characters { only_breaks_differ, percent_of, visible_in }
 import ./corridor { Corridor, Reach }
@@ -142,6 +142,52 @@ pub spec fn misses_no_copy(pairings: [Pairing], block: Block) -> Bool {
   }
 }
 
+// The visible characters that a pairing keeps on each side, times its similarity, and a small
+// bonus.
+pub spec fn worth_of_one(pairing: Pairing, block: Block, reach: Reach) -> Int {
+  opaque
+  Block { removed, added, .. } = block
+  if pairing.removed.end > removed.size or pairing.added.end > added.size { return 0 }
+
+  before = removed[pairing.removed.start..pairing.removed.end]
+  after = added[pairing.added.start..pairing.added.end]
+  kept = match pairing.kind {
+    :unchanged | :split | :joined | :rewrapped => visible_in(characters_in(before))
+    :edited => edits.kept_if_compared(before[0], after[0], reach)
+    :reworked => rework.compare(before, after, reach, block.by_parts)?.kept else 0
+  }
+
+  kept * pairing.similarity + if pairing.kind is :unchanged { 2 } else { 1 }
+}
+
+pub spec fn worth_of_all(pairings: [Pairing], block: Block, reach: Reach) -> Int {
+  pairings.sum(each => worth_of_one(each, block, reach))
+}
+
+// It pairs a line with the one of the same number, or with its only copy, and they're alike enough.
+// Two lines that are too large to compare don't count.
+pub spec fn is_obvious(pairing: Pairing, block: Block, threshold: Percent, reach: Reach) -> Bool {
+  (row, column) = (pairing.removed.start, pairing.added.start)
+  pairing.kind is :unchanged | :edited
+    and row < block.removed.size
+    and column < block.added.size
+    and (row == column
+      or landmarks.are_only_copies(trimmed(block.removed), row, trimmed(block.added), column))
+    and choices_at(block, row, column, threshold, reach) returns _
+    and describes(pairing, block, reach)
+    and pairing.similarity >= threshold
+}
+
+// No obvious pairings that don't cross are worth more than this in total.
+pub spec fn beats_obvious(worth: Int, block: Block, threshold: Percent, reach: Reach) -> Bool {
+  opaque
+  every others: List<Pairing> {
+    if never_cross(others) and every each in others { is_obvious(each, block, threshold, reach) } {
+      worth_of_all(others, block, reach) <= worth
+    }
+  }
+}
+
 // A pairing that could be chosen, and how many visible characters it would keep on each side.
 data Candidate { pairing: Pairing, kept: Size }
 
@@ -159,16 +205,23 @@ pub fn pair(block: Block, threshold: Percent, reach: Reach, across_breaks: Bool)
   }
 
   claim if min(block.removed.size, block.added.size) <= reach { misses_no_copy(result, block) }
+  claim beats_obvious(worth_of_all(result, block, reach), block, threshold, reach)
 
   Block { removed, added, .. } = block
   nearby = Corridor(removed.size, added.size, reach, () => lines_sharing_words(removed, added))
   var best = choose(block, nearby, threshold, reach, [])
-  if min(removed.size, added.size) > reach { best = improved(best, block, threshold, reach) }
+  if min(removed.size, added.size) > reach {
+    best = improved(best, block, threshold, reach)
+  } else {
+    proof full_beats_obvious(best.worth, nearby, block, threshold, reach)
+  }
+
   if not across_breaks { return take best.pairings }
 
   (before, after) = (Side(removed), Side(added))
   for route in routes.routes_through(before, after, rework.widened(reach)) {
-    invariant never_cross(best.pairings)
+    invariant never_cross(best.pairings), best.worth == worth_of_all(best.pairings, block, reach)
+    invariant beats_obvious(best.worth, block, threshold, reach)
     invariant every pairing in best.pairings {
       pairing.similarity >= threshold and describes(pairing, block, reach)
     }
@@ -204,11 +257,9 @@ fn choose(
   require nearby.windows.size == block.removed.size, nearby.columns == block.added.size
   proved require if min(block.removed.size, block.added.size) <= reach { nearby.is_full() }
   proved require are_reworked(reworked, block, threshold, reach)
-  claim never_cross(result.pairings)
-  claim if reworked.is_empty() {
-    every pairing in result.pairings { pairing.kind is not :reworked }
-  }
-
+  claim never_cross(result.pairings), result.worth == worth_of_all(result.pairings, block, reach)
+  claim is_best_in(nearby, result.worth, block, threshold, reach)
+  claim if reworked.is_empty() { result.is_plainly_chosen(block, threshold, reach) }
   claim every pairing in result.pairings {
     pairing.similarity >= threshold and describes(pairing, block, reach)
   }
@@ -261,6 +312,11 @@ fn choose(
     }
   }
 
+  prove every step in steps { has_candidate(step, block, threshold, reach, reworked) } by {
+    prove align.choices_in(offers, step.row, step.column).has(step.offer)
+    cases step.offer.rows == 1 and step.offer.columns == 1
+  }
+
   pairings = pairings_at(steps, block, threshold, reach, reworked)
   prove every row in 0..removed.size {
     every column in 0..added.size {
@@ -272,11 +328,29 @@ fn choose(
     leaves_no_room(pairings, steps, nearby, offers, row, column)
   }
 
+  prove every others: List<align.Step> {
+    if is_chain_in(nearby, others, block, threshold, reach) { gain_of(others) <= gain_of(steps) }
+  } by {
+    prove every step in others { align.is_offered(step, nearby.windows, offers) }
+    align.no_series_is_better(others, nearby, offers, 0, 0)
+  }
+
+  prove every step in steps {
+    if reworked.is_empty() { is_offered(step, block, threshold, reach) }
+  } by {
+    prove fits_in(block, step.row, step.column, step.offer)
+    prove choices_at(block, step.row, step.column, threshold, reach) returns _
+    prove choices_at(block, step.row, step.column, threshold, reach).has(step.offer)
+  }
+
+  prove pairings.map(each => worth_of_one(each, block, reach)) == steps.map(step => step.offer.gain)
   proof unfold misses_no_pair(pairings, block, threshold, reach)
   Chosen { pairings, worth: worth_of(steps), steps }
 }
 
 fn worth_of(steps: [align.Step]) -> Int {
+  claim result == gain_of(steps)
+
   var total = 0
   for step in steps {
     total = total.checked_add(step.offer.gain) else limits.too_large()
@@ -295,6 +369,7 @@ fn pairings_at(
   proved require are_reworked(reworked, block, threshold, reach)
   proved require every step in steps { has_candidate(step, block, threshold, reach, reworked) }
   claim result.size == steps.size, every at, pairing in result { covers_step(pairing, steps[at]) }
+  claim every at, pairing in result { worth_of_one(pairing, block, reach) == steps[at].offer.gain }
   claim if reworked.is_empty() {
     every pairing in result { pairing.kind is not :reworked }
   }
@@ -303,17 +378,7 @@ fn pairings_at(
     pairing.similarity >= threshold and describes(pairing, block, reach)
   }
 
-  var pairings = List<Pairing>()
-  for step in steps {
-    invariant every pairing in pairings {
-      pairing.similarity >= threshold and describes(pairing, block, reach)
-    }
-
-    candidate = candidate_of(step, block, threshold, reach, reworked) else never
-    pairings.push(candidate.pairing)
-  }
-
-  pairings
+  steps.map(step => (candidate_of(step, block, threshold, reach, reworked) else never).pairing)
 }
 
 // Returns the share of both lines' visible characters that's kept, if each keeps `kept` of them.
@@ -378,7 +443,9 @@ fn candidate_of(
 ) -> Candidate? {
   require step.row < block.removed.size, step.column < block.added.size
   claim if are_reworked(reworked, block, threshold, reach) and result is some(found) {
-    found.pairing.similarity >= threshold and describes(found.pairing, block, reach)
+    found.pairing.similarity >= threshold
+      and describes(found.pairing, block, reach)
+      and has_true_gain(found, block, reach)
   }
 
   claim if reworked.is_empty() and result is some(found) { found.pairing.kind is not :reworked }
@@ -409,6 +476,7 @@ fn single_at(
       and found.pairing.kind is :unchanged | :edited
       and has_fitting_kind(found.pairing)
       and describes(found.pairing, block, reach)
+      and has_true_gain(found, block, reach)
   }
 
   claim if can_pair(block, row, column, threshold, reach) { result is not none }
@@ -443,7 +511,9 @@ fn reflow_at(block: Block, row: Size, column: Size) -> Candidate? {
       and found.pairing.similarity == 100
       and found.pairing.kind is :split | :joined | :rewrapped
       and has_fitting_kind(found.pairing)
-      and every reach: Reach { describes(found.pairing, block, reach) }
+      and every reach: Reach {
+        describes(found.pairing, block, reach) and has_true_gain(found, block, reach)
+      }
   }
 
   Block { removed, added, .. } = block

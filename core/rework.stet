@@ -61,6 +61,10 @@ pub fn compare(
       and fit(found.after, after)
       and are_same_but_for_breaks(as_one_line(old_plain), as_one_line(new_plain))
       and cannot_be_cut(old_plain, new_plain)
+      and seams.keep_word_ends(
+        seams.shown_by(found.before, before),
+        seams.shown_by(found.after, after),
+      )
       and found.kept == visible_in(old_plain)
       and found.kept == visible_in(new_plain)
   }
@@ -73,9 +77,9 @@ pub fn compare(
     }
   }
 
-  if seams.hide_word_end(seams.shown_in(before, old_marks), seams.shown_in(after, new_marks)) {
-    return none
-  }
+  // Without this step, the proof needs a long search.
+  prove cannot_be_cut(plain_in(before, old_marks), plain_in(after, new_marks))
+  if seams.hide_word_end(before, old_marks, after, new_marks) { return none }
 
   proof keep_as_many(plain_in(before, old_marks), plain_in(after, new_marks))
   Marked { before: old_marks, after: new_marks, kept: old_counts[before.size] }
@@ -89,7 +93,7 @@ pub fn hides_word_end(
   by_parts: Bool,
 ) -> Bool {
   (old_marks, new_marks) = mark_changes(before, after, reach, by_parts)
-  seams.hide_word_end(seams.shown_in(before, old_marks), seams.shown_in(after, new_marks))
+  seams.hide_word_end(before, old_marks, after, new_marks)
 }
 
 // Counts the plain visible characters above each line, and then in all of them.

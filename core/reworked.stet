@@ -33,7 +33,6 @@ fn find_reworked(
     .filter_map(step => reworked_at(step, block, threshold, reach))
 }
 
-// Runs that start at a doubtful old line are left out if they'd hide the end of a word.
 fn expected_steps(
   block: Block,
   nearby: Corridor,
@@ -47,11 +46,7 @@ fn expected_steps(
   claim every step in result { fits_in(block, step.row, step.column, step.offer) }
 
   align.best_steps(nearby, :any_size, (row, column) => {
-    var others = expected_offers(search, block, row, column, threshold) else []
-    if is_doubtful[row] {
-      others.retain(offer => not hides_word_end(align.Step { row, column, offer }, block, reach))
-    }
-
+    others = expected_offers(search, block, row, column, threshold, reach, is_doubtful) else []
     Choices { ..choices_at(block, row, column, threshold, reach), others }
   })
 }
@@ -78,15 +73,20 @@ fn may_be_reworked(step: align.Step, block: Block) -> Bool {
     != (step.offer.rows, step.offer.columns)
 }
 
-// Returns none if no runs that start at these two lines belong together.
+// Returns none if no runs that start at these two lines belong together. If the old line is
+// doubtful, runs that would hide the end of a word are left out.
 fn expected_offers(
   search: runs.Search,
   block: Block,
   row: Size,
   column: Size,
   threshold: Percent,
+  reach: Reach,
+  is_doubtful: [Bool],
 ) -> List<Offer>? {
-  require row < block.removed.size, column < block.added.size
+  require row < block.removed.size,
+    column < block.added.size,
+    is_doubtful.size == block.removed.size
   require search.is_of(block.removed.size, block.added.size)
   claim if result is some(offers) {
     every offer in offers { fits_in(block, row, column, offer) }
@@ -99,9 +99,9 @@ fn expected_offers(
   for found in all {
     removed = LineRange { start: row, end: row + found.removed_count }
     added = LineRange { start: column, end: column + found.added_count }
-    if reworked_keeping(found.kept, removed, added, block, threshold) is some(candidate) {
-      offers.push(candidate.offer())
-    }
+    candidate = reworked_keeping(found.kept, removed, added, block, threshold) else continue
+    step = align.Step { row, column, offer: candidate.offer() }
+    if not (is_doubtful[row] and hides_word_end(step, block, reach)) { offers.push(step.offer) }
   }
 
   offers
@@ -111,7 +111,7 @@ fn expected_offers(
 // kind.
 fn reworked_at(step: align.Step, block: Block, threshold: Percent, reach: Reach) -> Candidate? {
   proved require fits_in(block, step.row, step.column, step.offer)
-  claim if result is some(found) { is_reworked(found.pairing, block, threshold, reach) }
+  claim if result is some(found) { is_reworked(found, block, threshold, reach) }
 
   if not may_be_reworked(step, block) { return none }
 
@@ -136,6 +136,7 @@ fn reworked_keeping(
     visible = visible_in(characters_in(block.removed[removed.start..removed.end]))
       + visible_in(characters_in(block.added[added.start..added.end]))
     found.pairing.kind is :reworked
+      and found.kept == kept
       and (found.pairing.removed, found.pairing.added) == (removed, added)
       and threshold <= found.pairing.similarity == percent_of(2 * kept, visible)
   }

@@ -46,6 +46,10 @@ fn tries_all(nearby: Corridor) -> Bool {
 }
 
 fn Route.covers(self, anchors: [(Size, Size)], before: Side, after: Side) -> Bool {
+  proved require @lines.windows.size == before.line_count(),
+    @words.windows.size == before.words.size
+  proved require are_anchors(anchors, before.words.size, after.words.size)
+
   anchors.all(((i, j)) => {
     is_in(@words, i, j) and is_in(@lines, before.words[i].line_number, after.words[j].line_number)
   })
@@ -73,6 +77,8 @@ fn route_along(anchors: [(Size, Size)], before: Side, after: Side, reach: Reach)
 
 // Of the words that can be followed, returns those that keep the most characters without crossing.
 fn followed_anchors(before: Side, after: Side) -> List<(Size, Size)> {
+  claim are_anchors(result, before.words.size, after.words.size)
+
   steps = landmarks.followed_words(before, after).map(((row, column)) => {
     Step { row, column, offer: Offer { gain: before.words[row].size() } }
   })

@@ -410,6 +410,7 @@ pub fn ScannedLine.word_characters(self, word: Size) -> [Id] {
 // Whether a character is in the same whole word as the one before it.
 pub fn ScannedLine.is_inside_word(self, at: Size) -> Bool {
   proved require at < @characters.size
+  claim result == is_inside_word(characters_of(@text), at)
 
   at > 0
     and class_of(@slice(at, at + 1)) is :word_part

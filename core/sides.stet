@@ -43,6 +43,8 @@ pub fn Side.line_count(self) -> Int { @line_starts.size - 1 }
 
 // Returns the lines that these pairs of an old word and a new word are in.
 pub fn lines_of(pairs: [(Size, Size)], before: Side, after: Side) -> List<(Size, Size)> {
+  proved require every pair in pairs { pair.0 < before.words.size and pair.1 < after.words.size }
+
   pairs.map(((i, j)) => (before.words[i].line_number, after.words[j].line_number))
 }
 

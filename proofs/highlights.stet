@@ -33,8 +33,7 @@ spec fn fit(marks: [List<Bool>], scanned: [ScannedLine], range: LineRange) -> Bo
 
 spec fn left_by(marks: [List<Bool>], scanned: [ScannedLine], range: LineRange) -> [Seen] {
   range_list(range.start, range.end).map(at => {
-    all = characters_of(scanned.get(at)?.text else "")
-    Seen { all, plain: unmarked(all, marks.get(at - range.start) else []) }
+    seen_with(characters_of(scanned.get(at)?.text else ""), marks.get(at - range.start) else [])
   })
 }
 
@@ -44,6 +43,7 @@ proof fn leaves_plain(marks: [List<Bool>], scanned: [ScannedLine], range: LineRa
   spec lines = scanned[range.start..range.end]
 
   claim plain_of(left_by(marks, scanned, range)) == rework.plain_in(lines, marks)
+  claim shown_of(left_by(marks, scanned, range)) == seams.shown_by(marks, lines)
   claim all_of(left_by(marks, scanned, range)) == scan.characters_in(lines)
 }
 

@@ -376,7 +376,13 @@ pub proof fn best_is_at_most(
 }
 
 // The steps are offered, and are in order, from `row` and `column` on.
-spec fn is_series(steps: [Step], windows: [Window], offers: Offers, row: Int, column: Int) -> Bool {
+pub spec fn is_series(
+  steps: [Step],
+  windows: [Window],
+  offers: Offers,
+  row: Int,
+  column: Int,
+) -> Bool {
   (every step in steps {
     is_offered(step, windows, offers) and step.row >= row and step.column >= column
   })
@@ -406,7 +412,7 @@ proof fn can_take(step: Step, corridor: Corridor, offers: Offers, row: Int, colu
   }
 }
 
-proof fn no_series_is_better(
+pub proof fn no_series_is_better(
   steps: [Step],
   corridor: Corridor,
   offers: Offers,
