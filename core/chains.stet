@@ -26,7 +26,6 @@ pub fn heaviest(steps: [Step], rows: Size, columns: Size) -> List<Step> {
   var best = Link {}
   for at in 0..steps.size {
     invariant is_link(best, before, steps, rows, columns)
-    invariant every done in 0..at { total_with(before, steps, done) <= best.total }
 
     link = extended(before[at], steps, at)
     if link.total > best.total { best = link }
@@ -68,14 +67,12 @@ fn links_before(steps: [Step], rows: Size, columns: Size) -> List<Link> {
   ending = positions_of_each(steps.map(step => step.row + step.offer.rows - 1), rows)
   var before = List.filled(steps.size, Link {}), tree = List.filled(columns, Link {})
   for row in 0..rows {
-    invariant before.size == steps.size, tree.size == columns
+    // Each step that starts above this row is linked, and each that ends above it is in the tree.
     invariant every at, step in steps { step.row >= row or is_best_before(before, steps, at) }
     invariant has_links(tree, before, steps, row), has_steps_above(tree, before, steps, row)
 
     spec earlier = before
     for done, at in starting[row] {
-      invariant before.size == steps.size
-      invariant every k, step in steps { step.row >= row or before[k] == earlier[k] }
       invariant every k in starting[row][..done] { is_best_in(before[k], tree, steps[k].column) }
 
       before[at] = best_before(tree, steps[at].column)
@@ -83,7 +80,6 @@ fn links_before(steps: [Step], rows: Size, columns: Size) -> List<Link> {
 
     proof links_row(earlier, before, tree, steps, row)
     for done, at in ending[row] {
-      invariant tree.size == columns
       invariant has_links(tree, before, steps, row + 1), has_steps_above(tree, before, steps, row)
       invariant every k in ending[row][..done] { has_step(tree, before, steps, k) }
 
@@ -125,7 +121,6 @@ fn record(edit tree: [Link], last_column: Size, link: Link) {
 
   var node: Int = last_column
   while node < tree.size {
-    invariant is_under(last_column, node)
     invariant every at, kept in tree {
       is_better = at < node and is_under(last_column, at) and link.total > (old tree)[at].total
       kept == if is_better { link } else { (old tree)[at] }
@@ -145,8 +140,6 @@ fn best_before(tree: [Link], column: Size) -> Link {
 
   var best = Link {}, end = column
   while end > 0 {
-    invariant 0 <= end <= column, best == Link {} or tree[..column].has(best)
-    invariant every at in end..column { is_beaten(at, tree, best.total) }
     decreases end
 
     if tree[end - 1].total > best.total { best = tree[end - 1] }

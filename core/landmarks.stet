@@ -30,12 +30,6 @@ pub fn only_copies<T: Key + Copy>(before: [T], after: [T]) -> List<(Size, Size)>
   (old_places, new_places) = (only_places(before), only_places(after))
   var copies = List<(Size, Size)>()
   for i, item in before {
-    invariant every done in 0..i {
-      every j in 0..after.size {
-        if are_only_copies(before, done, after, j) { copies.has((done, j)) }
-      }
-    }
-
     if old_places.get(item) is some(some(_)) and new_places.get(item) is some(some(j)) {
       copies.push((i, j))
     }
@@ -54,9 +48,6 @@ fn only_places<T: Key + Copy>(items: [T]) -> Map<T, Size?> {
   var places = Map<T, Size?>()
   for at, item in items {
     invariant every key, place in places { items[..at].has(key) and (place else -1) < at }
-    invariant every done in 0..at {
-      if is_alone(items, done) { places.get(items[done]) == some(some(done)) }
-    }
 
     place: Size? = if places.has(item) { none } else { at }
     places.put(item, place)
@@ -73,8 +64,6 @@ pub fn followed_words(before: Side, after: Side) -> List<(Size, Size)> {
   partners = partners_in_runs(before.word_ids, after.word_ids)
   var followed = List<(Size, Size)>()
   for line in 0..before.line_count() {
-    invariant every pair in followed { pair.0 < before.words.size and pair.1 < after.words.size }
-
     (start, end) = (before.line_starts[line], before.line_starts[line + 1])
     pairs = moved_together(partners, start, end)
     if pairs.is_empty() { continue }

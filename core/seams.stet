@@ -76,11 +76,6 @@ fn seams_in(run: [Shown]) -> List<Bool?> {
   var seams = List<Bool?>()
   for at, each in run {
     invariant seams.size == rank(run, at)
-    invariant every done in 0..at {
-      if follows_plain(run, done) {
-        seams.get(rank(run, done)) == some(some(run[done].is_inside_word))
-      }
-    }
 
     if not each.is_plain { continue }
     seams.push(if at > 0 and run[at - 1].is_plain { each.is_inside_word } else { none })

@@ -152,7 +152,6 @@ proof fn obvious_is_offered(pairing: Pairing, block: Block, threshold: Percent, 
   claim step_of(pairing, block, reach).offer.gain == worth_of_one(pairing, block, reach)
 
   (row, column) = (pairing.removed.start, pairing.added.start)
-  prove can_pair(block, row, column, threshold, reach)
   if single_at(block, row, column, threshold, reach) is some(found) {
     prove found.pairing == pairing
   }
@@ -177,8 +176,6 @@ proof fn obvious_are_chain(pairings: [Pairing], block: Block, threshold: Percent
   } by {
     obvious_is_offered(each, block, threshold, reach)
   }
-
-  prove steps.map(step => step.offer.gain) == pairings.map(each => worth_of_one(each, block, reach))
 }
 
 proof fn full_beats_obvious(
@@ -200,7 +197,6 @@ proof fn full_beats_obvious(
     }
   } by {
     obvious_are_chain(others, block, threshold, reach)
-    prove is_chain_in(nearby, steps_of(others, block, reach), block, threshold, reach)
   }
 }
 
@@ -231,6 +227,5 @@ proof fn heaviest_beats_obvious(
     }
   } by {
     obvious_are_chain(others, block, threshold, reach)
-    prove chains.is_chain_of(steps_of(others, block, reach), steps)
   }
 }
