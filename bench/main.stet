@@ -120,6 +120,41 @@ fn time_shapes(size: Size) {
   time("unrelated paragraphs", paragraphs, random_lines(edit rng, size / 20, 200))
 }
 
+fn random_digits(edit rng: random.Rng, count: Size, radix: Size) -> Text {
+  List.filled_by(count, _ => rng.below(radix).to_radix(16, 1)).join("")
+}
+
+// Each number has 15 places, and only its last digit changes.
+fn time_decimals(edit rng: random.Rng, count: Size, width: Size) {
+  rows = List.filled_by(count, _ => {
+    List.filled_by(width, _ => "{["", "-"][rng.below(2)]}0.{random_digits(edit rng, 14, 10)}")
+  })
+
+  removed = rows.map(row => row.join("1,") + "1")
+  added = rows.map(row => row.join("2,") + "2")
+  time("lines of {width} decimals", removed, added)
+}
+
+fn time_hex_hashes(edit rng: random.Rng, count: Size, width: Size) {
+  rows = List.filled_by(2 * count, _ => {
+    List.filled_by(width, _ => random_digits(edit rng, 64, 16)).join(",")
+  })
+
+  time("lines of {width} hex hashes", rows[..count], rows[count..])
+}
+
+fn time_tables(size: Size) {
+  var rng = random.new(1)
+  time_decimals(edit rng, size * 3 / 10, 10)
+  time_decimals(edit rng, size * 6 / 100, 50)
+  time_hex_hashes(edit rng, size * 9 / 10, 1)
+  time_hex_hashes(edit rng, size * 6 / 100, 15)
+
+  rows = List.filled_by(size * 3, _ => List.filled_by(10, _ => "{rng.below(10)}").join(","))
+  indented = rows.map(row => "  {row}")
+  time("digits after new rows", rows[size * 3 / 10..], indented)
+}
+
 fn main() -> u8 {
   for argument in Env.args() {
     size = Size.of(argument.to_int() else -1) else {
@@ -130,6 +165,7 @@ fn main() -> u8 {
     Console.print("{size} lines of 10 words, or as much text in another shape")
     time_shapes(size)
     time_names(size)
+    time_tables(size)
   }
 
   0
