@@ -38,20 +38,17 @@ pub fn heaviest(steps: [Step], rows: Size, columns: Size) -> List<Step> {
   }
 
   spec most = best.total
-  var chain = List<Step>()
+  var chain = List<Step>(), top = rows
   while best.last is some(at) {
     invariant is_chain_of(chain.reversed(), steps), gain_of(chain) + best.total == most
-    invariant is_link(
-      best,
-      before,
-      steps,
-      chain.last()?.row else rows,
-      chain.last()?.column else columns,
-    )
-    decreases chain.last()?.row else rows
+    invariant top == (chain.last()?.row else rows)
+    invariant is_link(best, before, steps, top, chain.last()?.column else columns)
+    decreases top
 
+    // Shows the loop's progress to those who add the package, and don't prove its claims.
+    if steps[at].row >= top { never }
     chain.push(steps[at])
-    best = before[at]
+    (best, top) = (before[at], steps[at].row)
   }
 
   chain.reversed()
