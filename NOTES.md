@@ -1,7 +1,7 @@
 # Notes
 
 ## Open questions
-None.
+- Should "reworked lines that leave most words whole are still found" stay a promise for large blocks? It was one, but a guess can't always keep it, and the owner has since said that README.md should give exactly what's promised beyond `reach`. So it's now something that's tried and tested, and not promised.
 
 ## Rules that always hold
 1. The spans of a line join back into exactly that line.
@@ -25,7 +25,7 @@ The owner has settled these:
 - A character is what a reader sees as one (a grapheme), so an accent stays with its letter and a flag stays whole.
 - Two lines' likeness is the share of their visible characters that would be left plain, as a whole percentage, rounded down. Spaces don't count, so shared indentation can't make two lines alike.
 - An unpaired line isn't highlighted. It's one plain span.
-- A large block may get worse pairings beyond `reach`.
+- Beyond `reach`, pairing is partly a guess. Rules 13 and 14 hold there, but a large block may otherwise get worse pairings, and show unrelated lines as edits.
 - There's no limit on a call's work. README.md gives whatever stays slow, with true times.
 - The package knows no programming language, so a join that changes a program's meaning is still a join.
 - A long word or hash that's wrapped in its middle isn't a split.
@@ -33,7 +33,8 @@ The owner has settled these:
 - A reworked pairing has at most 20 lines a side, and several on at least one. Lines that were only split, joined or rewrapped keep their kind, at any length.
 - Its runs keep more visible characters together than if they were cut anywhere between lines.
 - It's weighed like any other pairing. Of two that are equally good, the earlier wins, and then the shorter. If reworked pairings gain nothing, the answer is the one without `across_breaks`.
-- With at most 20 lines and `reach` words a side, the pairings are the best there are. In a larger block they're never worse in total than without `across_breaks`, and reworked lines that leave most words whole are still found.
+- With at most 20 lines, `reach` lines and `reach` words a side, the pairings are the best there are. In a larger block they're never worse in total than without `across_breaks`, and reworked lines that leave most words whole are still looked for.
+- With the default `reach`, 600 lines of 50 decimals that each change in their last digit take under 30 s, and 3,000 lines of 10 take under 15 s.
 - With `by_parts`, each underscore is a part to itself. A capital starts a part if it follows a small letter or a digit, or if it follows a capital and comes before a small letter. Nothing else divides a word, and the letters may be of any script.
 - Lines are then compared part by part wherever they'd be compared word by word, so parts are what's narrowed to characters, and what `reach` counts.
 - One part is never matched with two, so a name that's only divided differently can look less alike with `by_parts`.

@@ -82,7 +82,7 @@ the colo[u]r of it
 - **A word** is a run of letters, digits and underscores, or any other single visible character. In scripts without spaces, such as Chinese, each character is a word.
 - **A change is narrowed** to characters if it keeps at least two thirds of the two words' characters.
 - **Similarity** is the share of the two lines' visible characters that stays plain. Spaces don't count toward it, but changed ones are highlighted.
-- **The pairings** are those that keep the most text, weighted by similarity, without crossing.
+- **The pairings** are those that are worth the most in total, without crossing. A pairing is worth the visible characters that it keeps on a side, times its similarity, plus 1, or plus 2 if it's unchanged.
 - **Split, joined and rewrapped** lines have the same words in the same order, and differ only in their breaks and in the spaces at the ends of lines. A line's end always ends a word, so a break may come or go at a space, beside a punctuation mark or sign, or between the characters of a script without spaces. If words ran together, or a long word or hash was wrapped in its middle, the lines are paired like any others.
 
 The package knows no programming language, so a join can change what a program means. Code that's joined onto the end of a comment is still a join, and so is `a =` above `= b` becoming `a == b`.
@@ -94,6 +94,7 @@ The package knows no programming language, so a join can change what a program m
 - **Highlights.** Each run is read as one long line, and the two are compared as an edit's lines are. A line's end still ends a word. A break, with the spaces around it, matches whatever spaces the other side has there, or none.
 - **Similarity** is the share of both runs' visible characters that stays plain, and the threshold applies to the runs as a whole.
 - **No line rides along.** The runs have to keep more together than they would if they were cut anywhere between lines. So neighboring edits stay separate, and a blank or wholly new line may be inside a run but not at its end.
+- **No words run together unseen.** Lines aren't reworked if two characters that are side by side in one word would both be left plain, while only spaces and breaks part their partners. That goes for either side, and can only happen with `by_parts`. A break beside a punctuation mark or sign is free.
 - **Choosing.** A reworked pairing is weighed like any other. Of two that are equally good, the earlier wins, and then the shorter. If they gain nothing, the answer is the one without the option.
 
 A comment marker that moved is highlighted like any other word, since the package knows no programming language. So when a comment is rewrapped, the `#` that starts each later line is usually highlighted:
@@ -114,54 +115,71 @@ Lines are then compared part by part wherever this page says that they're compar
 
 **One part is never matched with two,** so a name that's only divided differently can look less alike. `login(user)` and `log_in(user)` are 95% alike without the option. With it they're 78%, and are shown as `log[in](user)` and `log[_in](user)`.
 
-Split, joined and rewrapped lines still need the same whole words, so `getUser` above `Name` isn't joined into `getUserName`. With `across_breaks` too, those lines are reworked and 100% alike, with nothing highlighted.
+Split, joined and rewrapped lines still need the same whole words, so `getUser` above `Name` isn't joined into `getUserName`. Nor are those lines reworked with `across_breaks`, since that would hide the change. They're paired like any others, which here shows `getUser[Name]`, and the lines around them can still be reworked.
 
 ## Large blocks
-If either side has at most `reach` lines, every pair is tried. Otherwise a line is only tried near where a quick diff puts it, and the same goes for a line's words and a word's characters. That can miss a pairing or highlight more than it has to, but breaks none of the rules below. It can miss many if few words are left whole. When 600 lines of one word are all respelled, and one unchanged line moves from above them to below, only 127 are paired.
+If either side has at most `reach` lines, every pair is tried. With `across_breaks`, the pairings are the best there are if neither side has more than 20 lines, `reach` lines or `reach` words.
 
-With `across_breaks`, the pairings are the best there are if neither side has more than 20 lines or `reach` words. A larger block may get worse ones, but never worse in total than without the option. Beyond 1,000 words a side or `reach` lines, reworked lines are looked for near two quick diffs: one of all the words, and one that leaves out lines which look unrelated. They're looked for and compared with a `reach` of at least 64, whatever you give.
+Beyond that, pairing is partly a guess. The rules under "What's proved" still hold, but this is all that's promised of how good the pairings are:
+
+- They're worth at least as much in total as pairing each old line with the new line of the same number, wherever those two are alike enough.
+- They're worth at least as much as the best pairing, without crossing, of the lines that occur exactly once on each side, if the spaces at their ends are ignored.
+- With `across_breaks`, they're never worth less than without it.
+
+**Otherwise a large block can miss pairings, and can show unrelated lines as edits of each other** if they're as alike as the threshold. Nothing in the answer says so. When 600 lines of one word are all respelled, and one unchanged line moves from above them to below, only 127 are paired. A `reach` as large as the block tries every pair.
+
+This is how it guesses. A line is first tried with those within about `reach` of where a quick diff puts it. It's also tried with the line of the same number, with its only copy, and with the line that most of its text went to, going by runs of words that occur once on each side. If those do better, the block is searched again along them. A line's words and a word's characters are only tried near a quick diff, which can highlight more than it has to.
+
+Beyond 1,000 words a side or `reach` lines, reworked lines are looked for near a quick diff of all the words, near one that leaves out lines which look unrelated, and along those runs of words. They're looked for and compared with a `reach` of at least 64, whatever you give.
 
 In a large block, time usually grows about in proportion to the text. These are from bench/main.stet, on one core, and a busy machine can take twice as long:
 
 | Block | 60 KB a side | With `across_breaks` | 600 KB a side | With `across_breaks` |
 |-|-:|-:|-:|-:|
-| Lines of 10 words, edited or rewrapped | 0.2 s | 0.6 s | 1.4 s | 5.5 s |
-| Lines of 10 words, unrelated | 0.2 s | 0.8 s | 1.9 s | 9 s |
+| Lines of 10 words, edited or rewrapped | 0.1 s | 0.4 s | 1 s | 5 s |
+| Lines of 10 words, unrelated | 0.1 s | 0.6 s | 1.5 s | 8 s |
 | One long line | 0.05 s | 0.1 s | 0.5 s | 0.9 s |
-| Lines of 200 words | 0.6 s | 1.3 s | 12 to 18 s | 25 to 52 s |
-| Lines of random hashes | 2.5 s | 6 s | 24 s | 57 s |
+| Lines of 200 words | 0.4 s | 0.9 s | 8 to 12 s | 17 to 36 s |
+| Lines of random hashes | 0.05 s | 0.15 s | 0.4 s | 1.2 s |
+| Lines of one SHA-256 hash in hex, unrelated | 0.03 s | 0.15 s | 0.3 s | 1 s |
+| Lines of 15 such hashes | 0.15 s | 0.3 s | 2.7 s | 5.5 s |
+| Lines of 10 decimals of 15 places, each edited | 0.4 s | 1.1 s | 5 s | 12 s |
+| Lines of 50 such decimals | 0.7 s | 1.6 s | 15 s | 31 s |
+| Rows of 10 digits and commas, indented below new ones | 1.3 s | 6 s | 12 s | 70 s |
 
-An ordinary block of seven lines takes about 0.1 ms, or 0.2 ms with `across_breaks`. With it, 1,000 calls that were each split into four lines and given a comma take 0.3 s. Without it, a smaller `reach` is faster.
+An ordinary block of seven lines takes about 0.02 ms, or 0.05 ms with `across_breaks`. With it, 1,000 calls that were each split into four lines and given a comma take 0.4 s. Without it, a smaller `reach` is faster.
 
 Joining 40,000 lines of `0,` into one takes about 0.05 s, which is no longer than with different numbers. The same goes for splitting them again, and for a join that fails at its very end. With `across_breaks`, each takes about 0.5 s.
 
-With `by_parts`, time goes by the number of parts. That costs nothing much if no word has several, and long names can even be quicker, since there are fewer letters to compare one by one. The names here have three words each, and each cell has the time without `by_parts` and then with it:
+With `by_parts`, time goes by the number of parts. That costs nothing much if no word has several. The names here have three words each, and each cell has the time without `by_parts` and then with it:
 
 | Block | 60 KB a side | With `across_breaks` | 600 KB a side | With `across_breaks` |
 |-|-:|-:|-:|-:|
-| Lines of 10 plain words, edited | 0.15 s → 0.15 s | 0.4 s → 0.4 s | 2 s → 2 s | 5 s → 5 s |
-| The same words as `CamelCase` names | 0.05 s → 0.1 s | 0.15 s → 0.35 s | 0.6 s → 1.6 s | 2 s → 4.5 s |
-| `CamelCase` names, unrelated | 0.1 s → 0.2 s | 0.2 s → 0.9 s | 0.8 s → 1.9 s | 2.5 s → 7.5 s |
-| `snake_case` names, edited or unrelated | 1 s → 0.5 s | 2.5 s → 1.3 s | 11 s → 5.5 s | 28 s → 14 s |
-| `snake_case` names, 67 to a line | 7.5 s → 1 s | 15 s → 3 s | 170 s → 31 s | 325 s → 50 s |
-| Lines of random hashes in mixed case | 4 s → 1.1 s | 7 s → 2.5 s | 27 s → 11 s | 70 s → 49 s |
+| Lines of 10 plain words, edited | 0.1 s → 0.1 s | 0.25 s → 0.25 s | 0.9 s → 0.9 s | 3 s → 3 s |
+| The same words as `CamelCase` names | 0.03 s → 0.1 s | 0.1 s → 0.35 s | 0.25 s → 0.8 s | 0.9 s → 2.7 s |
+| `CamelCase` names, unrelated | 0.04 s → 0.15 s | 0.1 s → 0.5 s | 0.35 s → 1.2 s | 1.1 s → 6 s |
+| `snake_case` names, edited or unrelated | 0.07 s → 0.3 s | 0.15 s → 0.8 s | 0.8 s → 2.5 s | 1.7 s → 9 s |
+| `snake_case` names, 67 to a line | 0.3 s → 0.6 s | 0.6 s → 1.5 s | 7 s → 14 s | 14 s → 30 s |
+| Lines of random hashes in mixed case | 0.04 s → 0.45 s | 0.1 s → 1.7 s | 0.4 s → 6 s | 1.2 s → 27 s |
 
-A word of very many parts costs the most. If each of 1,000 edited lines has a row of 55 underscores, which is 60 KB a side, they take 4 s with `by_parts` and 0.03 s without. With `across_breaks`, that's 14 s and 0.1 s.
+A word of very many parts costs the most. If each of 1,000 edited lines has a row of 55 underscores, which is 60 KB a side, they take 1.7 s with `by_parts` and 0.04 s without. With `across_breaks`, that's 4 s and 0.1 s.
 
 There's no limit on a call's work, and some text takes far longer:
 
 | Block | Size a side | Time | With `across_breaks` |
 |-|-:|-:|-:|
-| 40,000 lines of `0,` joined into 40 lines of 1,000 | 120 KB | 16 s | 34 s |
+| 40,000 lines of `0,` joined into 40 lines of 1,000 | 120 KB | 13 s | 29 s |
 | The same, joined into 2 lines of 20,000 | 120 KB | 11 s | 23 s |
 | 40,000 blank lines between `a` and `b`, if `a` is tried with each of 40,000 lines of `a b` | 40 and 160 KB | 9 s | 19 s |
-| Forty lines of forty words, each of 36 random a's and b's | 60 KB | 24 s, or 3 s with a `reach` of 4 | 60 s, or 28 s |
+| Forty lines of forty words, each of 36 random a's and b's | 60 KB | 6 s, or 2.5 s with a `reach` of 4 | 17 s |
+| Sixty lines of three hex numbers, each of 300 digits | 54 KB | 8 s | 23 s |
+| Rewrapped prose in which two words run together every ten lines, with `by_parts` | 60 KB | 0.1 s | 11 s |
 | 32 short lines against 10,000, all of the same three words | 0.1 and 200 KB | 0.02 s | 3 s |
 
 The first three are slow because a long join could start at any of thousands of lines, and each is read in full. Generated data can cause that by accident. So if anyone can write the text, call `compare` inside `tasks.isolated`, with limits on its CPU time and memory.
 
 ## What's proved
-These hold for any text, threshold and reach, with or without `across_breaks` and `by_parts`. Most say that what's shown is true, and not that it's the best answer. That splits, joins, rewraps and reworked lines are found at all is only tested, and so is finding any pairing beyond `reach`.
+These hold for any text, threshold and reach, with or without `across_breaks` and `by_parts`. Most say that what's shown is true, and not that it's the best answer. That splits, joins, rewraps and reworked lines are found at all is only tested, and so is any guess beyond `reach` that does better than is promised.
 
 The claims are at the top of `compare`, `similarity` and `rows` in highlights.stet, and promises.stet defines their words. Those about parts are on `Scanner.scan` in core/scan.stet.
 
@@ -177,10 +195,12 @@ The claims are at the top of `compare`, `similarity` and `rows` in highlights.st
 - A pairing's `kind` fits the number of lines on each side. `unchanged` lines are equal, and `edited` ones aren't.
 - Split, joined and rewrapped lines have the same whole words in the same order, and differ only in their breaks and in the spaces at the ends of lines. They count as 100% alike, and only spaces are highlighted in them.
 - If either side has at most `reach` lines, two equal lines are never both left unpaired, unless pairing them would cross another pairing. Nor are two that the package measures as alike enough. That its measure finds all they have in common is only tested.
+- In a block of any size, the pairings are worth at least as much as any others that don't cross, and that only pair a line with the one of the same number or with its only copy, apart from the spaces at their ends. Worth and likeness are as the package measures them. That it measures such a copy as 100% alike is only tested.
 
 **Reworked lines**
 - There are none without `across_breaks`. Each has at most 20 lines a side, and several on at least one.
-- No change is hidden: what's left plain is the same on both sides, in the same order, apart from spaces where either side has a line break. That doesn't cover words that run together at a break: with `by_parts`, `return` above `Value` can become `returnValue` with no highlight.
+- No change is hidden: what's left plain is the same on both sides, in the same order, apart from spaces where either side has a line break.
+- Words never run together or come apart unseen: if two plain characters are side by side in one word, their partners are too, unless a highlighted visible character is between them. This is checked on every call, and runs that fail aren't paired. What's proved is that the check misses nothing and is never skipped.
 - The `similarity` is the share of both runs' visible characters that the spans leave plain, rounded down.
 - No line rides along: wherever the pairing is cut in two between lines, some plain visible character is parted from its partner. This is checked on every call, and runs that fail aren't paired. What's proved is that the check is right and is never skipped.
 
@@ -208,11 +228,13 @@ On examples and generated blocks, and against a plain model in tests/:
 - Repeated lines are joined into one, or split from it, about as quickly as different ones (test/repeats.stet).
 - Which characters count as letters, digits and underscores, when a change is narrowed, and how ties are settled.
 - `similarity` gives two lines the number that their pairing has in a block.
-- Edits are still found beyond `reach`, if they leave some words whole.
+- Beyond `reach`, the right lines are paired in renumbered constants, in edits after many new lines, and in tables of digits whose rows are indented, split or joined below new ones.
+- The quick count that rules out two long numbers or hashes is never too low, and tables of them take the times in bench/numbers.stet or less.
 - With `across_breaks`, a small block's pairings are the best there are, and no block's are worse in total than without it. If reworked pairings gain nothing, the answer is the same as without it.
 - Reworked runs keep as much as the rules for words allow, keep more together than if they were cut and compared again, and are never lines that were only split, joined or rewrapped.
 - Which spaces are highlighted in reworked lines.
-- Reworked lines are found in a large block, if they leave most words whole, and the blocks in test/reworked.stet take well under ten seconds.
+- Runs are only refused for words that run together if one of their best matchings would hide that.
+- Reworked calls are found among many unrelated lines, and so are reworked rows in a table of digits. The blocks in test/reworked.stet take well under ten seconds.
 - With `by_parts`, parts are what's compared, in edits, reworked lines and `similarity`. A small block's pairings are still the best there are, and renames are found in a large one.
 - A block in which no word has more than one part gets the same answer with `by_parts` as without it.
 - Taking a line's characters one at a time gives the same ones as a single pass over it.

@@ -45,8 +45,9 @@ pub const default_reach: Reach = 64
 // `threshold` are never paired.
 //
 // If both sides have more than `reach` lines, a line is only tried with those within about `reach`
-// of where a quick diff puts it. The same goes for a line's words and a word's characters. A larger
-// `reach` takes longer, and may find more in common.
+// of a few guesses at where it went, so unrelated lines can be shown as edits if they're alike
+// enough. A line's words and a word's characters are only tried near a quick diff. A larger `reach`
+// takes longer, and may find more in common.
 //
 // With `across_breaks`, lines that were both broken differently and edited can be paired too, as
 // `reworked`. That takes several times as long, and those lines get a `reach` of at least 64.
