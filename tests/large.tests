@@ -1,8 +1,10 @@
-// Examples of blocks that have more lines than the reach, and that a quick diff gets wrong.
+// Examples of blocks that are larger than the reach, so that the package has to guess.
 
 import highlights
 import sha256
-import ./reworked { bracketed, described, unbracketed }
+import ./support/notation {
+  across_breaks, both_options, bracketed, by_parts, check, compared, defaults, described,
+}
 
 fn constant_names() -> List<Text> {
   verbs = "READ WRITE OPEN CLOSE CREATE DELETE UPDATE LIST"
@@ -61,10 +63,10 @@ expect digit_row(0) == "7,4,0,2,5,9,5,3,0,5" and digit_row(1000) == "8,0,3,2,1,3
 
 test "rows of digits that are indented below new ones are paired with themselves" {
   set_time_limit(120s)
-  (across_breaks, by_parts) = each((false, false), (true, false), (false, true))
+  options = each(defaults, across_breaks, by_parts)
   removed = digit_rows()
   added = (rows_on_top() + removed).map(row => "  {row}")
-  comparison = highlights.compare(removed, added, across_breaks: across_breaks, by_parts: by_parts)
+  comparison = compared(removed.join("|"), added.join("|"), options)
   expect described(comparison)
     == List.filled_by(1000, at => "edited {at}..{at + 1} {at + 100}..{at + 101} 100%")
   expect bracketed(comparison.removed) == removed.join("|")
@@ -78,21 +80,6 @@ test "rows of digits are unchanged when others come or go above them" {
     == List.filled_by(1000, at => "unchanged {at}..{at + 1} {at + 100}..{at + 101} 100%")
   expect described(highlights.compare(more, fewer))
     == List.filled_by(1000, at => "unchanged {at + 100}..{at + 101} {at}..{at + 1} 100%")
-}
-
-const for_line = "for i in range(0, n, 2):"
-const call = "schedule_delivery(customer_address, delivery_window, insurance_amount)"
-
-fn unrelated_lines(name: Str) -> List<Text> {
-  List.filled_by(70, at => "{name}_{at + 1} = {name}({name}, {name})")
-}
-
-test "a copy of a call is found among unrelated lines" {
-  moved: List<Text> = if each(true, false) { [for_line] } else { [] }
-  removed = moved + unrelated_lines("previous") + [call]
-  added = [call] + unrelated_lines("waylaying") + moved
-  expect described(highlights.compare(removed, added, across_breaks: each(false, true)))
-    == ["unchanged {removed.size - 1}..{removed.size} 0..1 100%"]
 }
 
 // Splits each row after its fifth comma, and adds `ending` to its second half.
@@ -115,13 +102,95 @@ test "rows of digits that are split and gain a comma below new ones are reworked
     == List.filled_by(1000, at => "reworked {at}..{at + 1} {2 * at + 100}..{2 * at + 102} 97%")
 }
 
+const for_line = "for i in range(0, n, 2):"
+const call = "schedule_delivery(customer_address, delivery_window, insurance_amount)"
+
+// Two lists of these have only their signs in common, and no two lines are alike enough to pair.
+fn unrelated_lines(count: Size, name: Str, first_number: Int = 0) -> Text {
+  List.filled_by(count, at => "{name}_{first_number + at} = {name}({name}, {name})").join("|")
+}
+
+test "a copy of a call is found among unrelated lines" {
+  (gone, fresh) = (unrelated_lines(70, "previous", 1), unrelated_lines(70, "waylaying", 1))
+  options = each(defaults, across_breaks)
+  check("{gone}|{call}", "{call}|{fresh}", ["unchanged 70..71 0..1 100%"], options)
+  check(
+    "{for_line}|{gone}|{call}",
+    "{call}|{fresh}|{for_line}",
+    ["unchanged 71..72 0..1 100%"],
+    options,
+  )
+}
+
 test "a reworked call is found among unrelated lines, though a line of more words crosses it" {
+  (gone, fresh) = (unrelated_lines(70, "previous", 1), unrelated_lines(70, "waylaying", 1))
   pieces = "schedule_delivery(|    customer_address,|    delivery_window,|    insurance_amount[,]|)"
-  removed = [for_line] + unrelated_lines("previous") + [call]
-  added =
-    unbracketed(pieces).split('|').map(line => "{line}") + unrelated_lines("waylaying") + [for_line]
-  comparison = highlights.compare(removed, added, across_breaks: true)
-  expect described(comparison) == ["reworked 71..72 0..5 99%"]
-  expect bracketed(comparison.removed) == removed.join("|")
-  expect bracketed(comparison.added[..5]) == pieces
+  check(
+    "{for_line}|{gone}|{call}",
+    "{pieces}|{fresh}|{for_line}",
+    ["reworked 71..72 0..5 99%"],
+    across_breaks,
+  )
+}
+
+test "a reworked call is found among unrelated lines, however far it is from their diff" {
+  set_time_limit(120s)
+  count = each(10, 60, 150, 400)
+  (gone, fresh) = (unrelated_lines(count, "previous"), unrelated_lines(count, "waylaying"))
+  (whole, pieces) = each(
+    ("send(customer, receipt, total)", "send(|customer,|receipt,|total[,]|)"),
+    ("send(customer receipt total)", "send(|customer[,]|receipt[,]|total[,]|)"),
+  )
+
+  percent = if whole.contains(",") { 98 } else { 94 }
+  (low, high) = ("{count}..{count + 1}", "{count}..{count + 5}")
+  check("{gone}|{whole}", "{pieces}|{fresh}", ["reworked {low} 0..5 {percent}%"], across_breaks)
+  check("{whole}|{gone}", "{fresh}|{pieces}", ["reworked 0..1 {high} {percent}%"], across_breaks)
+  check("{pieces}|{fresh}", "{gone}|{whole}", ["reworked 0..5 {low} {percent}%"], across_breaks)
+}
+
+test "a renamed and split call is found among unrelated lines, however far it is from their diff" {
+  set_time_limit(120s)
+  count = each(10, 60, 150, 400)
+  (gone, fresh) = (unrelated_lines(count, "previous"), unrelated_lines(count, "waylaying"))
+  (whole, pieces) = ("send[User]Mail(customer, total)", "send[Admin]Mail(|customer,|total[,]|)")
+  (low, high) = ("{count}..{count + 1}", "{count}..{count + 4}")
+  check("{gone}|{whole}", "{pieces}|{fresh}", ["reworked {low} 0..4 82%"], both_options)
+  check("{whole}|{gone}", "{fresh}|{pieces}", ["reworked 0..1 {high} 82%"], both_options)
+}
+
+test "repeated calls are each reworked, after many new lines" {
+  set_time_limit(120s)
+  check(
+    List.filled(200, "row = make(left, right)").join("|"),
+    "{unrelated_lines(300, "waylaying")}|{List.filled(200, "row = make(|left,|right[,]|)").join("|")}",
+    List.filled_by(200, n => "reworked {n}..{n + 1} {300 + 4 * n}..{304 + 4 * n} 97%"),
+    across_breaks,
+  )
+}
+
+test "each of a thousand split calls is reworked with its own lines" {
+  set_time_limit(120s)
+  numbers = List.filled_by(1000, at => at + 1)
+  check(
+    numbers.map(n => "row_{n} = make(left_{n}, right_{n})").join("|"),
+    numbers.map(n => "row_{n} = make(|left_{n},|right_{n}[,]|)").join("|"),
+    numbers.map(n => "reworked {n - 1}..{n} {4 * n - 4}..{4 * n} 98%"),
+    across_breaks,
+  )
+}
+
+test "renames are found beyond the reach, after many new lines" {
+  set_time_limit(120s)
+  inserted = List.filled_by(300, at => "# note_{at % 7}").join("|")
+  check(
+    List.filled_by(200, at => "[user]Total{100 + at} = get[User]Price(item_{100 + at})").join("|"),
+    inserted
+      + "|"
+      + List
+        .filled_by(200, at => "[admin]Total{100 + at} = get[Admin]Price(item_{100 + at})")
+        .join("|"),
+    List.filled_by(200, at => "edited {at}..{at + 1} {300 + at}..{301 + at} 75%"),
+    by_parts,
+  )
 }

@@ -2,7 +2,6 @@
 
 import highlights { Comparison, Line, LineRange, Percent, Reach }
 import random
-import unicode
 import ./model
 
 // There are few of these, so that lines are often alike, and they include near misses.
