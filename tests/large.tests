@@ -1,9 +1,52 @@
 // Examples of blocks that are larger than the reach, so that the package has to guess.
 
 import highlights
+import random
 import sha256
 import ./support/notation {
-  across_breaks, both_options, bracketed, by_parts, check, compared, defaults, described,
+  across_breaks, both_options, bracketed, by_parts, check, compared, defaults, described, starts,
+}
+
+// No word is left whole, so a quick diff has nothing to go by.
+test "every pair is tried if one side has 64 lines, unless another reach is given" {
+  removed = ["colour"] + List.filled(63, "+")
+  added = List.filled(300, "-") + ["color"]
+  expect starts(highlights.compare(removed, added)) == [(0, 300)]
+  expect starts(highlights.compare(removed, added, reach: 63)).is_empty()
+}
+
+test "edits are found beyond the reach, after many new lines" {
+  removed = List.filled_by(40, at => "total_{at} = price_{at} * 2")
+  inserted = List.filled_by(100, at => "# note {at}")
+  added = inserted + List.filled_by(40, at => "total_{at} = price_{at} * 3")
+  expect starts(highlights.compare(removed, added, reach: 2))
+    == List.filled_by(40, at => (at, 100 + at))
+  expect starts(highlights.compare(added, removed, reach: 2))
+    == List.filled_by(40, at => (100 + at, at))
+}
+
+test "words are found beyond the reach, after many new words" {
+  shared = List.filled_by(40, at => "word{at}").join(" ")
+  inserted = "new ".repeat(100)
+  comparison = highlights.compare(["a {shared} b"], ["{inserted}{shared} c"], reach: 2)
+  expect bracketed(comparison.added) == "[{inserted.trim()}] {shared} [c]"
+}
+
+test "edits are found after many new lines, even if no word is used only once" {
+  var rng = random.new(1)
+  lines = List.filled_by(600, _ => List.filled_by(8, _ => "{rng.below(60)}").join(" "))
+  removed = lines[..300]
+  added = lines[300..] + removed.map(line => line + " ;")
+  expect starts(highlights.compare(removed, added, threshold: 90, reach: 4))
+    == List.filled_by(300, at => (at, 300 + at))
+}
+
+test "edits are found after many new lines, even if no two words stay together" {
+  removed = List.filled_by(300, at => "setting_{at} = {at}")
+  added =
+    List.filled_by(300, at => "# note {at % 7}") + List.filled_by(300, at => "setting_{at}: {at},")
+  expect starts(highlights.compare(removed, added, reach: 4))
+    == List.filled_by(300, at => (at, 300 + at))
 }
 
 fn constant_names() -> List<Text> {

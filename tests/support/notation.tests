@@ -19,6 +19,11 @@ pub fn described(comparison: Comparison) -> List<Text> {
   })
 }
 
+// The first old line and the first new line of each pairing.
+pub fn starts(comparison: Comparison) -> List<(Int, Int)> {
+  comparison.pairings.map(each => (each.removed.start, each.added.start))
+}
+
 pub data Options {
   threshold: Percent = 50,
   reach: Reach = 64,
@@ -48,4 +53,11 @@ pub fn check(before: Str, after: Str, pairings: [Text], options: Options = defau
   expect described(comparison) == pairings
   expect bracketed(comparison.removed) == before
   expect bracketed(comparison.added) == after
+}
+
+// All the pieces are one join, or one split with the sides swapped, and nothing is highlighted.
+pub fn check_only_joined(pieces: Str, whole: Str) {
+  count = lines_of(pieces).size
+  check(pieces, whole, ["joined 0..{count} 0..1 100%"])
+  check(whole, pieces, ["split 0..1 0..{count} 100%"])
 }
