@@ -1,12 +1,12 @@
+import /tests/support/notation { lines_of }
 import ./scan
 
 test "an item that's repeated on either side is no landmark" {
   expect only_copies("abcdbe".bytes, "ecacbf".bytes) == [(0, 2), (5, 0)]
 }
 
-// A | stands for a break.
 fn followed(before: Str, after: Str) -> List<(Size, Size)> {
-  (removed, added) = (before.split('|').list(), after.split('|').list())
+  (removed, added) = (lines_of(before), lines_of(after))
   block = scan.Block(removed, added)
   followed_words(Side(block.removed), Side(block.added))
 }

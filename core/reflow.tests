@@ -1,6 +1,8 @@
-// Looks for a reflow at the first lines, with names divided into parts. A | stands for a break.
+import /tests/support/notation { lines_of }
+
+// Looks for a reflow at the first lines, with names divided into parts.
 fn reflow_by_parts(before: Str, after: Str) -> Reflow? {
-  (removed, added) = (before.split('|').list(), after.split('|').list())
+  (removed, added) = (lines_of(before), lines_of(after))
   block = scan.Block(removed, added, by_parts: true)
 
   // These sums are of the same lines, so they rule nothing out.

@@ -1,9 +1,9 @@
+import /tests/support/notation { lines_of }
 import ./scan
 
-// Describes the runs that start at the first lines, as in "1 with 2 keep 5". A | stands for a
-// break.
+// Describes the runs that start at the first lines, as in "1 with 2 keep 5".
 fn runs_of(before: Str, after: Str) -> List<Text> {
-  (removed, added) = (before.split('|').list(), after.split('|').list())
+  (removed, added) = (lines_of(before), lines_of(after))
   block = scan.Block(removed, added)
   (old_side, new_side) = (Side(block.removed), Side(block.added))
   all_pairs = Corridor(old_side.words.size, new_side.words.size, 64, () => [])

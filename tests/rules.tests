@@ -3,6 +3,7 @@
 import highlights { Comparison, Line, LineRange, Percent, Reach }
 import random
 import ./model
+import ./support/notation { bracketed, compared }
 
 // There are few of these, so that lines are often alike, and they include near misses.
 const pieces: List<Text> = [
@@ -412,15 +413,12 @@ test "breaking a line doesn't change which of its margins' spaces are highlighte
   after = "{random_margin(edit rng)}a,b;c{random_margin(edit rng)}"
   whole = highlights.compare([before], [after])
 
-  // A | stands for a break.
   (comma, semicolon) = each((",", ";|"), (",|", ";"), (",|", ";|"))
   (old_text, new_text) = (before.replace(",", comma), after.replace(";", semicolon))
-  broken = highlights.compare(old_text.split('|').list(), new_text.split('|').list())
-  expect marked_together(broken.removed) == marked_together(whole.removed)
-  expect marked_together(broken.added) == marked_together(whole.added)
+  broken = compared(old_text, new_text)
+  expect bracketed(broken.removed).replace("|", "") == bracketed(whole.removed)
+  expect bracketed(broken.added).replace("|", "") == bracketed(whole.added)
 }
-
-fn marked_together(lines: [Line]) -> Text { lines.map(line => line.marked("[", "]")).join("") }
 
 test "similarity agrees with the model, in both directions" (seed: u64) {
   (before, after) = edited_texts(seed, 20)
