@@ -1,7 +1,7 @@
 // Examples of single lines that are paired, and of the other public functions. Those of other
 // topics are in tests/.
 
-import ./tests/support/notation { bracketed, starts }
+import ./tests/support/notation { Options, bracketed, check, compared, starts }
 
 test "five old lines are paired with the right five of seven new ones" {
   comparison = compare(
@@ -97,6 +97,31 @@ test "either side may be empty, and so may a line" {
   expect bracketed(compare([""], ["  "]).added) == "[  ]"
 }
 
+test "an empty line is only paired with some text if the threshold is 0" {
+  check("", "[a]", ["edited 0..1 0..1 0%"], Options { threshold: 0 })
+  expect compare([""], ["a"], threshold: 0).removed == [Line { spans: [] }]
+  check("", "a", [], Options { threshold: 1 })
+}
+
+test "case matters" {
+  check("[T]otal = 1", "[t]otal = 1", ["edited 0..1 0..1 85%"])
+  check("TOTAL = 1", "total = 1", [])
+}
+
+test "if only the lines' endings changed, each is highlighted whole" {
+  check("x = 1[\r\n]|y = 2[\r\n]", "x = 1[\n]|y = 2[\n]", [
+    "edited 0..1 0..1 100%",
+    "edited 1..2 1..2 100%",
+  ])
+}
+
+test "a marked line isn't escaped" {
+  check("if a < b:", "if a <[=] b:", ["edited 0..1 0..1 92%"])
+  comparison = compare(["if a < b:"], ["if a <= b:"])
+  expect comparison.removed[0].marked("<b>", "</b>") == "if a < b:"
+  expect comparison.added[0].marked("<b>", "</b>") == "if a <<b>=</b> b:"
+}
+
 test "side by side, only paired lines share a row" {
   expect compare(["gone", "x = 1", "f(a, b)", "last"], ["new", "x = 2", "f(a,", "b)"]).rows() == [
     Row { removed: 0 },
@@ -105,5 +130,18 @@ test "side by side, only paired lines share a row" {
     Row { removed: 2, added: 2, kind: :split },
     Row { added: 3, kind: :split },
     Row { removed: 3 },
+  ]
+}
+
+test "a rewrap's lines go down both sides together, between unpaired ones" {
+  (before, after) = ("first|one two|three|four|gone", "one|two three four|fresh")
+  check(before, after, ["rewrapped 1..4 0..2 100%"])
+  expect compared(before, after).rows() == [
+    Row { removed: 0 },
+    Row { removed: 1, added: 0, kind: :rewrapped },
+    Row { removed: 2, added: 1, kind: :rewrapped },
+    Row { removed: 3, kind: :rewrapped },
+    Row { removed: 4 },
+    Row { added: 2 },
   ]
 }

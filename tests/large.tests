@@ -4,7 +4,8 @@ import highlights
 import random
 import sha256
 import ./support/notation {
-  across_breaks, both_options, bracketed, by_parts, check, compared, defaults, described, starts,
+  Options, across_breaks, both_options, bracketed, by_parts, check, compared, defaults, described,
+  starts,
 }
 
 // No word is left whole, so a quick diff has nothing to go by.
@@ -47,6 +48,16 @@ test "edits are found after many new lines, even if no two words stay together" 
     List.filled_by(300, at => "# note {at % 7}") + List.filled_by(300, at => "setting_{at}: {at},")
   expect starts(highlights.compare(removed, added, reach: 4))
     == List.filled_by(300, at => (at, 300 + at))
+}
+
+test "lines that moved past a greater number of others are left unpaired" {
+  lines = List.filled_by(200, at => "setting_{at + 1} = {at + 1}")
+  check(
+    lines.join("|"),
+    (lines[80..] + lines[..80]).join("|"),
+    List.filled_by(120, at => "unchanged {at + 80}..{at + 81} {at}..{at + 1} 100%"),
+    Options { threshold: 100 },
+  )
 }
 
 fn constant_names() -> List<Text> {

@@ -46,6 +46,16 @@ test "words that ran together, and spaces that changed, are highlighted in rewor
   check("a [ ]b c", "[  ]a b|    c", ["reworked 0..1 0..2 100%"], across_breaks)
 }
 
+test "a script without spaces is followed across a break" {
+  check("今天天气[很]好", "今天天气|[不]好", ["reworked 0..1 0..2 83%"], across_breaks)
+  check("今天天气[很好]", "今天天气|不好", ["edited 0..1 0..1 80%"])
+}
+
+test "lines whose words ran together at a space are only reworked if that would be highlighted" {
+  check("[new ]User(a, b)", "[new]User(a,|b)", ["reworked 0..1 0..2 75%"], across_breaks)
+  check("new[ ]User(a,[ b)]", "newUser(a,|b)", ["edited 0..1 0..1 90%"], both_options)
+}
+
 test "edits, splits and unchanged lines keep their kinds" {
   before = "total = sum(prices)|debug_dump(state)|send(customer, total)|return total"
   after = "total = sum(prices) + tax(order)|send(customer,|total)|return total"
