@@ -5,7 +5,7 @@ import random
 pub type ShortReach = Int where 1 <= it <= 3
 
 // There are few of these, so that lines are often alike, and they include near misses.
-pub const pieces: List<Text> = [
+const pieces: List<Text> = [
   "a",
   "ab",
   "item",
@@ -31,7 +31,7 @@ pub const pieces: List<Text> = [
 ]
 
 // These run together into names, and meet in every way that does or doesn't start a part.
-pub const name_pieces: List<Text> = [
+const name_pieces: List<Text> = [
   "get",
   "item",
   "Item",
@@ -52,6 +52,10 @@ pub const name_pieces: List<Text> = [
   "\n",
   "\n",
 ]
+
+pub fn pieces_for(by_parts: Bool) -> List<Text> {
+  if by_parts { name_pieces } else { pieces }
+}
 
 // Each ends its word, so two of them never run together.
 pub const one_part_pieces: List<Text> = [
@@ -75,7 +79,7 @@ pub const one_part_pieces: List<Text> = [
 
 // Returns a text of a few lines, and a copy in which some pieces, or only some breaks, have
 // changed.
-pub fn edited_texts(seed: u64, size: Size, choices: [Text] = pieces) -> (Text, Text) {
+pub fn edited_texts(seed: u64, size: Size, choices: [Text]) -> (Text, Text) {
   var rng = random.new(seed), before = "", after = ""
   edit_odds = 2 + rng.below(30)
   for _ in 0..size {
@@ -94,13 +98,32 @@ pub fn edited_texts(seed: u64, size: Size, choices: [Text] = pieces) -> (Text, T
   (before, after)
 }
 
+// The same, as lines.
+pub fn edited_block(seed: u64, size: Size, choices: [Text]) -> (List<Text>, List<Text>) {
+  (before, after) = edited_texts(seed, size, choices)
+  (before.lines().map(line => "{line}"), after.lines().map(line => "{line}"))
+}
+
 pub fn repetitive_lines(edit rng: random.Rng) -> List<Text> {
   List.filled_by(2 + rng.below(4), _ => {
     List.filled_by(1 + rng.below(3), _ => ["a", "item"][rng.below(2)]).join(" ")
   })
 }
 
-pub fn broken_anywhere(edit rng: random.Rng, characters: [Str]) -> List<Text> {
+// Both sides have the same visible characters, so only their words and spaces tell them apart.
+pub fn broken_two_ways(seed: u64, by_parts: Bool) -> (List<Text>, List<Text>) {
+  choices = if by_parts {
+    ["a", "A", "Ab", "1", "_", ",", " "]
+  } else {
+    ["a", "1", "_", "e\u{301}", ",", "雨", " "]
+  }
+
+  var rng = random.new(seed)
+  characters = List.filled_by(8, _ => choices[rng.below(7)])
+  (broken_anywhere(edit rng, characters), broken_anywhere(edit rng, characters))
+}
+
+fn broken_anywhere(edit rng: random.Rng, characters: [Str]) -> List<Text> {
   text = characters.map(each => if rng.below(4) == 0 { "{each}\n" } else { "{each}" }).join("")
   text.lines().map(line => "{line.trim()}")
 }
