@@ -227,13 +227,18 @@ fn word_starts_in(text: Str) -> List<Bool> {
 }
 
 // The sizes of all the runs at the start of two lists that may be paired as reworked.
-fn first_reworks(removed: [Str], added: [Str], by_parts: Bool) -> List<(Int, Int)> {
+fn first_reworks(
+  removed: [Str],
+  added: [Str],
+  by_parts: Bool,
+  allows_doubtful: Bool,
+) -> List<(Int, Int)> {
   var sizes = List<(Int, Int)>()
   for rows in 1..=removed.size {
     for columns in 1..=added.size {
       (before, after) = (removed[..rows], added[..columns])
-      if is_rework(before, after, by_parts)
-          and not (by_parts and may_hide_word_end(before, after)) {
+      if not is_rework(before, after, by_parts) { continue }
+      if allows_doubtful or not (by_parts and may_hide_word_end(before, after)) {
         sizes.push((rows, columns))
       }
     }
@@ -255,13 +260,14 @@ fn first_runs(removed: [Str], added: [Str]) -> (Int, Int) {
 }
 
 // The most that any pairings which don't cross are worth. Runs that might hide the end of a word
-// are left out.
+// are left out, unless `allows_doubtful` is set.
 pub fn best_worth(
   removed: [Str],
   added: [Str],
   threshold: Int,
   across_breaks: Bool,
   by_parts: Bool,
+  allows_doubtful: Bool = false,
 ) -> Int {
   var best = List.filled(removed.size + 1, List.filled(added.size + 1, 0))
   for i in reverse 0..removed.size {
@@ -269,7 +275,7 @@ pub fn best_worth(
       best[i][j] = max(best[i + 1][j], best[i][j + 1])
       var sizes: List<(Int, Int)> = [(1, 1), first_runs(removed[i..], added[j..])]
       if across_breaks {
-        sizes.append(first_reworks(removed[i..], added[j..], by_parts))
+        sizes.append(first_reworks(removed[i..], added[j..], by_parts, allows_doubtful))
       }
 
       for (rows, columns) in sizes {

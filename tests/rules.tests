@@ -10,7 +10,7 @@ import ./support/generators {
   Radix, ShortReach, broken_two_ways, edited_block, edited_texts, one_part_pieces, picked_from,
   pieces_for, random_margin, random_row, repetitive_lines, shifted_table,
 }
-import ./support/notation { bracketed, compared }
+import ./support/notation { both_options, bracketed, check, compared, lines_of }
 
 // Any block
 
@@ -136,6 +136,14 @@ test "across breaks, the best of several runs that compete for a line is chosen"
   set_time_limit(120s)
   var rng = random.new(seed)
   check_best_across_breaks(repetitive_lines(edit rng), repetitive_lines(edit rng), threshold)
+}
+
+// Few generated blocks have such a tie, so this one makes sure that its check is run.
+test "a run is reworked if only another of its best matchings would hide the end of a word" {
+  (before, after) = ("x(Item[item]__ get", "x(Item|__ get")
+  check(before, after, ["reworked 0..1 0..2 84%"], both_options)
+  expect model.may_hide_word_end(lines_of(before), lines_of(after))
+  check_best_across_breaks(lines_of(before), lines_of(after), 50, by_parts: true)
 }
 
 test "a text that's broken anywhere is only rewrapped if its words are the same" (seed: u64) {

@@ -227,7 +227,12 @@ pub fn check_best_across_breaks(
       and model.may_hide_word_end(before, added[each.added.start..each.added.end])
   })
 
-  expect if settles_tie { worth >= best } else { worth == best }
+  if settles_tie {
+    most = model.best_worth(removed, added, threshold, true, by_parts, allows_doubtful: true)
+    expect best <= worth <= most
+  } else {
+    expect worth == best
+  }
 }
 
 // What the model says that the pairings are worth.
