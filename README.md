@@ -225,16 +225,16 @@ On examples and generated blocks, and against a plain model in tests/:
 - When every pair is tried, as many of an edit's visible characters are left plain as the rules for words allow, and the pairings are the best there are.
 - Which of an edit's unchanged spaces are left plain.
 - Splits, joins and rewraps are found, and which spaces are highlighted at their ends.
-- Repeated lines are joined into one, or split from it, about as quickly as different ones (test/repeats.stet).
+- Repeated lines are joined into one, or split from it, about as quickly as different ones (bench/checks/repeats.stet).
 - Which characters count as letters, digits and underscores, when a change is narrowed, and how ties are settled.
 - `similarity` gives two lines the number that their pairing has in a block.
 - Beyond `reach`, the right lines are paired in renumbered constants, in edits after many new lines, and in tables of digits whose rows are indented, split or joined below new ones.
-- The quick count that rules out two long numbers or hashes is never too low, and tables of them take the times in bench/numbers.stet or less.
+- The quick count that rules out two long numbers or hashes is never too low, and tables of them take the times in bench/checks/numbers.stet or less.
 - With `across_breaks`, a small block's pairings are the best there are, and no block's are worse in total than without it. If reworked pairings gain nothing, the answer is the same as without it.
 - Reworked runs keep as much as the rules for words allow, keep more together than if they were cut and compared again, and are never lines that were only split, joined or rewrapped.
 - Which spaces are highlighted in reworked lines.
 - Runs are only refused for words that run together if one of their best matchings would hide that.
-- Reworked calls are found among many unrelated lines, and so are reworked rows in a table of digits. The blocks in test/reworked.stet take well under ten seconds.
+- Reworked calls are found among many unrelated lines, and so are reworked rows in a table of digits. The blocks in bench/checks/reworked.stet take well under ten seconds.
 - With `by_parts`, parts are what's compared, in edits, reworked lines and `similarity`. A small block's pairings are still the best there are, and renames are found in a large one.
 - A block in which no word has more than one part gets the same answer with `by_parts` as without it.
 - Taking a line's characters one at a time gives the same ones as a single pass over it.

@@ -1,7 +1,7 @@
 // Times the package on blocks of several shapes. Each argument is a size, such as 1000.
 
-import highlights
 import random
+import ./timing { Timed, timed }
 
 fn random_word(edit rng: random.Rng, size: Size) -> Text {
   var word = ""
@@ -25,20 +25,13 @@ fn edited(edit rng: random.Rng, lines: [Text]) -> List<Text> {
   )
 }
 
-fn timed(removed: [Str], added: [Str], across_breaks: Bool, by_parts: Bool) -> Text {
-  start = Clock.monotonic()
-  pairings = highlights.compare(
-    removed,
-    added,
-    across_breaks: across_breaks,
-    by_parts: by_parts,
-  ).pairings.size
-  "{"{pairings}".pad_start(7)} pairings in {"{Clock.monotonic() - start}".pad_end(12)}"
+fn cell(removed: [Str], added: [Str], across_breaks: Bool, by_parts: Bool) -> Text {
+  Timed { comparison, time: taken } = timed(removed, added, across_breaks, by_parts)
+  "{"{comparison.pairings.size}".pad_start(7)} pairings in {"{taken}".pad_end(12)}"
 }
 
 fn time(name: Str, removed: [Str], added: [Str], by_parts: Bool = false) {
-  (without, across) =
-    (timed(removed, added, false, by_parts), timed(removed, added, true, by_parts))
+  (without, across) = (cell(removed, added, false, by_parts), cell(removed, added, true, by_parts))
   Console.print("  {name.pad_end(24)}{without} across breaks:{across}".trim_end())
 }
 

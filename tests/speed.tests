@@ -1,5 +1,5 @@
 // Blocks that would run past a test's time limit if they took quadratic time. The checks that
-// read a clock are the scripts in test/.
+// read a clock are in bench/checks/.
 
 import highlights { PairingKind }
 import ./support/notation { check, check_only_joined }

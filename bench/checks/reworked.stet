@@ -1,6 +1,7 @@
 // Checks that large blocks are followed across their line breaks, and well inside ten seconds.
 
 import highlights { Comparison, Line, PairingKind }
+import /bench/timing { Report, timed }
 
 const time_limit = 10s
 
@@ -21,10 +22,9 @@ fn is_all(comparison: Comparison, count: Size, kind: PairingKind, gained: Str) -
 
 // Tries the two sides both ways round.
 fn passes(first: [Str], second: [Str], by_parts: Bool, is_right: fn(Comparison) -> Bool) -> Bool {
-  start = Clock.monotonic()
-  is_right(highlights.compare(first, second, across_breaks: true, by_parts: by_parts))
-    and is_right(highlights.compare(second, first, across_breaks: true, by_parts: by_parts))
-    and Clock.monotonic() - start < time_limit
+  there = timed(first, second, across_breaks: true, by_parts: by_parts)
+  back = timed(second, first, across_breaks: true, by_parts: by_parts)
+  is_right(there.comparison) and is_right(back.comparison) and there.time + back.time < time_limit
 }
 
 fn follows_split_calls(by_parts: Bool) -> Bool {
@@ -42,17 +42,10 @@ fn joins_a_table() -> Bool {
 }
 
 fn main() -> u8 {
-  var status: u8 = 0
-  for (name, has_passed) in [
-    ("calls", follows_split_calls(false)),
-    ("calls by parts", follows_split_calls(true)),
-    ("table", joins_a_table()),
-  ] {
-    if not has_passed {
-      Log.line("the block of {name} was too slow, or was paired wrongly")
-      status = 1
-    }
-  }
-
-  status
+  var report = Report {}
+  complaint = "was too slow, or was paired wrongly"
+  report.check("the block of calls {complaint}", () => follows_split_calls(by_parts: false))
+  report.check("the block of calls by parts {complaint}", () => follows_split_calls(by_parts: true))
+  report.check("the table {complaint}", () => joins_a_table())
+  report.status
 }

@@ -1,16 +1,8 @@
-// Checks that tables of long numbers and hashes are compared quickly. test/numbers.sh runs it.
+// Checks that tables of long numbers and hashes are compared quickly.
 
-import highlights { Comparison, Line }
+import highlights { Line }
 import random
-
-// Something is only too slow if it is in all of these, since the machine can stall.
-const tries = 3
-
-fn timed(removed: [Text], added: [Text]) -> (Comparison, Duration) {
-  start = Clock.monotonic()
-  comparison = highlights.compare(removed, added)
-  (comparison, Clock.monotonic() - start)
-}
+import /bench/timing { Report, Timed, timed }
 
 fn with_next_digit(number: Str) -> Text {
   last = number.last_bytes(1).to_int() else panic("a number ends in a digit")
@@ -30,22 +22,14 @@ fn pairs_sines_within(time_limit: Duration, count: Size, width: Size) -> Bool {
 
   after = before.map(numbers => numbers.map(number => with_next_digit(number)))
   (removed, added) = (before.map(line => line.join(",")), after.map(line => line.join(",")))
-  for _ in 0..tries {
-    (comparison, time) = timed(removed, added)
-    if time >= time_limit { continue }
-    if comparison.pairings.size != count { return false }
-    for at, each in comparison.pairings {
-      is_right = (each.kind, each.removed.start, each.added.start) == (:edited, at, at)
-        and each.similarity == 94
-        and has_last_digits_highlighted(comparison.removed[at], before[at])
-        and has_last_digits_highlighted(comparison.added[at], after[at])
-      if not is_right { return false }
-    }
-
-    return true
+  Timed { comparison, time } = timed(removed, added)
+  if time >= time_limit or comparison.pairings.size != count { return false }
+  every at, each in comparison.pairings {
+    (each.kind, each.removed.start, each.added.start) == (:edited, at, at)
+      and each.similarity == 94
+      and has_last_digits_highlighted(comparison.removed[at], before[at])
+      and has_last_digits_highlighted(comparison.added[at], after[at])
   }
-
-  false
 }
 
 const line_count = 20
@@ -70,26 +54,24 @@ fn rules_out_quickly(alphabet: Str, word_size: Size) -> Bool {
   added = random_table(edit rng, alphabet, word_size)
   word_pairs = (line_count * words_per_line).pow(2)
   time_limit = 30us * (word_pairs * word_size / 1000)
-  any _ in 0..tries { timed(removed, added).1 < time_limit }
+  timed(removed, added).time < time_limit
 }
 
 fn main() -> u8 {
-  var status: u8 = 0
+  var report = Report {}
   for alphabet in ["0123456789", "0123456789abcdef", "abcdefghijklmnopqrstuvwxyz234567"] {
     for word_size in [10, 16, 40, 64, 128] {
-      if not rules_out_quickly(alphabet, word_size) {
-        Log.line("words of {word_size} characters from {alphabet} are too slow")
-        status = 1
-      }
+      report.check("words of {word_size} characters from {alphabet} are too slow", () => {
+        rules_out_quickly(alphabet, word_size)
+      })
     }
   }
 
   for (time_limit, count, width) in [(2s, 60, 50), (30s, 600, 50), (15s, 3000, 10)] {
-    if not pairs_sines_within(time_limit, count, width) {
-      Log.line("{count} lines of {width} sines were too slow, or were paired wrongly")
-      status = 1
-    }
+    report.check("{count} lines of {width} sines were too slow, or were paired wrongly", () => {
+      pairs_sines_within(time_limit, count, width)
+    })
   }
 
-  status
+  report.status
 }

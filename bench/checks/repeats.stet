@@ -2,7 +2,7 @@
 // they differ, whether that succeeds or not, and wherever it fails. That goes for rows of names
 // that are compared by parts too.
 
-import highlights
+import /bench/timing { Report, timed }
 
 const row_count = 10_000
 
@@ -40,35 +40,27 @@ fn joined_with(change: Change, rows: [Text]) -> (List<Text>, List<Text>) {
 
 fn time_to_join_and_split(change: Change, rows: [Text], by_parts: Bool) -> Duration {
   (pieces, whole) = joined_with(change, rows)
-  start = Clock.monotonic()
-  _ = highlights.compare(pieces, whole, by_parts: by_parts)
-  _ = highlights.compare(whole, pieces, by_parts: by_parts)
-  Clock.monotonic() - start
+  timed(pieces, whole, by_parts: by_parts).time + timed(whole, pieces, by_parts: by_parts).time
 }
 
-// The # in `pattern` stands for a row's number. There are three tries, in case the machine stalls.
+// The # in `pattern` stands for a row's number.
 fn is_as_quick(change: Change, pattern: Str, by_parts: Bool) -> Bool {
   different = List.filled_by(row_count, at => pattern.replace("#", "{at}"))
   repeated = List.filled(row_count, pattern.replace("#", "0"))
-  for _ in 0..3 {
-    limit = time_to_join_and_split(change, different, by_parts) * most_times_slower
-    if time_to_join_and_split(change, repeated, by_parts) <= limit { return true }
-  }
-
-  false
+  limit = time_to_join_and_split(change, different, by_parts) * most_times_slower
+  time_to_join_and_split(change, repeated, by_parts) <= limit
 }
 
 fn main() -> u8 {
-  var status: u8 = 0
+  var report = Report {}
   tables = [("#", false), ("#,", false), ("  (#, 0),", false), ("Row#", true), ("row_#,", true)]
   for (pattern, by_parts) in tables {
     for change in Change.all {
-      if not is_as_quick(change, pattern, by_parts) {
-        Log.line("repeated rows of {pattern} are too slow with {change.name}")
-        status = 1
-      }
+      report.check("repeated rows of {pattern} are too slow with {change.name}", () => {
+        is_as_quick(change, pattern, by_parts)
+      })
     }
   }
 
-  status
+  report.status
 }
