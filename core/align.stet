@@ -1,5 +1,5 @@
-// Finds the most valuable way to match up two sequences while keeping their order. Lines, words and
-// characters are all matched this way. The old sequence's items are a table's rows, and the new
+// Finds the most valuable way to match up two sequences while keeping their order. Lines, tokens
+// and characters are all matched this way. The old sequence's items are a table's rows, and the new
 // one's are its columns.
 
 part proofs/align

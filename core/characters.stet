@@ -45,10 +45,10 @@ pub spec fn is_visible(character: Str) -> Bool {
 
 // It's a letter, digit or underscore, and not of a script without spaces.
 pub spec fn is_word_character(character: Str) -> Bool {
-  is_visible(character) and character.chars.first() is some(base) and scan.is_word_part(base)
+  is_visible(character) and character.chars.first() is some(base) and scan.can_be_in_word(base)
 }
 
-pub spec data Character { bytes: [u8], is_visible: Bool, is_word_part: Bool }
+pub spec data Character { bytes: [u8], is_visible: Bool, is_word_character: Bool }
 
 pub spec fn characters_of(text: Str) -> [Character] {
   opaque
@@ -57,14 +57,14 @@ pub spec fn characters_of(text: Str) -> [Character] {
   claim every at, character in result {
     character.bytes == character_text(text, at).bytes
       and character.is_visible == is_visible(character_text(text, at))
-      and character.is_word_part == is_word_character(character_text(text, at))
+      and character.is_word_character == is_word_character(character_text(text, at))
   }
 
   range_list(0, boundaries(text).size - 1).map(at => {
     Character {
       bytes: character_text(text, at).bytes,
       is_visible: is_visible(character_text(text, at)),
-      is_word_part: is_word_character(character_text(text, at)),
+      is_word_character: is_word_character(character_text(text, at)),
     }
   })
 }
@@ -126,7 +126,7 @@ pub spec fn with_character(
 
 // The character at `at` is in the same word as the one before it.
 pub spec fn is_inside_word(line: [Character], at: Int) -> Bool {
-  0 < at < line.size and line[at - 1].is_word_part and line[at].is_word_part
+  0 < at < line.size and line[at - 1].is_word_character and line[at].is_word_character
 }
 
 // A visible character, with the spaces before it, or with none if it's the first in its line.
@@ -173,7 +173,7 @@ pub spec fn visible_in(lines: [List<Character>]) -> Int {
 
 // Stands for a break where several lines are read as one. No real character is empty.
 pub spec fn line_break() -> Character {
-  Character { bytes: [], is_visible: false, is_word_part: false }
+  Character { bytes: [], is_visible: false, is_word_character: false }
 }
 
 pub spec fn as_one_line(lines: [List<Character>]) -> [Character] {

@@ -1,18 +1,18 @@
-// Tells most different runs of words apart at once, however long they are and however they're
-// broken into lines. A run's checksum is the sum of its words' scrambled ids. Different runs can
+// Tells most different runs of tokens apart at once, however long they are and however they're
+// broken into lines. A run's checksum is the sum of its tokens' scrambled ids. Different runs can
 // have the same one, so it can only rule a match out.
 
 import ./scan { Id, ScannedLine }
 
 // For one side of a block.
 pub type Checksums {
-  totals: List<Id>,         // The sum of the ids before each word, and then of them all. It wraps.
-  line_starts: List<Size>,  // How many words come before each line.
+  totals: List<Id>,         // The sum of the ids before each token, and then of them all. It wraps.
+  line_starts: List<Size>,  // How many tokens come before each line.
 }
   claim every start in @line_starts { start < @totals.size }
 
-// The words from the start of one line to the end of its side.
-pub type WordsAhead { totals: [Id] }
+// The tokens from the start of one line to the end of its side.
+pub type TokensAhead { totals: [Id] }
 
 pub spec fn Checksums.line_count(self) -> Int { @line_starts.size }
 
@@ -23,9 +23,9 @@ pub fn Checksums.new(lines: [ScannedLine]) -> Checksums {
   for line in lines {
     line_starts.push(totals.size - 1)
     var mixed: Id = 0
-    for at, id in line.word_ids {
+    for at, id in line.token_ids {
       // Mixing in a name's earlier parts tells it from other words that have the same ones.
-      mixed = scrambled(if line.words[at].is_later_part { mixed +% id } else { id })
+      mixed = scrambled(if line.tokens[at].is_later_part { mixed +% id } else { id })
       total = total +% mixed
       totals.push(total)
     }
@@ -40,14 +40,14 @@ fn scrambled(id: Id) -> Id {
   spread ^ (spread >> 15)
 }
 
-pub fn Checksums.from_line(self, line: Size) -> WordsAhead {
+pub fn Checksums.from_line(self, line: Size) -> TokensAhead {
   proved require line < @line_count()
 
-  WordsAhead { totals: @totals[@line_starts[line]..] }
+  TokensAhead { totals: @totals[@line_starts[line]..] }
 }
 
-// Returns false only if the first `count` words differ, or either side doesn't have that many.
-pub fn WordsAhead.may_match(self, other: WordsAhead, count: Int) -> Bool {
+// Returns false only if the first `count` tokens differ, or either side doesn't have that many.
+pub fn TokensAhead.may_match(self, other: TokensAhead, count: Int) -> Bool {
   proved require count >= 0
 
   count < min(@totals.size, other.totals.size)

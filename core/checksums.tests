@@ -32,5 +32,5 @@ test "the same names may match, but not others that have the same parts" {
 test "the same words may match where one side's total wraps" {
   wrapping: List<Id> = [u32.max_value() - 1, 3]
   plain: List<Id> = [0, 5]
-  expect WordsAhead { totals: wrapping }.may_match(WordsAhead { totals: plain }, 1)
+  expect TokensAhead { totals: wrapping }.may_match(TokensAhead { totals: plain }, 1)
 }

@@ -1,4 +1,4 @@
-// Looks for better pairings away from the quick diff. That diff counts words, whatever their size,
+// Looks for better pairings away from the quick diff. That diff counts tokens, whatever their size,
 // so it can follow a block's commas or short numbers and lead away from the lines that are alike.
 
 part of pairing
@@ -30,7 +30,7 @@ fn improved(take first: Chosen, block: Block, threshold: Percent, reach: Reach) 
 }
 
 // Pairs each old line with the new line of the same number, with its only copy, and with the line
-// that its first words seem to have gone to.
+// that its first tokens seem to have gone to.
 fn likely_pairs(block: Block) -> List<(Size, Size)> {
   claim every pair in result { pair.0 < block.removed.size and pair.1 < block.added.size }
   claim every row in 0..block.removed.size {
@@ -44,7 +44,7 @@ fn likely_pairs(block: Block) -> List<(Size, Size)> {
   in_place = List.filled_by(min(removed.size, added.size), at => (Size(at), Size(at)))
   copies = landmarks.only_copies(trimmed(removed), trimmed(added))
   (before, after) = (Side(removed), Side(added))
-  var followed = sides.lines_of(landmarks.followed_words(before, after), before, after)
+  var followed = sides.lines_of(landmarks.followed_tokens(before, after), before, after)
   followed.dedup_by(pair => pair.0)
   in_place + copies + followed
 }

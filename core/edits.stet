@@ -1,4 +1,4 @@
-// Compares one old line with one new one, word by word, and narrows small changes to characters.
+// Compares one old line with one new one, token by token, and narrows small changes to characters.
 
 part proofs/edits
 
@@ -6,14 +6,14 @@ import ./characters { Character, characters_of, unmarked, unmarked_before, visib
 import ./corridor { Reach }
 import ./matching { Gains, Search }
 import ./overlap
-import ./scan { Id, ScannedLine, Word }
+import ./scan { Id, ScannedLine, Token }
 
 // Whether each character of the old line and of the new one has changed.
 pub data Marks { before: List<Bool>, after: List<Bool> }
 
 // How many visible characters of each line are left unmarked.
 pub spec fn most_kept(before: ScannedLine, after: ScannedLine, reach: Reach) -> Int {
-  Search(before.word_ids, after.word_ids, reach).best_gain(word_gains(before, after, reach))
+  Search(before.token_ids, after.token_ids, reach).best_gain(token_gains(before, after, reach))
 }
 
 // The same, or 0 if the lines are too large to compare.
@@ -61,15 +61,15 @@ pub fn kept_count(before: ScannedLine, after: ScannedLine, reach: Reach) -> Int 
   claim 0 <= result <= min(before.visible_count, after.visible_count)
 
   kept = matching.best_total(
-    before.word_ids,
-    after.word_ids,
+    before.token_ids,
+    after.token_ids,
     reach,
-    (i, j) => kept_in_word(before, i, after, j, reach),
+    (i, j) => kept_in_token(before, i, after, j, reach),
   )
 
   proof kept_is_visible(
-    Search(before.word_ids, after.word_ids, reach),
-    word_gains(before, after, reach),
+    Search(before.token_ids, after.token_ids, reach),
+    token_gains(before, after, reach),
     before,
     after,
   )
@@ -86,14 +86,15 @@ pub fn kept_characters(
   claim are_kept(result, before, after, before.characters.size, after.characters.size)
   claim result.size == most_kept(before, after, reach)
 
-  spec gains = word_gains(before, after, reach)
+  spec gains = token_gains(before, after, reach)
 
   // Without this step, the proof needs a long search.
-  prove every i in 0..before.words.size {
-    every j in 0..after.words.size {
-      every k in 0..before.words.size {
-        every l in 0..after.words.size {
-          if before.word_ids[i] == before.word_ids[k] and after.word_ids[j] == after.word_ids[l] {
+  prove every i in 0..before.tokens.size {
+    every j in 0..after.tokens.size {
+      every k in 0..before.tokens.size {
+        every l in 0..after.tokens.size {
+          if before.token_ids[i] == before.token_ids[k]
+              and after.token_ids[j] == after.token_ids[l] {
             matching.gain_in(gains, i, j) == matching.gain_in(gains, k, l)
           }
         }
@@ -103,12 +104,12 @@ pub fn kept_characters(
     keeps_alike(before, i, k, after, j, l, reach)
   }
 
-  word_pairs = matching.best_pairs(before.word_ids, after.word_ids, reach, (i, j) => {
-    kept_in_word(before, i, after, j, reach)
+  token_pairs = matching.best_pairs(before.token_ids, after.token_ids, reach, (i, j) => {
+    kept_in_token(before, i, after, j, reach)
   })
 
   var kept = List<(Size, Size)>()
-  for done, (i, j) in word_pairs {
+  for done, (i, j) in token_pairs {
     invariant if done == 0 {
       kept.is_empty()
     } else {
@@ -116,17 +117,17 @@ pub fn kept_characters(
         kept,
         before,
         after,
-        before.words[word_pairs[done - 1].0].end,
-        after.words[word_pairs[done - 1].1].end,
+        before.tokens[token_pairs[done - 1].0].end,
+        after.tokens[token_pairs[done - 1].1].end,
       )
     }
 
-    invariant kept.size == matching.gains_of(word_pairs, gains)[..done].sum()
+    invariant kept.size == matching.gains_of(token_pairs, gains)[..done].sum()
 
-    (old_start, new_start) = (before.words[i].start, after.words[j].start)
-    shared = shared_characters(before.word_characters(i), after.word_characters(j), reach)
-    prove matching.gain_in(gains, i, j) == kept_in_word(before, i, after, j, reach)
-    prove is_kept_in_word(matching.gain_in(gains, i, j), before, i, after, j, reach)
+    (old_start, new_start) = (before.tokens[i].start, after.tokens[j].start)
+    shared = shared_characters(before.token_characters(i), after.token_characters(j), reach)
+    prove matching.gain_in(gains, i, j) == kept_in_token(before, i, after, j, reach)
+    prove is_kept_in_token(matching.gain_in(gains, i, j), before, i, after, j, reach)
     prove shared.size == matching.gain_in(gains, i, j)
     spec size_before = kept.size
     for at, (x, y) in shared {
@@ -150,60 +151,63 @@ pub fn kept_characters(
   kept
 }
 
-// Returns the positions of the characters that two words have in common.
-fn shared_characters(old_word: [Id], new_word: [Id], reach: Reach) -> List<(Size, Size)> {
-  claim matching.are_in_order(result, old_word.size, new_word.size)
-  claim every pair in result { old_word[pair.0] == new_word[pair.1] }
-  claim result.size == most_shared(old_word, new_word, reach)
-  claim if old_word == new_word { result.size == old_word.size }
+// Returns the positions of the characters that two tokens have in common.
+fn shared_characters(old_token: [Id], new_token: [Id], reach: Reach) -> List<(Size, Size)> {
+  claim matching.are_in_order(result, old_token.size, new_token.size)
+  claim every pair in result { old_token[pair.0] == new_token[pair.1] }
+  claim result.size == most_shared(old_token, new_token, reach)
+  claim if old_token == new_token { result.size == old_token.size }
 
-  pairs = matching.best_pairs(old_word, new_word, reach, (x, y) => Int(old_word[x] == new_word[y]))
-  prove matching.gains_of(pairs, character_gains(old_word, new_word)).sum() == pairs.size
+  pairs =
+    matching.best_pairs(old_token, new_token, reach, (x, y) => Int(old_token[x] == new_token[y]))
+  prove matching.gains_of(pairs, character_gains(old_token, new_token)).sum() == pairs.size
   pairs
 }
 
-// Returns how many characters are kept if word `i` of the old line became word `j` of the new one.
-pub inline fn kept_in_word(
+// Returns how many characters are kept if token `i` of the old line became token `j` of the new
+// one.
+pub inline fn kept_in_token(
   before: ScannedLine,
   i: Size,
   after: ScannedLine,
   j: Size,
   reach: Reach,
 ) -> Int {
-  require i < before.words.size, j < after.words.size
-  claim if scan.have_same_words(before, after) {
-    is_kept_in_word(result, before, i, after, j, reach)
+  require i < before.tokens.size, j < after.tokens.size
+  claim if scan.have_same_tokens(before, after) {
+    is_kept_in_token(result, before, i, after, j, reach)
   }
 
-  if not may_be_small_change(before.words[i], after.words[j]) { return 0 }
-  if before.word_ids[i] == after.word_ids[j] { return before.words[i].size() }
-  kept_by_narrowing(before.word_characters(i), after.word_characters(j), reach)
+  if not may_be_small_change(before.tokens[i], after.tokens[j]) { return 0 }
+  if before.token_ids[i] == after.token_ids[j] { return before.tokens[i].size() }
+  kept_by_narrowing(before.token_characters(i), after.token_characters(j), reach)
 }
 
-fn kept_by_narrowing(old_word: [Id], new_word: [Id], reach: Reach) -> Int {
-  claim result == 0 or result == most_shared(old_word, new_word, reach)
-  claim 0 <= result <= min(old_word.size, new_word.size)
+fn kept_by_narrowing(old_token: [Id], new_token: [Id], reach: Reach) -> Int {
+  claim result == 0 or result == most_shared(old_token, new_token, reach)
+  claim 0 <= result <= min(old_token.size, new_token.size)
 
   // Long numbers and hashes have all the same letters, so it's their order that rules them out.
-  if not is_small_change(overlap.at_most(old_word, new_word), old_word.size, new_word.size) {
+  if not is_small_change(overlap.at_most(old_token, new_token), old_token.size, new_token.size) {
     return 0
   }
 
-  shared = matching.best_total(old_word, new_word, reach, (x, y) => Int(old_word[x] == new_word[y]))
-  proof shared_fits(Search(old_word, new_word, reach), old_word, new_word)
-  if is_small_change(shared, old_word.size, new_word.size) { shared } else { 0 }
+  shared =
+    matching.best_total(old_token, new_token, reach, (x, y) => Int(old_token[x] == new_token[y]))
+  proof shared_fits(Search(old_token, new_token, reach), old_token, new_token)
+  if is_small_change(shared, old_token.size, new_token.size) { shared } else { 0 }
 }
 
-// Rules out most pairs of words at once, since a letter that only one of them has can't be kept.
-fn may_be_small_change(old_word: Word, new_word: Word) -> Bool {
-  lost = (old_word.letters & ~new_word.letters).count_ones()
-  gained = (new_word.letters & ~old_word.letters).count_ones()
-  most_kept = min(old_word.size() - lost, new_word.size() - gained)
-  is_small_change(most_kept, old_word.size(), new_word.size())
+// Rules out most pairs of tokens at once, since a letter that only one of them has can't be kept.
+fn may_be_small_change(old_token: Token, new_token: Token) -> Bool {
+  lost = (old_token.letters & ~new_token.letters).count_ones()
+  gained = (new_token.letters & ~old_token.letters).count_ones()
+  most_kept = min(old_token.size() - lost, new_token.size() - gained)
+  is_small_change(most_kept, old_token.size(), new_token.size())
 }
 
-// A change is small if it keeps two thirds of the two words' characters. With fewer, the letters in
-// common tend to be chance ones, and the word is easier to read highlighted whole.
+// A change is small if it keeps two thirds of the two tokens' characters. With fewer, the letters
+// in common tend to be chance ones, and the token is easier to read highlighted whole.
 inline fn is_small_change(kept: Int, old_size: Int, new_size: Int) -> Bool {
   3 * (2 * kept) >= 2 * (old_size + new_size)
 }

@@ -5,7 +5,7 @@ import splitmix
 import ./scan { Id }
 import ./sides { Side }
 
-// Runs of 1, 2, 4 and so on up to 64 words are looked for. That tells apart even the rows of a
+// Runs of 1, 2, 4 and so on up to 64 tokens are looked for. That tells apart even the rows of a
 // table of bits and commas.
 const run_sizes: [Size; 7] = [1, 2, 4, 8, 16, 32, 64]
 
@@ -56,26 +56,26 @@ fn only_places<T: Key + Copy>(items: [T]) -> Map<T, Size?> {
   places
 }
 
-// Returns old words, in order, with the new ones that they seem to have become. A word or two can
-// occur once by chance, so a line's words only count if most of its text went to one place.
-pub fn followed_words(before: Side, after: Side) -> List<(Size, Size)> {
-  claim every pair in result { pair.0 < before.words.size and pair.1 < after.words.size }
+// Returns old tokens, in order, with the new ones that they seem to have become. A token or two can
+// occur once by chance, so a line's tokens only count if most of its text went to one place.
+pub fn followed_tokens(before: Side, after: Side) -> List<(Size, Size)> {
+  claim every pair in result { pair.0 < before.tokens.size and pair.1 < after.tokens.size }
 
-  partners = partners_in_runs(before.word_ids, after.word_ids)
+  partners = partners_in_runs(before.token_ids, after.token_ids)
   var followed = List<(Size, Size)>()
   for line in 0..before.line_count() {
     (start, end) = (before.line_starts[line], before.line_starts[line + 1])
     pairs = moved_together(partners, start, end)
     if pairs.is_empty() { continue }
 
-    size = pairs.sum(((i, _)) => i128(before.words[i].size()))
-    if size > before.words[start].line.visible_count / 2 { followed.append(pairs) }
+    size = pairs.sum(((i, _)) => i128(before.tokens[i].size()))
+    if size > before.tokens[start].line.visible_count / 2 { followed.append(pairs) }
   }
 
   followed
 }
 
-// Pairs the words of one line with their partners, but not those that are more than the line's own
+// Pairs the tokens of one line with their partners, but not those that are more than the line's own
 // length from where most of them went.
 fn moved_together(partners: [Size?], start: Size, end: Size) -> List<(Size, Size)> {
   proved require start <= end <= partners.size
@@ -91,7 +91,7 @@ fn moved_together(partners: [Size?], start: Size, end: Size) -> List<(Size, Size
   pairs.filter(((i, j)) => (j - i - usual_shift).abs() <= end - start)
 }
 
-// Gives each old word its place in the longest run around it that occurs once on each side. Runs
+// Gives each old token its place in the longest run around it that occurs once on each side. Runs
 // are told apart by their hashes, since a wrong guess only costs a try.
 fn partners_in_runs(before: [Id], after: [Id]) -> List<Size?> {
   claim result.size == before.size, every partner in result { (partner else -1) < after.size }
@@ -113,7 +113,7 @@ fn partners_in_runs(before: [Id], after: [Id]) -> List<Size?> {
 
 fn hash_of(id: Id) -> u64 { splitmix.mix(u64(id) + 1) }
 
-// From the hash of each run of `size` words, makes that of each run of twice as many.
+// From the hash of each run of `size` tokens, makes that of each run of twice as many.
 fn doubled(runs: [u64], size: Size) -> List<u64> {
   List.filled_by(max(0, runs.size - size), at => splitmix.mix(3 *% runs[at] +% runs[at + size]))
 }

@@ -8,7 +8,7 @@ test "an item that's repeated on either side is no landmark" {
 fn followed(before: Str, after: Str) -> List<(Size, Size)> {
   (removed, added) = (lines_of(before), lines_of(after))
   block = scan.Block(removed, added)
-  followed_words(Side(block.removed), Side(block.added))
+  followed_tokens(Side(block.removed), Side(block.added))
 }
 
 test "words that are repeated are followed by a run that isn't, across breaks" {

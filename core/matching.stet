@@ -1,4 +1,4 @@
-// Matches the words of two lines, or the characters of two words, one to one and in order.
+// Matches the tokens of two lines, or the characters of two tokens, one to one and in order.
 //
 // `gain_of(i, j)` is the worth of matching `before[i]` with `after[j]`, or 0 if they can't be
 // matched. An item must be worth at least as much with its equal as with any other.

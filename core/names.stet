@@ -9,7 +9,7 @@ pub type Kind = capital | small | caseless | digit | underscore | outside
 // Goes by the first code point, so accents make no difference.
 pub fn kind_of(character: Str) -> Kind {
   base = character.chars.first() else return :outside
-  if not scan.is_word_part(base) { return :outside }
+  if not scan.can_be_in_word(base) { return :outside }
   if base == '_' { return :underscore }
   if unicode.is_digit(base) { return :digit }
   if unicode.is_upper(base) or unicode.category(base) is :titlecase_letter { return :capital }

@@ -12,16 +12,16 @@ fn plain_count(before: [Id], after: [Id]) -> Int {
   best[before.size][after.size]
 }
 
-// The sizes are on either side of the ends of chunks, and of the longest word that's counted.
-fn random_word(edit rng: random.Rng, letters: Size) -> List<Id> {
+// The sizes are on either side of the ends of chunks, and of the longest token that's counted.
+fn random_token(edit rng: random.Rng, letters: Size) -> List<Id> {
   sizes = [0, 1, 15, 63, 64, 65, 128, 129, 256, 257, rng.below(300)]
   List.filled_by(sizes[rng.below(sizes.size)], _ => Id(rng.below(letters)))
 }
 
-test "the count is never too low, and is exact for a short word of few letters" (seed: u64) {
+test "the count is never too low, and is exact for a short token of few letters" (seed: u64) {
   var rng = random.new(seed)
   letters = [1, 2, 10, 16, 64, 1000][rng.below(6)]
-  (before, after) = (random_word(edit rng, letters), random_word(edit rng, letters))
+  (before, after) = (random_token(edit rng, letters), random_token(edit rng, letters))
   if letters <= 64 and max(before.size, after.size) <= 256 {
     expect at_most(before, after) == plain_count(before, after)
   } else {

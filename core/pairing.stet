@@ -208,7 +208,7 @@ pub fn pair(block: Block, threshold: Percent, reach: Reach, across_breaks: Bool)
   claim beats_obvious(worth_of_all(result, block, reach), block, threshold, reach)
 
   Block { removed, added, .. } = block
-  nearby = Corridor(removed.size, added.size, reach, () => lines_sharing_words(removed, added))
+  nearby = Corridor(removed.size, added.size, reach, () => lines_sharing_tokens(removed, added))
   var best = choose(block, nearby, threshold, reach, [])
   if min(removed.size, added.size) > reach {
     best = improved(best, block, threshold, reach)
@@ -231,7 +231,7 @@ pub fn pair(block: Block, threshold: Percent, reach: Reach, across_breaks: Bool)
         and misses_no_copy(best.pairings, block)
     }
 
-    search = runs.Search(before, after, route.words, rework.widened(reach))
+    search = runs.Search(before, after, route.tokens, rework.widened(reach))
     reworked = find_reworked(block, route.lines, search, threshold, reach)
     if reworked.is_empty() { continue }
 
@@ -397,28 +397,29 @@ fn share_kept(kept: Int, old_visible: Size, new_visible: Size) -> Percent {
   if visible == 0 { 100 } else { Int(200 * u64(kept) / u64(visible)) }
 }
 
-// Runs a quick diff on all the words of the block, and returns the lines of each one that it keeps.
-fn lines_sharing_words(removed: [ScannedLine], added: [ScannedLine]) -> List<(Size, Size)> {
+// Runs a quick diff on all the tokens of the block, and returns the lines of each one that it
+// keeps.
+fn lines_sharing_tokens(removed: [ScannedLine], added: [ScannedLine]) -> List<(Size, Size)> {
   claim corridor.are_anchors(result, removed.size, added.size)
 
-  old_lines = line_of_each_word(removed)
-  new_lines = line_of_each_word(added)
+  old_lines = line_of_each_token(removed)
+  new_lines = line_of_each_token(added)
   shared = corridor.equal_items(
-    removed.flat_map(line => line.word_ids),
-    added.flat_map(line => line.word_ids),
+    removed.flat_map(line => line.token_ids),
+    added.flat_map(line => line.token_ids),
   )
   shared.map(((i, j)) => (old_lines[i], new_lines[j]))
 }
 
-fn line_of_each_word(lines: [ScannedLine]) -> List<Size> {
-  claim result.size == lines.flat_map(line => line.word_ids).size
+fn line_of_each_token(lines: [ScannedLine]) -> List<Size> {
+  claim result.size == lines.flat_map(line => line.token_ids).size
   claim every at in result { at < lines.size }
   claim every later in 0..result.size {
     every earlier in 0..later { result[earlier] <= result[later] }
   }
 
   var positions = List<Size>()
-  for at, line in lines { positions.grow_by(line.words.size, at) }
+  for at, line in lines { positions.grow_by(line.tokens.size, at) }
   positions
 }
 

@@ -7,27 +7,27 @@ import ./characters {
   spaced_lines, spaces_before, unmarked, unmarked_before, visible_count_of, with_character,
   words_before, words_in,
 }
-import ./checksums { WordsAhead }
+import ./checksums { TokensAhead }
 import ./matching
-import ./scan { Id, ScannedLine, Word, characters_in }
+import ./scan { Id, ScannedLine, Token, characters_in }
 
 // How many old lines became how many new ones. At least one side has several.
 pub data Reflow { removed_count: Size, added_count: Size }
 
-// Reads a series of lines a Word at a time, so it only stops inside a name between its parts.
-// `rest` is the words that are left in its line.
-type Reader { lines: [ScannedLine], lines_read: Size, rest: [Word] } where lines_read <= lines.size
+// Reads a series of lines a Token at a time, so it only stops inside a name between its parts.
+// `rest` is the tokens that are left in its line.
+type Reader { lines: [ScannedLine], lines_read: Size, rest: [Token] } where lines_read <= lines.size
   claim is_rest_of(@lines[..@lines_read], @rest)
 
 // Finds the fewest lines at the start of each list that have the same words, and differ only in
 // where they're broken. Spaces may differ where either side has a break, and nowhere else. Blank
-// lines can be inside a reflow, but not at its ends. `old_words` and `new_words` are the words of
-// the two lists.
+// lines can be inside a reflow, but not at its ends. `old_tokens` and `new_tokens` are the tokens
+// of the two lists.
 pub fn at_start(
   removed: [ScannedLine],
   added: [ScannedLine],
-  old_words: WordsAhead,
-  new_words: WordsAhead,
+  old_tokens: TokensAhead,
+  new_tokens: TokensAhead,
 ) -> Reflow? {
   proved require scan.are_all_comparable(removed, added)
   claim if result is some(found) {
@@ -42,7 +42,7 @@ pub fn at_start(
 
   if (try removed.first()).is_blank() or (try added.first()).is_blank() { return none }
 
-  var before = Reader(removed), after = Reader(added), words_read: Size = 0
+  var before = Reader(removed), after = Reader(added), tokens_read: Size = 0
   loop {
     invariant before.lines == removed,
       after.lines == added,
@@ -61,15 +61,15 @@ pub fn at_start(
 
     // A reflow has to take in all of both lines. Without this look ahead, a table of repeated lines
     // would be read to its end from each of them.
-    words_needed = words_read + max(before.rest.size, after.rest.size)
-    if not old_words.may_match(new_words, words_needed) { return none }
+    tokens_needed = tokens_read + max(before.rest.size, after.rest.size)
+    if not old_tokens.may_match(new_tokens, tokens_needed) { return none }
 
     count = min(before.rest.size, after.rest.size)
-    if before.next_words(count) != after.next_words(count) { return none }
+    if before.next_tokens(count) != after.next_tokens(count) { return none }
     spec (old_start, new_start) = (before, after)
     before.skip(count)
     after.skip(count)
-    words_read += count
+    tokens_read += count
     proof reads_alike(old_start, new_start, before, after, count)
     if before.rest.is_empty() and after.rest.is_empty() { break }
   }
@@ -134,7 +134,7 @@ fn mark_changed_spaces(edit marks: [Bool], spaces: [Id], other_spaces: [Id]) {
 
 fn Reader.new(lines: [ScannedLine]) -> Reader { Reader { lines, lines_read: 0, rest: [] } }
 
-// Moves to the next word, on a later line if need be. Returns false if there's none.
+// Moves to the next token, on a later line if need be. Returns false if there's none.
 fn Reader.find_text(edit self) -> Bool {
   claim @lines == old @lines, @lines_read >= old @lines_read
   claim if result {
@@ -158,15 +158,15 @@ fn Reader.find_text(edit self) -> Bool {
     line = @lines.get(@lines_read) else return false
     spec finished = self
     @lines_read += 1
-    @rest = line.words
+    @rest = line.tokens
     proof starts_line(finished, self)
   }
 
   true
 }
 
-// The characters of the next `count` words, and of the spaces between them.
-fn Reader.next_words(self, count: Size) -> [Id] {
+// The characters of the next `count` tokens, and of the spaces between them.
+fn Reader.next_tokens(self, count: Size) -> [Id] {
   proved require 1 <= count <= @rest.size
 
   @lines[@lines_read - 1].characters[@rest[0].start..@rest[count - 1].end]

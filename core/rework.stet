@@ -43,7 +43,7 @@ type PieceKind = visible | space | line_break
 // space would take on an accent that follows it, and a newline would join a carriage return.
 const break_text = "\t"
 
-// A run has many lines and more words, so it needs room however short the reach is.
+// A run has many lines and more tokens, so it needs room however short the reach is.
 pub fn widened(reach: Reach) -> Reach { max(reach, 64) }
 
 // Marks two runs, unless they could then be cut in two, between lines, without parting any plain

@@ -13,15 +13,15 @@ pub const most_lines = 20
 pub data Runs { removed_count: Size, added_count: Size, kept: Size }
   where 1 <= removed_count <= most_lines, 1 <= added_count <= most_lines
 
-// A block's old words as rows and its new words as columns, with the pairs that may be matched.
-// Many runs have the same two words in them, so what each pair keeps is worked out only once.
+// A block's old tokens as rows and its new tokens as columns, with the pairs that may be matched.
+// Many runs have the same two tokens in them, so what each pair keeps is worked out only once.
 pub type Search {
   before: read Side,
   after: read Side,
   nearby: read Corridor,
   kept: List<List<u32>>,
 }
-  claim @nearby.windows.size == @before.words.size, @kept.size == @before.words.size
+  claim @nearby.windows.size == @before.tokens.size, @kept.size == @before.tokens.size
   claim every i, window in @nearby.windows { @kept[i].size == window.end - window.start }
 
 pub fn Search.is_of(self, removed_count: Int, added_count: Int) -> Bool {
@@ -30,20 +30,20 @@ pub fn Search.is_of(self, removed_count: Int, added_count: Int) -> Bool {
 
 pub fn Search.new(before: Side, after: Side, nearby: Corridor, reach: Reach) -> Search {
   from before, after, nearby
-  proved require nearby.windows.size == before.words.size, nearby.columns == after.words.size
+  proved require nearby.windows.size == before.tokens.size, nearby.columns == after.tokens.size
   claim result.is_of(before.line_count(), after.line_count())
 
-  kept = List.filled_by(before.words.size, i => {
+  kept = List.filled_by(before.tokens.size, i => {
     window = nearby.windows[i]
-    after.words[window.start..window.end].map(
-      word => sides.kept_between(before.words[i], word, reach)
+    after.tokens[window.start..window.end].map(
+      token => sides.kept_between(before.tokens[i], token, reach)
     )
   })
 
   Search { before, after, nearby, kept }
 }
 
-// The best way to match the words up to some point in two runs. It's twice the characters that are
+// The best way to match the tokens up to some point in two runs. It's twice the characters that are
 // kept, and one more if that many can be kept with a cut on the way. So the larger of two scores
 // keeps more, or else shows that a cut costs nothing.
 type Score = u64
@@ -54,8 +54,8 @@ fn has_cut(score: Score) -> Bool { score == with_cut(score) }
 // Returns the runs that start at these two lines and belong together, with the fewest lines first.
 // At least one of each two has several lines.
 //
-// It matches one old word after another with the new lines. `scores[j]` is for the old words so far
-// and the first `j` new ones, so one pass answers for runs of every length.
+// It matches one old token after another with the new lines. `scores[j]` is for the old tokens so
+// far and the first `j` new ones, so one pass answers for runs of every length.
 pub fn Search.runs_at(self, row: Size, column: Size) -> List<Runs> {
   proved require row < @before.line_count(), column < @after.line_count()
   claim every runs in result {
@@ -68,7 +68,7 @@ pub fn Search.runs_at(self, row: Size, column: Size) -> List<Runs> {
   old_starts = @before.line_starts[row..].first_items(most_lines + 1)
   new_starts = @after.line_starts[column..].first_items(most_lines + 1)
 
-  // A long line is tried with many short ones, so only the words that are near those are read.
+  // A long line is tried with many short ones, so only the tokens that are near those are read.
   windows = @nearby.windows[..old_starts[old_starts.size - 1]]
   first = max(new_starts[0], windows[old_starts[0]].start)
   width = min(new_starts[new_starts.size - 1], windows[windows.size - 1].end) - first
@@ -84,7 +84,7 @@ pub fn Search.runs_at(self, row: Size, column: Size) -> List<Runs> {
       end = min(windows[i].end, first + width)
       if start < end {
         kept = @kept[i][start - windows[i].start..end - windows[i].start]
-        add_word(edit scores[start - first..end - first + 1], kept)
+        add_token(edit scores[start - first..end - first + 1], kept)
       }
     }
 
@@ -108,20 +108,20 @@ pub fn Search.runs_at(self, row: Size, column: Size) -> List<Runs> {
   found
 }
 
-// Brings the scores up to date with one more old word, which keeps `kept[j]` of new word `j`.
-fn add_word(edit scores: [Score], kept: [u32]) {
+// Brings the scores up to date with one more old token, which keeps `kept[j]` of new token `j`.
+fn add_token(edit scores: [Score], kept: [u32]) {
   require scores.size == kept.size + 1
 
-  var without_word = scores[0], best = scores[0]
+  var without_token = scores[0], best = scores[0]
   for j in 1..scores.size {
-    matched = without_word.checked_add(2 * Score(kept[j - 1])) else limits.too_large()
-    without_word = max(without_word, scores[j])
-    best = max(best, max(without_word, matched))
+    matched = without_token.checked_add(2 * Score(kept[j - 1])) else limits.too_large()
+    without_token = max(without_token, scores[j])
+    best = max(best, max(without_token, matched))
     scores[j] = best
   }
 }
 
-// Runs can only start at two lines if a word of one may be matched with a word of the other.
+// Runs can only start at two lines if a token of one may be matched with a token of the other.
 fn Search.are_near(self, row: Size, column: Size) -> Bool {
   proved require row < @before.line_count(), column < @after.line_count()
 

@@ -6,7 +6,7 @@ fn runs_of(before: Str, after: Str) -> List<Text> {
   (removed, added) = (lines_of(before), lines_of(after))
   block = scan.Block(removed, added)
   (old_side, new_side) = (Side(block.removed), Side(block.added))
-  all_pairs = Corridor(old_side.words.size, new_side.words.size, 64, () => [])
+  all_pairs = Corridor(old_side.tokens.size, new_side.tokens.size, 64, () => [])
   found = Search(old_side, new_side, all_pairs, 64).runs_at(0, 0)
   found.map(runs => "{runs.removed_count} with {runs.added_count} keep {runs.kept}")
 }

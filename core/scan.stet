@@ -1,5 +1,8 @@
-// Divides lines into characters and words, and numbers those so that they're quick to compare.
-// With `by_parts`, each part of a name is a Word, and so the rest of the package compares parts.
+// Divides lines into characters and tokens, and numbers those so that they're quick to compare.
+//
+// Everywhere in the package, a word is a whole run of letters, digits and underscores, or else one
+// visible character. A part is a piece of a name, as core/names.stet divides it. A token is what's
+// compared: a word, or with `by_parts`, one part of a word.
 
 import unicode
 import ./characters {
@@ -10,20 +13,19 @@ import ./checksums { Checksums }
 import ./limits
 import ./names
 
-// Two characters, or two words, from one Scanner have the same id exactly if their text is the
+// Two characters, or two tokens, from one Scanner have the same id exactly if their text is the
 // same.
 pub type Id = u32
 
-// A run of letters, digits and underscores, or one part of such a run, or else one visible
-// character. `start` and `end` are positions among its line's characters.
-pub data Word {
+// `start` and `end` are positions among its line's characters.
+pub data Token {
   start: Size,
   end: Size,
   letters: u64,  // Has a bit set for each of its characters. Different characters may share a bit.
-  is_later_part: Bool,  // It goes on with the name that the Word before it is in.
+  is_later_part: Bool,  // It goes on with the name that the Token before it is in.
 }
 
-pub fn Word.size(self) -> Int { @end - @start }
+pub fn Token.size(self) -> Int { @end - @start }
 
 // A character is a grapheme, and a visible one is any that isn't white space.
 pub type ScannedLine {
@@ -32,63 +34,63 @@ pub type ScannedLine {
   // The byte at which each character starts, and then the text's size.
   pub readonly offsets: List<Size>,
   pub readonly is_space: List<Bool>,  // For each character.
-  pub readonly words: List<Word>,
-  pub readonly word_ids: List<Id>,
+  pub readonly tokens: List<Token>,
+  pub readonly token_ids: List<Id>,
   pub readonly visible_count: Size,
-} where word_ids.size == words.size
+} where token_ids.size == tokens.size
   claim @offsets == boundaries(@text), @offsets.size == @characters.size + 1
   claim @is_space.size == @characters.size
   claim every at, is_space in @is_space { is_space != characters_of(@text)[at].is_visible }
-  claim cover_visible(@words, @is_space, @is_space.size)
-  claim every word in @words {
-    word.is_later_part == is_inside_word(characters_of(@text), word.start)
+  claim cover_visible(@tokens, @is_space, @is_space.size)
+  claim every token in @tokens {
+    token.is_later_part == is_inside_word(characters_of(@text), token.start)
   }
   claim @visible_count == @is_space.count(is_space => not is_space)
-  claim @visible_count == @words.sum(word => word.end - word.start)
-  claim every word in @words {
-    word.letters == letters_of(@characters[word.start..word.end])
+  claim @visible_count == @tokens.sum(token => token.end - token.start)
+  claim every token in @tokens {
+    token.letters == letters_of(@characters[token.start..token.end])
   }
 
 pub proof fn counts_visible(line: ScannedLine) {
   claim line.visible_count == visible_count_of(characters_of(line.text))
 }
 
-// The words are in order, and have all the visible characters before `end`, and no spaces.
-pub spec fn cover_visible(words: [Word], is_space: [Bool], end: Int) -> Bool {
+// The tokens are in order, and have all the visible characters before `end`, and no spaces.
+pub spec fn cover_visible(tokens: [Token], is_space: [Bool], end: Int) -> Bool {
   end <= is_space.size
-    and (every word in words { word.start < word.end <= end })
-    and (every j in 0..words.size {
-      every i in 0..j { words[i].end <= words[j].start }
+    and (every token in tokens { token.start < token.end <= end })
+    and (every j in 0..tokens.size {
+      every i in 0..j { tokens[i].end <= tokens[j].start }
     })
-    and (every word in words {
-      every at in word.start..word.end { not is_space[at] }
+    and (every token in tokens {
+      every at in token.start..token.end { not is_space[at] }
     })
-    and (every at in 0..(words.first()?.start else end) { is_space[at] })
-    and (every i in 1..words.size {
-      every at in words[i - 1].end..words[i].start { is_space[at] }
+    and (every at in 0..(tokens.first()?.start else end) { is_space[at] })
+    and (every i in 1..tokens.size {
+      every at in tokens[i - 1].end..tokens[i].start { is_space[at] }
     })
-    and (every at in (words.last()?.end else 0)..end { is_space[at] })
+    and (every at in (tokens.last()?.end else 0)..end { is_space[at] })
 }
 
-type Class = space | word_part | standalone
+type Class = space | word_character | standalone
 
 // A character that's one code point has that as its id, and other ids start after the last of them.
 const first_assigned_id = 0x11_0000
 
 // Lines can only be compared if the same Scanner scanned them, so it's private to this module.
-type Scanner { by_parts: Bool, character_ids: Map<Text, Id>, word_ids: Map<List<Id>, Id> }
+type Scanner { by_parts: Bool, character_ids: Map<Text, Id>, token_ids: Map<List<Id>, Id> }
   claim are_numbered(@character_ids.values(), first_assigned_id)
-  claim are_numbered(@word_ids.values(), 0)
+  claim are_numbered(@token_ids.values(), 0)
 
 spec fn are_numbered(ids: [Id], first: Int) -> Bool {
   every at, id in ids { id == first + at }
 }
 
 fn Scanner.new(by_parts: Bool = false) -> Scanner {
-  Scanner { by_parts, character_ids: Map(), word_ids: Map() }
+  Scanner { by_parts, character_ids: Map(), token_ids: Map() }
 }
 
-// Where two lines have the same id, they have the same character, or the same word.
+// Where two lines have the same id, they have the same character, or the same token.
 pub spec fn are_comparable(before: ScannedLine, after: ScannedLine) -> Bool {
   opaque
   (every i, old_id in before.characters {
@@ -98,15 +100,15 @@ pub spec fn are_comparable(before: ScannedLine, after: ScannedLine) -> Bool {
       }
     }
   })
-    and have_same_words(before, after)
-    and have_same_words(before, before)
-    and have_same_words(after, after)
+    and have_same_tokens(before, after)
+    and have_same_tokens(before, before)
+    and have_same_tokens(after, after)
 }
 
-pub spec fn have_same_words(before: ScannedLine, after: ScannedLine) -> Bool {
-  every i, old_id in before.word_ids {
-    every j, new_id in after.word_ids {
-      if old_id == new_id { before.word_characters(i) == after.word_characters(j) }
+pub spec fn have_same_tokens(before: ScannedLine, after: ScannedLine) -> Bool {
+  every i, old_id in before.token_ids {
+    every j, new_id in after.token_ids {
+      if old_id == new_id { before.token_characters(i) == after.token_characters(j) }
     }
   }
 }
@@ -173,15 +175,15 @@ pub spec fn have_texts(lines: [ScannedLine], texts: [Str]) -> Bool {
 fn Scanner.scan(edit self, text: Str) -> ScannedLine {
   from text
   claim result.text == text, @has_scanned(result), @extends(old self)
-  claim @by_parts or every word in result.words { not word.is_later_part }
+  claim @by_parts or every token in result.tokens { not token.is_later_part }
 
   // A word is divided wherever one of its parts starts, and nowhere else.
-  claim every word in result.words {
-    if word.is_later_part { names.is_divided_at(kinds_in(text), word.start) }
+  claim every token in result.tokens {
+    if token.is_later_part { names.is_divided_at(kinds_in(text), token.start) }
   }
 
-  claim every word in result.words {
-    every at in word.start + 1..word.end {
+  claim every token in result.tokens {
+    every at in token.start + 1..token.end {
       is_inside_word(characters_of(text), at)
         and not (@by_parts and names.is_divided_at(kinds_in(text), at))
     }
@@ -200,7 +202,7 @@ fn Scanner.scan(edit self, text: Str) -> ScannedLine {
     invariant characters.size <= characters_of(text).size
     invariant every at, class in classes {
       (class is not :space) == is_visible(character_text(text, at))
-        and (class is :word_part) == is_word_character(character_text(text, at))
+        and (class is :word_character) == is_word_character(character_text(text, at))
     }
 
     invariant @extends(old self),
@@ -220,22 +222,22 @@ fn Scanner.scan(edit self, text: Str) -> ScannedLine {
 
   is_space = classes.map(class => class is :space)
   part_starts: List<Bool> = if @by_parts { part_starts_in(text, offsets) } else { [] }
-  words = split_words(characters, classes, part_starts)
-  var word_ids = List<Id>()
-  word_ids.reserve(words.size)
-  for done, word in words {
+  tokens = split_tokens(characters, classes, part_starts)
+  var token_ids = List<Id>()
+  token_ids.reserve(tokens.size)
+  for done, token in tokens {
     invariant @extends(old self),
       every at, id in characters { @names(id, character_text(text, at)) }
-    invariant word_ids.size == done
-    invariant every at, id in word_ids {
-      @word_ids.get(characters[words[at].start..words[at].end]) == id
+    invariant token_ids.size == done
+    invariant every at, id in token_ids {
+      @token_ids.get(characters[tokens[at].start..tokens[at].end]) == id
     }
 
-    word_ids.push(@word_id_of(characters[word.start..word.end]))
+    token_ids.push(@token_id_of(characters[token.start..token.end]))
   }
 
   visible_count = is_space.count(each => not each)
-  ScannedLine { text, characters, offsets, is_space, words, word_ids, visible_count }
+  ScannedLine { text, characters, offsets, is_space, tokens, token_ids, visible_count }
 }
 
 spec fn kinds_in(text: Str) -> [names.Kind] {
@@ -252,48 +254,51 @@ fn part_starts_in(text: Str, offsets: [Size]) -> List<Bool> {
 }
 
 // `part_starts` says at which characters a name is divided, and is empty if names are left whole.
-fn split_words(characters: [Id], classes: [Class], part_starts: [Bool]) -> List<Word> {
+fn split_tokens(characters: [Id], classes: [Class], part_starts: [Bool]) -> List<Token> {
   spec is_space = classes.map(class => class is :space)
 
   proved require characters.size == classes.size
   claim cover_visible(result, is_space, classes.size)
-  claim result.sum(word => word.end - word.start) == is_space.count(each => not each)
-  claim every word in result { word.letters == letters_of(characters[word.start..word.end]) }
-  claim every word in result { word.is_later_part == continues_word(classes, word.start) }
-  claim every word in result {
-    not word.is_later_part or part_starts.get(word.start) == true
+  claim result.sum(token => token.end - token.start) == is_space.count(each => not each)
+  claim every token in result {
+    token.letters == letters_of(characters[token.start..token.end])
   }
 
-  claim every word in result {
-    every at in word.start + 1..word.end {
+  claim every token in result { token.is_later_part == continues_word(classes, token.start) }
+  claim every token in result {
+    not token.is_later_part or part_starts.get(token.start) == true
+  }
+
+  claim every token in result {
+    every at in token.start + 1..token.end {
       continues_word(classes, at) and part_starts.get(at) != true
     }
   }
 
-  var words = List<Word>(), start = 0, is_later_part = false
+  var tokens = List<Token>(), start = 0, is_later_part = false
   for at, class in classes {
-    invariant 0 <= start <= at, cover_visible(words, is_space, start)
-    invariant start == at or classes.get(at) == :word_part
+    invariant 0 <= start <= at, cover_visible(tokens, is_space, start)
+    invariant start == at or classes.get(at) == :word_character
     invariant is_later_part == continues_word(classes, start)
     invariant every k in start..at { not is_space[k] }
-    invariant words.sum(word => word.end - word.start) + at - start
+    invariant tokens.sum(token => token.end - token.start) + at - start
       == is_space[..at].count(each => not each)
 
     end = at + 1
-    goes_on = class is :word_part and classes.get(end) == :word_part
+    goes_on = class is :word_character and classes.get(end) == :word_character
     if goes_on and part_starts.get(end) != true { continue }
     if class is not :space {
-      words.push(Word { start, end, letters: letters_of(characters[start..end]), is_later_part })
+      tokens.push(Token { start, end, letters: letters_of(characters[start..end]), is_later_part })
     }
 
     (start, is_later_part) = (end, goes_on)
   }
 
-  words
+  tokens
 }
 
 spec fn continues_word(classes: [Class], at: Int) -> Bool {
-  classes.get(at - 1) == :word_part and classes.get(at) == :word_part
+  classes.get(at - 1) == :word_character and classes.get(at) == :word_character
 }
 
 fn Scanner.scan_all(edit self, texts: [Str]) -> List<ScannedLine> {
@@ -322,10 +327,10 @@ fn Scanner.id_of(edit self, character: Str) -> Id {
   @character_ids.get_or_insert(character, new_id(first_assigned_id + @character_ids.size))
 }
 
-fn Scanner.word_id_of(edit self, characters: [Id]) -> Id {
-  claim @word_ids.get(characters) == result, @extends(old self)
+fn Scanner.token_id_of(edit self, characters: [Id]) -> Id {
+  claim @token_ids.get(characters) == result, @extends(old self)
 
-  @word_ids.get_or_insert(characters, new_id(@word_ids.size))
+  @token_ids.get_or_insert(characters, new_id(@token_ids.size))
 }
 
 // The last id isn't used, since a Map couldn't hold that many.
@@ -343,14 +348,14 @@ spec fn Scanner.names(self, id: Id, character: Str) -> Bool {
 
 spec fn Scanner.has_scanned(self, line: ScannedLine) -> Bool {
   (every at, id in line.characters { @names(id, character_text(line.text, at)) })
-    and every at, id in line.word_ids { @word_ids.get(line.word_characters(at)) == id }
+    and every at, id in line.token_ids { @token_ids.get(line.token_characters(at)) == id }
 }
 
 // It divides lines the same way, and has kept all the ids that it had given.
 spec fn Scanner.extends(self, earlier: Scanner) -> Bool {
   @by_parts == earlier.by_parts
     and (every character, id in earlier.character_ids { @character_ids.get(character) == id })
-    and every word, id in earlier.word_ids { @word_ids.get(word) == id }
+    and every token, id in earlier.token_ids { @token_ids.get(token) == id }
 }
 
 proof fn scanned_alike(scanner: Scanner, before: ScannedLine, after: ScannedLine) {
@@ -366,18 +371,18 @@ fn letters_of(characters: [Id]) -> u64 {
 
 fn class_of(character: Str) -> Class {
   claim (result is not :space) == is_visible(character)
-  claim (result is :word_part) == is_word_character(character)
+  claim (result is :word_character) == is_word_character(character)
 
   // A space that carries an accent can be seen, so every code point has to be a space.
   if character.chars.all(c => c.is_space()) { return :space }
-  if character.chars.first() is some(base) and is_word_part(base) {
-    :word_part
+  if character.chars.first() is some(base) and can_be_in_word(base) {
+    :word_character
   } else {
     :standalone
   }
 }
 
-pub fn is_word_part(c: Char) -> Bool {
+pub fn can_be_in_word(c: Char) -> Bool {
   if Int(c) < 128 { return c is 'a'..='z' | 'A'..='Z' | '0'..='9' | '_' }
   (unicode.is_letter(c) or unicode.is_digit(c)) and not is_written_without_spaces(c)
 }
@@ -401,23 +406,23 @@ pub fn ScannedLine.slice(self, start: Size, end: Size) -> Str {
   @text[@offsets[start]..@offsets[end]]
 }
 
-pub fn ScannedLine.word_characters(self, word: Size) -> [Id] {
-  proved require word < @words.size
+pub fn ScannedLine.token_characters(self, token: Size) -> [Id] {
+  proved require token < @tokens.size
 
-  @characters[@words[word].start..@words[word].end]
+  @characters[@tokens[token].start..@tokens[token].end]
 }
 
-// Whether a character is in the same whole word as the one before it.
+// Whether a character is in the same word as the one before it.
 pub fn ScannedLine.is_inside_word(self, at: Size) -> Bool {
   proved require at < @characters.size
   claim result == is_inside_word(characters_of(@text), at)
 
   at > 0
-    and class_of(@slice(at, at + 1)) is :word_part
-    and class_of(@slice(at - 1, at)) is :word_part
+    and class_of(@slice(at, at + 1)) is :word_character
+    and class_of(@slice(at - 1, at)) is :word_character
 }
 
-pub fn ScannedLine.is_blank(self) -> Bool { @words.is_empty() }
+pub fn ScannedLine.is_blank(self) -> Bool { @tokens.is_empty() }
 
 // The positions of the first visible character, and just after the last. Both are 0 in a blank
 // line.
@@ -425,14 +430,14 @@ pub fn ScannedLine.text_start(self) -> Size {
   claim result <= @text_end(), every at in 0..result { @is_space[at] }
   claim result == @text_end() or not @is_space[result]
 
-  @words.first()?.start else 0
+  @tokens.first()?.start else 0
 }
 
 pub fn ScannedLine.text_end(self) -> Size {
   claim result <= @characters.size, every at in result..@characters.size { @is_space[at] }
   claim result == 0 or not @is_space[result - 1]
 
-  @words.last()?.end else 0
+  @tokens.last()?.end else 0
 }
 
 // Returns the text without the spaces at its ends.

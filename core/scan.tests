@@ -7,7 +7,7 @@ fn scanned(text: Str) -> ScannedLine {
 
 fn words_of(text: Str) -> List<Text> {
   line = scanned(text)
-  line.words.map(word => "{line.slice(word.start, word.end)}")
+  line.tokens.map(token => "{line.slice(token.start, token.end)}")
 }
 
 test "a word is a run of letters, digits and underscores, or one other character" {
@@ -20,8 +20,8 @@ test "a word is a run of letters, digits and underscores, or one other character
 // Puts a space before each word, and a slash before each later part of one.
 fn divided(text: Str) -> Text {
   (line, _) = scan_lines(text, "", by_parts: true)
-  shown = line.words.map(word => {
-    "{if word.is_later_part { "/" } else { " " }}{line.slice(word.start, word.end)}"
+  shown = line.tokens.map(token => {
+    "{if token.is_later_part { "/" } else { " " }}{line.slice(token.start, token.end)}"
   })
 
   "{shown.join("").trim_start()}"
@@ -143,16 +143,16 @@ test "characters are those that one pass over the line finds" (picks: List<u8>) 
 test "spaces aren't counted as visible" { expect scanned("  a bc\t").visible_count == 3 }
 
 test "ids are equal exactly when the text is" (first: Text, second: Text) {
-  var characters = List<(Id, Text)>(), words = List<(Id, Text)>()
+  var characters = List<(Id, Text)>(), tokens = List<(Id, Text)>()
   (before, after) = scan_lines(first, second)
   for line in [before, after] {
     for at, id in line.characters { characters.push((id, "{line.slice(at, at + 1)}")) }
-    for at, word in line.words {
-      words.push((line.word_ids[at], "{line.slice(word.start, word.end)}"))
+    for at, token in line.tokens {
+      tokens.push((line.token_ids[at], "{line.slice(token.start, token.end)}"))
     }
   }
 
-  for pairs in [characters, words] {
+  for pairs in [characters, tokens] {
     distinct = Set.of(pairs).size
     expect Set.of(pairs.map(pair => pair.0)).size == distinct
     expect Set.of(pairs.map(pair => pair.1)).size == distinct

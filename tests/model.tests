@@ -19,20 +19,20 @@ fn is_capital(character: Str) -> Bool {
 
 fn is_digit(character: Str) -> Bool { "0123456789".contains(character) }
 
-pub fn is_word_part(character: Str) -> Bool {
+pub fn is_word_character(character: Str) -> Bool {
   is_small(character) or is_capital(character) or is_digit(character) or "_이".contains(character)
 }
 
 fn words_of(text: Str) -> List<List<Text>> {
   var words = List<List<Text>>(), is_in_word = false
   for character in characters_of(text) {
-    if is_in_word and is_word_part(character) {
+    if is_in_word and is_word_character(character) {
       words[words.size - 1].push(character)
     } else if not is_space(character) {
       words.push([character])
     }
 
-    is_in_word = is_word_part(character)
+    is_in_word = is_word_character(character)
   }
 
   words

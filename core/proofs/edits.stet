@@ -167,23 +167,23 @@ proof fn keeps_character(
 
 // How much is kept
 
-spec fn character_gains(old_word: [Id], new_word: [Id]) -> Gains {
-  range_list(0, old_word.size)
-    .map(x => range_list(0, new_word.size).map(y => Int(old_word[x] == new_word[y])))
+spec fn character_gains(old_token: [Id], new_token: [Id]) -> Gains {
+  range_list(0, old_token.size)
+    .map(x => range_list(0, new_token.size).map(y => Int(old_token[x] == new_token[y])))
 }
 
-spec fn word_gains(before: ScannedLine, after: ScannedLine, reach: Reach) -> Gains {
-  range_list(0, before.words.size).map(i => {
-    range_list(0, after.words.size).map(j => kept_in_word(before, i, after, j, reach))
+spec fn token_gains(before: ScannedLine, after: ScannedLine, reach: Reach) -> Gains {
+  range_list(0, before.tokens.size).map(i => {
+    range_list(0, after.tokens.size).map(j => kept_in_token(before, i, after, j, reach))
   })
 }
 
-spec fn most_shared(old_word: [Id], new_word: [Id], reach: Reach) -> Int {
-  Search(old_word, new_word, reach).best_gain(character_gains(old_word, new_word))
+spec fn most_shared(old_token: [Id], new_token: [Id], reach: Reach) -> Int {
+  Search(old_token, new_token, reach).best_gain(character_gains(old_token, new_token))
 }
 
-// All of an equal word is kept. Of another, it's either nothing or all that the two share.
-spec fn is_kept_in_word(
+// All of an equal token is kept. Of another, it's either nothing or all that the two share.
+spec fn is_kept_in_token(
   kept: Int,
   before: ScannedLine,
   i: Size,
@@ -191,14 +191,14 @@ spec fn is_kept_in_word(
   j: Size,
   reach: Reach,
 ) -> Bool {
-  if i >= before.words.size or j >= after.words.size { return false }
-  (old_word, new_word) = (before.word_characters(i), after.word_characters(j))
-  if kept < 0 or kept > min(old_word.size, new_word.size) { return false }
-  if before.word_ids[i] == after.word_ids[j] { return kept == old_word.size }
-  kept == 0 or kept == most_shared(old_word, new_word, reach)
+  if i >= before.tokens.size or j >= after.tokens.size { return false }
+  (old_token, new_token) = (before.token_characters(i), after.token_characters(j))
+  if kept < 0 or kept > min(old_token.size, new_token.size) { return false }
+  if before.token_ids[i] == after.token_ids[j] { return kept == old_token.size }
+  kept == 0 or kept == most_shared(old_token, new_token, reach)
 }
 
-// What's kept of a word depends only on its characters, and not on where it is in its line.
+// What's kept of a token depends only on its characters, and not on where it is in its line.
 proof fn keeps_alike(
   before: ScannedLine,
   i: Size,
@@ -209,40 +209,40 @@ proof fn keeps_alike(
   reach: Reach,
 ) {
   require scan.are_comparable(before, after)
-  require max(i, k) < before.words.size, max(j, l) < after.words.size
-  claim if before.word_ids[i] == before.word_ids[k] and after.word_ids[j] == after.word_ids[l] {
-    kept_in_word(before, i, after, j, reach) == kept_in_word(before, k, after, l, reach)
+  require max(i, k) < before.tokens.size, max(j, l) < after.tokens.size
+  claim if before.token_ids[i] == before.token_ids[k] and after.token_ids[j] == after.token_ids[l] {
+    kept_in_token(before, i, after, j, reach) == kept_in_token(before, k, after, l, reach)
   }
 
-  if before.word_ids[i] == before.word_ids[k] and after.word_ids[j] == after.word_ids[l] {
-    prove before.word_characters(i) == before.word_characters(k)
-    prove after.word_characters(j) == after.word_characters(l)
-    prove before.words[i].letters == before.words[k].letters
-    prove after.words[j].letters == after.words[l].letters
+  if before.token_ids[i] == before.token_ids[k] and after.token_ids[j] == after.token_ids[l] {
+    prove before.token_characters(i) == before.token_characters(k)
+    prove after.token_characters(j) == after.token_characters(l)
+    prove before.tokens[i].letters == before.tokens[k].letters
+    prove after.tokens[j].letters == after.tokens[l].letters
   }
 }
 
-proof fn shared_fits(search: Search, old_word: [Id], new_word: [Id]) {
-  require search.rows == old_word.size, search.columns == new_word.size
+proof fn shared_fits(search: Search, old_token: [Id], new_token: [Id]) {
+  require search.rows == old_token.size, search.columns == new_token.size
   claim 0
-    <= search.best_gain(character_gains(old_word, new_word))
-    <= min(old_word.size, new_word.size)
+    <= search.best_gain(character_gains(old_token, new_token))
+    <= min(old_token.size, new_token.size)
 
   matching.best_is_at_most(
     search,
-    character_gains(old_word, new_word),
-    old_word.map(_ => 1),
-    new_word.map(_ => 1),
+    character_gains(old_token, new_token),
+    old_token.map(_ => 1),
+    new_token.map(_ => 1),
   )
 }
 
 proof fn kept_is_visible(search: Search, gains: Gains, before: ScannedLine, after: ScannedLine) {
-  require search.rows == before.words.size, search.columns == after.words.size
-  require every i, old_word in before.words {
-    every j, new_word in after.words {
+  require search.rows == before.tokens.size, search.columns == after.tokens.size
+  require every i, old_token in before.tokens {
+    every j, new_token in after.tokens {
       0
         <= matching.gain_in(gains, i, j)
-        <= min(old_word.end - old_word.start, new_word.end - new_word.start)
+        <= min(old_token.end - old_token.start, new_token.end - new_token.start)
     }
   }
 
@@ -251,7 +251,7 @@ proof fn kept_is_visible(search: Search, gains: Gains, before: ScannedLine, afte
   matching.best_is_at_most(
     search,
     gains,
-    before.words.map(word => word.end - word.start),
-    after.words.map(word => word.end - word.start),
+    before.tokens.map(token => token.end - token.start),
+    after.tokens.map(token => token.end - token.start),
   )
 }

@@ -2,10 +2,10 @@
 
 part of reflow
 
-// What's left to read is the last words of the last of these lines.
-spec fn is_rest_of(lines: [ScannedLine], rest: [Word]) -> Bool {
+// What's left to read is the last tokens of the last of these lines.
+spec fn is_rest_of(lines: [ScannedLine], rest: [Token]) -> Bool {
   line = lines.last() else return rest.is_empty()
-  rest.size <= line.words.size and rest == line.words[line.words.size - rest.size..]
+  rest.size <= line.tokens.size and rest == line.tokens[line.tokens.size - rest.size..]
 }
 
 spec fn Reader.line(self) -> [Character] {
@@ -72,15 +72,15 @@ proof fn has_read_lines(reader: Reader) {
 proof fn starts_line(finished: Reader, reader: Reader) {
   require finished.rest.is_empty(), reader.lines == finished.lines
   require reader.lines_read == finished.lines_read + 1
-  require reader.rest == reader.lines[finished.lines_read].words
+  require reader.rest == reader.lines[finished.lines_read].tokens
   claim reader.text_read() == finished.text_read(), reader.is_at_line_start()
 
   has_read_lines(finished)
   spaces_add_nothing(reader.line(), 0, reader.position())
 }
 
-// Skipping some words reads to the end of the last of them.
-proof fn skips_words(earlier: Reader, reader: Reader, count: Int) {
+// Skipping some tokens reads to the end of the last of them.
+proof fn skips_tokens(earlier: Reader, reader: Reader, count: Int) {
   require count >= 1, reader.is_past(earlier, count)
   claim reader.text_read()
     == extended(earlier.earlier_lines(), earlier.line(), earlier.rest[count - 1].end)
@@ -109,7 +109,7 @@ proof fn same_characters_agree(
 ) {
   require size >= 1, 0 <= i <= old_line.size - size, 0 <= j <= new_line.size - size
   require old_line[i].is_visible, every at in i..i + size { old_line[at] == new_line[at - i + j] }
-  require every character in old_line { character.is_visible or not character.is_word_part }
+  require every character in old_line { character.is_visible or not character.is_word_character }
   require not is_inside_word(old_line, i), not is_inside_word(new_line, j)
   require spaces_before(old_line, i) is none or spaces_before(new_line, j) is none
   require are_alike(extended(old_lines, old_line, i), extended(new_lines, new_line, j))
@@ -135,7 +135,7 @@ proof fn reads_alike(
 ) {
   require scan.are_all_comparable(before.lines, after.lines)
   require count >= 1, before.is_past(old_start, count), after.is_past(new_start, count)
-  require old_start.next_words(count) == new_start.next_words(count)
+  require old_start.next_tokens(count) == new_start.next_tokens(count)
   require not old_start.rest[0].is_later_part, not new_start.rest[0].is_later_part
   require old_start.is_at_line_start() or new_start.is_at_line_start()
   require are_alike(old_start.text_read(), new_start.text_read())
@@ -146,8 +146,8 @@ proof fn reads_alike(
   unfold scan.are_comparable(old_line, new_line)
   unfold old_start.text_read()
   unfold new_start.text_read()
-  skips_words(old_start, before, count)
-  skips_words(new_start, after, count)
+  skips_tokens(old_start, before, count)
+  skips_tokens(new_start, after, count)
   same_characters_agree(
     old_start.earlier_lines(),
     old_start.line(),

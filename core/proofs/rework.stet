@@ -8,7 +8,7 @@ spec fn character_of(piece: Piece) -> Character {
   Character {
     bytes: piece.text.bytes,
     is_visible: piece.kind is :visible,
-    is_word_part: characters.is_word_character(piece.text),
+    is_word_character: characters.is_word_character(piece.text),
   }
 }
 

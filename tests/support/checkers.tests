@@ -113,7 +113,9 @@ fn check_words_stay_whole(lines: [Line], other_side: [Line]) {
   (here, there) = (plain_after_gaps(lines), plain_after_gaps(other_side))
   for at in 1..here.size {
     (gap, character) = here[at]
-    if gap.is_empty() and model.is_word_part(here[at - 1].1) and model.is_word_part(character) {
+    if gap.is_empty()
+        and model.is_word_character(here[at - 1].1)
+        and model.is_word_character(character) {
       expect there[at].0.is_empty() or there[at].0.contains("!")
     }
   }
