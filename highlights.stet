@@ -17,7 +17,7 @@ import ./core/characters {
 }
 import ./core/corridor
 import ./core/edits
-import ./core/pairing
+import ./core/pairing { Job }
 import ./core/reflow
 import ./core/rework
 import ./core/scan { ScannedLine }
@@ -90,7 +90,7 @@ pub fn compare(
   // them.
   claim if min(removed.size, added.size) <= reach
       and scan.Block(removed, added, by_parts) returns scanned {
-    pairing.misses_no_pair(result.pairings, scanned, threshold, reach)
+    pairing.misses_no_pair(result.pairings, Job { block: scanned, threshold, reach })
   }
 
   // Nor is a line left apart from its copy. This doesn't rest on how likeness is worked out.
@@ -105,23 +105,23 @@ pub fn compare(
   // In a block of any size, nothing would be gained by just pairing lines with those of the same
   // number, or with their only copies.
   claim if scan.Block(removed, added, by_parts) returns scanned {
-    pairing.beats_obvious(
-      pairing.worth_of_all(result.pairings, scanned, reach),
-      scanned,
-      threshold,
-      reach,
-    )
+    asked = Job { block: scanned, threshold, reach }
+    pairing.beats_obvious(pairing.worth_of_all(result.pairings, asked), asked)
   }
 
-  block = scan.Block(removed, added, by_parts)
-  (before, after) = (block.removed[..], block.added[..])
-  pairings = pairing.pair(block, threshold, reach, across_breaks)
+  job = Job { block: scan.Block(removed, added, by_parts), threshold, reach }
+  (before, after) = (job.block.removed[..], job.block.added[..])
+  pairings = pairing.pair(job, across_breaks)
   proof if min(removed.size, added.size) <= reach {
-    misses_none_in_copy(pairings, block, scan.Block(removed, added, by_parts), threshold, reach)
+    misses_none_in_copy(pairings, job, Job {
+      block: scan.Block(removed, added, by_parts),
+      threshold,
+      reach,
+    })
   }
 
   prove every each in pairings { is_named_truly(each, removed, added) } by {
-    names_truly(each, block, reach, removed, added)
+    names_truly(each, job, removed, added)
   }
 
   var old_lines = plain_lines(before)
@@ -131,7 +131,7 @@ pub fn compare(
       is_shown_truly(earlier, old_lines, new_lines, removed, added)
     }
 
-    (old_marks, new_marks) = marks_of(each, block, reach)
+    (old_marks, new_marks) = marks_of(each, job)
     highlight(edit old_lines, before, each.removed, old_marks)
     highlight(edit new_lines, after, each.added, new_marks)
     prove seen_in(old_lines, removed, each.removed) == left_by(old_marks, before, each.removed)
@@ -143,21 +143,17 @@ pub fn compare(
 }
 
 // Says which characters to highlight, in each old line and each new line of one pairing.
-fn marks_of(
-  each: Pairing,
-  block: scan.Block,
-  reach: Reach,
-) -> (List<List<Bool>>, List<List<Bool>>) {
-  proved require pairing.describes(each, block, reach)
-  claim fit(result.0, block.removed, each.removed), fit(result.1, block.added, each.added)
+fn marks_of(each: Pairing, job: Job) -> (List<List<Bool>>, List<List<Bool>>) {
+  proved require pairing.describes(each, job)
+  claim fit(result.0, job.block.removed, each.removed), fit(result.1, job.block.added, each.added)
   claim is_true_of(
     each,
-    left_by(result.0, block.removed, each.removed),
-    left_by(result.1, block.added, each.added),
+    left_by(result.0, job.block.removed, each.removed),
+    left_by(result.1, job.block.added, each.added),
   )
 
-  before = block.removed[each.removed.start..each.removed.end]
-  after = block.added[each.added.start..each.added.end]
+  before = job.block.removed[each.removed.start..each.removed.end]
+  after = job.block.added[each.added.start..each.added.end]
   match each.kind {
     :unchanged => {
       no_marks = List.filled(before[0].characters.size, false)
@@ -169,7 +165,7 @@ fn marks_of(
       ([no_marks], [no_marks])
     }
     :edited => {
-      marks = edits.mark_changes(before[0], after[0], reach)
+      marks = edits.mark_changes(before[0], after[0], job.reach)
       proof {
         scan.counts_visible(before[0])
         scan.counts_visible(after[0])
@@ -181,10 +177,10 @@ fn marks_of(
       (reflow.mark_margins(before, after), reflow.mark_margins(after, before))
     }
     :reworked => {
-      marked = rework.compare(before, after, reach, block.by_parts) else never
+      marked = rework.compare(before, after, job.reach, job.block.by_parts) else never
       proof {
-        leaves_plain(marked.before, block.removed, each.removed)
-        leaves_plain(marked.after, block.added, each.added)
+        leaves_plain(marked.before, job.block.removed, each.removed)
+        leaves_plain(marked.after, job.block.added, each.added)
       }
 
       (marked.before, marked.after)

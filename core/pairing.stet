@@ -36,6 +36,11 @@ pub type PairingKind = unchanged | edited | split | joined | rewrapped | reworke
 // Says that some removed lines became some added ones.
 pub data Pairing { kind: PairingKind, removed: LineRange, added: LineRange, similarity: Percent }
 
+// A block to pair, and the settings that stay the same all through one call.
+pub data Job { block: Block, threshold: Percent, reach: Reach }
+
+pub fn Job.tries_every_pair(self) -> Bool { min(@block.removed.size, @block.added.size) <= @reach }
+
 // Each pairing is wholly above every later one, on both sides.
 pub spec fn never_cross(pairings: [Pairing]) -> Bool {
   every later in 0..pairings.size {
@@ -68,9 +73,9 @@ pub spec fn has_fitting_kind(pairing: Pairing) -> Bool {
 }
 
 // The pairing is of lines that exist, and says truly what happened to them.
-pub spec fn describes(pairing: Pairing, block: Block, reach: Reach) -> Bool {
+pub spec fn describes(pairing: Pairing, job: Job) -> Bool {
   opaque
-  Block { removed, added, .. } = block
+  Block { removed, added, .. } = job.block
   if pairing.removed.end > removed.size or pairing.added.end > added.size { return false }
   if not has_fitting_kind(pairing) { return false }
 
@@ -79,14 +84,15 @@ pub spec fn describes(pairing: Pairing, block: Block, reach: Reach) -> Bool {
   match pairing.kind {
     :unchanged => before[0].text == after[0].text and pairing.similarity == 100
     :edited => {
-      before[0].text != after[0].text and pairing.similarity == likeness(before[0], after[0], reach)
+      before[0].text != after[0].text
+        and pairing.similarity == likeness(before[0], after[0], job.reach)
     }
     :split | :joined | :rewrapped => {
       pairing.similarity == 100 and only_breaks_differ(characters_in(before), characters_in(after))
     }
     :reworked => {
       visible = visible_in(characters_in(before)) + visible_in(characters_in(after))
-      rework.compare(before, after, reach, block.by_parts) is some(found)
+      rework.compare(before, after, job.reach, job.block.by_parts) is some(found)
         and pairing.similarity == percent_of(2 * found.kept, visible)
     }
   }
@@ -103,40 +109,29 @@ pub spec fn likeness(before: ScannedLine, after: ScannedLine, reach: Reach) -> I
 }
 
 // The two lines are the same, or else they're alike enough.
-pub spec fn can_pair(
-  block: Block,
-  row: Int,
-  column: Int,
-  threshold: Percent,
-  reach: Reach,
-) -> Bool {
-  before = block.removed.get(row) else return false
-  after = block.added.get(column) else return false
-  before.text == after.text or likeness(before, after, reach) >= threshold
+pub spec fn can_pair(job: Job, row: Int, column: Int) -> Bool {
+  before = job.block.removed.get(row) else return false
+  after = job.block.added.get(column) else return false
+  before.text == after.text or likeness(before, after, job.reach) >= job.threshold
 }
 
 // No two lines that can be paired are left apart when there's room to pair them. It says nothing of
 // two lines that are too large to compare.
-pub spec fn misses_no_pair(
-  pairings: [Pairing],
-  block: Block,
-  threshold: Percent,
-  reach: Reach,
-) -> Bool {
+pub spec fn misses_no_pair(pairings: [Pairing], job: Job) -> Bool {
   opaque
-  every row in 0..block.removed.size {
-    every column in 0..block.added.size {
-      if choices_at(block, row, column, threshold, reach) returns _ {
-        not (has_room_for(pairings, row, column) and can_pair(block, row, column, threshold, reach))
+  every row in 0..job.block.removed.size {
+    every column in 0..job.block.added.size {
+      if choices_at(job, row, column) returns _ {
+        not (has_room_for(pairings, row, column) and can_pair(job, row, column))
       }
     }
   }
 }
 
 // No line is left apart from its copy when there's room to pair them.
-pub spec fn misses_no_copy(pairings: [Pairing], block: Block) -> Bool {
-  every row, before in block.removed {
-    every column, after in block.added {
+pub spec fn misses_no_copy(pairings: [Pairing], job: Job) -> Bool {
+  every row, before in job.block.removed {
+    every column, after in job.block.added {
       before.text != after.text or not has_room_for(pairings, row, column)
     }
   }
@@ -144,46 +139,51 @@ pub spec fn misses_no_copy(pairings: [Pairing], block: Block) -> Bool {
 
 // The visible characters that a pairing keeps on each side, times its similarity, and a small
 // bonus.
-pub spec fn worth_of_one(pairing: Pairing, block: Block, reach: Reach) -> Int {
+pub spec fn worth_of_one(pairing: Pairing, job: Job) -> Int {
   opaque
-  Block { removed, added, .. } = block
+  Block { removed, added, .. } = job.block
   if pairing.removed.end > removed.size or pairing.added.end > added.size { return 0 }
 
   before = removed[pairing.removed.start..pairing.removed.end]
   after = added[pairing.added.start..pairing.added.end]
   kept = match pairing.kind {
     :unchanged | :split | :joined | :rewrapped => visible_in(characters_in(before))
-    :edited => edits.kept_if_compared(before[0], after[0], reach)
-    :reworked => rework.compare(before, after, reach, block.by_parts)?.kept else 0
+    :edited => edits.kept_if_compared(before[0], after[0], job.reach)
+    :reworked => rework.compare(before, after, job.reach, job.block.by_parts)?.kept else 0
   }
 
   kept * pairing.similarity + if pairing.kind is :unchanged { 2 } else { 1 }
 }
 
-pub spec fn worth_of_all(pairings: [Pairing], block: Block, reach: Reach) -> Int {
-  pairings.sum(each => worth_of_one(each, block, reach))
+pub spec fn worth_of_all(pairings: [Pairing], job: Job) -> Int {
+  pairings.sum(each => worth_of_one(each, job))
 }
 
 // It pairs a line with the one of the same number, or with its only copy, and they're alike enough.
 // Two lines that are too large to compare don't count.
-pub spec fn is_obvious(pairing: Pairing, block: Block, threshold: Percent, reach: Reach) -> Bool {
+pub spec fn is_obvious(pairing: Pairing, job: Job) -> Bool {
   (row, column) = (pairing.removed.start, pairing.added.start)
   pairing.kind is :unchanged | :edited
-    and row < block.removed.size
-    and column < block.added.size
+    and row < job.block.removed.size
+    and column < job.block.added.size
     and (row == column
-      or landmarks.are_only_copies(trimmed(block.removed), row, trimmed(block.added), column))
-    and choices_at(block, row, column, threshold, reach) returns _
-    and describes(pairing, block, reach)
-    and pairing.similarity >= threshold
+      or landmarks.are_only_copies(
+        trimmed(job.block.removed),
+        row,
+        trimmed(job.block.added),
+        column,
+      ))
+    and choices_at(job, row, column) returns _
+    and describes(pairing, job)
+    and pairing.similarity >= job.threshold
 }
 
 // No obvious pairings that don't cross are worth more than this in total.
-pub spec fn beats_obvious(worth: Int, block: Block, threshold: Percent, reach: Reach) -> Bool {
+pub spec fn beats_obvious(worth: Int, job: Job) -> Bool {
   opaque
   every others: List<Pairing> {
-    if never_cross(others) and every each in others { is_obvious(each, block, threshold, reach) } {
-      worth_of_all(others, block, reach) <= worth
+    if never_cross(others) and every each in others { is_obvious(each, job) } {
+      worth_of_all(others, job) <= worth
     }
   }
 }
@@ -192,50 +192,47 @@ pub spec fn beats_obvious(worth: Int, block: Block, threshold: Percent, reach: R
 data Candidate { pairing: Pairing, kept: Size }
 
 // Returns the pairings, in order, that are worth the most in total.
-pub fn pair(block: Block, threshold: Percent, reach: Reach, across_breaks: Bool) -> List<Pairing> {
+pub fn pair(job: Job, across_breaks: Bool) -> List<Pairing> {
   claim never_cross(result)
   claim across_breaks or every pairing in result { pairing.kind is not :reworked }
   claim every pairing in result {
-    pairing.similarity >= threshold and describes(pairing, block, reach)
+    pairing.similarity >= job.threshold and describes(pairing, job)
   }
 
   // If every pair is tried, lines are only left apart for a reason.
-  claim if min(block.removed.size, block.added.size) <= reach {
-    misses_no_pair(result, block, threshold, reach)
-  }
+  claim if job.tries_every_pair() { misses_no_pair(result, job) }
 
-  claim if min(block.removed.size, block.added.size) <= reach { misses_no_copy(result, block) }
-  claim beats_obvious(worth_of_all(result, block, reach), block, threshold, reach)
+  claim if job.tries_every_pair() { misses_no_copy(result, job) }
+  claim beats_obvious(worth_of_all(result, job), job)
 
-  Block { removed, added, .. } = block
-  nearby = Corridor(removed.size, added.size, reach, () => lines_sharing_tokens(removed, added))
-  var best = choose(block, nearby, threshold, reach, [])
-  if min(removed.size, added.size) > reach {
-    best = improved(best, block, threshold, reach)
+  Block { removed, added, .. } = job.block
+  nearby = Corridor(removed.size, added.size, job.reach, () => lines_sharing_tokens(removed, added))
+  var best = choose(job, nearby, [])
+  if not job.tries_every_pair() {
+    best = improved(best, job)
   } else {
-    proof full_beats_obvious(best.worth, nearby, block, threshold, reach)
+    proof full_beats_obvious(best.worth, nearby, job)
   }
 
   if not across_breaks { return take best.pairings }
 
   (before, after) = (Side(removed), Side(added))
-  for route in routes.routes_through(before, after, rework.widened(reach)) {
-    invariant never_cross(best.pairings), best.worth == worth_of_all(best.pairings, block, reach)
-    invariant beats_obvious(best.worth, block, threshold, reach)
+  for route in routes.routes_through(before, after, rework.widened(job.reach)) {
+    invariant never_cross(best.pairings), best.worth == worth_of_all(best.pairings, job)
+    invariant beats_obvious(best.worth, job)
     invariant every pairing in best.pairings {
-      pairing.similarity >= threshold and describes(pairing, block, reach)
+      pairing.similarity >= job.threshold and describes(pairing, job)
     }
 
-    invariant if min(removed.size, added.size) <= reach {
-      misses_no_pair(best.pairings, block, threshold, reach)
-        and misses_no_copy(best.pairings, block)
+    invariant if job.tries_every_pair() {
+      misses_no_pair(best.pairings, job) and misses_no_copy(best.pairings, job)
     }
 
-    search = runs.Search(before, after, route.tokens, rework.widened(reach))
-    reworked = find_reworked(block, route.lines, search, threshold, reach)
+    search = runs.Search(before, after, route.tokens, rework.widened(job.reach))
+    reworked = find_reworked(job, route.lines, search)
     if reworked.is_empty() { continue }
 
-    chosen = choose(block, route.lines, threshold, reach, reworked)
+    chosen = choose(job, route.lines, reworked)
     has_reworked = chosen.pairings.any(each => each.kind is :reworked)
     if has_reworked and chosen.worth > best.worth { best = chosen }
   }
@@ -247,62 +244,44 @@ pub fn pair(block: Block, threshold: Percent, reach: Reach, across_breaks: Bool)
 data Chosen { pairings: List<Pairing>, steps: List<align.Step>, worth: Int }
 
 // Chooses among the `reworked` candidates, which are in order, and all those of other kinds.
-fn choose(
-  block: Block,
-  nearby: Corridor,
-  threshold: Percent,
-  reach: Reach,
-  reworked: [Candidate],
-) -> Chosen {
-  require nearby.windows.size == block.removed.size, nearby.columns == block.added.size
-  proved require if min(block.removed.size, block.added.size) <= reach { nearby.is_full() }
-  proved require are_reworked(reworked, block, threshold, reach)
-  claim never_cross(result.pairings), result.worth == worth_of_all(result.pairings, block, reach)
-  claim is_best_in(nearby, result.worth, block, threshold, reach)
-  claim if reworked.is_empty() { result.is_plainly_chosen(block, threshold, reach) }
+fn choose(job: Job, nearby: Corridor, reworked: [Candidate]) -> Chosen {
+  require nearby.windows.size == job.block.removed.size, nearby.columns == job.block.added.size
+  proved require if job.tries_every_pair() { nearby.is_full() }
+  proved require are_reworked(reworked, job)
+  claim never_cross(result.pairings), result.worth == worth_of_all(result.pairings, job)
+  claim is_best_in(nearby, result.worth, job)
+  claim if reworked.is_empty() { result.is_plainly_chosen(job) }
   claim every pairing in result.pairings {
-    pairing.similarity >= threshold and describes(pairing, block, reach)
+    pairing.similarity >= job.threshold and describes(pairing, job)
   }
 
   // If every pair is tried, lines are only left apart for a reason.
-  claim if min(block.removed.size, block.added.size) <= reach {
-    misses_no_pair(result.pairings, block, threshold, reach)
-  }
+  claim if job.tries_every_pair() { misses_no_pair(result.pairings, job) }
 
-  claim if min(block.removed.size, block.added.size) <= reach {
-    misses_no_copy(result.pairings, block)
-  }
+  claim if job.tries_every_pair() { misses_no_copy(result.pairings, job) }
 
-  Block { removed, added, .. } = block
+  Block { removed, added, .. } = job.block
   steps = align.best_steps(nearby, :any_size, (row, column) => {
-    Choices {
-      ..choices_at(block, row, column, threshold, reach),
-      others: listed_offers(reworked, row, column),
-    }
+    Choices { ..choices_at(job, row, column), others: listed_offers(reworked, row, column) }
   })
 
   spec offers = range_list(0, nearby.windows.size).map(row => {
     range_list(0, nearby.columns).map(column => {
-      Choices {
-        ..choices_at(block, row, column, threshold, reach),
-        others: listed_offers(reworked, row, column),
-      }
+      Choices { ..choices_at(job, row, column), others: listed_offers(reworked, row, column) }
     })
   })
 
   prove every row in 0..removed.size {
     every column in 0..added.size {
-      if choices_at(block, row, column, threshold, reach) returns _ {
-        if can_pair(block, row, column, threshold, reach) {
-          is_single(align.choices_in(offers, row, column).single)
-        }
+      if choices_at(job, row, column) returns _ {
+        if can_pair(job, row, column) { is_single(align.choices_in(offers, row, column).single) }
       }
     }
   } by {
     // The search for this is slow without these steps.
-    if choices_at(block, row, column, threshold, reach) returns found {
+    if choices_at(job, row, column) returns found {
       prove align.choices_in(offers, row, column).single == found.single
-      prove if can_pair(block, row, column, threshold, reach) { is_single(found.single) }
+      prove if can_pair(job, row, column) { is_single(found.single) }
     }
   }
 
@@ -312,12 +291,12 @@ fn choose(
     }
   }
 
-  prove every step in steps { has_candidate(step, block, threshold, reach, reworked) } by {
+  prove every step in steps { has_candidate(step, job, reworked) } by {
     prove align.choices_in(offers, step.row, step.column).has(step.offer)
     cases step.offer.rows == 1 and step.offer.columns == 1
   }
 
-  pairings = pairings_at(steps, block, threshold, reach, reworked)
+  pairings = pairings_at(steps, job, reworked)
   prove every row in 0..removed.size {
     every column in 0..added.size {
       if nearby.has(row, column) and is_single(align.choices_in(offers, row, column).single) {
@@ -329,22 +308,22 @@ fn choose(
   }
 
   prove every others: List<align.Step> {
-    if is_chain_in(nearby, others, block, threshold, reach) { gain_of(others) <= gain_of(steps) }
+    if is_chain_in(nearby, others, job) { gain_of(others) <= gain_of(steps) }
   } by {
     prove every step in others { align.is_offered(step, nearby.windows, offers) }
     align.no_series_is_better(others, nearby, offers, 0, 0)
   }
 
   prove every step in steps {
-    if reworked.is_empty() { is_offered(step, block, threshold, reach) }
+    if reworked.is_empty() { is_offered(step, job) }
   } by {
-    prove fits_in(block, step.row, step.column, step.offer)
-    prove choices_at(block, step.row, step.column, threshold, reach) returns _
-    prove choices_at(block, step.row, step.column, threshold, reach).has(step.offer)
+    prove fits_in(job, step.row, step.column, step.offer)
+    prove choices_at(job, step.row, step.column) returns _
+    prove choices_at(job, step.row, step.column).has(step.offer)
   }
 
-  prove pairings.map(each => worth_of_one(each, block, reach)) == steps.map(step => step.offer.gain)
-  proof unfold misses_no_pair(pairings, block, threshold, reach)
+  prove pairings.map(each => worth_of_one(each, job)) == steps.map(step => step.offer.gain)
+  proof unfold misses_no_pair(pairings, job)
   Chosen { pairings, worth: worth_of(steps), steps }
 }
 
@@ -359,26 +338,20 @@ fn worth_of(steps: [align.Step]) -> Int {
   total
 }
 
-fn pairings_at(
-  steps: [align.Step],
-  block: Block,
-  threshold: Percent,
-  reach: Reach,
-  reworked: [Candidate],
-) -> List<Pairing> {
-  proved require are_reworked(reworked, block, threshold, reach)
-  proved require every step in steps { has_candidate(step, block, threshold, reach, reworked) }
+fn pairings_at(steps: [align.Step], job: Job, reworked: [Candidate]) -> List<Pairing> {
+  proved require are_reworked(reworked, job)
+  proved require every step in steps { has_candidate(step, job, reworked) }
   claim result.size == steps.size, every at, pairing in result { covers_step(pairing, steps[at]) }
-  claim every at, pairing in result { worth_of_one(pairing, block, reach) == steps[at].offer.gain }
+  claim every at, pairing in result { worth_of_one(pairing, job) == steps[at].offer.gain }
   claim if reworked.is_empty() {
     every pairing in result { pairing.kind is not :reworked }
   }
 
   claim every pairing in result {
-    pairing.similarity >= threshold and describes(pairing, block, reach)
+    pairing.similarity >= job.threshold and describes(pairing, job)
   }
 
-  steps.map(step => (candidate_of(step, block, threshold, reach, reworked) else never).pairing)
+  steps.map(step => (candidate_of(step, job, reworked) else never).pairing)
 }
 
 // Returns the share of both lines' visible characters that's kept, if each keeps `kept` of them.
@@ -425,64 +398,52 @@ fn line_of_each_token(lines: [ScannedLine]) -> List<Size> {
 
 // Two lines may be both an edit and the start of a reflow. Which is better depends on what else the
 // reflow's other lines could be paired with.
-fn choices_at(block: Block, row: Size, column: Size, threshold: Percent, reach: Reach) -> Choices {
-  require row < block.removed.size, column < block.added.size
+fn choices_at(job: Job, row: Size, column: Size) -> Choices {
+  require row < job.block.removed.size, column < job.block.added.size
 
   Choices {
-    single: single_at(block, row, column, threshold, reach).map(candidate => candidate.offer()),
-    longer: reflow_at(block, row, column).map(candidate => candidate.offer()),
+    single: single_at(job, row, column).map(candidate => candidate.offer()),
+    longer: reflow_at(job, row, column).map(candidate => candidate.offer()),
   }
 }
 
 // Returns the candidate whose offer the step took.
-fn candidate_of(
-  step: align.Step,
-  block: Block,
-  threshold: Percent,
-  reach: Reach,
-  reworked: [Candidate],
-) -> Candidate? {
-  require step.row < block.removed.size, step.column < block.added.size
-  claim if are_reworked(reworked, block, threshold, reach) and result is some(found) {
-    found.pairing.similarity >= threshold
-      and describes(found.pairing, block, reach)
-      and has_true_gain(found, block, reach)
+fn candidate_of(step: align.Step, job: Job, reworked: [Candidate]) -> Candidate? {
+  require step.row < job.block.removed.size, step.column < job.block.added.size
+  claim if are_reworked(reworked, job) and result is some(found) {
+    found.pairing.similarity >= job.threshold
+      and describes(found.pairing, job)
+      and has_true_gain(found, job)
   }
 
   claim if reworked.is_empty() and result is some(found) { found.pairing.kind is not :reworked }
 
   if step.offer.rows == 1 and step.offer.columns == 1 {
-    single_at(block, step.row, step.column, threshold, reach)
+    single_at(job, step.row, step.column)
   } else if listed_at(reworked, step.row, step.column) is some(found)
       and found.offer() == step.offer {
     found
   } else {
-    reflow_at(block, step.row, step.column)
+    reflow_at(job, step.row, step.column)
   }
 }
 
 // Pairs one old line with one new one, if they're alike enough.
-fn single_at(
-  block: Block,
-  row: Size,
-  column: Size,
-  threshold: Percent,
-  reach: Reach,
-) -> Candidate? {
-  require row < block.removed.size, column < block.added.size
+fn single_at(job: Job, row: Size, column: Size) -> Candidate? {
+  require row < job.block.removed.size, column < job.block.added.size
   claim if result is some(found) {
     found.pairing.removed.start == row
       and found.pairing.added.start == column
-      and found.pairing.similarity >= threshold
+      and found.pairing.similarity >= job.threshold
       and found.pairing.kind is :unchanged | :edited
       and has_fitting_kind(found.pairing)
-      and describes(found.pairing, block, reach)
-      and has_true_gain(found, block, reach)
+      and describes(found.pairing, job)
+      and has_true_gain(found, job)
   }
 
-  claim if can_pair(block, row, column, threshold, reach) { result is not none }
+  claim if can_pair(job, row, column) { result is not none }
 
-  (before, after) = (block.removed[row], block.added[column])
+  (before, after) = (job.block.removed[row], job.block.added[column])
   if before.text == after.text {
     return Candidate {
       pairing: one_to_one(:unchanged, row, column, 100),
@@ -493,38 +454,37 @@ fn single_at(
   // Lines of very different sizes can't be alike, and would be slow to compare. Even if the
   // threshold lets them through, a pair that's 0% alike is worth the same whatever it keeps.
   at_most = similarity(min(before.visible_count, after.visible_count), before, after)
-  if at_most < threshold { return none }
+  if at_most < job.threshold { return none }
 
-  kept = if at_most == 0 { 0 } else { edits.kept_count(before, after, reach) }
+  kept = if at_most == 0 { 0 } else { edits.kept_count(before, after, job.reach) }
   percent = similarity(kept, before, after)
-  prove percent == likeness(before, after, reach)  // The shortcut doesn't change the answer.
-  if percent < threshold { return none }
+  prove percent == likeness(before, after, job.reach)  // The shortcut doesn't change the answer.
+  if percent < job.threshold { return none }
 
   Candidate { pairing: one_to_one(:edited, row, column, percent), kept }
 }
 
 // Pairs the lines of the split, join or rewrap that starts at these two, if there is one.
-fn reflow_at(block: Block, row: Size, column: Size) -> Candidate? {
-  require row < block.removed.size, column < block.added.size
+fn reflow_at(job: Job, row: Size, column: Size) -> Candidate? {
+  require row < job.block.removed.size, column < job.block.added.size
   claim if result is some(found) {
     found.pairing.removed.start == row
       and found.pairing.added.start == column
       and found.pairing.similarity == 100
       and found.pairing.kind is :split | :joined | :rewrapped
       and has_fitting_kind(found.pairing)
-      and every reach: Reach {
-        describes(found.pairing, block, reach) and has_true_gain(found, block, reach)
-      }
+      and describes(found.pairing, job)
+      and has_true_gain(found, job)
   }
 
-  Block { removed, added, .. } = block
+  Block { removed, added, .. } = job.block
   if removed[row].text == added[column].text { return none }
 
   found = try reflow.at_start(
     removed[row..],
     added[column..],
-    block.removed_sums.from_line(row),
-    block.added_sums.from_line(column),
+    job.block.removed_sums.from_line(row),
+    job.block.added_sums.from_line(column),
   )
   pairing = Pairing {
     kind: kind_of(found),

@@ -4,23 +4,17 @@
 part of pairing
 
 // Returns the reworked candidates of the pairings that are expected to be worth the most, in order.
-fn find_reworked(
-  block: Block,
-  nearby: Corridor,
-  search: runs.Search,
-  threshold: Percent,
-  reach: Reach,
-) -> List<Candidate> {
-  require nearby.windows.size == block.removed.size, nearby.columns == block.added.size
-  require search.is_of(block.removed.size, block.added.size)
-  claim are_reworked(result, block, threshold, reach)
+fn find_reworked(job: Job, nearby: Corridor, search: runs.Search) -> List<Candidate> {
+  require nearby.windows.size == job.block.removed.size, nearby.columns == job.block.added.size
+  require search.is_of(job.block.removed.size, job.block.added.size)
+  claim are_reworked(result, job)
 
-  var is_doubtful = List.filled(block.removed.size, false), found = List<Candidate>()
-  for step in expected_steps(block, nearby, search, threshold, reach, is_doubtful) {
-    if reworked_at(step, block, threshold, reach) is some(candidate) {
+  var is_doubtful = List.filled(job.block.removed.size, false), found = List<Candidate>()
+  for step in expected_steps(job, nearby, search, is_doubtful) {
+    if reworked_at(step, job) is some(candidate) {
       found.push(candidate)
-    } else if hides_word_end(step, block, reach) {
-      end = min(step.row + runs.most_lines, block.removed.size)
+    } else if hides_word_end(step, job) {
+      end = min(step.row + runs.most_lines, job.block.removed.size)
       is_doubtful[max(0, step.row - runs.most_lines)..end].fill(true)
     }
   }
@@ -29,46 +23,44 @@ fn find_reworked(
 
   // The search can't tell that a run hides the end of a word. Shorter runs of the same lines may
   // not, so it's tried again, and this time each run that starts near that one is marked first.
-  expected_steps(block, nearby, search, threshold, reach, is_doubtful)
-    .filter_map(step => reworked_at(step, block, threshold, reach))
+  expected_steps(job, nearby, search, is_doubtful).filter_map(step => reworked_at(step, job))
 }
 
 fn expected_steps(
-  block: Block,
+  job: Job,
   nearby: Corridor,
   search: runs.Search,
-  threshold: Percent,
-  reach: Reach,
   is_doubtful: [Bool],
 ) -> List<align.Step> {
-  require nearby.windows.size == block.removed.size, nearby.columns == block.added.size
-  require search.is_of(block.removed.size, block.added.size), is_doubtful.size == block.removed.size
-  claim every step in result { fits_in(block, step.row, step.column, step.offer) }
+  require nearby.windows.size == job.block.removed.size, nearby.columns == job.block.added.size
+  require search.is_of(job.block.removed.size, job.block.added.size),
+    is_doubtful.size == job.block.removed.size
+  claim every step in result { fits_in(job, step.row, step.column, step.offer) }
 
   align.best_steps(nearby, :any_size, (row, column) => {
-    others = expected_offers(search, block, row, column, threshold, reach, is_doubtful) else []
-    Choices { ..choices_at(block, row, column, threshold, reach), others }
+    others = expected_offers(search, job, row, column, is_doubtful) else []
+    Choices { ..choices_at(job, row, column), others }
   })
 }
 
-fn hides_word_end(step: align.Step, block: Block, reach: Reach) -> Bool {
-  proved require fits_in(block, step.row, step.column, step.offer)
+fn hides_word_end(step: align.Step, job: Job) -> Bool {
+  proved require fits_in(job, step.row, step.column, step.offer)
 
   // A whole word is only ever matched with one other.
-  if not block.by_parts or not may_be_reworked(step, block) { return false }
+  if not job.block.by_parts or not may_be_reworked(step, job) { return false }
 
-  before = block.removed[step.row..step.row + step.offer.rows]
-  after = block.added[step.column..step.column + step.offer.columns]
-  rework.hides_word_end(before, after, reach, block.by_parts)
+  before = job.block.removed[step.row..step.row + step.offer.rows]
+  after = job.block.added[step.column..step.column + step.offer.columns]
+  rework.hides_word_end(before, after, job.reach, job.block.by_parts)
 }
 
 // Whether a step has the right number of lines, and they aren't just split, joined or rewrapped.
-fn may_be_reworked(step: align.Step, block: Block) -> Bool {
-  proved require fits_in(block, step.row, step.column, step.offer)
+fn may_be_reworked(step: align.Step, job: Job) -> Bool {
+  proved require fits_in(job, step.row, step.column, step.offer)
 
   if not (2 <= max(step.offer.rows, step.offer.columns) <= runs.most_lines) { return false }
 
-  found = reflow_at(block, step.row, step.column) else return true
+  found = reflow_at(job, step.row, step.column) else return true
   (found.pairing.removed.size(), found.pairing.added.size())
     != (step.offer.rows, step.offer.columns)
 }
@@ -77,19 +69,17 @@ fn may_be_reworked(step: align.Step, block: Block) -> Bool {
 // doubtful, runs that would hide the end of a word are left out.
 fn expected_offers(
   search: runs.Search,
-  block: Block,
+  job: Job,
   row: Size,
   column: Size,
-  threshold: Percent,
-  reach: Reach,
   is_doubtful: [Bool],
 ) -> List<Offer>? {
-  require row < block.removed.size,
-    column < block.added.size,
-    is_doubtful.size == block.removed.size
-  require search.is_of(block.removed.size, block.added.size)
+  require row < job.block.removed.size,
+    column < job.block.added.size,
+    is_doubtful.size == job.block.removed.size
+  require search.is_of(job.block.removed.size, job.block.added.size)
   claim if result is some(offers) {
-    every offer in offers { fits_in(block, row, column, offer) }
+    every offer in offers { fits_in(job, row, column, offer) }
   }
 
   all = search.runs_at(row, column)
@@ -99,9 +89,9 @@ fn expected_offers(
   for found in all {
     removed = LineRange { start: row, end: row + found.removed_count }
     added = LineRange { start: column, end: column + found.added_count }
-    candidate = reworked_keeping(found.kept, removed, added, block, threshold) else continue
+    candidate = reworked_keeping(found.kept, removed, added, job) else continue
     step = align.Step { row, column, offer: candidate.offer() }
-    if not (is_doubtful[row] and hides_word_end(step, block, reach)) { offers.push(step.offer) }
+    if not (is_doubtful[row] and hides_word_end(step, job)) { offers.push(step.offer) }
   }
 
   offers
@@ -109,44 +99,38 @@ fn expected_offers(
 
 // Pairs a step's lines as reworked, by the marks that they'd really get, unless they're of another
 // kind.
-fn reworked_at(step: align.Step, block: Block, threshold: Percent, reach: Reach) -> Candidate? {
-  proved require fits_in(block, step.row, step.column, step.offer)
-  claim if result is some(found) { is_reworked(found, block, threshold, reach) }
+fn reworked_at(step: align.Step, job: Job) -> Candidate? {
+  proved require fits_in(job, step.row, step.column, step.offer)
+  claim if result is some(found) { is_reworked(found, job) }
 
-  if not may_be_reworked(step, block) { return none }
+  if not may_be_reworked(step, job) { return none }
 
   removed = LineRange { start: step.row, end: step.row + step.offer.rows }
   added = LineRange { start: step.column, end: step.column + step.offer.columns }
-  before = block.removed[removed.start..removed.end]
-  after = block.added[added.start..added.end]
-  marked = try rework.compare(before, after, reach, block.by_parts)
-  reworked_keeping(marked.kept, removed, added, block, threshold)
+  before = job.block.removed[removed.start..removed.end]
+  after = job.block.added[added.start..added.end]
+  marked = try rework.compare(before, after, job.reach, job.block.by_parts)
+  reworked_keeping(marked.kept, removed, added, job)
 }
 
 // Pairs two runs that each keep `kept` visible characters, if that makes them alike enough.
-fn reworked_keeping(
-  kept: Size,
-  removed: LineRange,
-  added: LineRange,
-  block: Block,
-  threshold: Percent,
-) -> Candidate? {
-  proved require removed.end <= block.removed.size, added.end <= block.added.size
+fn reworked_keeping(kept: Size, removed: LineRange, added: LineRange, job: Job) -> Candidate? {
+  proved require removed.end <= job.block.removed.size, added.end <= job.block.added.size
   claim if result is some(found) {
-    visible = visible_in(characters_in(block.removed[removed.start..removed.end]))
-      + visible_in(characters_in(block.added[added.start..added.end]))
+    visible = visible_in(characters_in(job.block.removed[removed.start..removed.end]))
+      + visible_in(characters_in(job.block.added[added.start..added.end]))
     found.pairing.kind is :reworked
       and found.kept == kept
       and (found.pairing.removed, found.pairing.added) == (removed, added)
-      and threshold <= found.pairing.similarity == percent_of(2 * kept, visible)
+      and job.threshold <= found.pairing.similarity == percent_of(2 * kept, visible)
   }
 
-  old_visible = total_visible(block.removed[removed.start..removed.end])
-  new_visible = total_visible(block.added[added.start..added.end])
+  old_visible = total_visible(job.block.removed[removed.start..removed.end])
+  new_visible = total_visible(job.block.added[added.start..added.end])
   if kept > min(old_visible, new_visible) { panic("a run keeps no more characters than it has") }
 
   percent = share_kept(kept, old_visible, new_visible)
-  if percent < threshold { return none }
+  if percent < job.threshold { return none }
 
   Candidate { pairing: Pairing { kind: :reworked, removed, added, similarity: percent }, kept }
 }

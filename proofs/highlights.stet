@@ -2,16 +2,16 @@
 
 part of highlights
 
-proof fn names_truly(each: Pairing, block: scan.Block, reach: Reach, removed: [Str], added: [Str]) {
-  require scan.have_texts(block.removed, removed), scan.have_texts(block.added, added)
-  require pairing.describes(each, block, reach)
+proof fn names_truly(each: Pairing, job: Job, removed: [Str], added: [Str]) {
+  require scan.have_texts(job.block.removed, removed), scan.have_texts(job.block.added, added)
+  require pairing.describes(each, job)
   claim is_named_truly(each, removed, added)
 
   // On each side, the scanned lines have the characters of the texts.
   prove removed[each.removed.start..each.removed.end].map(characters_of)
-    == scan.characters_in(block.removed[each.removed.start..each.removed.end])
+    == scan.characters_in(job.block.removed[each.removed.start..each.removed.end])
   prove added[each.added.start..each.added.end].map(characters_of)
-    == scan.characters_in(block.added[each.added.start..each.added.end])
+    == scan.characters_in(job.block.added[each.added.start..each.added.end])
 }
 
 spec fn match_scanned(lines: [Line], scanned: [ScannedLine]) -> Bool {
@@ -54,13 +54,7 @@ spec fn lays_out(rows: [Row], pairings: [Pairing], old_end: Int, new_end: Int) -
 }
 
 // A claim scans the block again, and gets the same one.
-proof fn misses_none_in_copy(
-  pairings: [Pairing],
-  block: scan.Block,
-  again: scan.Block,
-  threshold: Percent,
-  reach: Reach,
-) {
-  require identical(block, again), pairing.misses_no_pair(pairings, block, threshold, reach)
-  claim pairing.misses_no_pair(pairings, again, threshold, reach)
+proof fn misses_none_in_copy(pairings: [Pairing], job: Job, again: Job) {
+  require identical(job, again), pairing.misses_no_pair(pairings, job)
+  claim pairing.misses_no_pair(pairings, again)
 }
