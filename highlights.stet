@@ -12,16 +12,19 @@ must terminate
 
 part promises, proofs/highlights
 
+import ./core/candidates { Job }
 import ./core/characters {
   Character, characters_of, percent_of, unmarked, visible_count_of, visible_in,
 }
 import ./core/corridor
 import ./core/edits
-import ./core/pairing { Job }
+import ./core/guarantees
+import ./core/pairing
 import ./core/reflow
 import ./core/rework
 import ./core/scan { ScannedLine }
 import ./core/seams
+import ./core/search
 import ./core/spans
 
 pub type Percent = pairing.Percent
@@ -90,14 +93,14 @@ pub fn compare(
   // them.
   claim if min(removed.size, added.size) <= reach
       and scan.Block(removed, added, by_parts) returns scanned {
-    pairing.misses_no_pair(result.pairings, Job { block: scanned, threshold, reach })
+    guarantees.misses_no_pair(result.pairings, Job { block: scanned, threshold, reach })
   }
 
   // Nor is a line left apart from its copy. This doesn't rest on how likeness is worked out.
   claim if min(removed.size, added.size) <= reach {
     every i, old_text in removed {
       every j, new_text in added {
-        old_text != new_text or not pairing.has_room_for(result.pairings, i, j)
+        old_text != new_text or not guarantees.has_room_for(result.pairings, i, j)
       }
     }
   }
@@ -106,12 +109,12 @@ pub fn compare(
   // number, or with their only copies.
   claim if scan.Block(removed, added, by_parts) returns scanned {
     asked = Job { block: scanned, threshold, reach }
-    pairing.beats_obvious(pairing.worth_of_all(result.pairings, asked), asked)
+    guarantees.beats_obvious(guarantees.worth_of_all(result.pairings, asked), asked)
   }
 
   job = Job { block: scan.Block(removed, added, by_parts), threshold, reach }
   (before, after) = (job.block.removed[..], job.block.added[..])
-  pairings = pairing.pair(job, across_breaks)
+  pairings = search.pair(job, across_breaks)
   proof if min(removed.size, added.size) <= reach {
     misses_none_in_copy(pairings, job, Job {
       block: scan.Block(removed, added, by_parts),
@@ -144,7 +147,7 @@ pub fn compare(
 
 // Says which characters to highlight, in each old line and each new line of one pairing.
 fn marks_of(each: Pairing, job: Job) -> (List<List<Bool>>, List<List<Bool>>) {
-  proved require pairing.describes(each, job)
+  proved require guarantees.describes(each, job)
   claim fit(result.0, job.block.removed, each.removed), fit(result.1, job.block.added, each.added)
   claim is_true_of(
     each,
@@ -224,11 +227,11 @@ pub fn similarity(
 ) -> Percent {
   claim terminates
   claim if scan.scan_lines(removed, added, by_parts) returns lines {
-    result == pairing.likeness(lines.0, lines.1, reach)
+    result == guarantees.likeness(lines.0, lines.1, reach)
   }
 
   (before, after) = scan.scan_lines(removed, added, by_parts)
-  pairing.similarity(edits.kept_count(before, after, reach), before, after)
+  candidates.similarity(edits.kept_count(before, after, reach), before, after)
 }
 
 // Returns the line with `open` before each highlight and `close` after it. Nothing is escaped, so

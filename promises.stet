@@ -18,7 +18,7 @@ spec fn are_cut_well(lines: [Line], texts: [Str]) -> Bool {
 // The kind fits the number of lines on each side, and what changed in them.
 spec fn is_named_truly(each: Pairing, removed: [Str], added: [Str]) -> Bool {
   if each.removed.end > removed.size or each.added.end > added.size { return false }
-  if not pairing.has_fitting_kind(each) { return false }
+  if not guarantees.has_fitting_kind(each) { return false }
 
   before = removed[each.removed.start..each.removed.end]
   after = added[each.added.start..each.added.end]
@@ -106,7 +106,7 @@ spec fn is_in(at: Int, range: LineRange) -> Bool { range.start <= at < range.end
 
 // The pairings are of lines that exist, and never cross.
 spec fn Comparison.is_in_order(self) -> Bool {
-  pairing.never_cross(@pairings) and every each in @pairings {
+  guarantees.never_cross(@pairings) and every each in @pairings {
     each.removed.end <= @removed.size and each.added.end <= @added.size
   }
 }

@@ -1,7 +1,7 @@
 // Looks for better pairings away from the quick diff. That diff counts tokens, whatever their size,
 // so it can follow a block's commas or short numbers and lead away from the lines that are alike.
 
-part of pairing
+part of search
 
 // Tries a few likely pairs of lines, wherever they are. If those do better, alone or with some of
 // the `first` pairings, the block is searched again along them.
@@ -38,25 +38,27 @@ fn likely_pairs(job: Job) -> List<(Size, Size)> {
 
   claim every row in 0..job.block.removed.size {
     every column in 0..job.block.added.size {
-      is_copy =
-        landmarks.are_only_copies(trimmed(job.block.removed), row, trimmed(job.block.added), column)
+      is_copy = landmarks.are_only_copies(
+        scan.trimmed(job.block.removed),
+        row,
+        scan.trimmed(job.block.added),
+        column,
+      )
       if row == column or is_copy { result.has((row, column)) }
     }
   }
 
   Block { removed, added, .. } = job.block
   in_place = List.filled_by(min(removed.size, added.size), at => (Size(at), Size(at)))
-  copies = landmarks.only_copies(trimmed(removed), trimmed(added))
+  copies = landmarks.only_copies(scan.trimmed(removed), scan.trimmed(added))
   (before, after) = (Side(removed), Side(added))
   var followed = sides.lines_of(landmarks.followed_tokens(before, after), before, after)
   followed.dedup_by(pair => pair.0)
   in_place + copies + followed
 }
 
-fn trimmed(lines: [ScannedLine]) -> List<Str> { lines.map(line => line.trimmed()) }
-
 // Returns every offer that starts at one of these pairs of lines.
-fn steps_at(pairs: [(Size, Size)], job: Job) -> List<align.Step> {
+fn steps_at(pairs: [(Size, Size)], job: Job) -> List<Step> {
   proved require every pair in pairs {
     pair.0 < job.block.removed.size and pair.1 < job.block.added.size
   }
@@ -64,14 +66,14 @@ fn steps_at(pairs: [(Size, Size)], job: Job) -> List<align.Step> {
   claim every step in result { is_offered(step, job) }
   claim has_offers_at(result, pairs, job)
 
-  var steps = List<align.Step>()
+  var steps = List<Step>()
   for done, (row, column) in pairs {
     invariant every step in steps { is_offered(step, job) }
     invariant has_offers_at(steps, pairs[..done], job)
 
     choices = choices_at(job, row, column)
-    if choices.single is some(offer) { steps.push(align.Step { row, column, offer }) }
-    if choices.longer is some(offer) { steps.push(align.Step { row, column, offer }) }
+    if choices.single is some(offer) { steps.push(Step { row, column, offer }) }
+    if choices.longer is some(offer) { steps.push(Step { row, column, offer }) }
   }
 
   steps

@@ -1,10 +1,33 @@
 // Picks the reworked pairings that are worth offering. There are far too many runs of lines to mark
 // them all, so they're first weighed by what a search expects them to keep.
 
-part of pairing
+import ./align { Choices, Offer, Step }
+import ./candidates {
+  Candidate, Job, choices_at, fits_in, has_true_gain, reflow_at, share_kept, total_visible,
+}
+import ./characters { percent_of, visible_in }
+import ./corridor { Corridor }
+import ./guarantees { describes, has_fitting_kind }
+import ./pairing { LineRange, Pairing }
+import ./rework
+import ./runs
+import ./scan { characters_in }
+
+pub spec fn are_reworked(candidates: [Candidate], job: Job) -> Bool {
+  every each in candidates { is_reworked(each, job) }
+}
+
+spec fn is_reworked(candidate: Candidate, job: Job) -> Bool {
+  pairing = candidate.pairing
+  pairing.kind is :reworked
+    and has_fitting_kind(pairing)
+    and pairing.similarity >= job.threshold
+    and describes(pairing, job)
+    and has_true_gain(candidate, job)
+}
 
 // Returns the reworked candidates of the pairings that are expected to be worth the most, in order.
-fn find_reworked(job: Job, nearby: Corridor, search: runs.Search) -> List<Candidate> {
+pub fn find_reworked(job: Job, nearby: Corridor, search: runs.Search) -> List<Candidate> {
   require nearby.windows.size == job.block.removed.size, nearby.columns == job.block.added.size
   require search.is_of(job.block.removed.size, job.block.added.size)
   claim are_reworked(result, job)
@@ -31,7 +54,7 @@ fn expected_steps(
   nearby: Corridor,
   search: runs.Search,
   is_doubtful: [Bool],
-) -> List<align.Step> {
+) -> List<Step> {
   require nearby.windows.size == job.block.removed.size, nearby.columns == job.block.added.size
   require search.is_of(job.block.removed.size, job.block.added.size),
     is_doubtful.size == job.block.removed.size
@@ -43,7 +66,7 @@ fn expected_steps(
   })
 }
 
-fn hides_word_end(step: align.Step, job: Job) -> Bool {
+fn hides_word_end(step: Step, job: Job) -> Bool {
   proved require fits_in(job, step.row, step.column, step.offer)
 
   // A whole word is only ever matched with one other.
@@ -55,7 +78,7 @@ fn hides_word_end(step: align.Step, job: Job) -> Bool {
 }
 
 // Whether a step has the right number of lines, and they aren't just split, joined or rewrapped.
-fn may_be_reworked(step: align.Step, job: Job) -> Bool {
+fn may_be_reworked(step: Step, job: Job) -> Bool {
   proved require fits_in(job, step.row, step.column, step.offer)
 
   if not (2 <= max(step.offer.rows, step.offer.columns) <= runs.most_lines) { return false }
@@ -90,7 +113,7 @@ fn expected_offers(
     removed = LineRange { start: row, end: row + found.removed_count }
     added = LineRange { start: column, end: column + found.added_count }
     candidate = reworked_keeping(found.kept, removed, added, job) else continue
-    step = align.Step { row, column, offer: candidate.offer() }
+    step = Step { row, column, offer: candidate.offer() }
     if not (is_doubtful[row] and hides_word_end(step, job)) { offers.push(step.offer) }
   }
 
@@ -99,7 +122,7 @@ fn expected_offers(
 
 // Pairs a step's lines as reworked, by the marks that they'd really get, unless they're of another
 // kind.
-fn reworked_at(step: align.Step, job: Job) -> Candidate? {
+fn reworked_at(step: Step, job: Job) -> Candidate? {
   proved require fits_in(job, step.row, step.column, step.offer)
   claim if result is some(found) { is_reworked(found, job) }
 
@@ -133,26 +156,4 @@ fn reworked_keeping(kept: Size, removed: LineRange, added: LineRange, job: Job) 
   if percent < job.threshold { return none }
 
   Candidate { pairing: Pairing { kind: :reworked, removed, added, similarity: percent }, kept }
-}
-
-fn listed_offers(reworked: [Candidate], row: Size, column: Size) -> List<Offer> {
-  found = listed_at(reworked, row, column) else return []
-  [found.offer()]
-}
-
-fn listed_at(reworked: [Candidate], row: Size, column: Size) -> Candidate? {
-  claim never panics
-  claim terminates
-  claim if result is some(found) {
-    reworked.has(found)
-      and found.pairing.removed.start == row
-      and found.pairing.added.start == column
-  }
-
-  found = try reworked.get(reworked.partition_point(each => each.pairing.removed.start < row))
-  if found.pairing.removed.start == row and found.pairing.added.start == column {
-    found
-  } else {
-    none
-  }
 }

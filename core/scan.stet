@@ -443,5 +443,7 @@ pub fn ScannedLine.text_end(self) -> Size {
 // Returns the text without the spaces at its ends.
 pub fn ScannedLine.trimmed(self) -> Str { @slice(@text_start(), @text_end()) }
 
+pub fn trimmed(lines: [ScannedLine]) -> List<Str> { lines.map(line => line.trimmed()) }
+
 pub fn ScannedLine.leading_spaces(self) -> [Id] { @characters[..@text_start()] }
 pub fn ScannedLine.trailing_spaces(self) -> [Id] { @characters[@text_end()..] }

@@ -4,7 +4,7 @@ part of highlights
 
 proof fn names_truly(each: Pairing, job: Job, removed: [Str], added: [Str]) {
   require scan.have_texts(job.block.removed, removed), scan.have_texts(job.block.added, added)
-  require pairing.describes(each, job)
+  require guarantees.describes(each, job)
   claim is_named_truly(each, removed, added)
 
   // On each side, the scanned lines have the characters of the texts.
@@ -55,6 +55,6 @@ spec fn lays_out(rows: [Row], pairings: [Pairing], old_end: Int, new_end: Int) -
 
 // A claim scans the block again, and gets the same one.
 proof fn misses_none_in_copy(pairings: [Pairing], job: Job, again: Job) {
-  require identical(job, again), pairing.misses_no_pair(pairings, job)
-  claim pairing.misses_no_pair(pairings, again)
+  require identical(job, again), guarantees.misses_no_pair(pairings, job)
+  claim guarantees.misses_no_pair(pairings, again)
 }
