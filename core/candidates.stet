@@ -2,7 +2,7 @@
 
 import ./align { Choices, Offer, Step }
 import ./characters { percent_of, visible_in }
-import ./corridor { Reach }
+import ./corridor { Corridor, Reach }
 import ./edits
 import ./guarantees { can_pair, describes, has_fitting_kind, likeness, worth_of_one }
 import ./limits
@@ -14,6 +14,11 @@ import ./scan { Block, ScannedLine, characters_in }
 pub data Job { block: Block, threshold: Percent, reach: Reach }
 
 pub fn Job.tries_every_pair(self) -> Bool { min(@block.removed.size, @block.added.size) <= @reach }
+
+// The corridor has a row for each old line, and a column for each new one.
+pub fn Job.fits(self, nearby: Corridor) -> Bool {
+  nearby.windows.size == @block.removed.size and nearby.columns == @block.added.size
+}
 
 // A pairing that could be chosen, and how many visible characters it would keep on each side.
 pub data Candidate { pairing: Pairing, kept: Size }

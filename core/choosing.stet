@@ -8,25 +8,24 @@ import ./candidates {
 }
 import ./corridor { Corridor }
 import ./guarantees {
-  can_pair, describes, has_room_for, misses_no_copy, misses_no_pair, never_cross, worth_of_all,
-  worth_of_one,
+  are_sound, can_pair, describes, has_room_for, misses_no_copy, misses_no_pair, never_cross,
+  worth_of_all, worth_of_one,
 }
 import ./limits
 import ./pairing { Pairing }
 import ./reworked as picking { are_reworked }
-import ./scan
 
 // There's a step for each pairing, and `worth` is their total gain.
 pub data Chosen { pairings: List<Pairing>, steps: List<Step>, worth: Int }
 
-// All that's known of what `choose` returns if it's given nothing reworked.
-pub spec fn Chosen.is_plainly_chosen(self, job: Job) -> Bool {
-  never_cross(@pairings)
-    and @worth == worth_of_all(@pairings, job)
-    and (every step in @steps { is_offered(step, job) })
-    and every each in @pairings {
-      each.kind is not :reworked and each.similarity >= job.threshold and describes(each, job)
-    }
+pub spec fn Chosen.is_sound(self, job: Job) -> Bool {
+  are_sound(@pairings, job) and @worth == worth_of_all(@pairings, job)
+}
+
+// It has nothing reworked.
+pub spec fn Chosen.is_plain(self, job: Job) -> Bool {
+  (every step in @steps { is_offered(step, job) })
+    and every each in @pairings { each.kind is not :reworked }
 }
 
 pub spec fn is_chain_in(nearby: Corridor, steps: [Step], job: Job) -> Bool {
@@ -34,6 +33,7 @@ pub spec fn is_chain_in(nearby: Corridor, steps: [Step], job: Job) -> Bool {
     and every step in steps { nearby.has(step.row, step.column) and is_offered(step, job) }
 }
 
+// No series of edits, splits, joins and rewraps in the corridor is worth more than this.
 pub spec fn is_best_in(nearby: Corridor, worth: Int, job: Job) -> Bool {
   every steps: List<Step> {
     if is_chain_in(nearby, steps, job) { gain_of(steps) <= worth }
@@ -42,86 +42,48 @@ pub spec fn is_best_in(nearby: Corridor, worth: Int, job: Job) -> Bool {
 
 // Chooses among the `reworked` candidates, which are in order, and all those of other kinds.
 pub fn choose(job: Job, nearby: Corridor, reworked: [Candidate]) -> Chosen {
-  require nearby.windows.size == job.block.removed.size, nearby.columns == job.block.added.size
+  require job.fits(nearby)
   proved require if job.tries_every_pair() { nearby.is_full() }
   proved require are_reworked(reworked, job)
-  claim never_cross(result.pairings), result.worth == worth_of_all(result.pairings, job)
-  claim is_best_in(nearby, result.worth, job)
-  claim if reworked.is_empty() { result.is_plainly_chosen(job) }
-  claim every pairing in result.pairings {
-    pairing.similarity >= job.threshold and describes(pairing, job)
+  claim result.is_sound(job), is_best_in(nearby, result.worth, job)
+  claim if reworked.is_empty() { result.is_plain(job) }
+
+  steps = best_steps_in(job, nearby, reworked)
+  pairings = pairings_at(steps, job, reworked)
+  proof keeps_steps(pairings, steps, nearby, job)
+  Chosen { pairings, worth: worth_of(steps), steps }
+}
+
+fn best_steps_in(job: Job, nearby: Corridor, reworked: [Candidate]) -> List<Step> {
+  require job.fits(nearby)
+  proved require are_reworked(reworked, job)
+  claim align.is_chain(result), every step in result { has_candidate(step, job, reworked) }
+  claim is_best_in(nearby, gain_of(result), job), leave_no_room(result, nearby, job)
+  claim if reworked.is_empty() {
+    every step in result { is_offered(step, job) }
   }
 
-  // If every pair is tried, lines are only left apart for a reason.
-  claim if job.tries_every_pair() { misses_no_pair(result.pairings, job) }
-
-  claim if job.tries_every_pair() { misses_no_copy(result.pairings, job) }
-
-  scan.Block { removed, added, .. } = job.block
   steps = align.best_steps(nearby, :any_size, (row, column) => {
-    Choices { ..choices_at(job, row, column), others: listed_offers(reworked, row, column) }
+    all_choices_at(job, reworked, row, column)
   })
 
   spec offers = range_list(0, nearby.windows.size).map(row => {
-    range_list(0, nearby.columns).map(column => {
-      Choices { ..choices_at(job, row, column), others: listed_offers(reworked, row, column) }
-    })
+    range_list(0, nearby.columns).map(column => all_choices_at(job, reworked, row, column))
   })
 
-  prove every row in 0..removed.size {
-    every column in 0..added.size {
-      if choices_at(job, row, column) returns _ {
-        if can_pair(job, row, column) { is_single(align.choices_in(offers, row, column).single) }
-      }
-    }
-  } by {
-    // The search for this is slow without these steps.
-    if choices_at(job, row, column) returns found {
-      prove align.choices_in(offers, row, column).single == found.single
-      prove if can_pair(job, row, column) { is_single(found.single) }
-    }
+  proof {
+    have_candidates(steps, offers, job, reworked)
+    are_best(steps, nearby, offers, job, reworked)
+    take_all_room(steps, nearby, offers, job, reworked)
   }
 
-  prove every row, before in removed {
-    every column, after in added {
-      if before.text == after.text { is_single(align.choices_in(offers, row, column).single) }
-    }
-  }
+  steps
+}
 
-  prove every step in steps { has_candidate(step, job, reworked) } by {
-    prove align.choices_in(offers, step.row, step.column).has(step.offer)
-    cases step.offer.rows == 1 and step.offer.columns == 1
-  }
+inline fn all_choices_at(job: Job, reworked: [Candidate], row: Size, column: Size) -> Choices {
+  require row < job.block.removed.size, column < job.block.added.size
 
-  pairings = pairings_at(steps, job, reworked)
-  prove every row in 0..removed.size {
-    every column in 0..added.size {
-      if nearby.has(row, column) and is_single(align.choices_in(offers, row, column).single) {
-        not has_room_for(pairings, row, column)
-      }
-    }
-  } by {
-    leaves_no_room(pairings, steps, nearby, offers, row, column)
-  }
-
-  prove every others: List<Step> {
-    if is_chain_in(nearby, others, job) { gain_of(others) <= gain_of(steps) }
-  } by {
-    prove every step in others { align.is_offered(step, nearby.windows, offers) }
-    align.no_series_is_better(others, nearby, offers, 0, 0)
-  }
-
-  prove every step in steps {
-    if reworked.is_empty() { is_offered(step, job) }
-  } by {
-    prove fits_in(job, step.row, step.column, step.offer)
-    prove choices_at(job, step.row, step.column) returns _
-    prove choices_at(job, step.row, step.column).has(step.offer)
-  }
-
-  prove pairings.map(each => worth_of_one(each, job)) == steps.map(step => step.offer.gain)
-  proof unfold misses_no_pair(pairings, job)
-  Chosen { pairings, worth: worth_of(steps), steps }
+  Choices { ..choices_at(job, row, column), others: listed_offers(reworked, row, column) }
 }
 
 pub fn worth_of(steps: [Step]) -> Int {

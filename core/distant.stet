@@ -7,8 +7,8 @@ part of search
 // the `first` pairings, the block is searched again along them.
 fn improved(take first: Chosen, job: Job) -> Chosen {
   proved require not job.tries_every_pair()
-  proved require first.is_plainly_chosen(job)
-  claim result.is_plainly_chosen(job)
+  proved require first.is_sound(job), first.is_plain(job)
+  claim result.is_sound(job), result.is_plain(job)
   claim beats_obvious(result.worth, job)
 
   (rows, columns) = (job.block.removed.size, job.block.added.size)

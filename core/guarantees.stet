@@ -105,6 +105,16 @@ pub spec fn misses_no_copy(pairings: [Pairing], job: Job) -> Bool {
   }
 }
 
+// The pairings never cross, and each is true and alike enough. If every pair is tried, lines are
+// only left apart for a reason.
+pub spec fn are_sound(pairings: [Pairing], job: Job) -> Bool {
+  never_cross(pairings)
+    and (every each in pairings { each.similarity >= job.threshold and describes(each, job) })
+    and if job.tries_every_pair() {
+      misses_no_pair(pairings, job) and misses_no_copy(pairings, job)
+    }
+}
+
 // The visible characters that a pairing keeps on each side, times its similarity, and a small
 // bonus.
 pub spec fn worth_of_one(pairing: Pairing, job: Job) -> Int {

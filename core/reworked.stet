@@ -28,7 +28,7 @@ spec fn is_reworked(candidate: Candidate, job: Job) -> Bool {
 
 // Returns the reworked candidates of the pairings that are expected to be worth the most, in order.
 pub fn find_reworked(job: Job, nearby: Corridor, search: runs.Search) -> List<Candidate> {
-  require nearby.windows.size == job.block.removed.size, nearby.columns == job.block.added.size
+  require job.fits(nearby)
   require search.is_of(job.block.removed.size, job.block.added.size)
   claim are_reworked(result, job)
 
@@ -55,7 +55,7 @@ fn expected_steps(
   search: runs.Search,
   is_doubtful: [Bool],
 ) -> List<Step> {
-  require nearby.windows.size == job.block.removed.size, nearby.columns == job.block.added.size
+  require job.fits(nearby)
   require search.is_of(job.block.removed.size, job.block.added.size),
     is_doubtful.size == job.block.removed.size
   claim every step in result { fits_in(job, step.row, step.column, step.offer) }

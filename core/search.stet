@@ -8,8 +8,8 @@ import ./chains
 import ./choosing { Chosen, choose, is_best_in, is_chain_in, worth_of }
 import ./corridor { Corridor }
 import ./guarantees {
-  beats_obvious, describes, is_obvious, misses_no_copy, misses_no_pair, never_cross, worth_of_all,
-  worth_of_one,
+  are_sound, beats_obvious, describes, is_obvious, misses_no_copy, misses_no_pair, never_cross,
+  worth_of_all, worth_of_one,
 }
 import ./landmarks
 import ./pairing { Pairing }
@@ -22,40 +22,37 @@ import ./sides { Side }
 
 // Returns the pairings, in order, that are worth the most in total.
 pub fn pair(job: Job, across_breaks: Bool) -> List<Pairing> {
-  claim never_cross(result)
+  claim are_sound(result, job), beats_obvious(worth_of_all(result, job), job)
   claim across_breaks or every pairing in result { pairing.kind is not :reworked }
-  claim every pairing in result {
-    pairing.similarity >= job.threshold and describes(pairing, job)
-  }
 
-  // If every pair is tried, lines are only left apart for a reason.
-  claim if job.tries_every_pair() { misses_no_pair(result, job) }
+  var best = choose_plainly(job)
+  if across_breaks { best = with_reworked(best, job) }
+  take best.pairings
+}
 
-  claim if job.tries_every_pair() { misses_no_copy(result, job) }
-  claim beats_obvious(worth_of_all(result, job), job)
+// Chooses among edits, splits, joins and rewraps.
+fn choose_plainly(job: Job) -> Chosen {
+  claim result.is_sound(job), result.is_plain(job), beats_obvious(result.worth, job)
 
   Block { removed, added, .. } = job.block
   nearby = Corridor(removed.size, added.size, job.reach, () => lines_sharing_tokens(removed, added))
-  var best = choose(job, nearby, [])
-  if not job.tries_every_pair() {
-    best = improved(best, job)
-  } else {
-    proof full_beats_obvious(best.worth, nearby, job)
-  }
+  first = choose(job, nearby, [])
+  if not job.tries_every_pair() { return improved(first, job) }
 
-  if not across_breaks { return take best.pairings }
+  proof full_beats_obvious(first.worth, nearby, job)
+  first
+}
 
-  (before, after) = (Side(removed), Side(added))
+// Looks for reworked lines along each route. Returns `plain` unless they make the pairings worth
+// more.
+fn with_reworked(take plain: Chosen, job: Job) -> Chosen {
+  proved require plain.is_sound(job), beats_obvious(plain.worth, job)
+  claim result.is_sound(job), beats_obvious(result.worth, job)
+
+  var best = plain
+  (before, after) = (Side(job.block.removed), Side(job.block.added))
   for route in routes.routes_through(before, after, rework.widened(job.reach)) {
-    invariant never_cross(best.pairings), best.worth == worth_of_all(best.pairings, job)
-    invariant beats_obvious(best.worth, job)
-    invariant every pairing in best.pairings {
-      pairing.similarity >= job.threshold and describes(pairing, job)
-    }
-
-    invariant if job.tries_every_pair() {
-      misses_no_pair(best.pairings, job) and misses_no_copy(best.pairings, job)
-    }
+    invariant best.is_sound(job), beats_obvious(best.worth, job)
 
     runs_search = runs.Search(before, after, route.tokens, rework.widened(job.reach))
     found = find_reworked(job, route.lines, runs_search)
@@ -66,7 +63,7 @@ pub fn pair(job: Job, across_breaks: Bool) -> List<Pairing> {
     if has_reworked and chosen.worth > best.worth { best = chosen }
   }
 
-  take best.pairings
+  best
 }
 
 // Runs a quick diff on all the tokens of the block, and returns the lines of each one that it

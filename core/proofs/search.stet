@@ -43,9 +43,7 @@ proof fn obvious_are_chain(pairings: [Pairing], job: Job) {
 }
 
 proof fn full_beats_obvious(worth: Int, nearby: Corridor, job: Job) {
-  require nearby.is_full(),
-    nearby.windows.size == job.block.removed.size,
-    nearby.columns == job.block.added.size
+  require nearby.is_full(), job.fits(nearby)
   require is_best_in(nearby, worth, job)
   claim beats_obvious(worth, job)
 
