@@ -21,9 +21,9 @@ import ./core/edits
 import ./core/guarantees
 import ./core/pairing
 import ./core/reflow
-import ./core/rework
+import ./core/rework/marking
+import ./core/rework/seams
 import ./core/scan { ScannedLine }
-import ./core/seams
 import ./core/search
 import ./core/spans
 
@@ -180,7 +180,7 @@ fn marks_of(each: Pairing, job: Job) -> (List<List<Bool>>, List<List<Bool>>) {
       (reflow.mark_margins(before, after), reflow.mark_margins(after, before))
     }
     :reworked => {
-      marked = rework.compare(before, after, job.reach, job.block.by_parts) else never
+      marked = marking.compare(before, after, job.reach, job.block.by_parts) else never
       proof {
         leaves_plain(marked.before, job.block.removed, each.removed)
         leaves_plain(marked.after, job.block.added, each.added)

@@ -13,7 +13,7 @@ import ./guarantees {
 }
 import ./limits
 import ./pairing { Pairing }
-import ./reworked as picking { are_reworked }
+import ./rework/picking { are_reworked }
 
 // There's a step for each pairing, and `worth` is their total gain.
 pub data Chosen { pairings: List<Pairing>, steps: List<Step>, worth: Int }

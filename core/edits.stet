@@ -4,7 +4,7 @@ part proofs/edits
 
 import ./characters { Character, characters_of, unmarked, unmarked_before, visible_count_of }
 import ./corridor { Reach }
-import ./matching { Gains, Search }
+import ./matching { Gains, Layout }
 import ./overlap
 import ./scan { Id, ScannedLine, Token }
 
@@ -13,7 +13,7 @@ pub data Marks { before: List<Bool>, after: List<Bool> }
 
 // How many visible characters of each line are left unmarked.
 pub spec fn most_kept(before: ScannedLine, after: ScannedLine, reach: Reach) -> Int {
-  Search(before.token_ids, after.token_ids, reach).best_gain(token_gains(before, after, reach))
+  Layout(before.token_ids, after.token_ids, reach).best_gain(token_gains(before, after, reach))
 }
 
 // The same, or 0 if the lines are too large to compare.
@@ -68,7 +68,7 @@ pub fn kept_count(before: ScannedLine, after: ScannedLine, reach: Reach) -> Int 
   )
 
   proof kept_is_visible(
-    Search(before.token_ids, after.token_ids, reach),
+    Layout(before.token_ids, after.token_ids, reach),
     token_gains(before, after, reach),
     before,
     after,
@@ -194,7 +194,7 @@ fn kept_by_narrowing(old_token: [Id], new_token: [Id], reach: Reach) -> Int {
 
   shared =
     matching.best_total(old_token, new_token, reach, (x, y) => Int(old_token[x] == new_token[y]))
-  proof shared_fits(Search(old_token, new_token, reach), old_token, new_token)
+  proof shared_fits(Layout(old_token, new_token, reach), old_token, new_token)
   if is_small_change(shared, old_token.size, new_token.size) { shared } else { 0 }
 }
 

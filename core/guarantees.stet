@@ -6,7 +6,7 @@ import ./corridor { Reach }
 import ./edits
 import ./landmarks
 import ./pairing { Pairing }
-import ./rework
+import ./rework/marking
 import ./scan { Block, ScannedLine, characters_in }
 
 // Each pairing is wholly above every later one, on both sides.
@@ -60,7 +60,7 @@ pub spec fn describes(pairing: Pairing, job: Job) -> Bool {
     }
     :reworked => {
       visible = visible_in(characters_in(before)) + visible_in(characters_in(after))
-      rework.compare(before, after, job.reach, job.block.by_parts) is some(found)
+      marking.compare(before, after, job.reach, job.block.by_parts) is some(found)
         and pairing.similarity == percent_of(2 * found.kept, visible)
     }
   }
@@ -127,7 +127,7 @@ pub spec fn worth_of_one(pairing: Pairing, job: Job) -> Int {
   kept = match pairing.kind {
     :unchanged | :split | :joined | :rewrapped => visible_in(characters_in(before))
     :edited => edits.kept_if_compared(before[0], after[0], job.reach)
-    :reworked => rework.compare(before, after, job.reach, job.block.by_parts)?.kept else 0
+    :reworked => marking.compare(before, after, job.reach, job.block.by_parts)?.kept else 0
   }
 
   kept * pairing.similarity + if pairing.kind is :unchanged { 2 } else { 1 }

@@ -12,7 +12,7 @@ import ./scan { Id }
 
 // How many items are equal at the start of both lists, and how many more at the end. A best
 // matching always exists that has these, so only the middle has to be searched.
-pub data Search { rows: Size, columns: Size, head: Size, middle: Corridor, tail: Size }
+pub data Layout { rows: Size, columns: Size, head: Size, middle: Corridor, tail: Size }
   where head + middle.windows.size + tail == rows, head + middle.columns + tail == columns
 
 // The pairs are of positions in two lists of these sizes, and each is past the last in both.
@@ -50,7 +50,7 @@ pub spec fn go_by_ids(gains: Gains, before: [Id], after: [Id]) -> Bool {
 }
 
 // What the equal ends and the best way through the middle are worth together.
-pub spec fn Search.best_gain(self, gains: Gains) -> Int {
+pub spec fn Layout.best_gain(self, gains: Gains) -> Int {
   opaque
   (old_end, new_end) = (@head + @middle.windows.size, @head + @middle.columns)
   diagonal(gains, 0, 0, @head).sum()
@@ -62,7 +62,7 @@ spec fn diagonal(gains: Gains, i: Int, j: Int, count: Int) -> [Int] {
   range_list(0, count).map(at => gain_in(gains, i + at, j + at))
 }
 
-spec fn Search.offers(self, gains: Gains) -> Offers {
+spec fn Layout.offers(self, gains: Gains) -> Offers {
   range_list(0, @middle.windows.size).map(row => {
     range_list(0, @middle.columns).map(column => {
       gain = gain_in(gains, @head + row, @head + column)
@@ -87,33 +87,33 @@ pub inline fn best_pairs(
     before[pair.0] == after[pair.1] or gain_in(gains, pair.0, pair.1) > 0
   }
 
-  claim gains_of(result, gains).sum() == Search(before, after, reach).best_gain(gains)
+  claim gains_of(result, gains).sum() == Layout(before, after, reach).best_gain(gains)
   claim if before == after { result.size == before.size }
 
-  search = Search(before, after, reach)
-  steps = align.best_steps(search.middle, :single, (row, column) => {
-    choices_of(gain_of(search.head + row, search.head + column))
+  layout = Layout(before, after, reach)
+  steps = align.best_steps(layout.middle, :single, (row, column) => {
+    choices_of(gain_of(layout.head + row, layout.head + column))
   })
 
   prove every step in steps {
-    gain_in(gains, search.head + step.row, search.head + step.column) == step.offer.gain
+    gain_in(gains, layout.head + step.row, layout.head + step.column) == step.offer.gain
   }
 
   // Without this step, the next needs a long search.
-  prove search.offers(gains) == range_list(0, search.middle.windows.size).map(row => {
-    range_list(0, search.middle.columns)
-      .map(column => choices_of(gain_of(search.head + row, search.head + column)))
+  prove layout.offers(gains) == range_list(0, layout.middle.windows.size).map(row => {
+    range_list(0, layout.middle.columns)
+      .map(column => choices_of(gain_of(layout.head + row, layout.head + column)))
   })
 
   prove steps.sum(step => step.offer.gain)
-    == align.best_from(search.middle.windows, search.offers(gains), 0, 0)
+    == align.best_from(layout.middle.windows, layout.offers(gains), 0, 0)
 
-  var pairs = search.pairs_with(steps)
+  var pairs = layout.pairs_with(steps)
   prove every pair in pairs {
     before[pair.0] == after[pair.1] or gain_in(gains, pair.0, pair.1) > 0
   }
 
-  proof adds_up(search, steps, pairs, gains)
+  proof adds_up(layout, steps, pairs, gains)
   spec unattached = pairs
   attach_strays(edit pairs, before, after)
   proof keeps_gains(unattached, pairs, gains, before, after)
@@ -130,35 +130,35 @@ pub inline fn best_total(
   spec gains =
     range_list(0, before.size).map(i => range_list(0, after.size).map(j => gain_of(i, j)))
 
-  claim Search(before, after, reach) returns _
-  claim result == Search(before, after, reach).best_gain(gains)
+  claim Layout(before, after, reach) returns _
+  claim result == Layout(before, after, reach).best_gain(gains)
 
-  search = Search(before, after, reach)
-  var total = align.best_total(search.middle, (row, column) => {
-    choices_of(gain_of(search.head + row, search.head + column))
+  layout = Layout(before, after, reach)
+  var total = align.best_total(layout.middle, (row, column) => {
+    choices_of(gain_of(layout.head + row, layout.head + column))
   })
 
-  prove total == align.best_from(search.middle.windows, search.offers(gains), 0, 0)
+  prove total == align.best_from(layout.middle.windows, layout.offers(gains), 0, 0)
   spec middle_total = total
-  for at in 0..search.head {
+  for at in 0..layout.head {
     invariant total == middle_total + diagonal(gains, 0, 0, at).sum()
 
     total = total.checked_add(gain_of(at, at)) else limits.too_large()
   }
 
   spec head_total = total
-  (old_end, new_end) = (before.size - search.tail, after.size - search.tail)
-  for at in 0..search.tail {
+  (old_end, new_end) = (before.size - layout.tail, after.size - layout.tail)
+  for at in 0..layout.tail {
     invariant total == head_total + diagonal(gains, old_end, new_end, at).sum()
 
     total = total.checked_add(gain_of(old_end + at, new_end + at)) else limits.too_large()
   }
 
-  proof unfold search.best_gain(gains)
+  proof unfold layout.best_gain(gains)
   total
 }
 
-pub fn Search.new(before: [Id], after: [Id], reach: Reach) -> Search {
+pub fn Layout.new(before: [Id], after: [Id], reach: Reach) -> Layout {
   claim result.rows == before.size, result.columns == after.size
   claim every at in 0..result.head { before[at] == after[at] }
   claim every at in before.size - result.tail..before.size {
@@ -169,7 +169,7 @@ pub fn Search.new(before: [Id], after: [Id], reach: Reach) -> Search {
 
   (head, tail) = equal_ends(before, after)
   middle = corridor_of(before[head..before.size - tail], after[head..after.size - tail], reach)
-  Search { rows: before.size, columns: after.size, head, middle, tail }
+  Layout { rows: before.size, columns: after.size, head, middle, tail }
 }
 
 // Returns how many items are equal at the start of both lists, and how many more at the end.
@@ -185,7 +185,7 @@ pub inline fn equal_ends(before: [Id], after: [Id]) -> (Size, Size) {
 }
 
 // Lists the equal items at the start, the steps through the middle, and the equal items at the end.
-fn Search.pairs_with(self, steps: [Step]) -> List<(Size, Size)> {
+fn Layout.pairs_with(self, steps: [Step]) -> List<(Size, Size)> {
   proved require max(@rows, @columns) <= Size.max_items()
   proved require every step in steps { @middle.has(step.row, step.column) }
   proved require every at in 1..steps.size {

@@ -13,10 +13,10 @@ import ./guarantees {
 }
 import ./landmarks
 import ./pairing { Pairing }
-import ./rework
-import ./reworked { find_reworked }
+import ./rework/estimating
+import ./rework/marking
+import ./rework/picking { find_reworked }
 import ./routes
-import ./runs
 import ./scan { Block, ScannedLine }
 import ./sides { Side }
 
@@ -51,11 +51,11 @@ fn with_reworked(take plain: Chosen, job: Job) -> Chosen {
 
   var best = plain
   (before, after) = (Side(job.block.removed), Side(job.block.added))
-  for route in routes.routes_through(before, after, rework.widened(job.reach)) {
+  for route in routes.routes_through(before, after, marking.widened(job.reach)) {
     invariant best.is_sound(job), beats_obvious(best.worth, job)
 
-    runs_search = runs.Search(before, after, route.tokens, rework.widened(job.reach))
-    found = find_reworked(job, route.lines, runs_search)
+    estimator = estimating.Estimator(before, after, route.tokens, marking.widened(job.reach))
+    found = find_reworked(job, route.lines, estimator)
     if found.is_empty() { continue }
 
     chosen = choose(job, route.lines, found)

@@ -42,7 +42,7 @@ proof fn leaves_plain(marks: [List<Bool>], scanned: [ScannedLine], range: LineRa
 
   spec lines = scanned[range.start..range.end]
 
-  claim plain_of(left_by(marks, scanned, range)) == rework.plain_in(lines, marks)
+  claim plain_of(left_by(marks, scanned, range)) == marking.plain_in(lines, marks)
   claim shown_of(left_by(marks, scanned, range)) == seams.shown_by(marks, lines)
   claim all_of(left_by(marks, scanned, range)) == scan.characters_in(lines)
 }

@@ -179,7 +179,7 @@ spec fn token_gains(before: ScannedLine, after: ScannedLine, reach: Reach) -> Ga
 }
 
 spec fn most_shared(old_token: [Id], new_token: [Id], reach: Reach) -> Int {
-  Search(old_token, new_token, reach).best_gain(character_gains(old_token, new_token))
+  Layout(old_token, new_token, reach).best_gain(character_gains(old_token, new_token))
 }
 
 // All of an equal token is kept. Of another, it's either nothing or all that the two share.
@@ -222,22 +222,22 @@ proof fn keeps_alike(
   }
 }
 
-proof fn shared_fits(search: Search, old_token: [Id], new_token: [Id]) {
-  require search.rows == old_token.size, search.columns == new_token.size
+proof fn shared_fits(layout: Layout, old_token: [Id], new_token: [Id]) {
+  require layout.rows == old_token.size, layout.columns == new_token.size
   claim 0
-    <= search.best_gain(character_gains(old_token, new_token))
+    <= layout.best_gain(character_gains(old_token, new_token))
     <= min(old_token.size, new_token.size)
 
   matching.best_is_at_most(
-    search,
+    layout,
     character_gains(old_token, new_token),
     old_token.map(_ => 1),
     new_token.map(_ => 1),
   )
 }
 
-proof fn kept_is_visible(search: Search, gains: Gains, before: ScannedLine, after: ScannedLine) {
-  require search.rows == before.tokens.size, search.columns == after.tokens.size
+proof fn kept_is_visible(layout: Layout, gains: Gains, before: ScannedLine, after: ScannedLine) {
+  require layout.rows == before.tokens.size, layout.columns == after.tokens.size
   require every i, old_token in before.tokens {
     every j, new_token in after.tokens {
       0
@@ -246,10 +246,10 @@ proof fn kept_is_visible(search: Search, gains: Gains, before: ScannedLine, afte
     }
   }
 
-  claim 0 <= search.best_gain(gains) <= min(before.visible_count, after.visible_count)
+  claim 0 <= layout.best_gain(gains) <= min(before.visible_count, after.visible_count)
 
   matching.best_is_at_most(
-    search,
+    layout,
     gains,
     before.tokens.map(token => token.end - token.start),
     after.tokens.map(token => token.end - token.start),

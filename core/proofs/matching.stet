@@ -2,11 +2,11 @@
 
 part of matching
 
-spec fn Search.lists(self, steps: [Step], pairs: [(Size, Size)]) -> Bool {
+spec fn Layout.lists(self, steps: [Step], pairs: [(Size, Size)]) -> Bool {
   pairs.size == @head + steps.size + @tail and @lists_first(steps, pairs)
 }
 
-spec fn Search.lists_first(self, steps: [Step], pairs: [(Size, Size)]) -> Bool {
+spec fn Layout.lists_first(self, steps: [Step], pairs: [(Size, Size)]) -> Bool {
   every at, pair in pairs {
     if at < @head {
       pair.0 == at and pair.1 == at
@@ -19,19 +19,19 @@ spec fn Search.lists_first(self, steps: [Step], pairs: [(Size, Size)]) -> Bool {
   }
 }
 
-proof fn adds_up(search: Search, steps: [Step], pairs: [(Size, Size)], gains: Gains) {
-  require search.lists(steps, pairs)
+proof fn adds_up(layout: Layout, steps: [Step], pairs: [(Size, Size)], gains: Gains) {
+  require layout.lists(steps, pairs)
   require every step in steps {
-    gain_in(gains, search.head + step.row, search.head + step.column) == step.offer.gain
+    gain_in(gains, layout.head + step.row, layout.head + step.column) == step.offer.gain
   }
 
   require steps.sum(step => step.offer.gain)
-    == align.best_from(search.middle.windows, search.offers(gains), 0, 0)
-  claim gains_of(pairs, gains).sum() == search.best_gain(gains)
+    == align.best_from(layout.middle.windows, layout.offers(gains), 0, 0)
+  claim gains_of(pairs, gains).sum() == layout.best_gain(gains)
 
-  tail = diagonal(gains, search.rows - search.tail, search.columns - search.tail, search.tail)
+  tail = diagonal(gains, layout.rows - layout.tail, layout.columns - layout.tail, layout.tail)
   prove gains_of(pairs, gains)
-    == diagonal(gains, 0, 0, search.head) + steps.map(step => step.offer.gain) + tail
+    == diagonal(gains, 0, 0, layout.head) + steps.map(step => step.offer.gain) + tail
 }
 
 spec fn have_same_items(
@@ -62,22 +62,22 @@ proof fn keeps_gains(
 }
 
 // If no pair is worth more than either of its items, the total isn't more than either list's.
-pub proof fn best_is_at_most(search: Search, gains: Gains, old_worths: [Int], new_worths: [Int]) {
-  require old_worths.size == search.rows, new_worths.size == search.columns
+pub proof fn best_is_at_most(layout: Layout, gains: Gains, old_worths: [Int], new_worths: [Int]) {
+  require old_worths.size == layout.rows, new_worths.size == layout.columns
   require every worth in old_worths { worth >= 0 }, every worth in new_worths { worth >= 0 }
   require every i, old_worth in old_worths {
     every j, new_worth in new_worths { 0 <= gain_in(gains, i, j) <= min(old_worth, new_worth) }
   }
 
-  claim 0 <= search.best_gain(gains) <= min(old_worths.sum(), new_worths.sum())
+  claim 0 <= layout.best_gain(gains) <= min(old_worths.sum(), new_worths.sum())
 
   (head, old_end, new_end) =
-    (search.head, old_worths.size - search.tail, new_worths.size - search.tail)
+    (layout.head, old_worths.size - layout.tail, new_worths.size - layout.tail)
   diagonal_is_at_most(gains, old_worths, new_worths, 0, 0, head)
-  diagonal_is_at_most(gains, old_worths, new_worths, old_end, new_end, search.tail)
+  diagonal_is_at_most(gains, old_worths, new_worths, old_end, new_end, layout.tail)
   align.best_is_at_most(
-    search.middle.windows,
-    search.offers(gains),
+    layout.middle.windows,
+    layout.offers(gains),
     old_worths[head..old_end],
     new_worths[head..new_end],
     0,

@@ -1,17 +1,17 @@
 // Picks the reworked pairings that are worth offering. There are far too many runs of lines to mark
-// them all, so they're first weighed by what a search expects them to keep.
+// them all, so they're weighed by estimating.stet, and only the best go to marking.stet.
 
-import ./align { Choices, Offer, Step }
-import ./candidates {
+import ../align { Choices, Offer, Step }
+import ../candidates {
   Candidate, Job, choices_at, fits_in, has_true_gain, reflow_at, share_kept, total_visible,
 }
-import ./characters { percent_of, visible_in }
-import ./corridor { Corridor }
-import ./guarantees { describes, has_fitting_kind }
-import ./pairing { LineRange, Pairing }
-import ./rework
-import ./runs
-import ./scan { characters_in }
+import ../characters { percent_of, visible_in }
+import ../corridor { Corridor }
+import ../guarantees { describes, has_fitting_kind }
+import ../pairing { LineRange, Pairing }
+import ../scan { characters_in }
+import ./estimating
+import ./marking
 
 pub spec fn are_reworked(candidates: [Candidate], job: Job) -> Bool {
   every each in candidates { is_reworked(each, job) }
@@ -27,18 +27,22 @@ spec fn is_reworked(candidate: Candidate, job: Job) -> Bool {
 }
 
 // Returns the reworked candidates of the pairings that are expected to be worth the most, in order.
-pub fn find_reworked(job: Job, nearby: Corridor, search: runs.Search) -> List<Candidate> {
+pub fn find_reworked(
+  job: Job,
+  nearby: Corridor,
+  estimator: estimating.Estimator,
+) -> List<Candidate> {
   require job.fits(nearby)
-  require search.is_of(job.block.removed.size, job.block.added.size)
+  require estimator.is_of(job.block.removed.size, job.block.added.size)
   claim are_reworked(result, job)
 
   var is_doubtful = List.filled(job.block.removed.size, false), found = List<Candidate>()
-  for step in expected_steps(job, nearby, search, is_doubtful) {
+  for step in expected_steps(job, nearby, estimator, is_doubtful) {
     if reworked_at(step, job) is some(candidate) {
       found.push(candidate)
     } else if hides_word_end(step, job) {
-      end = min(step.row + runs.most_lines, job.block.removed.size)
-      is_doubtful[max(0, step.row - runs.most_lines)..end].fill(true)
+      end = min(step.row + estimating.most_lines, job.block.removed.size)
+      is_doubtful[max(0, step.row - estimating.most_lines)..end].fill(true)
     }
   }
 
@@ -46,22 +50,22 @@ pub fn find_reworked(job: Job, nearby: Corridor, search: runs.Search) -> List<Ca
 
   // The search can't tell that a run hides the end of a word. Shorter runs of the same lines may
   // not, so it's tried again, and this time each run that starts near that one is marked first.
-  expected_steps(job, nearby, search, is_doubtful).filter_map(step => reworked_at(step, job))
+  expected_steps(job, nearby, estimator, is_doubtful).filter_map(step => reworked_at(step, job))
 }
 
 fn expected_steps(
   job: Job,
   nearby: Corridor,
-  search: runs.Search,
+  estimator: estimating.Estimator,
   is_doubtful: [Bool],
 ) -> List<Step> {
   require job.fits(nearby)
-  require search.is_of(job.block.removed.size, job.block.added.size),
+  require estimator.is_of(job.block.removed.size, job.block.added.size),
     is_doubtful.size == job.block.removed.size
   claim every step in result { fits_in(job, step.row, step.column, step.offer) }
 
   align.best_steps(nearby, :any_size, (row, column) => {
-    others = expected_offers(search, job, row, column, is_doubtful) else []
+    others = expected_offers(estimator, job, row, column, is_doubtful) else []
     Choices { ..choices_at(job, row, column), others }
   })
 }
@@ -74,14 +78,14 @@ fn hides_word_end(step: Step, job: Job) -> Bool {
 
   before = job.block.removed[step.row..step.row + step.offer.rows]
   after = job.block.added[step.column..step.column + step.offer.columns]
-  rework.hides_word_end(before, after, job.reach, job.block.by_parts)
+  marking.hides_word_end(before, after, job.reach, job.block.by_parts)
 }
 
 // Whether a step has the right number of lines, and they aren't just split, joined or rewrapped.
 fn may_be_reworked(step: Step, job: Job) -> Bool {
   proved require fits_in(job, step.row, step.column, step.offer)
 
-  if not (2 <= max(step.offer.rows, step.offer.columns) <= runs.most_lines) { return false }
+  if not (2 <= max(step.offer.rows, step.offer.columns) <= estimating.most_lines) { return false }
 
   found = reflow_at(job, step.row, step.column) else return true
   (found.pairing.removed.size(), found.pairing.added.size())
@@ -91,7 +95,7 @@ fn may_be_reworked(step: Step, job: Job) -> Bool {
 // Returns none if no runs that start at these two lines belong together. If the old line is
 // doubtful, runs that would hide the end of a word are left out.
 fn expected_offers(
-  search: runs.Search,
+  estimator: estimating.Estimator,
   job: Job,
   row: Size,
   column: Size,
@@ -100,12 +104,12 @@ fn expected_offers(
   require row < job.block.removed.size,
     column < job.block.added.size,
     is_doubtful.size == job.block.removed.size
-  require search.is_of(job.block.removed.size, job.block.added.size)
+  require estimator.is_of(job.block.removed.size, job.block.added.size)
   claim if result is some(offers) {
     every offer in offers { fits_in(job, row, column, offer) }
   }
 
-  all = search.runs_at(row, column)
+  all = estimator.runs_at(row, column)
   if all.is_empty() { return none }
 
   var offers = List<Offer>()
@@ -132,7 +136,7 @@ fn reworked_at(step: Step, job: Job) -> Candidate? {
   added = LineRange { start: step.column, end: step.column + step.offer.columns }
   before = job.block.removed[removed.start..removed.end]
   after = job.block.added[added.start..added.end]
-  marked = try rework.compare(before, after, job.reach, job.block.by_parts)
+  marked = try marking.compare(before, after, job.reach, job.block.by_parts)
   reworked_keeping(marked.kept, removed, added, job)
 }
 

@@ -1,7 +1,7 @@
 // Shows that the marks of two runs leave the same characters plain, one gap at a time, and then
 // that their lines show just that.
 
-part of rework
+part of marking
 
 spec fn character_of(piece: Piece) -> Character {
   if piece.kind is :line_break { return line_break() }

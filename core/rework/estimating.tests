@@ -1,5 +1,5 @@
 import /tests/support/notation { lines_of }
-import ./scan
+import ../scan
 
 // Describes the runs that start at the first lines, as in "1 with 2 keep 5".
 fn runs_of(before: Str, after: Str) -> List<Text> {
@@ -7,7 +7,7 @@ fn runs_of(before: Str, after: Str) -> List<Text> {
   block = scan.Block(removed, added)
   (old_side, new_side) = (Side(block.removed), Side(block.added))
   all_pairs = Corridor(old_side.tokens.size, new_side.tokens.size, 64, () => [])
-  found = Search(old_side, new_side, all_pairs, 64).runs_at(0, 0)
+  found = Estimator(old_side, new_side, all_pairs, 64).runs_at(0, 0)
   found.map(runs => "{runs.removed_count} with {runs.added_count} keep {runs.kept}")
 }
 

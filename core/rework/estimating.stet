@@ -1,10 +1,10 @@
-// Finds runs of old and new lines that belong together. They do if they keep more visible
-// characters than they would if they were cut, anywhere between lines, into an upper and a lower
-// pair of runs.
+// Estimates which runs of old and new lines belong together, and how much they'd keep, without
+// marking them. They belong together if they keep more visible characters than they would if they
+// were cut, anywhere between lines, into an upper and a lower pair of runs.
 
-import ./corridor { Corridor, Reach }
-import ./limits
-import ./sides { Side }
+import ../corridor { Corridor, Reach }
+import ../limits
+import ../sides { Side }
 
 // The most lines that one run may have.
 pub const most_lines = 20
@@ -15,7 +15,7 @@ pub data Runs { removed_count: Size, added_count: Size, kept: Size }
 
 // A block's old tokens as rows and its new tokens as columns, with the pairs that may be matched.
 // Many runs have the same two tokens in them, so what each pair keeps is worked out only once.
-pub type Search {
+pub type Estimator {
   before: read Side,
   after: read Side,
   nearby: read Corridor,
@@ -24,11 +24,11 @@ pub type Search {
   claim @nearby.windows.size == @before.tokens.size, @kept.size == @before.tokens.size
   claim every i, window in @nearby.windows { @kept[i].size == window.end - window.start }
 
-pub fn Search.is_of(self, removed_count: Int, added_count: Int) -> Bool {
+pub fn Estimator.is_of(self, removed_count: Int, added_count: Int) -> Bool {
   @before.line_count() == removed_count and @after.line_count() == added_count
 }
 
-pub fn Search.new(before: Side, after: Side, nearby: Corridor, reach: Reach) -> Search {
+pub fn Estimator.new(before: Side, after: Side, nearby: Corridor, reach: Reach) -> Estimator {
   from before, after, nearby
   proved require nearby.windows.size == before.tokens.size, nearby.columns == after.tokens.size
   claim result.is_of(before.line_count(), after.line_count())
@@ -40,7 +40,7 @@ pub fn Search.new(before: Side, after: Side, nearby: Corridor, reach: Reach) -> 
     )
   })
 
-  Search { before, after, nearby, kept }
+  Estimator { before, after, nearby, kept }
 }
 
 // The best way to match the tokens up to some point in two runs. It's twice the characters that are
@@ -56,7 +56,7 @@ fn has_cut(score: Score) -> Bool { score == with_cut(score) }
 //
 // It matches one old token after another with the new lines. `scores[j]` is for the old tokens so
 // far and the first `j` new ones, so one pass answers for runs of every length.
-pub fn Search.runs_at(self, row: Size, column: Size) -> List<Runs> {
+pub fn Estimator.runs_at(self, row: Size, column: Size) -> List<Runs> {
   proved require row < @before.line_count(), column < @after.line_count()
   claim every runs in result {
     row + runs.removed_count <= @before.line_count()
@@ -122,7 +122,7 @@ fn add_token(edit scores: [Score], kept: [u32]) {
 }
 
 // Runs can only start at two lines if a token of one may be matched with a token of the other.
-fn Search.are_near(self, row: Size, column: Size) -> Bool {
+fn Estimator.are_near(self, row: Size, column: Size) -> Bool {
   proved require row < @before.line_count(), column < @after.line_count()
 
   (top, bottom) = (@before.line_starts[row], @before.line_starts[row + 1])

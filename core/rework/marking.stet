@@ -1,16 +1,16 @@
 // Marks what changed between two runs of lines, by reading each as one long line.
 
-part proofs/rework
+part proofs/marking
 
-import ./characters {
+import ../characters {
   Character, are_same_but_for_breaks, as_one_line, cannot_be_cut, character_text, characters_of,
   line_break, reading_of, unmarked, unmarked_before, visible_count_of, visible_in,
 }
-import ./corridor { Reach }
-import ./edits { Marks }
-import ./limits
-import ./matching
-import ./scan { ScannedLine, characters_in }
+import ../corridor { Reach }
+import ../edits { Marks }
+import ../limits
+import ../matching
+import ../scan { ScannedLine, characters_in }
 import ./seams
 
 // Which characters to highlight in each old line and each new line, and how many visible ones that
