@@ -12,6 +12,7 @@ must terminate
 
 part promises, proofs/highlights
 
+import ./core/blocks { Block }
 import ./core/candidates { Job }
 import ./core/characters {
   Character, characters_of, percent_of, unmarked, visible_count_of, visible_in,
@@ -92,7 +93,7 @@ pub fn compare(
   // If every pair is tried, lines that are alike enough aren't left apart when there's room to pair
   // them.
   claim if min(removed.size, added.size) <= reach
-      and scan.Block(removed, added, by_parts) returns scanned {
+      and Block(removed, added, by_parts) returns scanned {
     guarantees.misses_no_pair(result.pairings, Job { block: scanned, threshold, reach })
   }
 
@@ -107,17 +108,17 @@ pub fn compare(
 
   // In a block of any size, nothing would be gained by just pairing lines with those of the same
   // number, or with their only copies.
-  claim if scan.Block(removed, added, by_parts) returns scanned {
+  claim if Block(removed, added, by_parts) returns scanned {
     asked = Job { block: scanned, threshold, reach }
     guarantees.beats_obvious(guarantees.worth_of_all(result.pairings, asked), asked)
   }
 
-  job = Job { block: scan.Block(removed, added, by_parts), threshold, reach }
+  job = Job { block: Block(removed, added, by_parts), threshold, reach }
   (before, after) = (job.block.removed[..], job.block.added[..])
   pairings = search.pair(job, across_breaks)
   proof if min(removed.size, added.size) <= reach {
     misses_none_in_copy(pairings, job, Job {
-      block: scan.Block(removed, added, by_parts),
+      block: Block(removed, added, by_parts),
       threshold,
       reach,
     })
@@ -155,8 +156,8 @@ fn marks_of(each: Pairing, job: Job) -> (List<List<Bool>>, List<List<Bool>>) {
     left_by(result.1, job.block.added, each.added),
   )
 
-  before = job.block.removed[each.removed.start..each.removed.end]
-  after = job.block.added[each.added.start..each.added.end]
+  runs = job.block.excerpt(each.removed, each.added)
+  (before, after) = (runs.before, runs.after)
   match each.kind {
     :unchanged => {
       no_marks = List.filled(before[0].characters.size, false)
@@ -180,7 +181,7 @@ fn marks_of(each: Pairing, job: Job) -> (List<List<Bool>>, List<List<Bool>>) {
       (reflow.mark_margins(before, after), reflow.mark_margins(after, before))
     }
     :reworked => {
-      marked = marking.compare(before, after, job.reach, job.block.by_parts) else never
+      marked = marking.compare(runs, job.reach) else never
       proof {
         leaves_plain(marked.before, job.block.removed, each.removed)
         leaves_plain(marked.after, job.block.added, each.added)

@@ -1,6 +1,7 @@
 // Makes the edits, splits, joins and rewraps that could start at two lines, and weighs them.
 
 import ./align { Choices, Offer, Step }
+import ./blocks { Block }
 import ./characters { percent_of, visible_in }
 import ./corridor { Corridor, Reach }
 import ./edits
@@ -8,7 +9,7 @@ import ./guarantees { can_pair, describes, has_fitting_kind, likeness, worth_of_
 import ./limits
 import ./pairing { LineRange, Pairing, PairingKind, Percent }
 import ./reflow { Reflow }
-import ./scan { Block, ScannedLine, characters_in }
+import ./scan { ScannedLine, characters_in }
 
 // A block to pair, and the settings that stay the same all through one call.
 pub data Job { block: Block, threshold: Percent, reach: Reach }

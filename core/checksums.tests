@@ -1,5 +1,7 @@
+import ./blocks { Block }
+
 fn may_match(removed: [Str], row: Size, added: [Str], column: Size, count: Size) -> Bool {
-  block = scan.Block(removed, added)
+  block = Block(removed, added)
   block.removed_sums.from_line(row).may_match(block.added_sums.from_line(column), count)
 }
 
@@ -19,7 +21,7 @@ test "other words whose ids have the same sum rule a match out" {
 }
 
 fn may_match_by_parts(removed: [Str], added: [Str], count: Size) -> Bool {
-  block = scan.Block(removed, added, by_parts: true)
+  block = Block(removed, added, by_parts: true)
   block.removed_sums.from_line(0).may_match(block.added_sums.from_line(0), count)
 }
 

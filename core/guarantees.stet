@@ -1,5 +1,6 @@
 // Defines the words in which claims say that pairings are true and good. None of this runs.
 
+import ./blocks { Block }
 import ./candidates { Job, choices_at }
 import ./characters { only_breaks_differ, percent_of, visible_in }
 import ./corridor { Reach }
@@ -7,7 +8,7 @@ import ./edits
 import ./landmarks
 import ./pairing { Pairing }
 import ./rework/marking
-import ./scan { Block, ScannedLine, characters_in }
+import ./scan { ScannedLine, characters_in }
 
 // Each pairing is wholly above every later one, on both sides.
 pub spec fn never_cross(pairings: [Pairing]) -> Bool {
@@ -47,8 +48,8 @@ pub spec fn describes(pairing: Pairing, job: Job) -> Bool {
   if pairing.removed.end > removed.size or pairing.added.end > added.size { return false }
   if not has_fitting_kind(pairing) { return false }
 
-  before = removed[pairing.removed.start..pairing.removed.end]
-  after = added[pairing.added.start..pairing.added.end]
+  runs = job.block.excerpt(pairing.removed, pairing.added)
+  (before, after) = (runs.before, runs.after)
   match pairing.kind {
     :unchanged => before[0].text == after[0].text and pairing.similarity == 100
     :edited => {
@@ -60,7 +61,7 @@ pub spec fn describes(pairing: Pairing, job: Job) -> Bool {
     }
     :reworked => {
       visible = visible_in(characters_in(before)) + visible_in(characters_in(after))
-      marking.compare(before, after, job.reach, job.block.by_parts) is some(found)
+      marking.compare(runs, job.reach) is some(found)
         and pairing.similarity == percent_of(2 * found.kept, visible)
     }
   }
@@ -122,12 +123,12 @@ pub spec fn worth_of_one(pairing: Pairing, job: Job) -> Int {
   Block { removed, added, .. } = job.block
   if pairing.removed.end > removed.size or pairing.added.end > added.size { return 0 }
 
-  before = removed[pairing.removed.start..pairing.removed.end]
-  after = added[pairing.added.start..pairing.added.end]
+  runs = job.block.excerpt(pairing.removed, pairing.added)
+  (before, after) = (runs.before, runs.after)
   kept = match pairing.kind {
     :unchanged | :split | :joined | :rewrapped => visible_in(characters_in(before))
     :edited => edits.kept_if_compared(before[0], after[0], job.reach)
-    :reworked => marking.compare(before, after, job.reach, job.block.by_parts)?.kept else 0
+    :reworked => marking.compare(runs, job.reach)?.kept else 0
   }
 
   kept * pairing.similarity + if pairing.kind is :unchanged { 2 } else { 1 }

@@ -1,5 +1,5 @@
 import /tests/support/notation { lines_of }
-import ./scan
+import ./blocks { Block }
 
 test "an item that's repeated on either side is no landmark" {
   expect only_copies("abcdbe".bytes, "ecacbf".bytes) == [(0, 2), (5, 0)]
@@ -7,7 +7,7 @@ test "an item that's repeated on either side is no landmark" {
 
 fn followed(before: Str, after: Str) -> List<(Size, Size)> {
   (removed, added) = (lines_of(before), lines_of(after))
-  block = scan.Block(removed, added)
+  block = Block(removed, added)
   followed_tokens(Side(block.removed), Side(block.added))
 }
 

@@ -1,9 +1,10 @@
 import /tests/support/notation { lines_of }
+import ./blocks { Block }
 
 // Looks for a reflow at the first lines, with names divided into parts.
 fn reflow_by_parts(before: Str, after: Str) -> Reflow? {
   (removed, added) = (lines_of(before), lines_of(after))
-  block = scan.Block(removed, added, by_parts: true)
+  block = Block(removed, added, by_parts: true)
 
   // These sums are of the same lines, so they rule nothing out.
   sums = block.removed_sums.from_line(0)

@@ -9,7 +9,6 @@ import ./characters {
   Character, boundaries, boundaries_from, character_text, characters_of, is_inside_word, is_visible,
   is_word_character, visible_count_of,
 }
-import ./checksums { Checksums }
 import ./limits
 import ./names
 
@@ -131,20 +130,15 @@ pub fn scan_lines(removed: Str, added: Str, by_parts: Bool = false) -> (ScannedL
   (before, after)
 }
 
-// The two sides of a block, any of whose lines can be compared.
-pub type Block {
-  pub readonly removed: List<ScannedLine>,
-  pub readonly added: List<ScannedLine>,
-  pub readonly removed_sums: Checksums,
-  pub readonly added_sums: Checksums,
-  pub readonly by_parts: Bool,
-}
-  claim are_all_comparable(@removed, @added)
-  claim @removed_sums.line_count() == @removed.size, @added_sums.line_count() == @added.size
-
-pub fn Block.new(removed: [Str], added: [Str], by_parts: Bool = false) -> Block {
+// Scans the two sides of a block, so that any old line can be compared with any new one.
+pub fn scan_sides(
+  removed: [Str],
+  added: [Str],
+  by_parts: Bool,
+) -> (List<ScannedLine>, List<ScannedLine>) {
   from removed, added
-  claim have_texts(result.removed, removed), have_texts(result.added, added)
+  claim have_texts(result.0, removed), have_texts(result.1, added)
+  claim are_all_comparable(result.0, result.1)
 
   var scanner = Scanner(by_parts)
   before = scanner.scan_all(removed)
@@ -155,13 +149,7 @@ pub fn Block.new(removed: [Str], added: [Str], by_parts: Bool = false) -> Block 
     scanned_alike(scanner, old_line, new_line)
   }
 
-  Block {
-    removed: before,
-    added: after,
-    removed_sums: Checksums(before),
-    added_sums: Checksums(after),
-    by_parts,
-  }
+  (before, after)
 }
 
 pub spec fn characters_in(lines: [ScannedLine]) -> [List<Character>] {

@@ -3,6 +3,7 @@
 part distant, proofs/search
 
 import ./align { Offer, Step, gain_of }
+import ./blocks { Block }
 import ./candidates { Job, choices_at, is_offered, single_at }
 import ./chains
 import ./choosing { Chosen, choose, is_best_in, is_chain_in, worth_of }
@@ -17,7 +18,7 @@ import ./rework/estimating
 import ./rework/marking
 import ./rework/picking { find_reworked }
 import ./routes
-import ./scan { Block, ScannedLine }
+import ./scan { ScannedLine }
 import ./sides { Side }
 
 // Returns the pairings, in order, that are worth the most in total.

@@ -1,10 +1,10 @@
 import /tests/support/notation { lines_of }
-import ../scan
+import ../blocks { Block }
 
 // Describes the runs that start at the first lines, as in "1 with 2 keep 5".
 fn runs_of(before: Str, after: Str) -> List<Text> {
   (removed, added) = (lines_of(before), lines_of(after))
-  block = scan.Block(removed, added)
+  block = Block(removed, added)
   (old_side, new_side) = (Side(block.removed), Side(block.added))
   all_pairs = Corridor(old_side.tokens.size, new_side.tokens.size, 64, () => [])
   found = Estimator(old_side, new_side, all_pairs, 64).runs_at(0, 0)

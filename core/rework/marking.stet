@@ -2,6 +2,7 @@
 
 part proofs/marking
 
+import ../blocks { Excerpt }
 import ../characters {
   Character, are_same_but_for_breaks, as_one_line, cannot_be_cut, character_text, characters_of,
   line_break, reading_of, unmarked, unmarked_before, visible_count_of, visible_in,
@@ -48,28 +49,24 @@ pub fn widened(reach: Reach) -> Reach { max(reach, 64) }
 
 // Marks two runs, unless they could then be cut in two, between lines, without parting any plain
 // visible character from its partner, or words would run together or come apart with no highlight.
-// `by_parts` has to be as it was when they were scanned.
-pub fn compare(
-  before: [ScannedLine],
-  after: [ScannedLine],
-  reach: Reach,
-  by_parts: Bool,
-) -> Marked? {
+pub fn compare(runs: Excerpt, reach: Reach) -> Marked? {
   claim if result is some(found) {
-    (old_plain, new_plain) = (plain_in(before, found.before), plain_in(after, found.after))
-    fit(found.before, before)
-      and fit(found.after, after)
+    (old_plain, new_plain) =
+      (plain_in(runs.before, found.before), plain_in(runs.after, found.after))
+    fit(found.before, runs.before)
+      and fit(found.after, runs.after)
       and are_same_but_for_breaks(as_one_line(old_plain), as_one_line(new_plain))
       and cannot_be_cut(old_plain, new_plain)
       and seams.keep_word_ends(
-        seams.shown_by(found.before, before),
-        seams.shown_by(found.after, after),
+        seams.shown_by(found.before, runs.before),
+        seams.shown_by(found.after, runs.after),
       )
       and found.kept == visible_in(old_plain)
       and found.kept == visible_in(new_plain)
   }
 
-  (old_marks, new_marks) = mark_changes(before, after, reach, by_parts)
+  Excerpt { before, after, .. } = runs
+  (old_marks, new_marks) = mark_changes(runs, reach)
   (old_counts, new_counts) = (plain_above(before, old_marks), plain_above(after, new_marks))
   for i, old_count in old_counts {
     for j, new_count in new_counts {
@@ -86,14 +83,9 @@ pub fn compare(
 }
 
 // Whether the marks of two runs would let words run together or come apart with no highlight.
-pub fn hides_word_end(
-  before: [ScannedLine],
-  after: [ScannedLine],
-  reach: Reach,
-  by_parts: Bool,
-) -> Bool {
-  (old_marks, new_marks) = mark_changes(before, after, reach, by_parts)
-  seams.hide_word_end(before, old_marks, after, new_marks)
+pub fn hides_word_end(runs: Excerpt, reach: Reach) -> Bool {
+  (old_marks, new_marks) = mark_changes(runs, reach)
+  seams.hide_word_end(runs.before, old_marks, runs.after, new_marks)
 }
 
 // Counts the plain visible characters above each line, and then in all of them.
@@ -128,18 +120,14 @@ fn plain_count(line: ScannedLine, marks: [Bool]) -> Size {
 }
 
 // Says which characters to highlight, in each old line and each new line.
-fn mark_changes(
-  before: [ScannedLine],
-  after: [ScannedLine],
-  reach: Reach,
-  by_parts: Bool,
-) -> (List<List<Bool>>, List<List<Bool>>) {
-  claim fit(result.0, before), fit(result.1, after)
+fn mark_changes(runs: Excerpt, reach: Reach) -> (List<List<Bool>>, List<List<Bool>>) {
+  claim fit(result.0, runs.before), fit(result.1, runs.after)
   claim are_same_but_for_breaks(
-    as_one_line(plain_in(before, result.0)),
-    as_one_line(plain_in(after, result.1)),
+    as_one_line(plain_in(runs.before, result.0)),
+    as_one_line(plain_in(runs.after, result.1)),
   )
 
+  Excerpt { before, after, by_parts, .. } = runs
   old_pieces = pieces_of(before)
   new_pieces = pieces_of(after)
   kept = kept_pieces(old_pieces, new_pieces, reach, by_parts)

@@ -1,12 +1,17 @@
 import /tests/support/marks { expect_marks }
+import ../blocks { Block }
+import ../pairing { LineRange }
+
+fn all_of(block: Block) -> Excerpt {
+  block.excerpt(
+    LineRange { start: 0, end: block.removed.size },
+    LineRange { start: 0, end: block.added.size },
+  )
+}
 
 fn expect_both_ways(first: Str, second: Str) {
   for (before, after) in [(first, second), (second, first)] {
-    expect_marks(
-      before,
-      after,
-      block => mark_changes(block.removed, block.added, 64, block.by_parts),
-    )
+    expect_marks(before, after, block => mark_changes(all_of(block), 64))
   }
 }
 

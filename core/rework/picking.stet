@@ -2,13 +2,14 @@
 // them all, so they're weighed by estimating.stet, and only the best go to marking.stet.
 
 import ../align { Choices, Offer, Step }
+import ../blocks { Excerpt }
 import ../candidates {
   Candidate, Job, choices_at, fits_in, has_true_gain, reflow_at, share_kept, total_visible,
 }
 import ../characters { percent_of, visible_in }
 import ../corridor { Corridor }
 import ../guarantees { describes, has_fitting_kind }
-import ../pairing { LineRange, Pairing }
+import ../pairing { LineRange, Pairing, Percent }
 import ../scan { characters_in }
 import ./estimating
 import ./marking
@@ -74,11 +75,8 @@ fn hides_word_end(step: Step, job: Job) -> Bool {
   proved require fits_in(job, step.row, step.column, step.offer)
 
   // A whole word is only ever matched with one other.
-  if not job.block.by_parts or not may_be_reworked(step, job) { return false }
-
-  before = job.block.removed[step.row..step.row + step.offer.rows]
-  after = job.block.added[step.column..step.column + step.offer.columns]
-  marking.hides_word_end(before, after, job.reach, job.block.by_parts)
+  runs = runs_of(step, job)
+  runs.by_parts and may_be_reworked(step, job) and marking.hides_word_end(runs, job.reach)
 }
 
 // Whether a step has the right number of lines, and they aren't just split, joined or rewrapped.
@@ -116,7 +114,8 @@ fn expected_offers(
   for found in all {
     removed = LineRange { start: row, end: row + found.removed_count }
     added = LineRange { start: column, end: column + found.added_count }
-    candidate = reworked_keeping(found.kept, removed, added, job) else continue
+    candidate =
+      reworked_keeping(found.kept, job.block.excerpt(removed, added), job.threshold) else continue
     step = Step { row, column, offer: candidate.offer() }
     if not (is_doubtful[row] and hides_word_end(step, job)) { offers.push(step.offer) }
   }
@@ -132,32 +131,36 @@ fn reworked_at(step: Step, job: Job) -> Candidate? {
 
   if not may_be_reworked(step, job) { return none }
 
-  removed = LineRange { start: step.row, end: step.row + step.offer.rows }
-  added = LineRange { start: step.column, end: step.column + step.offer.columns }
-  before = job.block.removed[removed.start..removed.end]
-  after = job.block.added[added.start..added.end]
-  marked = try marking.compare(before, after, job.reach, job.block.by_parts)
-  reworked_keeping(marked.kept, removed, added, job)
+  runs = runs_of(step, job)
+  marked = try marking.compare(runs, job.reach)
+  reworked_keeping(marked.kept, runs, job.threshold)
+}
+
+fn runs_of(step: Step, job: Job) -> Excerpt {
+  proved require fits_in(job, step.row, step.column, step.offer)
+
+  job.block.excerpt(
+    LineRange { start: step.row, end: step.row + step.offer.rows },
+    LineRange { start: step.column, end: step.column + step.offer.columns },
+  )
 }
 
 // Pairs two runs that each keep `kept` visible characters, if that makes them alike enough.
-fn reworked_keeping(kept: Size, removed: LineRange, added: LineRange, job: Job) -> Candidate? {
-  proved require removed.end <= job.block.removed.size, added.end <= job.block.added.size
+fn reworked_keeping(kept: Size, runs: Excerpt, threshold: Percent) -> Candidate? {
   claim if result is some(found) {
-    visible = visible_in(characters_in(job.block.removed[removed.start..removed.end]))
-      + visible_in(characters_in(job.block.added[added.start..added.end]))
+    visible = visible_in(characters_in(runs.before)) + visible_in(characters_in(runs.after))
     found.pairing.kind is :reworked
       and found.kept == kept
-      and (found.pairing.removed, found.pairing.added) == (removed, added)
-      and job.threshold <= found.pairing.similarity == percent_of(2 * kept, visible)
+      and (found.pairing.removed, found.pairing.added) == (runs.removed, runs.added)
+      and threshold <= found.pairing.similarity == percent_of(2 * kept, visible)
   }
 
-  old_visible = total_visible(job.block.removed[removed.start..removed.end])
-  new_visible = total_visible(job.block.added[added.start..added.end])
+  Excerpt { removed, added, before, after, .. } = runs
+  (old_visible, new_visible) = (total_visible(before), total_visible(after))
   if kept > min(old_visible, new_visible) { panic("a run keeps no more characters than it has") }
 
   percent = share_kept(kept, old_visible, new_visible)
-  if percent < job.threshold { return none }
+  if percent < threshold { return none }
 
   Candidate { pairing: Pairing { kind: :reworked, removed, added, similarity: percent }, kept }
 }

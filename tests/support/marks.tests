@@ -1,7 +1,8 @@
 // Lets the tests in core/ check a function's marks against brackets.
 
 import highlights { Line }
-import /core/scan { Block, ScannedLine }
+import /core/blocks { Block }
+import /core/scan { ScannedLine }
 import /core/spans
 import ./notation { bracketed, lines_of }
 
