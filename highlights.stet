@@ -181,7 +181,7 @@ fn marks_of(each: Pairing, job: Job) -> (List<List<Bool>>, List<List<Bool>>) {
       (reflow.mark_margins(before, after), reflow.mark_margins(after, before))
     }
     :reworked => {
-      marked = marking.compare(runs, job.reach) else never
+      :marked(marked) = marking.compare(runs, job.reach) else never
       proof {
         leaves_plain(marked.before, job.block.removed, each.removed)
         leaves_plain(marked.after, job.block.added, each.added)

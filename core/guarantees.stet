@@ -61,7 +61,7 @@ pub spec fn describes(pairing: Pairing, job: Job) -> Bool {
     }
     :reworked => {
       visible = visible_in(characters_in(before)) + visible_in(characters_in(after))
-      marking.compare(runs, job.reach) is some(found)
+      marking.compare(runs, job.reach) is :marked(found)
         and pairing.similarity == percent_of(2 * found.kept, visible)
     }
   }
@@ -128,7 +128,7 @@ pub spec fn worth_of_one(pairing: Pairing, job: Job) -> Int {
   kept = match pairing.kind {
     :unchanged | :split | :joined | :rewrapped => visible_in(characters_in(before))
     :edited => edits.kept_if_compared(before[0], after[0], job.reach)
-    :reworked => marking.compare(runs, job.reach)?.kept else 0
+    :reworked => if marking.compare(runs, job.reach) is :marked(found) { found.kept } else { 0 }
   }
 
   kept * pairing.similarity + if pairing.kind is :unchanged { 2 } else { 1 }

@@ -18,6 +18,11 @@ import ./seams
 // leaves plain on each side.
 pub data Marked { before: List<List<Bool>>, after: List<List<Bool>>, kept: Size }
 
+// Two runs are refused if words would run together or come apart with no highlight. Otherwise
+// they're refused if they could be cut in two, between lines, without parting any plain visible
+// character from its partner.
+pub type Outcome = marked(Marked) | hides_word_end | can_be_cut
+
 // There's a mark for each character of each line.
 pub spec fn fit(marks: [List<Bool>], lines: [ScannedLine]) -> Bool {
   marks.size == lines.size and every at, line in lines { marks[at].size == line.characters.size }
@@ -47,10 +52,9 @@ const break_text = "\t"
 // A run has many lines and more tokens, so it needs room however short the reach is.
 pub fn widened(reach: Reach) -> Reach { max(reach, 64) }
 
-// Marks two runs, unless they could then be cut in two, between lines, without parting any plain
-// visible character from its partner, or words would run together or come apart with no highlight.
-pub fn compare(runs: Excerpt, reach: Reach) -> Marked? {
-  claim if result is some(found) {
+// Marks two runs, or says why they aren't reworked.
+pub fn compare(runs: Excerpt, reach: Reach) -> Outcome {
+  claim if result is :marked(found) {
     (old_plain, new_plain) =
       (plain_in(runs.before, found.before), plain_in(runs.after, found.after))
     fit(found.before, runs.before)
@@ -67,25 +71,19 @@ pub fn compare(runs: Excerpt, reach: Reach) -> Marked? {
 
   Excerpt { before, after, .. } = runs
   (old_marks, new_marks) = mark_changes(runs, reach)
+  if seams.hides_word_end(before, old_marks, after, new_marks) { return :hides_word_end }
+
   (old_counts, new_counts) = (plain_above(before, old_marks), plain_above(after, new_marks))
   for i, old_count in old_counts {
     for j, new_count in new_counts {
-      if old_count == new_count and 0 < i + j < before.size + after.size { return none }
+      if old_count == new_count and 0 < i + j < before.size + after.size { return :can_be_cut }
     }
   }
 
   // Without this step, the proof needs a long search.
   prove cannot_be_cut(plain_in(before, old_marks), plain_in(after, new_marks))
-  if seams.hide_word_end(before, old_marks, after, new_marks) { return none }
-
   proof keep_as_many(plain_in(before, old_marks), plain_in(after, new_marks))
-  Marked { before: old_marks, after: new_marks, kept: old_counts[before.size] }
-}
-
-// Whether the marks of two runs would let words run together or come apart with no highlight.
-pub fn hides_word_end(runs: Excerpt, reach: Reach) -> Bool {
-  (old_marks, new_marks) = mark_changes(runs, reach)
-  seams.hide_word_end(runs.before, old_marks, runs.after, new_marks)
+  :marked(Marked { before: old_marks, after: new_marks, kept: old_counts[before.size] })
 }
 
 // Counts the plain visible characters above each line, and then in all of them.

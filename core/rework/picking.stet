@@ -11,7 +11,7 @@ import ../corridor { Corridor }
 import ../guarantees { describes, has_fitting_kind }
 import ../pairing { LineRange, Pairing, Percent }
 import ../scan { characters_in }
-import ./estimating
+import ./estimating { Estimator, most_lines }
 import ./marking
 
 pub spec fn are_reworked(candidates: [Candidate], job: Job) -> Bool {
@@ -28,121 +28,105 @@ spec fn is_reworked(candidate: Candidate, job: Job) -> Bool {
 }
 
 // Returns the reworked candidates of the pairings that are expected to be worth the most, in order.
-pub fn find_reworked(
-  job: Job,
-  nearby: Corridor,
-  estimator: estimating.Estimator,
-) -> List<Candidate> {
-  require job.fits(nearby)
-  require estimator.is_of(job.block.removed.size, job.block.added.size)
+pub fn find_reworked(job: Job, nearby: Corridor, estimator: Estimator) -> List<Candidate> {
+  require job.fits(nearby), estimator.is_of(job.block.removed.size, job.block.added.size)
   claim are_reworked(result, job)
 
   var is_doubtful = List.filled(job.block.removed.size, false), found = List<Candidate>()
   for step in expected_steps(job, nearby, estimator, is_doubtful) {
-    if reworked_at(step, job) is some(candidate) {
-      found.push(candidate)
-    } else if hides_word_end(step, job) {
-      end = min(step.row + estimating.most_lines, job.block.removed.size)
-      is_doubtful[max(0, step.row - estimating.most_lines)..end].fill(true)
+    match verdict_on(step, job) {
+      :accepted(candidate) => found.push(candidate)
+      :hides_word_end => {
+        end = min(step.row + most_lines, is_doubtful.size)
+        is_doubtful[max(0, step.row - most_lines)..end].fill(true)
+      }
+      :refused => {}
     }
   }
 
   if not is_doubtful.has(true) { return found }
 
-  // The search can't tell that a run hides the end of a word. Shorter runs of the same lines may
-  // not, so it's tried again, and this time each run that starts near that one is marked first.
-  expected_steps(job, nearby, estimator, is_doubtful).filter_map(step => reworked_at(step, job))
+  // An estimate can't tell that a run hides the end of a word. Shorter runs of the same lines may
+  // not, so they're chosen again, and this time each run that starts near that one is marked first.
+  expected_steps(job, nearby, estimator, is_doubtful).filter_map(step => {
+    if verdict_on(step, job) is :accepted(candidate) { candidate } else { none }
+  })
 }
 
+// Returns the best steps of every kind, going by the estimates. Where an old line is doubtful, runs
+// that start at it and would hide the end of a word are left out.
 fn expected_steps(
   job: Job,
   nearby: Corridor,
-  estimator: estimating.Estimator,
+  estimator: Estimator,
   is_doubtful: [Bool],
 ) -> List<Step> {
-  require job.fits(nearby)
-  require estimator.is_of(job.block.removed.size, job.block.added.size),
-    is_doubtful.size == job.block.removed.size
+  require job.fits(nearby), estimator.is_of(job.block.removed.size, job.block.added.size)
+  require is_doubtful.size == job.block.removed.size
   claim every step in result { fits_in(job, step.row, step.column, step.offer) }
 
   align.best_steps(nearby, :any_size, (row, column) => {
-    others = expected_offers(estimator, job, row, column, is_doubtful) else []
+    var others = expected_offers(job, estimator, row, column)
+    if is_doubtful[row] {
+      others.retain(offer => verdict_on(Step { row, column, offer }, job) is not :hides_word_end)
+    }
+
     Choices { ..choices_at(job, row, column), others }
   })
 }
 
-fn hides_word_end(step: Step, job: Job) -> Bool {
-  proved require fits_in(job, step.row, step.column, step.offer)
+// Offers the runs that start at these two lines, belong together and are expected to be alike
+// enough.
+fn expected_offers(job: Job, estimator: Estimator, row: Size, column: Size) -> List<Offer> {
+  require row < job.block.removed.size, column < job.block.added.size
+  require estimator.is_of(job.block.removed.size, job.block.added.size)
+  claim every offer in result { fits_in(job, row, column, offer) }
 
-  // A whole word is only ever matched with one other.
-  runs = runs_of(step, job)
-  runs.by_parts and may_be_reworked(step, job) and marking.hides_word_end(runs, job.reach)
+  var offers = List<Offer>()
+  for found in estimator.runs_at(row, column) {
+    runs = job.block.excerpt(
+      LineRange { start: row, end: row + found.removed_count },
+      LineRange { start: column, end: column + found.added_count },
+    )
+    if reworked_keeping(found.kept, runs, job.threshold) is some(candidate) {
+      offers.push(candidate.offer())
+    }
+  }
+
+  offers
+}
+
+// Of the reasons to refuse a step, only a hidden word's end makes it worth choosing again.
+type Verdict = accepted(Candidate) | hides_word_end | refused
+
+// Pairs a step's lines as reworked, by the marks that they'd really get.
+fn verdict_on(step: Step, job: Job) -> Verdict {
+  proved require fits_in(job, step.row, step.column, step.offer)
+  claim if result is :accepted(found) { is_reworked(found, job) }
+
+  if not may_be_reworked(step, job) { return :refused }
+
+  runs = job.block.excerpt(
+    LineRange { start: step.row, end: step.row + step.offer.rows },
+    LineRange { start: step.column, end: step.column + step.offer.columns },
+  )
+  match marking.compare(runs, job.reach) {
+    :marked(marked) =>
+      :accepted(reworked_keeping(marked.kept, runs, job.threshold) else return :refused)
+    :hides_word_end => :hides_word_end
+    :can_be_cut => :refused
+  }
 }
 
 // Whether a step has the right number of lines, and they aren't just split, joined or rewrapped.
 fn may_be_reworked(step: Step, job: Job) -> Bool {
   proved require fits_in(job, step.row, step.column, step.offer)
 
-  if not (2 <= max(step.offer.rows, step.offer.columns) <= estimating.most_lines) { return false }
+  if not (2 <= max(step.offer.rows, step.offer.columns) <= most_lines) { return false }
 
   found = reflow_at(job, step.row, step.column) else return true
   (found.pairing.removed.size(), found.pairing.added.size())
     != (step.offer.rows, step.offer.columns)
-}
-
-// Returns none if no runs that start at these two lines belong together. If the old line is
-// doubtful, runs that would hide the end of a word are left out.
-fn expected_offers(
-  estimator: estimating.Estimator,
-  job: Job,
-  row: Size,
-  column: Size,
-  is_doubtful: [Bool],
-) -> List<Offer>? {
-  require row < job.block.removed.size,
-    column < job.block.added.size,
-    is_doubtful.size == job.block.removed.size
-  require estimator.is_of(job.block.removed.size, job.block.added.size)
-  claim if result is some(offers) {
-    every offer in offers { fits_in(job, row, column, offer) }
-  }
-
-  all = estimator.runs_at(row, column)
-  if all.is_empty() { return none }
-
-  var offers = List<Offer>()
-  for found in all {
-    removed = LineRange { start: row, end: row + found.removed_count }
-    added = LineRange { start: column, end: column + found.added_count }
-    candidate =
-      reworked_keeping(found.kept, job.block.excerpt(removed, added), job.threshold) else continue
-    step = Step { row, column, offer: candidate.offer() }
-    if not (is_doubtful[row] and hides_word_end(step, job)) { offers.push(step.offer) }
-  }
-
-  offers
-}
-
-// Pairs a step's lines as reworked, by the marks that they'd really get, unless they're of another
-// kind.
-fn reworked_at(step: Step, job: Job) -> Candidate? {
-  proved require fits_in(job, step.row, step.column, step.offer)
-  claim if result is some(found) { is_reworked(found, job) }
-
-  if not may_be_reworked(step, job) { return none }
-
-  runs = runs_of(step, job)
-  marked = try marking.compare(runs, job.reach)
-  reworked_keeping(marked.kept, runs, job.threshold)
-}
-
-fn runs_of(step: Step, job: Job) -> Excerpt {
-  proved require fits_in(job, step.row, step.column, step.offer)
-
-  job.block.excerpt(
-    LineRange { start: step.row, end: step.row + step.offer.rows },
-    LineRange { start: step.column, end: step.column + step.offer.columns },
-  )
 }
 
 // Pairs two runs that each keep `kept` visible characters, if that makes them alike enough.

@@ -51,7 +51,7 @@ spec fn rank(run: [Shown], at: Int) -> Int {
 }
 
 // Whether two plain characters are in one word, though only spaces and breaks part their partners.
-pub fn hide_word_end(
+pub fn hides_word_end(
   before: [ScannedLine],
   old_marks: [List<Bool>],
   after: [ScannedLine],
