@@ -1,8 +1,5 @@
 // Chooses which pairs of items an alignment looks at. Trying every pair takes quadratic time, so
-// when both sequences are long, it keeps near the path that a quick diff takes through them.
-
-import diff
-import ./scan { Id }
+// when both sequences are long, it keeps near a path through them that its caller has guessed.
 
 // How many items to either side of that path are tried.
 pub type Reach = Size where it >= 1
@@ -57,9 +54,7 @@ pub fn Corridor.new(
   claim if rows <= reach or columns <= reach { result.is_full() }
   claim if find_anchors() returns anchors { result.has_last_of_each_row(anchors) }
 
-  if rows <= reach or columns <= reach {
-    return Corridor { windows: List.filled(rows, Window { start: 0, end: columns }), columns }
-  }
+  if rows <= reach or columns <= reach { return Corridor.full(rows, columns) }
 
   // A window reaches sideways from the path, and also as far as the path goes in the nearby rows.
   // That covers all of a long insertion, whose exact place the anchors can't be trusted with.
@@ -76,40 +71,21 @@ pub fn Corridor.new(
   Corridor { windows, columns }
 }
 
-// Returns the positions of the items that a quick diff finds in both lists. Among many changes,
-// that diff relies on what occurs only once. In repetitive text no single item does, and in heavily
-// edited text no run of them survives, so both are tried.
-pub fn equal_items(before: [Id], after: [Id]) -> List<(Size, Size)> {
-  claim are_anchors(result, before.size, after.size)
+pub fn Corridor.full(rows: Size, columns: Size) -> Corridor {
+  proved require rows <= Size.max_items(), columns <= Size.max_items()
+  claim result.windows.size == rows, result.columns == columns, result.is_full()
 
-  by_item = unchanged(diff.items(before, after), before.size, after.size)
-  run_changes = diff.items(runs_of_three(before), runs_of_three(after))
-  by_run = unchanged(run_changes, before.size, after.size)
-
-  // An edit breaks three runs, so there are always fewer of them, but they seldom match by chance.
-  if 2 * by_run.size > by_item.size { by_run } else { by_item }
+  Corridor { windows: List.filled(rows, Window { start: 0, end: columns }), columns }
 }
 
-// `diff.items` has no claims, so what's needed of its answer is checked here.
-fn unchanged(changes: [diff.ItemChange], rows: Size, columns: Size) -> List<(Size, Size)> {
-  claim are_anchors(result, rows, columns)
+pub fn Corridor.tries(self, row: Size, column: Size) -> Bool {
+  proved require row < @windows.size
 
-  var anchors = List<(Size, Size)>()
-  for change in changes {
-    :same(i, j) = change else continue
-    (last_i, last_j) = anchors.last() else (0, 0)
-    if not (last_i <= i < rows and last_j <= j < columns) {
-      panic("diff.items gives positions in its lists, in order")
-    }
-
-    anchors.push((i, j))
-  }
-
-  anchors
+  @windows[row].start <= column < @windows[row].end
 }
 
-fn runs_of_three(ids: [Id]) -> List<(Id, Id, Id)> {
-  List.filled_by(max(0, ids.size - 2), at => (ids[at], ids[at + 1], ids[at + 2]))
+pub fn Corridor.tries_all(self) -> Bool {
+  @windows.all(window => window.start == 0 and window.end == @columns)
 }
 
 // Returns a column for each row, on straight lines from corner to corner by way of the anchors.

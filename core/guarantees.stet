@@ -5,7 +5,7 @@ import ./candidates { Job, choices_at }
 import ./characters { only_breaks_differ, percent_of, visible_in }
 import ./corridor { Reach }
 import ./edits
-import ./landmarks
+import ./guess/landmarks
 import ./pairing { Pairing }
 import ./rework/marking
 import ./scan { ScannedLine, characters_in }

@@ -7,6 +7,7 @@ part proofs/matching
 
 import ./align { Choices, Offer, Offers, Step }
 import ./corridor { Corridor, Reach }
+import ./guess/quick_diff
 import ./limits
 import ./scan { Id }
 
@@ -227,7 +228,7 @@ fn attach_strays(edit pairs: [(Size, Size)], before: [Id], after: [Id]) {
 }
 
 fn corridor_of(before: [Id], after: [Id], reach: Reach) -> Corridor {
-  Corridor(before.size, after.size, reach, () => corridor.equal_items(before, after))
+  Corridor(before.size, after.size, reach, () => quick_diff.equal_items(before, after))
 }
 
 fn choices_of(gain: Int) -> Choices {

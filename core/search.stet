@@ -1,94 +1,111 @@
-// Decides which old lines became which new ones.
+// Decides which old lines became which new ones. core/guess/guesses.stet says where it looks when
+// it can't try every pair.
 
-part distant, proofs/search
+part proofs/search
 
 import ./align { Offer, Step, gain_of }
-import ./blocks { Block }
 import ./candidates { Job, choices_at, is_offered, single_at }
 import ./chains
 import ./choosing { Chosen, choose, is_best_in, is_chain_in, worth_of }
 import ./corridor { Corridor }
 import ./guarantees {
-  are_sound, beats_obvious, describes, is_obvious, misses_no_copy, misses_no_pair, never_cross,
-  worth_of_all, worth_of_one,
+  are_sound, beats_obvious, is_obvious, never_cross, worth_of_all, worth_of_one,
 }
-import ./landmarks
+import ./guess/guesses { Guesses }
 import ./pairing { Pairing }
-import ./rework/estimating
-import ./rework/marking
+import ./rework/estimating { Estimator }
+import ./rework/marking { widened }
 import ./rework/picking { find_reworked }
-import ./routes
-import ./scan { ScannedLine }
-import ./sides { Side }
 
 // Returns the pairings, in order, that are worth the most in total.
 pub fn pair(job: Job, across_breaks: Bool) -> List<Pairing> {
   claim are_sound(result, job), beats_obvious(worth_of_all(result, job), job)
   claim across_breaks or every pairing in result { pairing.kind is not :reworked }
 
-  var best = choose_plainly(job)
-  if across_breaks { best = with_reworked(best, job) }
+  // Most blocks end here, without the cost of reading their tokens straight through.
+  if job.tries_every_pair() and not across_breaks { return best_of_all(job).pairings }
+
+  guesses = Guesses(job.block, job.reach)
+  var best = if job.tries_every_pair() { best_of_all(job) } else { best_of_guesses(job, guesses) }
+  if across_breaks { best = with_reworked(best, job, guesses) }
   take best.pairings
 }
 
-// Chooses among edits, splits, joins and rewraps.
-fn choose_plainly(job: Job) -> Chosen {
+// Chooses among all the edits, splits, joins and rewraps.
+fn best_of_all(job: Job) -> Chosen {
   claim result.is_sound(job), result.is_plain(job), beats_obvious(result.worth, job)
 
-  Block { removed, added, .. } = job.block
-  nearby = Corridor(removed.size, added.size, job.reach, () => lines_sharing_tokens(removed, added))
-  first = choose(job, nearby, [])
-  if not job.tries_every_pair() { return improved(first, job) }
+  all_pairs = Corridor.full(job.block.removed.size, job.block.added.size)
+  best = choose(job, all_pairs, [])
+  proof full_beats_obvious(best.worth, all_pairs, job)
+  best
+}
 
-  proof full_beats_obvious(first.worth, nearby, job)
-  first
+// Chooses among those near the quick diff. If the likely pairs do better, alone or with some of
+// those, it chooses again along them.
+fn best_of_guesses(job: Job, guesses: Guesses) -> Chosen {
+  proved require not job.tries_every_pair(), guesses.is_of(job.block, job.reach)
+  claim result.is_sound(job), result.is_plain(job), beats_obvious(result.worth, job)
+
+  first = choose(job, guesses.near_diff(), [])
+  steps = first.steps + steps_at(guesses.likely_pairs(job.block), job)
+  prove every each: Pairing {
+    if is_obvious(each, job) { steps.has(step_of(each, job)) }
+  } by {
+    obvious_is_offered(each, job)
+  }
+
+  (rows, columns) = (job.block.removed.size, job.block.added.size)
+  chain = chains.heaviest(steps, rows, columns)
+  proof heaviest_beats_obvious(gain_of(chain), steps, job)
+  if worth_of(chain) <= first.worth { return first }
+
+  along = Corridor(rows, columns, job.reach, () => chain.map(step => (step.row, step.column)))
+  prove is_chain_in(along, chain, job)
+  choose(job, along, [])
+}
+
+// Returns every offer that starts at one of these pairs of lines.
+fn steps_at(pairs: [(Size, Size)], job: Job) -> List<Step> {
+  proved require every pair in pairs {
+    pair.0 < job.block.removed.size and pair.1 < job.block.added.size
+  }
+
+  claim every step in result { is_offered(step, job) }
+  claim has_offers_at(result, pairs, job)
+
+  var steps = List<Step>()
+  for done, (row, column) in pairs {
+    invariant every step in steps { is_offered(step, job) }
+    invariant has_offers_at(steps, pairs[..done], job)
+
+    choices = choices_at(job, row, column)
+    if choices.single is some(offer) { steps.push(Step { row, column, offer }) }
+    if choices.longer is some(offer) { steps.push(Step { row, column, offer }) }
+  }
+
+  steps
 }
 
 // Looks for reworked lines along each route. Returns `plain` unless they make the pairings worth
 // more.
-fn with_reworked(take plain: Chosen, job: Job) -> Chosen {
+fn with_reworked(take plain: Chosen, job: Job, guesses: Guesses) -> Chosen {
   proved require plain.is_sound(job), beats_obvious(plain.worth, job)
+  proved require guesses.is_of(job.block, job.reach)
   claim result.is_sound(job), beats_obvious(result.worth, job)
 
   var best = plain
-  (before, after) = (Side(job.block.removed), Side(job.block.added))
-  for route in routes.routes_through(before, after, marking.widened(job.reach)) {
+  for route in guesses.routes() {
     invariant best.is_sound(job), beats_obvious(best.worth, job)
 
-    estimator = estimating.Estimator(before, after, route.tokens, marking.widened(job.reach))
-    found = find_reworked(job, route.lines, estimator)
-    if found.is_empty() { continue }
+    estimator = Estimator(guesses.before, guesses.after, route.tokens, widened(job.reach))
+    reworked = find_reworked(job, route.lines, estimator)
+    if reworked.is_empty() { continue }
 
-    chosen = choose(job, route.lines, found)
+    chosen = choose(job, route.lines, reworked)
     has_reworked = chosen.pairings.any(each => each.kind is :reworked)
     if has_reworked and chosen.worth > best.worth { best = chosen }
   }
 
   best
-}
-
-// Runs a quick diff on all the tokens of the block, and returns the lines of each one that it
-// keeps.
-fn lines_sharing_tokens(removed: [ScannedLine], added: [ScannedLine]) -> List<(Size, Size)> {
-  claim corridor.are_anchors(result, removed.size, added.size)
-
-  old_lines = line_of_each_token(removed)
-  new_lines = line_of_each_token(added)
-  shared = corridor.equal_items(
-    removed.flat_map(line => line.token_ids),
-    added.flat_map(line => line.token_ids),
-  )
-  shared.map(((i, j)) => (old_lines[i], new_lines[j]))
-}
-
-fn line_of_each_token(lines: [ScannedLine]) -> List<Size> {
-  claim result.size == lines.flat_map(line => line.token_ids).size
-  claim every at in result { at < lines.size }
-  claim every later in 0..result.size {
-    every earlier in 0..later { result[earlier] <= result[later] }
-  }
-
-  var positions = List<Size>()
-  for at, line in lines { positions.grow_by(line.tokens.size, at) }
-  positions
 }

@@ -2,8 +2,8 @@
 // likely became the other.
 
 import splitmix
-import ./scan { Id }
-import ./sides { Side }
+import ../scan { Id }
+import ../sides { Side }
 
 // Runs of 1, 2, 4 and so on up to 64 tokens are looked for. That tells apart even the rows of a
 // table of bits and commas.
