@@ -1,19 +1,34 @@
-// Holds a block's scanned lines together with how they were scanned.
+// Holds a block's scanned lines, with how they were scanned and where their tokens are.
 
-import ./checksums { Checksums }
+import ./checksums { Checksums, TokensAhead }
 import ./pairing { LineRange }
 import ./scan { ScannedLine, are_all_comparable, have_texts }
+import ./sides { Side }
 
 // The two sides of a block, any of whose lines can be compared.
 pub type Block {
   pub readonly removed: List<ScannedLine>,
   pub readonly added: List<ScannedLine>,
-  pub readonly removed_sums: Checksums,
-  pub readonly added_sums: Checksums,
+  old_index: TokenIndex,
+  new_index: TokenIndex,
   by_parts: Bool,
 }
   claim are_all_comparable(@removed, @added)
-  claim @removed_sums.line_count() == @removed.size, @added_sums.line_count() == @added.size
+  claim @old_index.is_of(@removed), @new_index.is_of(@added)
+
+// Where each line starts among the tokens of its side, and the checksums of those tokens.
+data TokenIndex { line_starts: List<Size>, sums: Checksums }
+
+spec fn TokenIndex.is_of(self, lines: [ScannedLine]) -> Bool {
+  opaque
+  sides.are_line_starts(@line_starts, lines) and @sums.token_count() == scan.token_count(lines)
+}
+
+fn TokenIndex.new(lines: [ScannedLine]) -> TokenIndex {
+  claim result.is_of(lines)
+
+  TokenIndex { line_starts: sides.line_starts_of(lines), sums: Checksums(lines) }
+}
 
 pub fn Block.new(removed: [Str], added: [Str], by_parts: Bool = false) -> Block {
   from removed, added
@@ -23,10 +38,27 @@ pub fn Block.new(removed: [Str], added: [Str], by_parts: Bool = false) -> Block 
   Block {
     removed: before,
     added: after,
-    removed_sums: Checksums(before),
-    added_sums: Checksums(after),
+    old_index: TokenIndex(before),
+    new_index: TokenIndex(after),
     by_parts,
   }
+}
+
+// Returns the old side and the new one.
+pub fn Block.sides(self) -> (Side, Side) {
+  claim result.0.line_count() == @removed.size, result.1.line_count() == @added.size
+
+  (Side(@removed, @old_index.line_starts), Side(@added, @new_index.line_starts))
+}
+
+// Returns the checksums from the start of an old line on, and from the start of a new one.
+pub fn Block.tokens_from(self, row: Size, column: Size) -> (TokensAhead, TokensAhead) {
+  proved require row < @removed.size, column < @added.size
+
+  (
+    @old_index.sums.from_token(@old_index.line_starts[row]),
+    @new_index.sums.from_token(@new_index.line_starts[column]),
+  )
 }
 
 // A run of a block's old lines and a run of its new ones. Only a Block can make one, so `by_parts`

@@ -112,12 +112,8 @@ pub fn reflow_at(job: Job, row: Size, column: Size) -> Candidate? {
   Block { removed, added, .. } = job.block
   if removed[row].text == added[column].text { return none }
 
-  found = try reflow.at_start(
-    removed[row..],
-    added[column..],
-    job.block.removed_sums.from_line(row),
-    job.block.added_sums.from_line(column),
-  )
+  (old_tokens, new_tokens) = job.block.tokens_from(row, column)
+  found = try reflow.at_start(removed[row..], added[column..], old_tokens, new_tokens)
   pairing = Pairing {
     kind: kind_of(found),
     removed: LineRange { start: row, end: row + found.removed_count },

@@ -4,24 +4,20 @@
 
 import ./scan { Id, ScannedLine }
 
-// For one side of a block.
-pub type Checksums {
-  totals: List<Id>,         // The sum of the ids before each token, and then of them all. It wraps.
-  line_starts: List<Size>,  // How many tokens come before each line.
-}
-  claim every start in @line_starts { start < @totals.size }
+// For one side of a block. It has the sum of the ids before each token, and then of them all. The
+// sums wrap.
+pub type Checksums { totals: List<Id> }
 
-// The tokens from the start of one line to the end of its side.
+// The tokens from one of them to the end of its side.
 pub type TokensAhead { totals: [Id] }
 
-pub spec fn Checksums.line_count(self) -> Int { @line_starts.size }
+pub spec fn Checksums.token_count(self) -> Int { @totals.size - 1 }
 
 pub fn Checksums.new(lines: [ScannedLine]) -> Checksums {
-  claim result.line_count() == lines.size
+  claim result.token_count() == scan.token_count(lines)
 
-  var totals: List<Id> = [0], line_starts = List<Size>(), total: Id = 0
+  var totals: List<Id> = [0], total: Id = 0
   for line in lines {
-    line_starts.push(totals.size - 1)
     var mixed: Id = 0
     for at, id in line.token_ids {
       // Mixing in a name's earlier parts tells it from other words that have the same ones.
@@ -31,7 +27,7 @@ pub fn Checksums.new(lines: [ScannedLine]) -> Checksums {
     }
   }
 
-  Checksums { totals, line_starts }
+  Checksums { totals }
 }
 
 // Ids are small, so different ones would often add up to the same total.
@@ -40,10 +36,10 @@ fn scrambled(id: Id) -> Id {
   spread ^ (spread >> 15)
 }
 
-pub fn Checksums.from_line(self, line: Size) -> TokensAhead {
-  proved require line < @line_count()
+pub fn Checksums.from_token(self, start: Size) -> TokensAhead {
+  proved require start <= @token_count()
 
-  TokensAhead { totals: @totals[@line_starts[line]..] }
+  TokensAhead { totals: @totals[start..] }
 }
 
 // Returns false only if the first `count` tokens differ, or either side doesn't have that many.

@@ -2,7 +2,8 @@ import ./blocks { Block }
 
 fn may_match(removed: [Str], row: Size, added: [Str], column: Size, count: Size) -> Bool {
   block = Block(removed, added)
-  block.removed_sums.from_line(row).may_match(block.added_sums.from_line(column), count)
+  (before, after) = block.tokens_from(row, column)
+  before.may_match(after, count)
 }
 
 test "the same words may match, wherever they start and however they're broken" {
@@ -22,7 +23,8 @@ test "other words whose ids have the same sum rule a match out" {
 
 fn may_match_by_parts(removed: [Str], added: [Str], count: Size) -> Bool {
   block = Block(removed, added, by_parts: true)
-  block.removed_sums.from_line(0).may_match(block.added_sums.from_line(0), count)
+  (before, after) = block.tokens_from(0, 0)
+  before.may_match(after, count)
 }
 
 test "the same names may match, but not others that have the same parts" {

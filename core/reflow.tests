@@ -7,7 +7,7 @@ fn reflow_by_parts(before: Str, after: Str) -> Reflow? {
   block = Block(removed, added, by_parts: true)
 
   // These sums are of the same lines, so they rule nothing out.
-  sums = block.removed_sums.from_line(0)
+  (sums, _) = block.tokens_from(0, 0)
   at_start(block.removed, block.added, sums, sums)
 }
 

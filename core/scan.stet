@@ -156,6 +156,8 @@ pub spec fn characters_in(lines: [ScannedLine]) -> [List<Character>] {
   lines.map(line => characters_of(line.text))
 }
 
+pub spec fn token_count(lines: [ScannedLine]) -> Int { lines.sum(line => line.tokens.size) }
+
 pub spec fn have_texts(lines: [ScannedLine], texts: [Str]) -> Bool {
   lines.size == texts.size and every at, line in lines { line.text == texts[at] }
 }

@@ -5,6 +5,28 @@ import ./edits
 import ./limits
 import ./scan { Id, ScannedLine }
 
+// Returns how many tokens come before each line, and then how many there are.
+pub fn line_starts_of(lines: [ScannedLine]) -> List<Size> {
+  claim are_line_starts(result, lines)
+
+  var starts: List<Size> = [0], total: Size = 0
+  starts.reserve(lines.size)
+  for line in lines {
+    total = Size.of(total + line.tokens.size) else limits.too_large()
+    starts.push(total)
+  }
+
+  starts
+}
+
+pub spec fn are_line_starts(starts: [Size], lines: [ScannedLine]) -> Bool {
+  starts.size == lines.size + 1
+    and (every start in starts { start <= scan.token_count(lines) })
+    and every later in 0..starts.size {
+      every earlier in 0..later { starts[earlier] <= starts[later] }
+    }
+}
+
 // Token number `at` of a line.
 pub data PlacedToken { line: read ScannedLine, line_number: Size, at: Size }
   where at < line.tokens.size
@@ -14,8 +36,7 @@ pub fn PlacedToken.size(self) -> Int { @line.tokens[@at].size() }
 pub type Side {
   pub readonly tokens: List<PlacedToken>,
   pub readonly token_ids: List<Id>,
-  // How many tokens come before each line, and then how many there are.
-  pub readonly line_starts: List<Size>,
+  pub readonly line_starts: [Size],
 } where token_ids.size == tokens.size, line_starts.size >= 1
   claim every start in @line_starts { start <= @tokens.size }
   claim every token in @tokens { token.line_number < @line_starts.size - 1 }
@@ -26,13 +47,14 @@ pub type Side {
     every earlier in 0..later { @tokens[earlier].line_number <= @tokens[later].line_number }
   }
 
-pub fn Side.new(lines: [ScannedLine]) -> Side {
+pub fn Side.new(lines: [ScannedLine], line_starts: [Size]) -> Side {
+  from lines, line_starts
+  proved require are_line_starts(line_starts, lines)
   claim result.line_count() == lines.size
 
-  var tokens = List<PlacedToken>(), line_starts: List<Size> = [0]
+  var tokens = List<PlacedToken>()
   for line_number, line in lines {
     for at in 0..line.tokens.size { tokens.push(PlacedToken { line, line_number, at }) }
-    line_starts.push(tokens.size)
   }
 
   token_ids = tokens.map(token => token.line.token_ids[token.at])

@@ -48,7 +48,7 @@ pub fn Guesses.new(block: Block, reach: Reach) -> Guesses {
   from block
   claim result.is_of(block, reach)
 
-  (before, after) = (Side(block.removed), Side(block.added))
+  (before, after) = block.sides()
   if is_small(before, after, reach) {
     return Guesses { before, after, reach, diffed: [], followed: [] }
   }
@@ -80,8 +80,9 @@ fn Guesses.lines_near(self, anchors: [(Size, Size)], reach: Reach) -> Corridor {
   claim result.windows.size == @before.line_count(), result.columns == @after.line_count()
   claim if min(@before.line_count(), @after.line_count()) <= reach { result.is_full() }
 
-  line_anchors = sides.lines_of(anchors, @before, @after)
-  Corridor(@before.line_count(), @after.line_count(), reach, () => copy line_anchors)
+  Corridor(@before.line_count(), @after.line_count(), reach, () => {
+    sides.lines_of(anchors, @before, @after)
+  })
 }
 
 // Pairs each old line with the new line of the same number, with its only copy, and with the line

@@ -8,7 +8,8 @@ test "an item that's repeated on either side is no landmark" {
 fn followed(before: Str, after: Str) -> List<(Size, Size)> {
   (removed, added) = (lines_of(before), lines_of(after))
   block = Block(removed, added)
-  followed_tokens(Side(block.removed), Side(block.added))
+  (old_side, new_side) = block.sides()
+  followed_tokens(old_side, new_side)
 }
 
 test "words that are repeated are followed by a run that isn't, across breaks" {

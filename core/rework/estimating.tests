@@ -5,8 +5,8 @@ import ../blocks { Block }
 fn runs_of(before: Str, after: Str) -> List<Text> {
   (removed, added) = (lines_of(before), lines_of(after))
   block = Block(removed, added)
-  (old_side, new_side) = (Side(block.removed), Side(block.added))
-  all_pairs = Corridor(old_side.tokens.size, new_side.tokens.size, 64, () => [])
+  (old_side, new_side) = block.sides()
+  all_pairs = Corridor.full(old_side.tokens.size, new_side.tokens.size)
   found = Estimator(old_side, new_side, all_pairs, 64).runs_at(0, 0)
   found.map(runs => "{runs.removed_count} with {runs.added_count} keep {runs.kept}")
 }
