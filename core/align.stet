@@ -13,6 +13,10 @@ pub data Offer { gain: Int, rows: Size = 1, columns: Size = 1 }
 
 // The offers that start at one cell: for one item on each side, for more, and any number of others.
 // A tie goes to the longer, then to the single, and then to the first of the others.
+//
+// One list in that order would say the same, but it would be allocated for every cell that has an
+// offer, and most of a call's time is spent on cells. Only reworked runs need `others`, and an
+// empty list allocates nothing.
 pub data Choices { single: Offer? = none, longer: Offer? = none, others: List<Offer> = [] }
 
 pub spec fn Choices.has(self, offer: Offer) -> Bool {
@@ -311,6 +315,9 @@ inline fn fill_table(
   best
 }
 
+// Calls `choices_at` for a cell of the table. The test can't fail, but it puts the cell's bounds
+// right beside the call. Without it, the indexes in the callers' closures aren't proved to be in
+// range, and a release is refused.
 inline fn ask(
   choices_at: pure fn(Size, Size) -> Choices,
   corridor: Corridor,

@@ -45,8 +45,7 @@ pub fn heaviest(steps: [Step], rows: Size, columns: Size) -> List<Step> {
     invariant is_link(best, before, steps, top, chain.last()?.column else columns)
     decreases top
 
-    // Shows the loop's progress to those who add the package, and don't prove its claims.
-    if steps[at].row >= top { never }
+    limits.show_progress(steps[at].row < top)
     chain.push(steps[at])
     (best, top) = (before[at], steps[at].row)
   }

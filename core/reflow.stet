@@ -8,6 +8,7 @@ import ./characters {
   words_before, words_in,
 }
 import ./checksums { TokensAhead }
+import ./limits
 import ./matching
 import ./scan { Id, ScannedLine, Token, characters_in }
 
@@ -52,9 +53,7 @@ pub fn at_start(
 
     lines_read = before.lines_read + after.lines_read
     if not (before.find_text() and after.find_text()) { return none }
-
-    // Shows the loop's progress to those who add the package, and don't prove its claims.
-    if before.lines_read + after.lines_read <= lines_read { never }
+    limits.show_progress(before.lines_read + after.lines_read > lines_read)
 
     // The other side has a break here, which would have divided the name into two words.
     if before.rest[0].is_later_part or after.rest[0].is_later_part { return none }

@@ -200,9 +200,7 @@ fn Scanner.scan(edit self, text: Str) -> ScannedLine {
     decreases text.size - start
 
     character = unicode.first_graphemes(text[start..], 1)
-
-    // Shows the loop's progress to those who add the package, and don't prove its claims.
-    if character.is_empty() { never }
+    limits.show_progress(not character.is_empty())
     prove character == character_text(text, characters.size)
     start += character.size
     offsets.push(start)

@@ -49,8 +49,12 @@ type PieceKind = visible | space | line_break
 // space would take on an accent that follows it, and a newline would join a carriage return.
 const break_text = "\t"
 
-// A run has many lines and more tokens, so it needs room however short the reach is.
-pub fn widened(reach: Reach) -> Reach { max(reach, 64) }
+// A run of up to 20 lines has far more tokens than a line, and a caller's short reach could lose
+// most of what it keeps. So runs are looked for and marked with at least the default reach. Both
+// use the same one, or a run that was found could be marked so badly that it was dropped.
+const least_run_reach: Reach = 64
+
+pub fn widened(reach: Reach) -> Reach { max(reach, least_run_reach) }
 
 // Marks two runs, or says why they aren't reworked.
 pub fn compare(runs: Excerpt, reach: Reach) -> Outcome {
