@@ -8,5 +8,7 @@ pub fn too_large() -> never { panic("the block is too large to compare") }
 // adds this package doesn't prove those claims. Without it, `stet add` would report that the loop
 // may not end, and a program that says `must terminate` couldn't be released.
 pub inline fn show_progress(has_moved_on: Bool) {
+  proved require has_moved_on
+
   if not has_moved_on { never }
 }

@@ -43,18 +43,30 @@ pub type Side {
   claim every later in 0..@line_starts.size {
     every earlier in 0..later { @line_starts[earlier] <= @line_starts[later] }
   }
-  claim every later in 0..@tokens.size {
-    every earlier in 0..later { @tokens[earlier].line_number <= @tokens[later].line_number }
+  claim are_in_order(@tokens)
+
+spec fn are_in_order(tokens: [PlacedToken]) -> Bool {
+  every later in 0..tokens.size {
+    every earlier in 0..later { tokens[earlier].line_number <= tokens[later].line_number }
   }
+}
 
 pub fn Side.new(lines: [ScannedLine], line_starts: [Size]) -> Side {
   from lines, line_starts
-  proved require are_line_starts(line_starts, lines)
+  proved require line_starts.size == lines.size + 1, are_line_starts(line_starts, lines)
   claim result.line_count() == lines.size
 
   var tokens = List<PlacedToken>()
   for line_number, line in lines {
-    for at in 0..line.tokens.size { tokens.push(PlacedToken { line, line_number, at }) }
+    invariant tokens.size == scan.token_count(lines[..line_number])
+    invariant are_in_order(tokens), every token in tokens { token.line_number < line_number }
+
+    for at in 0..line.tokens.size {
+      invariant tokens.size == scan.token_count(lines[..line_number]) + at
+      invariant are_in_order(tokens), every token in tokens { token.line_number <= line_number }
+
+      tokens.push(PlacedToken { line, line_number, at })
+    }
   }
 
   token_ids = tokens.map(token => token.line.token_ids[token.at])

@@ -80,9 +80,8 @@ fn Guesses.lines_near(self, anchors: [(Size, Size)], reach: Reach) -> Corridor {
   claim result.windows.size == @before.line_count(), result.columns == @after.line_count()
   claim if min(@before.line_count(), @after.line_count()) <= reach { result.is_full() }
 
-  Corridor(@before.line_count(), @after.line_count(), reach, () => {
-    sides.lines_of(anchors, @before, @after)
-  })
+  line_anchors = sides.lines_of(anchors, @before, @after)
+  Corridor(@before.line_count(), @after.line_count(), reach, () => copy line_anchors)
 }
 
 // Pairs each old line with the new line of the same number, with its only copy, and with the line

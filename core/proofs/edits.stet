@@ -224,6 +224,7 @@ proof fn keeps_alike(
 
 proof fn shared_fits(layout: Layout, old_token: [Id], new_token: [Id]) {
   require layout.rows == old_token.size, layout.columns == new_token.size
+  require max(old_token.size, new_token.size) <= Size.max_items()
   claim 0
     <= layout.best_gain(character_gains(old_token, new_token))
     <= min(old_token.size, new_token.size)

@@ -66,11 +66,8 @@ fn expected_steps(
   claim every step in result { fits_in(job, step.row, step.column, step.offer) }
 
   align.best_steps(nearby, :any_size, (row, column) => {
-    var others = expected_offers(job, estimator, row, column)
-    if is_doubtful[row] {
-      others.retain(offer => verdict_on(Step { row, column, offer }, job) is not :hides_word_end)
-    }
-
+    offers = expected_offers(job, estimator, row, column)
+    others = if is_doubtful[row] { keeping_word_ends(offers, job, row, column) } else { offers }
     Choices { ..choices_at(job, row, column), others }
   })
 }
@@ -94,6 +91,13 @@ fn expected_offers(job: Job, estimator: Estimator, row: Size, column: Size) -> L
   }
 
   offers
+}
+
+fn keeping_word_ends(offers: [Offer], job: Job, row: Size, column: Size) -> List<Offer> {
+  proved require every offer in offers { fits_in(job, row, column, offer) }
+  claim every offer in result { fits_in(job, row, column, offer) }
+
+  offers.filter(offer => verdict_on(Step { row, column, offer }, job) is not :hides_word_end)
 }
 
 // Of the reasons to refuse a step, only a hidden word's end makes it worth choosing again.
