@@ -159,13 +159,7 @@ pub inline fn best_steps(
       and choices_in(offers, step.row, step.column).has(step.offer)
   }
 
-  claim every later in 0..result.size {
-    every earlier in 0..later {
-      result[earlier].ends_by(result[later].row, result[later].column)
-    }
-  }
-
-  claim result.sum(step => step.offer.gain) == best_from(corridor.windows, offers, 0, 0)
+  claim is_chain(result), gain_of(result) == best_from(corridor.windows, offers, 0, 0)
 
   // No offer is passed over that there was room for.
   claim every other: Step {

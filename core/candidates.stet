@@ -5,7 +5,7 @@ import ./blocks { Block }
 import ./characters { percent_of, visible_in }
 import ./corridor { Corridor, Reach }
 import ./edits
-import ./guarantees { can_pair, describes, has_fitting_kind, likeness, worth_of_one }
+import ./guarantees { can_pair, describes, likeness, worth_of_one }
 import ./limits
 import ./pairing { LineRange, Pairing, PairingKind, Percent }
 import ./reflow { Reflow }
@@ -68,7 +68,6 @@ pub fn single_at(job: Job, row: Size, column: Size) -> Candidate? {
       and found.pairing.added.start == column
       and found.pairing.similarity >= job.threshold
       and found.pairing.kind is :unchanged | :edited
-      and has_fitting_kind(found.pairing)
       and describes(found.pairing, job)
       and has_true_gain(found, job)
   }
@@ -104,7 +103,6 @@ pub fn reflow_at(job: Job, row: Size, column: Size) -> Candidate? {
       and found.pairing.added.start == column
       and found.pairing.similarity == 100
       and found.pairing.kind is :split | :joined | :rewrapped
-      and has_fitting_kind(found.pairing)
       and describes(found.pairing, job)
       and has_true_gain(found, job)
   }

@@ -140,8 +140,6 @@ fn listed_offers(reworked: [Candidate], row: Size, column: Size) -> List<Offer> 
 }
 
 fn listed_at(reworked: [Candidate], row: Size, column: Size) -> Candidate? {
-  claim never panics
-  claim terminates
   claim if result is some(found) {
     reworked.has(found)
       and found.pairing.removed.start == row

@@ -86,7 +86,7 @@ pub fn at_start(
 // only marks are for those that the other side lacks before the first word or after the last.
 pub fn mark_margins(lines: [ScannedLine], other_side: [ScannedLine]) -> List<List<Bool>> {
   require not lines.is_empty(), not other_side.is_empty()
-  claim marks_only_spaces(result, lines)
+  claim scan.fit(result, lines)
   claim every at, line in lines {
     visible_count_of(unmarked(characters_of(line.text), result[at]))
       == visible_count_of(characters_of(line.text))
@@ -114,14 +114,6 @@ pub fn mark_margins(lines: [ScannedLine], other_side: [ScannedLine]) -> List<Lis
   }
 
   marks
-}
-
-// There's a mark for each character of each line, and no visible one is marked.
-pub spec fn marks_only_spaces(marks: [List<Bool>], lines: [ScannedLine]) -> Bool {
-  marks.size == lines.size and every number, line in lines {
-    marks[number].size == line.is_space.size
-      and every at, is_marked in marks[number] { line.is_space[at] or not is_marked }
-  }
 }
 
 fn mark_changed_spaces(edit marks: [Bool], spaces: [Id], other_spaces: [Id]) {

@@ -162,6 +162,11 @@ pub spec fn have_texts(lines: [ScannedLine], texts: [Str]) -> Bool {
   lines.size == texts.size and every at, line in lines { line.text == texts[at] }
 }
 
+// There's a mark for each character of each line.
+pub spec fn fit(marks: [List<Bool>], lines: [ScannedLine]) -> Bool {
+  marks.size == lines.size and every at, line in lines { marks[at].size == line.characters.size }
+}
+
 fn Scanner.scan(edit self, text: Str) -> ScannedLine {
   from text
   claim result.text == text, @has_scanned(result), @extends(old self)

@@ -250,13 +250,8 @@ spec fn is_walk_to(
       and window.start <= step.column < window.end
       and choices_in(offers, step.row, step.column).has(step.offer)
   })
-    and (every later in 0..steps.size {
-      every earlier in 0..later {
-        steps[earlier].ends_by(steps[later].row, steps[later].column)
-      }
-    })
-    and steps.sum(step => step.offer.gain) + best_from(windows, offers, row, column)
-      == best_from(windows, offers, 0, 0)
+    and is_chain(steps)
+    and gain_of(steps) + best_from(windows, offers, row, column) == best_from(windows, offers, 0, 0)
 }
 
 proof fn move_is_best(table: Table, offers: Offers, row: Size, column: Int) {
@@ -325,7 +320,7 @@ proof fn nothing_is_left(corridor: Corridor, offers: Offers, row: Int, column: I
 proof fn walk_ends(steps: [Step], corridor: Corridor, offers: Offers, row: Int, column: Int) {
   require row >= corridor.windows.size or row >= 0 and column >= corridor.columns,
     is_walk_to(steps, corridor.windows, offers, row, column)
-  claim steps.sum(step => step.offer.gain) == best_from(corridor.windows, offers, 0, 0)
+  claim gain_of(steps) == best_from(corridor.windows, offers, 0, 0)
   claim every other: Step {
     if is_offered(other, corridor.windows, offers) {
       any step in steps { not step.is_clear_of(other) }
@@ -385,12 +380,7 @@ pub spec fn is_series(
 ) -> Bool {
   (every step in steps {
     is_offered(step, windows, offers) and step.row >= row and step.column >= column
-  })
-    and every later in 0..steps.size {
-      every earlier in 0..later {
-        steps[earlier].ends_by(steps[later].row, steps[later].column)
-      }
-    }
+  }) and is_chain(steps)
 }
 
 proof fn can_take(step: Step, corridor: Corridor, offers: Offers, row: Int, column: Int) {
@@ -421,7 +411,7 @@ pub proof fn no_series_is_better(
 ) {
   require row >= 0, is_series(steps, corridor.windows, offers, row, column)
   decreases steps.size
-  claim steps.sum(step => step.offer.gain) <= best_from(corridor.windows, offers, row, column)
+  claim gain_of(steps) <= best_from(corridor.windows, offers, row, column)
 
   if steps.first() is some(first) {
     can_take(first, corridor, offers, row, column)
@@ -447,7 +437,7 @@ proof fn one_more_is_better(
   require is_series(steps, corridor.windows, offers, row, column),
     every step in steps { step.is_clear_of(other) }
   decreases steps.size
-  claim steps.sum(step => step.offer.gain) < best_from(corridor.windows, offers, row, column)
+  claim gain_of(steps) < best_from(corridor.windows, offers, row, column)
 
   if steps.first() is some(first) and first.ends_by(other.row, other.column) {
     can_take(first, corridor, offers, row, column)

@@ -11,7 +11,7 @@ import ../corridor { Reach }
 import ../edits { Marks }
 import ../limits
 import ../matching
-import ../scan { ScannedLine, characters_in }
+import ../scan { ScannedLine, fit }
 import ./seams
 
 // Which characters to highlight in each old line and each new line, and how many visible ones that
@@ -22,11 +22,6 @@ pub data Marked { before: List<List<Bool>>, after: List<List<Bool>>, kept: Size 
 // they're refused if they could be cut in two, between lines, without parting any plain visible
 // character from its partner.
 pub type Outcome = marked(Marked) | hides_word_end | can_be_cut
-
-// There's a mark for each character of each line.
-pub spec fn fit(marks: [List<Bool>], lines: [ScannedLine]) -> Bool {
-  marks.size == lines.size and every at, line in lines { marks[at].size == line.characters.size }
-}
 
 // The characters of each line that aren't marked.
 pub spec fn plain_in(lines: [ScannedLine], marks: [List<Bool>]) -> [List<Character>] {

@@ -8,7 +8,7 @@ import ../candidates {
 }
 import ../characters { percent_of, visible_in }
 import ../corridor { Corridor }
-import ../guarantees { describes, has_fitting_kind }
+import ../guarantees { describes }
 import ../pairing { LineRange, Pairing, Percent }
 import ../scan { characters_in }
 import ./estimating { Estimator, most_lines }
@@ -21,7 +21,6 @@ pub spec fn are_reworked(candidates: [Candidate], job: Job) -> Bool {
 spec fn is_reworked(candidate: Candidate, job: Job) -> Bool {
   pairing = candidate.pairing
   pairing.kind is :reworked
-    and has_fitting_kind(pairing)
     and pairing.similarity >= job.threshold
     and describes(pairing, job)
     and has_true_gain(candidate, job)

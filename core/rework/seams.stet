@@ -2,8 +2,7 @@
 // space at all, so with `by_parts`, `new` above `User` would otherwise pass for `newUser`.
 
 import ../characters { Character, characters_of, is_inside_word }
-import ../scan { ScannedLine }
-import ./marking
+import ../scan { ScannedLine, fit }
 
 // One visible character of a run, and whether it's in the same word as the one before it.
 pub data Shown { is_plain: Bool, is_inside_word: Bool }
@@ -57,7 +56,7 @@ pub fn hides_word_end(
   after: [ScannedLine],
   new_marks: [List<Bool>],
 ) -> Bool {
-  proved require marking.fit(old_marks, before), marking.fit(new_marks, after)
+  proved require fit(old_marks, before), fit(new_marks, after)
   claim result or keep_word_ends(shown_by(old_marks, before), shown_by(new_marks, after))
 
   old_seams = seams_in(shown_in(before, old_marks))
@@ -85,7 +84,7 @@ fn seams_in(run: [Shown]) -> List<Bool?> {
 }
 
 fn shown_in(lines: [ScannedLine], marks: [List<Bool>]) -> List<Shown> {
-  proved require marking.fit(marks, lines)
+  proved require fit(marks, lines)
   claim result == shown_by(marks, lines).flat_map(line => line)
 
   var shown = List<Shown>()
