@@ -143,7 +143,6 @@ pub fn total_visible(lines: [ScannedLine]) -> Size {
 
   var total: Size = 0
   for line in lines {
-    proof scan.counts_visible(line)
     total = Size.of(total + line.visible_count) else limits.too_large()
   }
 

@@ -63,8 +63,10 @@ fn links_before(steps: [Step], rows: Size, columns: Size) -> List<Link> {
   ending = positions_of_each(steps.map(step => step.row + step.offer.rows - 1), rows)
   var before = List.filled(steps.size, Link {}), tree = List.filled(columns, Link {})
   for row in 0..rows {
-    // Each step that starts above this row is linked, and each that ends above it is in the tree.
+    // Each step that starts above this row is linked.
     invariant every at, step in steps { step.row >= row or is_best_before(before, steps, at) }
+
+    // Each that ends above it is in the tree.
     invariant has_links(tree, before, steps, row), has_steps_above(tree, before, steps, row)
 
     spec earlier = before

@@ -137,10 +137,12 @@ fn Reader.find_text(edit self) -> Bool {
   }
 
   while @rest.is_empty() {
-    // It has read no more text, and if it has moved, it's at the start of a line.
+    // It has read no more text.
     invariant @lines == old @lines,
       @lines_read >= old @lines_read,
       @text_read() == (old self).text_read()
+
+    // If it has moved, it's at the start of a line.
     invariant (not (old @rest).is_empty() and self == old self)
       or (@lines_read == old @lines_read and @rest.is_empty())
       or (@lines_read > old @lines_read and @is_at_line_start())

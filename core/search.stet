@@ -96,6 +96,7 @@ fn with_reworked(take plain: Chosen, job: Job, guesses: Guesses) -> Chosen {
 
   var best = plain
   for route in guesses.routes() {
+    // A route's pairings only replace these if they're worth more, so no promise is lost.
     invariant best.is_sound(job), beats_obvious(best.worth, job)
 
     estimator = Estimator(guesses.before, guesses.after, route.tokens, widened(job.reach))

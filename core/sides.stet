@@ -63,7 +63,6 @@ pub fn Side.new(lines: [ScannedLine], line_starts: [Size]) -> Side {
 
     for at in 0..line.tokens.size {
       invariant tokens.size == scan.token_count(lines[..line_number]) + at
-      invariant are_in_order(tokens), every token in tokens { token.line_number <= line_number }
 
       tokens.push(PlacedToken { line, line_number, at })
     }

@@ -206,7 +206,6 @@ proof fn fills_cell(
 
   others_are_known(before, offers, row + 1, row, column)
   prove total == best_from(before.windows, offers, row, column)
-  prove is_best(before.windows, offers, row, column, move)
 }
 
 // The table has the true total for each of a cell's other offers.

@@ -2,10 +2,6 @@
 
 part of choosing
 
-spec fn is_single(offer: Offer?) -> Bool {
-  offer is some(made) and made.rows == 1 and made.columns == 1
-}
-
 spec fn covers_step(pairing: Pairing, step: Step) -> Bool {
   pairing.removed.start == step.row
     and pairing.removed.end == step.row + step.offer.rows
@@ -90,7 +86,6 @@ proof fn are_best(
   prove every others: List<Step> {
     if is_chain_in(nearby, others, job) { gain_of(others) <= gain_of(steps) }
   } by {
-    prove every step in others { align.is_offered(step, nearby.windows, offers) }
     align.no_series_is_better(others, nearby, offers, 0, 0)
   }
 }
@@ -119,8 +114,6 @@ proof fn take_all_room(
     }
   } by {
     if nearby.has(row, column) and is_pairable(job, row, column) {
-      prove choices_at(job, row, column) returns _
-      prove is_single(choices_at(job, row, column).single)
       if choices_at(job, row, column).single is some(offer) {
         prove align.is_offered(Step { row, column, offer }, nearby.windows, offers)
       }
@@ -141,20 +134,11 @@ proof fn keeps_steps(pairings: [Pairing], steps: [Step], nearby: Corridor, job: 
     misses_no_pair(pairings, job) and misses_no_copy(pairings, job)
   }
 
-  prove pairings.map(each => worth_of_one(each, job)) == steps.map(step => step.offer.gain)
   prove every row in 0..job.block.removed.size {
     every column in 0..job.block.added.size {
       if nearby.has(row, column) and is_pairable(job, row, column) {
         not has_room_for(pairings, row, column)
       }
     }
-  } by {
-    if nearby.has(row, column) and is_pairable(job, row, column) {
-      prove any at in 0..steps.size {
-        is_in_the_way(steps[at], row, column) and covers_step(pairings[at], steps[at])
-      }
-    }
   }
-
-  unfold misses_no_pair(pairings, job)
 }

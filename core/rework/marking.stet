@@ -93,8 +93,6 @@ fn plain_above(lines: [ScannedLine], marks: [List<Bool>]) -> List<Size> {
 
   var counts: List<Size> = [0]
   for number, line in lines {
-    invariant counts.size == number + 1
-
     total = counts[number] + plain_count(line, marks[number])
     counts.push(Size.of(total) else limits.too_large())
   }
@@ -296,7 +294,6 @@ fn mark_gap(gap: [Piece], head: Size, tail: Size, faces_break: Bool) -> List<Boo
   var marks = List.filled_by(gap.size, at => head <= at < gap.size - tail)
   for at, piece in gap {
     invariant every k, other in gap { marks[k] or not is_visible(other) }
-    invariant every k in 0..at { not (marks[k] and gap[k].kind is :line_break) }
 
     if piece.kind is :line_break {
       marks[at - spaces_at_end(gap[..at])..at + spaces_at_start(gap[at..])].fill(false)

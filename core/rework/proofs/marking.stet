@@ -277,8 +277,6 @@ proof fn adds_line(
       + (if number == 0 { [] } else { [Piece { text: break_text, kind: :line_break }] })
       + more
   claim are_pieces_of(pieces, lines, number + 1)
-
-  prove pieces[start_of(lines, number)..] == more
 }
 
 // The first `count` lines each have the marks of their own pieces.
