@@ -40,4 +40,4 @@ These hold with or without `across_breaks` and `by_parts`.
 
 **Time**
 - With the default `reach`, 600 lines of 50 decimals that each change in their last digit take under 30 s, and 3,000 lines of 10 take under 15 s.
-- Any text that's known to be slow is listed, with its true time, in README.md or on the page of times that it links to.
+- Any text that's known to be slow is listed, with its true time, in bench/README.md, and README.md warns of it.
